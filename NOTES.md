@@ -1,0 +1,42 @@
+# Notes
+
+## Open questions
+The brief leaves these open. Each says what the app does today.
+
+- **What is idle time?** It's the minutes between a stylist's first and last work of the day in which they're neither working nor on time off. Minutes that have already passed don't count. An empty morning or evening isn't idle, so on an empty day every start is as good as any other.
+- **What if the owner takes away a chair that's needed?** That's refused, with the day and time that need it, until those appointments are moved or canceled.
+- **What if a stylist's hours change under an appointment?** The appointment stays, and is drawn outside their hours.
+- **May one client have two appointments at once?** Yes, since a parent often books for a child under one name. Each appointment takes its own chair.
+
+## Rules that always hold
+1. A stylist is never needed by two clients in the same minute, even when two receptionists book at once.
+2. Every client has a chair through all their stages, waiting included.
+3. Editing or deleting a treatment never changes an appointment that's already booked. Moving an appointment doesn't change its stages either.
+4. A stylist is never needed during their time off.
+5. Nothing is booked in the past, or outside the stylist's hours.
+6. Nobody books a treatment, or moves or cancels an appointment, that has changed since they saw it.
+7. Each person sees and does only this:
+
+| | Stylist | Receptionist | Owner |
+|-|-|-|-|
+| See a day's timeline, with clients' names and notes | Their own | Everyone's | Everyone's |
+| Write an appointment's note, and add or remove time off | Their own | Everyone's | Everyone's |
+| Book, move and cancel appointments | No | Yes | Yes |
+| See and edit the clients, with their phone numbers | No | Yes | Yes |
+| See the treatments and the stylists' hours | No | Yes | Yes |
+| Set the chairs, the treatments and the stylists | No | No | Yes |
+| Invite people, see their addresses and give roles | No | No | Yes |
+
+A visitor sees only the sign-in form, and nobody can join without an invitation.
+
+## Other rules
+- Times are those on the salon's own clock, in the time zone that the owner sets. Changing the zone leaves a 10:00 appointment at 10:00. Hours don't run past midnight.
+- A treatment has 1 to 12 stages, of which at least one is working. A stage lasts from 1 minute to 8 hours.
+- One stage can start in the very minute that another ends. Time for cleaning up has to be part of a stage.
+- Starts are offered every five minutes, and also at the first and last minute of each stretch in which the treatment fits.
+- Of two starts that leave the same idle time, the first is the one that does more of its work while other clients wait. Next comes one that touches other work, and then the earlier one.
+- A client may wait through the stylist's time off, so color can develop over lunch.
+- Time off can't be put over work that's booked. It can be added for up to 62 days at once, and then either every day is saved or none is.
+- An appointment can be moved or canceled until it ends, which covers a client who is late or doesn't come. After that only its note can change.
+- A stylist needn't have an account. An account of any role can be linked to one stylist, so an owner can cut hair too.
+- A stylist is never deleted. One who leaves stops taking bookings, and keeps their appointments.
