@@ -1,0 +1,44 @@
+// The frame around every screen that needs an account.
+import avatar { Avatar }
+import icons { Icon }
+import router
+import widgets/dialog
+import widgets/toasts
+import ../../src/account
+import ./layout { Layout }
+
+pub view Shell(children: view()) in Layout {
+  live me = await Server.account.me()
+
+  // This keeps every screen up to date with what the others are doing.
+  task live { await Server.follow_changes() }
+
+  <div class="shell side">
+    <header>
+      <a class="brand" href="/"><Icon name={icons.scissors}/>"Appointment book"</a>
+      <nav>
+        if @me.role is not :stylist {
+          <NavLink section=""><Icon name={icons.palette}/>"Treatments"</NavLink>
+        }
+        if @me.role is :owner {
+          <NavLink section="people"><Icon name={icons.key_round}/>"People"</NavLink>
+        }
+      </nav>
+      <a class="row account-link" href="/account" aria-label="Your account">
+        <Avatar name={@me.name}/>
+        <span class="wide-only">{@me.name}<small>{@me.role.label}</small></span>
+      </a>
+    </header>
+    <main class="flow">children()</main>
+  </div>
+  <dialog.ConfirmDialog/>
+  <toasts.ToastList/>
+}
+
+view NavLink(section: Str, children: view()) {
+  live is_current = (router.segments().first() else "") == section
+
+  <a href="/{section}" aria-current={if @is_current { "page" }}>
+    children()
+  </a>
+}
