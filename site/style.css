@@ -24,3 +24,28 @@ h2 { font-size: 1.3rem }
 .sign-in-again[open] { display: grid; gap: 1rem }
 .sign-in-again > .row { order: -1 }
 .sign-in-again::backdrop { background: var(--background) }
+
+/* A treatment's color is a hue, from which its stages get their fills wherever they're drawn. */
+.tone-rose { --hue: 0 }
+.tone-copper { --hue: 48 }
+.tone-honey { --hue: 88 }
+.tone-sage { --hue: 140 }
+.tone-teal { --hue: 190 }
+.tone-sky { --hue: 245 }
+.tone-violet { --hue: 305 }
+.tone-slate { --hue: 260; --chroma: .02 }
+
+[class*="tone-"] {
+  --tone-solid: light-dark(oklch(.85 var(--chroma, .08) var(--hue)), oklch(.44 var(--chroma, .08) var(--hue)));
+  --tone-edge: light-dark(oklch(.7 var(--chroma, .1) var(--hue)), oklch(.6 var(--chroma, .1) var(--hue)));
+  --tone-stripe: light-dark(oklch(.945 .025 var(--hue)), oklch(.29 .03 var(--hue)));
+  --tone-ink: light-dark(oklch(.28 .06 var(--hue)), oklch(.97 .015 var(--hue)));
+}
+
+.stage-working { color: var(--tone-ink); background: var(--tone-solid); print-color-adjust: exact }
+
+.stage-waiting {
+  color: var(--muted-foreground);
+  background: repeating-linear-gradient(135deg, var(--card) 0 5px, var(--tone-stripe) 5px 9px);
+  print-color-adjust: exact;
+}

@@ -29,7 +29,8 @@ test "only the owner can tell what someone's email address is" with scenarios {
 
 // List what a lower role may use after `except`, so that a route that's added later is refused too.
 const only_for_owners = """
-  /_calls/people/*
+  /_calls/people/* /_calls/treatments/*
+  except /_calls/treatments/list /_calls/treatments/one
   """
 
 // This is called for each of two users, on one server. If the test can't make an export work, it

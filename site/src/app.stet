@@ -9,6 +9,8 @@ import ./people_screen
 import ./reset_screens
 import ./sign_in { SignInForm }
 
+import ./treatment_editor
+
 // The page's settings, which an ordinary app leaves as they are.
 const config = site.Config {}
 

@@ -4,6 +4,7 @@ import icons { Icon }
 import router
 import widgets/dialog
 import widgets/toasts
+import widgets/tooltips
 import ../../src/account
 import ./layout { Layout }
 
@@ -18,7 +19,7 @@ pub view Shell(children: view()) in Layout {
       <a class="brand" href="/"><Icon name={icons.scissors}/>"Appointment book"</a>
       <nav>
         if @me.role is not :stylist {
-          <NavLink section=""><Icon name={icons.palette}/>"Treatments"</NavLink>
+          <NavLink section="treatments"><Icon name={icons.palette}/>"Treatments"</NavLink>
         }
         if @me.role is :owner {
           <NavLink section="people"><Icon name={icons.key_round}/>"People"</NavLink>
@@ -33,6 +34,7 @@ pub view Shell(children: view()) in Layout {
   </div>
   <dialog.ConfirmDialog/>
   <toasts.ToastList/>
+  <tooltips.Tooltips/>
 }
 
 view NavLink(section: Str, children: view()) {

@@ -1,0 +1,77 @@
+import test_tabs { BrowserTab, css }
+import server/scenarios
+import ../share/stages { coloring, haircut }
+import ./account { signed_in }
+import ./main { play }
+import ./people { invited }
+
+with scenarios
+
+fn type_stage(tab: BrowserTab, number: Int, name: Str, kind: Str, minutes: Str) {
+  tab.type("Name of stage {number}", name)
+  tab.type("Kind of stage {number}", kind)
+  tab.type("Minutes of stage {number}", minutes)
+}
+
+test "the owner defines a treatment stage by stage" with test_tabs {
+  play(() => {
+    tab = signed_in("owner").open_tab("/treatments")
+    expect tab.is_visible("There are no treatments yet.")
+    tab.click("New treatment")
+    tab.type("Name", "Toner")
+    type_stage(tab, 1, "Apply", "Working", "20")
+    tab.click("Add a stage")
+    type_stage(tab, 2, "Develop", "Waiting", "60")
+    expect tab.texts(css("output")) == ["1 h 20 min in the chair · 20 min of work"]
+    tab.click("Save")
+
+    expect tab.texts(css(".treatment small")) == ["1 h 20 min in the chair · 20 min of work"]
+    expect tab.texts(css(".stage-bar li")) == ["Apply 20 min (working)", "Develop 60 min (waiting)"]
+    expect tab.attribute(css(".stage-waiting"), "style") == "width: 75%;"
+  })
+}
+
+test "a stage of no minutes, or a treatment with no work, is explained" with test_tabs {
+  play(() => {
+    tab = signed_in("owner").open_tab("/treatments/new")
+    tab.type("Name", "Nap")
+    type_stage(tab, 1, "Sleep", "Waiting", "0")
+    tab.click("Save")
+    expect tab.is_visible("Enter from 1 to 480 minutes.")
+    tab.type("Minutes of stage 1", "20")
+    tab.click("Save")
+    expect tab.has_text(css("form"), "needs at least one working stage")
+  })
+}
+
+test "the owner reorders and removes stages, and deletes the treatment" with test_tabs {
+  play(() => {
+    owner = signed_in("owner")
+    tab = owner.open_tab("/treatments/{owner.send(Server.treatments.add(coloring()))}")
+    tab.click("Remove stage 2")
+    for key in ["space", "arrowup", "space"] { tab.press_in("Move stage 2", key) }
+    tab.click("Save")
+    expect tab.texts(css(".stage-bar b")) == ["Finish", "Apply"]
+
+    tab.click("Edit Color")
+    tab.click("Delete treatment")
+    tab.click("Delete")
+    expect tab.is_visible("There are no treatments yet.")
+  })
+}
+
+test "a receptionist can read the treatments, but not change them" with test_tabs {
+  play(() => {
+    id = signed_in("owner").send(Server.treatments.add(coloring()))
+    (rita, _) = invited("rita", :receptionist)
+    tab = rita.open_tab("/treatments")
+    expect tab.is_visible("Color")
+    expect not tab.is_visible("Edit Color") and not tab.is_visible("New treatment")
+
+    expect rita.send(Server.treatments.add(haircut())) fails e and e.kind is :forbidden
+    change = Edit.of(coloring(), haircut())
+    expect rita.send(Server.treatments.update(id, change)) fails e and e.kind is :forbidden
+    seen = Seen.of(Listed { id, treatment: coloring() })
+    expect rita.send(Server.treatments.delete(seen)) fails e and e.kind is :forbidden
+  })
+}
