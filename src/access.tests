@@ -29,8 +29,9 @@ test "only the owner can tell what someone's email address is" with scenarios {
 
 // List what a lower role may use after `except`, so that a route that's added later is refused too.
 const only_for_owners = """
-  /_calls/people/* /_calls/treatments/*
+  /_calls/people/* /_calls/treatments/* /_calls/salon/*
   except /_calls/treatments/list /_calls/treatments/one
+  /_calls/salon/settings /_calls/salon/is_set_up
   """
 
 // This is called for each of two users, on one server. If the test can't make an export work, it
@@ -43,7 +44,7 @@ fn set_up_users(name: Str) -> Customer {
   Customer {
     people: [user],
     staff: [copy owner, copy clerk],  // They may see every user's data.
-    staff_only: ["/_calls/people/*", "/_calls/treatments/*"],
+    staff_only: ["/_calls/people/*", "/_calls/treatments/*", "/_calls/salon/update"],
     refused: [(signed_out, "/_calls/account/me"), (clerk, only_for_owners)],
     leavers: [(leaver, owner.new_call(Server.people.set_disabled(leaver_id, true)))],
   }

@@ -1,16 +1,35 @@
 // What the server saves, and the rules that it follows. Rows are held in memory, and each change is
 // synced to a log on disk before the reply is sent.
+import tzdata
 import server/members
 import server/saved_state
 import server/store
-import ../share/stages { Treatment }
+import ../share/spans { SalonTime, minute_of }
+import ../share/stages { Label, Treatment }
 import ./roles { Role }
 
 // A form shows the message that follows each `where`.
 pub type UserName = Text
   where not it.is_blank() and it.char_count() <= 100, "Enter a name of up to 100 characters."
 
+pub type Chairs = Int where 1 <= it <= 100, "Enter from 1 to 100 chairs."
+
+pub data Salon {
+  name: Label = "Your salon",
+  chairs: Chairs = 1,
+  zone: Text = "UTC",
+  is_set_up: Bool = false,
+}
+
+pub fn Salon.time_at(self, now: Moment) -> SalonTime {
+  zone = tzdata.load(@zone) else panic("a zone is looked up before it's saved")
+  local = zone.to_local(now)
+  SalonTime { date: local.date, minute: minute_of(local.time) }
+}
+
 pub type State {
+  pub salon: Salon = Salon {},
+
   // By user id. Show these to others, and not email addresses.
   pub names: store.Table<Text, UserName> = store.Table(),
   pub treatments: store.Table<Text, Treatment> = store.Table(),  // by id
@@ -38,13 +57,14 @@ pub State is saved_state.Stored {
   // This runs after every change, whichever mutation made it. If a rule is broken, nothing is
   // saved.
   fn rules(before: State, after: State, edit tx: saved_state.Tx) {
-    State { names, treatments } = after
+    State { salon, names, treatments } = after
     is_owner = tx.role >= Role.owner.rank()
 
     only_own_name = names.all_changes(before.names, (member_id, _, _) => member_id == tx.user_id)
     tx.guard_rule("only the owner can set someone else's name", only_own_name or is_owner)
 
-    same_treatments = treatments.all_changes(before.treatments, (_, _, _) => false)
-    tx.guard_rule("only the owner sets up the salon", same_treatments or is_owner)
+    same_setup =
+      salon == before.salon and treatments.all_changes(before.treatments, (_, _, _) => false)
+    tx.guard_rule("only the owner sets up the salon", same_setup or is_owner)
   }
 }

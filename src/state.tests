@@ -26,6 +26,7 @@ test "only the owner can set someone else's name" {
 test "only the owner sets up the salon" {
   role = each(Role.stylist, Role.receptionist, Role.owner)
   expected: Text? = if role is :owner { none } else { "only the owner sets up the salon" }
+  expect broken_rule(role, db => { db.salon.chairs = 9 }) == expected
   expect broken_rule(role, db => db.treatments.put("cut", haircut())) == expected
   expect broken_rule(role, db => db.treatments.remove("color")) == expected
 }

@@ -11,6 +11,8 @@ import ./sign_in { SignInForm }
 
 import ./treatment_editor
 
+import ./salon_screen
+
 // The page's settings, which an ordinary app leaves as they are.
 const config = site.Config {}
 

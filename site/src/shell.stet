@@ -6,23 +6,26 @@ import widgets/dialog
 import widgets/toasts
 import widgets/tooltips
 import ../../src/account
+import ../../src/salon
 import ./layout { Layout }
 
 pub view Shell(children: view()) in Layout {
   live me = await Server.account.me()
+  live settings = await Server.salon.settings()
 
   // This keeps every screen up to date with what the others are doing.
   task live { await Server.follow_changes() }
 
   <div class="shell side">
     <header>
-      <a class="brand" href="/"><Icon name={icons.scissors}/>"Appointment book"</a>
+      <a class="brand" href="/"><Icon name={icons.scissors}/>{@settings.name}</a>
       <nav>
         if @me.role is not :stylist {
           <NavLink section="treatments"><Icon name={icons.palette}/>"Treatments"</NavLink>
         }
         if @me.role is :owner {
           <NavLink section="people"><Icon name={icons.key_round}/>"People"</NavLink>
+          <NavLink section="salon"><Icon name={icons.armchair}/>"Salon"</NavLink>
         }
       </nav>
       <a class="row account-link" href="/account" aria-label="Your account">

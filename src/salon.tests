@@ -1,0 +1,35 @@
+import test_tabs { css }
+import server/scenarios
+import ./account { signed_in }
+import ./main { play }
+import ./people { invited }
+
+with scenarios
+
+test "the owner names the salon, and sets its chairs and its time zone" with test_tabs {
+  play(() => {
+    owner = signed_in("owner")
+    tab = owner.open_tab("/salon")
+    tab.type("Name", "Fringe")
+    tab.type("Time zone", "America/New York")
+    tab.type("Chairs", "0")
+    tab.click("Save")
+    expect tab.is_visible("Enter from 1 to 100 chairs.")
+    tab.type("Chairs", "4")
+    tab.click("Save")
+    expect tab.texts(css(".brand")) == ["Fringe"]
+    expect owner.send(Server.salon.settings())
+      == Settings { name: "Fringe", chairs: 4, zone: "America/New_York" }
+  })
+}
+
+test "the settings are refused from a receptionist, or with a zone that doesn't exist" {
+  play(() => {
+    (owner, (rita, _)) = (signed_in("owner"), invited("rita", :receptionist))
+    saved = rita.send(Server.salon.settings())
+    more_chairs = Edit.of(saved, Settings { ..saved, chairs: 9 })
+    expect rita.send(Server.salon.update(more_chairs)) fails e and e.kind is :forbidden
+    on_mars = Edit.of(saved, Settings { ..saved, zone: "Mars/Olympus" })
+    expect owner.send(Server.salon.update(on_mars)) fails e and e.field == "zone"
+  })
+}
