@@ -7,6 +7,19 @@ pub type Minute = Int where 0 <= it < minutes_in_day
 
 pub fn minute_of(clock: TimeOfDay) -> Minute { clock.hour * 60 + clock.minute }
 
+// The minutes from `from` up to `to`. That one isn't included, so the next span can start in it.
+pub data Span { from: Int, to: Int }
+
+pub fn Span.size(self) -> Int { @to - @from }
+
+pub fn Span.has(self, minute: Int) -> Bool { @from <= minute < @to }
+
+// A span as a form has it.
+pub data Hours { from: TimeOfDay, to: TimeOfDay }
+  where minute_of(from) < minute_of(to), "The end has to be after the start."
+
+pub fn Hours.span(self) -> Span { Span { from: minute_of(@from), to: minute_of(@to) } }
+
 // What the salon's calendar and clock show.
 pub data SalonTime { date: Date, minute: Minute }
 

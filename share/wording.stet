@@ -1,4 +1,18 @@
 // How times are written, both on the page and in the server's refusals.
+import time { Date }
+import ./spans { Span }
+
+pub const weekdays: List<Text> = [
+  "Monday", "Tuesday", "Wednesday", "Thursday", "Friday", "Saturday", "Sunday",
+]
+
+pub fn date_text(date: Date) -> Text {
+  "{weekdays[date.weekday() - 1]}, {time.month_names[date.month - 1]} {date.day}"
+}
+
+pub fn clock_text(minute: Int) -> Text { "{minute / 60}:{(minute % 60).zero_pad(2)}" }
+
+pub fn span_text(span: Span) -> Text { "{clock_text(span.from)}–{clock_text(span.to)}" }
 
 pub fn length_text(minutes: Int) -> Text {
   match (minutes / 60, minutes % 60) {
@@ -9,3 +23,5 @@ pub fn length_text(minutes: Int) -> Text {
 }
 
 expect [0, 45, 60, 135].map(length_text) == ["0 min", "45 min", "1 h", "2 h 15 min"]
+expect span_text(Span { from: 545, to: 780 }) == "9:05–13:00"
+expect date_text(Date { year: 2027, month: 3, day: 7 }) == "Sunday, March 7"

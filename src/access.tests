@@ -1,9 +1,12 @@
+import calls { Edit }
 import server/access_test { Customer }
-import server/scenarios { anonymous }
+import server/scenarios { TestClient, anonymous }
 import server/two_worlds
+import ../share/stylist { Stylist, usual_week }
 import ./account { signed_in }
 import ./main { play }
 import ./people { invited }
+import ./stylists
 
 // This finds each export by itself, and fails if a stylist can see or change what's another's, or
 // if anyone can use what's for a higher role.
@@ -29,23 +32,34 @@ test "only the owner can tell what someone's email address is" with scenarios {
 
 // List what a lower role may use after `except`, so that a route that's added later is refused too.
 const only_for_owners = """
-  /_calls/people/* /_calls/treatments/* /_calls/salon/*
+  /_calls/people/* /_calls/treatments/* /_calls/salon/* /_calls/stylists/*
   except /_calls/treatments/list /_calls/treatments/one
-  /_calls/salon/settings /_calls/salon/is_set_up
+  /_calls/salon/settings /_calls/salon/is_set_up /_calls/stylists/list
   """
 
-// This is called for each of two users, on one server. If the test can't make an export work, it
-// prints a line to add here, and a release waits for that.
+// This is called for each of two stylists, on one server.
 fn set_up_users(name: Str) -> Customer {
-  (user, signed_out, owner) = (invited(name).0, invited("old-{name}").0, signed_in("owner"))
+  ((user, user_id), (signed_out, _)) = (invited(name), invited("old-{name}"))
+  owner = signed_in("owner")
+  set_up_stylist(owner, name, user_id)
   expect signed_out.post("/_calls/sign_out", "").status() == 204
   ((clerk, _), (leaver, leaver_id)) =
     (invited("clerk-{name}", :receptionist), invited("left-{name}", :receptionist))
   Customer {
     people: [user],
     staff: [copy owner, copy clerk],  // They may see every user's data.
-    staff_only: ["/_calls/people/*", "/_calls/treatments/*", "/_calls/salon/update"],
+    staff_only: [
+      "/_calls/people/*", "/_calls/treatments/*", "/_calls/salon/update", "/_calls/salon/zones",
+      "/_calls/stylists/*",
+    ],
     refused: [(signed_out, "/_calls/account/me"), (clerk, only_for_owners)],
     leavers: [(leaver, owner.new_call(Server.people.set_disabled(leaver_id, true)))],
   }
+}
+
+// The test can't make up these calls by itself, since they have to agree with each other.
+fn set_up_stylist(owner: TestClient, name: Str, account_id: Str) {
+  details = Stylist { name, week: usual_week, account_id }
+  stylist_id = owner.send(Server.stylists.add(details))
+  _ = owner.send(Server.stylists.update(stylist_id, Edit.of(details, details)))
 }

@@ -6,6 +6,7 @@ import server/saved_state
 import server/store
 import ../share/spans { SalonTime, minute_of }
 import ../share/stages { Label, Treatment }
+import ../share/stylist { Stylist }
 import ./roles { Role }
 
 // A form shows the message that follows each `where`.
@@ -27,12 +28,21 @@ pub fn Salon.time_at(self, now: Moment) -> SalonTime {
   SalonTime { date: local.date, minute: minute_of(local.time) }
 }
 
+pub data StylistIndexes { account: store.Index<Text> }
+
+pub StylistIndexes is store.Indexes<Text, Stylist> {
+  fn add_keys(edit self, _id: Text, stylist: Stylist) {
+    if stylist.account_id is some(id) { @account.add_unique(id) }
+  }
+}
+
 pub type State {
   pub salon: Salon = Salon {},
 
   // By user id. Show these to others, and not email addresses.
   pub names: store.Table<Text, UserName> = store.Table(),
   pub treatments: store.Table<Text, Treatment> = store.Table(),  // by id
+  pub stylists: store.Table<Text, Stylist, store.InMemory, StylistIndexes> = store.Table(),
 }
 
 pub State is store.Tables
@@ -57,14 +67,15 @@ pub State is saved_state.Stored {
   // This runs after every change, whichever mutation made it. If a rule is broken, nothing is
   // saved.
   fn rules(before: State, after: State, edit tx: saved_state.Tx) {
-    State { salon, names, treatments } = after
+    State { salon, names, treatments, stylists } = after
     is_owner = tx.role >= Role.owner.rank()
 
     only_own_name = names.all_changes(before.names, (member_id, _, _) => member_id == tx.user_id)
     tx.guard_rule("only the owner can set someone else's name", only_own_name or is_owner)
 
-    same_setup =
-      salon == before.salon and treatments.all_changes(before.treatments, (_, _, _) => false)
+    same_setup = salon == before.salon
+      and treatments.all_changes(before.treatments, (_, _, _) => false)
+      and stylists.all_changes(before.stylists, (_, _, _) => false)
     tx.guard_rule("only the owner sets up the salon", same_setup or is_owner)
   }
 }

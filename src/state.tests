@@ -2,6 +2,8 @@
 // would notice if a rule were weakened or removed.
 import ../share/stages { coloring, haircut }
 
+import ../share/stylist { usual_week }
+
 fn sample_state() -> State {
   var sample = State {}
   sample.treatments.insert("color", coloring())
@@ -29,4 +31,6 @@ test "only the owner sets up the salon" {
   expect broken_rule(role, db => { db.salon.chairs = 9 }) == expected
   expect broken_rule(role, db => db.treatments.put("cut", haircut())) == expected
   expect broken_rule(role, db => db.treatments.remove("color")) == expected
+  sam = Stylist { name: "Sam", week: usual_week }
+  expect broken_rule(role, db => db.stylists.put("sam", sam)) == expected
 }

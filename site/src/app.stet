@@ -13,6 +13,8 @@ import ./treatment_editor
 
 import ./salon_screen
 
+import ./stylists_screen
+
 // The page's settings, which an ordinary app leaves as they are.
 const config = site.Config {}
 

@@ -22,6 +22,7 @@ pub view Shell(children: view()) in Layout {
       <nav>
         if @me.role is not :stylist {
           <NavLink section="treatments"><Icon name={icons.palette}/>"Treatments"</NavLink>
+          <NavLink section="stylists"><Icon name={icons.users}/>"Stylists"</NavLink>
         }
         if @me.role is :owner {
           <NavLink section="people"><Icon name={icons.key_round}/>"People"</NavLink>
