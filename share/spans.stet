@@ -14,6 +14,13 @@ pub fn Span.size(self) -> Int { @to - @from }
 
 pub fn Span.has(self, minute: Int) -> Bool { @from <= minute < @to }
 
+pub fn Span.overlaps(self, other: Span) -> Bool {
+  claim result == any minute: Int { @has(minute) and other.has(minute) }
+
+  latest_start = max(@from, other.from)
+  @has(latest_start) and other.has(latest_start)
+}
+
 // A span as a form has it.
 pub data Hours { from: TimeOfDay, to: TimeOfDay }
   where minute_of(from) < minute_of(to), "The end has to be after the start."

@@ -1,6 +1,8 @@
 // A treatment, and the stages that it's made of. A form shows the message after each `where`.
 import json { Json }
 
+import ./spans { Minute, Span }
+
 pub const max_stages = 12
 
 pub type Label = Text
@@ -32,4 +34,38 @@ pub fn total_minutes(stages: [Stage]) -> Int { stages.sum(stage => stage.minutes
 
 pub fn working_minutes(stages: [Stage]) -> Int {
   total_minutes(stages.filter(stage => stage.kind is :working))
+}
+
+// Returns when the stage at this position takes place, if the first one begins at `start`.
+pub fn stage_span(start: Minute, stages: [Stage], position: Size) -> Span {
+  require position < stages.size
+
+  from = start + total_minutes(stages[..position])
+  Span { from, to: from + stages[position].minutes }
+}
+
+// Returns when the stylist is needed.
+pub fn working_spans(start: Minute, stages: [Stage]) -> List<Span> {
+  claim every minute: Int {
+    result.any(span => span.has(minute)) == is_working(start, stages, minute)
+  }
+
+  var work = List<Span>()
+  for i, stage in stages {
+    if stage.kind is :working { work.push(stage_span(start, stages, i)) }
+  }
+
+  work
+}
+
+pub spec fn is_working(start: Int, stages: [Stage], minute: Int) -> Bool {
+  any i in 0..stages.size {
+    stages[i].kind is :working and is_in_stage(start, stages, i, minute)
+  }
+}
+
+spec fn is_in_stage(start: Int, stages: [Stage], position: Int, minute: Int) -> Bool {
+  require 0 <= position < stages.size
+
+  0 <= minute - start - stages[..position].sum(stage => stage.minutes) < stages[position].minutes
 }

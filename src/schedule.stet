@@ -1,0 +1,129 @@
+// One day of the appointment book, and the checks that keep its stylists and chairs from being
+// booked twice. The claims are in terms of single minutes, as the brief is.
+import ../share/spans { Minute, Span, minutes_in_day }
+import ../share/stages { Label, Treatment, is_working, total_minutes, working_spans }
+
+pub type Note = Text where it.char_count() <= 500, "Keep the note to 500 characters."
+
+// The treatment is a copy, which was made when this was booked.
+pub data Appointment {
+  id: Text,
+  client_id: Text,
+  stylist_id: Text,
+  treatment: Treatment,
+  start: Minute,
+  note: Note = "",
+}
+
+pub data TimeOff { id: Text, stylist_id: Text, span: Span, reason: Label }
+
+pub data Day { appointments: List<Appointment> = [], time_off: List<TimeOff> = [] }
+
+pub type Obstacle = stylist_busy | stylist_away | no_chair
+
+// The client has a chair for all of this.
+pub fn Appointment.span(self) -> Span {
+  Span { from: @start, to: @start + total_minutes(@treatment.stages) }
+}
+
+pub fn Appointment.work(self) -> List<Span> { working_spans(@start, @treatment.stages) }
+
+pub fn Appointment.needs_during(self, stylist_id: Str, span: Span) -> Bool {
+  claim result == any minute: Int {
+    span.from <= minute < span.to and needs(self, stylist_id, minute)
+  }
+
+  @stylist_id == stylist_id and @work().any(work => work.overlaps(span))
+}
+
+fn Appointment.clashes_with(self, other: Appointment) -> Bool {
+  claim result == need_one_stylist_at_once(self, other)
+
+  @stylist_id == other.stylist_id
+    and other.work().any(work => @needs_during(other.stylist_id, work))
+}
+
+pub fn Day.chairs_in_use(self, minute: Int) -> Int {
+  claim result == @appointments.count(booked => is_seated(booked, minute))
+
+  @appointments.count(booked => booked.span().has(minute))
+}
+
+pub fn Day.has_double_booking(self) -> Bool {
+  claim result == is_double_booked(self)
+
+  for i, booked in @appointments {
+    if @appointments[..i].any(earlier => earlier.clashes_with(booked)) { return true }
+  }
+
+  false
+}
+
+// Returns why the appointment can't be added, or none if it can.
+pub fn Day.obstacle_to(self, wanted: Appointment, chairs: Int) -> Obstacle? {
+  claim (result is none) == has_room_for(self, wanted, chairs)
+
+  if @appointments.any(booked => booked.clashes_with(wanted)) { return :stylist_busy }
+  if @time_off.any(off => wanted.needs_during(off.stylist_id, off.span)) { return :stylist_away }
+
+  span = wanted.span()
+  for minute in span.from..span.to {
+    if @chairs_in_use(minute) >= chairs { return :no_chair }
+  }
+
+  none
+}
+
+pub fn Day.add(edit self, wanted: Appointment, chairs: Int) {
+  claim succeeds == has_room_for(old self, wanted, chairs)
+  claim if succeeds { @appointments == old @appointments + [wanted] } else { self == old self }
+
+  // These are the harms, whatever has_room_for says.
+  claim if is_double_booked(self) { is_double_booked(old self) }
+  claim every minute: Int {
+    @chairs_in_use(minute) <= max(chairs, (old self).chairs_in_use(minute))
+  }
+
+  if @obstacle_to(wanted, chairs) is some(obstacle) { fail obstacle }
+  @appointments.push(wanted)
+}
+
+// ## What the claims mean
+
+spec fn needs(booked: Appointment, stylist_id: Str, minute: Int) -> Bool {
+  booked.stylist_id == stylist_id and is_working(booked.start, booked.treatment.stages, minute)
+}
+
+spec fn is_seated(booked: Appointment, minute: Int) -> Bool {
+  booked.start <= minute < booked.start + booked.treatment.stages.sum(stage => stage.minutes)
+}
+
+spec fn need_one_stylist_at_once(first: Appointment, second: Appointment) -> Bool {
+  any minute: Int {
+    needs(first, second.stylist_id, minute) and needs(second, second.stylist_id, minute)
+  }
+}
+
+spec fn is_double_booked(day: Day) -> Bool {
+  any i in 0..day.appointments.size {
+    any j in 0..i {
+      need_one_stylist_at_once(day.appointments[j], day.appointments[i])
+    }
+  }
+}
+
+spec fn has_room_for(day: Day, wanted: Appointment, chairs: Int) -> Bool {
+  is_stylist_free = every booked in day.appointments {
+    not need_one_stylist_at_once(booked, wanted)
+  }
+
+  is_stylist_in = every off in day.time_off {
+    every minute in off.span.from..off.span.to { not needs(wanted, off.stylist_id, minute) }
+  }
+
+  has_chair = every minute: Int {
+    if is_seated(wanted, minute) { day.chairs_in_use(minute) < chairs }
+  }
+
+  is_stylist_free and is_stylist_in and has_chair
+}
