@@ -2,11 +2,15 @@ import calls { Edit }
 import server/access_test { Customer }
 import server/scenarios { TestClient, anonymous }
 import server/two_worlds
+import ../share/stages { coloring }
 import ../share/stylist { Stylist, usual_week }
 import ./account { signed_in }
+import ./fixture { add_treatment, booking_of, set_up, tuesday }
 import ./main { play }
 import ./people { invited }
 import ./stylists
+
+import ./schedule { at }
 
 // This finds each export by itself, and fails if a stylist can see or change what's another's, or
 // if anyone can use what's for a higher role.
@@ -50,7 +54,7 @@ fn set_up_users(name: Str) -> Customer {
     staff: [copy owner, copy clerk],  // They may see every user's data.
     staff_only: [
       "/_calls/people/*", "/_calls/treatments/*", "/_calls/salon/update", "/_calls/salon/zones",
-      "/_calls/stylists/*",
+      "/_calls/stylists/*", "/_calls/booking/*",
     ],
     refused: [(signed_out, "/_calls/account/me"), (clerk, only_for_owners)],
     leavers: [(leaver, owner.new_call(Server.people.set_disabled(leaver_id, true)))],
@@ -62,4 +66,7 @@ fn set_up_stylist(owner: TestClient, name: Str, account_id: Str) {
   details = Stylist { name, week: usual_week, account_id }
   stylist_id = owner.send(Server.stylists.add(details))
   _ = owner.send(Server.stylists.update(stylist_id, Edit.of(details, details)))
+  set_up(owner, 50)
+  color = add_treatment(owner, coloring())
+  _ = owner.send(booking_of("client-of-{name}", color, stylist_id, at(10), date: tuesday))
 }

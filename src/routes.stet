@@ -13,6 +13,8 @@ import ./salon
 
 import ./stylists
 
+import ./booking
+
 // To keep one user from filling the server, add `calls_per_tenant` (`stet doc OVERLOAD`).
 pub fn config() -> http.Config {
   http.Config {
@@ -23,6 +25,7 @@ pub fn config() -> http.Config {
 // A file's add_routes serves its queries and mutations.
 pub fn add(edit router: backend.Router) {
   account.add_routes(edit router)
+  booking.add_routes(edit router)
   people.add_routes(edit router)
   reset.add_routes(edit router)
   salon.add_routes(edit router)

@@ -1,8 +1,9 @@
 // The salon's name, chairs and time zone.
 import calls { Edit }
 import tzdata
-import server/backend { Staff, User }
+import server/backend { Staff, Tx, User }
 import ../share/stages { Label }
+import ../share/wording { clock_text, date_text }
 import ./access
 import ./state { Chairs, Salon, State }
 
@@ -22,13 +23,25 @@ export query zones(staff: Staff) -> List<Text> {
   tzdata.names().filter(name => name == "UTC" or (name.has('/') and not name.starts_with("Etc/")))
 }
 
-export mutation update(staff: Staff, edit db: State, change: Edit<Settings>) -> Settings {
+export mutation update(
+  staff: Staff,
+  edit db: State,
+  edit tx: Tx,
+  change: Edit<Settings>,
+) -> Settings {
   access.check_owner(staff)
   Settings { name, chairs, zone } = change.over(shown(db.salon))
   if tzdata.load(zone) is none {
     fail calls.invalid("Choose a time zone from the list.", field: "zone")
   }
 
-  db.salon = Salon { name, chairs, zone, is_set_up: true }
+  changed = Salon { name, chairs, zone, is_set_up: true }
+  if state.first_shortage(db.days, changed, tx.now) is some(busy) {
+    needed = db.day(busy.date).chairs_in_use(busy.minute)
+    problem = "{needed} chairs are needed on {date_text(busy.date)} at {clock_text(busy.minute)}."
+    fail calls.invalid("{problem} Move or cancel an appointment first.", field: "chairs")
+  }
+
+  db.salon = changed
   shown(db.salon)
 }

@@ -1,6 +1,6 @@
 // One day of the appointment book, and the checks that keep its stylists and chairs from being
 // booked twice. The claims are in terms of single minutes, as the brief is.
-import ../share/spans { Minute, Span, minutes_in_day }
+import ../share/spans { Minute, Span }
 import ../share/stages { Label, Treatment, is_working, total_minutes, working_spans }
 
 pub type Note = Text where it.char_count() <= 500, "Keep the note to 500 characters."

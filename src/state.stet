@@ -1,13 +1,18 @@
 // What the server saves, and the rules that it follows. Rows are held in memory, and each change is
 // synced to a log on disk before the reply is sent.
+import time { Date }
 import tzdata
 import server/members
+import server/private_rows { Private }
 import server/saved_state
 import server/store
-import ../share/spans { SalonTime, minute_of }
+import ../share/spans { SalonTime, minute_of, minutes_in_day }
 import ../share/stages { Label, Treatment }
 import ../share/stylist { Stylist }
 import ./roles { Role }
+
+import ./rules
+import ./schedule { Appointment, Day }
 
 // A form shows the message that follows each `where`.
 pub type UserName = Text
@@ -36,16 +41,56 @@ pub StylistIndexes is store.Indexes<Text, Stylist> {
   }
 }
 
+pub type Phone = Text where it.char_count() <= 30, "Enter a phone number of up to 30 characters."
+
+pub data Client { name: Label, phone: Phone }
+
+// This owns every client's private row. Only access.stet can look inside one.
+pub const front_desk = "front desk"
+
+pub data DayIndexes { appointment: store.Index<Text> }
+
+pub DayIndexes is store.Indexes<Date, Day> {
+  fn add_keys(edit self, _date: Date, day: Day) {
+    for booked in day.appointments { @appointment.add_unique(booked.id) }
+  }
+}
+
+// A whole day is one row, since its appointments compete for the same stylists and chairs.
+pub type Days = store.Table<Date, Day, store.InMemory, DayIndexes>
+
 pub type State {
   pub salon: Salon = Salon {},
 
   // By user id. Show these to others, and not email addresses.
   pub names: store.Table<Text, UserName> = store.Table(),
-  pub treatments: store.Table<Text, Treatment> = store.Table(),  // by id
+  pub treatments: store.Table<Text, Treatment> = store.Table(),
   pub stylists: store.Table<Text, Stylist, store.InMemory, StylistIndexes> = store.Table(),
+  pub clients: store.Table<Text, Private<Client>> = store.Table(),
+  pub days: Days = store.Table(),
 }
 
 pub State is store.Tables
+
+pub fn State.day(self, date: Date) -> Day { @days.get(date) else Day {} }
+
+pub fn State.find_appointment(self, id: Str) -> (Date, Appointment)? {
+  (date, day) = try @days.find(it => it.appointment, id)
+  (date, try day.appointments.first_where(booked => booked.id == id))
+}
+
+// Returns the first minute, from now on, in which this salon would have more clients than chairs.
+pub fn first_shortage(days: Days, salon: Salon, now: Moment) -> SalonTime? {
+  present = salon.time_at(now)
+  for row in days.all().from(present.date) {
+    (date, day) = (row.key(), row.value())
+    for minute in present.minutes_gone(date)..minutes_in_day {
+      if day.chairs_in_use(minute) > salon.chairs { return SalonTime { date, minute } }
+    }
+  }
+
+  none
+}
 
 pub const database = saved_state.Database<State>.new()
 
@@ -64,18 +109,39 @@ pub State is saved_state.Stored {
   keeps_jobs = true
   staff_role = Role.receptionist.rank()  // The lowest rank for an export that takes `Staff`.
 
-  // This runs after every change, whichever mutation made it. If a rule is broken, nothing is
-  // saved.
+  // This runs after every change, and if a rule is broken, nothing is saved. Where a rule has a
+  // `proved require`, it's also proved that no mutation breaks it.
   fn rules(before: State, after: State, edit tx: saved_state.Tx) {
-    State { salon, names, treatments, stylists } = after
+    kept_stylists = tx.keeps_rule(
+      "a stylist is never needed by two clients at once",
+      rules.no_double_booking(before, after),
+    )
+    proved require kept_stylists
+
+    kept_seats =
+      tx.keeps_rule("every client has a chair", rules.new_clients_have_chairs(before, after))
+    proved require kept_seats
+
+    kept_chairs = tx.keeps_rule(
+      "a chair that's needed isn't taken away",
+      rules.needed_chairs_stay(before, after, tx.now),
+    )
+    proved require kept_chairs
+
+    kept_days = tx.keeps_rule(
+      "editing a treatment changes no appointment",
+      rules.treatments_leave_days_alone(before, after),
+    )
+    proved require kept_days
+
+    tx.guard_rule("an appointment keeps its treatment", rules.booked_treatments_stay(before, after))
+
     is_owner = tx.role >= Role.owner.rank()
+    only_own_name = after.names.all_changes(before.names, (id, _, _) => id == tx.user_id)
+    tx.guard_rule("only the owner can set someone else's name", is_owner or only_own_name)
+    tx.guard_rule("only the owner sets up the salon", is_owner or rules.same_setup(before, after))
 
-    only_own_name = names.all_changes(before.names, (member_id, _, _) => member_id == tx.user_id)
-    tx.guard_rule("only the owner can set someone else's name", only_own_name or is_owner)
-
-    same_setup = salon == before.salon
-      and treatments.all_changes(before.treatments, (_, _, _) => false)
-      and stylists.all_changes(before.stylists, (_, _, _) => false)
-    tx.guard_rule("only the owner sets up the salon", same_setup or is_owner)
+    is_at_desk = tx.role >= Role.receptionist.rank()
+    tx.guard_rule("only the front desk books", is_at_desk or rules.same_bookings(before, after))
   }
 }

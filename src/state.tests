@@ -4,10 +4,21 @@ import ../share/stages { coloring, haircut }
 
 import ../share/stylist { usual_week }
 
+import ./fixture { monday, tuesday }
+import ./schedule { appointment, at, day_with_color }
+
 fn sample_state() -> State {
   var sample = State {}
   sample.treatments.insert("color", coloring())
+  sample.salon.chairs = 2
+  sample.days.insert(monday, day_with_color())
+  force(edit sample, appointment("tia", haircut(), at(9, 30)))
   sample
+}
+
+// Books an appointment on Monday without any of the usual checks.
+fn force(edit db: State, booked: Appointment) {
+  _ = db.days.update(monday, day => day.appointments.push(booked))
 }
 
 // Returns the rule that Ann would break by making this edit to the sample, if she had this role.
@@ -33,4 +44,42 @@ test "only the owner sets up the salon" {
   expect broken_rule(role, db => db.treatments.remove("color")) == expected
   sam = Stylist { name: "Sam", week: usual_week }
   expect broken_rule(role, db => db.stylists.put("sam", sam)) == expected
+}
+
+test "only the front desk books" {
+  cut = appointment("sam", haircut(), at(14))
+  expect broken_rule(:receptionist, db => force(edit db, cut)) is none
+  expect broken_rule(:stylist, db => force(edit db, cut)) == "only the front desk books"
+  expect broken_rule(:stylist, db => db.days.remove(monday)) == "only the front desk books"
+}
+
+test "a stylist is never needed by two clients at once" {
+  expect broken_rule(:owner, db => force(edit db, appointment("sam", haircut(), at(10, 59))))
+    == "a stylist is never needed by two clients at once"
+}
+
+test "every client has a chair" {
+  expect broken_rule(:owner, db => force(edit db, appointment("sam", haircut(), at(9, 45))))
+    == "every client has a chair"
+  expect broken_rule(:owner, db => { db.salon.chairs = 1 })
+    == "a chair that's needed isn't taken away"
+}
+
+test "editing a treatment changes no appointment" {
+  broken = broken_rule(:owner, db => {
+    db.treatments.remove("color")
+    db.days.remove(monday)
+  })
+
+  expect broken == "editing a treatment changes no appointment"
+}
+
+test "an appointment keeps its treatment, even on another day" {
+  date = each(monday, tuesday)
+  broken = broken_rule(:owner, db => {
+    db.days.remove(monday)
+    db.days.put(date, Day { appointments: [appointment("sam", haircut(), at(9))] })
+  })
+
+  expect broken == "an appointment keeps its treatment"
 }

@@ -1,0 +1,70 @@
+// Booking appointments. Changes are made one at a time, so if two receptionists book at once, the
+// second is checked against what the first has saved.
+import calls { CallError, Seen }
+import time { Date }
+import server/backend { Staff, Tx }
+import ../share/spans { Minute }
+import ../share/wording { date_text, span_text }
+import ./clients
+import ./schedule { Appointment, Note, Obstacle }
+import ./state { State }
+import ./stylists
+import ./treatments
+
+pub data Slot { date: Date, stylist_id: Text, start: Minute }
+
+// allow(mass-assignment): the treatment that was seen is only compared, and never saved.
+export mutation book(
+  _: Staff,
+  edit db: State,
+  edit tx: Tx,
+  seen: Seen<treatments.Listed>,
+  slot: Slot,
+  client: clients.Choice,
+  note: Note,
+) -> Text {
+  listed = treatments.find(db, seen.value.id)
+  seen.check_unchanged(
+    listed,
+    message: "That treatment has just been edited. Check the times again.",
+  )
+
+  wanted = Appointment {
+    id: tx.new_id(),
+    client_id: clients.find_or_add(edit db, edit tx, client),
+    stylist_id: slot.stylist_id,
+    treatment: listed.treatment,
+    start: slot.start,
+    note,
+  }
+
+  place(edit db, tx.now, slot.date, wanted)
+  wanted.id
+}
+
+fn place(edit db: State, now: Moment, date: Date, wanted: Appointment) {
+  if wanted.start < db.salon.time_at(now).minutes_gone(date) {
+    fail calls.invalid("That time has already passed.")
+  }
+
+  stylist = stylists.find(db, wanted.stylist_id)
+  shift = stylist.shift_on(date)
+    else fail calls.invalid("{stylist.name} isn't working on {date_text(date)}.")
+  if wanted.start < shift.from or wanted.span().to > shift.to {
+    fail calls.invalid("{stylist.name} only works {span_text(shift)} that day.")
+  }
+
+  var day = db.day(date)
+  day.add(wanted, db.salon.chairs) catch obstacle { fail refusal(obstacle, stylist.name) }
+  db.days.put(date, day)
+}
+
+fn refusal(obstacle: Obstacle, stylist: Str) -> CallError {
+  reason: Text = match obstacle {
+    :stylist_busy => "{stylist} is needed by another client then."
+    :stylist_away => "{stylist} has time off then."
+    :no_chair => "Every chair is taken for part of that time."
+  }
+
+  calls.invalid("{reason} Choose another time.")
+}

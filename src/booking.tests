@@ -1,0 +1,105 @@
+import tasks
+import server/scenarios { anonymous, wait }
+import ./fixture { booking_of, monday, open_salon, saturday, set_up, tuesday }
+import ./main { play }
+import ./schedule { at }
+
+with scenarios
+
+test "of several receptionists who book one stylist at once, just one succeeds" {
+  play(() => {
+    salon = open_salon(chairs: 9)
+    desks = [copy salon.rita, copy salon.owner]
+    simulate(only: [], () => {
+      replies = tasks.map_index(4, i => {
+        desks[i % 2].post_call(booking_of("Client {i}", salon.cut, salon.sam, at(10, i * 5)))
+      })
+
+      expect replies.count(reply => reply.status() == 200) == 1
+      expect replies.count(reply => reply.contains("Sam is needed by another client then.")) == 3
+    })
+  })
+}
+
+test "of two who book the last chair at once, just one succeeds" {
+  play(() => {
+    salon = open_salon(chairs: 2)
+    _ = salon.rita.send(booking_of("Cleo", salon.color, salon.sam, at(10)))
+    (desks, team) = ([copy salon.rita, copy salon.owner], [copy salon.sam, copy salon.tia])
+    simulate(only: [], () => {
+      replies = tasks.map_index(
+        2,
+        i => desks[i].post_call(booking_of("Client {i}", salon.cut, team[i], at(10, 30))),
+      )
+      expect replies.count(reply => reply.status() == 200) == 1
+      expect replies.count(reply => reply.contains("Every chair is taken")) == 1
+    })
+  })
+}
+
+test "a booking is saved once, even if the server crashes or its disk fails" {
+  play(() => {
+    salon = open_salon()
+    same_call = salon.rita.with_header("idempotency-key", "cleo")
+    cleo = booking_of("Cleo", salon.color, salon.sam, at(10), date: tuesday)
+    _ = simulate(() => same_call.post_call(cleo))
+    _ = same_call.send(cleo)
+    expect salon.rita.send(cleo) fails e and e.message.starts_with("Sam is needed")
+    _ = salon.rita.send(booking_of("Dev", salon.cut, salon.sam, at(10, 30), date: tuesday))
+  })
+}
+
+test "the whole appointment has to be within the stylist's hours" {
+  play(() => {
+    salon = open_salon()
+    for start in [at(8, 59), at(16, 31), at(23, 59)] {
+      outside = booking_of("Dev", salon.cut, salon.sam, start, date: tuesday)
+      expect salon.rita.send(outside) fails e and e.message == "Sam only works 9:00–17:00 that day."
+    }
+
+    expect salon.rita.send(booking_of("Dev", salon.cut, salon.sam, at(10), date: saturday)) fails e
+      and e.message == "Sam isn't working on Saturday, March 6."
+    for start in [at(9), at(16, 30)] {
+      _ = salon.rita.send(booking_of("Dev", salon.cut, salon.sam, start, date: tuesday))
+    }
+  })
+}
+
+test "nothing is booked in the past, by the salon's own clock" {
+  play(() => {
+    salon = open_salon()
+    set_up(salon.owner, 2, zone: "Europe/Berlin")
+    wait(24h)  // It's now Tuesday at 10:00 there.
+    for (date, start) in [(monday, at(16)), (tuesday, at(9, 59))] {
+      expect salon.rita.send(booking_of("Dev", salon.cut, salon.sam, start, date: date)) fails e
+        and e.message == "That time has already passed."
+    }
+
+    _ = salon.rita.send(booking_of("Dev", salon.cut, salon.sam, at(10), date: tuesday))
+  })
+}
+
+test "a chair can't be taken away until the clients who need it have gone" {
+  play(() => {
+    salon = open_salon(chairs: 3)
+    _ = salon.rita.send(booking_of("Cleo", salon.color, salon.sam, at(10), date: tuesday))
+    _ = salon.rita.send(booking_of("Dev", salon.cut, salon.sam, at(10, 30), date: tuesday))
+    set_up(salon.owner, 2)
+    expect set_up(salon.owner, 1) fails e
+      and e.message.starts_with("2 chairs are needed on Tuesday, March 2 at 10:30.")
+    wait(25h + 59m)
+    expect set_up(salon.owner, 1) fails e and e.message.contains("at 10:59.")
+    wait(1m)
+    set_up(salon.owner, 1)
+    _ = salon.rita.send(booking_of("Eve", salon.cut, salon.tia, at(12), date: tuesday))
+  })
+}
+
+test "a stylist or a stranger can't book" {
+  play(() => {
+    salon = open_salon()
+    call = booking_of("Dev", salon.cut, salon.sam, at(10))
+    expect salon.as_sam.send(call) fails e and e.kind is :forbidden
+    expect anonymous().send(call) fails e and e.kind is :signed_out
+  })
+}

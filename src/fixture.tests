@@ -1,0 +1,60 @@
+// The salon in which most scenes take place. They begin on Monday, March 1, at 9:00.
+import calls { Edit, ExportCall, Seen }
+import time { Date }
+import server/scenarios { TestClient }
+import ../share/spans { Minute }
+import ../share/stages { Treatment, coloring, haircut }
+import ../share/stylist { Stylist, usual_week }
+import ./account { signed_in }
+import ./booking { Slot }
+import ./clients
+import ./people { invited }
+import ./salon { Settings }
+import ./stylists
+import ./treatments { Listed }
+
+pub const monday = Date { year: 2027, month: 3, day: 1 }
+pub const tuesday = Date { year: 2027, month: 3, day: 2 }
+pub const saturday = Date { year: 2027, month: 3, day: 6 }
+
+// Rita is a receptionist. Sam and Tia are stylists, who work from 9:00 to 17:00 on weekdays.
+pub data Fixture {
+  owner: TestClient,
+  rita: TestClient,
+  as_sam: TestClient,
+  sam: Text,
+  tia: Text,
+  color: Listed,
+  cut: Listed,
+}
+
+pub fn open_salon(chairs: Int = 2) -> Fixture {
+  (owner, (rita, _), (as_sam, account_id)) =
+    (signed_in("owner"), invited("rita", :receptionist), invited("sam"))
+  set_up(owner, chairs)
+  sam = owner.send(Server.stylists.add(Stylist { name: "Sam", week: usual_week, account_id }))
+  tia = owner.send(Server.stylists.add(Stylist { name: "Tia", week: usual_week }))
+  (color, cut) = (add_treatment(owner, coloring()), add_treatment(owner, haircut()))
+  Fixture { owner, rita, as_sam, sam, tia, color, cut }
+}
+
+pub fn set_up(owner: TestClient, chairs: Int, zone: Str = "UTC") {
+  saved = owner.send(Server.salon.settings())
+  _ = owner.send(Server.salon.update(Edit.of(saved, Settings { name: "Fringe", chairs, zone })))
+}
+
+pub fn add_treatment(owner: TestClient, treatment: Treatment) -> Listed {
+  Listed { id: owner.send(Server.treatments.add(treatment)), treatment }
+}
+
+// The call that books a new client.
+pub fn booking_of(
+  name: Str,
+  treatment: Listed,
+  stylist_id: Str,
+  start: Minute,
+  date: Date = monday,
+) -> ExportCall<Text> {
+  client = clients.Choice.first_visit(clients.Details { name, phone: "555 0142" })
+  Server.booking.book(Seen.of(treatment), Slot { date, stylist_id, start }, client, "")
+}

@@ -1,0 +1,59 @@
+// What each rule in `State.rules` tests, given the State before a change and after it.
+import ../share/spans { minutes_in_day }
+import ./schedule { Day }
+import ./state { State }
+
+pub fn same_setup(before: State, after: State) -> Bool {
+  after.salon == before.salon
+    and after.treatments.all_changes(before.treatments, (_, _, _) => false)
+    and after.stylists.all_changes(before.stylists, (_, _, _) => false)
+}
+
+pub fn same_bookings(before: State, after: State) -> Bool {
+  after.clients.all_changes(before.clients, (_, _, _) => false)
+    and after.days.all_changes(
+      before.days,
+      (date, _, _) => after.day(date).appointments == before.day(date).appointments,
+    )
+}
+
+pub fn no_double_booking(before: State, after: State) -> Bool {
+  after.days.all_changes(before.days, (date, _, _) => {
+    not after.day(date).has_double_booking() or before.day(date).has_double_booking()
+  })
+}
+
+// A minute in the past may have more clients than there are chairs now, but it can't gain any.
+pub fn new_clients_have_chairs(before: State, after: State) -> Bool {
+  after.days.all_changes(before.days, (date, _, _) => {
+    has_chairs_for_additions(before.day(date), after.day(date), after.salon.chairs)
+  })
+}
+
+fn has_chairs_for_additions(before: Day, after: Day, chairs: Int) -> Bool {
+  for minute in 0..minutes_in_day {
+    if after.chairs_in_use(minute) > max(chairs, before.chairs_in_use(minute)) { return false }
+  }
+
+  true
+}
+
+// A new time zone counts too, since it can turn the clock back.
+pub fn needed_chairs_stay(before: State, after: State, now: Moment) -> Bool {
+  after.salon == before.salon or state.first_shortage(after.days, after.salon, now) is none
+}
+
+pub fn treatments_leave_days_alone(before: State, after: State) -> Bool {
+  after.treatments.all_changes(before.treatments, (_, _, _) => false)
+    or after.days.all_changes(before.days, (_, _, _) => false)
+}
+
+// This follows an appointment to another day too.
+pub fn booked_treatments_stay(before: State, after: State) -> Bool {
+  after.days.all_changes(before.days, (date, _, _) => {
+    after.day(date).appointments.all(booked => {
+      (_, earlier) = before.find_appointment(booked.id) else return true
+      earlier.treatment == booked.treatment
+    })
+  })
+}
