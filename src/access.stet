@@ -1,8 +1,28 @@
 // Who may see and do what. Queries and mutations ask here, and don't test the user themselves.
 import calls
-import server/backend { Staff }
+import server/backend { Staff, User }
+import server/private_rows
 import ./roles { Role }
+import ./schedule { Appointment }
+import ./state { State, front_desk }
 
 pub fn check_owner(staff: Staff) {
   if staff.role < Role.owner.rank() { fail calls.forbidden("Only the owner can do that.") }
+}
+
+pub fn sees_whole_salon(user: User) -> Bool { user.role >= Role.receptionist.rank() }
+
+pub fn sees_day_of(db: State, user: User, stylist_id: Str) -> Bool {
+  sees_whole_salon(user) or db.stylists.get(stylist_id)?.account_id == user.id
+}
+
+// The name is all that a stylist gets to know of their client.
+pub fn client_name(db: State, user: User, booked: Appointment) -> Text {
+  claim if succeeds and user.role < Role.receptionist.rank() {
+    db.stylists.row(booked.stylist_id) is some(stylist) and stylist.account_id == user.id
+  }
+
+  if not sees_day_of(db, user, booked.stylist_id) { fail calls.not_found() }
+  stored = db.clients.get(booked.client_id) else panic("a client is never removed")
+  stored.read(private_rows.read_as(front_desk))?.name else panic("the desk owns every client")
 }

@@ -15,6 +15,8 @@ import ./stylists
 
 import ./booking
 
+import ./days
+
 // To keep one user from filling the server, add `calls_per_tenant` (`stet doc OVERLOAD`).
 pub fn config() -> http.Config {
   http.Config {
@@ -26,6 +28,7 @@ pub fn config() -> http.Config {
 pub fn add(edit router: backend.Router) {
   account.add_routes(edit router)
   booking.add_routes(edit router)
+  days.add_routes(edit router)
   people.add_routes(edit router)
   reset.add_routes(edit router)
   salon.add_routes(edit router)

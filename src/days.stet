@@ -1,0 +1,76 @@
+// A day of the appointment book, as one person may see it.
+import time { Date }
+import server/backend { Now, User }
+import ../share/spans { Minute, SalonTime, Span, minutes_in_day }
+import ../share/stages { Treatment }
+import ./access
+import ./schedule { Appointment, Day }
+import ./state { State }
+import ./stylists
+
+pub data Visit { key id: Text, client: Text, treatment: Treatment, start: Minute, note: Text }
+
+pub data Absence { key id: Text, span: Span, reason: Text }
+
+pub data Column {
+  key stylist_id: Text,
+  name: Text,
+  shift: Span?,
+  visits: List<Visit>,
+  absences: List<Absence>,
+}
+
+// A stretch of time in which this many chairs are taken.
+pub data ChairUse { span: Span, taken: Int }
+
+pub data Seating { chairs: Int, stretches: List<ChairUse> }
+
+// A stylist gets just their own column, and no seating.
+pub data DayPlan { date: Date, now: SalonTime, columns: List<Column>, seating: Seating? }
+
+// With no date, this gives today.
+export query plan(user: User, db: State, now: Now, date: Date?) -> DayPlan {
+  present = db.salon.time_at(now)
+  var shown = DayPlan { date: date else present.date, now: present, columns: [], seating: none }
+  day = db.day(shown.date)
+  for listed in stylists.by_name(db) {
+    if access.sees_day_of(db, user, listed.id) {
+      shown.columns.push(column(db, user, listed, shown.date, day))
+    }
+  }
+
+  if access.sees_whole_salon(user) {
+    shown.seating = Seating { chairs: db.salon.chairs, stretches: chair_uses(day) }
+  }
+
+  shown
+}
+
+fn column(db: State, user: User, listed: stylists.Listed, date: Date, day: Day) -> Column {
+  own = day.appointments.filter(booked => booked.stylist_id == listed.id)
+  time_off = day.time_off.filter(off => off.stylist_id == listed.id)
+  Column {
+    stylist_id: listed.id,
+    name: listed.stylist.name,
+    shift: listed.stylist.shift_on(date),
+    visits: own.sorted_by(booked => booked.start).map(booked => visit(db, user, booked)),
+    absences: time_off.map(off => Absence { id: off.id, span: off.span, reason: off.reason }),
+  }
+}
+
+pub fn visit(db: State, user: User, booked: Appointment) -> Visit {
+  Appointment { id, treatment, start, note, .. } = booked
+  Visit { id, client: access.client_name(db, user, booked), treatment, start, note }
+}
+
+fn chair_uses(day: Day) -> List<ChairUse> {
+  var stretches = List<ChairUse>(), from = 0
+  for to in 1..=minutes_in_day {
+    taken = day.chairs_in_use(from)
+    if day.chairs_in_use(to) == taken { continue }
+    if taken > 0 { stretches.push(ChairUse { span: Span { from, to }, taken }) }
+    from = to
+  }
+
+  stretches
+}
