@@ -14,6 +14,12 @@ pub fn Span.size(self) -> Int { @to - @from }
 
 pub fn Span.has(self, minute: Int) -> Bool { @from <= minute < @to }
 
+// Returns the part that's in both, which may have no minutes.
+pub fn Span.within(self, other: Span) -> Span {
+  from = max(@from, other.from)
+  Span { from, to: max(from, min(@to, other.to)) }
+}
+
 pub fn Span.overlaps(self, other: Span) -> Bool {
   claim result == any minute: Int { @has(minute) and other.has(minute) }
 

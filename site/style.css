@@ -49,3 +49,7 @@ h2 { font-size: 1.3rem }
   background: repeating-linear-gradient(135deg, var(--card) 0 5px, var(--tone-stripe) 5px 9px);
   print-color-adjust: exact;
 }
+
+.date-picker { --gap: .35rem; flex-wrap: nowrap }
+.date-picker input { width: 9.5rem }
+@media print { .date-picker { display: none } }

@@ -13,6 +13,8 @@ import ./salon { Settings }
 import ./stylists
 import ./treatments { Listed }
 
+import ./schedule { at }
+
 pub const monday = Date { year: 2027, month: 3, day: 1 }
 pub const tuesday = Date { year: 2027, month: 3, day: 2 }
 pub const saturday = Date { year: 2027, month: 3, day: 6 }
@@ -57,4 +59,11 @@ pub fn booking_of(
 ) -> ExportCall<Text> {
   client = clients.Choice.first_visit(clients.Details { name, phone: "555 0142" })
   Server.booking.book(Seen.of(treatment), Slot { date, stylist_id, start }, client, "")
+}
+
+// Sam cuts Dev's hair while Cleo's color develops. With Tia's client, that takes three chairs.
+pub fn book_morning(salon: Fixture) {
+  _ = salon.rita.send(booking_of("Dev", salon.cut, salon.sam, at(10, 30)))
+  _ = salon.rita.send(booking_of("Cleo", salon.color, salon.sam, at(10)))
+  _ = salon.rita.send(booking_of("Eve", salon.cut, salon.tia, at(10, 45)))
 }

@@ -15,6 +15,8 @@ import ./salon_screen
 
 import ./stylists_screen
 
+import ./day_screen
+
 // The page's settings, which an ordinary app leaves as they are.
 const config = site.Config {}
 

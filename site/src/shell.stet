@@ -16,10 +16,19 @@ pub view Shell(children: view()) in Layout {
   // This keeps every screen up to date with what the others are doing.
   task live { await Server.follow_changes() }
 
+  // The server says what time it is in the salon, so the screens have to ask again as it passes.
+  task follow_clock {
+    loop {
+      await sleep(1m)
+      Server.refresh()
+    }
+  }
+
   <div class="shell side">
     <header>
       <a class="brand" href="/"><Icon name={icons.scissors}/>{@settings.name}</a>
       <nav>
+        <NavLink section=""><Icon name={icons.calendar_days}/>"Day"</NavLink>
         if @me.role is not :stylist {
           <NavLink section="treatments"><Icon name={icons.palette}/>"Treatments"</NavLink>
           <NavLink section="stylists"><Icon name={icons.users}/>"Stylists"</NavLink>

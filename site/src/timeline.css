@@ -1,0 +1,77 @@
+.timeline {
+  display: flex;
+  flex-wrap: nowrap;
+  align-items: flex-start;
+  border: 1px solid var(--border);
+  border-radius: var(--radius);
+  background: var(--card);
+  font-variant-numeric: tabular-nums;
+  isolation: isolate;
+}
+
+@media screen {
+  .timeline { overflow: auto; max-height: max(26rem, 100dvh - var(--above-timeline, 14rem)); scroll-padding-block: 6rem 2rem }
+}
+
+header {
+  position: sticky;
+  top: 0;
+  z-index: 3;
+  display: grid;
+  align-content: center;
+  height: 3.5rem;
+  padding-inline: .75rem;
+  border-bottom: 1px solid var(--border);
+  background: var(--card);
+}
+
+header > * { overflow: hidden; white-space: nowrap; text-overflow: ellipsis }
+header small { color: var(--muted-foreground) }
+.track { position: relative }
+.track > div { position: absolute; left: 0; width: 100% }
+
+.ruler { position: sticky; left: 0; z-index: 4; flex: 0 0 3.25rem; background: var(--card) }
+.ruler .track > div { padding: .15rem .5rem; box-shadow: 0 -1px var(--border); color: var(--muted-foreground); font-size: .75rem; text-align: end }
+
+.stylist { flex-basis: 0; border-left: 1px solid var(--border) }
+.stylist .track { background: var(--secondary) }
+.shift { background: var(--card) }
+
+/* These are the lines of the hours, which are 120px apart. */
+.stylist .track::after {
+  content: "";
+  position: absolute;
+  inset: 0;
+  background: linear-gradient(transparent 119px, var(--border) 0) 0 0 / 100% 120px;
+}
+
+.now { z-index: 2; background: var(--primary-text); opacity: .7; pointer-events: none }
+
+.visit { z-index: 1; padding: 0 3px 1px }
+
+.stages {
+  display: flex;
+  flex-direction: column;
+  height: 100%;
+  overflow: hidden;
+  border: 1px solid var(--tone-edge);
+  border-radius: 7px;
+  text-decoration: none;
+}
+
+.marked .stages { outline: 3px solid var(--primary-text); box-shadow: 0 4px 16px #0004 }
+.stage { container-type: size; flex-basis: 0; min-height: 0; padding-inline: .4rem; overflow: hidden; font-size: .75rem; line-height: 15px }
+.stage > * { display: block; overflow: hidden; white-space: nowrap; text-overflow: ellipsis }
+.stage > :first-child { margin-top: 2px }
+.stage b { font-weight: 600; font-size: .8rem }
+
+/* A line that would be cut in half is left out. */
+@container (height < 31px) { .stage > :nth-child(2) { opacity: 0 } }
+@container (height < 15px) { .stage > *, .chair-use span { opacity: 0 } }
+
+.chairs { flex: 0 0 5rem; border-left: 1px solid var(--border) }
+.chair-use { container-type: size; display: grid; grid-template: 100% / 1fr 1.6rem; color: var(--muted-foreground); font-size: .72rem }
+.chair-use span { order: 1; place-self: center }
+.chair-use i { background: color-mix(in oklch, var(--primary-text) 22%, transparent) }
+.chair-use.full { color: var(--primary-text); font-weight: 700 }
+.chair-use.full i { background: color-mix(in oklch, var(--primary-text) 70%, transparent) }

@@ -1,0 +1,142 @@
+// A day drawn from top to bottom, with a column for each stylist.
+import ../../share/spans { Span }
+import ../../share/stages { stage_span }
+import ../../share/wording { clock_text, length_text, span_text }
+import ../../src/days { Column, DayPlan, Seating, Visit }
+import ./lanes { Lane }
+import ./visits { minutes_of_work, span_of }
+
+const pixels_per_minute = 2
+
+// The visit whose id is `marked` stands out from the rest.
+pub view Timeline(plan: DayPlan, marked: Str = "") {
+  live hours = shown_hours(plan.columns)
+
+  <div class="timeline" role="group" aria-label="Timeline" tabindex="0">
+    <Ruler hours={@hours}/>
+    for column in plan.columns {
+      <StylistColumn plan={plan} column={column} hours={@hours} marked={marked}/>
+    }
+    if plan.seating is some(seating) { <ChairColumn seating={seating} hours={@hours}/> }
+  </div>
+}
+
+// Returns the whole hours that cover every shift and visit. Time off is cut to fit them.
+fn shown_hours(columns: [Column]) -> Span {
+  spans = columns.filter_map(column => column.shift)
+    + columns.flat_map(column => column.visits.map(span_of))
+  from = spans.map(span => span.from).min() else 0
+  to = spans.map(span => span.to).max() else 0
+  Span { from: from / 60 * 60, to: to.ceil_div(60) * 60 }
+}
+
+fn pixels(minutes: Int) -> Int { minutes * pixels_per_minute }
+
+// Covers the part of its track that stands for `span`.
+view Block(span: Span, hours: Span, children: view(), ...div) {
+  live part = span.within(hours)
+
+  if @part.size() > 0 {
+    <div
+      style.top="{pixels(@part.from - hours.from)}px"
+      style.height="{pixels(@part.size())}px"
+      ...
+    >
+      children()
+    </div>
+  }
+}
+
+view Ruler(hours: Span) {
+  <div class="ruler" aria-hidden="true">
+    <header></header>
+    <div class="track" style.height="{pixels(hours.size())}px">
+      for hour in hours.from / 60..hours.to / 60 {
+        <Block span={Span { from: hour * 60, to: hour * 60 + 60 }} hours={hours}>
+          {clock_text(hour * 60)}
+        </Block>
+      }
+    </div>
+  </div>
+}
+
+view StylistColumn(plan: DayPlan, column: Column, hours: Span, marked: Str) {
+  live placed = lanes.assign(column.visits.map(span_of))
+  live width = max(2, @placed.map(lane => lane.count).max() else 0)
+
+  <div
+    class="stylist"
+    role="group"
+    aria-label={column.name}
+    style.flex-grow="{@width}"
+    style.min-width="{@width * 7}rem"
+  >
+    <header>
+      <b>{column.name}</b>
+      <small>
+        "{column.visits.size.with_noun("client", "clients")} · {length_text(minutes_of_work(column.visits))} of work"
+      </small>
+    </header>
+    <div class="track" style.height="{pixels(hours.size())}px">
+      if column.shift is some(shift) { <Block class="shift" span={shift} hours={hours}/> }
+      for i, visit in column.visits {
+        <VisitCard visit={visit} lane={@placed[i]} hours={hours} is_marked={visit.id == marked}/>
+      }
+      if plan.date == plan.now.date {
+        <Block
+          class="now"
+          span={Span { from: plan.now.minute, to: plan.now.minute + 1 }}
+          hours={hours}
+        />
+      }
+    </div>
+  </div>
+}
+
+view VisitCard(visit: Visit, lane: Lane, hours: Span, is_marked: Bool) {
+  live treatment = visit.treatment
+  live label = "{visit.client}, {@treatment.name}, {span_text(span_of(visit))}"
+
+  <Block
+    class="visit tone-{@treatment.color.name}"
+    class.marked={is_marked}
+    span={span_of(visit)}
+    hours={hours}
+    style.left="{lane.index * 100 / lane.count}%"
+    style.width="{100 / lane.count}%"
+  >
+    <div class="stages" data-tip={@label}>
+      for i, stage in @treatment.stages key i {
+        from = clock_text(stage_span(visit.start, @treatment.stages, i).from)
+        <div class="stage stage-{stage.kind.name}" style.flex-grow="{stage.minutes}">
+          if i == 0 {
+            <b>{visit.client}</b>
+            <span>"{from} {@treatment.name}"</span>
+          } else {
+            <span>"{from} {stage.name}"</span>
+          }
+        </div>
+      }
+    </div>
+  </Block>
+}
+
+view ChairColumn(seating: Seating, hours: Span) {
+  <div class="chairs" role="group" aria-label="Chairs taken">
+    <header><b>"Chairs"</b><small>"of {seating.chairs}"</small></header>
+    <div class="track" style.height="{pixels(hours.size())}px">
+      for stretch in seating.stretches key stretch.span.from {
+        <Block
+          class="chair-use"
+          class.full={stretch.taken >= seating.chairs}
+          span={stretch.span}
+          hours={hours}
+          data-tip="{span_text(stretch.span)}: {stretch.taken} of {seating.chairs} taken"
+        >
+          <span>{stretch.taken}</span>
+          <i style.width="{min(100, stretch.taken * 100 / seating.chairs)}%"></i>
+        </Block>
+      }
+    </div>
+  </div>
+}

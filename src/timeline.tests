@@ -1,0 +1,81 @@
+// These read back what the timeline draws. It begins at 9:00, and a minute is two pixels.
+import calls { Edit }
+import test_tabs { BrowserTab, css }
+import server/scenarios { becomes_true, wait }
+import ../share/stylist { Stylist }
+import ./fixture { booking_of, book_morning, open_salon }
+import ./main { play }
+import ./schedule { at }
+import ./stylists
+
+with scenarios, test_tabs
+
+// The properties are sorted, since their order means nothing.
+fn style(tab: BrowserTab, selector: Str) -> Text {
+  written = tab.attribute(css(selector), "style") else ""
+  properties = written.split(';').list().map(it => Text(it.trim()))
+  properties.filter(it => not it.is_empty()).sorted().join(", ")
+}
+
+test "a stylist sees their own day, with a cut beside the color that's developing" {
+  play(() => {
+    salon = open_salon(chairs: 3)
+    book_morning(salon)
+    tab = salon.as_sam.open_tab("/")
+    expect tab.texts(css(".stylist header")) == ["Sam 2 clients · 1 h 45 min of work"]
+    expect tab.texts(css(".visit .stage-working"))
+      == ["Cleo 10:00 Color", "11:15 Finish", "Dev 10:30 Cut"]
+    expect tab.texts(css(".visit .stage-waiting")) == ["10:30 Develop"]
+    expect style(tab, ".visit.tone-rose") == "height: 240px, left: 0%, top: 120px, width: 50%"
+    expect style(tab, ".visit.tone-teal") == "height: 60px, left: 50%, top: 180px, width: 50%"
+    expect style(tab, ".visit .stage-waiting") == "flex-grow: 45"
+    expect tab.count(css(".chairs")) == 0
+  })
+}
+
+test "the desk sees every stylist, and how many chairs are taken" {
+  play(() => {
+    salon = open_salon(chairs: 3)
+    book_morning(salon)
+    tab = salon.rita.open_tab("/")
+    expect tab.texts(css(".stylist header b")) == ["Sam", "Tia"]
+    expect tab.texts(css(".ruler .track")) == ["9:00 10:00 11:00 12:00 13:00 14:00 15:00 16:00"]
+    expect tab.texts(css(".chair-use")) == ["1", "2", "3", "2", "1"]
+    expect tab.attribute(css(".chair-use.full"), "data-tip") == "10:45–11:00: 3 of 3 taken"
+
+    tab.click("Previous day")
+    expect tab.is_visible("Sunday, February 28") and tab.is_visible("This is a day off.")
+    tab.type("Date", "2027-03-02")
+    expect tab.count(css(".stylist")) == 2 and tab.count(css(".visit, .now")) == 0
+    tab.click("Today")
+    expect tab.count(css(".visit")) == 3
+  })
+}
+
+test "an open timeline follows the clock, and other people's bookings" {
+  play(() => {
+    salon = open_salon()
+    tab = salon.as_sam.open_tab("/")
+    _ = salon.rita.send(booking_of("Dev", salon.cut, salon.sam, at(10)))
+    expect becomes_true(15s, () => tab.count(css(".visit")) == 1)
+    wait(5m + 5s)
+    expect style(tab, ".now") == "height: 2px, top: 10px"
+  })
+}
+
+test "a stylist who stops taking bookings is still drawn where they have some" {
+  play(() => {
+    salon = open_salon(chairs: 3)
+    book_morning(salon)
+    tia = copy salon.owner.send(Server.stylists.list())[1].stylist
+    leaving = Edit.of(tia, Stylist { ..tia, takes_bookings: false })
+    _ = salon.owner.send(Server.stylists.update(salon.tia, leaving))
+    expect salon.rita.send(booking_of("Flo", salon.cut, salon.tia, at(14))) fails e
+      and e.message == "Tia isn't working on Monday, March 1."
+
+    tab = salon.rita.open_tab("/")
+    expect tab.texts(css(".stylist header b")) == ["Sam", "Tia"]
+    tab.click("Next day")
+    expect tab.texts(css(".stylist header b")) == ["Sam"]
+  })
+}
