@@ -33,6 +33,15 @@ pub data Hours { from: TimeOfDay, to: TimeOfDay }
 
 pub fn Hours.span(self) -> Span { Span { from: minute_of(@from), to: minute_of(@to) } }
 
+pub table PartOfDay | label: Str  | from_hour: Int | to_hour: Int {
+  any_time          | "Any time"  | 0              | 24
+  morning           | "Morning"   | 0              | 12
+  afternoon         | "Afternoon" | 12             | 17
+  evening           | "Evening"   | 17             | 24
+}
+
+pub fn PartOfDay.has(self, minute: Minute) -> Bool { @from_hour <= minute / 60 < @to_hour }
+
 // What the salon's calendar and clock show.
 pub data SalonTime { date: Date, minute: Minute }
 

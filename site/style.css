@@ -53,3 +53,6 @@ h2 { font-size: 1.3rem }
 .date-picker { --gap: .35rem; flex-wrap: nowrap }
 .date-picker input { width: 9.5rem }
 @media print { .date-picker { display: none } }
+
+.wishes { align-items: end }
+.wishes > label { flex: 1 1 9rem; max-width: 16rem }

@@ -54,7 +54,7 @@ fn set_up_users(name: Str) -> Customer {
     staff: [copy owner, copy clerk],  // They may see every user's data.
     staff_only: [
       "/_calls/people/*", "/_calls/treatments/*", "/_calls/salon/update", "/_calls/salon/zones",
-      "/_calls/stylists/*", "/_calls/booking/*",
+      "/_calls/stylists/*", "/_calls/booking/*", "/_calls/offers/*",
     ],
     refused: [(signed_out, "/_calls/account/me"), (clerk, only_for_owners)],
     leavers: [(leaver, owner.new_call(Server.people.set_disabled(leaver_id, true)))],

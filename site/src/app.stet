@@ -17,6 +17,8 @@ import ./stylists_screen
 
 import ./day_screen
 
+import ./booking_screen
+
 // The page's settings, which an ordinary app leaves as they are.
 const config = site.Config {}
 

@@ -6,7 +6,7 @@ import ./date_picker { DatePicker }
 import ./shell { Shell }
 import ./timeline { Timeline }
 
-view DayScreen(edit date: Date? = none) at "/" in Shell {
+view DayScreen(edit date: Date? = none, marked: Text = "") at "/" in Shell {
   live plan = await Server.days.plan(@date)
   live working =
     @plan.columns.filter(column => column.shift is not none or not column.visits.is_empty())
@@ -19,6 +19,6 @@ view DayScreen(edit date: Date? = none) at "/" in Shell {
   if @working.is_empty() {
     <p class="empty">"This is a day off."</p>
   } else {
-    <Timeline plan={DayPlan { ..@plan, columns: @working }}/>
+    <Timeline plan={DayPlan { ..@plan, columns: @working }} marked={marked}/>
   }
 }

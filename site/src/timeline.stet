@@ -11,6 +11,14 @@ const pixels_per_minute = 2
 // The visit whose id is `marked` stands out from the rest.
 pub view Timeline(plan: DayPlan, marked: Str = "") {
   live hours = shown_hours(plan.columns)
+  live marked_visit =
+    plan.columns.flat_map(column => column.visits).first_where(visit => visit.id == marked)
+
+  task scroll_to_what_matters {
+    restart on @marked_visit
+
+    Window.scroll_into_view(if @marked_visit is none { "now" } else { "marked" })
+  }
 
   <div class="timeline" role="group" aria-label="Timeline" tabindex="0">
     <Ruler hours={@hours}/>
@@ -85,6 +93,7 @@ view StylistColumn(plan: DayPlan, column: Column, hours: Span, marked: Str) {
       if plan.date == plan.now.date {
         <Block
           class="now"
+          id={if plan.columns.first() == column { "now" }}
           span={Span { from: plan.now.minute, to: plan.now.minute + 1 }}
           hours={hours}
         />
@@ -100,6 +109,7 @@ view VisitCard(visit: Visit, lane: Lane, hours: Span, is_marked: Bool) {
   <Block
     class="visit tone-{@treatment.color.name}"
     class.marked={is_marked}
+    id={if is_marked { "marked" }}
     span={span_of(visit)}
     hours={hours}
     style.left="{lane.index * 100 / lane.count}%"

@@ -1,0 +1,122 @@
+import calls { Edit }
+import test_tabs { BrowserTab, css }
+import server/scenarios { TestClient, wait }
+import ../share/stages { coloring, haircut, treatment }
+import ./days
+import ./fixture { add_treatment, booking_of, monday, open_salon }
+import ./main { play }
+import ./schedule { at }
+
+with scenarios, test_tabs
+
+pub const first_offer = ".offers li:first-child button"
+
+// Opens the form for the best time at which Sam can give a cut.
+pub fn begin_booking(desk: TestClient, client: Str) -> BrowserTab {
+  tab = desk.open_tab("/book")
+  tab.click("Book Cut")
+  tab.type("Stylist", "Sam")
+  tab.click(css(first_offer))
+  tab.type("Client", client)
+  tab
+}
+
+test "a receptionist is first offered the time while color develops, and books it" {
+  play(() => {
+    salon = open_salon()
+    _ = salon.rita.send(booking_of("Cleo", salon.color, salon.tia, at(10)))
+    tab = salon.rita.open_tab("/book")
+    tab.type("Treatment", "Cut")
+    expect tab.texts(css(".offer"))[..7] == [
+      "10:30 with Tia while a client waits Fills 30 min idle",
+      "10:45 with Tia while a client waits Fills 30 min idle",
+      "10:35 with Tia while a client waits Fills 30 min idle",
+      "10:40 with Tia while a client waits Fills 30 min idle",
+      "9:30 with Tia No added idle",
+      "12:00 with Tia No added idle",
+      "9:00 with Sam No added idle",
+    ]
+    tab.hover(css(".offers li:nth-child(2)"))
+    expect tab.texts(css(".marked")) == ["New appointment 10:45 Cut"]
+
+    tab.click(css(first_offer))
+    expect tab.texts(css("dialog hgroup")) == ["Cut with Tia Monday, March 1, 10:30–11:00"]
+    tab.type("Client", "Dev")
+    tab.click("Book it")
+    expect tab.is_visible("Dev is booked for 10:30.")
+    expect tab.texts(css("[aria-label=Tia] .visit b")) == ["Cleo", "Dev"]
+  })
+}
+
+test "the offers can be narrowed to a stylist and a part of the day" {
+  play(() => {
+    salon = open_salon()
+    _ = salon.rita.send(booking_of("Cleo", salon.color, salon.tia, at(10)))
+    tab = salon.rita.open_tab("/book?treatment={salon.cut.id}")
+    tab.type("Stylist", "Tia")
+    tab.type("Starting", "Afternoon")
+    expect tab.texts(css(".offer"))[..2]
+      == ["12:00 with Tia No added idle", "12:05 with Tia Adds 5 min idle"]
+    tab.click("Show more times")
+    tab.click("Show more times")
+    expect tab.texts(css(".offer")).last() == "16:30 with Tia Adds 4 h 30 min idle"
+  })
+}
+
+test "a day with no room points to the next one that has some" {
+  play(() => {
+    salon = open_salon()
+    tab = salon.rita.open_tab("/book?treatment={salon.cut.id}&date=2027-03-06")
+    expect tab.is_visible("Nothing fits on Saturday, March 6.")
+    tab.click("Try Monday, March 8")
+    expect tab.texts(css(first_offer)) == ["9:00 with Sam No added idle"]
+    tab.type("Date", "2020-03-02")
+    expect tab.is_visible("Try Monday, March 1")
+
+    endless = treatment("Endless", :sky, [("Braid", :working, 480), ("Rest", :waiting, 1)])
+    tab.visit("/book?treatment={add_treatment(salon.owner, endless).id}")
+    expect tab.is_visible("There's no room in the four weeks after it, either.")
+  })
+}
+
+test "the receptionist who loses a time is told, and books another without typing again" {
+  play(() => {
+    salon = open_salon()
+    (slow, quick) = (begin_booking(salon.rita, "Dev"), begin_booking(salon.owner, "Eve"))
+    slow.set_network(:late_request(2s))
+    slow.click("Book it")
+    quick.click("Book it")
+    slow.set_network(:ok)
+    wait(10s)
+    expect slow.is_visible("Sam is needed by another client then. Choose another time.")
+
+    slow.click("Choose another time")
+    slow.click(css(first_offer))
+    slow.click("Book it")
+    expect slow.texts(css(".visit")) == ["Eve 9:00 Cut", "Dev 9:30 Cut"]
+  })
+}
+
+test "a client is booked once, whatever the network does" {
+  play(() => {
+    salon = open_salon()
+    tab = begin_booking(salon.rita, "Dev")
+    tab.set_network(each(:lost_request(1), :lost_reply(1), :repeat(5s)))
+    tab.click("Book it")
+    wait(45s)
+    expect tab.texts(css("h1")) == ["Monday, March 1"]
+      and tab.texts(css(".visit")) == ["Dev 9:00 Cut"]
+  })
+}
+
+test "a treatment that's edited while the form is open isn't booked unseen" {
+  play(() => {
+    salon = open_salon()
+    tab = begin_booking(salon.rita, "Dev")
+    _ = salon.owner.send(Server.treatments.update(salon.cut.id, Edit.of(haircut(), coloring())))
+    wait(20s)
+    tab.click("Book it")
+    expect tab.has_text(css("body"), "has changed since")
+    expect salon.rita.send(Server.days.plan(monday)).columns[0].visits.is_empty()
+  })
+}
