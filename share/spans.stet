@@ -49,3 +49,5 @@ pub data SalonTime { date: Date, minute: Minute }
 pub fn SalonTime.minutes_gone(self, day: Date) -> Int {
   if day < @date { minutes_in_day } else if day == @date { @minute } else { 0 }
 }
+
+pub fn SalonTime.is_after(self, day: Date, span: Span) -> Bool { span.to <= @minutes_gone(day) }

@@ -1,5 +1,6 @@
 // Who may see and do what. Queries and mutations ask here, and don't test the user themselves.
 import calls
+import time { Date }
 import server/backend { Staff, User }
 import server/private_rows
 import ./roles { Role }
@@ -14,6 +15,15 @@ pub fn sees_whole_salon(user: User) -> Bool { user.role >= Role.receptionist.ran
 
 pub fn sees_day_of(db: State, user: User, stylist_id: Str) -> Bool {
   sees_whole_salon(user) or db.stylists.get(stylist_id)?.account_id == user.id
+}
+
+// A stylist gets the same answer for another's appointment as for one that was canceled.
+pub fn appointment(db: State, user: User, id: Str) -> (Date, Appointment) {
+  if db.find_appointment(id) is some((date, booked)) and sees_day_of(db, user, booked.stylist_id) {
+    return (date, booked)
+  }
+
+  fail calls.not_found("That appointment is no longer in your book.")
 }
 
 // The name is all that a stylist gets to know of their client.

@@ -1,4 +1,4 @@
-import calls { Edit }
+import calls { Edit, Seen }
 import server/access_test { Customer }
 import server/scenarios { TestClient, anonymous }
 import server/two_worlds
@@ -11,6 +11,8 @@ import ./people { invited }
 import ./stylists
 
 import ./schedule { at }
+import ./appointments
+import ./booking
 
 // This finds each export by itself, and fails if a stylist can see or change what's another's, or
 // if anyone can use what's for a higher role.
@@ -45,7 +47,7 @@ const only_for_owners = """
 fn set_up_users(name: Str) -> Customer {
   ((user, user_id), (signed_out, _)) = (invited(name), invited("old-{name}"))
   owner = signed_in("owner")
-  set_up_stylist(owner, name, user_id)
+  set_up_stylist(owner, user, name, user_id)
   expect signed_out.post("/_calls/sign_out", "").status() == 204
   ((clerk, _), (leaver, leaver_id)) =
     (invited("clerk-{name}", :receptionist), invited("left-{name}", :receptionist))
@@ -62,11 +64,14 @@ fn set_up_users(name: Str) -> Customer {
 }
 
 // The test can't make up these calls by itself, since they have to agree with each other.
-fn set_up_stylist(owner: TestClient, name: Str, account_id: Str) {
+fn set_up_stylist(owner: TestClient, user: TestClient, name: Str, account_id: Str) {
   details = Stylist { name, week: usual_week, account_id }
   stylist_id = owner.send(Server.stylists.add(details))
   _ = owner.send(Server.stylists.update(stylist_id, Edit.of(details, details)))
   set_up(owner, 50)
   color = add_treatment(owner, coloring())
-  _ = owner.send(booking_of("client-of-{name}", color, stylist_id, at(10), date: tuesday))
+  id = owner.send(booking_of("client-of-{name}", color, stylist_id, at(10), date: tuesday))
+  placement = user.send(Server.appointments.one(id)).placement
+  _ = user.send(Server.appointments.set_note(id, Edit.of("", "")))
+  owner.send(Server.booking.move(Seen.of(placement), placement.slot))
 }

@@ -1,5 +1,5 @@
-// Booking appointments. Changes are made one at a time, so if two receptionists book at once, the
-// second is checked against what the first has saved.
+// Booking, moving and canceling. Changes are made one at a time, so if two receptionists book at
+// once, the second is checked against what the first has saved.
 import calls { CallError, Seen }
 import time { Date }
 import server/backend { Staff, Tx }
@@ -12,6 +12,16 @@ import ./stylists
 import ./treatments
 
 pub data Slot { date: Date, stylist_id: Text, start: Minute }
+
+// Where an appointment is in the book.
+pub data Placement { id: Text, slot: Slot }
+
+pub fn Placement.new(date: Date, booked: Appointment) -> Placement {
+  Placement {
+    id: booked.id,
+    slot: Slot { date, stylist_id: booked.stylist_id, start: booked.start },
+  }
+}
 
 // allow(mass-assignment): the treatment that was seen is only compared, and never saved.
 export mutation book(
@@ -40,6 +50,37 @@ export mutation book(
 
   place(edit db, tx.now, slot.date, wanted)
   wanted.id
+}
+
+// If the new time is refused, nothing is saved, so the appointment keeps its old one.
+export mutation move(_: Staff, edit db: State, edit tx: Tx, seen: Seen<Placement>, slot: Slot) {
+  booked = take_out(edit db, tx.now, seen)
+  place(edit db, tx.now, slot.date, Appointment {
+    ..booked,
+    stylist_id: slot.stylist_id,
+    start: slot.start,
+  })
+}
+
+export mutation cancel(_: Staff, edit db: State, edit tx: Tx, seen: Seen<Placement>) {
+  _ = take_out(edit db, tx.now, seen)
+}
+
+pub fn find(db: State, id: Str) -> (Date, Appointment) {
+  db.find_appointment(id) else fail calls.not_found("That appointment has been canceled.")
+}
+
+fn take_out(edit db: State, now: Moment, seen: Seen<Placement>) -> Appointment {
+  (date, booked) = find(db, seen.value.id)
+  seen.check_unchanged(Placement(date, booked), message: "Someone has just moved that appointment.")
+  if db.salon.time_at(now).is_after(date, booked.span()) {
+    fail calls.invalid("That appointment has already ended.")
+  }
+
+  var day = db.day(date)
+  day.remove(booked.id)
+  db.days.put(date, day)
+  booked
 }
 
 fn place(edit db: State, now: Moment, date: Date, wanted: Appointment) {

@@ -4,11 +4,11 @@ import server/backend { Now, User }
 import ../share/spans { Minute, SalonTime, Span, minutes_in_day }
 import ../share/stages { Treatment }
 import ./access
-import ./schedule { Appointment, Day }
+import ./schedule { Appointment, Day, Note }
 import ./state { State }
 import ./stylists
 
-pub data Visit { key id: Text, client: Text, treatment: Treatment, start: Minute, note: Text }
+pub data Visit { key id: Text, client: Text, treatment: Treatment, start: Minute, note: Note }
 
 pub data Absence { key id: Text, span: Span, reason: Text }
 

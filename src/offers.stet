@@ -19,11 +19,18 @@ pub data Offer { slot: Slot, stylist: Text, added_idle: Int, woven_minutes: Int 
 // If nothing fits, `next_date` is the first day in the next four weeks on which something does.
 pub data Offers { best_first: List<Offer>, next_date: Date? = none }
 
-data Search { wish: Wish, stages: List<Stage>, present: SalonTime }
+// An appointment that's being moved doesn't get in its own way.
+data Search { wish: Wish, stages: List<Stage>, present: SalonTime, moved_id: Text? = none }
 
 export query for_treatment(_: Staff, db: State, now: Now, id: Text, wish: Wish) -> Offers {
   stages = treatments.find(db, id).treatment.stages
   Search { wish, stages, present: db.salon.time_at(now) }.run(db)
+}
+
+export query for_move(_: Staff, db: State, now: Now, id: Text, wish: Wish) -> Offers {
+  (_, booked) = booking.find(db, id)
+  stages = booked.treatment.stages
+  Search { wish, stages, present: db.salon.time_at(now), moved_id: id }.run(db)
 }
 
 fn Search.run(self, db: State) -> Offers {
@@ -40,7 +47,9 @@ fn Search.run(self, db: State) -> Offers {
 }
 
 fn Search.offers_on(self, db: State, date: Date) -> List<Offer> {
-  day = db.day(date)
+  var day = db.day(date)
+  if @moved_id is some(id) { day.remove(id) }
+
   var found = List<(Opening, Offer)>()
   for listed in stylists.by_name(db) {
     if @wish.stylist_id is some(id) and id != listed.id { continue }

@@ -19,6 +19,8 @@ import ./days
 
 import ./offers
 
+import ./appointments
+
 // To keep one user from filling the server, add `calls_per_tenant` (`stet doc OVERLOAD`).
 pub fn config() -> http.Config {
   http.Config {
@@ -29,6 +31,7 @@ pub fn config() -> http.Config {
 // A file's add_routes serves its queries and mutations.
 pub fn add(edit router: backend.Router) {
   account.add_routes(edit router)
+  appointments.add_routes(edit router)
   booking.add_routes(edit router)
   days.add_routes(edit router)
   offers.add_routes(edit router)

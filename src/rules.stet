@@ -1,6 +1,6 @@
 // What each rule in `State.rules` tests, given the State before a change and after it.
 import ../share/spans { minutes_in_day }
-import ./schedule { Day }
+import ./schedule { Appointment, Day }
 import ./state { State }
 
 pub fn same_setup(before: State, after: State) -> Bool {
@@ -9,12 +9,16 @@ pub fn same_setup(before: State, after: State) -> Bool {
     and after.stylists.all_changes(before.stylists, (_, _, _) => false)
 }
 
+// Notes don't count, since a stylist may write those.
 pub fn same_bookings(before: State, after: State) -> Bool {
   after.clients.all_changes(before.clients, (_, _, _) => false)
-    and after.days.all_changes(
-      before.days,
-      (date, _, _) => after.day(date).appointments == before.day(date).appointments,
-    )
+    and after.days.all_changes(before.days, (date, _, _) => {
+      without_notes(after.day(date)) == without_notes(before.day(date))
+    })
+}
+
+fn without_notes(day: Day) -> List<Appointment> {
+  day.appointments.map(booked => Appointment { ..booked, note: "" })
 }
 
 pub fn no_double_booking(before: State, after: State) -> Bool {

@@ -88,6 +88,22 @@ pub fn Day.add(edit self, wanted: Appointment, chairs: Int) {
   @appointments.push(wanted)
 }
 
+pub fn Day.remove(edit self, id: Str) {
+  claim if is_double_booked(self) { is_double_booked(old self) }
+  claim every minute: Int { @chairs_in_use(minute) <= (old self).chairs_in_use(minute) }
+
+  position = @appointments.find_where(booked => booked.id == id) else return
+  _ = @appointments.remove(position)
+}
+
+pub fn Day.set_note(edit self, id: Str, note: Note) {
+  claim if is_double_booked(self) { is_double_booked(old self) }
+  claim every minute: Int { @chairs_in_use(minute) == (old self).chairs_in_use(minute) }
+
+  position = @appointments.find_where(booked => booked.id == id) else return
+  @appointments[position].note = note
+}
+
 // ## What the claims mean
 
 spec fn needs(booked: Appointment, stylist_id: Str, minute: Int) -> Bool {

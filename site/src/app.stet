@@ -19,6 +19,8 @@ import ./day_screen
 
 import ./booking_screen
 
+import ./move_screen
+
 // The page's settings, which an ordinary app leaves as they are.
 const config = site.Config {}
 

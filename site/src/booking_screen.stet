@@ -9,6 +9,8 @@ import ./shell { Shell }
 import ./stage_bar
 import ./time_finder { TimeFinder, WishFields }
 
+import ./timeline { unsaved_id }
+
 view BookingScreen(
   edit treatment: Text? = none,
   edit stylist: Text? = none,
@@ -63,7 +65,7 @@ view TreatmentTiles(menu: [Listed], on.pick: Text) {
 view Times(listed: Listed, wish: Wish, plan: DayPlan, edit entry: Entry, on.jump: Date) {
   live found = Server.offers.for_treatment(listed.id, wish)
   live wanted = Visit {
-    id: "new",
+    id: unsaved_id,
     client: "New appointment",
     treatment: listed.treatment,
     start: 0,

@@ -52,11 +52,15 @@ header small { color: var(--muted-foreground) }
 .stages {
   display: flex;
   flex-direction: column;
+  align-items: stretch;
+  gap: 0;
+  width: 100%;
+  min-height: 0;
   height: 100%;
   overflow: hidden;
   border: 1px solid var(--tone-edge);
   border-radius: 7px;
-  text-decoration: none;
+  text-align: start;
 }
 
 .marked .stages { outline: 3px solid var(--primary-text); box-shadow: 0 4px 16px #0004 }

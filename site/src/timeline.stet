@@ -3,13 +3,18 @@ import ../../share/spans { Span }
 import ../../share/stages { stage_span }
 import ../../share/wording { clock_text, length_text, span_text }
 import ../../src/days { Column, DayPlan, Seating, Visit }
+import ./appointment_sheet { AppointmentSheet }
 import ./lanes { Lane }
 import ./visits { minutes_of_work, span_of }
 
 const pixels_per_minute = 2
 
+// The id of a visit that's only being previewed.
+pub const unsaved_id = "unsaved"
+
 // The visit whose id is `marked` stands out from the rest.
-pub view Timeline(plan: DayPlan, marked: Str = "") {
+pub view Timeline(plan: DayPlan, marked: Str) {
+  var open_id: Text? = none
   live hours = shown_hours(plan.columns)
   live marked_visit =
     plan.columns.flat_map(column => column.visits).first_where(visit => visit.id == marked)
@@ -23,10 +28,19 @@ pub view Timeline(plan: DayPlan, marked: Str = "") {
   <div class="timeline" role="group" aria-label="Timeline" tabindex="0">
     <Ruler hours={@hours}/>
     for column in plan.columns {
-      <StylistColumn plan={plan} column={column} hours={@hours} marked={marked}/>
+      <StylistColumn
+        plan={plan}
+        column={column}
+        hours={@hours}
+        marked={marked}
+        on.open={@open_id = value}
+      />
     }
     if plan.seating is some(seating) { <ChairColumn seating={seating} hours={@hours}/> }
   </div>
+  if @open_id is some(id) and id != unsaved_id {
+    <AppointmentSheet id={id} on.close={@open_id = none}/>
+  }
 }
 
 // Returns the whole hours that cover every shift and visit. Time off is cut to fit them.
@@ -68,7 +82,7 @@ view Ruler(hours: Span) {
   </div>
 }
 
-view StylistColumn(plan: DayPlan, column: Column, hours: Span, marked: Str) {
+view StylistColumn(plan: DayPlan, column: Column, hours: Span, marked: Str, on.open: Text) {
   live placed = lanes.assign(column.visits.map(span_of))
   live width = max(2, @placed.map(lane => lane.count).max() else 0)
 
@@ -88,7 +102,13 @@ view StylistColumn(plan: DayPlan, column: Column, hours: Span, marked: Str) {
     <div class="track" style.height="{pixels(hours.size())}px">
       if column.shift is some(shift) { <Block class="shift" span={shift} hours={hours}/> }
       for i, visit in column.visits {
-        <VisitCard visit={visit} lane={@placed[i]} hours={hours} is_marked={visit.id == marked}/>
+        <VisitCard
+          visit={visit}
+          lane={@placed[i]}
+          hours={hours}
+          is_marked={visit.id == marked}
+          on.open={on.open(visit.id)}
+        />
       }
       if plan.date == plan.now.date {
         <Block
@@ -102,7 +122,7 @@ view StylistColumn(plan: DayPlan, column: Column, hours: Span, marked: Str) {
   </div>
 }
 
-view VisitCard(visit: Visit, lane: Lane, hours: Span, is_marked: Bool) {
+view VisitCard(visit: Visit, lane: Lane, hours: Span, is_marked: Bool, on.open) {
   live treatment = visit.treatment
   live label = "{visit.client}, {@treatment.name}, {span_text(span_of(visit))}"
 
@@ -115,19 +135,19 @@ view VisitCard(visit: Visit, lane: Lane, hours: Span, is_marked: Bool) {
     style.left="{lane.index * 100 / lane.count}%"
     style.width="{100 / lane.count}%"
   >
-    <div class="stages" data-tip={@label}>
+    <button class="plain stages" aria-label={@label} data-tip={@label} on.click={on.open()}>
       for i, stage in @treatment.stages key i {
         from = clock_text(stage_span(visit.start, @treatment.stages, i).from)
-        <div class="stage stage-{stage.kind.name}" style.flex-grow="{stage.minutes}">
+        <span class="stage stage-{stage.kind.name}" style.flex-grow="{stage.minutes}">
           if i == 0 {
             <b>{visit.client}</b>
             <span>"{from} {@treatment.name}"</span>
           } else {
             <span>"{from} {stage.name}"</span>
           }
-        </div>
+        </span>
       }
-    </div>
+    </button>
   </Block>
 }
 

@@ -1,0 +1,98 @@
+// An appointment in full, which opens beside the timeline.
+import calls
+import editing { Draft }
+import icons { Icon }
+import widgets/dialog
+import widgets/toasts
+import ../../share/stages { stage_span }
+import ../../share/wording { date_text, span_text }
+import ../../src/appointments { Details }
+import ../../src/booking
+import ../../src/days { Visit }
+import ./visits { span_of }
+
+pub view AppointmentSheet(id: Text, on.close) {
+  live details = Server.appointments.one(id)
+
+  <dialog.Sheet side={:right} aria-label="Appointment" on.close={on.close()}>
+    <div class="stack">
+      <div class="row">
+        <h2>{@details?.visit.client else "Appointment"}</h2>
+        <button class="ghost icon end" aria-label="Close" on.click={on.close()}>
+          <Icon name={icons.x}/>
+        </button>
+      </div>
+      if @details.failure is some(failure) {
+        <p>{failure.message}</p>
+      } else if @details is some(details) {
+        <p>
+          <b>"{details.visit.treatment.name} with {details.stylist}"</b>
+          <br/>
+          "{date_text(details.placement.slot.date)}, {span_text(span_of(details.visit))}"
+        </p>
+        <StageTimes visit={details.visit}/>
+        <NoteForm visit={details.visit}/>
+        if details.may_move_or_cancel { <MoveOrCancel details={details} on.close={on.close()}/> }
+      }
+    </div>
+  </dialog.Sheet>
+}
+
+view StageTimes(visit: Visit) {
+  <ol class="stage-times tone-{visit.treatment.color.name}">
+    for i, stage in visit.treatment.stages key i {
+      <li class="stage-{stage.kind.name}">
+        <span>{span_text(stage_span(visit.start, visit.treatment.stages, i))}</span>
+        <b>{stage.name}</b>
+        <small>{stage.kind.label}</small>
+      </li>
+    }
+  </ol>
+}
+
+view NoteForm(visit: Visit) {
+  var draft = Draft.of(visit.note)
+
+  <form
+    edits={edit @draft}
+    key={visit.id}
+    on.submit={
+      await Server.appointments.set_note(visit.id, form)
+      toasts.show("The note is saved.", kind: :success)
+    }
+  >
+    <label>
+      "Note" <textarea value={edit @draft} placeholder="Such as the color's formula"></textarea>
+    </label>
+    <footer><button class="small">"Save note"</button></footer>
+  </form>
+}
+
+view MoveOrCancel(details: Details, on.close) {
+  live decision = calls.deciding_on(details.placement)
+  live slot = details.placement.slot
+
+  <div class="row changes">
+    <a class="button" href="/move/{details.visit.id}?date={@slot.date}&stylist={@slot.stylist_id}">
+      <Icon name={icons.calendar_clock}/>
+      "Move"
+    </a>
+    <button
+      class="ghost danger end"
+      on.click={
+        question = "Cancel {details.visit.client}'s appointment?"
+        if await dialog.confirm(
+          question,
+          accept: "Cancel it",
+          decline: "Keep it",
+          is_destructive: true,
+        ) {
+          await Server.booking.cancel(@decision.seen)
+          await on.close()
+        }
+      }
+    >
+      "Cancel appointment"
+    </button>
+  </div>
+}

@@ -1,0 +1,57 @@
+// Finds another time for an appointment, with the stages that it was booked with.
+import calls
+import router
+import time { Date }
+import widgets/dialog
+import ../../share/spans { PartOfDay }
+import ../../share/wording { clock_text, date_text }
+import ../../src/appointments { Details }
+import ../../src/booking { Slot }
+import ../../src/days
+import ../../src/offers { Offer, Wish }
+import ./shell { Shell }
+import ./time_finder { TimeFinder, WishFields }
+
+view MoveScreen(
+  id: Text,
+  edit stylist: Text? = none,
+  edit date: Date? = none,
+  edit part: PartOfDay = :any_time,
+) at "/move/{id}" in Shell {
+  live details = await Server.appointments.one(id)
+  live plan = await Server.days.plan(@date)
+  live found =
+    Server.offers.for_move(id, Wish { stylist_id: @stylist, date: @plan.date, part: @part })
+  live decision = calls.deciding_on(@details.placement)
+  live visit = @details.visit
+
+  fn move_to(offer: Offer) {
+    question = "Move {@visit.client} to {slot_text(offer.slot, offer.stylist)}?"
+    if await dialog.confirm(question, accept: "Move it") {
+      await Server.booking.move(@decision.seen, offer.slot)
+      router.push("/?date={offer.slot.date}&marked={id}")
+    }
+  }
+
+  <title>"Move an appointment"</title>
+  <hgroup>
+    <h1>"Move {@visit.client}'s appointment"</h1>
+    <p>"{@visit.treatment.name}, now on {slot_text(@details.placement.slot, @details.stylist)}"</p>
+  </hgroup>
+  <div class="row wishes">
+    <WishFields plan={@plan} stylist={edit @stylist} date={edit @date} part={edit @part}/>
+  </div>
+  if @found is some(found) {
+    <TimeFinder
+      plan={@plan}
+      found={found}
+      wanted={@visit}
+      on.pick={await move_to(value)}
+      on.jump={@date = value}
+    />
+  }
+}
+
+fn slot_text(slot: Slot, stylist: Str) -> Text {
+  "{date_text(slot.date)} at {clock_text(slot.start)} with {stylist}"
+}

@@ -1,0 +1,31 @@
+// One appointment in full, and its note.
+import calls { Edit }
+import server/backend { Now, User }
+import ./access
+import ./booking { Placement }
+import ./days { Visit }
+import ./schedule { Note }
+import ./state { State }
+import ./stylists
+
+pub data Details { placement: Placement, visit: Visit, stylist: Text, may_move_or_cancel: Bool }
+
+export query one(user: User, db: State, now: Now, id: Text) -> Details {
+  (date, booked) = access.appointment(db, user, id)
+  has_ended = db.salon.time_at(now).is_after(date, booked.span())
+  Details {
+    placement: Placement(date, booked),
+    visit: days.visit(db, user, booked),
+    stylist: stylists.find(db, booked.stylist_id).name,
+    may_move_or_cancel: access.sees_whole_salon(user) and not has_ended,
+  }
+}
+
+export mutation set_note(user: User, edit db: State, id: Text, change: Edit<Note>) -> Note {
+  (date, booked) = access.appointment(db, user, id)
+  note = change.over(booked.note)
+  var day = db.day(date)
+  day.set_note(id, note)
+  db.days.put(date, day)
+  note
+}

@@ -1,0 +1,121 @@
+import calls { Seen }
+import test_tabs { css }
+import server/scenarios { becomes_true, wait }
+import ../share/stages { coloring, haircut }
+import ./booking { Slot }
+import ./fixture { Fixture, book_morning, booking_of, monday, open_salon, tuesday }
+import ./main { play }
+import ./offers { first_offer }
+import ./schedule { at }
+import ./treatments
+
+with scenarios
+
+fn as_seen(salon: Fixture, id: Str) -> Seen<Placement> {
+  Seen.of(salon.rita.send(Server.appointments.one(id)).placement)
+}
+
+test "a stylist opens an appointment, reads its stages and writes a note" with test_tabs {
+  play(() => {
+    salon = open_salon()
+    id = salon.rita.send(booking_of("Cleo", salon.color, salon.sam, at(10)))
+    tab = salon.as_sam.open_tab("/")
+    tab.click("Cleo, Color, 10:00–12:00")
+    expect tab.texts(css(".stage-times li"))
+      == ["10:00–10:30 Apply Working", "10:30–11:15 Develop Waiting", "11:15–12:00 Finish Working"]
+    tab.type("Note", "6N with 20 vol")
+    tab.click("Save note")
+    expect salon.rita.send(Server.appointments.one(id)).visit.note == "6N with 20 vol"
+
+    expect not tab.is_visible("Move") and not tab.is_visible("Cancel appointment")
+    seen = as_seen(salon, id)
+    expect salon.as_sam.send(Server.booking.cancel(seen)) fails e and e.kind is :forbidden
+    expect salon.as_sam.send(Server.booking.move(seen, seen.value.slot)) fails e
+      and e.kind is :forbidden
+
+    salon.rita.send(Server.booking.cancel(seen))
+    expect becomes_true(15s, () => tab.is_visible("That appointment is no longer in your book."))
+  })
+}
+
+test "a stylist can't read or write on another's appointment" {
+  play(() => {
+    salon = open_salon()
+    id = salon.rita.send(booking_of("Eve", salon.cut, salon.tia, at(10)))
+    expect salon.as_sam.send(Server.appointments.one(id)) fails e and e.kind is :not_found
+    expect salon.as_sam.send(Server.appointments.set_note(id, Edit.of("", "Hi"))) fails e
+      and e.kind is :not_found
+  })
+}
+
+test "canceling frees the stylist and the chair, and leaves the others" with test_tabs {
+  play(() => {
+    salon = open_salon(chairs: 3)
+    book_morning(salon)
+    tab = salon.rita.open_tab("/")
+    tab.click("Cleo, Color, 10:00–12:00")
+    tab.click("Cancel appointment")
+    tab.click("Cancel it")
+    expect tab.texts(css(".visit b")) == ["Dev", "Eve"] and not tab.is_visible("Close")
+    _ = salon.rita.send(booking_of("Flo", salon.color, salon.sam, at(10)))
+  })
+}
+
+test "an appointment moves to another day and stylist, with the stages that it was booked with"
+    with test_tabs {
+  play(() => {
+    salon = open_salon()
+    _ = salon.rita.send(booking_of("Cleo", salon.color, salon.sam, at(10)))
+    _ = salon.owner.send(Server.treatments.update(salon.color.id, Edit.of(coloring(), haircut())))
+    tab = salon.rita.open_tab("/")
+    tab.click("Cleo, Color, 10:00–12:00")
+    tab.click("Move")
+    expect tab.texts(css(first_offer)) == ["9:00 with Sam Adds 45 min idle"]
+    tab.type("Stylist", "Tia")
+    tab.click("Next day")
+    tab.click(css(first_offer))
+    expect tab.is_visible("Move Cleo to Tuesday, March 2 at 9:00 with Tia?")
+    tab.click("Move it")
+    expect tab.texts(css("[aria-label=Tia] .visit"))
+      == ["Cleo 9:00 Color 9:30 Develop 10:15 Finish"]
+    tab.click("Today")
+    expect tab.count(css(".visit")) == 0
+  })
+}
+
+test "a move may overlap its own old time, and one that's refused changes nothing" {
+  play(() => {
+    salon = open_salon(chairs: 1)
+    id = salon.rita.send(booking_of("Dev", salon.cut, salon.sam, at(10)))
+    _ = salon.rita.send(booking_of("Eve", salon.cut, salon.tia, at(10), date: tuesday))
+    seen = as_seen(salon, id)
+    expect salon.rita.send(Server.booking.move(seen, Slot {
+      ..seen.value.slot,
+      date: tuesday,
+    })) fails e and e.message.starts_with("Every chair is taken")
+
+    salon.rita.send(Server.booking.move(seen, Slot { ..seen.value.slot, start: at(10, 10) }))
+
+    // The owner's screen still shows it at 10:00.
+    expect salon.owner.send(Server.booking.cancel(seen)) fails e and e.code == "changed_elsewhere"
+    expect salon.owner.send(Server.booking.move(seen, seen.value.slot)) fails e
+      and e.code == "changed_elsewhere"
+  })
+}
+
+test "an appointment can be moved or canceled until it ends" {
+  play(() => {
+    salon = open_salon()
+    id = salon.rita.send(booking_of("Dev", salon.cut, salon.sam, at(9, 30)))
+    wait(59m)
+    expect salon.rita.send(Server.appointments.one(id)).may_move_or_cancel
+    wait(1m)
+    expect not salon.rita.send(Server.appointments.one(id)).may_move_or_cancel
+
+    (seen, later) =
+      (as_seen(salon, id), Slot { date: monday, stylist_id: salon.sam, start: at(14) })
+    for call in [Server.booking.cancel(seen), Server.booking.move(seen, later)] {
+      expect salon.rita.send(call) fails e and e.message == "That appointment has already ended."
+    }
+  })
+}
