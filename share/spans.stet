@@ -7,6 +7,8 @@ pub type Minute = Int where 0 <= it < minutes_in_day
 
 pub fn minute_of(clock: TimeOfDay) -> Minute { clock.hour * 60 + clock.minute }
 
+pub fn on_the_hour(hour: time.Hour) -> TimeOfDay { TimeOfDay { hour, minute: 0, second: 0, ms: 0 } }
+
 // The minutes from `from` up to `to`. That one isn't included, so the next span can start in it.
 pub data Span { from: Int, to: Int }
 

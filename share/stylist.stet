@@ -1,7 +1,7 @@
 // A stylist, and their usual week.
 import json { Json }
-import time { Date, TimeOfDay }
-import ./spans { Hours, Span }
+import time { Date }
+import ./spans { Hours, Span, on_the_hour }
 import ./stages { Label }
 
 // The days run from Monday to Sunday, and a day off is none.
@@ -19,10 +19,7 @@ pub fn Stylist.shift_on(self, date: Date) -> Span? {
   @week[date.weekday() - 1]?.span()
 }
 
-pub const usual_hours = Hours {
-  from: TimeOfDay { hour: 9, minute: 0, second: 0, ms: 0 },
-  to: TimeOfDay { hour: 17, minute: 0, second: 0, ms: 0 },
-}
+pub const usual_hours = Hours { from: on_the_hour(9), to: on_the_hour(17) }
 
 pub const usual_week: Week =
   List.filled_by(7, day => if day < 5 { some(usual_hours) } else { none })

@@ -1,6 +1,6 @@
 // How times are written, both on the page and in the server's refusals.
 import time { Date }
-import ./spans { Span }
+import ./spans { Span, minutes_in_day }
 
 pub const weekdays: List<Text> = [
   "Monday", "Tuesday", "Wednesday", "Thursday", "Friday", "Saturday", "Sunday",
@@ -12,7 +12,10 @@ pub fn date_text(date: Date) -> Text {
 
 pub fn clock_text(minute: Int) -> Text { "{minute / 60}:{(minute % 60).zero_pad(2)}" }
 
-pub fn span_text(span: Span) -> Text { "{clock_text(span.from)}–{clock_text(span.to)}" }
+pub fn span_text(span: Span) -> Text {
+  if span.size() == minutes_in_day { return "all day" }
+  "{clock_text(span.from)}–{clock_text(span.to)}"
+}
 
 pub fn length_text(minutes: Int) -> Text {
   match (minutes / 60, minutes % 60) {

@@ -16,6 +16,7 @@ h2 { font-size: 1.3rem }
 .entrance { max-width: 28rem; padding-top: 12vh }
 .account-link { color: inherit; text-decoration: none; flex-wrap: nowrap }
 .account-link small { display: block; color: var(--muted-foreground) }
+.pair { display: grid; grid-template-columns: repeat(2, minmax(0, 1fr)); gap: 1rem }
 .short-form { width: 100%; max-width: 32rem }
 
 .sign-in { width: 100%; max-width: 24rem; margin-inline: auto }

@@ -4,7 +4,7 @@ import time { Date }
 import server/backend { Staff, User }
 import server/private_rows
 import ./roles { Role }
-import ./schedule { Appointment }
+import ./schedule { Appointment, TimeOff }
 import ./state { State, front_desk }
 
 pub fn check_owner(staff: Staff) {
@@ -24,6 +24,17 @@ pub fn appointment(db: State, user: User, id: Str) -> (Date, Appointment) {
   }
 
   fail calls.not_found("That appointment is no longer in your book.")
+}
+
+pub fn check_may_plan_for(db: State, user: User, stylist_id: Str) {
+  if not sees_day_of(db, user, stylist_id) {
+    fail calls.forbidden("You can only change your own time off.")
+  }
+}
+
+pub fn time_off(db: State, user: User, date: Date, id: Str) -> TimeOff {
+  db.day(date).time_off.first_where(off => off.id == id and sees_day_of(db, user, off.stylist_id))
+    else fail calls.not_found("That time off is no longer in your book.")
 }
 
 // The name is all that a stylist gets to know of their client.

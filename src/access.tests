@@ -14,6 +14,8 @@ import ./schedule { at }
 import ./appointments
 import ./booking
 
+import ./time_off { lunch_for }
+
 // This finds each export by itself, and fails if a stylist can see or change what's another's, or
 // if anyone can use what's for a higher role.
 test "each route keeps users apart" with scenarios {
@@ -74,4 +76,5 @@ fn set_up_stylist(owner: TestClient, user: TestClient, name: Str, account_id: St
   placement = user.send(Server.appointments.one(id)).placement
   _ = user.send(Server.appointments.set_note(id, Edit.of("", "")))
   owner.send(Server.booking.move(Seen.of(placement), placement.slot))
+  user.send(Server.time_off.add(lunch_for(stylist_id)))
 }

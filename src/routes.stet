@@ -21,6 +21,8 @@ import ./offers
 
 import ./appointments
 
+import ./time_off
+
 // To keep one user from filling the server, add `calls_per_tenant` (`stet doc OVERLOAD`).
 pub fn config() -> http.Config {
   http.Config {
@@ -39,6 +41,7 @@ pub fn add(edit router: backend.Router) {
   reset.add_routes(edit router)
   salon.add_routes(edit router)
   stylists.add_routes(edit router)
+  time_off.add_routes(edit router)
   treatments.add_routes(edit router)
   backend.add_sign_out(edit router, database)
   router.background(() => account_mail.send_links(database))

@@ -27,6 +27,12 @@ pub fn no_double_booking(before: State, after: State) -> Bool {
   })
 }
 
+pub fn no_work_in_time_off(before: State, after: State) -> Bool {
+  after.days.all_changes(before.days, (date, _, _) => {
+    not after.day(date).has_work_in_time_off() or before.day(date).has_work_in_time_off()
+  })
+}
+
 // A minute in the past may have more clients than there are chairs now, but it can't gain any.
 pub fn new_clients_have_chairs(before: State, after: State) -> Bool {
   after.days.all_changes(before.days, (date, _, _) => {

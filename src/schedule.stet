@@ -59,6 +59,10 @@ pub fn Day.has_double_booking(self) -> Bool {
   false
 }
 
+pub fn Day.has_work_in_time_off(self) -> Bool {
+  @time_off.any(off => @appointments.any(booked => booked.needs_during(off.stylist_id, off.span)))
+}
+
 // Returns why the appointment can't be added, or none if it can.
 pub fn Day.obstacle_to(self, wanted: Appointment, chairs: Int) -> Obstacle? {
   claim (result is none) == has_room_for(self, wanted, chairs)
@@ -102,6 +106,18 @@ pub fn Day.set_note(edit self, id: Str, note: Note) {
 
   position = @appointments.find_where(booked => booked.id == id) else return
   @appointments[position].note = note
+}
+
+pub fn Day.add_time_off(edit self, off: TimeOff) {
+  if @appointments.any(booked => booked.needs_during(off.stylist_id, off.span)) {
+    fail Obstacle.stylist_busy
+  }
+
+  if @time_off.any(other => other.stylist_id == off.stylist_id and other.span.overlaps(off.span)) {
+    fail Obstacle.stylist_away
+  }
+
+  @time_off.push(off)
 }
 
 // ## What the claims mean

@@ -118,6 +118,12 @@ pub State is saved_state.Stored {
     )
     proved require kept_stylists
 
+    kept_time_off = tx.keeps_rule(
+      "a stylist is never needed during their time off",
+      rules.no_work_in_time_off(before, after),
+    )
+    proved require kept_time_off
+
     kept_seats =
       tx.keeps_rule("every client has a chair", rules.new_clients_have_chairs(before, after))
     proved require kept_seats

@@ -5,7 +5,7 @@ import ../share/stages { coloring, haircut }
 import ../share/stylist { usual_week }
 
 import ./fixture { monday, tuesday }
-import ./schedule { appointment, at, day_with_color }
+import ./schedule { appointment, at, day_with_color, lunch }
 
 fn sample_state() -> State {
   var sample = State {}
@@ -82,4 +82,10 @@ test "an appointment keeps its treatment, even on another day" {
   })
 
   expect broken == "an appointment keeps its treatment"
+}
+
+test "a stylist is never needed during their time off" {
+  day = Day { appointments: [appointment("sam", haircut(), at(12))], time_off: [lunch()] }
+  expect broken_rule(:owner, db => db.days.put(tuesday, day))
+    == "a stylist is never needed during their time off"
 }

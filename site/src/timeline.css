@@ -47,6 +47,23 @@ header small { color: var(--muted-foreground) }
 
 .now { z-index: 2; background: var(--primary-text); opacity: .7; pointer-events: none }
 
+.absence { z-index: 1 }
+
+.absence button {
+  justify-content: end;
+  align-items: start;
+  display: flex;
+  width: 100%;
+  height: 100%;
+  min-height: 0;
+  padding: .2rem .5rem;
+  overflow: hidden;
+  border-radius: 0;
+  background: var(--accent);
+  color: var(--muted-foreground);
+  font-size: .75rem;
+}
+
 .visit { z-index: 1; padding: 0 3px 1px }
 
 .stages {

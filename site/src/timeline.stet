@@ -1,8 +1,11 @@
 // A day drawn from top to bottom, with a column for each stylist.
-import ../../share/spans { Span }
+import time { Date }
+import widgets/dialog
+import ../../share/spans { Span, minutes_in_day }
 import ../../share/stages { stage_span }
 import ../../share/wording { clock_text, length_text, span_text }
-import ../../src/days { Column, DayPlan, Seating, Visit }
+import ../../src/days { Absence, Column, DayPlan, Seating, Visit }
+import ../../src/time_off
 import ./appointment_sheet { AppointmentSheet }
 import ./lanes { Lane }
 import ./visits { minutes_of_work, span_of }
@@ -43,10 +46,12 @@ pub view Timeline(plan: DayPlan, marked: Str) {
   }
 }
 
-// Returns the whole hours that cover every shift and visit. Time off is cut to fit them.
+// Returns the whole hours that cover all there is to draw. A whole day off is cut to fit them.
 fn shown_hours(columns: [Column]) -> Span {
+  absences = columns.flat_map(column => column.absences.map(absence => absence.span))
   spans = columns.filter_map(column => column.shift)
     + columns.flat_map(column => column.visits.map(span_of))
+    + absences.filter(span => span.size() < minutes_in_day)
   from = spans.map(span => span.from).min() else 0
   to = spans.map(span => span.to).max() else 0
   Span { from: from / 60 * 60, to: to.ceil_div(60) * 60 }
@@ -101,6 +106,9 @@ view StylistColumn(plan: DayPlan, column: Column, hours: Span, marked: Str, on.o
     </header>
     <div class="track" style.height="{pixels(hours.size())}px">
       if column.shift is some(shift) { <Block class="shift" span={shift} hours={hours}/> }
+      for absence in column.absences {
+        <AbsenceCard absence={absence} date={plan.date} hours={hours}/>
+      }
       for i, visit in column.visits {
         <VisitCard
           visit={visit}
@@ -148,6 +156,20 @@ view VisitCard(visit: Visit, lane: Lane, hours: Span, is_marked: Bool, on.open) 
         </span>
       }
     </button>
+  </Block>
+}
+
+view AbsenceCard(absence: Absence, date: Date, hours: Span) {
+  live label = "{absence.reason}, {span_text(absence.span)}"
+
+  fn remove() {
+    if await dialog.confirm("Remove this time off?", @label, accept: "Remove") {
+      await Server.time_off.remove(date, absence.id)
+    }
+  }
+
+  <Block class="absence" span={absence.span} hours={hours}>
+    <button class="plain" on.click={await remove()}>{@label}</button>
   </Block>
 }
 

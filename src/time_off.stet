@@ -1,0 +1,67 @@
+// Lunches, errands and vacations, during which a stylist can't be given work.
+import calls
+import time { Date }
+import server/backend { Tx, User }
+import ../share/spans { Hours, Span, minutes_in_day }
+import ../share/stages { Label }
+import ../share/wording { date_text }
+import ./access
+import ./schedule { TimeOff }
+import ./state { State }
+import ./stylists
+
+const max_days = 62
+
+// With no hours it's all day, and with no last date it's for one day.
+pub data Request {
+  stylist_id: Text,
+  reason: Label,
+  first_date: Date,
+  last_date: Date? = none,
+  hours: Hours?,
+}
+
+export mutation add(user: User, edit db: State, edit tx: Tx, request: Request) {
+  Request { stylist_id, reason, hours, .. } = request
+  access.check_may_plan_for(db, user, stylist_id)
+  stylist = stylists.find(db, stylist_id)
+  span = hours?.span() else Span { from: 0, to: minutes_in_day }
+  if db.salon.time_at(tx.now).is_after(request.first_date, span) {
+    fail calls.invalid("That time has already passed.")
+  }
+
+  for date in request.dates() {
+    var day = db.day(date)
+    day.add_time_off(TimeOff { id: tx.new_id(), stylist_id, span, reason }) catch obstacle {
+      problem = if obstacle is :stylist_away {
+        "already has time off"
+      } else {
+        "is needed by a client"
+      }
+
+      fail calls.invalid("{stylist.name} {problem} then, on {date_text(date)}.")
+    }
+
+    db.days.put(date, day)
+  }
+}
+
+export mutation remove(user: User, edit db: State, date: Date, id: Text) {
+  off = access.time_off(db, user, date, id)
+  var day = db.day(date)
+  day.time_off.retain(other => other.id != off.id)
+  db.days.put(date, day)
+}
+
+fn Request.dates(self) -> List<Date> {
+  last = @last_date else @first_date
+  if last < @first_date {
+    fail calls.invalid("The last day can't be before the first.")
+  }
+
+  if time.days_between(@first_date, last) >= max_days {
+    fail calls.invalid("Add up to {max_days} days at a time.")
+  }
+
+  @first_date.through(last)
+}

@@ -1,0 +1,107 @@
+import tasks
+import test_tabs { css }
+import server/scenarios
+import ../share/spans { on_the_hour }
+import ./days
+import ./fixture { booking_of, monday, open_salon, saturday, tuesday }
+import ./main { play }
+import ./schedule { at }
+
+with scenarios
+
+pub fn lunch_for(stylist_id: Str) -> Request {
+  hours = Hours { from: on_the_hour(12), to: on_the_hour(13) }
+  Request { stylist_id, reason: "Lunch", first_date: monday, hours }
+}
+
+test "a stylist blocks out lunch, and can be booked again once it's removed" with test_tabs {
+  play(() => {
+    salon = open_salon()
+    tab = salon.as_sam.open_tab("/")
+    tab.click("Time off")
+    tab.type("To", "12:45")
+    tab.click("Add")
+    cut = booking_of("Dev", salon.cut, salon.sam, at(12, 44))
+    expect salon.rita.send(cut) fails e and e.message.starts_with("Sam has time off then.")
+
+    tab.click("Lunch, 12:00–12:45")
+    tab.click("Remove")
+    _ = salon.rita.send(cut)
+  })
+}
+
+test "a vacation takes all of each day, so the offers skip to the day after it" with test_tabs {
+  play(() => {
+    salon = open_salon()
+    tab = salon.rita.open_tab("/")
+    tab.click("Time off")
+    tab.type("For", "Tia")
+    tab.type("Reason", "Vacation")
+    tab.type("And each day until", "2027-03-03")
+    tab.click("Only part of the day")
+    tab.click("Add")
+    expect tab.texts(css("[aria-label=Tia] .absence")) == ["Vacation, all day"]
+    tab.visit("/book?treatment={salon.cut.id}&stylist={salon.tia}")
+    expect tab.is_visible("Try Thursday, March 4")
+  })
+}
+
+test "time off that would cover a client on one day is saved on none" {
+  play(() => {
+    salon = open_salon()
+    _ = salon.rita.send(booking_of("Dev", salon.cut, salon.sam, at(12, 59), date: tuesday))
+    all_week = Request { ..lunch_for(salon.sam), last_date: saturday }
+    expect salon.rita.send(Server.time_off.add(all_week)) fails e
+      and e.message == "Sam is needed by a client then, on Tuesday, March 2."
+    expect salon.rita.send(Server.days.plan(monday)).columns[0].absences.is_empty()
+  })
+}
+
+test "time off can't be doubled, backward, endless or past" {
+  play(() => {
+    salon = open_salon()
+    lunch = lunch_for(salon.sam)
+    salon.rita.send(Server.time_off.add(lunch))
+    mistakes = [
+      (copy lunch, "Sam already has time off then, on Monday, March 1."),
+      (
+        Request { ..lunch, first_date: tuesday, last_date: monday },
+        "The last day can't be before the first.",
+      ),
+      (Request { ..lunch, last_date: monday.plus_days(62) }, "Add up to 62 days at a time."),
+      (
+        Request { ..lunch, first_date: Date { ..monday, month: 2 } },
+        "That time has already passed.",
+      ),
+    ]
+
+    for (request, message) in mistakes {
+      expect salon.rita.send(Server.time_off.add(request)) fails e and e.message == message
+    }
+  })
+}
+
+test "if a stylist takes lunch just as they're booked for it, only one is saved" {
+  play(() => {
+    salon = open_salon()
+    simulate(only: [], () => {
+      replies = tasks.map_index(2, i => match i {
+        0 => salon.as_sam.post_call(Server.time_off.add(lunch_for(salon.sam)))
+        else => salon.rita.post_call(booking_of("Dev", salon.cut, salon.sam, at(12)))
+      })
+
+      expect replies.count(reply => reply.status() == 200) == 1
+    })
+  })
+}
+
+test "a stylist can't add or remove another's time off" {
+  play(() => {
+    salon = open_salon()
+    adding = Server.time_off.add(lunch_for(salon.tia))
+    expect salon.as_sam.send(adding) fails e and e.kind is :forbidden
+    salon.rita.send(adding)
+    id = copy salon.rita.send(Server.days.plan(monday)).columns[1].absences[0].id
+    expect salon.as_sam.send(Server.time_off.remove(monday, id)) fails e and e.kind is :not_found
+  })
+}
