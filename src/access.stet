@@ -5,7 +5,7 @@ import server/backend { Staff, User }
 import server/private_rows
 import ./roles { Role }
 import ./schedule { Appointment, TimeOff }
-import ./state { State, front_desk }
+import ./state { Client, State, front_desk }
 
 pub fn check_owner(staff: Staff) {
   if staff.role < Role.owner.rank() { fail calls.forbidden("Only the owner can do that.") }
@@ -46,4 +46,10 @@ pub fn client_name(db: State, user: User, booked: Appointment) -> Text {
   if not sees_day_of(db, user, booked.stylist_id) { fail calls.not_found() }
   stored = db.clients.get(booked.client_id) else panic("a client is never removed")
   stored.read(private_rows.read_as(front_desk))?.name else panic("the desk owns every client")
+}
+
+// Only the server can make a `Staff`, which it does for a caller who works at the front desk.
+pub fn client(db: State, _: Staff, id: Str) -> Client {
+  stored = db.clients.get(id) else fail calls.not_found("There's no such client.")
+  stored.read(private_rows.read_as(front_desk)) else panic("the desk owns every client")
 }

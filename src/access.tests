@@ -5,7 +5,7 @@ import server/two_worlds
 import ../share/stages { coloring }
 import ../share/stylist { Stylist, usual_week }
 import ./account { signed_in }
-import ./fixture { add_treatment, booking_of, set_up, tuesday }
+import ./fixture { add_treatment, booking_of, open_salon, saturday, set_up, tuesday, wednesday }
 import ./main { play }
 import ./people { invited }
 import ./stylists
@@ -14,7 +14,8 @@ import ./schedule { at }
 import ./appointments
 import ./booking
 
-import ./time_off { lunch_for }
+import ./time_off { Request, lunch_for }
+import ./days
 
 // This finds each export by itself, and fails if a stylist can see or change what's another's, or
 // if anyone can use what's for a higher role.
@@ -34,6 +35,36 @@ test "only the owner can tell what someone's email address is" with scenarios {
       outsiders: [bo, anonymous()],
       () => owner.post_call(Server.people.invite("Ann", "ann@example.com", :stylist)),
       () => owner.post_call(Server.people.invite("Ann", "amy@example.com", :stylist)),
+    )
+  })
+}
+
+test "a stylist can't tell what their own client's phone number is" with scenarios {
+  set_time_limit(5m)
+  two_worlds.run(play, worlds => {
+    salon = open_salon()
+    _ = worlds.secretly_either(
+      owner: salon.rita,
+      outsiders: [copy salon.as_sam, anonymous()],
+      () => salon.rita.post_call(
+        booking_of("Dev", salon.cut, salon.sam, at(10), phone: "555 0111")
+      ),
+      () => salon.rita.post_call(
+        booking_of("Dev", salon.cut, salon.sam, at(10), phone: "555 0122")
+      ),
+    )
+  })
+}
+
+test "a stylist can't tell whom another is seeing, or when" with scenarios {
+  set_time_limit(5m)
+  two_worlds.run(play, worlds => {
+    salon = open_salon()
+    _ = worlds.secretly_either(
+      owner: salon.rita,
+      outsiders: [copy salon.as_sam, anonymous()],
+      () => salon.rita.post_call(booking_of("Dev", salon.cut, salon.tia, at(10))),
+      () => salon.rita.post_call(booking_of("Eve", salon.color, salon.tia, at(14))),
     )
   })
 }
@@ -58,7 +89,7 @@ fn set_up_users(name: Str) -> Customer {
     staff: [copy owner, copy clerk],  // They may see every user's data.
     staff_only: [
       "/_calls/people/*", "/_calls/treatments/*", "/_calls/salon/update", "/_calls/salon/zones",
-      "/_calls/stylists/*", "/_calls/booking/*", "/_calls/offers/*",
+      "/_calls/stylists/*", "/_calls/booking/*", "/_calls/offers/*", "/_calls/clients/*",
     ],
     refused: [(signed_out, "/_calls/account/me"), (clerk, only_for_owners)],
     leavers: [(leaver, owner.new_call(Server.people.set_disabled(leaver_id, true)))],
@@ -76,5 +107,12 @@ fn set_up_stylist(owner: TestClient, user: TestClient, name: Str, account_id: St
   placement = user.send(Server.appointments.one(id)).placement
   _ = user.send(Server.appointments.set_note(id, Edit.of("", "")))
   owner.send(Server.booking.move(Seen.of(placement), placement.slot))
-  user.send(Server.time_off.add(lunch_for(stylist_id)))
+  user.send(Server.time_off.add(Request {
+    ..lunch_for(stylist_id),
+    first_date: wednesday,
+    last_date: saturday,
+  }))
+
+  lunch = copy user.send(Server.days.plan(saturday)).columns[0].absences[0]
+  user.send(Server.time_off.remove(saturday, lunch.id))
 }

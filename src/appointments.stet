@@ -8,7 +8,14 @@ import ./schedule { Note }
 import ./state { State }
 import ./stylists
 
-pub data Details { placement: Placement, visit: Visit, stylist: Text, may_move_or_cancel: Bool }
+// Only those who may look the client up get their id.
+pub data Details {
+  placement: Placement,
+  visit: Visit,
+  stylist: Text,
+  client_id: Text?,
+  may_move_or_cancel: Bool,
+}
 
 export query one(user: User, db: State, now: Now, id: Text) -> Details {
   (date, booked) = access.appointment(db, user, id)
@@ -17,6 +24,7 @@ export query one(user: User, db: State, now: Now, id: Text) -> Details {
     placement: Placement(date, booked),
     visit: days.visit(db, user, booked),
     stylist: stylists.find(db, booked.stylist_id).name,
+    client_id: if access.sees_whole_salon(user) { booked.client_id } else { none },
     may_move_or_cancel: access.sees_whole_salon(user) and not has_ended,
   }
 }

@@ -1,17 +1,59 @@
-// The salon's clients.
-import calls
-import server/backend { Tx }
+// The salon's clients, whom only the front desk can look up.
+import calls { Edit }
+import fields
+import text_search
+import time { Date }
+import extra/data_table { Query, ServerPage }
+import server/backend { Now, Staff, Tx }
 import server/private_rows { Private }
+import ../share/spans { Span }
 import ../share/stages { Label }
+import ./access
 import ./state { Client, Phone, State, front_desk }
+import ./stylists
+
+const max_suggestions = 6
 
 pub data Details { name: Label, phone: Phone = "" }
+
+pub data Listed { key id: Text, name: Text, phone: Text }
+
+pub Listed is fields.Fields
 
 // Whom an appointment is for.
 pub type Choice = returning(id: Text) | first_visit(Details)
 
-fn stored(details: Details) -> Private<Client> {
-  Private(front_desk, Client { name: details.name, phone: details.phone })
+pub data Booked { key id: Text, date: Date, span: Span, treatment: Text, stylist: Text, note: Text }
+
+// Both lists begin with the appointment that's nearest to now.
+pub data Record { details: Details, upcoming: List<Booked>, past: List<Booked> }
+
+export query list(staff: Staff, db: State, query: Query) -> ServerPage<Listed> {
+  var found = matching(db, staff, query.search)
+  if query.order("name").is_descending { found.reverse() }
+  query.page_of(found)
+}
+
+export query suggest(staff: Staff, db: State, typed: Text) -> List<Listed> {
+  if typed.is_blank() { return [] }
+  var found = matching(db, staff, typed)
+  found.truncate(max_suggestions)
+  found
+}
+
+export query record(staff: Staff, db: State, now: Now, id: Text) -> Record {
+  (present, history) = (db.salon.time_at(now), history_of(db, id))
+  Record {
+    details: Details(access.client(db, staff, id)),
+    upcoming: history.filter(booked => not present.is_after(booked.date, booked.span)),
+    past: history.filter(booked => present.is_after(booked.date, booked.span)).reversed(),
+  }
+}
+
+export mutation update(staff: Staff, edit db: State, id: Text, change: Edit<Details>) -> Details {
+  details = change.over(Details(access.client(db, staff, id)))
+  db.clients.put(id, stored(details))
+  details
 }
 
 pub fn find_or_add(edit db: State, edit tx: Tx, choice: Choice) -> Text {
@@ -26,4 +68,42 @@ pub fn find_or_add(edit db: State, edit tx: Tx, choice: Choice) -> Text {
       id
     }
   }
+}
+
+fn Details.new(client: Client) -> Details { Details { name: client.name, phone: client.phone } }
+
+fn stored(details: Details) -> Private<Client> {
+  Private(front_desk, Client { name: details.name, phone: details.phone })
+}
+
+// Each word has to be in the name or the phone number, which can also be typed as bare digits.
+fn matching(db: State, staff: Staff, typed: Str) -> List<Listed> {
+  words = Query { search: typed }.search_words()
+  var found = List<Listed>()
+  for id in db.clients.all().keys() {
+    Client { name, phone } = access.client(db, staff, id)
+    digits = phone.bytes.filter(byte => byte.is_digit()).utf8_lossy()
+    searched = text_search.fold("{name} {phone} {digits}")
+    if words.all(word => searched.contains(word)) { found.push(Listed { id, name, phone }) }
+  }
+
+  found.sorted_by(listed => text_search.fold(listed.name))
+}
+
+fn history_of(db: State, client_id: Str) -> List<Booked> {
+  var history = List<Booked>()
+  for row in db.days.all_with_key(it => it.client, client_id) {
+    for booked in row.value().appointments.filter(booked => booked.client_id == client_id) {
+      history.push(Booked {
+        id: booked.id,
+        date: row.key(),
+        span: booked.span(),
+        treatment: booked.treatment.name,
+        stylist: stylists.find(db, booked.stylist_id).name,
+        note: booked.note,
+      })
+    }
+  }
+
+  history.sorted_by(booked => (booked.date, booked.span.from))
 }

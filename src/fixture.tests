@@ -17,6 +17,7 @@ import ./schedule { at }
 
 pub const monday = Date { year: 2027, month: 3, day: 1 }
 pub const tuesday = Date { year: 2027, month: 3, day: 2 }
+pub const wednesday = Date { year: 2027, month: 3, day: 3 }
 pub const saturday = Date { year: 2027, month: 3, day: 6 }
 
 // Rita is a receptionist. Sam and Tia are stylists, who work from 9:00 to 17:00 on weekdays.
@@ -56,8 +57,9 @@ pub fn booking_of(
   stylist_id: Str,
   start: Minute,
   date: Date = monday,
+  phone: Str = "555 0142",
 ) -> ExportCall<Text> {
-  client = clients.Choice.first_visit(clients.Details { name, phone: "555 0142" })
+  client = clients.Choice.first_visit(clients.Details { name, phone })
   Server.booking.book(Seen.of(treatment), Slot { date, stylist_id, start }, client, "")
 }
 

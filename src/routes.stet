@@ -23,6 +23,8 @@ import ./appointments
 
 import ./time_off
 
+import ./clients
+
 // To keep one user from filling the server, add `calls_per_tenant` (`stet doc OVERLOAD`).
 pub fn config() -> http.Config {
   http.Config {
@@ -35,6 +37,7 @@ pub fn add(edit router: backend.Router) {
   account.add_routes(edit router)
   appointments.add_routes(edit router)
   booking.add_routes(edit router)
+  clients.add_routes(edit router)
   days.add_routes(edit router)
   offers.add_routes(edit router)
   people.add_routes(edit router)

@@ -48,11 +48,14 @@ pub data Client { name: Label, phone: Phone }
 // This owns every client's private row. Only access.stet can look inside one.
 pub const front_desk = "front desk"
 
-pub data DayIndexes { appointment: store.Index<Text> }
+pub data DayIndexes { appointment: store.Index<Text>, client: store.Index<Text> }
 
 pub DayIndexes is store.Indexes<Date, Day> {
   fn add_keys(edit self, _date: Date, day: Day) {
-    for booked in day.appointments { @appointment.add_unique(booked.id) }
+    for booked in day.appointments {
+      @appointment.add_unique(booked.id)
+      @client.add(booked.client_id)
+    }
   }
 }
 

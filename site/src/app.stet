@@ -21,6 +21,8 @@ import ./booking_screen
 
 import ./move_screen
 
+import ./client_screens
+
 // The page's settings, which an ordinary app leaves as they are.
 const config = site.Config {}
 

@@ -30,6 +30,9 @@ pub view AppointmentSheet(id: Text, on.close) {
           <br/>
           "{date_text(details.placement.slot.date)}, {span_text(span_of(details.visit))}"
         </p>
+        if details.client_id is some(client_id) {
+          <a href="/clients/{client_id}">"Phone and other visits"</a>
+        }
         <StageTimes visit={details.visit}/>
         <NoteForm visit={details.visit}/>
         if details.may_move_or_cancel { <MoveOrCancel details={details} on.close={on.close()}/> }

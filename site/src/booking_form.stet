@@ -1,6 +1,7 @@
 // Asks whom an offered time is for, and books it.
 import calls
 import router
+import widgets/combobox
 import widgets/dialog
 import widgets/toasts
 import ../../share/stages { Label, total_minutes }
@@ -15,9 +16,15 @@ import ./layout { Field }
 import ./stage_bar { StageBar }
 
 // What has been typed so far.
-pub data Entry { name: Text = "", phone: Text = "", note: Text = "" }
+pub data Entry {
+  name: Text = "",
+  phone: Text = "",
+  note: Text = "",
+  returning: clients.Listed? = none,
+}
 
 fn Entry.client(self) -> clients.Choice {
+  if @returning is some(client) { return :returning(client.id) }
   name = Label.of(@name.trim())
     else fail calls.invalid("Enter the client's name, in up to 60 characters.")
   phone = Phone.of(@phone.trim()) else fail calls.invalid("That phone number is too long.")
@@ -47,8 +54,7 @@ pub view BookingForm(listed: Listed, offer: Offer, edit entry: Entry, on.close) 
         color={listed.treatment.color}
         full_minutes={@length}
       />
-      <Field label="Client" value={edit @entry.name} required autofocus autocomplete="off"/>
-      <Field label="Phone" type="tel" value={edit @entry.phone} autocomplete="off"/>
+      <ClientFields entry={edit @entry}/>
       <label>"Note for the stylist" <textarea value={edit @entry.note}></textarea></label>
       <footer>
         <button type="button" on.click={on.close()}>"Choose another time"</button>
@@ -56,4 +62,31 @@ pub view BookingForm(listed: Listed, offer: Offer, edit entry: Entry, on.close) 
       </footer>
     </form>
   </dialog.Dialog>
+}
+
+view ClientFields(edit entry: Entry) {
+  live matches = Server.clients.suggest(@entry.name)
+  live suggested = calls.keep_previous(@matches)
+
+  <label>
+    "Client"
+    <combobox.Combobox
+      aria-label="Client"
+      text={@entry.name}
+      options={@suggested.value else []}
+      required
+      autofocus
+      on.input={(@entry.name, @entry.returning) = (value, none)}
+      on.pick={(@entry.name, @entry.returning) = (value.name, value)}
+    >
+      view row(client) {
+        {client.name} <small class="muted">" {client.phone}"</small>
+      }
+    </combobox.Combobox>
+  </label>
+  if @entry.returning is some(client) {
+    <p class="row"><span class="badge success">"Returning client"</span>{client.phone}</p>
+  } else {
+    <Field label="Phone, for a new client" type="tel" value={edit @entry.phone} autocomplete="off"/>
+  }
 }

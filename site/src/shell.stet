@@ -31,6 +31,7 @@ pub view Shell(children: view()) in Layout {
         <NavLink section=""><Icon name={icons.calendar_days}/>"Day"</NavLink>
         if @me.role is not :stylist {
           <NavLink section="book"><Icon name={icons.calendar_plus}/>"Book"</NavLink>
+          <NavLink section="clients"><Icon name={icons.contact}/>"Clients"</NavLink>
           <NavLink section="treatments"><Icon name={icons.palette}/>"Treatments"</NavLink>
           <NavLink section="stylists"><Icon name={icons.users}/>"Stylists"</NavLink>
         }

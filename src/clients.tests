@@ -1,0 +1,83 @@
+import calls { Seen }
+import test_tabs { css }
+import server/scenarios { wait }
+import ./booking { Slot }
+import ./fixture { book_morning, booking_of, open_salon, tuesday }
+import ./main { play }
+import ./offers { begin_booking }
+import ./schedule { at }
+
+with scenarios, test_tabs
+
+test "a returning client is picked by name, and their visits are listed together" {
+  play(() => {
+    salon = open_salon()
+    _ = salon.rita.send(booking_of("Cléo", salon.color, salon.tia, at(10), date: tuesday))
+    tab = begin_booking(salon.rita, "cleo")
+    tab.click(css("[role=option]"))
+    tab.click("Book it")
+    tab.click("Cléo, Cut, 9:00–9:30")
+    tab.click("Phone and other visits")
+
+    cut = "Cut with Sam Monday, March 1, 2027 · 9:00–9:30"
+    color = "Color with Tia Tuesday, March 2, 2027 · 10:00–12:00"
+    expect tab.texts(css("[aria-label='Coming up'] li")) == [cut, color]
+    wait(31m)
+    expect tab.texts(css("[aria-label='Coming up'] li")) == [color]
+    expect tab.texts(css("[aria-label='Earlier visits'] li")) == [cut]
+  })
+}
+
+test "typing over a client who was picked books someone new, without their phone number" {
+  play(() => {
+    salon = open_salon()
+    _ = salon.rita.send(booking_of("Cleo", salon.color, salon.tia, at(10)))
+    tab = begin_booking(salon.rita, "Cl")
+    tab.click(css("[role=option]"))
+    tab.type("Client", "Clara")
+    tab.click("Book it")
+    tab.click("Clients")
+    expect tab.texts(css("tbody tr")) == ["Clara", "Cleo 555 0142"]
+  })
+}
+
+test "the desk corrects a phone number, and finds the client by its digits" {
+  play(() => {
+    salon = open_salon(chairs: 3)
+    book_morning(salon)
+    tab = salon.rita.open_tab("/clients")
+    expect tab.texts(css(".row-link")) == ["Cleo", "Dev", "Eve"]
+    tab.click("Dev")
+    tab.type("Phone", "(555) 01-99")
+    tab.click("Save")
+    tab.click("Clients")
+    tab.type("Name or phone", "5550199")
+    wait(1s)
+    expect tab.texts(css("tbody tr")) == ["Dev (555) 01-99"]
+  })
+}
+
+test "a booking that's refused adds no client, and one for an unknown client is refused" {
+  play(() => {
+    salon = open_salon()
+    expect salon.rita.send(booking_of("Dev", salon.cut, salon.sam, at(20))) fails _
+    expect salon.rita.send(Server.clients.list(Query {})).total == 0
+    slot = Slot { date: tuesday, stylist_id: salon.sam, start: at(10) }
+    expect salon.rita.send(
+      Server.booking.book(Seen.of(salon.cut), slot, :returning("nobody"), "")
+    ) fails e and e.message == "There's no such client."
+  })
+}
+
+test "a stylist can't look up even their own client" {
+  play(() => {
+    salon = open_salon()
+    _ = salon.rita.send(booking_of("Dev", salon.cut, salon.sam, at(10)))
+    tab = salon.as_sam.open_tab("/")
+    expect tab.texts(css("nav a")) == ["Day"]
+    tab.click("Dev, Cut, 10:00–10:30")
+    expect not tab.is_visible("Phone and other visits")
+    id = copy salon.rita.send(Server.clients.suggest("Dev"))[0].id
+    expect salon.as_sam.send(Server.clients.record(id)) fails e and e.kind is :forbidden
+  })
+}
