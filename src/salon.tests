@@ -33,3 +33,19 @@ test "the settings are refused from a receptionist, or with a zone that doesn't 
     expect owner.send(Server.salon.update(on_mars)) fails e and e.field == "zone"
   })
 }
+
+test "in a new salon, everyone is told what has to happen first" with test_tabs {
+  play(() => {
+    tab = signed_in("owner").open_tab("/")
+    expect tab.count(css(".badge")) == 0
+    tab.click("Set up the salon")
+    tab.click("Save")
+    tab.click("Day")
+    expect tab.count(css(".badge")) == 1 and tab.count(css("li:first-child .badge")) == 1
+
+    expect invited("rita", :receptionist).0
+      .open_tab("/")
+      .is_visible("The owner hasn't added any stylists yet.")
+    expect invited("sam").0.open_tab("/").has_text(css(".empty"), "link your account")
+  })
+}

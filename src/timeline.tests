@@ -79,3 +79,23 @@ test "a stylist who stops taking bookings is still drawn where they have some" {
     expect tab.texts(css(".stylist header b")) == ["Sam"]
   })
 }
+
+test "a stylist is told who needs them now, who is next and who is waiting" {
+  play(() => {
+    salon = open_salon(chairs: 3)
+    book_morning(salon)
+    wait(95m)
+    tab = salon.as_sam.open_tab("/")
+    expect tab.is_visible("2 appointments today")
+    expect tab.texts(css(".right-now > div")) == [
+      "Now Dev Cut, until 11:00",
+      "Next Cleo Finish, at 11:15",
+      "Waiting Cleo Cleo is ready in 40 min",
+    ]
+    tab.close()
+
+    wait(40m)
+    expect salon.as_sam.open_tab("/").texts(css(".right-now > div"))
+      == ["Now Cleo Finish, until 12:00", "Next Nobody", "Waiting Nobody"]
+  })
+}

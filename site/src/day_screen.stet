@@ -1,33 +1,63 @@
 // The first screen. The desk sees every stylist's day, and a stylist sees their own.
 import icons { Icon }
+import locale
 import time { Date }
 import ../../share/wording { date_text }
-import ../../src/days { DayPlan }
+import ../../src/account
+import ../../src/days { Column, DayPlan }
 import ./date_picker { DatePicker }
+import ./first_steps { FirstSteps }
+import ./right_now { RightNow }
 import ./shell { Shell }
 import ./time_off_form { TimeOffForm }
 import ./timeline { Timeline }
 
+// `marked` is the id of an appointment to point out, such as one that has just been booked.
 view DayScreen(edit date: Date? = none, marked: Text = "") at "/" in Shell {
   live plan = await Server.days.plan(@date)
-  live working =
-    @plan.columns.filter(column => column.shift is not none or not column.visits.is_empty())
-  var is_adding_time_off = false
+  live me = await Server.account.me()
+  live working = @plan.columns.filter(is_worth_drawing)
+  live visits = @plan.columns.flat_map(column => column.visits)
 
   <title>{date_text(@plan.date)}</title>
   <header>
-    <h1>{date_text(@plan.date)}</h1>
-    <DatePicker date={edit @date} today={@plan.now.date}/>
+    <hgroup>
+      <h1>{date_text(@plan.date)}</h1>
+      <p>
+        "{@visits.size.with_noun("appointment", "appointments")} {locale.relative_date(@plan.date, @plan.now.date)}"
+      </p>
+    </hgroup>
     if not @plan.columns.is_empty() {
-      <button on.click={@is_adding_time_off = true}><Icon name={icons.coffee}/>"Time off"</button>
+      <DatePicker date={edit @date} today={@plan.now.date}/>
+      <TimeOffButton plan={@plan}/>
+      if @me.role is not :stylist {
+        <a class="button primary" href="/book?date={@plan.date}">
+          <Icon name={icons.plus}/>"New booking"
+        </a>
+      }
     }
   </header>
-  if @is_adding_time_off {
-    <TimeOffForm team={@plan.columns} date={@plan.date} on.close={@is_adding_time_off = false}/>
-  }
-  if @working.is_empty() {
+  if @plan.columns.is_empty() {
+    <FirstSteps role={@me.role}/>
+  } else if @working.is_empty() {
     <p class="empty">"This is a day off."</p>
   } else {
+    if @me.role is :stylist and @plan.date == @plan.now.date {
+      <RightNow visits={@visits} minute={@plan.now.minute}/>
+    }
     <Timeline plan={DayPlan { ..@plan, columns: @working }} marked={marked}/>
+  }
+}
+
+fn is_worth_drawing(column: Column) -> Bool {
+  column.shift is not none or not column.visits.is_empty()
+}
+
+view TimeOffButton(plan: DayPlan) {
+  var is_open = false
+
+  <button on.click={@is_open = true}><Icon name={icons.coffee}/>"Time off"</button>
+  if @is_open {
+    <TimeOffForm team={plan.columns} date={plan.date} on.close={@is_open = false}/>
   }
 }

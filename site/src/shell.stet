@@ -28,16 +28,16 @@ pub view Shell(children: view()) in Layout {
     <header>
       <a class="brand" href="/"><Icon name={icons.scissors}/>{@settings.name}</a>
       <nav>
-        <NavLink section=""><Icon name={icons.calendar_days}/>"Day"</NavLink>
+        <NavLink to="/"><Icon name={icons.calendar_days}/>"Day"</NavLink>
         if @me.role is not :stylist {
-          <NavLink section="book"><Icon name={icons.calendar_plus}/>"Book"</NavLink>
-          <NavLink section="clients"><Icon name={icons.contact}/>"Clients"</NavLink>
-          <NavLink section="treatments"><Icon name={icons.palette}/>"Treatments"</NavLink>
-          <NavLink section="stylists"><Icon name={icons.users}/>"Stylists"</NavLink>
+          <NavLink to="/book"><Icon name={icons.calendar_plus}/>"Book"</NavLink>
+          <NavLink to="/clients"><Icon name={icons.contact}/>"Clients"</NavLink>
+          <NavLink to="/treatments"><Icon name={icons.palette}/>"Treatments"</NavLink>
+          <NavLink to="/stylists"><Icon name={icons.users}/>"Stylists"</NavLink>
         }
         if @me.role is :owner {
-          <NavLink section="people"><Icon name={icons.key_round}/>"People"</NavLink>
-          <NavLink section="salon"><Icon name={icons.armchair}/>"Salon"</NavLink>
+          <NavLink to="/people"><Icon name={icons.key_round}/>"People"</NavLink>
+          <NavLink to="/salon"><Icon name={icons.armchair}/>"Salon"</NavLink>
         }
       </nav>
       <a class="row account-link" href="/account" aria-label="Your account">
@@ -52,10 +52,10 @@ pub view Shell(children: view()) in Layout {
   <tooltips.Tooltips/>
 }
 
-view NavLink(section: Str, children: view()) {
-  live is_current = (router.segments().first() else "") == section
+view NavLink(to: Href, children: view()) {
+  live is_current = "/{router.segments().first() else ""}" == "{to}"
 
-  <a href="/{section}" aria-current={if @is_current { "page" }}>
+  <a href={to} aria-current={if @is_current { "page" }}>
     children()
   </a>
 }

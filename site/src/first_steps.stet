@@ -1,0 +1,47 @@
+// What the first screen shows to someone who has no stylist's day to see.
+import icons { Icon }
+import ../../src/roles { Role }
+import ../../src/salon
+import ../../src/treatments
+
+pub view FirstSteps(role: Role) {
+  match role {
+    :owner => <Checklist/>
+    :receptionist => <p class="empty">"The owner hasn't added any stylists yet."</p>
+    :stylist => <p class="empty">
+      "To see your day, ask the owner to link your account to a stylist."
+    </p>
+  }
+}
+
+view Checklist() {
+  live is_set_up = Server.salon.is_set_up()
+  live menu = Server.treatments.list()
+
+  <div class="card stack short-form">
+    <h2>"Three steps to your first booking"</h2>
+    <ol class="list">
+      <Step is_done={@is_set_up == true}>
+        <a href="/salon">"Set up the salon"</a>
+        <small>"Its name, its chairs and its time zone"</small>
+      </Step>
+      <Step is_done={@menu?.is_empty() == false}>
+        <a href="/treatments/new">"Define a treatment"</a>
+        <small>"When the stylist works, and when the client waits"</small>
+      </Step>
+      <Step is_done={false}>
+        <a href="/stylists">"Add a stylist"</a>
+        <small>"The hours in which they can be booked"</small>
+      </Step>
+    </ol>
+  </div>
+}
+
+view Step(is_done: Bool, children: view()) {
+  <li>
+    <div>children()</div>
+    if is_done {
+      <span class="badge success"><Icon name={icons.check}/>"Done"</span>
+    }
+  </li>
+}
