@@ -36,7 +36,7 @@ A visitor sees only the sign-in form, and nobody can join without an invitation.
 - Starts are offered every five minutes, and also at the first and last minute of each stretch in which the treatment fits.
 - Of two starts that leave the same idle time, the first is the one that does more of its work while other clients wait. Next comes one that touches other work, and then the earlier one.
 - A client may wait through the stylist's time off, so color can develop over lunch.
-- Time off can't be put over work that's booked. It can be added for up to 62 days at once, and then either every day is saved or none is.
+- Time off can't be put over work that's booked. It can be added for up to 62 days at once, and then either every day is saved or none is. It may overlap other time off, though a day on which it's already covered is skipped. It's removed a day at a time.
 - An appointment can be moved or canceled until it ends, which covers a client who is late or doesn't come. After that only its note can change.
 - A stylist needn't have an account. An account of any role can be linked to one stylist, so an owner can cut hair too.
 - A stylist is never deleted. One who leaves stops taking bookings, and keeps their appointments.

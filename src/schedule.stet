@@ -108,16 +108,16 @@ pub fn Day.set_note(edit self, id: Str, note: Note) {
   @appointments[position].note = note
 }
 
+// Time off may overlap, so that a vacation and a daily lunch don't get in each other's way.
 pub fn Day.add_time_off(edit self, off: TimeOff) {
   if @appointments.any(booked => booked.needs_during(off.stylist_id, off.span)) {
     fail Obstacle.stylist_busy
   }
 
-  if @time_off.any(other => other.stylist_id == off.stylist_id and other.span.overlaps(off.span)) {
-    fail Obstacle.stylist_away
-  }
-
-  @time_off.push(off)
+  is_covered = @time_off.any(
+    other => other.stylist_id == off.stylist_id and off.span.within(other.span) == off.span
+  )
+  if not is_covered { @time_off.push(off) }
 }
 
 // ## What the claims mean

@@ -32,14 +32,8 @@ export mutation add(user: User, edit db: State, edit tx: Tx, request: Request) {
 
   for date in request.dates() {
     var day = db.day(date)
-    day.add_time_off(TimeOff { id: tx.new_id(), stylist_id, span, reason }) catch obstacle {
-      problem = if obstacle is :stylist_away {
-        "already has time off"
-      } else {
-        "is needed by a client"
-      }
-
-      fail calls.invalid("{stylist.name} {problem} then, on {date_text(date)}.")
+    day.add_time_off(TimeOff { id: tx.new_id(), stylist_id, span, reason }) catch _ {
+      fail calls.invalid("{stylist.name} is needed by a client then, on {date_text(date)}.")
     }
 
     db.days.put(date, day)

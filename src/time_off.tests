@@ -46,6 +46,23 @@ test "a vacation takes all of each day, so the offers skip to the day after it" 
   })
 }
 
+test "a vacation can cover a lunch, and what's already covered isn't added" {
+  play(() => {
+    salon = open_salon()
+    lunch = lunch_for(salon.sam)
+    vacation = Request { ..lunch, reason: "Vacation", last_date: tuesday, hours: none }
+    for request in [copy lunch, vacation, Request { ..lunch, last_date: saturday }] {
+      salon.rita.send(Server.time_off.add(request))
+    }
+
+    reasons = [monday, tuesday, saturday].map(date => {
+      salon.rita.send(Server.days.plan(date)).columns[0].absences.map(it => it.reason).join(", ")
+    })
+
+    expect reasons == ["Lunch, Vacation", "Vacation", "Lunch"]
+  })
+}
+
 test "time off that would cover a client on one day is saved on none" {
   play(() => {
     salon = open_salon()
@@ -57,13 +74,11 @@ test "time off that would cover a client on one day is saved on none" {
   })
 }
 
-test "time off can't be doubled, backward, endless or past" {
+test "time off can't be backward, endless or past" {
   play(() => {
     salon = open_salon()
     lunch = lunch_for(salon.sam)
-    salon.rita.send(Server.time_off.add(lunch))
     mistakes = [
-      (copy lunch, "Sam already has time off then, on Monday, March 1."),
       (
         Request { ..lunch, first_date: tuesday, last_date: monday },
         "The last day can't be before the first.",
