@@ -13,8 +13,12 @@ pub fn check_owner(staff: Staff) {
 
 pub fn sees_whole_salon(user: User) -> Bool { user.role >= Role.receptionist.rank() }
 
+pub fn is_stylist(db: State, user: User, stylist_id: Str) -> Bool {
+  db.stylists.get(stylist_id)?.account_id == user.id
+}
+
 pub fn sees_day_of(db: State, user: User, stylist_id: Str) -> Bool {
-  sees_whole_salon(user) or db.stylists.get(stylist_id)?.account_id == user.id
+  sees_whole_salon(user) or is_stylist(db, user, stylist_id)
 }
 
 // A stylist gets the same answer for another's appointment as for one that was canceled.

@@ -15,6 +15,8 @@ pub data Absence { key id: Text, span: Span, reason: Text }
 pub data Column {
   key stylist_id: Text,
   name: Text,
+  is_own: Bool,
+  takes_bookings: Bool,
   shift: Span?,
   visits: List<Visit>,
   absences: List<Absence>,
@@ -52,6 +54,8 @@ fn column(db: State, user: User, listed: stylists.Listed, date: Date, day: Day) 
   Column {
     stylist_id: listed.id,
     name: listed.stylist.name,
+    is_own: access.is_stylist(db, user, listed.id),
+    takes_bookings: listed.stylist.takes_bookings,
     shift: listed.stylist.shift_on(date),
     visits: own.sorted_by(booked => booked.start).map(booked => visit(db, user, booked)),
     absences: time_off.map(off => Absence { id: off.id, span: off.span, reason: off.reason }),

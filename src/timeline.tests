@@ -7,6 +7,7 @@ import ./fixture { booking_of, book_morning, open_salon }
 import ./main { play }
 import ./schedule { at }
 import ./stylists
+import ./people
 
 with scenarios, test_tabs
 
@@ -77,6 +78,8 @@ test "a stylist who stops taking bookings is still drawn where they have some" {
     expect tab.texts(css(".stylist header b")) == ["Sam", "Tia"]
     tab.click("Next day")
     expect tab.texts(css(".stylist header b")) == ["Sam"]
+    tab.click("New booking")
+    expect tab.count(css("option", text: "Sam")) == 1 and tab.count(css("option", text: "Tia")) == 0
   })
 }
 
@@ -97,5 +100,24 @@ test "a stylist is told who needs them now, who is next and who is waiting" {
     wait(40m)
     expect salon.as_sam.open_tab("/").texts(css(".right-now > div"))
       == ["Now Cleo Finish, until 12:00", "Next Nobody", "Waiting Nobody"]
+  })
+}
+
+test "an owner who also cuts hair is told about their own clients, and still sees everyone's" {
+  play(() => {
+    salon = open_salon(chairs: 3)
+    book_morning(salon)
+    expect salon.owner.open_tab("/").count(css(".right-now")) == 0
+    tia = copy salon.owner.send(Server.stylists.list())[1].stylist
+    account_id = copy salon.owner.send(Server.people.list())[0].id
+    _ = salon.owner.send(Server.stylists.update(salon.tia, Edit.of(tia, Stylist {
+      ..tia,
+      account_id,
+    })))
+
+    tab = salon.owner.open_tab("/")
+    expect tab.texts(css(".right-now > div"))
+      == ["Now Free", "Next Eve Cut, at 10:45", "Waiting Nobody"]
+    expect tab.count(css(".visit")) == 3
   })
 }

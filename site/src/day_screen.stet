@@ -17,14 +17,14 @@ view DayScreen(edit date: Date? = none, marked: Text = "") at "/" in Shell {
   live plan = await Server.days.plan(@date)
   live me = await Server.account.me()
   live working = @plan.columns.filter(is_worth_drawing)
-  live visits = @plan.columns.flat_map(column => column.visits)
+  live booked = @plan.columns.sum(column => column.visits.size)
 
   <title>{date_text(@plan.date)}</title>
   <header>
     <hgroup>
       <h1>{date_text(@plan.date)}</h1>
       <p>
-        "{@visits.size.with_noun("appointment", "appointments")} {locale.relative_date(@plan.date, @plan.now.date)}"
+        "{@booked.with_noun("appointment", "appointments")} {locale.relative_date(@plan.date, @plan.now.date)}"
       </p>
     </hgroup>
     if not @plan.columns.is_empty() {
@@ -42,8 +42,8 @@ view DayScreen(edit date: Date? = none, marked: Text = "") at "/" in Shell {
   } else if @working.is_empty() {
     <p class="empty">"This is a day off."</p>
   } else {
-    if @me.role is :stylist and @plan.date == @plan.now.date {
-      <RightNow visits={@visits} minute={@plan.now.minute}/>
+    if @plan.date == @plan.now.date and @working.first_where(column => column.is_own) is some(own) {
+      <RightNow visits={own.visits} minute={@plan.now.minute}/>
     }
     <Timeline plan={DayPlan { ..@plan, columns: @working }} marked={marked}/>
   }

@@ -15,7 +15,9 @@ pub view WishFields(plan: DayPlan, edit stylist: Text?, edit date: Date?, edit p
     "Stylist"
     <select value={edit @stylist}>
       <option value="">"Anyone"</option>
-      for column in plan.columns { <option value={column.stylist_id}>{column.name}</option> }
+      for column in plan.columns if column.takes_bookings or column.stylist_id == @stylist {
+        <option value={column.stylist_id}>{column.name}</option>
+      }
     </select>
   </label>
   <label>
