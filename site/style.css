@@ -9,7 +9,7 @@
 }
 
 h1 { font-size: 2rem; font-weight: 600 }
-h2 { font-size: 1.3rem }
+h2 { font-size: 1.35rem; font-family: var(--font-heading) }
 
 .brand, .wordmark { font: 600 1.25rem/1.15 var(--font-heading); color: var(--primary-text) }
 .wordmark { display: flex; gap: .5rem; align-items: center; justify-content: center }
@@ -57,3 +57,15 @@ h2 { font-size: 1.3rem }
 
 .wishes { align-items: end }
 .wishes > label { flex: 1 1 9rem; max-width: 16rem }
+
+/* The timeline takes the whole width, and whatever height is left. */
+main:has(> .timeline) { max-width: none }
+main:has(.right-now) { --above-timeline: 18rem }
+.right-now dd:first-of-type { font: 600 1.4rem var(--font-heading) }
+
+@media (width < 40rem) {
+  .wishes > label { flex-basis: 6rem }
+  .date-picker, .date-picker input { flex-grow: 1 }
+  .right-now { display: grid; grid-template-columns: repeat(3, minmax(0, 1fr)); gap: .5rem }
+  .right-now dd:first-of-type { font-size: 1.05rem }
+}

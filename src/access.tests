@@ -21,7 +21,13 @@ import ./days
 // if anyone can use what's for a higher role.
 test "each route keeps users apart" with scenarios {
   set_time_limit(5m)
-  access_test.run(play, set_up_users, [:shared("/_calls/reset/*")])
+  access_test.run(play, set_up_users, [
+    :shared("/_calls/reset/*"),
+
+    // An edit that ends at the caller's present name is accepted whatever it says that it began
+    // from.
+    :shared_input("POST /_calls/account/rename", "was"),
+  ])
 }
 
 // This plays a scene twice, changing only a secret, and fails if any route then sends an outsider
@@ -98,6 +104,7 @@ fn set_up_users(name: Str) -> Customer {
 
 // The test can't make up these calls by itself, since they have to agree with each other.
 fn set_up_stylist(owner: TestClient, user: TestClient, name: Str, account_id: Str) {
+  _ = user.send(Server.account.rename(Edit.of(name, name)))
   details = Stylist { name, week: usual_week, account_id }
   stylist_id = owner.send(Server.stylists.add(details))
   _ = owner.send(Server.stylists.update(stylist_id, Edit.of(details, details)))

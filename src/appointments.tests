@@ -26,6 +26,7 @@ test "a stylist opens an appointment, reads its stages and writes a note" with t
     tab.type("Note", "6N with 20 vol")
     tab.click("Save note")
     expect salon.rita.send(Server.appointments.one(id)).visit.note == "6N with 20 vol"
+    expect salon.rita.open_tab("/").texts(css(".visit i")) == ["6N with 20 vol"]
 
     expect not tab.is_visible("Move") and not tab.is_visible("Cancel appointment")
     seen = as_seen(salon, id)

@@ -34,9 +34,12 @@ export query list(staff: Staff, db: State, query: Query) -> ServerPage<Listed> {
   query.page_of(found)
 }
 
+// Names that begin with what was typed come first.
 export query suggest(staff: Staff, db: State, typed: Text) -> List<Listed> {
   if typed.is_blank() { return [] }
   var found = matching(db, staff, typed)
+  start = text_search.fold(typed.trim())
+  found.sort_by(client => not text_search.fold(client.name).starts_with(start))
   found.truncate(max_suggestions)
   found
 }

@@ -45,6 +45,7 @@ test "the desk corrects a phone number, and finds the client by its digits" {
   play(() => {
     salon = open_salon(chairs: 3)
     book_morning(salon)
+    expect salon.rita.send(Server.clients.suggest("e")).map(it => it.name) == ["Eve", "Cleo", "Dev"]
     tab = salon.rita.open_tab("/clients")
     expect tab.texts(css(".row-link")) == ["Cleo", "Dev", "Eve"]
     tab.click("Dev")

@@ -67,7 +67,7 @@ view NoteForm(visit: Visit) {
     <label>
       "Note" <textarea value={edit @draft} placeholder="Such as the color's formula"></textarea>
     </label>
-    <footer><button class="small">"Save note"</button></footer>
+    <div><button class="small">"Save note"</button></div>
   </form>
 }
 

@@ -15,7 +15,10 @@ pub view Layout(children: view()) {
 }
 
 // Goes around the screens that need no account.
-pub view Entrance(children: view()) in Layout {
+pub view Entrance(children: view()) in Layout { <Doorway>children()</Doorway> }
+
+// The error page draws this itself, since it can only be in a layout that every screen shares.
+pub view Doorway(children: view()) {
   <main class="flow narrow entrance">
     <p class="wordmark"><Icon name={icons.scissors}/>"Appointment book"</p>
     children()

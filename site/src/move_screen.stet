@@ -41,7 +41,9 @@ view MoveScreen(
   <div class="row wishes">
     <WishFields plan={@plan} stylist={edit @stylist} date={edit @date} part={edit @part}/>
   </div>
-  if @found is some(found) {
+  if not @details.may_move_or_cancel {
+    <p class="empty">"Only the front desk can move an appointment, and only until it ends."</p>
+  } else if @found is some(found) {
     <TimeFinder
       plan={@plan}
       found={found}

@@ -40,11 +40,11 @@ view StylistsScreen() at "/stylists" in Shell {
 
 view WeekTable(team: List<stylists.Listed>, may_edit: Bool, on.choose: Text) {
   live rows = team.map(listed => Row { id: listed.id, name: listed.stylist.name })
-  live columns = [data_table.column("name", "Stylist")]
+  live columns = [data_table.column("name", "Stylist", sortable: false)]
     + weekdays.map(day => data_table.column(day, day, sortable: false, has_data: false))
   live table = data_table.table(@rows, row => row.id, @columns, is_paged: false)
 
-  <data_table.Table table={@table} label="Hours" class="week-table in-pane">
+  <data_table.Table table={@table} label="Hours" class="in-pane">
     view cell(row, field) {
       stylist = team.first_where(listed => listed.id == row.id)?.stylist else return
       if weekdays.find(field) is some(day) {

@@ -1,6 +1,6 @@
-.finder { display: grid; grid-template-columns: 26rem minmax(0, 1fr); gap: 1.5rem; align-items: start }
+.finder { --above-timeline: 14rem; display: grid; grid-template-columns: 26rem minmax(0, 1fr); gap: 1.5rem; align-items: start }
 .stack { --gap: .6rem }
-.offers { display: grid; gap: .4rem; margin: 0; padding: 3px; list-style: none; overflow: auto; max-height: max(20rem, 100dvh - 21rem) }
+.offers { display: grid; gap: .4rem; margin: 0 -3px; padding: 3px; list-style: none; overflow: auto; max-height: max(20rem, 100dvh - 21rem) }
 .offers li { margin: 0; border: 1px solid var(--border); border-radius: var(--radius); background: var(--card) }
 .offers .previewed { border-color: var(--primary-text); background: var(--selected) }
 

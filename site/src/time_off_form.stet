@@ -10,11 +10,9 @@ import ./layout { Field }
 const lunch_hour = Hours { from: on_the_hour(12), to: on_the_hour(13) }
 
 pub view TimeOffForm(team: [Column], date: Date, on.close) {
-  var draft = Draft.of(Request {
-    stylist_id: team.first()?.stylist_id else "",
-    reason: "Lunch",
-    first_date: date,
-    hours: lunch_hour,
+  var draft = Draft<Request>.blank().preset((edit new) => {
+    stylist_id = team.get(team.find_where(column => column.is_own) else 0)?.stylist_id else ""
+    new.set(Request { stylist_id, reason: "Lunch", first_date: date, hours: lunch_hour })
   })
 
   <dialog.Dialog aria-label="Add time off" on.close={on.close()}>

@@ -10,7 +10,7 @@
 }
 
 @media screen {
-  .timeline { overflow: auto; max-height: max(26rem, 100dvh - var(--above-timeline, 14rem)); scroll-padding-block: 6rem 2rem }
+  .timeline { overflow: auto; max-height: max(24rem, 100dvh - var(--look-bars) - var(--above-timeline, 11rem)) }
 }
 
 header {
@@ -42,12 +42,14 @@ header small { color: var(--muted-foreground) }
   content: "";
   position: absolute;
   inset: 0;
+  pointer-events: none;
   background: linear-gradient(transparent 119px, var(--border) 0) 0 0 / 100% 120px;
 }
 
 .now { z-index: 2; background: var(--primary-text); opacity: .7; pointer-events: none }
 
-.absence { z-index: 1 }
+/* The label stays on top of a client who waits through it. */
+.absence span { position: relative; z-index: 2; padding-inline: .3rem; border-radius: 4px; background: var(--accent) }
 
 .absence button {
   justify-content: end;
@@ -87,6 +89,7 @@ header small { color: var(--muted-foreground) }
 .stage b { font-weight: 600; font-size: .8rem }
 
 /* A line that would be cut in half is left out. */
+@container (height < 46px) { .stage > :nth-child(3) { opacity: 0 } }
 @container (height < 31px) { .stage > :nth-child(2) { opacity: 0 } }
 @container (height < 15px) { .stage > *, .chair-use span { opacity: 0 } }
 

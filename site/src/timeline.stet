@@ -19,16 +19,18 @@ pub const unsaved_id = "unsaved"
 pub view Timeline(plan: DayPlan, marked: Str) {
   var open_id: Text? = none
   live hours = shown_hours(plan.columns)
-  live marked_visit =
-    plan.columns.flat_map(column => column.visits).first_where(visit => visit.id == marked)
+  live marked_start =
+    plan.columns.flat_map(column => column.visits).first_where(visit => visit.id == marked)?.start
 
+  // This scrolls only the timeline, so that the page doesn't move under someone's finger.
   task scroll_to_what_matters {
-    restart on @marked_visit
+    restart on @marked_start, plan.date
 
-    Window.scroll_into_view(if @marked_visit is none { "now" } else { "marked" })
+    minute = @marked_start else if plan.date == plan.now.date { plan.now.minute } else { 0 }
+    Window.scroll("timeline", 0, pixels(max(0, minute / 60 * 60 - 60 - @hours.from)))
   }
 
-  <div class="timeline" role="group" aria-label="Timeline" tabindex="0">
+  <div id="timeline" class="timeline" role="group" aria-label="Timeline" tabindex="0">
     <Ruler hours={@hours}/>
     for column in plan.columns {
       <StylistColumn
@@ -121,7 +123,6 @@ view StylistColumn(plan: DayPlan, column: Column, hours: Span, marked: Str, on.o
       if plan.date == plan.now.date {
         <Block
           class="now"
-          id={if plan.columns.first() == column { "now" }}
           span={Span { from: plan.now.minute, to: plan.now.minute + 1 }}
           hours={hours}
         />
@@ -137,7 +138,6 @@ view VisitCard(visit: Visit, lane: Lane, hours: Span, is_marked: Bool, on.open) 
   <Block
     class="visit tone-{@treatment.color.name}"
     class.marked={is_marked}
-    id={if is_marked { "marked" }}
     span={span_of(visit)}
     hours={hours}
     style.left="{lane.index * 100 / lane.count}%"
@@ -150,6 +150,7 @@ view VisitCard(visit: Visit, lane: Lane, hours: Span, is_marked: Bool, on.open) 
           if i == 0 {
             <b>{visit.client}</b>
             <span>"{from} {@treatment.name}"</span>
+            if not visit.note.is_blank() { <i>{visit.note}</i> }
           } else {
             <span>"{from} {stage.name}"</span>
           }
@@ -169,7 +170,7 @@ view AbsenceCard(absence: Absence, date: Date, hours: Span) {
   }
 
   <Block class="absence" span={absence.span} hours={hours}>
-    <button class="plain" on.click={await remove()}>{@label}</button>
+    <button class="plain" on.click={await remove()}><span>{@label}</span></button>
   </Block>
 }
 

@@ -12,6 +12,7 @@ form { max-width: 52rem }
 
 .swatches input:checked { box-shadow: 0 0 0 2px var(--card), 0 0 0 4px var(--tone-edge) }
 .stage-fields { flex: 1; display: grid; grid-template-columns: 1fr 8rem 6.5rem auto; gap: .5rem; align-items: start }
+.stage-fields .input { padding-inline-end: .6rem }
 .stage-fields input { width: 100%; min-width: 0 }
 
 @media (width < 40rem) {

@@ -173,7 +173,7 @@ view StageFields(edit stage: Draft<Stage>, number: Int, on.remove) {
           value={edit @stage.minutes}
           required
         />
-        "min"
+        <span>"min"</span>
       </div>
     </div>
     <button

@@ -1,5 +1,5 @@
 .treatment { display: grid; grid-template-columns: 18rem 1fr auto; gap: .5rem 1rem; align-items: center }
-h2 { margin: 0 }
+h2, .treatment > * { margin: 0 }
 
 @media (width < 60rem) {
   .treatment { grid-template-columns: 1fr auto }
