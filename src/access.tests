@@ -21,13 +21,7 @@ import ./days
 // if anyone can use what's for a higher role.
 test "each route keeps users apart" with scenarios {
   set_time_limit(5m)
-  access_test.run(play, set_up_users, [
-    :shared("/_calls/reset/*"),
-
-    // An edit that ends at the caller's present name is accepted whatever it says that it began
-    // from.
-    :shared_input("POST /_calls/account/rename", "was"),
-  ])
+  access_test.run(play, set_up_users, [:shared("/_calls/reset/*")])
 }
 
 // This plays a scene twice, changing only a secret, and fails if any route then sends an outsider
@@ -86,10 +80,10 @@ const only_for_owners = """
 fn set_up_users(name: Str) -> Customer {
   ((user, user_id), (signed_out, _)) = (invited(name), invited("old-{name}"))
   owner = signed_in("owner")
-  set_up_stylist(owner, user, name, user_id)
   expect signed_out.post("/_calls/sign_out", "").status() == 204
   ((clerk, _), (leaver, leaver_id)) =
     (invited("clerk-{name}", :receptionist), invited("left-{name}", :receptionist))
+  set_up_stylist(owner, user, name, user_id)
   Customer {
     people: [user],
     staff: [copy owner, copy clerk],  // They may see every user's data.
@@ -104,7 +98,7 @@ fn set_up_users(name: Str) -> Customer {
 
 // The test can't make up these calls by itself, since they have to agree with each other.
 fn set_up_stylist(owner: TestClient, user: TestClient, name: Str, account_id: Str) {
-  _ = user.send(Server.account.rename(Edit.of(name, name)))
+  _ = user.send(Server.account.rename(Edit.of(name, "{name} renamed")))
   details = Stylist { name, week: usual_week, account_id }
   stylist_id = owner.send(Server.stylists.add(details))
   _ = owner.send(Server.stylists.update(stylist_id, Edit.of(details, details)))

@@ -49,3 +49,14 @@ test "the first owner gives themselves a name" with scenarios, test_tabs {
     expect tab.has_text(css(".account-link"), "Olive")
   })
 }
+
+test "renaming changes only the caller, even if they have taken another's name" with scenarios {
+  play(() => {
+    ((ann, _), (bo, _)) = (invited("ann"), invited("bo"))
+    expect bo.send(Server.account.rename(Edit.of("ann", "cy"))) fails e
+      and e.code == "changed_elsewhere"
+    _ = bo.send(Server.account.rename(Edit.of("bo", "ann")))
+    _ = bo.send(Server.account.rename(Edit.of("ann", "cy")))
+    expect ann.send(Server.account.me()).name == "ann"
+  })
+}
