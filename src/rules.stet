@@ -50,7 +50,8 @@ fn has_chairs_for_additions(before: Day, after: Day, chairs: Int) -> Bool {
 
 // A new time zone counts too, since it can turn the clock back.
 pub fn needed_chairs_stay(before: State, after: State, now: Moment) -> Bool {
-  after.salon == before.salon or state.first_shortage(after.days, after.salon, now) is none
+  after.salon == before.salon
+    or state.first_shortage(after.days, after.salon.chairs, after.salon.time_at(now)) is none
 }
 
 pub fn treatments_leave_days_alone(before: State, after: State) -> Bool {

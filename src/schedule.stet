@@ -1,6 +1,6 @@
 // One day of the appointment book, and the checks that keep its stylists and chairs from being
 // booked twice. The claims are in terms of single minutes, as the brief is.
-import ../share/spans { Minute, Span }
+import ../share/spans { Minute, Span, minutes_in_day }
 import ../share/stages { Label, Treatment, is_working, total_minutes, working_spans }
 
 pub type Note = Text where it.char_count() <= 500, "Keep the note to 500 characters."
@@ -49,6 +49,17 @@ pub fn Day.chairs_in_use(self, minute: Int) -> Int {
   @appointments.count(booked => booked.span().has(minute))
 }
 
+pub fn Day.first_crowded_minute(self, from: Int, chairs: Int) -> Int? {
+  claim (result is none)
+    == every minute in from..minutes_in_day { @chairs_in_use(minute) <= chairs }
+
+  for minute in from..minutes_in_day {
+    if @chairs_in_use(minute) > chairs { return minute }
+  }
+
+  none
+}
+
 pub fn Day.has_double_booking(self) -> Bool {
   claim result == is_double_booked(self)
 
@@ -60,6 +71,12 @@ pub fn Day.has_double_booking(self) -> Bool {
 }
 
 pub fn Day.has_work_in_time_off(self) -> Bool {
+  claim result == any off in @time_off {
+    any booked in @appointments {
+      any minute in off.span.from..off.span.to { needs(booked, off.stylist_id, minute) }
+    }
+  }
+
   @time_off.any(off => @appointments.any(booked => booked.needs_during(off.stylist_id, off.span)))
 }
 

@@ -82,17 +82,35 @@ pub fn State.find_appointment(self, id: Str) -> (Date, Appointment)? {
   (date, try day.appointments.first_where(booked => booked.id == id))
 }
 
-// Returns the first minute, from now on, in which this salon would have more clients than chairs.
-pub fn first_shortage(days: Days, salon: Salon, now: Moment) -> SalonTime? {
-  present = salon.time_at(now)
-  for row in days.all().from(present.date) {
-    (date, day) = (row.key(), row.value())
-    for minute in present.minutes_gone(date)..minutes_in_day {
-      if day.chairs_in_use(minute) > salon.chairs { return SalonTime { date, minute } }
+// Returns the first minute, from the present one on, that has more clients than chairs.
+pub fn first_shortage(days: Days, chairs: Int, present: SalonTime) -> SalonTime? {
+  claim if result is none {
+    every date: Date { has_enough_chairs(days, chairs, present, date) }
+  }
+
+  claim if result is some(busy) { not has_enough_chairs(days, chairs, present, busy.date) }
+
+  dates = days.all().keys()
+  for done, date in dates {
+    invariant every i in 0..done { has_enough_chairs(days, chairs, present, dates[i]) }
+
+    gone = present.minutes_gone(date)
+    if gone == minutes_in_day { continue }
+    if days.get(date)?.first_crowded_minute(gone, chairs) is some(minute) {
+      return SalonTime { date, minute }
     }
   }
 
+  prove every date: Date {
+    if days.row(date) is not none { dates.has(date) }
+  }
+
   none
+}
+
+spec fn has_enough_chairs(days: Days, chairs: Int, present: SalonTime, date: Date) -> Bool {
+  day = days.row(date) else return true
+  every minute in present.minutes_gone(date)..minutes_in_day { day.chairs_in_use(minute) <= chairs }
 }
 
 pub const database = saved_state.Database<State>.new()

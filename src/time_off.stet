@@ -30,7 +30,16 @@ export mutation add(user: User, edit db: State, edit tx: Tx, request: Request) {
     fail calls.invalid("That time has already passed.")
   }
 
+  spec original = db
   for date in request.dates() {
+    invariant every other: Date {
+      db.day(other).appointments == original.day(other).appointments
+    }
+
+    invariant every other: Date {
+      if db.day(other).has_work_in_time_off() { original.day(other).has_work_in_time_off() }
+    }
+
     var day = db.day(date)
     day.add_time_off(TimeOff { id: tx.new_id(), stylist_id, span, reason }) catch _ {
       fail calls.invalid("{stylist.name} is needed by a client then, on {date_text(date)}.")
