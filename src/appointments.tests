@@ -72,6 +72,9 @@ test "an appointment moves to another day and stylist, with the stages that it w
     tab.click("Cleo, Color, 10:00–12:00")
     tab.click("Move")
     expect tab.texts(css(first_offer)) == ["9:00 with Sam Adds 45 min idle"]
+    expect tab.texts(css(".visit")) == ["Cleo 9:00 Color 9:30 Develop 10:15 Finish"]
+    tab.click("Show more times")
+    expect tab.texts(css(".offer b"))[11..13] == ["9:55", "10:05"]
     tab.type("Stylist", "Tia")
     tab.click("Next day")
     tab.click(css(first_offer))

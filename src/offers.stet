@@ -3,7 +3,7 @@ import time { Date }
 import server/backend { Now, Staff }
 import ../share/spans { PartOfDay, SalonTime }
 import ../share/stages { Stage }
-import ./booking { Slot }
+import ./booking { Placement, Slot }
 import ./state { State }
 import ./stylists
 import ./treatments
@@ -19,8 +19,8 @@ pub data Offer { slot: Slot, stylist: Text, added_idle: Int, woven_minutes: Int 
 // If nothing fits, `next_date` is the first day in the next four weeks on which something does.
 pub data Offers { best_first: List<Offer>, next_date: Date? = none }
 
-// An appointment that's being moved doesn't get in its own way.
-data Search { wish: Wish, stages: List<Stage>, present: SalonTime, moved_id: Text? = none }
+// An appointment that's being moved doesn't get in its own way, and isn't offered its own slot.
+data Search { wish: Wish, stages: List<Stage>, present: SalonTime, moved: Placement? = none }
 
 export query for_treatment(_: Staff, db: State, now: Now, id: Text, wish: Wish) -> Offers {
   stages = treatments.find(db, id).treatment.stages
@@ -28,9 +28,9 @@ export query for_treatment(_: Staff, db: State, now: Now, id: Text, wish: Wish) 
 }
 
 export query for_move(_: Staff, db: State, now: Now, id: Text, wish: Wish) -> Offers {
-  (_, booked) = booking.find(db, id)
+  (date, booked) = booking.find(db, id)
   stages = booked.treatment.stages
-  Search { wish, stages, present: db.salon.time_at(now), moved_id: id }.run(db)
+  Search { wish, stages, present: db.salon.time_at(now), moved: Placement(date, booked) }.run(db)
 }
 
 fn Search.run(self, db: State) -> Offers {
@@ -48,7 +48,7 @@ fn Search.run(self, db: State) -> Offers {
 
 fn Search.offers_on(self, db: State, date: Date) -> List<Offer> {
   var day = db.day(date)
-  if @moved_id is some(id) { day.remove(id) }
+  if @moved is some(moved) { day.remove(moved.id) }
 
   var found = List<(Opening, Offer)>()
   for listed in stylists.by_name(db) {
@@ -60,6 +60,7 @@ fn Search.offers_on(self, db: State, date: Date) -> List<Offer> {
     }
   }
 
+  found.retain(((_, offered)) => offered.slot != @moved?.slot)
   found.sorted_by(((opening, _)) => opening.rank()).map(((_, offered)) => offered)
 }
 
