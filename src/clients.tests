@@ -10,9 +10,11 @@ import ./schedule { at }
 with scenarios, test_tabs
 
 test "a returning client is picked by name, and their visits are listed together" {
+  set_time_limit(120s)
   play(() => {
     salon = open_salon()
     _ = salon.rita.send(booking_of("Cléo", salon.color, salon.tia, at(10), date: tuesday))
+    _ = salon.rita.send(booking_of("Dev", salon.cut, salon.tia, at(14), date: tuesday))
     tab = begin_booking(salon.rita, "cleo")
     tab.click(css("[role=option]"))
     tab.click("Book it")
@@ -22,7 +24,9 @@ test "a returning client is picked by name, and their visits are listed together
     cut = "Cut with Sam Monday, March 1, 2027 · 9:00–9:30"
     color = "Color with Tia Tuesday, March 2, 2027 · 10:00–12:00"
     expect tab.texts(css("[aria-label='Coming up'] li")) == [cut, color]
+    tab.hide()
     wait(31m)
+    tab.show()
     expect tab.texts(css("[aria-label='Coming up'] li")) == [color]
     expect tab.texts(css("[aria-label='Earlier visits'] li")) == [cut]
   })

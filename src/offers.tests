@@ -42,9 +42,11 @@ test "a receptionist is first offered the time while color develops, and books i
     tab.click(css(first_offer))
     expect tab.texts(css("dialog hgroup")) == ["Cut with Tia Monday, March 1, 10:30–11:00"]
     tab.type("Client", "Dev")
+    tab.type("Note for the stylist", "Keep the fringe")
     tab.click("Book it")
     expect tab.is_visible("Dev is booked for 10:30.")
     expect tab.texts(css("[aria-label=Tia] .visit b")) == ["Cleo", "Dev"]
+    expect tab.texts(css(".marked i")) == ["Keep the fringe"]
   })
 }
 
@@ -60,6 +62,16 @@ test "the offers can be narrowed to a stylist and a part of the day" {
     tab.click("Show more times")
     tab.click("Show more times")
     expect tab.texts(css(".offer")).last() == "16:30 with Tia Adds 4 h 30 min idle"
+  })
+}
+
+test "no time is offered that has passed, or at which a waiting client has the only chair" {
+  play(() => {
+    salon = open_salon(chairs: 1)
+    _ = salon.rita.send(booking_of("Cleo", salon.color, salon.tia, at(10)))
+    wait(21m)
+    tab = salon.rita.open_tab("/book?treatment={salon.cut.id}&stylist={salon.sam}")
+    expect tab.texts(css(".offer b"))[..3] == ["9:25", "9:30", "12:00"]
   })
 }
 
