@@ -35,8 +35,10 @@ A visitor sees only the sign-in form, and nobody can join without an invitation.
 - One stage can start in the very minute that another ends. Time for cleaning up has to be part of a stage.
 - Starts are offered every five minutes, and also at the first and last minute of each stretch in which the treatment fits.
 - Of two starts that leave the same idle time, the first is the one that does more of its work while other clients wait. Next comes one that touches other work, and then the earlier one.
+- With "Anyone" as the stylist, starts are compared by how much idle time they add or fill. If nothing fits, the next day with room in the following four weeks is suggested.
+- A name that's typed at a booking makes a new client, unless a suggestion is picked. Clients can be edited, but not merged or deleted.
 - A client may wait through the stylist's time off, so color can develop over lunch.
 - Time off can't be put over work that's booked. It can be added for up to 62 days at once, and then either every day is saved or none is. It may overlap other time off, though a day on which it's already covered is skipped. It's removed a day at a time.
-- An appointment can be moved or canceled until it ends, which covers a client who is late or doesn't come. After that only its note can change.
-- A stylist needn't have an account. An account of any role can be linked to one stylist, so an owner can cut hair too.
+- An appointment can be moved or canceled until it ends, which covers a client who is late or doesn't come. After that only its note can change. Canceling removes it from the client's history too.
+- A stylist needn't have an account. An account of any role can be linked to one stylist, so an owner who cuts hair is told who is next too.
 - A stylist is never deleted. One who leaves stops taking bookings, and keeps their appointments.
