@@ -75,7 +75,12 @@ pub type State {
 
 pub State is store.Tables
 
-pub fn State.day(self, date: Date) -> Day { @days.get(date) else Day {} }
+pub fn State.day(self, date: Date) -> Day {
+  // The rules and the mutations both call this, so only this claim would notice a mistake in it.
+  claim if @days.row(date) is some(saved) { result == saved } else { result == Day {} }
+
+  @days.get(date) else Day {}
+}
 
 pub fn State.find_appointment(self, id: Str) -> (Date, Appointment)? {
   (date, day) = try @days.find(it => it.appointment, id)
