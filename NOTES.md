@@ -33,7 +33,7 @@ A visitor sees only the sign-in form, and nobody can join without an invitation.
 - Times are those on the salon's own clock, in the time zone that the owner sets. Changing the zone leaves a 10:00 appointment at 10:00. Hours don't run past midnight.
 - A treatment has 1 to 12 stages, of which at least one is working. A stage lasts from 1 minute to 8 hours.
 - One stage can start in the very minute that another ends. Time for cleaning up has to be part of a stage.
-- Starts are offered every five minutes, and also at the first and last minute of each stretch in which the treatment fits.
+- Starts are offered every five minutes, and also at the first and last minute of each stretch in which the treatment fits. The present minute doesn't begin a stretch, so at 9:21 on a free morning the first offer is 9:25. It's 9:21 only if the treatment wouldn't have fitted at 9:20, as when other work has just ended, or won't fit at 9:22.
 - Of two starts that leave the same idle time, the first is the one that does more of its work while other clients wait. Next comes one that touches other work, and then the earlier one.
 - With "Anyone" as the stylist, starts are compared by how much idle time they add or fill. If nothing fits, the next day with room in the following four weeks is suggested.
 - A name that's typed at a booking makes a new client, unless a suggestion is picked. Clients can be edited, but not merged or deleted.

@@ -48,6 +48,14 @@ test "idle time that has already passed isn't counted" {
   expect ranked(day_with_color(), haircut(), present: minutes_in_day).is_empty()
 }
 
+test "the present minute is only offered if it's round, or at one end of a stretch that fits" {
+  expect ranked(Day {}, haircut(), present: at(9, 20))[0].0 == at(9, 20)
+  expect ranked(Day {}, haircut(), present: at(9, 21))[0].0 == at(9, 25)
+
+  day = Day { appointments: [appointment("sam", haircut(), each(at(8, 51), at(9, 51)))] }
+  expect ranked(day, haircut(), present: at(9, 21))[0].0 == at(9, 21)
+}
+
 // ## Against a slow model
 
 fn random_treatment(edit rng: random.Rng) -> Treatment {
@@ -127,4 +135,22 @@ test "every opening can be booked, and no start that's left out is round or less
       expect is_before_first_round or openings.any(opening => opening.added_idle <= added_idle)
     }
   }
+}
+
+test "the openings are the round starts and each stretch's ends, from now on" (seed: u32) {
+  var rng = random.new(seed)
+  (chairs, present) = (1 + rng.below(3), rng.below(2) * rng.below(90))
+  (day, wanted) = (random_day(edit rng, chairs), random_treatment(edit rng))
+  fitting = List.filled_by(short_shift.to, start => start).filter(start => {
+    booked = appointment("sam", wanted, start)
+    booked.span().to <= short_shift.to and day.obstacle_to(booked, chairs) is none
+  })
+
+  expected = fitting.filter(start => {
+    start >= present
+      and (start % 5 == 0 or not fitting.has(start - 1) or not fitting.has(start + 1))
+  })
+
+  openings = Workday(day, "sam", chairs, present).openings(short_shift, wanted.stages)
+  expect openings.map(opening => Int(opening.start)) == expected
 }
