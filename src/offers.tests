@@ -132,3 +132,18 @@ test "a treatment that's edited while the form is open isn't booked unseen" {
     expect salon.rita.send(Server.days.plan(monday)).columns[0].visits.is_empty()
   })
 }
+
+// By default this wait would move the clock a minute at a time. The server takes a jump that's over
+// its 30-second time limit for a pause in its own process, and logs that requests are being
+// delayed.
+test "a booking screen that's left open stays up to date, and doesn't overload the server" {
+  set_time_limit(5m)
+  play(() => {
+    salon = open_salon()
+    tab = salon.rita.open_tab("/book?treatment={salon.cut.id}&stylist={salon.sam}")
+    opened = scenarios.checkpoint()
+    wait(100m, jumps: 600)
+    expect opened.log_lines().filter(line => line.contains("http:")) == []
+    expect tab.texts(css(first_offer)) == ["10:40 with Sam No added idle"]
+  })
+}
