@@ -4,7 +4,7 @@ import server/backend { Now, User }
 import ./access
 import ./booking { Placement }
 import ./days { Visit }
-import ./schedule { Note }
+import ./schedule { Appointment, Day, Note }
 import ./state { State }
 import ./stylists
 
@@ -30,10 +30,24 @@ export query one(user: User, db: State, now: Now, id: Text) -> Details {
 }
 
 export mutation set_note(user: User, edit db: State, id: Text, change: Edit<Note>) -> Note {
+  claim if succeeds {
+    (old db).find_appointment(id) is some((date, _))
+      and db.days.differs_only_at(old db.days, date)
+      and has_just_this_note_set((old db).day(date), db.day(date), id, result)
+  }
+
   (date, booked) = access.appointment(db, user, id)
   note = change.over(booked.note)
   var day = db.day(date)
   day.set_note(id, note)
   db.days.put(date, day)
   note
+}
+
+spec fn has_just_this_note_set(before: Day, after: Day, id: Str, note: Note) -> Bool {
+  earlier = before.appointments
+  position = earlier.find_where(booked => booked.id == id) else return false
+  noted = Appointment { ..earlier[position], note }
+  after.appointments == earlier[..position] + [noted] + earlier[position + 1..]
+    and after.time_off == before.time_off
 }

@@ -33,6 +33,19 @@ export mutation book(
   client: clients.Choice,
   note: Note,
 ) -> Text {
+  claim if succeeds {
+    (old db).treatments.row(seen.value.id) == seen.value.treatment
+  }
+
+  claim if succeeds {
+    db.day(slot.date).appointments.last() is some(booked)
+      and is_at(slot.date, booked, Placement { id: result, slot })
+      and booked.treatment == seen.value.treatment
+      and booked.note == note
+      and (if client is :returning(id) { booked.client_id == id })
+      and differs_only_by(old db, db, removed: none, added: (slot.date, booked))
+  }
+
   listed = treatments.find(db, seen.value.id)
   seen.check_unchanged(
     listed,
@@ -54,6 +67,20 @@ export mutation book(
 
 // If the new time is refused, nothing is saved, so the appointment keeps its old one.
 export mutation move(_: Staff, edit db: State, edit tx: Tx, seen: Seen<Placement>, slot: Slot) {
+  claim if succeeds {
+    (old db).find_appointment(seen.value.id) is some((date, earlier))
+      and is_at(date, earlier, seen.value)
+      and differs_only_by(
+        old db,
+        db,
+        removed: seen.value,
+        added: (
+          slot.date,
+          Appointment { ..earlier, stylist_id: slot.stylist_id, start: slot.start },
+        ),
+      )
+  }
+
   booked = take_out(edit db, tx.now, seen)
   place(edit db, tx.now, slot.date, Appointment {
     ..booked,
@@ -63,6 +90,12 @@ export mutation move(_: Staff, edit db: State, edit tx: Tx, seen: Seen<Placement
 }
 
 export mutation cancel(_: Staff, edit db: State, edit tx: Tx, seen: Seen<Placement>) {
+  claim if succeeds {
+    (old db).find_appointment(seen.value.id) is some((date, earlier))
+      and is_at(date, earlier, seen.value)
+      and differs_only_by(old db, db, removed: seen.value, added: none)
+  }
+
   _ = take_out(edit db, tx.now, seen)
 }
 
@@ -108,4 +141,37 @@ fn refusal(obstacle: Obstacle, stylist: Str) -> CallError {
   }
 
   calls.invalid("{reason} Choose another time.")
+}
+
+// ## What the claims mean
+
+spec fn is_at(date: Date, booked: Appointment, placement: Placement) -> Bool {
+  booked.id == placement.id
+    and placement.slot == Slot { date, stylist_id: booked.stylist_id, start: booked.start }
+}
+
+// On every day, all the other appointments and all the time off are as they were.
+spec fn differs_only_by(
+  before: State,
+  after: State,
+  removed: Placement?,
+  added: (Date, Appointment)?,
+) -> Bool {
+  every date: Date {
+    earlier = before.day(date).appointments
+    kept = if removed is some(gone) and gone.slot.date == date {
+      without_one(earlier, gone.id)
+    } else {
+      earlier
+    }
+
+    expected = if added is some((day, booked)) and day == date { kept + [booked] } else { kept }
+    after.day(date).appointments == expected
+      and after.day(date).time_off == before.day(date).time_off
+  }
+}
+
+spec fn without_one(appointments: [Appointment], id: Str) -> [Appointment] {
+  position = appointments.find_where(booked => booked.id == id) else return appointments
+  appointments[..position] + appointments[position + 1..]
 }

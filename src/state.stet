@@ -52,6 +52,11 @@ pub data DayIndexes { appointment: store.Index<Text>, client: store.Index<Text> 
 
 pub DayIndexes is store.Indexes<Date, Day> {
   fn add_keys(edit self, _date: Date, day: Day) {
+    claim every id: Text {
+      @appointment.has(id)
+        == ((old @appointment).has(id) or day.appointments.any(booked => booked.id == id))
+    }
+
     for booked in day.appointments {
       @appointment.add_unique(booked.id)
       @client.add(booked.client_id)
@@ -83,6 +88,16 @@ pub fn State.day(self, date: Date) -> Day {
 }
 
 pub fn State.find_appointment(self, id: Str) -> (Date, Appointment)? {
+  claim if result is some((date, found)) {
+    @day(date).appointments.first_where(booked => booked.id == id) == found
+  }
+
+  claim if result is none {
+    every date: Date {
+      every booked in @day(date).appointments { booked.id != id }
+    }
+  }
+
   (date, day) = try @days.find(it => it.appointment, id)
   (date, try day.appointments.first_where(booked => booked.id == id))
 }
