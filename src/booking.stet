@@ -61,6 +61,7 @@ export mutation book(
     note,
   }
 
+  if db.find_appointment(wanted.id) is not none { panic("a new id is never in use") }
   place(edit db, tx.now, slot.date, wanted)
   wanted.id
 }

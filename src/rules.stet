@@ -68,3 +68,38 @@ pub fn booked_treatments_stay(before: State, after: State) -> Bool {
     })
   })
 }
+
+// So no change can make room by dropping another client, or a lunch. A rule can't tell a move that
+// lost its appointment from a cancellation, so the claims in booking.stet cover that.
+pub fn one_appointment_at_a_time(before: State, after: State) -> Bool {
+  after.days.all_changes(before.days, (date, _, _) => {
+    id = changed_id(before.day(date), after.day(date)) else return true
+    after.days.all_changes(before.days, (other, _, _) => {
+      after.day(other).matches_apart_from(before.day(other), id)
+    })
+  })
+}
+
+// Returns the id of some appointment that was added, edited or removed, if there is one.
+fn changed_id(before: Day, after: Day) -> Text? {
+  claim (result is none) == every booked: Appointment {
+    before.appointments.has(booked) == after.appointments.has(booked)
+  }
+
+  claim every id: Text {
+    if after.matches_apart_from(before, id) { result is none or result == id }
+  }
+
+  if before.appointments.first_where(booked => not after.appointments.has(booked)) is some(gone) {
+    return gone.id
+  }
+
+  after.appointments.first_where(booked => not before.appointments.has(booked))?.id
+}
+
+// The other rules know an appointment by its id. Its index keeps that from being on two days.
+pub fn no_appointment_twice(before: State, after: State) -> Bool {
+  after.days.all_changes(before.days, (date, _, _) => {
+    not after.day(date).has_repeated_id() or before.day(date).has_repeated_id()
+  })
+}

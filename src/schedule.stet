@@ -80,6 +80,24 @@ pub fn Day.has_work_in_time_off(self) -> Bool {
   @time_off.any(off => @appointments.any(booked => booked.needs_during(off.stylist_id, off.span)))
 }
 
+pub fn Day.has_repeated_id(self) -> Bool {
+  claim result == any i in 0..@appointments.size {
+    any j in 0..i { @appointments[j].id == @appointments[i].id }
+  }
+
+  for i, booked in @appointments {
+    if @appointments[..i].any(earlier => earlier.id == booked.id) { return true }
+  }
+
+  false
+}
+
+pub fn Day.matches_apart_from(self, other: Day, id: Str) -> Bool {
+  @time_off == other.time_off
+    and @appointments.filter(booked => booked.id != id)
+      == other.appointments.filter(booked => booked.id != id)
+}
+
 // Returns why the appointment can't be added, or none if it can.
 pub fn Day.obstacle_to(self, wanted: Appointment, chairs: Int) -> Obstacle? {
   claim (result is none) == has_room_for(self, wanted, chairs)
@@ -100,6 +118,7 @@ pub fn Day.add(edit self, wanted: Appointment, chairs: Int) {
   claim if succeeds { @appointments == old @appointments + [wanted] } else { self == old self }
 
   // These are the harms, whatever has_room_for says.
+  claim @matches_apart_from(old self, wanted.id)
   claim if is_double_booked(self) { is_double_booked(old self) }
   claim every minute: Int {
     @chairs_in_use(minute) <= max(chairs, (old self).chairs_in_use(minute))
@@ -110,6 +129,11 @@ pub fn Day.add(edit self, wanted: Appointment, chairs: Int) {
 }
 
 pub fn Day.remove(edit self, id: Str) {
+  claim @matches_apart_from(old self, id)
+  claim if not (old self).has_repeated_id() {
+    not @has_repeated_id() and every booked in @appointments { booked.id != id }
+  }
+
   claim if is_double_booked(self) { is_double_booked(old self) }
   claim every minute: Int { @chairs_in_use(minute) <= (old self).chairs_in_use(minute) }
 
@@ -118,11 +142,15 @@ pub fn Day.remove(edit self, id: Str) {
 }
 
 pub fn Day.set_note(edit self, id: Str, note: Note) {
+  claim @matches_apart_from(old self, id)
   claim if is_double_booked(self) { is_double_booked(old self) }
   claim every minute: Int { @chairs_in_use(minute) == (old self).chairs_in_use(minute) }
 
   position = @appointments.find_where(booked => booked.id == id) else return
+  spec earlier = @appointments
   @appointments[position].note = note
+  prove earlier == earlier[..position] + [earlier[position]] + earlier[position + 1..]
+  prove @appointments == earlier[..position] + [@appointments[position]] + earlier[position + 1..]
 }
 
 // Time off may overlap, so that a vacation and a daily lunch don't get in each other's way.

@@ -92,9 +92,9 @@ pub fn State.find_appointment(self, id: Str) -> (Date, Appointment)? {
     @day(date).appointments.first_where(booked => booked.id == id) == found
   }
 
-  claim if result is none {
-    every date: Date {
-      every booked in @day(date).appointments { booked.id != id }
+  claim every date: Date {
+    if @day(date).appointments.any(booked => booked.id == id) {
+      result is some((found, _)) and found == date
     }
   }
 
@@ -190,5 +190,15 @@ pub State is saved_state.Stored {
 
     is_at_desk = tx.role >= Role.receptionist.rank()
     tx.guard_rule("only the front desk books", is_at_desk or rules.same_bookings(before, after))
+
+    kept_others = tx.keeps_rule(
+      "a change to one appointment leaves the others and all time off alone",
+      rules.one_appointment_at_a_time(before, after),
+    )
+    proved require kept_others
+
+    kept_ids =
+      tx.keeps_rule("an appointment is in the book once", rules.no_appointment_twice(before, after))
+    proved require kept_ids
   }
 }

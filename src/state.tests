@@ -11,7 +11,7 @@ fn sample_state() -> State {
   var sample = State {}
   sample.treatments.insert("color", coloring())
   sample.salon.chairs = 2
-  sample.days.insert(monday, day_with_color())
+  sample.days.insert(monday, Day { ..day_with_color(), time_off: [lunch()] })
   force(edit sample, appointment("tia", haircut(), at(9, 30)))
   sample
 }
@@ -19,6 +19,10 @@ fn sample_state() -> State {
 // Books an appointment on Monday without any of the usual checks.
 fn force(edit db: State, booked: Appointment) {
   _ = db.days.update(monday, day => day.appointments.push(booked))
+}
+
+fn edit_monday(edit db: State, make_edit: fn(edit Day)) {
+  _ = db.days.update(monday, day => make_edit(edit day))
 }
 
 // Returns the rule that Ann would break by making this edit to the sample, if she had this role.
@@ -88,4 +92,56 @@ test "a stylist is never needed during their time off" {
   day = Day { appointments: [appointment("sam", haircut(), at(12))], time_off: [lunch()] }
   expect broken_rule(:owner, db => db.days.put(tuesday, day))
     == "a stylist is never needed during their time off"
+}
+
+const others_are_left_alone = "a change to one appointment leaves the others and all time off alone"
+
+test "room isn't made by dropping or moving another client" {
+  is_moved = each(false, true)
+  broken = broken_rule(:owner, db => {
+    in_the_way = db.day(monday).appointments[1]
+    edit_monday(edit db, day => day.remove(in_the_way.id))
+    if is_moved { db.days.put(tuesday, Day { appointments: [in_the_way] }) }
+    force(edit db, appointment("tia", haircut(), at(9, 45)))
+  })
+
+  expect broken == others_are_left_alone
+  expect broken_rule(:owner, db => db.days.remove(monday)) == others_are_left_alone
+}
+
+test "a booking, a cancellation or a note changes nothing else, even on another day" {
+  (kind, other_day) = (
+    each(0..3),
+    each(
+      Day {},
+      Day { time_off: [lunch()] },
+      Day { appointments: [appointment("tia", haircut(), at(15))] },
+    ),
+  )
+
+  broken = broken_rule(:owner, db => {
+    edit_monday(edit db, day => match kind {
+      0 => day.appointments.push(appointment("sam", haircut(), at(14)))
+      1 => day.appointments.truncate(1)
+      else => day.appointments[0].note = "6N"
+    })
+
+    db.days.put(tuesday, other_day)
+  })
+
+  expect broken == if other_day == Day {} { none } else { some(others_are_left_alone) }
+}
+
+test "a booking doesn't take the place of a lunch" {
+  broken = broken_rule(:owner, db => {
+    edit_monday(edit db, day => day.time_off.clear())
+    force(edit db, appointment("sam", haircut(), at(12)))
+  })
+
+  expect broken == others_are_left_alone
+}
+
+test "a move doesn't leave the appointment at its old time too" {
+  twin = Appointment { ..day_with_color().appointments[0], start: at(14) }
+  expect broken_rule(:owner, db => force(edit db, twin)) == "an appointment is in the book once"
 }
