@@ -59,12 +59,28 @@ pub fn treatments_leave_days_alone(before: State, after: State) -> Bool {
     or after.days.all_changes(before.days, (_, _, _) => false)
 }
 
-// This follows an appointment to another day too.
 pub fn booked_treatments_stay(before: State, after: State) -> Bool {
+  all_edits(before, after, (earlier, later, _) => later.treatment == earlier.treatment)
+}
+
+pub fn booked_clients_stay(before: State, after: State) -> Bool {
+  all_edits(before, after, (earlier, later, _) => later.client_id == earlier.client_id)
+}
+
+pub fn moves_keep_notes(before: State, after: State) -> Bool {
+  all_edits(before, after, (earlier, later, is_moved) => not is_moved or later.note == earlier.note)
+}
+
+// Tests each appointment that was edited, as it was and as it is, along with whether it was moved.
+// This follows it to another day too.
+fn all_edits(before: State, after: State, is_allowed: fn(Appointment, Appointment, Bool) -> Bool) -> Bool {
   after.days.all_changes(before.days, (date, _, _) => {
-    after.day(date).appointments.all(booked => {
-      (_, earlier) = before.find_appointment(booked.id) else return true
-      earlier.treatment == booked.treatment
+    untouched = before.day(date).appointments
+    after.day(date).appointments.all(later => {
+      if untouched.has(later) { return true }
+      (old_date, earlier) = before.find_appointment(later.id) else return true
+      is_moved = date != old_date or later.start != earlier.start or later.stylist_id != earlier.stylist_id
+      is_allowed(earlier, later, is_moved)
     })
   })
 }

@@ -181,7 +181,19 @@ pub State is saved_state.Stored {
     )
     proved require kept_days
 
-    tx.guard_rule("an appointment keeps its treatment", rules.booked_treatments_stay(before, after))
+    kept_treatments = tx.keeps_rule(
+      "an appointment keeps its treatment",
+      rules.booked_treatments_stay(before, after),
+    )
+    proved require kept_treatments
+
+    kept_clients =
+      tx.keeps_rule("an appointment keeps its client", rules.booked_clients_stay(before, after))
+    proved require kept_clients
+
+    kept_notes =
+      tx.keeps_rule("a moved appointment keeps its note", rules.moves_keep_notes(before, after))
+    proved require kept_notes
 
     is_owner = tx.role >= Role.owner.rank()
     only_own_name = after.names.all_changes(before.names, (id, _, _) => id == tx.user_id)

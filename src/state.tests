@@ -145,3 +145,29 @@ test "a move doesn't leave the appointment at its old time too" {
   twin = Appointment { ..day_with_color().appointments[0], start: at(14) }
   expect broken_rule(:owner, db => force(edit db, twin)) == "an appointment is in the book once"
 }
+
+// Moves one of Monday's appointments without any of the usual checks.
+fn force_move(edit db: State, date: Date, moved: Appointment) {
+  edit_monday(edit db, day => day.remove(moved.id))
+  var day = db.day(date)
+  day.appointments.push(moved)
+  db.days.put(date, day)
+}
+
+test "an appointment that's moved to another day, time or stylist keeps its client and its note" {
+  color = day_with_color().appointments[0]
+  (date, moved) = each(
+    (tuesday, color),
+    (monday, Appointment { ..color, start: at(14) }),
+    (monday, Appointment { ..color, stylist_id: "tia" }),
+  )
+
+  expect broken_rule(:owner, db => force_move(edit db, date, moved)) is none
+  expect broken_rule(:owner, db => force_move(edit db, date, Appointment {
+    ..moved,
+    client_id: "dev",
+  })) == "an appointment keeps its client"
+
+  expect broken_rule(:owner, db => force_move(edit db, date, Appointment { ..moved, note: "6N" }))
+    == "a moved appointment keeps its note"
+}
