@@ -49,6 +49,11 @@ pub data SalonTime { date: Date, minute: Minute }
 
 // Returns how many of that day's minutes are over.
 pub fn SalonTime.minutes_gone(self, day: Date) -> Int {
+  claim 0 <= result <= minutes_in_day
+  claim every minute in 0..minutes_in_day {
+    (minute < result) == (day < @date or (day == @date and minute < @minute))
+  }
+
   if day < @date { minutes_in_day } else if day == @date { @minute } else { 0 }
 }
 

@@ -1,9 +1,11 @@
 import calls { Seen }
 import test_tabs { css }
+import time { Date }
 import server/scenarios { becomes_true, wait }
 import ../share/stages { coloring, haircut }
+import ../share/stylist { Stylist, usual_week }
 import ./booking { Slot }
-import ./fixture { Fixture, book_morning, booking_of, monday, open_salon, tuesday }
+import ./fixture { Fixture, book_morning, booking_of, monday, open_salon, saturday, tuesday }
 import ./main { play }
 import ./offers { first_offer }
 import ./schedule { at }
@@ -121,5 +123,56 @@ test "an appointment can be moved or canceled until it ends" {
     for call in [Server.booking.cancel(seen), Server.booking.move(seen, later)] {
       expect salon.rita.send(call) fails e and e.message == "That appointment has already ended."
     }
+  })
+}
+
+test "a move into the past or outside the stylist's hours is refused, and changes nothing" {
+  play(() => {
+    salon = open_salon()
+    seen = as_seen(salon, salon.rita.send(booking_of("Dev", salon.cut, salon.sam, at(14))))
+    tia = Stylist { name: "Tia", week: usual_week }
+    _ = salon.owner.send(Server.stylists.update(salon.tia, Edit.of(tia, Stylist {
+      ..tia,
+      takes_bookings: false,
+    })))
+
+    wait(5m)
+    slot = seen.value.slot
+    mistakes = [
+      (Slot { ..slot, start: at(9, 4) }, "That time has already passed."),
+      (Slot { ..slot, date: Date { ..monday, month: 2 } }, "That time has already passed."),
+      (Slot { ..slot, date: tuesday, start: at(8, 59) }, "Sam only works 9:00–17:00 that day."),
+      (Slot { ..slot, start: at(16, 31) }, "Sam only works 9:00–17:00 that day."),
+      (Slot { ..slot, date: saturday }, "Sam isn't working on Saturday, March 6."),
+      (Slot { ..slot, stylist_id: salon.tia }, "Tia isn't working on Monday, March 1."),
+    ]
+
+    for (wanted, message) in mistakes {
+      expect salon.rita.send(Server.booking.move(seen, wanted)) fails e and e.message == message
+      expect as_seen(salon, seen.value.id).value == seen.value
+    }
+
+    salon.rita.send(Server.booking.move(seen, Slot { ..slot, start: at(9, 5) }))
+  })
+}
+
+test "a note goes with a move, and can be edited after the appointment and the hours have ended" {
+  play(() => {
+    salon = open_salon()
+    id = salon.rita.send(booking_of("Dev", salon.cut, salon.sam, at(14)))
+    seen = as_seen(salon, id)
+    _ = salon.as_sam.send(Server.appointments.set_note(id, Edit.of("", "Short")))
+    salon.rita.send(Server.booking.move(seen, Slot { ..seen.value.slot, start: at(9) }))
+
+    sam = copy salon.owner.send(Server.stylists.list())[0].stylist
+    _ = salon.owner.send(Server.stylists.update(salon.sam, Edit.of(sam, Stylist {
+      ..sam,
+      takes_bookings: false,
+    })))
+
+    wait(30m)
+    _ = salon.as_sam.send(Server.appointments.set_note(id, Edit.of("Short", "Too short")))
+    visit = salon.rita.send(Server.appointments.one(id)).visit
+    expect visit.client == "Dev" and visit.start == at(9) and visit.note == "Too short"
   })
 }

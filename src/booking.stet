@@ -105,6 +105,11 @@ pub fn find(db: State, id: Str) -> (Date, Appointment) {
 }
 
 fn take_out(edit db: State, now: Moment, seen: Seen<Placement>) -> Appointment {
+  claim succeeds
+    == ((old db).find_appointment(seen.value.id) is some((day, earlier))
+      and is_at(day, earlier, seen.value)
+      and (old db).salon.time_at(now).minutes_gone(day) < earlier.span().to)
+
   (date, booked) = find(db, seen.value.id)
   seen.check_unchanged(Placement(date, booked), message: "Someone has just moved that appointment.")
   if db.salon.time_at(now).is_after(date, booked.span()) {
@@ -118,6 +123,12 @@ fn take_out(edit db: State, now: Moment, seen: Seen<Placement>) -> Appointment {
 }
 
 fn place(edit db: State, now: Moment, date: Date, wanted: Appointment) {
+  // Refusing everything would keep all the rules, so this says when it has to accept.
+  claim succeeds
+    == (wanted.start >= (old db).salon.time_at(now).minutes_gone(date)
+      and is_within_hours(old db, date, wanted)
+      and (old db).day(date).obstacle_to(wanted, (old db).salon.chairs) is none)
+
   if wanted.start < db.salon.time_at(now).minutes_gone(date) {
     fail calls.invalid("That time has already passed.")
   }
@@ -149,6 +160,11 @@ fn refusal(obstacle: Obstacle, stylist: Str) -> CallError {
 spec fn is_at(date: Date, booked: Appointment, placement: Placement) -> Bool {
   booked.id == placement.id
     and placement.slot == Slot { date, stylist_id: booked.stylist_id, start: booked.start }
+}
+
+spec fn is_within_hours(db: State, date: Date, wanted: Appointment) -> Bool {
+  shift = db.stylists.row(wanted.stylist_id)?.shift_on(date) else return false
+  shift.from <= wanted.start and wanted.span().to <= shift.to
 }
 
 // On every day, all the other appointments and all the time off are as they were.

@@ -1,5 +1,5 @@
 // What each rule in `State.rules` tests, given the State before a change and after it.
-import ../share/spans { minutes_in_day }
+import ../share/spans { minute_of, minutes_in_day }
 import ./schedule { Appointment, Day }
 import ./state { State }
 
@@ -73,13 +73,18 @@ pub fn moves_keep_notes(before: State, after: State) -> Bool {
 
 // Tests each appointment that was edited, as it was and as it is, along with whether it was moved.
 // This follows it to another day too.
-fn all_edits(before: State, after: State, is_allowed: fn(Appointment, Appointment, Bool) -> Bool) -> Bool {
+fn all_edits(
+  before: State,
+  after: State,
+  is_allowed: fn(Appointment, Appointment, Bool) -> Bool,
+) -> Bool {
   after.days.all_changes(before.days, (date, _, _) => {
     untouched = before.day(date).appointments
     after.day(date).appointments.all(later => {
       if untouched.has(later) { return true }
       (old_date, earlier) = before.find_appointment(later.id) else return true
-      is_moved = date != old_date or later.start != earlier.start or later.stylist_id != earlier.stylist_id
+      is_moved =
+        date != old_date or later.start != earlier.start or later.stylist_id != earlier.stylist_id
       is_allowed(earlier, later, is_moved)
     })
   })
@@ -118,4 +123,51 @@ pub fn no_appointment_twice(before: State, after: State) -> Bool {
   after.days.all_changes(before.days, (date, _, _) => {
     not after.day(date).has_repeated_id() or before.day(date).has_repeated_id()
   })
+}
+
+pub fn nothing_booked_in_past(before: State, after: State, now: Moment) -> Bool {
+  after.days.all_changes(before.days, (date, _, _) => {
+    placed_only_in(after.day(date), before.day(date)).all(booked => {
+      present = after.salon.time_at(now)
+      present.date < date or (present.date == date and present.minute <= booked.start)
+    })
+  })
+}
+
+// This only tests what's booked or moved, since an appointment stays when the hours change under
+// it.
+pub fn nothing_booked_outside_hours(before: State, after: State) -> Bool {
+  after.days.all_changes(before.days, (date, _, _) => {
+    placed_only_in(after.day(date), before.day(date)).all(booked => {
+      stylist = after.stylists.get(booked.stylist_id) else return false
+      hours = stylist.week[date.weekday() - 1] else return false
+      stylist.takes_bookings
+        and minute_of(hours.from) <= booked.start
+        and booked.span().to <= minute_of(hours.to)
+    })
+  })
+}
+
+pub fn ended_appointments_stay(before: State, after: State, now: Moment) -> Bool {
+  after.days.all_changes(before.days, (date, _, _) => {
+    placed_only_in(before.day(date), after.day(date)).all(booked => {
+      before.salon.time_at(now).minutes_gone(date) < booked.span().to
+    })
+  })
+}
+
+// Returns the appointments of `day` that aren't in `other`, even with a different note.
+fn placed_only_in(day: Day, other: Day) -> List<Appointment> {
+  claim every booked in result {
+    day.appointments.has(booked) and not other.appointments.has(booked)
+  }
+
+  day.appointments.filter(
+    booked => not other.appointments.any(it => is_same_but_for_note(it, booked))
+  )
+}
+
+// Comparing the ids first saves a copy of nearly every appointment.
+fn is_same_but_for_note(first: Appointment, second: Appointment) -> Bool {
+  first.id == second.id and Appointment { ..first, note: second.note } == second
 }

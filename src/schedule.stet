@@ -23,6 +23,8 @@ pub type Obstacle = stylist_busy | stylist_away | no_chair
 
 // The client has a chair for all of this.
 pub fn Appointment.span(self) -> Span {
+  claim every minute: Int { result.has(minute) == is_seated(self, minute) }
+
   Span { from: @start, to: @start + total_minutes(@treatment.stages) }
 }
 
@@ -129,6 +131,11 @@ pub fn Day.add(edit self, wanted: Appointment, chairs: Int) {
 }
 
 pub fn Day.remove(edit self, id: Str) {
+  claim every booked in @appointments { (old @appointments).has(booked) }
+  claim every booked in old @appointments {
+    @appointments.has(booked) or (old @appointments).first_where(it => it.id == id) == booked
+  }
+
   claim @matches_apart_from(old self, id)
   claim if not (old self).has_repeated_id() {
     not @has_repeated_id() and every booked in @appointments { booked.id != id }

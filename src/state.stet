@@ -212,5 +212,23 @@ pub State is saved_state.Stored {
     kept_ids =
       tx.keeps_rule("an appointment is in the book once", rules.no_appointment_twice(before, after))
     proved require kept_ids
+
+    kept_future = tx.keeps_rule(
+      "nothing is booked in the past",
+      rules.nothing_booked_in_past(before, after, tx.now),
+    )
+    proved require kept_future
+
+    kept_hours = tx.keeps_rule(
+      "nothing is booked outside the stylist's hours",
+      rules.nothing_booked_outside_hours(before, after),
+    )
+    proved require kept_hours
+
+    kept_history = tx.keeps_rule(
+      "only the note of an ended appointment can change",
+      rules.ended_appointments_stay(before, after, tx.now),
+    )
+    proved require kept_history
   }
 }

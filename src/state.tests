@@ -4,13 +4,16 @@ import ../share/stages { coloring, haircut }
 
 import ../share/stylist { usual_week }
 
-import ./fixture { monday, tuesday }
+import ./fixture { monday, saturday, tuesday }
 import ./schedule { appointment, at, day_with_color, lunch }
 
 fn sample_state() -> State {
   var sample = State {}
   sample.treatments.insert("color", coloring())
   sample.salon.chairs = 2
+  sample.stylists.insert("sam", Stylist { name: "Sam", week: usual_week, account_id: "ann" })
+  sample.stylists.insert("tia", Stylist { name: "Tia", week: usual_week })
+  sample.stylists.insert("uma", Stylist { name: "Uma", week: usual_week, takes_bookings: false })
   sample.days.insert(monday, Day { ..day_with_color(), time_off: [lunch()] })
   force(edit sample, appointment("tia", haircut(), at(9, 30)))
   sample
@@ -26,9 +29,15 @@ fn edit_monday(edit db: State, make_edit: fn(edit Day)) {
 }
 
 // Returns the rule that Ann would break by making this edit to the sample, if she had this role.
+// Her account is linked to the stylist Sam.
 fn broken_rule(role: Role, make_edit: fn(edit State)) -> Text? {
+  broken_rule_at("2027-03-01T08:00:00Z", role, make_edit)
+}
+
+fn broken_rule_at(when: Str, role: Role, make_edit: fn(edit State)) -> Text? {
+  now = time.parse(when) else panic("that isn't a time")
   before = sample_state()
-  var after = copy before, tx = saved_state.fake_tx("ann", Moment.epoch(), role.rank())
+  var after = copy before, tx = saved_state.fake_tx("ann", now, role.rank())
   make_edit(edit after)
   saved_state.run_rules(before, after, edit tx)
   tx.broken_rule.map(rule => "{rule.text()}")
@@ -170,4 +179,66 @@ test "an appointment that's moved to another day, time or stylist keeps its clie
 
   expect broken_rule(:owner, db => force_move(edit db, date, Appointment { ..moved, note: "6N" }))
     == "a moved appointment keeps its note"
+}
+
+// Adds a chair, and either books a new cut or moves Tia's.
+fn force_cut(edit db: State, is_move: Bool, date: Date, stylist_id: Str, start: Int) {
+  db.salon.chairs = 3
+  id = if is_move { db.day(monday).appointments[1].id } else { "new" }
+  force_move(edit db, date, Appointment { ..appointment(stylist_id, haircut(), start), id })
+}
+
+test "nothing is booked or moved into the past" {
+  (is_move, now) = (each(false, true), "2027-03-01T09:31:59Z")
+  friday = Date { year: 2027, month: 2, day: 26 }
+  for (date, start) in [(monday, at(9, 30)), (friday, at(14))] {
+    expect broken_rule_at(now, :owner, db => force_cut(edit db, is_move, date, "sam", start))
+      == "nothing is booked in the past"
+  }
+
+  for (date, start) in [(monday, at(9, 31)), (tuesday, at(9))] {
+    expect broken_rule_at(now, :owner, db => force_cut(edit db, is_move, date, "sam", start))
+      is none
+  }
+}
+
+test "nothing is booked or moved outside the stylist's hours" {
+  is_move = each(false, true)
+  outside = [
+    (tuesday, "tia", at(8, 59)), (tuesday, "tia", at(16, 31)), (saturday, "tia", at(10)),
+    (tuesday, "uma", at(10)), (tuesday, "nobody", at(10)),
+  ]
+
+  for (date, stylist_id, start) in outside {
+    expect broken_rule(:owner, db => force_cut(edit db, is_move, date, stylist_id, start))
+      == "nothing is booked outside the stylist's hours"
+  }
+
+  for start in [at(9), at(16, 30)] {
+    expect broken_rule(:owner, db => force_cut(edit db, is_move, tuesday, "tia", start)) is none
+  }
+}
+
+test "only the note of an ended appointment can change" {
+  (now, has_ended) = each(
+    ("2027-03-01T09:59:59Z", false),
+    ("2027-03-01T10:00:00Z", true),
+    ("2027-03-02T08:00:00Z", true),
+  )
+  expected: Text? = if has_ended {
+    "only the note of an ended appointment can change"
+  } else {
+    none
+  }
+
+  expect broken_rule_at(now, :owner, db => force_cut(edit db, true, tuesday, "tia", at(14)))
+    == expected
+  expect broken_rule_at(
+    now,
+    :owner,
+    db => edit_monday(edit db, day => day.appointments.truncate(1)),
+  ) == expected
+  expect broken_rule_at(now, :owner, db => edit_monday(edit db, day => {
+    day.appointments[1].note = "6N"
+  })) is none
 }
