@@ -21,6 +21,26 @@ fn without_notes(day: Day) -> List<Appointment> {
   day.appointments.map(booked => Appointment { ..booked, note: "" })
 }
 
+// This doesn't ask access.stet, so that a mistake there isn't repeated here.
+pub fn others_days_stay(before: State, after: State, user_id: Str) -> Bool {
+  after.days.all_changes(before.days, (date, _, _) => {
+    (earlier, later) = (before.day(date), after.day(date))
+    lacks_only_own(before, user_id, earlier, later)
+      and lacks_only_own(before, user_id, later, earlier)
+  })
+}
+
+// Tests that `day` has everything that's in `other`, apart from what's the user's own.
+fn lacks_only_own(db: State, user_id: Str, day: Day, other: Day) -> Bool {
+  other.appointments.all(
+    booked => day.appointments.has(booked) or is_linked(db, user_id, booked.stylist_id)
+  ) and other.time_off.all(off => day.time_off.has(off) or is_linked(db, user_id, off.stylist_id))
+}
+
+fn is_linked(db: State, user_id: Str, stylist_id: Str) -> Bool {
+  db.stylists.get(stylist_id) is some(stylist) and stylist.account_id == user_id
+}
+
 pub fn no_double_booking(before: State, after: State) -> Bool {
   after.days.all_changes(before.days, (date, _, _) => {
     not after.day(date).has_double_booking() or before.day(date).has_double_booking()

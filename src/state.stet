@@ -198,10 +198,21 @@ pub State is saved_state.Stored {
     is_owner = tx.role >= Role.owner.rank()
     only_own_name = after.names.all_changes(before.names, (id, _, _) => id == tx.user_id)
     tx.guard_rule("only the owner can set someone else's name", is_owner or only_own_name)
-    tx.guard_rule("only the owner sets up the salon", is_owner or rules.same_setup(before, after))
+
+    kept_setup =
+      tx.keeps_rule("only the owner sets up the salon", is_owner or rules.same_setup(before, after))
+    proved require kept_setup
 
     is_at_desk = tx.role >= Role.receptionist.rank()
-    tx.guard_rule("only the front desk books", is_at_desk or rules.same_bookings(before, after))
+    kept_bookings =
+      tx.keeps_rule("only the front desk books", is_at_desk or rules.same_bookings(before, after))
+    proved require kept_bookings
+
+    kept_colleagues = tx.keeps_rule(
+      "a stylist only changes their own notes and time off",
+      is_at_desk or rules.others_days_stay(before, after, tx.user_id),
+    )
+    proved require kept_colleagues
 
     kept_others = tx.keeps_rule(
       "a change to one appointment leaves the others and all time off alone",

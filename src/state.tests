@@ -5,7 +5,7 @@ import ../share/stages { coloring, haircut }
 import ../share/stylist { usual_week }
 
 import ./fixture { monday, saturday, tuesday }
-import ./schedule { appointment, at, day_with_color, lunch }
+import ./schedule { TimeOff, appointment, at, day_with_color, lunch }
 
 fn sample_state() -> State {
   var sample = State {}
@@ -14,7 +14,8 @@ fn sample_state() -> State {
   sample.stylists.insert("sam", Stylist { name: "Sam", week: usual_week, account_id: "ann" })
   sample.stylists.insert("tia", Stylist { name: "Tia", week: usual_week })
   sample.stylists.insert("uma", Stylist { name: "Uma", week: usual_week, takes_bookings: false })
-  sample.days.insert(monday, Day { ..day_with_color(), time_off: [lunch()] })
+  tias_lunch = TimeOff { ..lunch(), id: "tia's lunch", stylist_id: "tia" }
+  sample.days.insert(monday, Day { ..day_with_color(), time_off: [lunch(), tias_lunch] })
   force(edit sample, appointment("tia", haircut(), at(9, 30)))
   sample
 }
@@ -241,4 +242,28 @@ test "only the note of an ended appointment can change" {
   expect broken_rule_at(now, :owner, db => edit_monday(edit db, day => {
     day.appointments[1].note = "6N"
   })) is none
+}
+
+// In each of Monday's lists, Sam's item is first and Tia's is second.
+test "a stylist only changes their own notes and time off" {
+  (role, stylist) = (each(Role.stylist, Role.receptionist), each(0..2))
+  is_allowed = role is :receptionist or stylist == 0
+  expected: Text? = if is_allowed {
+    none
+  } else {
+    "a stylist only changes their own notes and time off"
+  }
+
+  kind = each(0..5)
+  broken = broken_rule(role, db => {
+    edit_monday(edit db, day => match kind {
+      0 => day.appointments[stylist].note = "6N"
+      1 => day.time_off.push(TimeOff { ..day.time_off[stylist], id: "new" })
+      2 => _ = day.time_off.remove(stylist)
+      3 => day.time_off[stylist].span.to -= 1
+      else => day.time_off[stylist].stylist_id = "sam"
+    })
+  })
+
+  expect broken == expected
 }

@@ -52,7 +52,7 @@ export mutation add(user: User, edit db: State, edit tx: Tx, request: Request) {
 export mutation remove(user: User, edit db: State, date: Date, id: Text) {
   off = access.time_off(db, user, date, id)
   var day = db.day(date)
-  day.time_off.retain(other => other.id != off.id)
+  day.time_off.retain(other => other != off)
   db.days.put(date, day)
 }
 
