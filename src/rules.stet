@@ -145,6 +145,18 @@ pub fn no_appointment_twice(before: State, after: State) -> Bool {
   })
 }
 
+// A day can't be shown if one of its appointments has lost its client or its stylist.
+pub fn booked_people_exist(before: State, after: State) -> Bool {
+  after.clients.all_changes(before.clients, (_, _, client) => client is not none)
+    and after.stylists.all_changes(before.stylists, (_, _, stylist) => stylist is not none)
+    and after.days.all_changes(before.days, (date, _, _) => {
+      placed_only_in(after.day(date), before.day(date)).all(booked => {
+        is_moved = before.find_appointment(booked.id) is not none  // If so, it keeps its client.
+        (is_moved or after.clients.has(booked.client_id)) and after.stylists.has(booked.stylist_id)
+      })
+    })
+}
+
 pub fn nothing_booked_in_past(before: State, after: State, now: Moment) -> Bool {
   after.days.all_changes(before.days, (date, _, _) => {
     placed_only_in(after.day(date), before.day(date)).all(booked => {

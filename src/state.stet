@@ -241,5 +241,11 @@ pub State is saved_state.Stored {
       rules.ended_appointments_stay(before, after, tx.now),
     )
     proved require kept_history
+
+    kept_people = tx.keeps_rule(
+      "an appointment's client and stylist stay on record",
+      rules.booked_people_exist(before, after),
+    )
+    proved require kept_people
   }
 }

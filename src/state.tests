@@ -11,6 +11,7 @@ fn sample_state() -> State {
   var sample = State {}
   sample.treatments.insert("color", coloring())
   sample.salon.chairs = 2
+  sample.clients.insert("cleo", Private(front_desk, Client { name: "Cleo", phone: "" }))
   sample.stylists.insert("sam", Stylist { name: "Sam", week: usual_week, account_id: "ann" })
   sample.stylists.insert("tia", Stylist { name: "Tia", week: usual_week })
   sample.stylists.insert("uma", Stylist { name: "Uma", week: usual_week, takes_bookings: false })
@@ -266,4 +267,12 @@ test "a stylist only changes their own notes and time off" {
   })
 
   expect broken == expected
+}
+
+test "an appointment's client and stylist stay on record" {
+  expected = "an appointment's client and stylist stay on record"
+  for_nobody = Appointment { ..appointment("sam", haircut(), at(14)), client_id: "nobody" }
+  expect broken_rule(:owner, db => force(edit db, for_nobody)) == expected
+  expect broken_rule(:owner, db => db.clients.remove("cleo")) == expected
+  expect broken_rule(:owner, db => db.stylists.remove("tia")) == expected
 }
