@@ -2,17 +2,22 @@ import calls { Edit, Seen }
 import server/access_test { Customer }
 import server/scenarios { TestClient, anonymous }
 import server/two_worlds
+import ../share/spans { Hours, on_the_hour }
 import ../share/stages { coloring }
-import ../share/stylist { Stylist, usual_week }
+import ../share/stylist { Stylist, usual_hours, usual_week }
 import ./account { signed_in }
-import ./fixture { add_treatment, booking_of, open_salon, saturday, set_up, tuesday, wednesday }
+import ./fixture {
+  Fixture, add_treatment, booking_of, monday, open_salon, saturday, set_up, tuesday, wednesday,
+}
 import ./main { play }
+import ./offers { Wish }
 import ./people { invited }
 import ./stylists
 
 import ./schedule { at }
 import ./appointments
 import ./booking
+import ./clients
 
 import ./time_off { Request, lunch_for }
 import ./days
@@ -36,6 +41,10 @@ test "only the owner can tell what someone's email address is" with scenarios {
       () => owner.post_call(Server.people.invite("Ann", "ann@example.com", :stylist)),
       () => owner.post_call(Server.people.invite("Ann", "amy@example.com", :stylist)),
     )
+
+    ann = owner.send(Server.people.list()).first_where(person => person.name == "Ann")
+    details = Stylist { name: "Ann", week: usual_week, account_id: ann?.id }
+    probe_stylist(bo, owner.send(Server.stylists.add(details)), details)
   })
 }
 
@@ -43,7 +52,7 @@ test "a stylist can't tell what their own client's phone number is" with scenari
   set_time_limit(5m)
   two_worlds.run(play, worlds => {
     salon = open_salon()
-    _ = worlds.secretly_either(
+    booked = worlds.secretly_either(
       owner: salon.rita,
       outsiders: [copy salon.as_sam, anonymous()],
       () => salon.rita.post_call(
@@ -53,6 +62,8 @@ test "a stylist can't tell what their own client's phone number is" with scenari
         booking_of("Dev", salon.cut, salon.sam, at(10), phone: "555 0122")
       ),
     )
+
+    probe_as_sam(salon, booked.text_at(""))
   })
 }
 
@@ -60,13 +71,64 @@ test "a stylist can't tell whom another is seeing, or when" with scenarios {
   set_time_limit(5m)
   two_worlds.run(play, worlds => {
     salon = open_salon()
-    _ = worlds.secretly_either(
+    booked = worlds.secretly_either(
       owner: salon.rita,
       outsiders: [copy salon.as_sam, anonymous()],
       () => salon.rita.post_call(booking_of("Dev", salon.cut, salon.tia, at(10))),
       () => salon.rita.post_call(booking_of("Eve", salon.color, salon.tia, at(14))),
     )
+
+    probe_as_sam(salon, booked.text_at(""))
   })
+}
+
+test "a stylist can't tell what another's notes say, or when they have time off" with scenarios {
+  set_time_limit(5m)
+  two_worlds.run(play, worlds => {
+    salon = open_salon()
+    id = salon.rita.send(booking_of("Eve", salon.cut, salon.tia, at(10)))
+    _ = worlds.secretly(owner: salon.rita, outsiders: [copy salon.as_sam], () => {
+      salon.rita.send(Server.time_off.add(lunch_for(salon.tia)))
+      salon.rita.post_call(Server.appointments.set_note(id, Edit.of("", "Allergic")))
+    })
+
+    _ = salon.as_sam.post_call(Server.appointments.set_note(id, Edit.of("Allergic", "")))
+    seen = Seen.of(salon.rita.send(Server.appointments.one(id)).placement)
+    _ = salon.as_sam.post_call(Server.booking.move(seen, booking.Slot {
+      ..seen.value.slot,
+      start: at(12),
+    }))
+
+    _ = salon.as_sam.post_call(Server.booking.cancel(seen))
+    probe_as_sam(salon, id)
+  })
+}
+
+// two_worlds can't make up these calls, or try all their inputs. It does compare their replies.
+fn probe_as_sam(salon: Fixture, appointment_id: Str) {
+  for listed in salon.owner.send(Server.stylists.list()) {
+    for stylist_id in [some(copy listed.id), none] {
+      wish = Wish { stylist_id, date: monday }
+      expect salon.as_sam.post_call(Server.offers.for_treatment(salon.cut.id, wish)).status() == 403
+      expect salon.as_sam.post_call(Server.offers.for_move(appointment_id, wish)).status() == 403
+    }
+
+    probe_stylist(salon.as_sam, listed.id, listed.stylist)
+  }
+}
+
+fn probe_stylist(outsider: TestClient, id: Str, details: Stylist) {
+  _ = outsider.post_call(Server.stylists.add(details))
+  _ = outsider.post_call(Server.stylists.update(id, Edit.of(details, Stylist {
+    ..details,
+    takes_bookings: false,
+  })))
+
+  // Time off is refused where there's work, which could give away when that is.
+  for hour in [10, 14] {
+    hours = Hours { from: on_the_hour(hour), to: on_the_hour(hour + 1) }
+    _ = outsider.post_call(Server.time_off.add(Request { ..lunch_for(id), hours }))
+  }
 }
 
 // List what a lower role may use after `except`, so that a route that's added later is refused too.
@@ -81,9 +143,15 @@ fn set_up_users(name: Str) -> Customer {
   ((user, user_id), (signed_out, _)) = (invited(name), invited("old-{name}"))
   owner = signed_in("owner")
   expect signed_out.post("/_calls/sign_out", "").status() == 204
-  ((clerk, _), (leaver, leaver_id)) =
+  ((clerk, clerk_id), (leaver, leaver_id)) =
     (invited("clerk-{name}", :receptionist), invited("left-{name}", :receptionist))
   set_up_stylist(owner, user, name, user_id)
+  _ = owner.send(Server.stylists.add(Stylist {
+    name: "clerk-{name}",
+    week: usual_week,
+    account_id: clerk_id,
+  }))
+
   Customer {
     people: [user],
     staff: [copy owner, copy clerk],  // They may see every user's data.
@@ -99,15 +167,28 @@ fn set_up_users(name: Str) -> Customer {
 // The test can't make up these calls by itself, since they have to agree with each other.
 fn set_up_stylist(owner: TestClient, user: TestClient, name: Str, account_id: Str) {
   _ = user.send(Server.account.rename(Edit.of(name, "{name} renamed")))
-  details = Stylist { name, week: usual_week, account_id }
-  stylist_id = owner.send(Server.stylists.add(details))
-  _ = owner.send(Server.stylists.update(stylist_id, Edit.of(details, details)))
+
+  // Linking an account only works once, so the others try it first. They can only do that if no
+  // later call names the account.
+  unlinked = Stylist { name, week: List.filled(7, some(usual_hours)) }
+  stylist_id = owner.send(Server.stylists.add(unlinked))
+  linked = Stylist { name, week: usual_week, account_id }
+  _ = owner.send(Server.stylists.update(stylist_id, Edit.of(unlinked, linked)))
+
   set_up(owner, 50)
   color = add_treatment(owner, coloring())
   id = owner.send(booking_of("client-of-{name}", color, stylist_id, at(10), date: tuesday))
   placement = user.send(Server.appointments.one(id)).placement
   _ = user.send(Server.appointments.set_note(id, Edit.of("", "")))
   owner.send(Server.booking.move(Seen.of(placement), placement.slot))
+  client_id = owner.send(Server.appointments.one(id)).client_id else panic("the owner is sent it")
+  first_visit = clients.Choice.first_visit(clients.Details { name: "guest-of-{name}" })
+  for (start, client) in [(at(12), first_visit), (at(14), clients.Choice.returning(client_id))] {
+    slot = booking.Slot { ..placement.slot, start }
+    canceled_id = owner.send(Server.booking.book(Seen.of(color), slot, client, ""))
+    owner.send(Server.booking.cancel(Seen.of(booking.Placement { id: canceled_id, slot })))
+  }
+
   user.send(Server.time_off.add(Request {
     ..lunch_for(stylist_id),
     first_date: wednesday,

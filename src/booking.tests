@@ -101,5 +101,11 @@ test "a stylist or a stranger can't book" {
     call = booking_of("Dev", salon.cut, salon.sam, at(10))
     expect salon.as_sam.send(call) fails e and e.kind is :forbidden
     expect anonymous().send(call) fails e and e.kind is :signed_out
+
+    _ = salon.rita.send(call)
+    dev = copy salon.rita.send(Server.clients.suggest("Dev"))[0].id
+    slot = Slot { date: tuesday, stylist_id: salon.sam, start: at(10) }
+    again = Server.booking.book(Seen.of(salon.cut), slot, :returning(dev), "")
+    expect salon.as_sam.send(again) fails e and e.kind is :forbidden
   })
 }
