@@ -43,6 +43,7 @@ pub fn time_off(db: State, user: User, date: Date, id: Str) -> TimeOff {
 
 // The name is all that a stylist gets to know of their client.
 pub fn client_name(db: State, user: User, booked: Appointment) -> Text {
+  claim if succeeds { saved_name(db, booked.client_id) == result }
   claim if succeeds and user.role < Role.receptionist.rank() {
     db.stylists.row(booked.stylist_id) is some(stylist) and stylist.account_id == user.id
   }
@@ -50,6 +51,11 @@ pub fn client_name(db: State, user: User, booked: Appointment) -> Text {
   if not sees_day_of(db, user, booked.stylist_id) { fail calls.not_found() }
   stored = db.clients.get(booked.client_id) else panic("a client is never removed")
   stored.read(private_rows.read_as(front_desk))?.name else panic("the desk owns every client")
+}
+
+pub spec fn saved_name(db: State, client_id: Str) -> Text? {
+  stored = try db.clients.row(client_id)
+  stored.read(private_rows.read_as(front_desk))?.name
 }
 
 // Only the server can make a `Staff`, which it does for a caller who works at the front desk.
