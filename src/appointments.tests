@@ -1,4 +1,5 @@
 import calls { Seen }
+import tasks
 import test_tabs { css }
 import time { Date }
 import server/scenarios { becomes_true, wait }
@@ -174,5 +175,27 @@ test "a note goes with a move, and can be edited after the appointment and the h
     _ = salon.as_sam.send(Server.appointments.set_note(id, Edit.of("Short", "Too short")))
     visit = salon.rita.send(Server.appointments.one(id)).visit
     expect visit.client == "Dev" and visit.start == at(9) and visit.note == "Too short"
+  })
+}
+
+test "if one desk moves an appointment just as another cancels it, only one is saved" {
+  play(() => {
+    salon = open_salon()
+    seen = as_seen(salon, salon.rita.send(booking_of("Dev", salon.cut, salon.sam, at(14))))
+    simulate(only: [], () => {
+      replies = tasks.map_index(2, i => match i {
+        0 => salon.rita.post_call(Server.booking.move(seen, Slot {
+          ..seen.value.slot,
+          date: tuesday,
+        }))
+        else => salon.owner.post_call(Server.booking.cancel(seen))
+      })
+
+      expect replies.count(reply => reply.status() == 200) == 1
+      booked = [monday, tuesday].map(
+        date => salon.rita.send(Server.days.plan(date)).columns[0].visits.size
+      )
+      expect booked == [0, if replies[0].status() == 200 { 1 } else { 0 }]
+    })
   })
 }

@@ -6,6 +6,7 @@ import ./days
 import ./fixture { add_treatment, booking_of, monday, open_salon }
 import ./main { play }
 import ./schedule { at }
+import ./time_off { Request, lunch_for }
 
 with scenarios, test_tabs
 
@@ -145,5 +146,36 @@ test "a booking screen that's left open stays up to date, and doesn't overload t
     wait(100m, jumps: 600)
     expect opened.log_lines().filter(line => line.contains("http:")) == []
     expect tab.texts(css(first_offer)) == ["10:40 with Sam No added idle"]
+  })
+}
+
+test "the next day with room is looked for in exactly four weeks, after the longest vacation" {
+  play(() => {
+    salon = open_salon()
+    salon.rita.send(Server.time_off.add(Request {
+      ..lunch_for(salon.sam),
+      last_date: monday.plus_days(61),
+      hours: none,
+    }))
+
+    for (day, expected) in [(4, none), (5, some(Date { year: 2027, month: 5, day: 3 }))] {
+      wish = Wish { stylist_id: salon.sam, date: Date { year: 2027, month: 4, day } }
+      expect salon.rita.send(Server.offers.for_treatment(salon.cut.id, wish)).next_date == expected
+    }
+  })
+}
+
+test "the calendar's last day can be booked, and the search for room stops there" {
+  play(() => {
+    salon = open_salon()
+    date = Date { year: 9999, month: 12, day: 31 }
+    _ = salon.rita.send(booking_of("Dev", salon.cut, salon.sam, at(9), date: date))
+    wish = Wish { stylist_id: salon.sam, date }
+    expect salon.rita.send(Server.offers.for_treatment(salon.cut.id, wish)).best_first[0].slot.start
+      == at(9, 30)
+    expect salon.rita.send(Server.offers.for_treatment(salon.cut.id, Wish {
+      ..wish,
+      part: :evening,
+    })) == Offers { best_first: [] }
   })
 }
