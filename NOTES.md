@@ -7,15 +7,19 @@ The brief leaves these open. Each says what the app does today.
 - **What if the owner takes away a chair that's needed?** That's refused, with the day and time that need it, until those appointments are moved or canceled.
 - **What if a stylist's hours change under an appointment?** The appointment stays, and is drawn outside their hours.
 - **May one client have two appointments at once?** Yes, since a parent often books for a child under one name. Each appointment takes its own chair.
+- **Should a new note stop a move or a cancellation from a screen that hasn't shown it?** It doesn't. For rule 6, an appointment has changed if its day, time or stylist has. A move takes the newest note along.
 
 ## Rules that always hold
 1. A stylist is never needed by two clients in the same minute, even when two receptionists book at once.
 2. Every client has a chair through all their stages, waiting included.
-3. Editing or deleting a treatment never changes an appointment that's already booked. Moving an appointment doesn't change its stages either.
+3. Editing or deleting a treatment never changes an appointment that's already booked. Moving an appointment doesn't change its stages, its client or its note.
 4. A stylist is never needed during their time off.
-5. Nothing is booked in the past, or outside the stylist's hours.
+5. Nothing is booked in the past, or outside the stylist's hours, and nothing is moved there.
 6. Nobody books a treatment, or moves or cancels an appointment, that has changed since they saw it.
-7. Each person sees and does only this:
+7. A booking, a move, a cancellation or a note leaves every other appointment, and all time off, as they were. A move never loses its appointment, or leaves it in two places.
+8. Once an appointment has ended, only its note can change.
+9. An appointment's client and stylist stay on record.
+10. Each person sees and does only this:
 
 | | Stylist | Receptionist | Owner |
 |-|-|-|-|
@@ -39,6 +43,6 @@ A visitor sees only the sign-in form, and nobody can join without an invitation.
 - A name that's typed at a booking makes a new client, unless a suggestion is picked. Clients can be edited, but not merged or deleted.
 - A client may wait through the stylist's time off, so color can develop over lunch.
 - Time off can't be put over work that's booked. It can be added for up to 62 days at once, and then either every day is saved or none is. It may overlap other time off, though a day on which it's already covered is skipped. It's removed a day at a time.
-- An appointment can be moved or canceled until it ends, which covers a client who is late or doesn't come. After that only its note can change. Canceling removes it from the client's history too.
+- An appointment can be moved or canceled until it ends, which covers a client who is late or doesn't come. Canceling removes it from the client's history too.
 - A stylist needn't have an account. An account of any role can be linked to one stylist, so an owner who cuts hair is told who is next too.
 - A stylist is never deleted. One who leaves stops taking bookings, and keeps their appointments.

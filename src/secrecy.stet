@@ -1,9 +1,9 @@
 // A proof that a phone number makes no difference to a reply. Nothing calls this.
 import server/backend { Now, User }
 import server/private_rows { Private }
+import ./access
 import ./appointments
 import ./state { Client, Phone, State, front_desk }
-import ./access
 
 type Outcome<T, E> = replied(T) | refused(E)
 
