@@ -2,8 +2,9 @@
 import calls { Edit }
 import test_tabs { BrowserTab, css }
 import server/scenarios { becomes_true, wait }
+import ../share/stages { treatment }
 import ../share/stylist { Stylist }
-import ./fixture { booking_of, book_morning, open_salon }
+import ./fixture { add_treatment, booking_of, book_morning, open_salon }
 import ./main { play }
 import ./schedule { at }
 import ./stylists
@@ -100,6 +101,21 @@ test "a stylist is told who needs them now, who is next and who is waiting" {
     wait(40m)
     expect salon.as_sam.open_tab("/").texts(css(".right-now > div"))
       == ["Now Cleo Finish, until 12:00", "Next Nobody", "Waiting Nobody"]
+  })
+}
+
+test "a client with two waiting stages in a row isn't ready until the second has ended" {
+  play(() => {
+    salon = open_salon()
+    perm = treatment("Perm", :sky, [
+      ("Wind", :working, 30), ("Heat", :waiting, 15), ("Cool", :waiting, 30),
+      ("Rinse", :working, 30),
+    ])
+
+    _ = salon.rita.send(booking_of("Cleo", add_treatment(salon.owner, perm), salon.sam, at(9)))
+    wait(40m)
+    expect salon.as_sam.open_tab("/").texts(css(".right-now > div"))
+      == ["Now Free", "Next Cleo Rinse, at 10:15", "Waiting Cleo Cleo is ready in 35 min"]
   })
 }
 
