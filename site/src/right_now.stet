@@ -1,8 +1,9 @@
 // What a stylist wants to know at a glance, between two clients.
 import ../../share/spans { Span }
-import ../../share/stages { Stage, stage_span }
+import ../../share/stages { Stage, is_working, stage_span }
 import ../../share/wording { clock_text, length_text }
 import ../../src/days { Visit }
+import ./visits { span_of }
 
 data Step { client: Text, stage: Stage, span: Span }
 
@@ -21,10 +22,44 @@ fn steps_of(visits: [Visit]) -> List<Step> {
   steps.sorted_by(step => step.span.to)
 }
 
+// Returns none unless the client is waiting in this minute.
+fn end_of_wait(visit: Visit, minute: Int) -> Int? {
+  claim (result is not none) == is_waiting(visit, minute)
+  claim if result is some(ready) {
+    minute < ready
+      and not is_waiting(visit, ready)
+      and every earlier in minute..ready { is_waiting(visit, earlier) }
+  }
+
+  for i, stage in visit.treatment.stages {
+    span = stage_span(visit.start, visit.treatment.stages, i)
+    if stage.kind is :waiting and span.has(minute) { return span.to }
+  }
+
+  none
+}
+
+spec fn is_waiting(visit: Visit, minute: Int) -> Bool {
+  visit.start <= minute < visit.start + visit.treatment.stages.sum(stage => stage.minutes)
+    and not is_working(visit.start, visit.treatment.stages, minute)
+}
+
+data Wait { client: Text, until: Int }
+
+// The client who is ready soonest comes first.
+fn waits_at(visits: [Visit], minute: Int) -> List<Wait> {
+  waits = visits.filter_map(visit => some(Wait {
+    client: visit.client,
+    until: try end_of_wait(visit, minute),
+  }))
+
+  waits.sorted_by(wait => wait.until)
+}
+
 pub view RightNow(visits: [Visit], minute: Int) {
   live steps = steps_of(visits)
   live work = @steps.filter(step => step.stage.kind is :working)
-  live waiting = @steps.filter(step => step.stage.kind is :waiting and step.span.has(minute))
+  live waiting = waits_at(visits, minute)
 
   <dl class="stats right-now">
     <div>
@@ -49,7 +84,7 @@ pub view RightNow(visits: [Visit], minute: Int) {
       <dt>"Waiting"</dt>
       if @waiting.first() is some(soonest) {
         <dd>{@waiting.map(step => step.client).join(", ")}</dd>
-        <dd>"{soonest.client} is ready in {length_text(soonest.span.to - minute)}"</dd>
+        <dd>"{soonest.client} is ready in {length_text(soonest.until - minute)}"</dd>
       } else {
         <dd>"Nobody"</dd>
       }
