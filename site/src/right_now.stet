@@ -1,6 +1,6 @@
 // What a stylist wants to know at a glance, between two clients.
 import ../../share/spans { Span }
-import ../../share/stages { Stage, is_working, stage_span }
+import ../../share/stages { Stage, is_working, stage_span, working_spans }
 import ../../share/wording { clock_text, length_text }
 import ../../src/days { Visit }
 import ./visits { span_of }
@@ -31,12 +31,14 @@ fn end_of_wait(visit: Visit, minute: Int) -> Int? {
       and every earlier in minute..ready { is_waiting(visit, earlier) }
   }
 
-  for i, stage in visit.treatment.stages {
-    span = stage_span(visit.start, visit.treatment.stages, i)
-    if stage.kind is :waiting and span.has(minute) { return span.to }
+  (seated, work) = (span_of(visit), working_spans(visit.start, visit.treatment.stages))
+  if not seated.has(minute) or work.any(span => span.has(minute)) { return none }
+
+  for later in minute..seated.to {
+    if work.any(span => span.has(later)) { return later }
   }
 
-  none
+  seated.to
 }
 
 spec fn is_waiting(visit: Visit, minute: Int) -> Bool {
@@ -57,8 +59,7 @@ fn waits_at(visits: [Visit], minute: Int) -> List<Wait> {
 }
 
 pub view RightNow(visits: [Visit], minute: Int) {
-  live steps = steps_of(visits)
-  live work = @steps.filter(step => step.stage.kind is :working)
+  live work = steps_of(visits).filter(step => step.stage.kind is :working)
   live waiting = waits_at(visits, minute)
 
   <dl class="stats right-now">
