@@ -9,6 +9,7 @@ import ./main { play }
 import ./schedule { at }
 import ./stylists
 import ./people
+import ./appointments
 
 with scenarios, test_tabs
 
@@ -32,6 +33,19 @@ test "a stylist sees their own day, with a cut beside the color that's developin
     expect style(tab, ".visit.tone-teal") == "height: 60px, left: 50%, top: 180px, width: 50%"
     expect style(tab, ".visit .stage-waiting") == "flex-grow: 45"
     expect tab.count(css(".chairs")) == 0
+  })
+}
+
+test "a client's name and note can be read when their first stage is short" {
+  play(() => {
+    salon = open_salon()
+    restyle = treatment("Restyle", :sky, [("Consult", :working, 5), ("Cut", :working, 55)])
+    listed = add_treatment(salon.owner, restyle)
+    id = salon.rita.send(booking_of("Cleo", listed, salon.sam, at(9, 30)))
+    _ = salon.rita.send(Server.appointments.set_note(id, Edit.of("", "Allergic")))
+    tab = salon.as_sam.open_tab("/")
+    expect tab.bounding_box(css(".visit")).height == 120.0  // Asking this brings in a real browser.
+    expect tab.texts(css(".visit b, .visit i")) == ["Cleo", "Allergic"]
   })
 }
 

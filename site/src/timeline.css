@@ -89,9 +89,9 @@ header small { color: var(--muted-foreground) }
 .stage b { font-weight: 600; font-size: .8rem }
 
 /* A line that would be cut in half is left out. */
-@container (height < 46px) { .stage > :nth-child(3) { opacity: 0 } }
-@container (height < 31px) { .stage > :nth-child(2) { opacity: 0 } }
-@container (height < 15px) { .stage > *, .chair-use span { opacity: 0 } }
+@container (height < 46px) { .stage > :nth-child(3) { visibility: hidden } }
+@container (height < 31px) { .stage > :nth-child(2) { visibility: hidden } }
+@container (height < 15px) { .stage > * { visibility: hidden } .chair-use span { opacity: 0 } }
 
 .chairs { flex: 0 0 5rem; border-left: 1px solid var(--border) }
 .chair-use { container-type: size; display: grid; grid-template: 100% / 1fr 1.6rem; color: var(--muted-foreground); font-size: .72rem }
