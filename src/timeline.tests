@@ -1,8 +1,9 @@
 // These read back what the timeline draws. It begins at 9:00, and a minute is two pixels.
 import calls { Edit }
+import random
 import test_tabs { BrowserTab, css }
 import server/scenarios { becomes_true, wait }
-import ../share/stages { treatment }
+import ../share/stages { StageKind, Treatment, treatment }
 import ../share/stylist { Stylist }
 import ./fixture { add_treatment, booking_of, book_morning, open_salon }
 import ./main { play }
@@ -46,6 +47,42 @@ test "a client's name and note can be read when their first stage is short" {
     tab = salon.as_sam.open_tab("/")
     expect tab.bounding_box(css(".visit")).height == 120.0  // Asking this brings in a real browser.
     expect tab.texts(css(".visit b, .visit i")) == ["Cleo", "Allergic"]
+  })
+}
+
+// Its stages are short, but together they have room for three lines of text, and fit in an hour.
+fn choppy_treatment(edit rng: random.Rng) -> Treatment {
+  var parts = List<(Str, StageKind, Int)>()
+  while parts.sum(part => part.2) < 24 {
+    parts.push(("Stage", if rng.below(2) == 0 { :working } else { :waiting }, 3 + rng.below(18)))
+  }
+
+  parts.insert(rng.below(parts.size + 1), ("Stage", :working, 1 + rng.below(12)))
+  treatment("Choppy", :sky, parts)
+}
+
+test "however it's divided, a card with room shows its client, treatment and note legibly" {
+  play(() => {
+    salon = open_salon()
+    var rng = random.new(each(0..3))
+    for hour in 9..17 {
+      listed = add_treatment(salon.owner, choppy_treatment(edit rng))
+      id = salon.rita.send(booking_of("Client {hour}", listed, salon.sam, at(hour)))
+      _ = salon.rita.send(Server.appointments.set_note(id, Edit.of("", "Allergic")))
+    }
+
+    tab = salon.as_sam.open_tab("/")
+    for hour in 9..17 {
+      card = "[aria-label^='Client {hour},']"
+      (frame, lines) = (tab.bounding_box(css(card)), css("{card} .stage :not(:has(*))"))
+      expect tab.texts(lines).join(", ").starts_with("Client {hour}, {hour}:00 Choppy, Allergic")
+
+      boxes = tab.bounding_boxes(lines)
+      for i, box in boxes {
+        expect frame.y <= box.y and box.y + box.height <= frame.y + frame.height
+        expect not boxes[..i].any(other => other.overlaps(box))
+      }
+    }
   })
 }
 
