@@ -45,7 +45,7 @@ test "a client's name and note can be read when their first stage is short" {
     id = salon.rita.send(booking_of("Cleo", listed, salon.sam, at(9, 30)))
     _ = salon.rita.send(Server.appointments.set_note(id, Edit.of("", "Allergic")))
     tab = salon.as_sam.open_tab("/")
-    expect tab.bounding_box(css(".visit")).height == 120.0  // Asking this brings in a real browser.
+    expect tab.bounding_box(css(".visit")).height == 120.0
     expect tab.texts(css(".visit b, .visit i")) == ["Cleo", "Allergic"]
   })
 }

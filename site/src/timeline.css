@@ -83,15 +83,15 @@ header small { color: var(--muted-foreground) }
 }
 
 .marked .stages { outline: 3px solid var(--primary-text); box-shadow: 0 4px 16px #0004 }
-.stage { container-type: size; flex-basis: 0; min-height: 0; padding-inline: .4rem; overflow: hidden; font-size: .75rem; line-height: 15px }
-.stage > * { display: block; overflow: hidden; white-space: nowrap; text-overflow: ellipsis }
-.stage > :first-child { margin-top: 2px }
-.stage b { font-weight: 600; font-size: .8rem }
+.stage { flex-basis: 0; min-height: 0 }
 
-/* A line that would be cut in half is left out. */
-@container (height < 46px) { .stage > :nth-child(3) { visibility: hidden } }
-@container (height < 31px) { .stage > :nth-child(2) { visibility: hidden } }
-@container (height < 15px) { .stage > * { visibility: hidden } .chair-use span { opacity: 0 } }
+/* A caption fills its stage, but the heading in the first one fills the whole card. */
+.stages, .stage + .stage { position: relative }
+.caption { position: absolute; inset: 0 .4rem; overflow: hidden; font-size: .75rem; line-height: 15px }
+.caption > * { display: block; overflow: hidden; white-space: nowrap; text-overflow: ellipsis }
+.caption > :first-child { margin-top: 1px }
+.heading { z-index: 1; color: var(--tone-ink) }
+.heading b { font-weight: 600; font-size: .8rem }
 
 .chairs { flex: 0 0 5rem; border-left: 1px solid var(--border) }
 .chair-use { container-type: size; display: grid; grid-template: 100% / 1fr 1.6rem; color: var(--muted-foreground); font-size: .72rem }
@@ -99,3 +99,6 @@ header small { color: var(--muted-foreground) }
 .chair-use i { background: color-mix(in oklch, var(--primary-text) 22%, transparent) }
 .chair-use.full { color: var(--primary-text); font-weight: 700 }
 .chair-use.full i { background: color-mix(in oklch, var(--primary-text) 70%, transparent) }
+
+/* A number that would be cut in half is left out. */
+@container (height < 15px) { .chair-use span { opacity: 0 } }

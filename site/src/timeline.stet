@@ -11,6 +11,7 @@ import ./lanes { Lane }
 import ./visits { minutes_of_work, span_of }
 
 const pixels_per_minute = 2
+const minutes_per_line = 8
 
 // The id of a visit that's only being previewed.
 pub const unsaved_id = "unsaved"
@@ -135,6 +136,12 @@ view VisitCard(visit: Visit, lane: Lane, hours: Span, is_marked: Bool, on.open) 
   live treatment = visit.treatment
   live label = "{visit.client}, {@treatment.name}, {span_text(span_of(visit))}"
 
+  // The heading runs on over short stages, and pushes their captions down.
+  live heading_end = visit.start + minutes_per_line * if visit.note.is_blank() { 2 } else { 3 }
+
+  // A line that would be cut in half is left out. The card's border takes up a minute.
+  live lines_that_fit = (span_of(visit).size() - 1) / minutes_per_line
+
   <Block
     class="visit tone-{@treatment.color.name}"
     class.marked={is_marked}
@@ -145,14 +152,18 @@ view VisitCard(visit: Visit, lane: Lane, hours: Span, is_marked: Bool, on.open) 
   >
     <button class="plain stages" aria-label={@label} data-tip={@label} on.click={on.open()}>
       for i, stage in @treatment.stages key i {
-        from = clock_text(stage_span(visit.start, @treatment.stages, i).from)
+        Span { from, to } = stage_span(visit.start, @treatment.stages, i)
         <span class="stage stage-{stage.kind.name}" style.flex-grow="{stage.minutes}">
           if i == 0 {
-            <b>{visit.client}</b>
-            <span>"{from} {@treatment.name}"</span>
-            if not visit.note.is_blank() { <i>{visit.note}</i> }
-          } else {
-            <span>"{from} {stage.name}"</span>
+            <span class="caption heading">
+              if @lines_that_fit >= 1 { <b>{visit.client}</b> }
+              if @lines_that_fit >= 2 { <span>"{clock_text(from)} {@treatment.name}"</span> }
+              if @lines_that_fit >= 3 and not visit.note.is_blank() { <i>{visit.note}</i> }
+            </span>
+          } else if to - max(from, @heading_end) > minutes_per_line {
+            <span class="caption" style.top="{pixels(max(0, @heading_end - from))}px">
+              <span>"{clock_text(from)} {stage.name}"</span>
+            </span>
           }
         </span>
       }
