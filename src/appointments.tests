@@ -42,6 +42,24 @@ test "a stylist opens an appointment, reads its stages and writes a note" with t
   })
 }
 
+test "a note that hasn't been saved isn't lost by pressing Escape" with test_tabs {
+  play(() => {
+    salon = open_salon()
+    id = salon.rita.send(booking_of("Cleo", salon.color, salon.sam, at(10)))
+    tab = salon.as_sam.open_tab("/")
+    tab.click("Cleo, Color, 10:00–12:00")
+    tab.type("Note", "6N with 20 vol")
+    tab.press("escape")
+    expect tab.is_visible("Discard your changes?")
+
+    tab.click("Keep editing")
+    tab.click("Save note")
+    tab.click("Close")
+    expect tab.count(css("dialog")) == 0
+    expect salon.rita.send(Server.appointments.one(id)).visit.note == "6N with 20 vol"
+  })
+}
+
 test "a stylist can't read or write on another's appointment" {
   play(() => {
     salon = open_salon()
