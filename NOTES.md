@@ -47,3 +47,4 @@ A visitor sees only the sign-in form, and nobody can join without an invitation.
 - A stylist needn't have an account. An account of any role can be linked to one stylist, so an owner who cuts hair is told who is next too.
 - A stylist is never deleted. One who leaves stops taking bookings, and keeps their appointments.
 - On the timeline, an appointment shows its client from 9 minutes long, its treatment from 17 and its note from 25, whatever its stages are. Opening it shows everything.
+- A dialog with unsaved changes asks before it closes, unless its own Cancel is pressed. The booking form keeps its typing instead, until its screen is left.

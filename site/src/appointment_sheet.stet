@@ -9,16 +9,21 @@ import ../../share/wording { date_text, span_text }
 import ../../src/appointments { Details }
 import ../../src/booking
 import ../../src/days { Visit }
+import ./closing { may_close }
 import ./visits { span_of }
 
 pub view AppointmentSheet(id: Text, on.close) {
   live details = Server.appointments.one(id)
 
-  <dialog.Sheet side={:right} aria-label="Appointment" on.close={on.close()}>
+  fn close() {
+    if await may_close("note-form") { await on.close() }
+  }
+
+  <dialog.Sheet side={:right} aria-label="Appointment" on.close={await close()}>
     <div class="stack">
       <div class="row">
         <h2>{@details?.visit.client else "Appointment"}</h2>
-        <button class="ghost icon end" aria-label="Close" on.click={on.close()}>
+        <button class="ghost icon end" aria-label="Close" on.click={await close()}>
           <Icon name={icons.x}/>
         </button>
       </div>
@@ -57,6 +62,7 @@ view NoteForm(visit: Visit) {
   var draft = Draft.of(visit.note)
 
   <form
+    id="note-form"
     edits={edit @draft}
     key={visit.id}
     on.submit={

@@ -6,13 +6,15 @@ import ../../share/spans { Hours }
 import ../../share/wording { weekdays }
 import ../../src/people
 import ../../src/stylists { Listed }
+import ./closing { may_close }
 import ./layout { Field }
 
 pub view NewStylist(on.close) {
   var draft = Draft<Stylist>.blank().preset((edit new) => new.week.set(usual_week))
 
-  <dialog.Dialog aria-label="New stylist" on.close={on.close()}>
+  <dialog.Dialog aria-label="New stylist" on.close={if await may_close("new-stylist-form") { await on.close() }}>
     <form
+      id="new-stylist-form"
       edits={edit @draft}
       key={0}
       on.submit={
@@ -29,8 +31,9 @@ pub view NewStylist(on.close) {
 pub view EditStylist(listed: Listed, on.close) {
   var draft = Draft.of(listed.stylist)
 
-  <dialog.Dialog aria-label="Edit a stylist" on.close={on.close()}>
+  <dialog.Dialog aria-label="Edit a stylist" on.close={if await may_close("stylist-form") { await on.close() }}>
     <form
+      id="stylist-form"
       edits={edit @draft}
       key={listed.id}
       on.submit={

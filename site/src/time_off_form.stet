@@ -5,6 +5,7 @@ import widgets/dialog
 import ../../share/spans { Hours, on_the_hour }
 import ../../src/days { Column }
 import ../../src/time_off { Request }
+import ./closing { may_close }
 import ./layout { Field }
 
 const lunch_hour = Hours { from: on_the_hour(12), to: on_the_hour(13) }
@@ -15,8 +16,9 @@ pub view TimeOffForm(team: [Column], date: Date, on.close) {
     new.set(Request { stylist_id, reason: "Lunch", first_date: date, hours: lunch_hour })
   })
 
-  <dialog.Dialog aria-label="Add time off" on.close={on.close()}>
+  <dialog.Dialog aria-label="Add time off" on.close={if await may_close("time-off-form") { await on.close() }}>
     <form
+      id="time-off-form"
       edits={edit @draft}
       key={date}
       on.submit={
