@@ -1,8 +1,10 @@
 import test_tabs { css }
 import server/scenarios
+import ../share/stylist { Stylist, usual_week }
 import ./account { signed_in }
 import ./main { play }
 import ./people { invited }
+import ./stylists
 
 with scenarios
 
@@ -47,5 +49,13 @@ test "in a new salon, everyone is told what has to happen first" with test_tabs 
       .open_tab("/")
       .is_visible("The owner hasn't added any stylists yet.")
     expect invited("sam").0.open_tab("/").has_text(css(".empty"), "link your account")
+  })
+}
+
+test "an owner who adds a stylist first is still told to set up the salon" with test_tabs {
+  play(() => {
+    owner = signed_in("owner")
+    _ = owner.send(Server.stylists.add(Stylist { name: "Sam", week: usual_week }))
+    expect owner.open_tab("/").is_visible("Set up the salon")
   })
 }
