@@ -1,7 +1,9 @@
 import test_tabs { css }
 import server/scenarios
+import ../share/stages { haircut }
 import ../share/stylist { Stylist, usual_week }
 import ./account { signed_in }
+import ./fixture { add_treatment, set_up }
 import ./main { play }
 import ./people { invited }
 import ./stylists
@@ -57,5 +59,20 @@ test "an owner who adds a stylist first is still told to set up the salon" with 
     owner = signed_in("owner")
     _ = owner.send(Server.stylists.add(Stylist { name: "Sam", week: usual_week }))
     expect owner.open_tab("/").is_visible("Set up the salon")
+  })
+}
+
+test "the owner sees which steps are done until all three are, in any order" with test_tabs {
+  play(() => {
+    owner = signed_in("owner")
+    done = [each(false, true), each(false, true), each(false, true)]
+    if done[0] { set_up(owner, 2) }
+    if done[1] { _ = add_treatment(owner, haircut()) }
+    if done[2] {
+      _ = owner.send(Server.stylists.add(Stylist { name: "Sam", week: usual_week }))
+    }
+
+    steps = owner.open_tab("/").texts(css(".card li")).map(step => step.ends_with("Done"))
+    if done.has(false) { expect steps == done } else { expect steps.is_empty() }
   })
 }
