@@ -37,10 +37,9 @@ view DayScreen(edit date: Date? = none, marked: Text = "") at "/" in Shell {
       }
     }
   </header>
-  if @plan.columns.is_empty() {
-    <FirstSteps role={@me.role}/>
-  } else if @working.is_empty() {
-    <p class="empty">"This is a day off."</p>
+  <FirstSteps role={@me.role} sees_stylists={not @plan.columns.is_empty()}/>
+  if @working.is_empty() {
+    if not @plan.columns.is_empty() { <p class="empty">"This is a day off."</p> }
   } else {
     if @plan.date == @plan.now.date and @working.first_where(column => column.is_own) is some(own) {
       <RightNow visits={own.visits} minute={@plan.now.minute}/>
