@@ -62,6 +62,14 @@ test "the desk corrects a phone number, and finds the client by its digits" {
   })
 }
 
+test "a client is found by their number when it's punctuated differently" {
+  play(() => {
+    salon = open_salon()
+    _ = salon.rita.send(booking_of("Dev", salon.cut, salon.sam, at(10), phone: "(212) 555-0142"))
+    expect salon.rita.send(Server.clients.suggest("212-555-0142")).map(it => it.name) == ["Dev"]
+  })
+}
+
 test "a booking that's refused adds no client, and one for an unknown client is refused" {
   play(() => {
     salon = open_salon()
