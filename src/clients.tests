@@ -70,6 +70,28 @@ test "a client is found by their number when it's punctuated differently" {
   })
 }
 
+test "a number finds exactly the clients who have it, however either was written" {
+  play(() => {
+    salon = open_salon()
+    spellings = ["2125550142", "212 555 0142", "212.555.0142", "(212)555-0142", "21/255–501 42"]
+    for i, phone in spellings {
+      _ = salon.rita.send(booking_of("Dev", salon.cut, salon.sam, at(10 + i), phone: phone))
+      other = phone.replace("42", "43")
+      _ = salon.rita.send(booking_of("Eve", salon.cut, salon.tia, at(10 + i), phone: other))
+    }
+
+    for number in spellings {
+      for name in ["", "dev ", "eve ", "zoë", "ли"] {
+        found = salon.rita.send(Server.clients.list(Query { search: "{name}{number}" })).rows
+        expect found.size == if name is "" | "dev " { spellings.size } else { 0 }
+        expect found.all(client => client.name == "Dev")
+      }
+    }
+
+    expect salon.rita.send(Server.clients.list(Query { search: "+" })).total == 0
+  })
+}
+
 test "a booking that's refused adds no client, and one for an unknown client is refused" {
   play(() => {
     salon = open_salon()
