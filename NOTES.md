@@ -40,7 +40,7 @@ A visitor sees only the sign-in form, and nobody can join without an invitation.
 - Starts are offered every five minutes, and also at the first and last minute of each stretch in which the treatment fits. The present minute doesn't begin a stretch, so at 9:21 on a free morning the first offer is 9:25. It's 9:21 only if the treatment wouldn't have fitted at 9:20, as when other work has just ended, or won't fit at 9:22.
 - Of two starts that leave the same idle time, the first is the one that does more of its work while other clients wait. Next comes one that touches other work, and then the earlier one.
 - With "Anyone" as the stylist, starts are compared by how much idle time they add or fill. If nothing fits, the next day with room in the following four weeks is suggested.
-- A name that's typed at a booking makes a new client, unless a suggestion is picked. Clients can be edited, but not merged or deleted.
+- A name that's typed at a booking makes a new client, unless a suggestion is picked. Clients can be edited, but not merged or deleted. A search by phone number ignores its punctuation.
 - A client may wait through the stylist's time off, so color can develop over lunch.
 - Time off can't be put over work that's booked. It can be added for up to 62 days at once, and then either every day is saved or none is. It may overlap other time off, though a day on which it's already covered is skipped. It's removed a day at a time.
 - An appointment can be moved or canceled until it ends, which covers a client who is late or doesn't come. Canceling removes it from the client's history too.

@@ -79,19 +79,34 @@ fn stored(details: Details) -> Private<Client> {
   Private(front_desk, Client { name: details.name, phone: details.phone })
 }
 
-// Each word has to be in the name or the phone number, which can also be typed as bare digits.
+// Each word has to be in the name or the phone number, whose punctuation doesn't matter.
 fn matching(db: State, staff: Staff, typed: Str) -> List<Listed> {
-  words = Query { search: typed }.search_words()
+  words = Query { search: typed }.search_words().map(word => (copy word, bare_number(word)))
   var found = List<Listed>()
   for id in db.clients.all().keys() {
     Client { name, phone } = access.client(db, staff, id)
-    digits = phone.bytes.filter(byte => byte.is_digit()).utf8_lossy()
-    searched = text_search.fold("{name} {phone} {digits}")
-    if words.all(word => searched.contains(word)) { found.push(Listed { id, name, phone }) }
+    (searched, digits) = (text_search.fold("{name} {phone}"), digits_of(phone))
+    has_every_word = words.all(((word, number)) => {
+      searched.contains(word) or (number is some(bare) and digits.contains(bare))
+    })
+
+    if has_every_word { found.push(Listed { id, name, phone }) }
   }
 
   found.sorted_by(listed => text_search.fold(listed.name))
 }
+
+// Returns none unless the word could be part of a phone number.
+fn bare_number(word: Str) -> Text? {
+  for c in word.chars {
+    if c is not '0'..='9' | '(' | ')' | '+' | '-' | '–' | '.' | '/' { return none }
+  }
+
+  digits = digits_of(word)
+  if digits.is_empty() { none } else { digits }
+}
+
+fn digits_of(text: Str) -> Text { text.bytes.filter(byte => byte.is_digit()).utf8_lossy() }
 
 fn history_of(db: State, client_id: Str) -> List<Booked> {
   var history = List<Booked>()
