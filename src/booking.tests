@@ -95,6 +95,17 @@ test "a chair can't be taken away until the clients who need it have gone" {
   })
 }
 
+test "an owner who can't remove a chair is told in which year it's needed" {
+  play(() => {
+    salon = open_salon()
+    date = Date { year: 2072, month: 3, day: 1 }
+    _ = salon.rita.send(booking_of("Dev", salon.cut, salon.sam, at(10), date: date))
+    _ = salon.rita.send(booking_of("Eve", salon.cut, salon.tia, at(10), date: date))
+    expect set_up(salon.owner, 1) fails e
+      and e.message.starts_with("2 chairs are needed on Tuesday, March 1, 2072 at 10:00.")
+  })
+}
+
 test "a stylist or a stranger can't book" {
   play(() => {
     salon = open_salon()
