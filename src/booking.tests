@@ -1,5 +1,7 @@
+import random
 import tasks
 import server/scenarios { anonymous, wait }
+import ./days
 import ./fixture { booking_of, monday, open_salon, saturday, set_up, tuesday }
 import ./main { play }
 import ./schedule { at }
@@ -103,6 +105,38 @@ test "an owner who can't remove a chair is told in which year it's needed" {
     _ = salon.rita.send(booking_of("Eve", salon.cut, salon.tia, at(10), date: date))
     expect set_up(salon.owner, 1) fails e
       and e.message.starts_with("2 chairs are needed on Tuesday, March 1, 2072 at 10:00.")
+  })
+}
+
+// Reads the date in "2 chairs are needed on Tuesday, March 2, 2027 at 10:30."
+fn date_named_in(message: Str) -> Date? {
+  words = message.words().list().map(word => word.replace(",", ""))
+  month = 1 + try time.month_names.find_where(name => name == words[6])
+  Date { year: try words[8].to_int(), month, day: try words[7].to_int() }
+}
+
+test "the refusals lead an owner to each day that's short of a chair, however far off it is" {
+  play(() => {
+    salon = open_salon()
+    var rng = random.new(each(0..3)), date = monday
+    for weeks in [1, 50, 500, 50_000] {
+      date = date.plus_days(7 * (1 + rng.below(weeks))) else panic("that's before the year 9999")
+      for stylist_id in [salon.sam, salon.tia] {
+        _ = salon.rita.send(booking_of("Dev", salon.cut, stylist_id, at(10), date: date))
+      }
+    }
+
+    for _ in 0..4 {
+      var message = ""
+      _ = set_up(salon.owner, 1) catch e { message = e.message }
+      expect date_named_in(message) is not none
+      crowded = salon.owner.send(Server.days.plan(date_named_in(message)))
+      slot = Slot { date: crowded.date, stylist_id: salon.sam, start: at(10) }
+      in_the_way = Placement { id: crowded.columns[0].visits[0].id, slot }
+      salon.owner.send(Server.booking.cancel(Seen.of(in_the_way)))
+    }
+
+    set_up(salon.owner, 1)
   })
 }
 
