@@ -10,6 +10,9 @@ pub fn date_text(date: Date) -> Text {
   "{weekdays[date.weekday() - 1]}, {time.month_names[date.month - 1]} {date.day}"
 }
 
+// For where nothing else on the screen gives the year.
+pub fn full_date_text(date: Date) -> Text { "{date_text(date)}, {date.year}" }
+
 pub fn clock_text(minute: Int) -> Text { "{minute / 60}:{(minute % 60).zero_pad(2)}" }
 
 pub fn span_text(span: Span) -> Text {

@@ -88,7 +88,7 @@ test "a chair can't be taken away until the clients who need it have gone" {
     _ = salon.rita.send(booking_of("Dev", salon.cut, salon.sam, at(10, 30), date: tuesday))
     set_up(salon.owner, 2)
     expect set_up(salon.owner, 1) fails e
-      and e.message.starts_with("2 chairs are needed on Tuesday, March 2 at 10:30.")
+      and e.message.starts_with("2 chairs are needed on Tuesday, March 2, 2027 at 10:30.")
     wait(25h + 59m)
     expect set_up(salon.owner, 1) fails e and e.message.contains("at 10:59.")
     wait(1m)

@@ -3,7 +3,7 @@ import calls { Edit }
 import tzdata
 import server/backend { Staff, Tx, User }
 import ../share/stages { Label }
-import ../share/wording { clock_text, date_text }
+import ../share/wording { clock_text, full_date_text }
 import ./access
 import ./state { Chairs, Salon, State }
 
@@ -38,7 +38,7 @@ export mutation update(
   changed = Salon { name, chairs, zone, is_set_up: true }
   if state.first_shortage(db.days, chairs, changed.time_at(tx.now)) is some(busy) {
     needed = db.day(busy.date).chairs_in_use(busy.minute)
-    problem = "{needed} chairs are needed on {date_text(busy.date)} at {clock_text(busy.minute)}."
+    problem = "{needed} chairs are needed on {full_date_text(busy.date)} at {clock_text(busy.minute)}."
     fail calls.invalid("{problem} Move or cancel an appointment first.", field: "chairs")
   }
 

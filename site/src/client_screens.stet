@@ -2,7 +2,7 @@
 import editing { Draft }
 import extra/data_table { Query }
 import widgets/toasts
-import ../../share/wording { date_text, span_text }
+import ../../share/wording { full_date_text, span_text }
 import ../../src/clients { Booked, Details }
 import ./layout { Field }
 import ./shell { Shell }
@@ -77,7 +77,7 @@ view History(title: Str, appointments: [Booked]) {
           <a href="/?date={booked.date}&marked={booked.id}">
             "{booked.treatment} with {booked.stylist}"
           </a>
-          <small>" {date_text(booked.date)}, {booked.date.year} · {span_text(booked.span)}"</small>
+          <small>" {full_date_text(booked.date)} · {span_text(booked.span)}"</small>
           if not booked.note.is_empty() { <small>" {booked.note}"</small> }
         </div>
       </li>
