@@ -1,5 +1,6 @@
 import tasks
 import test_tabs { css }
+import time { TimeOfDay }
 import server/scenarios
 import ../share/spans { on_the_hour }
 import ./days
@@ -93,6 +94,44 @@ test "time off can't be backward, endless or past" {
     for (request, message) in mistakes {
       expect salon.rita.send(Server.time_off.add(request)) fails e and e.message == message
     }
+  })
+}
+
+test "time off can be planned to the end of the year after next, and no further" {
+  play(() => {
+    salon = open_salon()
+    last_day = Date { year: 2029, month: 12, day: 31 }
+    lunch = Request { ..lunch_for(salon.sam), first_date: last_day }
+    too_far = Request { ..lunch, last_date: last_day.plus_days(1) }
+    expect salon.as_sam.send(Server.time_off.add(too_far)) fails e
+      and e.message == "Time off can only be planned to the end of 2029."
+    expect salon.as_sam.send(Server.days.plan(last_day)).columns[0].absences.is_empty()
+    salon.as_sam.send(Server.time_off.add(lunch))
+  })
+}
+
+fn short_break(stylist_id: Str, hour: Int, minute: Int) -> Request {
+  from = TimeOfDay { ..on_the_hour(hour), minute }
+  Request {
+    ..lunch_for(stylist_id),
+    first_date: tuesday,
+    hours: Hours { from, to: TimeOfDay { ..from, minute: minute + 5 } },
+  }
+}
+
+test "a stylist can have a break in every hour of a day, but no more" {
+  play(() => {
+    salon = open_salon()
+    for hour in 0..24 {
+      salon.as_sam.send(Server.time_off.add(short_break(salon.sam, hour, 0)))
+    }
+
+    expect salon.as_sam.send(Server.time_off.add(short_break(salon.sam, 12, 30))) fails e
+      and e.message == "Sam already has 24 breaks on Tuesday, March 2. Remove one first."
+
+    // One that's already covered adds nothing, and a colleague's are counted apart.
+    salon.as_sam.send(Server.time_off.add(short_break(salon.sam, 12, 0)))
+    salon.rita.send(Server.time_off.add(short_break(salon.tia, 12, 30)))
   })
 }
 
