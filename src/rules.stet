@@ -1,6 +1,6 @@
 // What each rule in `State.rules` tests, given the State before a change and after it.
 import ../share/spans { minute_of, minutes_in_day }
-import ./schedule { Appointment, Day }
+import ./schedule { Appointment, Day, max_breaks_in_day, max_years_ahead }
 import ./state { State }
 
 pub fn same_setup(before: State, after: State) -> Bool {
@@ -50,6 +50,18 @@ pub fn no_double_booking(before: State, after: State) -> Bool {
 pub fn no_work_in_time_off(before: State, after: State) -> Bool {
   after.days.all_changes(before.days, (date, _, _) => {
     not after.day(date).has_work_in_time_off() or before.day(date).has_work_in_time_off()
+  })
+}
+
+// A day that an older release saved may be over the limit, but it can't go further over.
+pub fn time_off_is_limited(before: State, after: State, now: Moment) -> Bool {
+  after.days.all_changes(before.days, (date, _, _) => {
+    (earlier, later) = (before.day(date), after.day(date))
+    is_near = date.year <= after.salon.time_at(now).date.year + max_years_ahead
+    later.time_off.all(off => {
+      count = later.break_count(off.stylist_id)
+      (is_near and count <= max_breaks_in_day) or count <= earlier.break_count(off.stylist_id)
+    })
   })
 }
 

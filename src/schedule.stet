@@ -17,6 +17,10 @@ pub data Appointment {
 
 pub data TimeOff { id: Text, stylist_id: Text, span: Span, reason: Label }
 
+// A stylist can add time off, so without limits any account could fill the server.
+pub const max_breaks_in_day = 24
+pub const max_years_ahead = 2
+
 pub data Day { appointments: List<Appointment> = [], time_off: List<TimeOff> = [] }
 
 pub type Obstacle = stylist_busy | stylist_away | no_chair
@@ -49,6 +53,10 @@ pub fn Day.chairs_in_use(self, minute: Int) -> Int {
   claim result == @appointments.count(booked => is_seated(booked, minute))
 
   @appointments.count(booked => booked.span().has(minute))
+}
+
+pub fn Day.break_count(self, stylist_id: Str) -> Int {
+  @time_off.count(off => off.stylist_id == stylist_id)
 }
 
 pub fn Day.first_crowded_minute(self, from: Int, chairs: Int) -> Int? {

@@ -247,5 +247,11 @@ pub State is saved_state.Stored {
       rules.booked_people_exist(before, after),
     )
     proved require kept_people
+
+    kept_small = tx.keeps_rule(
+      "a stylist's time off is limited",
+      rules.time_off_is_limited(before, after, tx.now),
+    )
+    proved require kept_small
   }
 }

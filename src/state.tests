@@ -276,3 +276,10 @@ test "an appointment's client and stylist stay on record" {
   expect broken_rule(:owner, db => db.clients.remove("cleo")) == expected
   expect broken_rule(:owner, db => db.stylists.remove("tia")) == expected
 }
+
+test "a stylist's time off is limited" {
+  (year, count, is_allowed) = each((2029, 24, true), (2027, 25, false), (2030, 1, false))
+  day = Day { time_off: List.filled(count, lunch()) }
+  expected: Text? = if is_allowed { none } else { "a stylist's time off is limited" }
+  expect broken_rule(:owner, db => db.days.put(Date { ..tuesday, year }, day)) == expected
+}
