@@ -42,7 +42,8 @@ A visitor sees only the sign-in form, and nobody can join without an invitation.
 - With "Anyone" as the stylist, starts are compared by how much idle time they add or fill. If nothing fits, the next day with room in the following four weeks is suggested.
 - A name that's typed at a booking makes a new client, unless a suggestion is picked. Clients can be edited, but not merged or deleted. A search by phone number ignores its punctuation.
 - A client may wait through the stylist's time off, so color can develop over lunch.
-- Time off can't be put over work that's booked. It can be added for up to 62 days at once, and then either every day is saved or none is. It may overlap other time off, though a day on which it's already covered is skipped. It's removed a day at a time.
+- Time off can't be put over work that's booked. It can be added for up to 62 days at once, and then either every day is saved or none is. It may overlap other time off, though a day on which it's already covered is skipped. It's removed a day at a time, and isn't drawn on a day that the stylist has off anyway.
+- Time off can be planned to the end of the year after next, with up to 24 entries a day for each stylist, so that it can't fill the server.
 - An appointment can be moved or canceled until it ends, which covers a client who is late or doesn't come. Canceling removes it from the client's history too.
 - A stylist needn't have an account. An account of any role can be linked to one stylist, so an owner who cuts hair is told who is next too.
 - A stylist is never deleted. One who leaves stops taking bookings, and keeps their appointments.

@@ -6,7 +6,7 @@ import ../share/spans { Hours, Span, minutes_in_day }
 import ../share/stages { Label }
 import ../share/wording { date_text }
 import ./access
-import ./schedule { TimeOff }
+import ./schedule { TimeOff, max_breaks_in_day, max_years_ahead }
 import ./state { State }
 import ./stylists
 
@@ -26,10 +26,12 @@ export mutation add(user: User, edit db: State, edit tx: Tx, request: Request) {
   access.check_may_plan_for(db, user, stylist_id)
   stylist = stylists.find(db, stylist_id)
   span = hours?.span() else Span { from: 0, to: minutes_in_day }
-  if db.salon.time_at(tx.now).is_after(request.first_date, span) {
+  present = db.salon.time_at(tx.now)
+  if present.is_after(request.first_date, span) {
     fail calls.invalid("That time has already passed.")
   }
 
+  last_year = present.date.year + max_years_ahead
   spec original = db
   for date in request.dates() {
     invariant every other: Date {
@@ -40,9 +42,26 @@ export mutation add(user: User, edit db: State, edit tx: Tx, request: Request) {
       if db.day(other).has_work_in_time_off() { original.day(other).has_work_in_time_off() }
     }
 
+    invariant every other: Date {
+      every id: Text {
+        count = db.day(other).break_count(id)
+        (other.year <= last_year and count <= max_breaks_in_day)
+          or count <= original.day(other).break_count(id)
+      }
+    }
+
+    if date.year > last_year {
+      fail calls.invalid("Time off can only be planned to the end of {last_year}.")
+    }
+
     var day = db.day(date)
     day.add_time_off(TimeOff { id: tx.new_id(), stylist_id, span, reason }) catch _ {
       fail calls.invalid("{stylist.name} is needed by a client then, on {date_text(date)}.")
+    }
+
+    if day.break_count(stylist_id) > max_breaks_in_day {
+      problem = "{stylist.name} already has {max_breaks_in_day} breaks on {date_text(date)}."
+      fail calls.invalid("{problem} Remove one first.")
     }
 
     db.days.put(date, day)
