@@ -38,7 +38,8 @@ export mutation update(
   changed = Salon { name, chairs, zone, is_set_up: true }
   if state.first_shortage(db.days, chairs, changed.time_at(tx.now)) is some(busy) {
     needed = db.day(busy.date).chairs_in_use(busy.minute)
-    problem = "{needed} chairs are needed on {full_date_text(busy.date)} at {clock_text(busy.minute)}."
+    problem =
+      "{needed} chairs are needed on {full_date_text(busy.date)} at {clock_text(busy.minute)}."
     fail calls.invalid("{problem} Move or cancel an appointment first.", field: "chairs")
   }
 

@@ -5,5 +5,10 @@ import widgets/dialog
 // Asks the person, if the form has changes that aren't saved.
 pub fn may_close(form_id: Str) -> Bool {
   if not form_state.is_dirty(form_id) { return true }
-  await dialog.confirm("Discard your changes?", accept: "Discard", decline: "Keep editing", is_destructive: true)
+  await dialog.confirm(
+    "Discard your changes?",
+    accept: "Discard",
+    decline: "Keep editing",
+    is_destructive: true,
+  )
 }

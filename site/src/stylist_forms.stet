@@ -12,7 +12,10 @@ import ./layout { Field }
 pub view NewStylist(on.close) {
   var draft = Draft<Stylist>.blank().preset((edit new) => new.week.set(usual_week))
 
-  <dialog.Dialog aria-label="New stylist" on.close={if await may_close("new-stylist-form") { await on.close() }}>
+  <dialog.Dialog
+    aria-label="New stylist"
+    on.close={if await may_close("new-stylist-form") { await on.close() }}
+  >
     <form
       id="new-stylist-form"
       edits={edit @draft}
@@ -31,7 +34,10 @@ pub view NewStylist(on.close) {
 pub view EditStylist(listed: Listed, on.close) {
   var draft = Draft.of(listed.stylist)
 
-  <dialog.Dialog aria-label="Edit a stylist" on.close={if await may_close("stylist-form") { await on.close() }}>
+  <dialog.Dialog
+    aria-label="Edit a stylist"
+    on.close={if await may_close("stylist-form") { await on.close() }}
+  >
     <form
       id="stylist-form"
       edits={edit @draft}

@@ -16,7 +16,10 @@ pub view TimeOffForm(team: [Column], date: Date, on.close) {
     new.set(Request { stylist_id, reason: "Lunch", first_date: date, hours: lunch_hour })
   })
 
-  <dialog.Dialog aria-label="Add time off" on.close={if await may_close("time-off-form") { await on.close() }}>
+  <dialog.Dialog
+    aria-label="Add time off"
+    on.close={if await may_close("time-off-form") { await on.close() }}
+  >
     <form
       id="time-off-form"
       edits={edit @draft}
