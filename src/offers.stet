@@ -50,11 +50,12 @@ fn Search.offers_on(self, db: State, date: Date) -> List<Offer> {
   var day = db.day(date)
   if @moved is some(moved) { day.remove(moved.id) }
 
+  has_chair = weaving.chair_vacancies(day, db.salon.chairs)
   var found = List<(Opening, Offer)>()
   for listed in stylists.by_name(db) {
     if @wish.stylist_id is some(id) and id != listed.id { continue }
     shift = listed.stylist.shift_on(date) else continue
-    workday = Workday(day, listed.id, db.salon.chairs, @present.minutes_gone(date))
+    workday = Workday(day, listed.id, has_chair, @present.minutes_gone(date))
     for opening in workday.openings(shift, @stages) {
       if @wish.part.has(opening.start) { found.push((opening, offer(opening, listed, date))) }
     }

@@ -24,10 +24,15 @@ type Activity = free | client_waiting | working | away
 // A stylist's day, minute by minute. The minutes before `present` are over.
 pub type Workday { activities: List<Activity>, has_chair: List<Bool>, present: Int }
 
-pub fn Workday.new(day: Day, stylist_id: Str, chairs: Int, present: Int) -> Workday {
+// Says for each minute whether a chair is free. This is slow, and the same for every stylist.
+pub fn chair_vacancies(day: Day, chairs: Int) -> List<Bool> {
+  List.filled_by(minutes_in_day, minute => day.chairs_in_use(minute) < chairs)
+}
+
+pub fn Workday.new(day: Day, stylist_id: Str, has_chair: [Bool], present: Int) -> Workday {
   var workday = Workday {
     activities: List.filled(minutes_in_day, Activity.free),
-    has_chair: List.filled_by(minutes_in_day, minute => day.chairs_in_use(minute) < chairs),
+    has_chair,
     present,
   }
 

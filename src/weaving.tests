@@ -6,7 +6,8 @@ const shift = Span { from: 9 * 60, to: 17 * 60 }
 
 // Returns the start and the added idle time of each of Sam's openings, best first.
 fn ranked(day: Day, wanted: Treatment, chairs: Int = 2, present: Int = 0) -> List<(Int, Int)> {
-  openings = Workday(day, "sam", chairs, present).openings(shift, wanted.stages)
+  openings =
+    Workday(day, "sam", chair_vacancies(day, chairs), present).openings(shift, wanted.stages)
   openings.sorted_by(it => it.rank()).map(it => (Int(it.start), it.added_idle))
 }
 
@@ -113,7 +114,8 @@ test "every opening can be booked, and no start that's left out is round or less
   var rng = random.new(seed)
   (chairs, present) = (1 + rng.below(3), rng.below(2) * rng.below(90))
   (day, wanted) = (random_day(edit rng, chairs), random_treatment(edit rng))
-  openings = Workday(day, "sam", chairs, present).openings(short_shift, wanted.stages)
+  openings =
+    Workday(day, "sam", chair_vacancies(day, chairs), present).openings(short_shift, wanted.stages)
 
   for start in 0..short_shift.to {
     var after = copy day
@@ -151,6 +153,7 @@ test "the openings are the round starts and each stretch's ends, from now on" (s
       and (start % 5 == 0 or not fitting.has(start - 1) or not fitting.has(start + 1))
   })
 
-  openings = Workday(day, "sam", chairs, present).openings(short_shift, wanted.stages)
+  openings =
+    Workday(day, "sam", chair_vacancies(day, chairs), present).openings(short_shift, wanted.stages)
   expect openings.map(opening => Int(opening.start)) == expected
 }
