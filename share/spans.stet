@@ -5,7 +5,11 @@ pub const minutes_in_day = 1440
 
 pub type Minute = Int where 0 <= it < minutes_in_day
 
-pub fn minute_of(clock: TimeOfDay) -> Minute { clock.hour * 60 + clock.minute }
+pub fn minute_of(clock: TimeOfDay) -> Minute {
+  claim result / 60 == clock.hour and result % 60 == clock.minute
+
+  clock.hour * 60 + clock.minute
+}
 
 pub fn on_the_hour(hour: time.Hour) -> TimeOfDay { TimeOfDay { hour, minute: 0, second: 0, ms: 0 } }
 

@@ -23,6 +23,12 @@ pub fn sees_day_of(db: State, user: User, stylist_id: Str) -> Bool {
 
 // A stylist gets the same answer for another's appointment as for one that was canceled.
 pub fn appointment(db: State, user: User, id: Str) -> (Date, Appointment) {
+  claim if succeeds and user.role < Role.receptionist.rank() {
+    db.find_appointment(id) is some((_, saved))
+      and db.stylists.row(saved.stylist_id) is some(stylist)
+      and stylist.account_id == user.id
+  }
+
   if db.find_appointment(id) is some((date, booked)) and sees_day_of(db, user, booked.stylist_id) {
     return (date, booked)
   }

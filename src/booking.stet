@@ -3,8 +3,9 @@
 import calls { CallError, Seen }
 import time { Date }
 import server/backend { Staff, Tx }
-import ../share/spans { Minute }
+import ../share/spans { Minute, minute_of }
 import ../share/wording { date_text, span_text }
+import ./access
 import ./clients
 import ./schedule { Appointment, Note, Obstacle }
 import ./state { State }
@@ -43,6 +44,9 @@ export mutation book(
       and booked.treatment == seen.value.treatment
       and booked.note == note
       and (if client is :returning(id) { booked.client_id == id })
+      and (if client is :first_visit(details) {
+        access.saved_name(db, booked.client_id) == details.name
+      })
       and differs_only_by(old db, db, removed: none, added: (slot.date, booked))
   }
 
@@ -162,9 +166,13 @@ spec fn is_at(date: Date, booked: Appointment, placement: Placement) -> Bool {
     and placement.slot == Slot { date, stylist_id: booked.stylist_id, start: booked.start }
 }
 
+// This doesn't call shift_on, so that a mistake there isn't repeated here.
 spec fn is_within_hours(db: State, date: Date, wanted: Appointment) -> Bool {
-  shift = db.stylists.row(wanted.stylist_id)?.shift_on(date) else return false
-  shift.from <= wanted.start and wanted.span().to <= shift.to
+  stylist = db.stylists.row(wanted.stylist_id) else return false
+  hours = stylist.week[date.weekday() - 1] else return false
+  stylist.takes_bookings
+    and minute_of(hours.from) <= wanted.start
+    and wanted.span().to <= minute_of(hours.to)
 }
 
 // On every day, all the other appointments and all the time off are as they were.

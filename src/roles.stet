@@ -14,6 +14,9 @@ pub table Role.rank(self) -> Int {
   :owner        => 5
 }
 
+// The rules and the code both go by rank, so only this would notice two roles with the same one.
+claim Role.stylist.rank() < Role.receptionist.rank() < Role.owner.rank()
+
 pub fn with_rank(rank: Int) -> Role {
   Role.all.filter(role => role.rank() <= rank).max_by(role => role.rank()) else :stylist
 }
