@@ -5,9 +5,13 @@ The brief leaves these open. Each says what the app does today.
 
 - **What is idle time?** It's the minutes between a stylist's first and last work of the day in which they're neither working nor on time off. Minutes that have already passed don't count. An empty morning or evening isn't idle, so on an empty day every start is as good as any other.
 - **What if the owner takes away a chair that's needed?** That's refused, with the day and time that need it, until those appointments are moved or canceled.
-- **What if a stylist's hours change under an appointment?** The appointment stays, and is drawn outside their hours.
-- **May one client have two appointments at once?** Yes, since a parent often books for a child under one name. Each appointment takes its own chair.
-- **Should a new note stop a move or a cancellation from a screen that hasn't shown it?** It doesn't. For rule 6, an appointment has changed if its day, time or stylist has. A move takes the newest note along.
+- **What if a stylist's hours change under an appointment?** The appointment stays, and is drawn outside their hours. Nobody is warned, even when a stylist leaves, so the desk has to look through the days for clients to call. The change could list them, or be refused as a chair's is.
+- **May one client have two appointments at once?** Yes, since a parent often books for a child under one name. Each appointment takes its own chair. So nothing stops a client from being booked twice by mistake, which a warning could.
+- **Should a new note stop a move or a cancellation from a screen that hasn't shown it?** It doesn't. For rule 6, an appointment has changed if its day, time or stylist has. A move takes the newest note along, but a cancellation deletes it unread.
+- **Should canceling a client who is partway through free their chair?** It does, and so does moving them, since the book can't tell them from one who never came. If they're still sitting there, their chair can be booked again. Stopping that would take a way to mark a client as arrived.
+- **May a walk-in be booked for a time that has only just passed?** No. If the desk picks 9:00 at 9:00 and finishes typing at 9:01, it's refused, and they pick again. A few minutes' grace would loosen rule 5.
+- **Is the salon ever open while the clocks change?** The book assumes not. It would take a booking in the skipped hour, and two for one stylist that overlap in real time, such as half an hour at 1:45 and another at 3:00.
+- **May a new time zone reopen an appointment that has ended?** It does, if it turns the clock back far enough, and that can then be moved or canceled. Refusing would keep an owner from correcting a wrong zone during the day.
 
 ## Rules that always hold
 1. A stylist is never needed by two clients in the same minute, even when two receptionists book at once.
