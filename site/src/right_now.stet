@@ -7,10 +7,11 @@ import ./visits { span_of }
 
 data Step { client: Text, stage: Stage, span: Span }
 
-fn steps_of(visits: [Visit]) -> List<Step> {
+fn working_steps(visits: [Visit]) -> List<Step> {
   var steps = List<Step>()
   for visit in visits {
     for i, stage in visit.treatment.stages {
+      if stage.kind is :waiting { continue }
       steps.push(Step {
         client: visit.client,
         stage,
@@ -59,7 +60,7 @@ fn waits_at(visits: [Visit], minute: Int) -> List<Wait> {
 }
 
 pub view RightNow(visits: [Visit], minute: Int) {
-  live work = steps_of(visits).filter(step => step.stage.kind is :working)
+  live work = working_steps(visits)
   live waiting = waits_at(visits, minute)
 
   <dl class="stats right-now">
@@ -84,7 +85,7 @@ pub view RightNow(visits: [Visit], minute: Int) {
     <div>
       <dt>"Waiting"</dt>
       if @waiting.first() is some(soonest) {
-        <dd>{@waiting.map(step => step.client).join(", ")}</dd>
+        <dd>{@waiting.map(wait => wait.client).join(", ")}</dd>
         <dd>"{soonest.client} is ready in {length_text(soonest.until - minute)}"</dd>
       } else {
         <dd>"Nobody"</dd>
