@@ -1,17 +1,7 @@
 # Notes
 
 ## Open questions
-The brief leaves these open. Each says what the app does today.
-
-- **What is idle time?** It's the minutes between a stylist's first and last work of the day in which they're neither working nor on time off. Minutes that have already passed don't count. An empty morning or evening isn't idle, so on an empty day every start is as good as any other.
-- **What if the owner takes away a chair that's needed?** That's refused, with the day and time that need it, until those appointments are moved or canceled.
-- **What if a stylist's hours change under an appointment?** The appointment stays, and is drawn outside their hours. Nobody is warned, even when a stylist leaves, so the desk has to look through the days for clients to call. The change could list them, or be refused as a chair's is.
-- **May one client have two appointments at once?** Yes, since a parent often books for a child under one name. Each appointment takes its own chair. So nothing stops a client from being booked twice by mistake, which a warning could.
-- **Should a new note stop a move or a cancellation from a screen that hasn't shown it?** It doesn't. For rule 6, an appointment has changed if its day, time or stylist has. A move takes the newest note along, but a cancellation deletes it unread.
-- **Should canceling a client who is partway through free their chair?** It does, and so does moving them, since the book can't tell them from one who never came. If they're still sitting there, their chair can be booked again. Stopping that would take a way to mark a client as arrived.
-- **May a walk-in be booked for a time that has only just passed?** No. If the desk picks 9:00 at 9:00 and finishes typing at 9:01, it's refused, and they pick again. A few minutes' grace would loosen rule 5.
-- **Is the salon ever open while the clocks change?** The book assumes not. It would take a booking in the skipped hour, and two for one stylist that overlap in real time, such as half an hour at 1:45 and another at 3:00.
-- **May a new time zone reopen an appointment that has ended?** It does, if it turns the clock back far enough, and that can then be moved or canceled. Refusing would keep an owner from correcting a wrong zone during the day.
+There are none.
 
 ## Rules that always hold
 1. A stylist is never needed by two clients in the same minute, even when two receptionists book at once.
@@ -23,13 +13,17 @@ The brief leaves these open. Each says what the app does today.
 7. A booking, a move, a cancellation or a note leaves every other appointment, and all time off, as they were. A move never loses its appointment, or leaves it in two places.
 8. Once an appointment has ended, only its note can change.
 9. An appointment's client and stylist stay on record.
-10. Each person sees and does only this:
+10. Changing a stylist never changes or removes an appointment.
+11. The rebooking list has every appointment that needs rebooking, once, and no other. One *needs rebooking* if it hasn't ended, and either its stylist takes no bookings or any minute of it, waiting included, is outside their hours for that day.
+12. A stylist never learns a phone number, or another stylist's bookings, from that list or from a warning.
+13. Each person sees and does only this:
 
 | | Stylist | Receptionist | Owner |
 |-|-|-|-|
 | See a day's timeline, with clients' names and notes | Their own | Everyone's | Everyone's |
 | Write an appointment's note, and add or remove time off | Their own | Everyone's | Everyone's |
 | Book, move and cancel appointments | No | Yes | Yes |
+| See the rebooking list and its total, and a client's overlapping appointments | No | Yes | Yes |
 | See and edit the clients, with their phone numbers | No | Yes | Yes |
 | See the treatments and the stylists' hours | No | Yes | Yes |
 | Set the chairs, the treatments and the stylists | No | No | Yes |
@@ -39,17 +33,28 @@ A visitor sees only the sign-in form, and nobody can join without an invitation.
 
 ## Other rules
 - Times are those on the salon's own clock, in the time zone that the owner sets. Changing the zone leaves a 10:00 appointment at 10:00. Hours don't run past midnight.
+- "Ended" goes by that clock as it's now set, so correcting the zone may reopen an appointment.
+- The book assumes that the salon is shut while the clocks change.
+- There's no grace for a time that has just passed. If the desk picks 9:00 at 9:00 and finishes typing at 9:01, they pick again.
+- Taking away a chair that's needed is refused, with the day and time that need it, until those appointments are moved or canceled.
 - A treatment has 1 to 12 stages, of which at least one is working. A stage lasts from 1 minute to 8 hours.
 - One stage can start in the very minute that another ends. Time for cleaning up has to be part of a stage.
 - Starts are offered every five minutes, and also at the first and last minute of each stretch in which the treatment fits. The present minute doesn't begin a stretch, so at 9:21 on a free morning the first offer is 9:25. It's 9:21 only if the treatment wouldn't have fitted at 9:20, as when other work has just ended, or won't fit at 9:22.
+- Idle time is the minutes between a stylist's first and last work of the day in which they're neither working nor on time off. Minutes that have already passed don't count. An empty morning or evening isn't idle, so on an empty day every start is as good as any other.
 - Of two starts that leave the same idle time, the first is the one that does more of its work while other clients wait. Next comes one that touches other work, and then the earlier one.
 - With "Anyone" as the stylist, starts are compared by how much idle time they add or fill. If nothing fits, the next day with room in the following four weeks is suggested.
 - A name that's typed at a booking makes a new client, unless a suggestion is picked. Clients can be edited, but not merged or deleted. A search by phone number ignores its punctuation.
-- A client may wait through the stylist's time off, so color can develop over lunch.
+- A client may have two appointments at once, each with its own chair, since a parent books for a child. Before a booking or a move is confirmed, the desk is told the treatment, stylist and time of each other appointment of that client's that shares a minute with it, waiting included. That goes by the client's record, and not their name, and the desk can go ahead.
+- A client may wait through the stylist's time off, so color can develop over lunch. That doesn't need rebooking.
 - Time off can't be put over work that's booked. It can be added for up to 62 days at once, and then either every day is saved or none is. It may overlap other time off, though a day on which it's already covered is skipped. It's removed a day at a time, and isn't drawn on a day that the stylist has off anyway.
 - Time off can be planned to the end of the year after next, with up to 24 entries a day for each stylist, so that it can't fill the server.
 - An appointment can be moved or canceled until it ends, which covers a client who is late or doesn't come. Canceling removes it from the client's history too.
+- Moving or canceling an appointment that has begun frees its chair. From its first minute on, the question that confirms either says when it began, and that its chair will be free for others at once.
+- If there's something new to warn of by the time that the desk confirms, they're asked again.
+- For rule 6, an appointment has changed if its day, time or stylist has. So an unseen note stops neither a move, which takes it along, nor a cancellation, which deletes it.
 - A stylist needn't have an account. An account of any role can be linked to one stylist, so an owner who cuts hair is told who is next too.
 - A stylist is never deleted. One who leaves stops taking bookings, and keeps their appointments.
+- On saving a stylist, the owner is told how many of that stylist's appointments need rebooking, if any do. While any in the salon do, the front desk's Day screen gives the total, whichever day is shown, and leads to the list.
+- The rebooking list goes by date, then start, then stylist's name, however far ahead. Each entry gives the date with its year, the time, client, phone number, treatment and stylist, and can be moved or canceled from there. It leaves the list as soon as it no longer needs rebooking.
 - On the timeline, an appointment shows its client from 9 minutes long, its treatment from 17 and its note from 25, whatever its stages are. Opening it shows everything.
 - A dialog with unsaved changes asks before it closes, unless its own Cancel is pressed. The booking form keeps its typing instead, until its screen is left.
