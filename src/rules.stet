@@ -91,6 +91,11 @@ pub fn treatments_leave_days_alone(before: State, after: State) -> Bool {
     or after.days.all_changes(before.days, (_, _, _) => false)
 }
 
+pub fn stylists_leave_days_alone(before: State, after: State) -> Bool {
+  after.stylists.all_changes(before.stylists, (_, _, _) => false)
+    or after.days.all_changes(before.days, (_, _, _) => false)
+}
+
 pub fn booked_treatments_stay(before: State, after: State) -> Bool {
   all_edits(before, after, (earlier, later, _) => later.treatment == earlier.treatment)
 }

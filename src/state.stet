@@ -181,6 +181,12 @@ pub State is saved_state.Stored {
     )
     proved require kept_days
 
+    kept_appointments = tx.keeps_rule(
+      "changing a stylist changes no appointment",
+      rules.stylists_leave_days_alone(before, after),
+    )
+    proved require kept_appointments
+
     kept_treatments = tx.keeps_rule(
       "an appointment keeps its treatment",
       rules.booked_treatments_stay(before, after),

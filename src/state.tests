@@ -89,6 +89,21 @@ test "editing a treatment changes no appointment" {
   expect broken == "editing a treatment changes no appointment"
 }
 
+test "changing a stylist changes no appointment" {
+  (leaver, kind) = (Stylist { name: "Tia", week: usual_week, takes_bookings: false }, each(0..3))
+  expect broken_rule(:owner, db => db.stylists.put("tia", leaver)) is none
+  broken = broken_rule(:owner, db => {
+    db.stylists.put("tia", leaver)
+    edit_monday(edit db, day => match kind {
+      0 => day.appointments.truncate(1)
+      1 => day.appointments[1].stylist_id = "sam"
+      else => day.appointments[1].note = "Tia has left"
+    })
+  })
+
+  expect broken == "changing a stylist changes no appointment"
+}
+
 test "an appointment keeps its treatment, even on another day" {
   date = each(monday, tuesday)
   broken = broken_rule(:owner, db => {
