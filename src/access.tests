@@ -7,7 +7,8 @@ import ../share/stages { coloring }
 import ../share/stylist { Stylist, usual_hours, usual_week }
 import ./account { signed_in }
 import ./fixture {
-  Fixture, add_treatment, booking_of, monday, open_salon, saturday, set_up, tuesday, wednesday,
+  Fixture, add_treatment, booking_of, end_tuesdays, monday, open_salon, saturday, set_up, tuesday,
+  wednesday,
 }
 import ./main { play }
 import ./offers { Wish }
@@ -78,6 +79,24 @@ test "a stylist can't tell whom another is seeing, or when" with scenarios {
       () => salon.rita.post_call(booking_of("Eve", salon.color, salon.tia, at(14))),
     )
 
+    probe_as_sam(salon, booked.text_at(""))
+  })
+}
+
+test "a stylist can't tell who needs rebooking, or what their number is" with scenarios {
+  set_time_limit(5m)
+  two_worlds.run(play, worlds => {
+    salon = open_salon()
+    booked = worlds.secretly_either(
+      owner: salon.rita,
+      outsiders: [copy salon.as_sam, anonymous()],
+      () => salon.rita.post_call(booking_of("Dev", salon.cut, salon.tia, at(10))),
+      () => salon.rita.post_call(
+        booking_of("Eve", salon.cut, salon.tia, at(10), date: tuesday, phone: "555 0122")
+      ),
+    )
+
+    end_tuesdays(salon, salon.tia, at(10))
     probe_as_sam(salon, booked.text_at(""))
   })
 }
@@ -158,6 +177,7 @@ fn set_up_users(name: Str) -> Customer {
     staff_only: [
       "/_calls/people/*", "/_calls/treatments/*", "/_calls/salon/update", "/_calls/salon/zones",
       "/_calls/stylists/*", "/_calls/booking/*", "/_calls/offers/*", "/_calls/clients/*",
+      "/_calls/rebooking/*",
     ],
     refused: [(signed_out, "/_calls/account/me"), (clerk, only_for_owners)],
     leavers: [(leaver, owner.new_call(Server.people.set_disabled(leaver_id, true)))],

@@ -161,7 +161,7 @@ fn refusal(obstacle: Obstacle, stylist: Str) -> CallError {
 
 // ## What the claims mean
 
-spec fn is_at(date: Date, booked: Appointment, placement: Placement) -> Bool {
+pub spec fn is_at(date: Date, booked: Appointment, placement: Placement) -> Bool {
   booked.id == placement.id
     and placement.slot == Slot { date, stylist_id: booked.stylist_id, start: booked.start }
 }

@@ -1,10 +1,10 @@
 // The salon in which most scenes take place. They begin on Monday, March 1, at 9:00.
 import calls { Edit, ExportCall, Seen }
-import time { Date }
+import time { Date, TimeOfDay }
 import server/scenarios { TestClient }
-import ../share/spans { Minute }
+import ../share/spans { Hours, Minute, on_the_hour }
 import ../share/stages { Treatment, coloring, haircut }
-import ../share/stylist { Stylist, usual_week }
+import ../share/stylist { Stylist, usual_hours, usual_week }
 import ./account { signed_in }
 import ./booking { Slot }
 import ./clients
@@ -48,6 +48,19 @@ pub fn set_up(owner: TestClient, chairs: Int, zone: Str = "UTC") {
 
 pub fn add_treatment(owner: TestClient, treatment: Treatment) -> Listed {
   Listed { id: owner.send(Server.treatments.add(treatment)), treatment }
+}
+
+pub fn change_stylist(salon: Fixture, id: Str, make_edit: fn(edit Stylist)) {
+  saved = salon.owner.send(Server.stylists.list()).first_where(listed => listed.id == id)?.stylist
+    else panic("there's no such stylist")
+  var changed = copy saved
+  make_edit(edit changed)
+  _ = salon.owner.send(Server.stylists.update(id, Edit.of(saved, changed)))
+}
+
+pub fn end_tuesdays(salon: Fixture, stylist_id: Str, end: Minute) {
+  to = TimeOfDay { ..on_the_hour(end / 60), minute: end % 60 }
+  change_stylist(salon, stylist_id, stylist => { stylist.week[1] = Hours { ..usual_hours, to } })
 }
 
 // The call that books a new client.

@@ -24,6 +24,7 @@ import ./appointments
 import ./time_off
 
 import ./clients
+import ./rebooking
 
 // To keep one user from filling the server, add `calls_per_tenant` (`stet doc OVERLOAD`).
 pub fn config() -> http.Config {
@@ -41,6 +42,7 @@ pub fn add(edit router: backend.Router) {
   days.add_routes(edit router)
   offers.add_routes(edit router)
   people.add_routes(edit router)
+  rebooking.add_routes(edit router)
   reset.add_routes(edit router)
   salon.add_routes(edit router)
   stylists.add_routes(edit router)
