@@ -61,6 +61,7 @@ h2 { font-size: 1.35rem; font-family: var(--font-heading) }
 /* The timeline takes the whole width, and whatever height is left. */
 main:has(> .timeline) { max-width: none }
 main:has(.right-now) { --above-timeline: 18rem }
+main:has(.rebooking-notice) { --notice-height: 4rem }
 .right-now dd:first-of-type { font: 600 1.4rem var(--font-heading) }
 
 @media (width < 40rem) {

@@ -1,13 +1,17 @@
+import calls { Seen }
 import random
-import server/scenarios { wait }
+import test_tabs { BrowserTab, css, in_row }
+import server/scenarios { becomes_true, wait }
 import ../share/spans { Hours, on_the_hour }
 import ../share/stages { Treatment, coloring, haircut, treatment }
 import ../share/stylist { Stylist }
+import ./appointments
 import ./fixture {
   Fixture, add_treatment, booking_of, change_stylist, end_tuesdays, monday, open_salon, set_up,
-  tuesday,
+  tuesday, wednesday,
 }
 import ./main { play }
+import ./offers { first_offer }
 import ./schedule { appointment, at }
 import ./time_off { lunch_for }
 
@@ -22,6 +26,123 @@ fn listed_clients(salon: Fixture) -> List<Text> {
   page = salon.rita.send(Server.rebooking.list(Query {}))
   expect salon.rita.send(Server.rebooking.total(none)) == page.rows.size
   page.rows.map(row => row.client)
+}
+
+fn save_tuesdays(owner: BrowserTab, name: Str, end: Str) {
+  owner.click("Edit {name}")
+  owner.type("Tuesday to", end)
+  owner.click("Save")
+}
+
+test "when hours are cut short, the owner is told, and the desk works through the list"
+    with test_tabs {
+  set_time_limit(120s)
+  play(() => {
+    salon = open_salon(chairs: 3)
+    ids = [
+      ("Cal", salon.cut, at(16), Date { year: 2028, month: 3, day: 7 }),
+      ("Ann", salon.cut, at(14, 30), tuesday),
+      ("Dee", salon.cut, at(16), wednesday),
+      ("Bea", salon.color, at(13, 30), Date { ..tuesday, day: 9 }),
+    ].map(((name, wanted, start, date)) => {
+      salon.rita.send(booking_of(name, wanted, salon.sam, start, date: date, phone: "555 {start}"))
+    })
+
+    booked = ids.map(id => salon.rita.send(Server.appointments.one(id)))
+    owner = salon.owner.open_tab("/stylists")
+    save_tuesdays(owner, "Sam", "15:00")
+    expect owner.is_visible("Sam has 2 appointments that need rebooking.")
+    expect ids.map(id => salon.rita.send(Server.appointments.one(id))) == booked
+
+    desk = salon.rita.open_tab("/")
+    desk.click("2 appointments need rebooking")
+    expect desk.texts(css("tbody tr")) == [
+      "Tuesday, March 9, 2027 13:30–15:30 Bea 555 810 Color Sam Move Cancel",
+      "Tuesday, March 7, 2028 16:00–16:30 Cal 555 960 Cut Sam Move Cancel",
+    ]
+
+    desk.click(in_row("Bea", "Move"))
+    desk.type("Starting", "Afternoon")
+    desk.click("Show more times")
+    desk.click(css(".offer b", text: "13:00"))
+    expect desk.is_visible("Move Bea to Tuesday, March 9 at 13:00 with Sam?")
+    desk.click("Move it")
+    expect desk.is_visible("Tuesday, March 9") and desk.is_visible("1 appointment needs rebooking")
+    expect listed_clients(salon) == ["Cal"]
+
+    wait(20s)
+    save_tuesdays(owner, "Sam", "17:00")
+    expect not owner.screen().contains("rebooking")
+    expect becomes_true(15s, () => not desk.screen().contains("rebooking"))
+    desk.visit("/rebooking")
+    expect desk.is_visible("Nothing needs rebooking.")
+  })
+}
+
+test "the owner is told only of the stylist who was saved, by their new name" with test_tabs {
+  play(() => {
+    salon = open_salon()
+    for stylist_id in [salon.sam, salon.tia] {
+      _ = salon.rita.send(booking_of("Dev", salon.cut, stylist_id, at(16), date: tuesday))
+    }
+
+    end_tuesdays(salon, salon.sam, at(12))
+    owner = salon.owner.open_tab("/stylists")
+    owner.click("Edit Tia")
+    owner.type("Name", "Tina")
+    owner.click(css("label", text: "Takes bookings"))
+    owner.click("Save")
+    expect owner.is_visible("Tina has 1 appointment that needs rebooking.")
+    owner.click("Day")
+    expect owner.is_visible("2 appointments need rebooking")
+  })
+}
+
+test "a leaver's clients are moved to anyone, or canceled, from any page of the list"
+    with test_tabs {
+  set_time_limit(120s)
+  play(() => {
+    salon = open_salon()
+    for i in 0..27 {
+      (date, start) = (if i < 16 { tuesday } else { wednesday }, at(9) + i % 16 * 30)
+      _ = salon.rita.send(booking_of("Client {i}", salon.cut, salon.tia, start, date: date))
+    }
+
+    change_stylist(salon, salon.tia, tia => { tia.takes_bookings = false })
+    desk = salon.rita.open_tab("/rebooking")
+    expect desk.count(css("tbody tr")) == 25
+    desk.click("Next page")
+    desk.click(in_row("Client 25", "Cancel"))
+    expect desk.is_visible("Cancel Client 25's appointment?")
+    desk.click("Cancel it")
+    expect desk.texts(css("tbody tr"))
+      == ["Wednesday, March 3, 2027 14:00–14:30 Client 26 555 0142 Cut Tia Move Cancel"]
+
+    desk.click("Move")
+    desk.click(css(first_offer))
+    expect desk.is_visible("Move Client 26 to Wednesday, March 3 at 9:00 with Sam?")
+    desk.click("Move it")
+    expect desk.is_visible("25 appointments need rebooking")
+  })
+}
+
+test "one that another desk rebooks while the question is open isn't canceled, and nor is the next"
+    with test_tabs {
+  play(() => {
+    salon = open_salon()
+    id = salon.rita.send(booking_of("Dev", salon.cut, salon.sam, at(15), date: tuesday))
+    _ = salon.rita.send(booking_of("Eve", salon.cut, salon.sam, at(16), date: tuesday))
+    end_tuesdays(salon, salon.sam, at(12))
+    desk = salon.rita.open_tab("/rebooking")
+    desk.click(in_row("Dev", "Cancel"))
+    seen = Seen.of(salon.owner.send(Server.appointments.one(id)).placement)
+    salon.owner.send(Server.booking.move(seen, booking.Slot { ..seen.value.slot, start: at(9) }))
+    wait(15s)
+    expect desk.count(css("dialog")) == 0
+    expect desk.has_text(css("body"), "This page changed before you could")
+    expect salon.rita.send(Server.appointments.one(id)).visit.start == at(9)
+    expect listed_clients(salon) == ["Eve"]
+  })
 }
 
 test "when a stylist leaves, each of their appointments is listed until it ends" {
@@ -45,7 +166,8 @@ test "when a stylist leaves, each of their appointments is listed until it ends"
   })
 }
 
-test "waiting past the stylist's hours needs rebooking, and they can't ask about it" {
+test "waiting past the stylist's hours needs rebooking, and they can't ask about it"
+    with test_tabs {
   play(() => {
     salon = open_salon(chairs: 3)
     listed = add_treatment(salon.owner, gloss())
@@ -53,6 +175,10 @@ test "waiting past the stylist's hours needs rebooking, and they can't ask about
     end_tuesdays(salon, salon.sam, each(at(16, 45), at(16, 59)))
     expect listed_clients(salon) == ["Cleo"]
 
+    tab = salon.as_sam.open_tab("/?date={tuesday}")
+    expect tab.is_visible("Cleo") and not tab.screen().contains("rebooking")
+    tab.visit("/rebooking")
+    expect not tab.screen().contains("Cleo")
     expect salon.as_sam.send(Server.rebooking.list(Query {})) fails e and e.kind is :forbidden
     for stylist_id in [none, some(copy salon.sam)] {
       expect salon.as_sam.send(Server.rebooking.total(stylist_id)) fails e and e.kind is :forbidden

@@ -22,6 +22,7 @@ import ./booking_screen
 import ./move_screen
 
 import ./client_screens
+import ./rebooking_screen
 
 // The page's settings, which an ordinary app leaves as they are.
 const config = site.Config {}

@@ -9,6 +9,7 @@ import ../../share/wording { date_text, span_text }
 import ../../src/appointments { Details }
 import ../../src/booking
 import ../../src/days { Visit }
+import ./cancel_button { CancelButton }
 import ./closing { may_close }
 import ./visits { span_of }
 
@@ -78,7 +79,6 @@ view NoteForm(visit: Visit) {
 }
 
 view MoveOrCancel(details: Details, on.close) {
-  live decision = calls.deciding_on(details.placement)
   live slot = details.placement.slot
 
   <div class="row changes">
@@ -86,22 +86,13 @@ view MoveOrCancel(details: Details, on.close) {
       <Icon name={icons.calendar_clock}/>
       "Move"
     </a>
-    <button
+    <CancelButton
       class="ghost danger end"
-      on.click={
-        question = "Cancel {details.visit.client}'s appointment?"
-        if await dialog.confirm(
-          question,
-          accept: "Cancel it",
-          decline: "Keep it",
-          is_destructive: true,
-        ) {
-          await Server.booking.cancel(@decision.seen)
-          await on.close()
-        }
-      }
+      placement={details.placement}
+      client={details.visit.client}
+      on.done={on.close()}
     >
       "Cancel appointment"
-    </button>
+    </CancelButton>
   </div>
 }

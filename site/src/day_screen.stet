@@ -7,6 +7,7 @@ import ../../src/account
 import ../../src/days { Column, DayPlan }
 import ./date_picker { DatePicker }
 import ./first_steps { FirstSteps }
+import ./rebooking_screen { RebookingNotice }
 import ./right_now { RightNow }
 import ./shell { Shell }
 import ./time_off_form { TimeOffForm }
@@ -37,6 +38,7 @@ view DayScreen(edit date: Date? = none, marked: Text = "") at "/" in Shell {
       }
     }
   </header>
+  if @me.role is not :stylist { <RebookingNotice/> }
   <FirstSteps role={@me.role} sees_stylists={not @plan.columns.is_empty()}/>
   if @working.is_empty() {
     if not @plan.columns.is_empty() { <p class="empty">"This is a day off."</p> }

@@ -1,10 +1,12 @@
 // The dialogs in which the owner adds a stylist, and changes their hours.
 import editing { Draft }
 import widgets/dialog
+import widgets/toasts
 import ../../share/stylist { Stylist, usual_hours, usual_week }
 import ../../share/spans { Hours }
 import ../../share/wording { weekdays }
 import ../../src/people
+import ../../src/rebooking
 import ../../src/stylists { Listed }
 import ./closing { may_close }
 import ./layout { Field }
@@ -34,6 +36,13 @@ pub view NewStylist(on.close) {
 pub view EditStylist(listed: Listed, on.close) {
   var draft = Draft.of(listed.stylist)
 
+  fn warn_of_rebooking() {
+    total = await Server.rebooking.total(listed.id)
+    if total == 0 { return }
+    needed = total.with_noun("appointment that needs", "appointments that need")
+    toasts.show("{@draft.name.text()} has {needed} rebooking.", kind: :warning, duration: 15s)
+  }
+
   <dialog.Dialog
     aria-label="Edit a stylist"
     on.close={if await may_close("stylist-form") { await on.close() }}
@@ -44,6 +53,7 @@ pub view EditStylist(listed: Listed, on.close) {
       key={listed.id}
       on.submit={
         await Server.stylists.update(listed.id, form)
+        await warn_of_rebooking()
         on.close()
       }
     >

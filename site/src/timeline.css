@@ -10,7 +10,7 @@
 }
 
 @media screen {
-  .timeline { overflow: auto; max-height: max(24rem, 100dvh - var(--look-bars) - var(--above-timeline, 11rem)) }
+  .timeline { overflow: auto; max-height: max(24rem, 100dvh - var(--look-bars) - var(--above-timeline, 11rem) - var(--notice-height, 0rem)) }
 }
 
 header {
