@@ -2,7 +2,7 @@ import calls { Edit, Seen }
 import server/access_test { Customer }
 import server/scenarios { TestClient, anonymous }
 import server/two_worlds
-import ../share/spans { Hours, on_the_hour }
+import ../share/spans { Hours, Span, on_the_hour }
 import ../share/stages { coloring }
 import ../share/stylist { Stylist, usual_hours, usual_week }
 import ./account { signed_in }
@@ -125,6 +125,10 @@ test "a stylist can't tell what another's notes say, or when they have time off"
 
 // two_worlds can't make up these calls, or try all their inputs. It does compare their replies.
 fn probe_as_sam(salon: Fixture, appointment_id: Str) {
+  client_id = salon.rita.send(Server.appointments.one(appointment_id)).client_id
+  overlaps = Server.clients.overlapping(client_id, monday, Span { from: at(9), to: at(17) }, none)
+  expect salon.as_sam.post_call(overlaps).status() == 403
+
   for listed in salon.owner.send(Server.stylists.list()) {
     for stylist_id in [some(copy listed.id), none] {
       wish = Wish { stylist_id, date: monday }

@@ -9,6 +9,7 @@ import server/private_rows { Private }
 import ../share/spans { Span }
 import ../share/stages { Label }
 import ./access
+import ./schedule { Appointment }
 import ./state { Client, Phone, State, front_desk }
 import ./stylists
 
@@ -53,6 +54,20 @@ export query record(staff: Staff, db: State, now: Now, id: Text) -> Record {
   }
 }
 
+// Returns the client's appointments that share a minute with `span`, apart from one that's being
+// moved there. A new client has no id yet.
+export query overlapping(
+  _: Staff,
+  db: State,
+  id: Text?,
+  date: Date,
+  span: Span,
+  moved_id: Text?,
+) -> List<Booked> {
+  client_id = id else return []
+  db.day(date).overlapping(client_id, span, moved_id).map(booked => Booked(db, date, booked))
+}
+
 export mutation update(staff: Staff, edit db: State, id: Text, change: Edit<Details>) -> Details {
   details = change.over(Details(access.client(db, staff, id)))
   db.clients.put(id, stored(details))
@@ -74,6 +89,17 @@ pub fn find_or_add(edit db: State, edit tx: Tx, choice: Choice) -> Text {
 }
 
 fn Details.new(client: Client) -> Details { Details { name: client.name, phone: client.phone } }
+
+fn Booked.new(db: State, date: Date, booked: Appointment) -> Booked {
+  Booked {
+    id: booked.id,
+    date,
+    span: booked.span(),
+    treatment: booked.treatment.name,
+    stylist: stylists.find(db, booked.stylist_id).name,
+    note: booked.note,
+  }
+}
 
 fn stored(details: Details) -> Private<Client> {
   Private(front_desk, Client { name: details.name, phone: details.phone })
@@ -112,14 +138,7 @@ fn history_of(db: State, client_id: Str) -> List<Booked> {
   var history = List<Booked>()
   for row in db.days.all_with_key(it => it.client, client_id) {
     for booked in row.value().appointments.filter(booked => booked.client_id == client_id) {
-      history.push(Booked {
-        id: booked.id,
-        date: row.key(),
-        span: booked.span(),
-        treatment: booked.treatment.name,
-        stylist: stylists.find(db, booked.stylist_id).name,
-        note: booked.note,
-      })
+      history.push(Booked(db, row.key(), booked))
     }
   }
 

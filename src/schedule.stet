@@ -55,6 +55,21 @@ pub fn Day.chairs_in_use(self, minute: Int) -> Int {
   @appointments.count(booked => booked.span().has(minute))
 }
 
+// Returns the client's other appointments that share a minute with `span`, earliest first.
+pub fn Day.overlapping(self, client_id: Str, span: Span, moved_id: Text?) -> List<Appointment> {
+  claim is_permutation(result, @appointments.filter(booked => {
+    booked.client_id == client_id
+      and booked.id != moved_id
+      and any minute in span.from..span.to { is_seated(booked, minute) }
+  }))
+
+  others = @appointments.filter(booked => {
+    booked.client_id == client_id and booked.id != moved_id and booked.span().overlaps(span)
+  })
+
+  others.sorted_by(booked => booked.start)
+}
+
 pub fn Day.break_count(self, stylist_id: Str) -> Int {
   @time_off.count(off => off.stylist_id == stylist_id)
 }

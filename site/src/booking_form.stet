@@ -4,6 +4,7 @@ import router
 import widgets/combobox
 import widgets/dialog
 import widgets/toasts
+import ../../share/spans { Span }
 import ../../share/stages { Label, total_minutes }
 import ../../share/wording { clock_text, date_text }
 import ../../src/booking
@@ -14,6 +15,7 @@ import ../../src/state { Phone }
 import ../../src/treatments { Listed }
 import ./layout { Field }
 import ./stage_bar { StageBar }
+import ./warnings
 
 // What has been typed so far.
 pub data Entry {
@@ -35,10 +37,28 @@ pub view BookingForm(listed: Listed, offer: Offer, edit entry: Entry, on.close) 
   live decision = calls.deciding_on(listed)
   live length = total_minutes(listed.treatment.stages)
   live start = clock_text(offer.slot.start)
+  live span = Span { from: offer.slot.start, to: offer.slot.start + @length }
+  live others = Server.clients.overlapping(@entry.returning?.id, offer.slot.date, @span, none)
+  live warning = warnings.overlap_text(@entry.name, @others else [])
+
+  // The form's warning may not have come yet, or another desk may have just booked them.
+  fn confirm_unseen_overlaps(client: clients.Choice) -> Bool {
+    :returning(id) = client else return true
+    (name, shown) = (@entry.name, @warning)
+    latest = warnings.overlap_text(
+      name,
+      await Server.clients.overlapping(id, offer.slot.date, @span, none),
+    )
+    latest.is_empty()
+      or latest == shown
+      or await dialog.confirm("Book {name} anyway?", latest, accept: "Book anyway")
+  }
 
   fn book() {
     note = Note.of(@entry.note) else fail calls.invalid("Keep the note to 500 characters.")
-    id = await Server.booking.book(@decision.seen, offer.slot, @entry.client(), note)
+    client = @entry.client()
+    if not await confirm_unseen_overlaps(client) { return }
+    id = await Server.booking.book(@decision.seen, offer.slot, client, note)
     toasts.show("{@entry.name.trim()} is booked for {@start}.", kind: :success)
     router.push("/?date={offer.slot.date}&marked={id}")
   }
@@ -55,6 +75,7 @@ pub view BookingForm(listed: Listed, offer: Offer, edit entry: Entry, on.close) 
         full_minutes={@length}
       />
       <ClientFields entry={edit @entry}/>
+      if not @warning.is_empty() { <div class="alert warning" role="alert">{@warning}</div> }
       <label>"Note for the stylist" <textarea value={edit @entry.note}></textarea></label>
       <footer>
         <button type="button" on.click={on.close()}>"Choose another time"</button>

@@ -2,15 +2,17 @@
 import calls
 import router
 import time { Date }
-import widgets/dialog
 import ../../share/spans { PartOfDay }
 import ../../share/wording { clock_text, date_text }
 import ../../src/appointments { Details }
 import ../../src/booking { Slot }
-import ../../src/days
+import ../../src/clients
+import ../../src/days { Visit }
 import ../../src/offers { Offer, Wish }
 import ./shell { Shell }
 import ./time_finder { TimeFinder, WishFields }
+import ./visits { span_of }
+import ./warnings
 
 view MoveScreen(
   id: Text,
@@ -25,9 +27,17 @@ view MoveScreen(
   live decision = calls.deciding_on(@details.placement)
   live visit = @details.visit
 
-  fn move_to(offer: Offer) {
+  fn warning_for(slot: Slot) -> Text {
+    span = span_of(Visit { ..@visit, start: slot.start })
+    others = await Server.clients.overlapping(@details.client_id, slot.date, span, id)
+    warnings.overlap_text(@visit.client, others)
+  }
+
+  action move_to(offer: Offer) {
+    skip if running
+
     question = "Move {@visit.client} to {slot_text(offer.slot, offer.stylist)}?"
-    if await dialog.confirm(question, accept: "Move it") {
+    if await warnings.confirm(question, () => await warning_for(offer.slot), "Move it") {
       await Server.booking.move(@decision.seen, offer.slot)
       router.push("/?date={offer.slot.date}&marked={id}")
     }
@@ -48,7 +58,7 @@ view MoveScreen(
       plan={@plan}
       found={found}
       wanted={@visit}
-      on.pick={await move_to(value)}
+      on.pick={move_to(value)}
       on.jump={@date = value}
     />
   }

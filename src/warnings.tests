@@ -1,0 +1,146 @@
+// What the desk is told before it confirms a booking, a move or a cancellation.
+import calls { Seen }
+import test_tabs { BrowserTab, css }
+import time { Date }
+import server/scenarios { wait }
+import ../share/spans { Minute, Span }
+import ./appointments
+import ./booking { Slot }
+import ./clients
+import ./days
+import ./fixture { Fixture, booking_of, monday, open_salon, tuesday }
+import ./main { play }
+import ./schedule { at }
+
+with scenarios, test_tabs
+
+// Returns the id of her Color with Sam, which is at 10:00.
+fn book_cleo(salon: Fixture) -> Text {
+  salon.rita.send(booking_of("Cleo", salon.color, salon.sam, at(10)))
+}
+
+fn cleos_id(salon: Fixture) -> Text { copy salon.rita.send(Server.clients.suggest("Cleo"))[0].id }
+
+fn book_cleo_with_tia(salon: Fixture, start: Minute, date: Date = monday) {
+  slot = Slot { date, stylist_id: salon.tia, start }
+  _ = salon.owner.send(
+    Server.booking.book(Seen.of(salon.cut), slot, :returning(cleos_id(salon)), "")
+  )
+}
+
+fn pick_time(tab: BrowserTab, start: Str) {
+  offer = css(".offer b", text: start)
+  while tab.count(offer) == 0 { tab.click("Show more times") }
+  tab.click(offer)
+}
+
+// Opens the form for a cut with Tia, and types Cleo's name.
+fn begin_cut(salon: Fixture, start: Str) -> BrowserTab {
+  tab = salon.rita.open_tab("/book?treatment={salon.cut.id}&stylist={salon.tia}")
+  pick_time(tab, start)
+  tab.type("Client", "Cleo")
+  tab
+}
+
+fn visit_counts(salon: Fixture) -> List<Int> {
+  salon.rita.send(Server.days.plan(monday)).columns.map(column => column.visits.size)
+}
+
+const color_warning = "Cleo is also booked then: Color with Sam, 10:00–12:00."
+
+test "the desk is told that a client is waiting elsewhere then, and goes ahead" {
+  play(() => {
+    salon = open_salon(chairs: 3)
+    _ = book_cleo(salon)
+    tab = begin_cut(salon, "10:40")
+    tab.click(css("[role=option]"))
+    expect tab.texts(css("dialog .alert")) == [color_warning]
+    tab.click("Book it")
+    expect visit_counts(salon) == [1, 1]
+  })
+}
+
+test "there's no warning just before or after, or for a new client with the same name" {
+  set_time_limit(120s)
+  play(() => {
+    salon = open_salon(chairs: 3)
+    _ = book_cleo(salon)
+    (start, is_picked) = each(("9:30", true), ("12:00", true), ("10:40", false))
+    tab = begin_cut(salon, start)
+    if is_picked { tab.click(css("[role=option]")) } else { tab.focus("Note for the stylist") }
+    expect not tab.screen().contains("also booked")
+    tab.click("Book it")
+    expect visit_counts(salon) == [1, 1]
+  })
+}
+
+test "a desk that books before the warning has come is asked first" {
+  play(() => {
+    salon = open_salon(chairs: 3)
+    _ = book_cleo(salon)
+    tab = begin_cut(salon, "10:40")
+    tab.set_network(:late_request(1s), only: "/_calls/clients/overlapping")
+    tab.click(css("[role=option]"))
+    expect tab.count(css("dialog .alert")) == 0
+    tab.click("Book it")
+    tab.set_network(:ok)
+    wait(10s)
+    expect tab.has_text(css("dialog.confirm"), color_warning) and visit_counts(salon) == [1, 0]
+    goes_ahead = each(false, true)
+    tab.click(if goes_ahead { "Book anyway" } else { "Cancel" })
+    expect visit_counts(salon) == [1, if goes_ahead { 1 } else { 0 }]
+  })
+}
+
+test "only that client's appointments on that day count, and only the desk can ask" {
+  play(() => {
+    salon = open_salon(chairs: 3)
+    _ = book_cleo(salon)
+    book_cleo_with_tia(salon, at(12), date: tuesday)
+    id = cleos_id(salon)
+    _ = salon.rita.send(booking_of("Cleo", salon.cut, salon.tia, at(12)))
+    call = Server.clients.overlapping(id, monday, Span { from: at(11, 59), to: at(13) }, none)
+    expect salon.rita.send(call).map(other => other.treatment) == ["Color"]
+    expect salon.as_sam.send(call) fails e and e.kind is :forbidden
+  })
+}
+
+// Returns all that the open question says, with its buttons.
+fn question(tab: BrowserTab) -> Text { tab.texts(css("dialog.confirm")).join("") }
+
+test "a move warns of the client's other appointments, but not of its own old time" {
+  set_time_limit(120s)
+  play(() => {
+    salon = open_salon(chairs: 3)
+    id = book_cleo(salon)
+    book_cleo_with_tia(salon, at(12))
+    tab = salon.rita.open_tab("/move/{id}?stylist={salon.sam}")
+    pick_time(tab, "9:45")
+    expect question(tab) == "Move Cleo to Monday, March 1 at 9:45 with Sam? Cancel Move it"
+    tab.click("Cancel")
+
+    pick_time(tab, "10:05")
+    expect tab.is_visible("Cleo is also booked then: Cut with Tia, 12:00–12:30.")
+    tab.click("Move it")
+    expect salon.rita.send(Server.appointments.one(id)).visit.start == at(10, 5)
+  })
+}
+
+test "a move is asked about again if another desk books the client while the question is open" {
+  set_time_limit(120s)
+  play(() => {
+    salon = open_salon(chairs: 3)
+    id = book_cleo(salon)
+    tab = salon.rita.open_tab("/move/{id}?stylist={salon.sam}&date={tuesday}")
+    pick_time(tab, "9:00")
+    for start in [at(10, 30), at(9)] { book_cleo_with_tia(salon, start, date: tuesday) }
+    tab.click("Move it")
+    expect tab.is_visible(
+      "Cleo is also booked then: Cut with Tia, 9:00–9:30; Cut with Tia, 10:30–11:00."
+    )
+    expect visit_counts(salon) == [1, 0]
+    wait(1s)
+    tab.click("Move it")
+    expect visit_counts(salon) == [0, 0]
+  })
+}
