@@ -14,17 +14,20 @@ pub data Details {
   visit: Visit,
   stylist: Text,
   client_id: Text?,
+  has_begun: Bool,
   may_move_or_cancel: Bool,
 }
 
 export query one(user: User, db: State, now: Now, id: Text) -> Details {
   (date, booked) = access.appointment(db, user, id)
-  has_ended = db.salon.time_at(now).is_after(date, booked.span())
+  present = db.salon.time_at(now)
+  has_ended = present.is_after(date, booked.span())
   Details {
     placement: Placement(date, booked),
     visit: days.visit(db, user, booked),
     stylist: stylists.find(db, booked.stylist_id).name,
     client_id: if access.sees_whole_salon(user) { booked.client_id } else { none },
+    has_begun: (date, booked.start) <= (present.date, present.minute),
     may_move_or_cancel: access.sees_whole_salon(user) and not has_ended,
   }
 }

@@ -3,12 +3,12 @@ import calls { Seen }
 import test_tabs { BrowserTab, css }
 import time { Date }
 import server/scenarios { wait }
-import ../share/spans { Minute, Span }
+import ../share/spans { Hours, Minute, Span, on_the_hour }
 import ./appointments
 import ./booking { Slot }
 import ./clients
 import ./days
-import ./fixture { Fixture, booking_of, monday, open_salon, tuesday }
+import ./fixture { Fixture, booking_of, change_stylist, monday, open_salon, tuesday }
 import ./main { play }
 import ./schedule { at }
 
@@ -142,5 +142,73 @@ test "a move is asked about again if another desk books the client while the que
     wait(1s)
     tab.click("Move it")
     expect visit_counts(salon) == [0, 0]
+  })
+}
+
+const chair_warning = "It began at 10:00, and its chair will be free for others at once."
+
+test "from its first minute, canceling or moving an appointment says that its chair will be free" {
+  set_time_limit(120s)
+  play(() => {
+    salon = open_salon(chairs: 3)
+    id = book_cleo(salon)
+    (minutes, warning) = each((59, ""), (60, "{chair_warning} "), (100, "{chair_warning} "))
+    wait(1m * minutes)
+    booked = salon.rita.send(Server.days.plan(monday)).columns
+    tab = salon.rita.open_tab("/")
+    tab.click("Cleo, Color, 10:00–12:00")
+    tab.click("Cancel appointment")
+    expect question(tab) == "Cancel Cleo's appointment? {warning}Keep it Cancel it"
+    tab.click("Keep it")
+
+    tab.visit("/move/{id}?stylist={salon.sam}&date={tuesday}")
+    pick_time(tab, "9:00")
+    expect question(tab)
+      == "Move Cleo to Tuesday, March 2 at 9:00 with Sam? {warning}Cancel Move it"
+    tab.click("Cancel")
+    expect salon.rita.send(Server.days.plan(monday)).columns == booked
+  })
+}
+
+test "a question that was open as the appointment began is asked again, on the rebooking list too" {
+  play(() => {
+    salon = open_salon(chairs: 3)
+    _ = book_cleo(salon)
+    change_stylist(salon, salon.sam, sam => { sam.takes_bookings = false })
+    wait(59m)
+    tab = salon.rita.open_tab("/rebooking")
+    tab.click("Cancel")
+    wait(1m)
+    tab.click("Cancel it")
+    expect tab.is_visible(chair_warning) and visit_counts(salon) == [1, 0]
+    tab.click("Cancel it")
+    expect visit_counts(salon) == [0, 0]
+  })
+}
+
+test "a move that frees a chair and overlaps another appointment says both" {
+  play(() => {
+    salon = open_salon(chairs: 3)
+    id = book_cleo(salon)
+    book_cleo_with_tia(salon, at(12))
+    wait(65m)
+    tab = salon.rita.open_tab("/move/{id}?stylist={salon.sam}")
+    pick_time(tab, "10:10")
+    expect tab.is_visible("{chair_warning} Cleo is also booked then: Cut with Tia, 12:00–12:30.")
+  })
+}
+
+test "an appointment at midnight hasn't begun on the day before" {
+  play(() => {
+    salon = open_salon()
+    change_stylist(salon, salon.sam, sam => {
+      sam.week[1] = Hours { from: on_the_hour(0), to: on_the_hour(8) }
+    })
+
+    id = salon.rita.send(booking_of("Dev", salon.cut, salon.sam, at(0), date: tuesday))
+    wait(14h + 59m)
+    expect not salon.rita.send(Server.appointments.one(id)).has_begun
+    wait(1m)
+    expect salon.rita.send(Server.appointments.one(id)).has_begun
   })
 }

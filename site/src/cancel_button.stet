@@ -1,16 +1,17 @@
 // Cancels an appointment, once the person has confirmed that.
 import calls
-import widgets/dialog
 import ../../src/booking { Placement }
+import ./warnings
 
 pub view CancelButton(placement: Placement, client: Str, on.done, children: view(), ...button) {
   live decision = calls.deciding_on(placement)
 
   fn cancel() {
     question = "Cancel {client}'s appointment?"
-    if await dialog.confirm(
+    if await warnings.confirm(
       question,
-      accept: "Cancel it",
+      () => await warnings.chair_text(placement.id),
+      "Cancel it",
       decline: "Keep it",
       is_destructive: true,
     ) {

@@ -30,7 +30,7 @@ view MoveScreen(
   fn warning_for(slot: Slot) -> Text {
     span = span_of(Visit { ..@visit, start: slot.start })
     others = await Server.clients.overlapping(@details.client_id, slot.date, span, id)
-    warnings.overlap_text(@visit.client, others)
+    "{await warnings.chair_text(id)} {warnings.overlap_text(@visit.client, others)}".trim()
   }
 
   action move_to(offer: Offer) {
