@@ -112,22 +112,19 @@ test "a stylist can't tell what another's notes say, or when they have time off"
     })
 
     _ = salon.as_sam.post_call(Server.appointments.set_note(id, Edit.of("Allergic", "")))
-    seen = Seen.of(salon.rita.send(Server.appointments.one(id)).placement)
-    _ = salon.as_sam.post_call(Server.booking.move(seen, booking.Slot {
-      ..seen.value.slot,
-      start: at(12),
-    }))
-
-    _ = salon.as_sam.post_call(Server.booking.cancel(seen))
     probe_as_sam(salon, id)
   })
 }
 
 // two_worlds can't make up these calls, or try all their inputs. It does compare their replies.
 fn probe_as_sam(salon: Fixture, appointment_id: Str) {
-  client_id = salon.rita.send(Server.appointments.one(appointment_id)).client_id
-  overlaps = Server.clients.overlapping(client_id, monday, Span { from: at(9), to: at(17) }, none)
+  details = salon.rita.send(Server.appointments.one(appointment_id))
+  (seen, all_day) = (Seen.of(details.placement), Span { from: at(9), to: at(17) })
+  overlaps = Server.clients.overlapping(details.client_id, monday, all_day, none)
   expect salon.as_sam.post_call(overlaps).status() == 403
+  slot = booking.Slot { ..seen.value.slot, start: at(12) }
+  expect salon.as_sam.post_call(Server.booking.move(seen, slot)).status() == 403
+  expect salon.as_sam.post_call(Server.booking.cancel(seen)).status() == 403
 
   for listed in salon.owner.send(Server.stylists.list()) {
     for stylist_id in [some(copy listed.id), none] {
