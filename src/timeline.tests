@@ -5,7 +5,7 @@ import test_tabs { BrowserTab, css }
 import server/scenarios { becomes_true, wait }
 import ../share/stages { StageKind, Treatment, treatment }
 import ../share/stylist { Stylist }
-import ./fixture { add_treatment, booking_of, book_morning, open_salon }
+import ./fixture { Fixture, add_treatment, booking_of, book_morning, open_salon }
 import ./main { play }
 import ./schedule { at }
 import ./stylists
@@ -142,16 +142,38 @@ test "a stylist is told who needs them now, who is next and who is waiting" {
     wait(95m)
     tab = salon.as_sam.open_tab("/")
     expect tab.is_visible("2 appointments today")
-    expect tab.texts(css(".right-now > div")) == [
-      "Now Dev Cut, until 11:00",
-      "Next Cleo Finish, at 11:15",
-      "Waiting Cleo Cleo is ready in 40 min",
-    ]
+    expect tab.texts(css(".right-now > div"))
+      == ["Now Dev Cut, until 11:00", "Next Cleo Finish, at 11:15", "Waiting Cleo Ready in 40 min"]
     tab.close()
 
     wait(40m)
     expect salon.as_sam.open_tab("/").texts(css(".right-now > div"))
       == ["Now Cleo Finish, until 12:00", "Next Nobody", "Waiting Nobody"]
+  })
+}
+
+// Tia has two five-minute trims in a row, and Sam has one while Cleo's color develops.
+fn book_trims(salon: Fixture) {
+  trim = add_treatment(salon.owner, treatment("Trim", :honey, [("Trim", :working, 5)]))
+  bookings = [
+    booking_of("Gil", trim, salon.tia, at(9, 30)),
+    booking_of("Hal", trim, salon.tia, at(9, 35)),
+    booking_of("Ida", salon.cut, salon.tia, at(9, 40)),
+    booking_of("Cleo", salon.color, salon.sam, at(10)),
+    booking_of("Dev", salon.cut, salon.sam, at(10, 30)),
+    booking_of("Fay", trim, salon.sam, at(11)),
+  ]
+
+  for call in bookings { _ = salon.rita.send(call) }
+}
+
+test "the only client who is waiting is named once" {
+  play(() => {
+    salon = open_salon(chairs: 3)
+    book_trims(salon)
+    wait(100m)
+    expect salon.as_sam.open_tab("/").texts(css(".right-now > div")).last()
+      == "Waiting Cleo Ready in 35 min"
   })
 }
 
@@ -166,7 +188,7 @@ test "a client with two waiting stages in a row isn't ready until the second has
     _ = salon.rita.send(booking_of("Cleo", add_treatment(salon.owner, perm), salon.sam, at(9)))
     wait(40m)
     expect salon.as_sam.open_tab("/").texts(css(".right-now > div"))
-      == ["Now Free", "Next Cleo Rinse, at 10:15", "Waiting Cleo Cleo is ready in 35 min"]
+      == ["Now Free", "Next Cleo Rinse, at 10:15", "Waiting Cleo Ready in 35 min"]
   })
 }
 
