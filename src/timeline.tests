@@ -177,6 +177,31 @@ test "the only client who is waiting is named once" {
   })
 }
 
+test "however many are waiting, a name is only repeated to say who of several is ready first" {
+  play(() => {
+    salon = open_salon(chairs: 3)
+    var waiting = List<(Int, Text)>()
+    for i, (name, minutes) in [("Ann", 50), ("Bea", 20), ("Cal", 30)] {
+      if each(false, true) { continue }
+      soak = treatment("Soak", :sky, [("Apply", :working, 5), ("Soak", :waiting, minutes)])
+      _ = salon.rita.send(
+        booking_of(name, add_treatment(salon.owner, soak), salon.sam, at(9, 5 * i))
+      )
+      waiting.push((5 * i + 5 + minutes - 20, name))
+    }
+
+    wait(20m)
+    card = salon.as_sam.open_tab("/").texts(css(".right-now > div")).last() else ""
+    expect card.contains("Nobody") == waiting.is_empty()
+    for place, (minutes_left, name) in waiting.sorted() {
+      is_first_of_several = place == 0 and waiting.size > 1
+      expect card.split_text(name).list().size - 1 == if is_first_of_several { 2 } else { 1 }
+      expect card.contains("{name} is ready") == is_first_of_several
+      expect card.ends_with(" in {minutes_left} min") == (place == 0)
+    }
+  })
+}
+
 test "a client with two waiting stages in a row isn't ready until the second has ended" {
   play(() => {
     salon = open_salon()
