@@ -85,8 +85,9 @@ pub view RightNow(visits: [Visit], minute: Int) {
     <div>
       <dt>"Waiting"</dt>
       if @waiting.first() is some(soonest) {
+        ready: Text = if @waiting.size == 1 { "Ready" } else { "{soonest.client} is ready" }
         <dd>{@waiting.map(wait => wait.client).join(", ")}</dd>
-        <dd>"{soonest.client} is ready in {length_text(soonest.until - minute)}"</dd>
+        <dd>"{ready} in {length_text(soonest.until - minute)}"</dd>
       } else {
         <dd>"Nobody"</dd>
       }
