@@ -167,6 +167,34 @@ fn book_trims(salon: Fixture) {
   for call in bookings { _ = salon.rita.send(call) }
 }
 
+// Each element in the stylists' columns that has words of its own.
+const words = ".stylist .track :is(.caption > *, .absence span)"
+
+// Expects each name to be inside its card and the window's width, and clear of all other words.
+fn expect_legible_names(tab: BrowserTab, clients: [Text], window_width: Int) {
+  expect tab.texts(css(".visit b")).sorted() == clients.sorted()
+  (cards, all_words) = (tab.bounding_boxes(css(".visit .stages")), tab.bounding_boxes(css(words)))
+  for i, name in tab.bounding_boxes(css(".visit b")) {
+    expect name.height >= 15.0
+    expect cards[i].y <= name.y and name.y + name.height <= cards[i].y + cards[i].height
+    expect name.x + name.width <= F64(window_width)
+    expect all_words.count(box => box.overlaps(name)) == 1
+    expect cards.count(card => card.overlaps(name)) == 1
+  }
+}
+
+test "a five-minute trim shows its client, at the desk and on a phone" {
+  play(() => {
+    salon = open_salon(chairs: 3)
+    book_trims(salon)
+    desk = salon.rita.open_tab("/")
+    expect_legible_names(desk, ["Gil", "Hal", "Ida", "Cleo", "Dev", "Fay"], 1280)
+    phone = salon.as_sam.open_tab("/")
+    phone.resize(390, 800)
+    expect_legible_names(phone, ["Cleo", "Dev", "Fay"], 390)
+  })
+}
+
 test "the only client who is waiting is named once" {
   play(() => {
     salon = open_salon(chairs: 3)
