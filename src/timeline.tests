@@ -2,7 +2,9 @@
 import calls { Edit }
 import random
 import test_tabs { BrowserTab, css }
+import time { TimeOfDay }
 import server/scenarios { becomes_true, wait }
+import ../share/spans { Hours, on_the_hour }
 import ../share/stages { StageKind, Treatment, treatment }
 import ../share/stylist { Stylist }
 import ./fixture { Fixture, add_treatment, booking_of, book_morning, open_salon }
@@ -11,6 +13,8 @@ import ./schedule { at }
 import ./stylists
 import ./people
 import ./appointments
+import ./time_off { Request, lunch_for }
+import ./treatments { Listed }
 
 with scenarios, test_tabs
 
@@ -192,6 +196,47 @@ test "a five-minute trim shows its client, at the desk and on a phone" {
     phone = salon.as_sam.open_tab("/")
     phone.resize(390, 800)
     expect_legible_names(phone, ["Cleo", "Dev", "Fay"], 390)
+  })
+}
+
+// Gives Sam some breaks and as many short appointments as fit, until 11:00. Any stage may be a
+// wait, so they overlap each other and the breaks. Returns the clients' names.
+fn crowd_morning(salon: Fixture, edit rng: random.Rng) -> List<Text> {
+  for hour in [9, 10] {
+    from = TimeOfDay { ..on_the_hour(hour), minute: 10 + rng.below(20) }
+    hours = Hours { from, to: TimeOfDay { ..from, minute: from.minute + 5 + rng.below(25) } }
+    salon.rita.send(Server.time_off.add(Request { ..lunch_for(salon.sam), hours }))
+  }
+
+  var menu = List<Listed>()
+  for minutes in [5, 6, 7, 8, 9, 10 + rng.below(20), 30 + rng.below(20)] {
+    work = 1 + rng.below(min(minutes - 1, 10))
+    var parts: List<(Str, StageKind, Int)> = [
+      ("Work", :working, work),
+      ("Wait", :waiting, minutes - work),
+    ]
+    rng.shuffle(edit parts)
+    menu.push(add_treatment(salon.owner, treatment("Quick", :sky, parts)))
+  }
+
+  var clients = List<Text>()
+  for start in at(9)..at(11) by 3 {
+    call = booking_of("Client {start}", menu[rng.below(menu.size)], salon.sam, start)
+    if salon.rita.post_call(call).status() == 200 { clients.push("Client {start}") }
+  }
+
+  clients
+}
+
+test "on a crowded morning, every appointment of five minutes or more shows its client" {
+  set_time_limit(120s)
+  play(() => {
+    salon = open_salon()
+    var rng = random.new(each(0..4))
+    clients = crowd_morning(salon, edit rng)
+    phone = salon.as_sam.open_tab("/")
+    phone.resize(390, 800)
+    expect_legible_names(phone, clients, 390)
   })
 }
 
