@@ -1,4 +1,4 @@
-// These read back what the timeline draws. It begins at 9:00, and a minute is two pixels.
+// These read back what the timeline draws. It begins at 9:00, and most minutes are two pixels.
 import calls { Edit }
 import random
 import test_tabs { BrowserTab, css }
@@ -36,7 +36,7 @@ test "a stylist sees their own day, with a cut beside the color that's developin
     expect tab.texts(css(".visit .stage-waiting")) == ["10:30 Develop"]
     expect style(tab, ".visit.tone-rose") == "height: 240px, left: 0%, top: 120px, width: 50%"
     expect style(tab, ".visit.tone-teal") == "height: 60px, left: 50%, top: 180px, width: 50%"
-    expect style(tab, ".visit .stage-waiting") == "flex-grow: 45"
+    expect style(tab, ".visit .stage-waiting") == "flex-grow: 90"
     expect tab.count(css(".chairs")) == 0
   })
 }

@@ -36,20 +36,12 @@ header small { color: var(--muted-foreground) }
 .stylist { flex-basis: 0; border-left: 1px solid var(--border) }
 .stylist .track { background: var(--secondary) }
 .shift { background: var(--card) }
-
-/* These are the lines of the hours, which are 120px apart. */
-.stylist .track::after {
-  content: "";
-  position: absolute;
-  inset: 0;
-  pointer-events: none;
-  background: linear-gradient(transparent 119px, var(--border) 0) 0 0 / 100% 120px;
-}
+.hour-line { height: 1px; background: var(--border); pointer-events: none }
 
 .now { z-index: 2; background: var(--primary-text); opacity: .7; pointer-events: none }
 
 /* The label stays on top of a client who waits through it. */
-.absence span { position: relative; z-index: 2; padding-inline: .3rem; border-radius: 4px; background: var(--accent) }
+.absence span { position: relative; z-index: 2; overflow: hidden; padding-inline: .3rem; line-height: 22px; border-radius: 4px; background: var(--accent) }
 
 .absence button {
   justify-content: end;
@@ -58,7 +50,7 @@ header small { color: var(--muted-foreground) }
   width: 100%;
   height: 100%;
   min-height: 0;
-  padding: .2rem .5rem;
+  padding: 0 .5rem;
   overflow: hidden;
   border-radius: 0;
   background: var(--accent);

@@ -7,11 +7,10 @@ import ../../share/wording { clock_text, length_text, span_text }
 import ../../src/days { Absence, Column, DayPlan, Seating, Visit }
 import ../../src/time_off
 import ./appointment_sheet { AppointmentSheet }
+import ./captions
 import ./lanes { Lane }
+import ./scale { Band, Scale, line_height, lines_in_card }
 import ./visits { minutes_of_work, span_of }
-
-const pixels_per_minute = 2
-const minutes_per_line = 8
 
 // The id of a visit that's only being previewed.
 pub const unsaved_id = "unsaved"
@@ -19,30 +18,30 @@ pub const unsaved_id = "unsaved"
 // The visit whose id is `marked` stands out from the rest.
 pub view Timeline(plan: DayPlan, marked: Str) {
   var open_id: Text? = none
-  live hours = shown_hours(plan.columns)
-  live marked_start =
-    plan.columns.flat_map(column => column.visits).first_where(visit => visit.id == marked)?.start
+  live all_visits = plan.columns.flat_map(column => column.visits)
+  live scale = Scale(shown_hours(plan.columns), @all_visits.map(span_of))
+  live marked_start = @all_visits.first_where(visit => visit.id == marked)?.start
 
   // This scrolls only the timeline, so that the page doesn't move under someone's finger.
   task scroll_to_what_matters {
     restart on @marked_start, plan.date
 
     minute = @marked_start else if plan.date == plan.now.date { plan.now.minute } else { 0 }
-    Window.scroll("timeline", 0, pixels(max(0, minute / 60 * 60 - 60 - @hours.from)))
+    Window.scroll("timeline", 0, max(0, @scale.top(minute / 60 * 60 - 60)))
   }
 
   <div id="timeline" class="timeline" role="group" aria-label="Timeline" tabindex="0">
-    <Ruler hours={@hours}/>
+    <Ruler scale={@scale}/>
     for column in plan.columns {
       <StylistColumn
         plan={plan}
         column={column}
-        hours={@hours}
+        scale={@scale}
         marked={marked}
         on.open={@open_id = value}
       />
     }
-    if plan.seating is some(seating) { <ChairColumn seating={seating} hours={@hours}/> }
+    if plan.seating is some(seating) { <ChairColumn seating={seating} scale={@scale}/> }
   </div>
   if @open_id is some(id) and id != unsaved_id {
     <AppointmentSheet id={id} on.close={@open_id = none}/>
@@ -60,29 +59,23 @@ fn shown_hours(columns: [Column]) -> Span {
   Span { from: from / 60 * 60, to: to.ceil_div(60) * 60 }
 }
 
-fn pixels(minutes: Int) -> Int { minutes * pixels_per_minute }
-
 // Covers the part of its track that stands for `span`.
-view Block(span: Span, hours: Span, children: view(), ...div) {
-  live part = span.within(hours)
+view Block(span: Span, scale: Scale, children: view(), ...div) {
+  live part = span.within(scale.hours)
 
   if @part.size() > 0 {
-    <div
-      style.top="{pixels(@part.from - hours.from)}px"
-      style.height="{pixels(@part.size())}px"
-      ...
-    >
+    <div style.top="{scale.top(@part.from)}px" style.height="{scale.band(@part).height()}px" ...>
       children()
     </div>
   }
 }
 
-view Ruler(hours: Span) {
+view Ruler(scale: Scale) {
   <div class="ruler" aria-hidden="true">
     <header></header>
-    <div class="track" style.height="{pixels(hours.size())}px">
-      for hour in hours.from / 60..hours.to / 60 {
-        <Block span={Span { from: hour * 60, to: hour * 60 + 60 }} hours={hours}>
+    <div class="track" style.height="{scale.height()}px">
+      for hour in scale.hours.from / 60..scale.hours.to / 60 {
+        <Block span={Span { from: hour * 60, to: hour * 60 + 60 }} scale={scale}>
           {clock_text(hour * 60)}
         </Block>
       }
@@ -90,7 +83,7 @@ view Ruler(hours: Span) {
   </div>
 }
 
-view StylistColumn(plan: DayPlan, column: Column, hours: Span, marked: Str, on.open: Text) {
+view StylistColumn(plan: DayPlan, column: Column, scale: Scale, marked: Str, on.open: Text) {
   live placed = lanes.assign(column.visits.map(span_of))
   live width = max(2, @placed.map(lane => lane.count).max() else 0)
 
@@ -107,16 +100,19 @@ view StylistColumn(plan: DayPlan, column: Column, hours: Span, marked: Str, on.o
         "{column.visits.size.with_noun("client", "clients")} · {length_text(minutes_of_work(column.visits))} of work"
       </small>
     </header>
-    <div class="track" style.height="{pixels(hours.size())}px">
-      if column.shift is some(shift) { <Block class="shift" span={shift} hours={hours}/> }
+    <div class="track" style.height="{scale.height()}px">
+      if column.shift is some(shift) { <Block class="shift" span={shift} scale={scale}/> }
       for absence in column.absences {
-        <AbsenceCard absence={absence} date={plan.date} hours={hours}/>
+        <AbsenceCard absence={absence} visits={column.visits} date={plan.date} scale={scale}/>
+      }
+      for hour in scale.hours.from / 60 + 1..=scale.hours.to / 60 {
+        <div class="hour-line" style.top="{scale.top(hour * 60) - 1}px"></div>
       }
       for i, visit in column.visits {
         <VisitCard
           visit={visit}
           lane={@placed[i]}
-          hours={hours}
+          scale={scale}
           is_marked={visit.id == marked}
           on.open={on.open(visit.id)}
         />
@@ -125,44 +121,45 @@ view StylistColumn(plan: DayPlan, column: Column, hours: Span, marked: Str, on.o
         <Block
           class="now"
           span={Span { from: plan.now.minute, to: plan.now.minute + 1 }}
-          hours={hours}
+          scale={scale}
         />
       }
     </div>
   </div>
 }
 
-view VisitCard(visit: Visit, lane: Lane, hours: Span, is_marked: Bool, on.open) {
+view VisitCard(visit: Visit, lane: Lane, scale: Scale, is_marked: Bool, on.open) {
   live treatment = visit.treatment
   live label = "{visit.client}, {@treatment.name}, {span_text(span_of(visit))}"
 
-  // The heading runs on over short stages, and pushes their captions down.
-  live heading_end = visit.start + minutes_per_line * if visit.note.is_blank() { 2 } else { 3 }
+  live lines_that_fit = lines_in_card(scale.band(span_of(visit)).height())
 
-  // A line that would be cut in half is left out. The card's border takes up a minute.
-  live lines_that_fit = (span_of(visit).size() - 1) / minutes_per_line
+  // The heading runs on over short stages, and pushes their captions down.
+  live heading_end = scale.top(visit.start)
+    + line_height * if visit.note.is_blank() { 2 } else { 3 }
 
   <Block
     class="visit tone-{@treatment.color.name}"
     class.marked={is_marked}
     span={span_of(visit)}
-    hours={hours}
+    scale={scale}
     style.left="{lane.index * 100 / lane.count}%"
     style.width="{100 / lane.count}%"
   >
     <button class="plain stages" aria-label={@label} data-tip={@label} on.click={on.open()}>
       for i, stage in @treatment.stages key i {
-        Span { from, to } = stage_span(visit.start, @treatment.stages, i)
-        <span class="stage stage-{stage.kind.name}" style.flex-grow="{stage.minutes}">
+        span = stage_span(visit.start, @treatment.stages, i)
+        band = scale.band(span)
+        <span class="stage stage-{stage.kind.name}" style.flex-grow="{band.height()}">
           if i == 0 {
             <span class="caption heading">
               if @lines_that_fit >= 1 { <b>{visit.client}</b> }
-              if @lines_that_fit >= 2 { <span>"{clock_text(from)} {@treatment.name}"</span> }
+              if @lines_that_fit >= 2 { <span>"{clock_text(span.from)} {@treatment.name}"</span> }
               if @lines_that_fit >= 3 and not visit.note.is_blank() { <i>{visit.note}</i> }
             </span>
-          } else if to - max(from, @heading_end) > minutes_per_line {
-            <span class="caption" style.top="{pixels(max(0, @heading_end - from))}px">
-              <span>"{clock_text(from)} {stage.name}"</span>
+          } else if band.bottom - max(band.top, @heading_end) > line_height {
+            <span class="caption" style.top="{max(0, @heading_end - band.top)}px">
+              <span>"{clock_text(span.from)} {stage.name}"</span>
             </span>
           }
         </span>
@@ -171,8 +168,10 @@ view VisitCard(visit: Visit, lane: Lane, hours: Span, is_marked: Bool, on.open) 
   </Block>
 }
 
-view AbsenceCard(absence: Absence, date: Date, hours: Span) {
+view AbsenceCard(absence: Absence, visits: [Visit], date: Date, scale: Scale) {
   live label = "{absence.reason}, {span_text(absence.span)}"
+  live top = scale.top(absence.span.within(scale.hours).from)
+  live room = captions.room_for_label(absence, visits, scale)
 
   fn remove() {
     if await dialog.confirm("Remove this time off?", @label, accept: "Remove") {
@@ -180,21 +179,25 @@ view AbsenceCard(absence: Absence, date: Date, hours: Span) {
     }
   }
 
-  <Block class="absence" span={absence.span} hours={hours}>
-    <button class="plain" on.click={await remove()}><span>{@label}</span></button>
+  <Block class="absence" span={absence.span} scale={scale}>
+    <button class="plain" on.click={await remove()}>
+      <span style.margin-top="{@room.top - @top}px" style.max-height="{@room.height()}px">
+        {@label}
+      </span>
+    </button>
   </Block>
 }
 
-view ChairColumn(seating: Seating, hours: Span) {
+view ChairColumn(seating: Seating, scale: Scale) {
   <div class="chairs" role="group" aria-label="Chairs taken">
     <header><b>"Chairs"</b><small>"of {seating.chairs}"</small></header>
-    <div class="track" style.height="{pixels(hours.size())}px">
+    <div class="track" style.height="{scale.height()}px">
       for stretch in seating.stretches key stretch.span.from {
         <Block
           class="chair-use"
           class.full={stretch.taken >= seating.chairs}
           span={stretch.span}
-          hours={hours}
+          scale={scale}
           data-tip="{span_text(stretch.span)}: {stretch.taken} of {seating.chairs} taken"
         >
           <span>{stretch.taken}</span>
