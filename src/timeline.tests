@@ -1,7 +1,7 @@
 // These read back what the timeline draws. It begins at 9:00, and most minutes are two pixels.
 import calls { Edit }
 import random
-import test_tabs { BrowserTab, css }
+import test_tabs { BoundingBox, BrowserTab, css }
 import time { TimeOfDay }
 import server/scenarios { becomes_true, wait }
 import ../share/spans { Hours, on_the_hour }
@@ -237,6 +237,27 @@ test "on a crowded morning, every appointment of five minutes or more shows its 
     phone = salon.as_sam.open_tab("/")
     phone.resize(390, 800)
     expect_legible_names(phone, clients, 390)
+  })
+}
+
+// Returns the parts of the line for the present time that are painted.
+fn now_marks(tab: BrowserTab) -> List<BoundingBox> {
+  tab.bounding_boxes(css(".now:not(:has(*)), .now :not(:has(*))"))
+}
+
+test "the line for the present time doesn't cross a treatment's name" {
+  play(() => {
+    salon = open_salon(chairs: 3)
+    book_trims(salon)
+    wait(100m)
+    tab = salon.as_sam.open_tab("/")
+    tab.resize(each(390, 1280), 800)
+    (marks, caption) = (now_marks(tab), tab.bounding_box(css(".caption span", text: "10:30 Cut")))
+    expect not marks.any(mark => mark.overlaps(caption))
+
+    // It still runs across Cleo's card, which has no words there.
+    cleo = tab.bounding_box("Cleo, Color, 10:00–12:00")
+    expect marks.any(mark => mark.overlaps(cleo) and mark.width >= cleo.width - 20.0)
   })
 }
 
