@@ -261,6 +261,32 @@ test "the line for the present time doesn't cross a treatment's name" {
   })
 }
 
+test "in each minute of a crowded morning, the present is marked and no words are crossed" {
+  set_time_limit(5m)
+  play(() => {
+    salon = open_salon()
+    var rng = random.new(each(0..2))
+    _ = crowd_morning(salon, edit rng)
+    phone = salon.as_sam.open_tab("/")
+    phone.resize(390, 800)
+    var last_top = -1.0
+    for _ in 0..60 {
+      (marks, track) = (now_marks(phone), phone.bounding_box(css(".stylist .track")))
+      for box in phone.bounding_boxes(css(words)) {
+        expect not marks.any(mark => mark.overlaps(box))
+      }
+
+      // It moves on, and always shows at both sides of the column.
+      top = phone.bounding_box(css(".now")).y - track.y
+      expect top > last_top
+      expect marks.any(mark => mark.x <= track.x + 1.0 and mark.width >= 6.0)
+      expect marks.any(mark => mark.x + mark.width >= track.x + track.width - 1.0)
+      last_top = top
+      wait(1m)
+    }
+  })
+}
+
 test "the only client who is waiting is named once" {
   play(() => {
     salon = open_salon(chairs: 3)
