@@ -269,6 +269,7 @@ test "in each minute of a crowded morning, the present is marked and no words ar
     _ = crowd_morning(salon, edit rng)
     phone = salon.as_sam.open_tab("/")
     phone.resize(390, 800)
+    wait(30s)  // so that it looks in the middle of each minute
     var last_top = -1.0
     for _ in 0..60 {
       (marks, track) = (now_marks(phone), phone.bounding_box(css(".stylist .track")))

@@ -14,6 +14,10 @@ pub data Band { top: Int, bottom: Int }
 
 pub fn Band.height(self) -> Int { @bottom - @top }
 
+pub fn Band.overlaps(self, other: Band) -> Bool {
+  max(@top, other.top) < min(@bottom, other.bottom)
+}
+
 // A line of text that would be cut in half is left out.
 pub fn lines_in_card(height: Int) -> Int { (height - card_edges) / line_height }
 

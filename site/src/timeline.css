@@ -38,7 +38,10 @@ header small { color: var(--muted-foreground) }
 .shift { background: var(--card) }
 .hour-line { height: 1px; background: var(--border); pointer-events: none }
 
-.now { z-index: 2; background: var(--primary-text); opacity: .7; pointer-events: none }
+.now { z-index: 2; pointer-events: none }
+.now i { position: absolute; height: 2px; background: var(--primary-text) }
+.now .arrow { top: -6px; width: 8px; height: 14px; clip-path: polygon(0 0, 100% 50%, 0 100%) }
+.now .far { right: 0; scale: -1 1 }
 
 /* The label stays on top of a client who waits through it. */
 .absence span { position: relative; z-index: 2; overflow: hidden; padding-inline: .3rem; line-height: 22px; border-radius: 4px; background: var(--accent) }

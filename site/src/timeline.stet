@@ -9,7 +9,7 @@ import ../../src/time_off
 import ./appointment_sheet { AppointmentSheet }
 import ./captions
 import ./lanes { Lane }
-import ./scale { Band, Scale, line_height, lines_in_card }
+import ./scale { Scale }
 import ./visits { minutes_of_work, span_of }
 
 // The id of a visit that's only being previewed.
@@ -118,25 +118,50 @@ view StylistColumn(plan: DayPlan, column: Column, scale: Scale, marked: Str, on.
         />
       }
       if plan.date == plan.now.date {
-        <Block
-          class="now"
-          span={Span { from: plan.now.minute, to: plan.now.minute + 1 }}
-          scale={scale}
-        />
+        <NowLine minute={plan.now.minute} column={column} placed={@placed} scale={scale}/>
       }
     </div>
   </div>
+}
+
+// The line skips each lane that has words in its way. Its arrows are always there, since they fit
+// in the column's margins.
+view NowLine(minute: Int, column: Column, placed: [Lane], scale: Scale) {
+  live span = Span { from: minute, to: minute + 1 }
+
+  <Block class="now" span={@span} scale={scale}>
+    <i class="arrow"></i>
+    <i class="arrow far"></i>
+    for lane in lanes_without_words(column, placed, @span, scale) key lane.index {
+      <i
+        style.left="{lane.index * 100 / lane.count}%"
+        style.right="{100 - (lane.index + 1) * 100 / lane.count}%"
+      ></i>
+    }
+  </Block>
+}
+
+fn lanes_without_words(column: Column, placed: [Lane], minute: Span, scale: Scale) -> List<Lane> {
+  band = scale.band(minute)
+  for absence in column.absences {
+    if captions.room_for_label(absence, column.visits, scale).overlaps(band) { return [] }
+  }
+
+  var count = 1, worded = List<Int>()
+  for i, visit in column.visits {
+    if not span_of(visit).overlaps(minute) { continue }
+    count = placed[i].count
+    if captions.has_words_in(visit, band, scale) { worded.push(placed[i].index) }
+  }
+
+  List.filled_by(count, index => Lane { index, count }).filter(lane => not worded.has(lane.index))
 }
 
 view VisitCard(visit: Visit, lane: Lane, scale: Scale, is_marked: Bool, on.open) {
   live treatment = visit.treatment
   live label = "{visit.client}, {@treatment.name}, {span_text(span_of(visit))}"
 
-  live lines_that_fit = lines_in_card(scale.band(span_of(visit)).height())
-
-  // The heading runs on over short stages, and pushes their captions down.
-  live heading_end = scale.top(visit.start)
-    + line_height * if visit.note.is_blank() { 2 } else { 3 }
+  live lines = captions.heading_lines(visit, scale)
 
   <Block
     class="visit tone-{@treatment.color.name}"
@@ -153,12 +178,12 @@ view VisitCard(visit: Visit, lane: Lane, scale: Scale, is_marked: Bool, on.open)
         <span class="stage stage-{stage.kind.name}" style.flex-grow="{band.height()}">
           if i == 0 {
             <span class="caption heading">
-              if @lines_that_fit >= 1 { <b>{visit.client}</b> }
-              if @lines_that_fit >= 2 { <span>"{clock_text(span.from)} {@treatment.name}"</span> }
-              if @lines_that_fit >= 3 and not visit.note.is_blank() { <i>{visit.note}</i> }
+              if @lines >= 1 { <b>{visit.client}</b> }
+              if @lines >= 2 { <span>"{clock_text(span.from)} {@treatment.name}"</span> }
+              if @lines >= 3 { <i>{visit.note}</i> }
             </span>
-          } else if band.bottom - max(band.top, @heading_end) > line_height {
-            <span class="caption" style.top="{max(0, @heading_end - band.top)}px">
+          } else if captions.stage_caption_top(visit, i, scale) is some(top) {
+            <span class="caption" style.top="{top - band.top}px">
               <span>"{clock_text(span.from)} {stage.name}"</span>
             </span>
           }
