@@ -2,44 +2,10 @@
 // Has four desks fill a large salon's day at once, through the built server, by booking what it
 // offers. Then it checks the day minute by minute, and that no call was slow.
 const assert = require("node:assert");
-const { spawn } = require("node:child_process");
-const { setTimeout: sleep } = require("node:timers/promises");
+const { addTreatment, call, post, slowestCallMs, withServer } = require("./support/desk.js");
 
-const { PROGRAM, URL: site } = process.env;
-const login = { email: "owner@example.com", password: "a-password" };
 const [stylistCount, chairs, date] = [20, 30, "2099-03-02"];
 const slowestAllowedMs = 5000;
-let cookie = "";
-let slowestMs = 0;
-
-async function post(route, body) {
-  const began = performance.now();
-  const headers = { "content-type": "application/json", "idempotency-key": crypto.randomUUID(), origin: site, cookie };
-  const reply = await fetch(`${site}/_calls/${route}`, { method: "POST", headers, body: JSON.stringify(body) });
-  slowestMs = Math.max(slowestMs, performance.now() - began);
-  return reply;
-}
-
-async function call(route, body = {}) {
-  const reply = await post(route, body);
-  if (!reply.ok) assert.fail(`${route}: ${await reply.text()}`);
-  return reply.json();
-}
-
-async function signIn() {
-  for (let tries = 0; !(await fetch(`${site}/healthz`).catch(() => null))?.ok; tries++) {
-    assert(tries < 300, "the server didn't start");
-    await sleep(100);
-  }
-
-  cookie = (await post("account/sign_in", login)).headers.getSetCookie()[0].split(";")[0];
-}
-
-// The stages take turns at working and waiting.
-async function addTreatment(lengths) {
-  const stages = lengths.map((minutes, id) => ({ id, name: "Stage", kind: id % 2 ? "waiting" : "working", minutes }));
-  await call("treatments/add", { treatment: { name: `In ${lengths.length} stages`, color: "rose", stages } });
-}
 
 async function setUp() {
   const was = await call("salon/settings");
@@ -86,21 +52,12 @@ function checkByTheMinute(columns) {
   assert.equal(Math.max(...seated), chairs);
 }
 
-async function main() {
-  const env = { ...process.env, ADMIN_EMAIL: login.email, ADMIN_PASSWORD: login.password };
-  const server = spawn(PROGRAM, { env, stdio: "ignore", timeout: 300_000 });
-  try {
-    await signIn();
-    await setUp();
-    const accepted = (await Promise.all([1, 2, 3, 4].map(runDesk))).reduce((sum, count) => sum + count);
-    const { columns } = await call("days/plan", { date });
-    assert.equal(columns.flatMap(column => column.visits).length, accepted);
-    checkByTheMinute(columns);
-    console.log(`${accepted} appointments were booked, and the slowest call took ${Math.round(slowestMs)} ms.`);
-    assert(slowestMs < slowestAllowedMs);
-  } finally {
-    server.kill();
-  }
-}
-
-main();
+withServer(async () => {
+  await setUp();
+  const accepted = (await Promise.all([1, 2, 3, 4].map(runDesk))).reduce((sum, count) => sum + count);
+  const { columns } = await call("days/plan", { date });
+  assert.equal(columns.flatMap(column => column.visits).length, accepted);
+  checkByTheMinute(columns);
+  console.log(`${accepted} appointments were booked, and the slowest call took ${Math.round(slowestCallMs())} ms.`);
+  assert(slowestCallMs() < slowestAllowedMs);
+});
