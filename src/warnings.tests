@@ -212,3 +212,34 @@ test "an appointment at midnight hasn't begun on the day before" {
     expect salon.rita.send(Server.appointments.one(id)).has_begun
   })
 }
+
+test "an appointment that another desk has just moved is left there, until it's confirmed again" {
+  set_time_limit(120s)
+  play(() => {
+    salon = open_salon(chairs: 3)
+    id = book_cleo(salon)
+    tab = salon.rita.open_tab("/")
+    tab.click("Cleo, Color, 10:00–12:00")
+    (is_move, is_already_asked) = (each(false, true), each(false, true))
+    (opener, accept): (Text, Text) = if is_move {
+      (css(".offer b", text: "9:00"), "Move it")
+    } else {
+      ("Cancel appointment", "Cancel it")
+    }
+
+    if is_move { tab.visit("/move/{id}?stylist={salon.tia}") }
+    if is_already_asked { tab.click(opener) }
+    seen = Seen.of(salon.owner.send(Server.appointments.one(id)).placement)
+    salon.owner.send(Server.booking.move(seen, Slot { ..seen.value.slot, start: at(14) }))
+    wait(each(0s, 15s))
+    if not is_already_asked { tab.click(opener) }
+    tab.click(accept)
+    expect salon.rita.send(Server.appointments.one(id)).visit.start == at(14)
+    expect tab.screen().contains("has changed") or tab.screen().contains("has just moved")
+
+    wait(1s)
+    tab.click(opener)
+    tab.click(accept)
+    expect visit_counts(salon) == [0, if is_move { 1 } else { 0 }]
+  })
+}

@@ -56,9 +56,9 @@ pub view BookingForm(listed: Listed, offer: Offer, edit entry: Entry, on.close) 
 
   fn book() {
     note = Note.of(@entry.note) else fail calls.invalid("Keep the note to 500 characters.")
-    client = @entry.client()
+    (seen, client) = (@decision.seen, @entry.client())
     if not await confirm_unseen_overlaps(client) { return }
-    id = await Server.booking.book(@decision.seen, offer.slot, client, note)
+    id = await Server.booking.book(seen, offer.slot, client, note)
     toasts.show("{@entry.name.trim()} is booked for {@start}.", kind: :success)
     router.push("/?date={offer.slot.date}&marked={id}")
   }

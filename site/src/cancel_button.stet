@@ -7,6 +7,7 @@ pub view CancelButton(placement: Placement, client: Str, on.done, children: view
   live decision = calls.deciding_on(placement)
 
   fn cancel() {
+    seen = @decision.seen  // Looking for warnings can bring a change that nobody has seen.
     question = "Cancel {client}'s appointment?"
     if await warnings.confirm(
       question,
@@ -15,7 +16,7 @@ pub view CancelButton(placement: Placement, client: Str, on.done, children: view
       decline: "Keep it",
       is_destructive: true,
     ) {
-      await Server.booking.cancel(@decision.seen)
+      await Server.booking.cancel(seen)
       await on.done()
     }
   }

@@ -36,9 +36,10 @@ view MoveScreen(
   action move_to(offer: Offer) {
     skip if running
 
+    seen = @decision.seen  // Looking for warnings can bring a change that nobody has seen.
     question = "Move {@visit.client} to {slot_text(offer.slot, offer.stylist)}?"
     if await warnings.confirm(question, () => await warning_for(offer.slot), "Move it") {
-      await Server.booking.move(@decision.seen, offer.slot)
+      await Server.booking.move(seen, offer.slot)
       router.push("/?date={offer.slot.date}&marked={id}")
     }
   }

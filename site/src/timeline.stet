@@ -160,7 +160,6 @@ fn lanes_without_words(column: Column, placed: [Lane], minute: Span, scale: Scal
 view VisitCard(visit: Visit, lane: Lane, scale: Scale, is_marked: Bool, on.open) {
   live treatment = visit.treatment
   live label = "{visit.client}, {@treatment.name}, {span_text(span_of(visit))}"
-
   live lines = captions.heading_lines(visit, scale)
 
   <Block
