@@ -1,22 +1,24 @@
 # Notes
 
 ## Open questions
-There are none.
+- When the last of three parts is moved after the other two have ended, should those two still be shown as a visit? They are, with the pause between them, since rule 8 says that nothing but their notes can change.
+- When only one part is left to move, should "Anyone" offer each start once, as for a visit? It's offered with each stylist, as for any single appointment.
 
 ## Rules that always hold
 1. A stylist is never needed by two clients in the same minute, even when two receptionists book at once.
-2. Every client has a chair through all their stages, waiting included.
+2. Every client has a chair through all their stages, waiting included. For a visit they have exactly one, from its first minute to its last.
 3. Editing or deleting a treatment never changes an appointment that's already booked. Moving an appointment doesn't change its stages, its client or its note.
 4. A stylist is never needed during their time off.
 5. Nothing is booked in the past, or outside the stylist's hours, and nothing is moved there.
-6. Nobody books a treatment, or moves or cancels an appointment, that has changed since they saw it.
-7. A booking, a move, a cancellation or a note leaves every other appointment, and all time off, as they were. A move never loses its appointment, or leaves it in two places.
+6. Nobody books a treatment, or moves or cancels an appointment, that has changed since they saw it. Nor is any of a visit moved or canceled if one of its parts has been since they saw it.
+7. A booking, a move or a cancellation leaves every appointment outside its visit, and all time off, as they were. A note changes no other appointment at all. A move never loses its appointment, or leaves it in two places.
 8. Once an appointment has ended, only its note can change.
 9. An appointment's client and stylist stay on record.
 10. Changing a stylist never changes or removes an appointment.
 11. The rebooking list has every appointment that needs rebooking, once, and no other. One *needs rebooking* if it hasn't ended, and either its stylist takes no bookings or any minute of it, waiting included, is outside their hours for that day.
-12. A stylist never learns a phone number, or another stylist's bookings, from that list or from a warning.
-13. Each person sees and does only this:
+12. A stylist never learns a phone number, or another stylist's bookings, from that list or from a warning. Of a visit, they see only their own parts, and learn nothing of the rest.
+13. A visit is booked or moved whole or not at all, even when two receptionists act at once. Its parts stay in order, on one day, for one client, with only pauses of 0, 5, 10 or 15 minutes between them.
+14. Each person sees and does only this:
 
 | | Stylist | Receptionist | Owner |
 |-|-|-|-|
@@ -28,6 +30,8 @@ There are none.
 | See the treatments and the stylists' hours | No | Yes | Yes |
 | Set the chairs, the treatments and the stylists | No | No | Yes |
 | Invite people, see their addresses and give roles | No | No | Yes |
+
+A *visit* is two or three treatments that were booked together. Each *part* is an appointment, with its own stylist.
 
 A visitor sees only the sign-in form, and nobody can join without an invitation.
 
@@ -60,4 +64,21 @@ A visitor sees only the sign-in form, and nobody can join without an invitation.
 - To make room for a name, the minutes of an appointment of 5 to 8 minutes are drawn twice as tall, in every column. The label of some time off moves down to keep clear of names, and is cut off if that leaves it no room.
 - The line for the present time skips any appointment's words, and the room for the label of any time off. Arrows at both sides of each column always mark it.
 - A stylist's Waiting card names a lone client once. With several, it also says who is ready first.
+- The Move screen gives the year of any date that isn't in this one.
 - A dialog with unsaved changes asks before it closes, unless its own Cancel is pressed. The booking form keeps its typing instead, until its screen is left.
+
+### Visits
+- The parts go in the order that the desk gives, and treatments may repeat. A pause needs no stylist, and needn't be in anyone's hours, but its chair counts wherever chairs are counted.
+- Starts are offered every five minutes, and at the ends of each stretch in which the visit fits somehow. Each is offered once, with its best arrangement of stylists and pauses. "Starting" applies to the first part.
+- Arrangements and offers go by least added idle time, summed over the stylists, then least total pause, then fewest stylists, then most work while other clients wait, and then whether any of it touches other work. The visit's own parts aren't other work. Last come the parts' times, in order, and then their stylists' names.
+- An offer gives each part's time and stylist, any pause, and the end. Its preview shows every stylist involved. With 20 stylists and three parts for "Anyone", offers come within a second.
+- A refusal names the first part or pause that no longer fits, or the first treatment that has been edited or deleted. The desk then picks a time again.
+- The note that's typed goes on every part. Afterwards each part's note is its own.
+- Moving any part moves all that haven't ended, with a choice of stylist for each. Ended parts stay where they are, and leave the visit. If one ends while the question is open, the move is refused.
+- A move isn't offered the present arrangement, but may be offered the present start with the next best one.
+- Canceling asks whether it's for this part or all that haven't ended, unless those are the same. Canceling one part moves no other, and frees the pauses beside it. Without its middle part, a visit splits. A part left alone is an ordinary appointment.
+- What's left of a visit can be moved or canceled from a part that has ended too.
+- The overlap warning covers a visit's whole time, and never names its own parts. A booking in the pause of the client's other visit is warned of too, by the part that follows that pause.
+- The chair warning comes whenever the client's chair would be freed at once, in a pause too, and says when the visit began. So there's none for canceling just a part that's still to come, until the pause before it begins.
+- The rebooking list has just the parts that need it. Move from there moves the visit, starting with each part's stylist, or "Anyone" for one who takes no bookings.
+- The desk's timeline numbers the parts of a visit, and opening one lists them all. To a stylist, each of their parts looks like an ordinary appointment. Counts of appointments and clients count each part.
