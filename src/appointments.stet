@@ -3,7 +3,7 @@ import calls { Edit }
 import server/backend { Now, User }
 import ./access
 import ./booking { Placement }
-import ./days { Visit }
+import ./days { Card }
 import ./schedule { Appointment, Day, Note }
 import ./state { State }
 import ./stylists
@@ -11,7 +11,7 @@ import ./stylists
 // Only those who may look the client up get their id.
 pub data Details {
   placement: Placement,
-  visit: Visit,
+  card: Card,
   stylist: Text,
   client_id: Text?,
   has_begun: Bool,
@@ -24,7 +24,7 @@ export query one(user: User, db: State, now: Now, id: Text) -> Details {
   has_ended = present.is_after(date, booked.span())
   Details {
     placement: Placement(date, booked),
-    visit: days.visit(db, user, booked),
+    card: days.card(db, user, booked),
     stylist: stylists.find(db, booked.stylist_id).name,
     client_id: if access.sees_whole_salon(user) { booked.client_id } else { none },
     has_begun: (date, booked.start) <= (present.date, present.minute),

@@ -28,8 +28,8 @@ test "a stylist opens an appointment, reads its stages and writes a note" with t
       == ["10:00–10:30 Apply Working", "10:30–11:15 Develop Waiting", "11:15–12:00 Finish Working"]
     tab.type("Note", "6N with 20 vol")
     tab.click("Save note")
-    expect salon.rita.send(Server.appointments.one(id)).visit.note == "6N with 20 vol"
-    expect salon.rita.open_tab("/").texts(css(".visit i")) == ["6N with 20 vol"]
+    expect salon.rita.send(Server.appointments.one(id)).card.note == "6N with 20 vol"
+    expect salon.rita.open_tab("/").texts(css(".appointment i")) == ["6N with 20 vol"]
 
     expect not tab.is_visible("Move") and not tab.is_visible("Cancel appointment")
     seen = as_seen(salon, id)
@@ -56,7 +56,7 @@ test "a note that hasn't been saved isn't lost by pressing Escape" with test_tab
     tab.click("Save note")
     tab.click("Close")
     expect tab.count(css("dialog")) == 0
-    expect salon.rita.send(Server.appointments.one(id)).visit.note == "6N with 20 vol"
+    expect salon.rita.send(Server.appointments.one(id)).card.note == "6N with 20 vol"
   })
 }
 
@@ -78,7 +78,7 @@ test "canceling frees the stylist and the chair, and leaves the others" with tes
     tab.click("Cleo, Color, 10:00–12:00")
     tab.click("Cancel appointment")
     tab.click("Cancel it")
-    expect tab.texts(css(".visit b")) == ["Dev", "Eve"] and not tab.is_visible("Close")
+    expect tab.texts(css(".appointment b")) == ["Dev", "Eve"] and not tab.is_visible("Close")
     _ = salon.rita.send(booking_of("Flo", salon.color, salon.sam, at(10)))
   })
 }
@@ -93,7 +93,7 @@ test "an appointment moves to another day and stylist, with the stages that it w
     tab.click("Cleo, Color, 10:00–12:00")
     tab.click("Move")
     expect tab.texts(css(first_offer)) == ["9:00 with Sam Adds 45 min idle"]
-    expect tab.texts(css(".visit")) == ["Cleo 9:00 Color 9:30 Develop 10:15 Finish"]
+    expect tab.texts(css(".appointment")) == ["Cleo 9:00 Color 9:30 Develop 10:15 Finish"]
     tab.click("Show more times")
     expect tab.texts(css(".offer b"))[11..13] == ["9:55", "10:05"]
     tab.type("Stylist", "Tia")
@@ -101,10 +101,10 @@ test "an appointment moves to another day and stylist, with the stages that it w
     tab.click(css(first_offer))
     expect tab.is_visible("Move Cleo to Tuesday, March 2 at 9:00 with Tia?")
     tab.click("Move it")
-    expect tab.texts(css("[aria-label=Tia] .visit"))
+    expect tab.texts(css("[aria-label=Tia] .appointment"))
       == ["Cleo 9:00 Color 9:30 Develop 10:15 Finish"]
     tab.click("Today")
-    expect tab.count(css(".visit")) == 0
+    expect tab.count(css(".appointment")) == 0
   })
 }
 
@@ -191,8 +191,8 @@ test "a note goes with a move, and can be edited after the appointment and the h
 
     wait(30m)
     _ = salon.as_sam.send(Server.appointments.set_note(id, Edit.of("Short", "Too short")))
-    visit = salon.rita.send(Server.appointments.one(id)).visit
-    expect visit.client == "Dev" and visit.start == at(9) and visit.note == "Too short"
+    card = salon.rita.send(Server.appointments.one(id)).card
+    expect card.client == "Dev" and card.start == at(9) and card.note == "Too short"
   })
 }
 
@@ -210,9 +210,8 @@ test "if one desk moves an appointment just as another cancels it, only one is s
       })
 
       expect replies.count(reply => reply.status() == 200) == 1
-      booked = [monday, tuesday].map(
-        date => salon.rita.send(Server.days.plan(date)).columns[0].visits.size
-      )
+      booked =
+        [monday, tuesday].map(date => salon.rita.send(Server.days.plan(date)).columns[0].cards.size)
       expect booked == [0, if replies[0].status() == 200 { 1 } else { 0 }]
     })
   })

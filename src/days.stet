@@ -8,7 +8,8 @@ import ./schedule { Appointment, Day, Note }
 import ./state { State }
 import ./stylists
 
-pub data Visit { key id: Text, client: Text, treatment: Treatment, start: Minute, note: Note }
+// An appointment, as the timeline draws it.
+pub data Card { key id: Text, client: Text, treatment: Treatment, start: Minute, note: Note }
 
 pub data Absence { key id: Text, span: Span, reason: Text }
 
@@ -18,7 +19,7 @@ pub data Column {
   is_own: Bool,
   takes_bookings: Bool,
   shift: Span?,
-  visits: List<Visit>,
+  cards: List<Card>,
   absences: List<Absence>,
 }
 
@@ -57,14 +58,14 @@ fn column(db: State, user: User, listed: stylists.Listed, date: Date, day: Day) 
     is_own: access.is_stylist(db, user, listed.id),
     takes_bookings: listed.stylist.takes_bookings,
     shift: listed.stylist.shift_on(date),
-    visits: own.sorted_by(booked => booked.start).map(booked => visit(db, user, booked)),
+    cards: own.sorted_by(booked => booked.start).map(booked => card(db, user, booked)),
     absences: time_off.map(off => Absence { id: off.id, span: off.span, reason: off.reason }),
   }
 }
 
-pub fn visit(db: State, user: User, booked: Appointment) -> Visit {
+pub fn card(db: State, user: User, booked: Appointment) -> Card {
   Appointment { id, treatment, start, note, .. } = booked
-  Visit { id, client: access.client_name(db, user, booked), treatment, start, note }
+  Card { id, client: access.client_name(db, user, booked), treatment, start, note }
 }
 
 fn chair_uses(day: Day) -> List<ChairUse> {

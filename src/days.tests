@@ -34,7 +34,7 @@ test "an appointment is the same after its treatment is edited and deleted, and 
     salon = open_salon()
     _ = salon.rita.send(booking_of("Cleo", salon.color, salon.sam, at(10)))
     booked = salon.rita.send(Server.days.plan(monday)).columns
-    expect booked[0].visits[0].treatment == coloring()
+    expect booked[0].cards[0].treatment == coloring()
 
     _ = salon.owner.send(Server.treatments.update(salon.color.id, Edit.of(coloring(), haircut())))
     expect salon.rita.send(Server.days.plan(monday)).columns == booked

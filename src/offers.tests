@@ -46,7 +46,7 @@ test "a receptionist is first offered the time while color develops, and books i
     tab.type("Note for the stylist", "Keep the fringe")
     tab.click("Book it")
     expect tab.is_visible("Dev is booked for 10:30.")
-    expect tab.texts(css("[aria-label=Tia] .visit b")) == ["Cleo", "Dev"]
+    expect tab.texts(css("[aria-label=Tia] .appointment b")) == ["Cleo", "Dev"]
     expect tab.texts(css(".marked i")) == ["Keep the fringe"]
   })
 }
@@ -106,7 +106,7 @@ test "the receptionist who loses a time is told, and books another without typin
     slow.click("Choose another time")
     slow.click(css(first_offer))
     slow.click("Book it")
-    expect slow.texts(css(".visit")) == ["Eve 9:00 Cut", "Dev 9:30 Cut"]
+    expect slow.texts(css(".appointment")) == ["Eve 9:00 Cut", "Dev 9:30 Cut"]
   })
 }
 
@@ -118,7 +118,7 @@ test "a client is booked once, whatever the network does" {
     tab.click("Book it")
     wait(45s)
     expect tab.texts(css("h1")) == ["Monday, March 1"]
-      and tab.texts(css(".visit")) == ["Dev 9:00 Cut"]
+      and tab.texts(css(".appointment")) == ["Dev 9:00 Cut"]
   })
 }
 
@@ -130,7 +130,7 @@ test "a treatment that's edited while the form is open isn't booked unseen" {
     wait(20s)
     tab.click("Book it")
     expect tab.has_text(css("body"), "has changed since")
-    expect salon.rita.send(Server.days.plan(monday)).columns[0].visits.is_empty()
+    expect salon.rita.send(Server.days.plan(monday)).columns[0].cards.is_empty()
   })
 }
 

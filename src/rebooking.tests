@@ -140,7 +140,7 @@ test "one that another desk rebooks while the question is open isn't canceled, a
     wait(15s)
     expect desk.count(css("dialog")) == 0
     expect desk.has_text(css("body"), "This page changed before you could")
-    expect salon.rita.send(Server.appointments.one(id)).visit.start == at(9)
+    expect salon.rita.send(Server.appointments.one(id)).card.start == at(9)
     expect listed_clients(salon) == ["Eve"]
   })
 }

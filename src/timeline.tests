@@ -31,12 +31,12 @@ test "a stylist sees their own day, with a cut beside the color that's developin
     book_morning(salon)
     tab = salon.as_sam.open_tab("/")
     expect tab.texts(css(".stylist header")) == ["Sam 2 clients · 1 h 45 min of work"]
-    expect tab.texts(css(".visit .stage-working"))
+    expect tab.texts(css(".appointment .stage-working"))
       == ["Cleo 10:00 Color", "11:15 Finish", "Dev 10:30 Cut"]
-    expect tab.texts(css(".visit .stage-waiting")) == ["10:30 Develop"]
-    expect style(tab, ".visit.tone-rose") == "height: 240px, left: 0%, top: 120px, width: 50%"
-    expect style(tab, ".visit.tone-teal") == "height: 60px, left: 50%, top: 180px, width: 50%"
-    expect style(tab, ".visit .stage-waiting") == "flex-grow: 90"
+    expect tab.texts(css(".appointment .stage-waiting")) == ["10:30 Develop"]
+    expect style(tab, ".appointment.tone-rose") == "height: 240px, left: 0%, top: 120px, width: 50%"
+    expect style(tab, ".appointment.tone-teal") == "height: 60px, left: 50%, top: 180px, width: 50%"
+    expect style(tab, ".appointment .stage-waiting") == "flex-grow: 90"
     expect tab.count(css(".chairs")) == 0
   })
 }
@@ -49,8 +49,8 @@ test "a client's name and note can be read when their first stage is short" {
     id = salon.rita.send(booking_of("Cleo", listed, salon.sam, at(9, 30)))
     _ = salon.rita.send(Server.appointments.set_note(id, Edit.of("", "Allergic")))
     tab = salon.as_sam.open_tab("/")
-    expect tab.bounding_box(css(".visit")).height == 120.0
-    expect tab.texts(css(".visit b, .visit i")) == ["Cleo", "Allergic"]
+    expect tab.bounding_box(css(".appointment")).height == 120.0
+    expect tab.texts(css(".appointment b, .appointment i")) == ["Cleo", "Allergic"]
   })
 }
 
@@ -103,9 +103,9 @@ test "the desk sees every stylist, and how many chairs are taken" {
     tab.click("Previous day")
     expect tab.is_visible("Sunday, February 28") and tab.is_visible("This is a day off.")
     tab.type("Date", "2027-03-02")
-    expect tab.count(css(".stylist")) == 2 and tab.count(css(".visit, .now")) == 0
+    expect tab.count(css(".stylist")) == 2 and tab.count(css(".appointment, .now")) == 0
     tab.click("Today")
-    expect tab.count(css(".visit")) == 3
+    expect tab.count(css(".appointment")) == 3
   })
 }
 
@@ -114,7 +114,7 @@ test "an open timeline follows the clock, and other people's bookings" {
     salon = open_salon()
     tab = salon.as_sam.open_tab("/")
     _ = salon.rita.send(booking_of("Dev", salon.cut, salon.sam, at(10)))
-    expect becomes_true(15s, () => tab.count(css(".visit")) == 1)
+    expect becomes_true(15s, () => tab.count(css(".appointment")) == 1)
     wait(5m + 5s)
     expect style(tab, ".now") == "height: 2px, top: 10px"
   })
@@ -176,9 +176,10 @@ const words = ".stylist .track :is(.caption > *, .absence span)"
 
 // Expects each name to be inside its card and the window's width, and clear of all other words.
 fn expect_legible_names(tab: BrowserTab, clients: [Text], window_width: Int) {
-  expect tab.texts(css(".visit b")).sorted() == clients.sorted()
-  (cards, all_words) = (tab.bounding_boxes(css(".visit .stages")), tab.bounding_boxes(css(words)))
-  for i, name in tab.bounding_boxes(css(".visit b")) {
+  expect tab.texts(css(".appointment b")).sorted() == clients.sorted()
+  (cards, all_words) =
+    (tab.bounding_boxes(css(".appointment .stages")), tab.bounding_boxes(css(words)))
+  for i, name in tab.bounding_boxes(css(".appointment b")) {
     expect name.height >= 15.0
     expect cards[i].y <= name.y and name.y + name.height <= cards[i].y + cards[i].height
     expect name.x + name.width <= F64(window_width)
@@ -353,6 +354,6 @@ test "an owner who also cuts hair is told about their own clients, and still see
     tab = salon.owner.open_tab("/")
     expect tab.texts(css(".right-now > div"))
       == ["Now Free", "Next Eve Cut, at 10:45", "Waiting Nobody"]
-    expect tab.count(css(".visit")) == 3
+    expect tab.count(css(".appointment")) == 3
   })
 }

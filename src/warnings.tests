@@ -42,8 +42,8 @@ fn begin_cut(salon: Fixture, start: Str) -> BrowserTab {
   tab
 }
 
-fn visit_counts(salon: Fixture) -> List<Int> {
-  salon.rita.send(Server.days.plan(monday)).columns.map(column => column.visits.size)
+fn appointment_counts(salon: Fixture) -> List<Int> {
+  salon.rita.send(Server.days.plan(monday)).columns.map(column => column.cards.size)
 }
 
 const color_warning = "Cleo is also booked then: Color with Sam, 10:00–12:00."
@@ -56,7 +56,7 @@ test "the desk is told that a client is waiting elsewhere then, and goes ahead" 
     tab.click(css("[role=option]"))
     expect tab.texts(css("dialog .alert")) == [color_warning]
     tab.click("Book it")
-    expect visit_counts(salon) == [1, 1]
+    expect appointment_counts(salon) == [1, 1]
   })
 }
 
@@ -70,7 +70,7 @@ test "there's no warning just before or after, or for a new client with the same
     if is_picked { tab.click(css("[role=option]")) } else { tab.focus("Note for the stylist") }
     expect not tab.screen().contains("also booked")
     tab.click("Book it")
-    expect visit_counts(salon) == [1, 1]
+    expect appointment_counts(salon) == [1, 1]
   })
 }
 
@@ -85,10 +85,11 @@ test "a desk that books before the warning has come is asked first" {
     tab.click("Book it")
     tab.set_network(:ok)
     wait(10s)
-    expect tab.has_text(css("dialog.confirm"), color_warning) and visit_counts(salon) == [1, 0]
+    expect tab.has_text(css("dialog.confirm"), color_warning)
+      and appointment_counts(salon) == [1, 0]
     goes_ahead = each(false, true)
     tab.click(if goes_ahead { "Book anyway" } else { "Cancel" })
-    expect visit_counts(salon) == [1, if goes_ahead { 1 } else { 0 }]
+    expect appointment_counts(salon) == [1, if goes_ahead { 1 } else { 0 }]
   })
 }
 
@@ -122,7 +123,7 @@ test "a move warns of the client's other appointments, but not of its own old ti
     pick_time(tab, "10:05")
     expect tab.is_visible("Cleo is also booked then: Cut with Tia, 12:00–12:30.")
     tab.click("Move it")
-    expect salon.rita.send(Server.appointments.one(id)).visit.start == at(10, 5)
+    expect salon.rita.send(Server.appointments.one(id)).card.start == at(10, 5)
   })
 }
 
@@ -138,10 +139,10 @@ test "a move is asked about again if another desk books the client while the que
     expect tab.is_visible(
       "Cleo is also booked then: Cut with Tia, 9:00–9:30; Cut with Tia, 10:30–11:00."
     )
-    expect visit_counts(salon) == [1, 0]
+    expect appointment_counts(salon) == [1, 0]
     wait(1s)
     tab.click("Move it")
-    expect visit_counts(salon) == [0, 0]
+    expect appointment_counts(salon) == [0, 0]
   })
 }
 
@@ -180,9 +181,9 @@ test "a question that was open as the appointment began is asked again, on the r
     tab.click("Cancel")
     wait(1m)
     tab.click("Cancel it")
-    expect tab.is_visible(chair_warning) and visit_counts(salon) == [1, 0]
+    expect tab.is_visible(chair_warning) and appointment_counts(salon) == [1, 0]
     tab.click("Cancel it")
-    expect visit_counts(salon) == [0, 0]
+    expect appointment_counts(salon) == [0, 0]
   })
 }
 
@@ -234,12 +235,12 @@ test "an appointment that another desk has just moved is left there, until it's 
     wait(each(0s, 15s))
     if not is_already_asked { tab.click(opener) }
     tab.click(accept)
-    expect salon.rita.send(Server.appointments.one(id)).visit.start == at(14)
+    expect salon.rita.send(Server.appointments.one(id)).card.start == at(14)
     expect tab.screen().contains("has changed") or tab.screen().contains("has just moved")
 
     wait(1s)
     tab.click(opener)
     tab.click(accept)
-    expect visit_counts(salon) == [0, if is_move { 1 } else { 0 }]
+    expect appointment_counts(salon) == [0, if is_move { 1 } else { 0 }]
   })
 }

@@ -38,11 +38,11 @@ function checkByTheMinute(columns) {
   const seated = Array(1440).fill(0);
   for (const column of columns) {
     const needed = Array(1440).fill(0);
-    for (const visit of column.visits) {
-      const kinds = visit.treatment.stages.flatMap(stage => Array(stage.minutes).fill(stage.kind));
+    for (const card of column.cards) {
+      const kinds = card.treatment.stages.flatMap(stage => Array(stage.minutes).fill(stage.kind));
       kinds.forEach((kind, offset) => {
-        seated[visit.start + offset]++;
-        if (kind === "working") needed[visit.start + offset]++;
+        seated[card.start + offset]++;
+        if (kind === "working") needed[card.start + offset]++;
       });
     }
 
@@ -56,7 +56,7 @@ withServer(async () => {
   await setUp();
   const accepted = (await Promise.all([1, 2, 3, 4].map(runDesk))).reduce((sum, count) => sum + count);
   const { columns } = await call("days/plan", { date });
-  assert.equal(columns.flatMap(column => column.visits).length, accepted);
+  assert.equal(columns.flatMap(column => column.cards).length, accepted);
   checkByTheMinute(columns);
   console.log(`${accepted} appointments were booked, and the slowest call took ${Math.round(slowestCallMs())} ms.`);
   assert(slowestCallMs() < slowestAllowedMs);

@@ -53,7 +53,7 @@ withServer(async () => {
   assert.equal(await timed("rebooking/total", { stylist_id: team[0].id }), each);
   assert.equal(await timed("rebooking/total", { stylist_id: null }), each * stylistCount);
   const { columns } = await timed("days/plan", { date: dates[0] });
-  const { client_id: id } = await timed("appointments/one", { id: columns[0].visits[0].id });
+  const { client_id: id } = await timed("appointments/one", { id: columns[0].cards[0].id });
   const overlaps = await timed("clients/overlapping", { id, date: dates[0], span: { from: 0, to: 1440 }, moved_id: null });
   assert.equal(overlaps.length, 1);
 

@@ -8,10 +8,10 @@ import ../../share/stages { stage_span }
 import ../../share/wording { date_text, span_text }
 import ../../src/appointments { Details }
 import ../../src/booking
-import ../../src/days { Visit }
+import ../../src/days { Card }
 import ./cancel_button { CancelButton }
 import ./closing { may_close }
-import ./visits { span_of }
+import ./cards { span_of }
 
 pub view AppointmentSheet(id: Text, on.close) {
   live details = Server.appointments.one(id)
@@ -23,7 +23,7 @@ pub view AppointmentSheet(id: Text, on.close) {
   <dialog.Sheet side={:right} aria-label="Appointment" on.close={await close()}>
     <div class="stack">
       <div class="row">
-        <h2>{@details?.visit.client else "Appointment"}</h2>
+        <h2>{@details?.card.client else "Appointment"}</h2>
         <button class="ghost icon end" aria-label="Close" on.click={await close()}>
           <Icon name={icons.x}/>
         </button>
@@ -32,26 +32,26 @@ pub view AppointmentSheet(id: Text, on.close) {
         <p>{failure.message}</p>
       } else if @details is some(details) {
         <p>
-          <b>"{details.visit.treatment.name} with {details.stylist}"</b>
+          <b>"{details.card.treatment.name} with {details.stylist}"</b>
           <br/>
-          "{date_text(details.placement.slot.date)}, {span_text(span_of(details.visit))}"
+          "{date_text(details.placement.slot.date)}, {span_text(span_of(details.card))}"
         </p>
         if details.client_id is some(client_id) {
           <a href="/clients/{client_id}">"Phone and other visits"</a>
         }
-        <StageTimes visit={details.visit}/>
-        <NoteForm visit={details.visit}/>
+        <StageTimes card={details.card}/>
+        <NoteForm card={details.card}/>
         if details.may_move_or_cancel { <MoveOrCancel details={details} on.close={on.close()}/> }
       }
     </div>
   </dialog.Sheet>
 }
 
-view StageTimes(visit: Visit) {
-  <ol class="stage-times tone-{visit.treatment.color.name}">
-    for i, stage in visit.treatment.stages key i {
+view StageTimes(card: Card) {
+  <ol class="stage-times tone-{card.treatment.color.name}">
+    for i, stage in card.treatment.stages key i {
       <li class="stage-{stage.kind.name}">
-        <span>{span_text(stage_span(visit.start, visit.treatment.stages, i))}</span>
+        <span>{span_text(stage_span(card.start, card.treatment.stages, i))}</span>
         <b>{stage.name}</b>
         <small>{stage.kind.label}</small>
       </li>
@@ -59,15 +59,15 @@ view StageTimes(visit: Visit) {
   </ol>
 }
 
-view NoteForm(visit: Visit) {
-  var draft = Draft.of(visit.note)
+view NoteForm(card: Card) {
+  var draft = Draft.of(card.note)
 
   <form
     id="note-form"
     edits={edit @draft}
-    key={visit.id}
+    key={card.id}
     on.submit={
-      await Server.appointments.set_note(visit.id, form)
+      await Server.appointments.set_note(card.id, form)
       toasts.show("The note is saved.", kind: :success)
     }
   >
@@ -82,14 +82,14 @@ view MoveOrCancel(details: Details, on.close) {
   live slot = details.placement.slot
 
   <div class="row changes">
-    <a class="button" href="/move/{details.visit.id}?date={@slot.date}&stylist={@slot.stylist_id}">
+    <a class="button" href="/move/{details.card.id}?date={@slot.date}&stylist={@slot.stylist_id}">
       <Icon name={icons.calendar_clock}/>
       "Move"
     </a>
     <CancelButton
       class="ghost danger end"
       placement={details.placement}
-      client={details.visit.client}
+      client={details.card.client}
       on.done={on.close()}
     >
       "Cancel appointment"

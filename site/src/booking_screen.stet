@@ -1,7 +1,7 @@
 // Where a receptionist picks a treatment and a stylist, and then one of the offered times.
 import time { Date }
 import ../../share/spans { PartOfDay }
-import ../../src/days { DayPlan, Visit }
+import ../../src/days { DayPlan, Card }
 import ../../src/offers { Offer, Wish }
 import ../../src/treatments { Listed }
 import ./booking_form { BookingForm, Entry }
@@ -64,7 +64,7 @@ view TreatmentTiles(menu: [Listed], on.pick: Text) {
 
 view Times(listed: Listed, wish: Wish, plan: DayPlan, edit entry: Entry, on.jump: Date) {
   live found = Server.offers.for_treatment(listed.id, wish)
-  live wanted = Visit {
+  live wanted = Card {
     id: unsaved_id,
     client: "New appointment",
     treatment: listed.treatment,

@@ -1,32 +1,32 @@
 // Where the words on the timeline go, so that nothing is drawn over them.
 import ../../share/stages { stage_span }
-import ../../src/days { Absence, Visit }
+import ../../src/days { Absence, Card }
 import ./scale { Band, Scale, card_edges, line_height, lines_in_card }
-import ./visits { span_of }
+import ./cards { span_of }
 
 // The line-height of the label of some time off, in timeline.css.
 const label_height = 22
 
 // A card's heading has its client, its treatment and any note, as far as there's room for them.
-pub fn heading_lines(visit: Visit, scale: Scale) -> Int {
-  min(if visit.note.is_blank() { 2 } else { 3 }, lines_in_card(scale.band(span_of(visit)).height()))
+pub fn heading_lines(card: Card, scale: Scale) -> Int {
+  min(if card.note.is_blank() { 2 } else { 3 }, lines_in_card(scale.band(span_of(card)).height()))
 }
 
 // The heading runs on over short stages, and pushes their captions down. This returns none if that
 // leaves the stage no room for one.
-pub fn stage_caption_top(visit: Visit, position: Size, scale: Scale) -> Int? {
-  stage = scale.band(stage_span(visit.start, visit.treatment.stages, position))
-  top = max(stage.top, scale.top(visit.start) + line_height * heading_lines(visit, scale))
+pub fn stage_caption_top(card: Card, position: Size, scale: Scale) -> Int? {
+  stage = scale.band(stage_span(card.start, card.treatment.stages, position))
+  top = max(stage.top, scale.top(card.start) + line_height * heading_lines(card, scale))
   if position > 0 and stage.bottom - top > line_height { top } else { none }
 }
 
-pub fn has_words_in(visit: Visit, band: Band, scale: Scale) -> Bool {
-  for position in 1..visit.treatment.stages.size {
-    top = stage_caption_top(visit, position, scale) else continue
+pub fn has_words_in(card: Card, band: Band, scale: Scale) -> Bool {
+  for position in 1..card.treatment.stages.size {
+    top = stage_caption_top(card, position, scale) else continue
     if band.overlaps(lines_at(top, 1)) { return true }
   }
 
-  band.overlaps(lines_at(scale.top(visit.start), heading_lines(visit, scale)))
+  band.overlaps(lines_at(scale.top(card.start), heading_lines(card, scale)))
 }
 
 // A card's edges can shift its words a little either way.
@@ -35,11 +35,11 @@ fn lines_at(top: Int, count: Int) -> Band {
 }
 
 // Returns the room for the label of some time off. A client may begin to wait during that, so it's
-// the first stretch that's clear of names. The visits have to be in the order of their starts.
-pub fn room_for_label(absence: Absence, visits: [Visit], scale: Scale) -> Band {
+// the first stretch that's clear of names. The cards have to be in the order of their starts.
+pub fn room_for_label(absence: Absence, cards: [Card], scale: Scale) -> Band {
   var room = scale.band(absence.span.within(scale.hours))
-  for visit in visits {
-    name_top = scale.top(visit.start)
+  for card in cards {
+    name_top = scale.top(card.start)
     if name_top >= min(room.top + label_height, room.bottom) {
       return Band { ..room, bottom: min(room.bottom, name_top) }
     }

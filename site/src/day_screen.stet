@@ -18,7 +18,7 @@ view DayScreen(edit date: Date? = none, marked: Text = "") at "/" in Shell {
   live plan = await Server.days.plan(@date)
   live me = await Server.account.me()
   live working = @plan.columns.filter(is_worth_drawing)
-  live booked = @plan.columns.sum(column => column.visits.size)
+  live booked = @plan.columns.sum(column => column.cards.size)
 
   <title>{date_text(@plan.date)}</title>
   <header>
@@ -44,14 +44,14 @@ view DayScreen(edit date: Date? = none, marked: Text = "") at "/" in Shell {
     if not @plan.columns.is_empty() { <p class="empty">"This is a day off."</p> }
   } else {
     if @plan.date == @plan.now.date and @working.first_where(column => column.is_own) is some(own) {
-      <RightNow visits={own.visits} minute={@plan.now.minute}/>
+      <RightNow cards={own.cards} minute={@plan.now.minute}/>
     }
     <Timeline plan={DayPlan { ..@plan, columns: @working }} marked={marked}/>
   }
 }
 
 fn is_worth_drawing(column: Column) -> Bool {
-  column.shift is not none or not column.visits.is_empty()
+  column.shift is not none or not column.cards.is_empty()
 }
 
 view TimeOffButton(plan: DayPlan) {

@@ -7,11 +7,11 @@ import ../../share/wording { clock_text, date_text }
 import ../../src/appointments { Details }
 import ../../src/booking { Slot }
 import ../../src/clients
-import ../../src/days { Visit }
+import ../../src/days { Card }
 import ../../src/offers { Offer, Wish }
 import ./shell { Shell }
 import ./time_finder { TimeFinder, WishFields }
-import ./visits { span_of }
+import ./cards { span_of }
 import ./warnings
 
 view MoveScreen(
@@ -25,19 +25,19 @@ view MoveScreen(
   live found =
     Server.offers.for_move(id, Wish { stylist_id: @stylist, date: @plan.date, part: @part })
   live decision = calls.deciding_on(@details.placement)
-  live visit = @details.visit
+  live card = @details.card
 
   fn warning_for(slot: Slot) -> Text {
-    span = span_of(Visit { ..@visit, start: slot.start })
+    span = span_of(Card { ..@card, start: slot.start })
     others = await Server.clients.overlapping(@details.client_id, slot.date, span, id)
-    "{await warnings.chair_text(id)} {warnings.overlap_text(@visit.client, others)}".trim()
+    "{await warnings.chair_text(id)} {warnings.overlap_text(@card.client, others)}".trim()
   }
 
   action move_to(offer: Offer) {
     skip if running
 
     seen = @decision.seen  // Looking for warnings can bring a change that nobody has seen.
-    question = "Move {@visit.client} to {slot_text(offer.slot, offer.stylist)}?"
+    question = "Move {@card.client} to {slot_text(offer.slot, offer.stylist)}?"
     if await warnings.confirm(question, () => await warning_for(offer.slot), "Move it") {
       await Server.booking.move(seen, offer.slot)
       router.push("/?date={offer.slot.date}&marked={id}")
@@ -46,8 +46,8 @@ view MoveScreen(
 
   <title>"Move an appointment"</title>
   <hgroup>
-    <h1>"Move {@visit.client}'s appointment"</h1>
-    <p>"{@visit.treatment.name}, now on {slot_text(@details.placement.slot, @details.stylist)}"</p>
+    <h1>"Move {@card.client}'s appointment"</h1>
+    <p>"{@card.treatment.name}, now on {slot_text(@details.placement.slot, @details.stylist)}"</p>
   </hgroup>
   <div class="row wishes">
     <WishFields plan={@plan} stylist={edit @stylist} date={edit @date} part={edit @part}/>
@@ -58,7 +58,7 @@ view MoveScreen(
     <TimeFinder
       plan={@plan}
       found={found}
-      wanted={@visit}
+      wanted={@card}
       on.pick={move_to(value)}
       on.jump={@date = value}
     />

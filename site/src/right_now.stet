@@ -2,20 +2,20 @@
 import ../../share/spans { Span }
 import ../../share/stages { Stage, is_working, stage_span, working_spans }
 import ../../share/wording { clock_text, length_text }
-import ../../src/days { Visit }
-import ./visits { span_of }
+import ../../src/days { Card }
+import ./cards { span_of }
 
 data Step { client: Text, stage: Stage, span: Span }
 
-fn working_steps(visits: [Visit]) -> List<Step> {
+fn working_steps(cards: [Card]) -> List<Step> {
   var steps = List<Step>()
-  for visit in visits {
-    for i, stage in visit.treatment.stages {
+  for card in cards {
+    for i, stage in card.treatment.stages {
       if stage.kind is :waiting { continue }
       steps.push(Step {
-        client: visit.client,
+        client: card.client,
         stage,
-        span: stage_span(visit.start, visit.treatment.stages, i),
+        span: stage_span(card.start, card.treatment.stages, i),
       })
     }
   }
@@ -24,15 +24,15 @@ fn working_steps(visits: [Visit]) -> List<Step> {
 }
 
 // Returns none unless the client is waiting in this minute.
-fn end_of_wait(visit: Visit, minute: Int) -> Int? {
-  claim (result is not none) == is_waiting(visit, minute)
+fn end_of_wait(card: Card, minute: Int) -> Int? {
+  claim (result is not none) == is_waiting(card, minute)
   claim if result is some(ready) {
     minute < ready
-      and not is_waiting(visit, ready)
-      and every earlier in minute..ready { is_waiting(visit, earlier) }
+      and not is_waiting(card, ready)
+      and every earlier in minute..ready { is_waiting(card, earlier) }
   }
 
-  (seated, work) = (span_of(visit), working_spans(visit.start, visit.treatment.stages))
+  (seated, work) = (span_of(card), working_spans(card.start, card.treatment.stages))
   if not seated.has(minute) or work.any(span => span.has(minute)) { return none }
 
   for later in minute..seated.to {
@@ -42,26 +42,26 @@ fn end_of_wait(visit: Visit, minute: Int) -> Int? {
   seated.to
 }
 
-spec fn is_waiting(visit: Visit, minute: Int) -> Bool {
-  visit.start <= minute < visit.start + visit.treatment.stages.sum(stage => stage.minutes)
-    and not is_working(visit.start, visit.treatment.stages, minute)
+spec fn is_waiting(card: Card, minute: Int) -> Bool {
+  card.start <= minute < card.start + card.treatment.stages.sum(stage => stage.minutes)
+    and not is_working(card.start, card.treatment.stages, minute)
 }
 
 data Wait { client: Text, until: Int }
 
 // The client who is ready soonest comes first.
-fn waits_at(visits: [Visit], minute: Int) -> List<Wait> {
-  waits = visits.filter_map(visit => some(Wait {
-    client: visit.client,
-    until: try end_of_wait(visit, minute),
+fn waits_at(cards: [Card], minute: Int) -> List<Wait> {
+  waits = cards.filter_map(card => some(Wait {
+    client: card.client,
+    until: try end_of_wait(card, minute),
   }))
 
   waits.sorted_by(wait => wait.until)
 }
 
-pub view RightNow(visits: [Visit], minute: Int) {
-  live work = working_steps(visits)
-  live waiting = waits_at(visits, minute)
+pub view RightNow(cards: [Card], minute: Int) {
+  live work = working_steps(cards)
+  live waiting = waits_at(cards, minute)
 
   <dl class="stats right-now">
     <div>

@@ -3,7 +3,7 @@ import time { Date }
 import ../../share/spans { PartOfDay }
 import ../../share/wording { clock_text, date_text, length_text }
 import ../../src/booking { Slot }
-import ../../src/days { DayPlan, Visit }
+import ../../src/days { DayPlan, Card }
 import ../../src/offers { Offer, Offers }
 import ./date_picker { DatePicker }
 import ./timeline { Timeline }
@@ -30,7 +30,7 @@ pub view WishFields(plan: DayPlan, edit stylist: Text?, edit date: Date?, edit p
 }
 
 // The timeline shows `wanted` at the offer that was last pointed at, or else at the best one.
-pub view TimeFinder(plan: DayPlan, found: Offers, wanted: Visit, on.pick: Offer, on.jump: Date) {
+pub view TimeFinder(plan: DayPlan, found: Offers, wanted: Card, on.pick: Offer, on.jump: Date) {
   var pointed: Slot? = none
   var limit = offers_at_first
   live previewed =
@@ -88,12 +88,12 @@ fn idle_text(added: Int) -> Text {
 }
 
 // Returns the slot's stylist's day as it would be, with nobody else's beside it.
-fn preview(plan: DayPlan, wanted: Visit, slot: Slot) -> DayPlan {
+fn preview(plan: DayPlan, wanted: Card, slot: Slot) -> DayPlan {
   var columns = plan.columns.filter(column => column.stylist_id == slot.stylist_id)
   for edit column in columns {
-    column.visits.retain(visit => visit.id != wanted.id)
-    column.visits.push(Visit { ..wanted, start: slot.start })
-    column.visits.sort_by(visit => visit.start)
+    column.cards.retain(card => card.id != wanted.id)
+    column.cards.push(Card { ..wanted, start: slot.start })
+    column.cards.sort_by(card => card.start)
   }
 
   DayPlan { ..plan, columns, seating: none }

@@ -61,7 +61,7 @@ header small { color: var(--muted-foreground) }
   font-size: .75rem;
 }
 
-.visit { z-index: 1; padding: 0 3px 1px }
+.appointment { z-index: 1; padding: 0 3px 1px }
 
 .stages {
   display: flex;

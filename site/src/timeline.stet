@@ -4,23 +4,23 @@ import widgets/dialog
 import ../../share/spans { Span, minutes_in_day }
 import ../../share/stages { stage_span }
 import ../../share/wording { clock_text, length_text, span_text }
-import ../../src/days { Absence, Column, DayPlan, Seating, Visit }
+import ../../src/days { Absence, Column, DayPlan, Seating, Card }
 import ../../src/time_off
 import ./appointment_sheet { AppointmentSheet }
 import ./captions
 import ./lanes { Lane }
 import ./scale { Scale }
-import ./visits { minutes_of_work, span_of }
+import ./cards { minutes_of_work, span_of }
 
-// The id of a visit that's only being previewed.
+// The id of a card that's only being previewed.
 pub const unsaved_id = "unsaved"
 
-// The visit whose id is `marked` stands out from the rest.
+// The card whose id is `marked` stands out from the rest.
 pub view Timeline(plan: DayPlan, marked: Str) {
   var open_id: Text? = none
-  live all_visits = plan.columns.flat_map(column => column.visits)
-  live scale = Scale(shown_hours(plan.columns), @all_visits.map(span_of))
-  live marked_start = @all_visits.first_where(visit => visit.id == marked)?.start
+  live all_cards = plan.columns.flat_map(column => column.cards)
+  live scale = Scale(shown_hours(plan.columns), @all_cards.map(span_of))
+  live marked_start = @all_cards.first_where(card => card.id == marked)?.start
 
   // This scrolls only the timeline, so that the page doesn't move under someone's finger.
   task scroll_to_what_matters {
@@ -52,7 +52,7 @@ pub view Timeline(plan: DayPlan, marked: Str) {
 fn shown_hours(columns: [Column]) -> Span {
   absences = columns.flat_map(column => column.absences.map(absence => absence.span))
   spans = columns.filter_map(column => column.shift)
-    + columns.flat_map(column => column.visits.map(span_of))
+    + columns.flat_map(column => column.cards.map(span_of))
     + absences.filter(span => span.size() < minutes_in_day)
   from = spans.map(span => span.from).min() else 0
   to = spans.map(span => span.to).max() else 0
@@ -84,7 +84,7 @@ view Ruler(scale: Scale) {
 }
 
 view StylistColumn(plan: DayPlan, column: Column, scale: Scale, marked: Str, on.open: Text) {
-  live placed = lanes.assign(column.visits.map(span_of))
+  live placed = lanes.assign(column.cards.map(span_of))
   live width = max(2, @placed.map(lane => lane.count).max() else 0)
 
   <div
@@ -97,24 +97,24 @@ view StylistColumn(plan: DayPlan, column: Column, scale: Scale, marked: Str, on.
     <header>
       <b>{column.name}</b>
       <small>
-        "{column.visits.size.with_noun("client", "clients")} · {length_text(minutes_of_work(column.visits))} of work"
+        "{column.cards.size.with_noun("client", "clients")} · {length_text(minutes_of_work(column.cards))} of work"
       </small>
     </header>
     <div class="track" style.height="{scale.height()}px">
       if column.shift is some(shift) { <Block class="shift" span={shift} scale={scale}/> }
       for absence in column.absences {
-        <AbsenceCard absence={absence} visits={column.visits} date={plan.date} scale={scale}/>
+        <AbsenceCard absence={absence} cards={column.cards} date={plan.date} scale={scale}/>
       }
       for hour in scale.hours.from / 60 + 1..=scale.hours.to / 60 {
         <div class="hour-line" style.top="{scale.top(hour * 60) - 1}px"></div>
       }
-      for i, visit in column.visits {
-        <VisitCard
-          visit={visit}
+      for i, card in column.cards {
+        <AppointmentCard
+          card={card}
           lane={@placed[i]}
           scale={scale}
-          is_marked={visit.id == marked}
-          on.open={on.open(visit.id)}
+          is_marked={card.id == marked}
+          on.open={on.open(card.id)}
         />
       }
       if plan.date == plan.now.date {
@@ -144,44 +144,44 @@ view NowLine(minute: Int, column: Column, placed: [Lane], scale: Scale) {
 fn lanes_without_words(column: Column, placed: [Lane], minute: Span, scale: Scale) -> List<Lane> {
   band = scale.band(minute)
   for absence in column.absences {
-    if captions.room_for_label(absence, column.visits, scale).overlaps(band) { return [] }
+    if captions.room_for_label(absence, column.cards, scale).overlaps(band) { return [] }
   }
 
   var count = 1, worded = List<Int>()
-  for i, visit in column.visits {
-    if not span_of(visit).overlaps(minute) { continue }
+  for i, card in column.cards {
+    if not span_of(card).overlaps(minute) { continue }
     count = placed[i].count
-    if captions.has_words_in(visit, band, scale) { worded.push(placed[i].index) }
+    if captions.has_words_in(card, band, scale) { worded.push(placed[i].index) }
   }
 
   List.filled_by(count, index => Lane { index, count }).filter(lane => not worded.has(lane.index))
 }
 
-view VisitCard(visit: Visit, lane: Lane, scale: Scale, is_marked: Bool, on.open) {
-  live treatment = visit.treatment
-  live label = "{visit.client}, {@treatment.name}, {span_text(span_of(visit))}"
-  live lines = captions.heading_lines(visit, scale)
+view AppointmentCard(card: Card, lane: Lane, scale: Scale, is_marked: Bool, on.open) {
+  live treatment = card.treatment
+  live label = "{card.client}, {@treatment.name}, {span_text(span_of(card))}"
+  live lines = captions.heading_lines(card, scale)
 
   <Block
-    class="visit tone-{@treatment.color.name}"
+    class="appointment tone-{@treatment.color.name}"
     class.marked={is_marked}
-    span={span_of(visit)}
+    span={span_of(card)}
     scale={scale}
     style.left="{lane.index * 100 / lane.count}%"
     style.width="{100 / lane.count}%"
   >
     <button class="plain stages" aria-label={@label} data-tip={@label} on.click={on.open()}>
       for i, stage in @treatment.stages key i {
-        span = stage_span(visit.start, @treatment.stages, i)
+        span = stage_span(card.start, @treatment.stages, i)
         band = scale.band(span)
         <span class="stage stage-{stage.kind.name}" style.flex-grow="{band.height()}">
           if i == 0 {
             <span class="caption heading">
-              if @lines >= 1 { <b>{visit.client}</b> }
+              if @lines >= 1 { <b>{card.client}</b> }
               if @lines >= 2 { <span>"{clock_text(span.from)} {@treatment.name}"</span> }
-              if @lines >= 3 { <i>{visit.note}</i> }
+              if @lines >= 3 { <i>{card.note}</i> }
             </span>
-          } else if captions.stage_caption_top(visit, i, scale) is some(top) {
+          } else if captions.stage_caption_top(card, i, scale) is some(top) {
             <span class="caption" style.top="{top - band.top}px">
               <span>"{clock_text(span.from)} {stage.name}"</span>
             </span>
@@ -192,10 +192,10 @@ view VisitCard(visit: Visit, lane: Lane, scale: Scale, is_marked: Bool, on.open)
   </Block>
 }
 
-view AbsenceCard(absence: Absence, visits: [Visit], date: Date, scale: Scale) {
+view AbsenceCard(absence: Absence, cards: [Card], date: Date, scale: Scale) {
   live label = "{absence.reason}, {span_text(absence.span)}"
   live top = scale.top(absence.span.within(scale.hours).from)
-  live room = captions.room_for_label(absence, visits, scale)
+  live room = captions.room_for_label(absence, cards, scale)
 
   fn remove() {
     if await dialog.confirm("Remove this time off?", @label, accept: "Remove") {

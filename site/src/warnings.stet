@@ -16,7 +16,7 @@ pub fn overlap_text(client: Str, others: [Booked]) -> Text {
 pub fn chair_text(id: Str) -> Text {
   details = await Server.appointments.one(id)
   if not details.has_begun { return "" }
-  "It began at {clock_text(details.visit.start)}, and its chair will be free for others at once."
+  "It began at {clock_text(details.card.start)}, and its chair will be free for others at once."
 }
 
 // A question can stay open for a long time, so it's asked again if there's a new warning by the
