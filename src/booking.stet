@@ -153,7 +153,7 @@ fn refusal(obstacle: Obstacle, stylist: Str) -> CallError {
   reason: Text = match obstacle {
     :stylist_busy => "{stylist} is needed by another client then."
     :stylist_away => "{stylist} has time off then."
-    :no_chair => "Every chair is taken for part of that time."
+    :no_chair | :no_chair_in_pause => "Every chair is taken for part of that time."
   }
 
   calls.invalid("{reason} Choose another time.")

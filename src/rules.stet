@@ -129,30 +129,53 @@ fn all_edits(
 
 // So no change can make room by dropping another client, or a lunch. A rule can't tell a move that
 // lost its appointment from a cancellation, so the claims in booking.stet cover that.
-pub fn one_appointment_at_a_time(before: State, after: State) -> Bool {
+pub fn one_visit_at_a_time(before: State, after: State) -> Bool {
   after.days.all_changes(before.days, (date, _, _) => {
-    id = changed_id(before.day(date), after.day(date)) else return true
+    changed = first_change(before.day(date), after.day(date)) else return true
+    visit_id = visit_before(before, changed)
     after.days.all_changes(before.days, (other, _, _) => {
-      after.day(other).matches_apart_from(before.day(other), id)
+      (earlier, later) = (before.day(other), after.day(other))
+      later.time_off == earlier.time_off
+        and lacks_only_parts(before, visit_id, earlier, later)
+        and lacks_only_parts(before, visit_id, later, earlier)
     })
   })
 }
 
-// Returns the id of some appointment that was added, edited or removed, if there is one.
-fn changed_id(before: Day, after: Day) -> Text? {
+// Returns some appointment that was added, edited or removed, if there is one.
+fn first_change(before: Day, after: Day) -> Appointment? {
   claim (result is none) == every booked: Appointment {
     before.appointments.has(booked) == after.appointments.has(booked)
   }
 
-  claim every id: Text {
-    if after.matches_apart_from(before, id) { result is none or result == id }
+  claim if result is some(changed) {
+    before.appointments.has(changed) != after.appointments.has(changed)
   }
 
   if before.appointments.first_where(booked => not after.appointments.has(booked)) is some(gone) {
-    return gone.id
+    return gone
   }
 
-  after.appointments.first_where(booked => not before.appointments.has(booked))?.id
+  after.appointments.first_where(booked => not before.appointments.has(booked))
+}
+
+// Tests that `day` has every appointment that's in `other`, apart from that visit's.
+fn lacks_only_parts(before: State, visit_id: Str, day: Day, other: Day) -> Bool {
+  other.appointments.all(
+    booked => day.appointments.has(booked) or visit_before(before, booked) == visit_id
+  )
+}
+
+// A change may split a visit, so an appointment goes by the one that it was in, unless it's new.
+fn visit_before(before: State, booked: Appointment) -> Text {
+  (_, earlier) = before.find_appointment(booked.id) else return booked.visit_id()
+  earlier.visit_id()
+}
+
+pub fn visits_stay_whole(before: State, after: State) -> Bool {
+  after.days.all_changes(before.days, (date, _, _) => {
+    not after.day(date).has_broken_visit() or before.day(date).has_broken_visit()
+  })
 }
 
 // The other rules know an appointment by its id. Its index keeps that from being on two days.
@@ -199,21 +222,25 @@ pub fn nothing_booked_outside_hours(before: State, after: State) -> Bool {
 
 pub fn ended_appointments_stay(before: State, after: State, now: Moment) -> Bool {
   after.days.all_changes(before.days, (date, _, _) => {
-    placed_only_in(before.day(date), after.day(date)).all(booked => {
-      before.salon.time_at(now).minutes_gone(date) < booked.span().to
+    later = after.day(date).appointments
+    before.day(date).appointments.all(booked => {
+      later.any(it => is_same_but_for_note(it, booked))
+        or before.salon.time_at(now).minutes_gone(date) < booked.span().to
     })
   })
 }
 
-// Returns the appointments of `day` that aren't in `other`, even with a different note.
+// Returns the appointments of `day` that aren't in `other`, even with a different note or link.
 fn placed_only_in(day: Day, other: Day) -> List<Appointment> {
   claim every booked in result {
     day.appointments.has(booked) and not other.appointments.has(booked)
   }
 
-  day.appointments.filter(
-    booked => not other.appointments.any(it => is_same_but_for_note(it, booked))
-  )
+  day.appointments.filter(booked => not other.appointments.any(it => is_placed_alike(it, booked)))
+}
+
+fn is_placed_alike(first: Appointment, second: Appointment) -> Bool {
+  first.id == second.id and Appointment { ..first, note: second.note, link: second.link } == second
 }
 
 // Comparing the ids first saves a copy of nearly every appointment.

@@ -2,8 +2,13 @@
 // booked twice. The claims are in terms of single minutes, as the brief is.
 import ../share/spans { Minute, Span, minutes_in_day }
 import ../share/stages { Label, Treatment, is_working, total_minutes, working_spans }
+import ../share/visit { Pause }
 
 pub type Note = Text where it.char_count() <= 500, "Keep the note to 500 characters."
+
+// Ties a later part of a visit to the first, with the pause that comes just before it. An earlier
+// part says nothing of those that follow, so it needn't change once it has ended.
+pub data Link { first_id: Text, pause: Pause }
 
 // The treatment is a copy, which was made when this was booked.
 pub data Appointment {
@@ -13,6 +18,7 @@ pub data Appointment {
   treatment: Treatment,
   start: Minute,
   note: Note = "",
+  link: Link? = none,
 }
 
 pub data TimeOff { id: Text, stylist_id: Text, span: Span, reason: Label }
@@ -23,13 +29,24 @@ pub const max_years_ahead = 2
 
 pub data Day { appointments: List<Appointment> = [], time_off: List<TimeOff> = [] }
 
-pub type Obstacle = stylist_busy | stylist_away | no_chair
+pub type Obstacle = stylist_busy | stylist_away | no_chair | no_chair_in_pause
 
-// The client has a chair for all of this.
+// A visit goes by the id of its first part, and an ordinary appointment is a visit of one.
+pub fn Appointment.visit_id(self) -> Text { @link?.first_id else @id }
+
+pub fn Appointment.pause(self) -> Pause { @link?.pause else 0 }
+
 pub fn Appointment.span(self) -> Span {
-  claim every minute: Int { result.has(minute) == is_seated(self, minute) }
+  claim every minute: Int { result.has(minute) == is_in_treatment(self, minute) }
 
   Span { from: @start, to: @start + total_minutes(@treatment.stages) }
+}
+
+// The client has a chair for all of this.
+pub fn Appointment.seat(self) -> Span {
+  claim every minute: Int { result.has(minute) == is_seated(self, minute) }
+
+  Span { from: @start - @pause(), to: @span().to }
 }
 
 pub fn Appointment.work(self) -> List<Span> { working_spans(@start, @treatment.stages) }
@@ -52,7 +69,7 @@ fn Appointment.clashes_with(self, other: Appointment) -> Bool {
 pub fn Day.chairs_in_use(self, minute: Int) -> Int {
   claim result == @appointments.count(booked => is_seated(booked, minute))
 
-  @appointments.count(booked => booked.span().has(minute))
+  @appointments.count(booked => booked.seat().has(minute))
 }
 
 // Returns the client's other appointments that share a minute with `span`, earliest first.
@@ -60,7 +77,7 @@ pub fn Day.overlapping(self, client_id: Str, span: Span, moved_id: Text?) -> Lis
   claim is_permutation(result, @appointments.filter(booked => {
     booked.client_id == client_id
       and booked.id != moved_id
-      and any minute in span.from..span.to { is_seated(booked, minute) }
+      and any minute in span.from..span.to { is_in_treatment(booked, minute) }
   }))
 
   others = @appointments.filter(booked => {
@@ -117,10 +134,25 @@ pub fn Day.has_repeated_id(self) -> Bool {
   false
 }
 
-pub fn Day.matches_apart_from(self, other: Day, id: Str) -> Bool {
-  @time_off == other.time_off
-    and @appointments.filter(booked => booked.id != id)
-      == other.appointments.filter(booked => booked.id != id)
+pub fn Day.has_broken_visit(self) -> Bool {
+  not @appointments.all(booked => booked.link is none or @is_joined_on(booked))
+}
+
+// Tests that a later part is for the same client as the first, that its chair is taken just as
+// another part ends, and that no other part has a chair meanwhile.
+fn Day.is_joined_on(self, part: Appointment) -> Bool {
+  @appointments.any(first => {
+    first.id == part.visit_id() and first.link is none and first.client_id == part.client_id
+  })
+    and @appointments.any(previous => {
+      previous.visit_id() == part.visit_id() and previous.span().to == part.seat().from
+    })
+    and @appointments.all(other => {
+      other.id == part.id
+        or other.visit_id() != part.visit_id()
+        or other.span().to <= part.seat().from
+        or part.span().to <= other.seat().from
+    })
 }
 
 // Returns why the appointment can't be added, or none if it can.
@@ -130,9 +162,11 @@ pub fn Day.obstacle_to(self, wanted: Appointment, chairs: Int) -> Obstacle? {
   if @appointments.any(booked => booked.clashes_with(wanted)) { return :stylist_busy }
   if @time_off.any(off => wanted.needs_during(off.stylist_id, off.span)) { return :stylist_away }
 
-  span = wanted.span()
-  for minute in span.from..span.to {
-    if @chairs_in_use(minute) >= chairs { return :no_chair }
+  seat = wanted.seat()
+  for minute in seat.from..seat.to {
+    if @chairs_in_use(minute) >= chairs {
+      return if minute < wanted.start { :no_chair_in_pause } else { :no_chair }
+    }
   }
 
   none
@@ -201,8 +235,19 @@ spec fn needs(booked: Appointment, stylist_id: Str, minute: Int) -> Bool {
   booked.stylist_id == stylist_id and is_working(booked.start, booked.treatment.stages, minute)
 }
 
-spec fn is_seated(booked: Appointment, minute: Int) -> Bool {
+spec fn is_in_treatment(booked: Appointment, minute: Int) -> Bool {
   booked.start <= minute < booked.start + booked.treatment.stages.sum(stage => stage.minutes)
+}
+
+spec fn is_seated(booked: Appointment, minute: Int) -> Bool {
+  is_in_treatment(booked, minute)
+    or (booked.link is some(link) and booked.start - link.pause <= minute < booked.start)
+}
+
+spec fn Day.matches_apart_from(self, other: Day, id: Str) -> Bool {
+  @time_off == other.time_off
+    and @appointments.filter(booked => booked.id != id)
+      == other.appointments.filter(booked => booked.id != id)
 }
 
 spec fn need_one_stylist_at_once(first: Appointment, second: Appointment) -> Bool {

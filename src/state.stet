@@ -221,10 +221,16 @@ pub State is saved_state.Stored {
     proved require kept_colleagues
 
     kept_others = tx.keeps_rule(
-      "a change to one appointment leaves the others and all time off alone",
-      rules.one_appointment_at_a_time(before, after),
+      "a change to one visit leaves other appointments and all time off alone",
+      rules.one_visit_at_a_time(before, after),
     )
     proved require kept_others
+
+    kept_visits = tx.keeps_rule(
+      "a visit is one client's, with one chair from start to end",
+      rules.visits_stay_whole(before, after),
+    )
+    proved require kept_visits
 
     kept_ids =
       tx.keeps_rule("an appointment is in the book once", rules.no_appointment_twice(before, after))

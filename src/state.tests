@@ -5,7 +5,7 @@ import ../share/stages { coloring, haircut }
 import ../share/stylist { usual_week }
 
 import ./fixture { monday, saturday, tuesday }
-import ./schedule { TimeOff, appointment, at, day_with_color, lunch }
+import ./schedule { Link, TimeOff, appointment, at, cut_after, day_with_color, lunch }
 
 fn sample_state() -> State {
   var sample = State {}
@@ -120,7 +120,8 @@ test "a stylist is never needed during their time off" {
     == "a stylist is never needed during their time off"
 }
 
-const others_are_left_alone = "a change to one appointment leaves the others and all time off alone"
+const others_are_left_alone =
+  "a change to one visit leaves other appointments and all time off alone"
 
 test "room isn't made by dropping or moving another client" {
   is_moved = each(false, true)
@@ -297,4 +298,45 @@ test "a stylist's time off is limited" {
   day = Day { time_off: List.filled(count, lunch()) }
   expected: Text? = if is_allowed { none } else { "a stylist's time off is limited" }
   expect broken_rule(:owner, db => db.days.put(Date { ..tuesday, year }, day)) == expected
+}
+
+test "a visit is one client's, with one chair from start to end" {
+  color = appointment("sam", coloring(), at(14))
+  cut = cut_after(color, 10)
+  mistakes: List<List<Appointment>> = [
+    [color, Appointment { ..cut, client_id: "dev" }],
+    [color, Appointment { ..cut, start: cut.start + 1 }],
+    [color, Appointment { ..cut, start: cut.start - 5 }],
+    [color, Appointment { ..cut, start: at(13) }],
+    [color, cut, Appointment { ..cut_after(color, 0), stylist_id: "sam" }],
+    [cut],
+  ]
+
+  expect broken_rule(:owner, db => db.days.put(tuesday, Day { appointments: [color, cut] })) is none
+  for appointments in mistakes {
+    expect broken_rule(:owner, db => db.days.put(tuesday, Day { appointments }))
+      == "a visit is one client's, with one chair from start to end"
+  }
+}
+
+test "an appointment isn't drawn into another's visit" {
+  color = day_with_color().appointments[0]
+  broken = broken_rule(:owner, db => edit_monday(edit db, day => {
+    day.appointments[0].note = "6N"
+    day.appointments[1].start = at(11)
+    day.appointments[1].link = Link { first_id: color.id, pause: 0 }
+  }))
+
+  expect broken == others_are_left_alone
+}
+
+test "a part that has ended keeps its pause" {
+  var before = sample_state()
+  force(edit before, cut_after(day_with_color().appointments[0], 10))
+  var after = copy before
+  edit_monday(edit after, day => { day.appointments[2].link = none })
+  for (when, has_ended) in [("2027-03-01T11:39:59Z", false), ("2027-03-01T11:40:00Z", true)] {
+    now = time.parse(when) else panic("that isn't a time")
+    expect rules.ended_appointments_stay(before, after, now) != has_ended
+  }
 }
