@@ -72,7 +72,7 @@ A visitor sees only the sign-in form, and nobody can join without an invitation.
 - Starts are offered every five minutes, and at the ends of each stretch in which the visit fits somehow. Each is offered once, with its best arrangement of stylists and pauses. "Starting" applies to the first part.
 - Arrangements and offers go by least added idle time, summed over the stylists, then least total pause, then fewest stylists, then most work while other clients wait, and then whether any of it touches other work. The visit's own parts aren't other work. Last come the parts' times, in order, and then their stylists' names.
 - An offer gives each part's time and stylist, any pause, and the end. Its preview shows every stylist involved. With 20 stylists and three parts for "Anyone", offers come within a second.
-- A refusal names the first part or pause that no longer fits, or the first treatment that has been edited or deleted. The desk then picks a time again.
+- A refusal names a part or pause that no longer fits, or a treatment that has been edited or deleted. The desk then picks a time again.
 - The note that's typed goes on every part. Afterwards each part's note is its own.
 - Moving any part moves all that haven't ended, with a choice of stylist for each. Ended parts stay where they are, and leave the visit. If one ends while the question is open, the move is refused.
 - A move isn't offered the present arrangement, but may be offered the present start with the next best one.

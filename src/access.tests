@@ -206,7 +206,7 @@ fn set_up_stylist(owner: TestClient, user: TestClient, name: Str, account_id: St
   first_visit = clients.Choice.first_visit(clients.Details { name: "guest-of-{name}" })
   for (start, client) in [(at(12), first_visit), (at(14), clients.Choice.returning(client_id))] {
     slot = booking.Slot { ..placement.slot, start }
-    canceled_id = owner.send(Server.booking.book(Seen.of(color), slot, client, ""))
+    canceled_id = owner.send(Server.booking.book(Seen.of([color]), [slot], client, ""))
     owner.send(Server.booking.cancel(Seen.of(booking.Placement { id: canceled_id, slot })))
   }
 

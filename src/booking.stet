@@ -1,13 +1,14 @@
 // Booking, moving and canceling. Changes are made one at a time, so if two receptionists book at
 // once, the second is checked against what the first has saved.
-import calls { CallError, Seen }
+import calls { Seen }
 import time { Date }
 import server/backend { Staff, Tx }
 import ../share/spans { Minute, minute_of }
-import ../share/wording { date_text, span_text }
+import ../share/visit { Parts, Pause }
+import ../share/wording { clock_text, date_text, span_text }
 import ./access
 import ./clients
-import ./schedule { Appointment, Note, Obstacle }
+import ./schedule { Appointment, Link, Note }
 import ./state { State }
 import ./stylists
 import ./treatments
@@ -24,50 +25,63 @@ pub fn Placement.new(date: Date, booked: Appointment) -> Placement {
   }
 }
 
-// allow(mass-assignment): the treatment that was seen is only compared, and never saved.
+// Books each treatment at its slot, and returns the first one's id. Several make a visit.
+// allow(mass-assignment): a treatment that was seen is only saved if it's the one on the menu.
 export mutation book(
   _: Staff,
   edit db: State,
   edit tx: Tx,
-  seen: Seen<treatments.Listed>,
-  slot: Slot,
+  seen: Seen<Parts<treatments.Listed>>,
+  slots: Parts<Slot>,
   client: clients.Choice,
   note: Note,
 ) -> Text {
   claim if succeeds {
-    (old db).treatments.row(seen.value.id) == seen.value.treatment
+    every listed in seen.value { (old db).treatments.row(listed.id) == listed.treatment }
   }
 
   claim if succeeds {
-    db.day(slot.date).appointments.last() is some(booked)
-      and is_at(slot.date, booked, Placement { id: result, slot })
-      and booked.treatment == seen.value.treatment
-      and booked.note == note
-      and (if client is :returning(id) { booked.client_id == id })
-      and (if client is :first_visit(details) {
-        access.saved_name(db, booked.client_id) == details.name
+    date = slots[0].date
+    parts = db.day(date).appointments[(old db).day(date).appointments.size..]
+    is_visit_at(parts, slots)
+      and parts[0].id == result
+      and parts.size == seen.value.size
+      and (every i in 0..parts.size {
+        parts[i].treatment == seen.value[i].treatment
+          and parts[i].note == note
+          and parts[i].client_id == parts[0].client_id
       })
-      and differs_only_by(old db, db, removed: none, added: (slot.date, booked))
+      and (if client is :returning(id) { parts[0].client_id == id })
+      and (if client is :first_visit(details) {
+        access.saved_name(db, parts[0].client_id) == details.name
+      })
+      and only_gains(old db, db, date, parts)
   }
 
-  listed = treatments.find(db, seen.value.id)
-  seen.check_unchanged(
-    listed,
-    message: "That treatment has just been edited. Check the times again.",
-  )
+  if seen.value.size != slots.size { fail calls.invalid("Choose a time for each treatment.") }
+  for listed in seen.value { check_on_menu(db, listed, is_part: slots.size > 1) }
 
-  wanted = Appointment {
-    id: tx.new_id(),
-    client_id: clients.find_or_add(edit db, edit tx, client),
-    stylist_id: slot.stylist_id,
-    treatment: listed.treatment,
-    start: slot.start,
-    note,
+  client_id = clients.find_or_add(edit db, edit tx, client)
+  var parts = List<Appointment>()
+  for i, listed in seen.value {
+    id = tx.new_id()
+    if db.find_appointment(id) is not none or parts.any(part => part.id == id) {
+      panic("a new id is never in use")
+    }
+
+    Slot { stylist_id, start, .. } = slots[i]
+    parts.push(Appointment { id, client_id, stylist_id, treatment: listed.treatment, start, note })
   }
 
-  if db.find_appointment(wanted.id) is not none { panic("a new id is never in use") }
-  place(edit db, tx.now, slot.date, wanted)
-  wanted.id
+  place_all(edit db, tx.now, parts, slots)
+  parts[0].id
+}
+
+fn check_on_menu(db: State, listed: treatments.Listed, is_part: Bool) {
+  name: Text = if is_part { "The {listed.treatment.name}" } else { "That treatment" }
+  saved = db.treatments.get(listed.id) else fail calls.not_found("{name} has been deleted.")
+  Seen.of(listed.treatment)
+    .check_unchanged(saved, message: "{name} has just been edited. Check the times again.")
 }
 
 // If the new time is refused, nothing is saved, so the appointment keeps its old one.
@@ -87,11 +101,7 @@ export mutation move(_: Staff, edit db: State, edit tx: Tx, seen: Seen<Placement
   }
 
   booked = take_out(edit db, tx.now, seen)
-  place(edit db, tx.now, slot.date, Appointment {
-    ..booked,
-    stylist_id: slot.stylist_id,
-    start: slot.start,
-  })
+  place_all(edit db, tx.now, [booked], [slot])
 }
 
 export mutation cancel(_: Staff, edit db: State, edit tx: Tx, seen: Seen<Placement>) {
@@ -126,37 +136,68 @@ fn take_out(edit db: State, now: Moment, seen: Seen<Placement>) -> Appointment {
   booked
 }
 
-fn place(edit db: State, now: Moment, date: Date, wanted: Appointment) {
+// If a part is refused, the call fails, and so the earlier ones aren't saved either.
+fn place_all(edit db: State, now: Moment, parts: [Appointment], slots: Parts<Slot>) {
+  require parts.size == slots.size
+
+  for part in arranged(parts, slots) {
+    place(edit db, now, slots[0].date, part, is_part: slots.size > 1)
+  }
+}
+
+// Returns the parts at their slots, as one visit.
+fn arranged(parts: [Appointment], slots: Parts<Slot>) -> List<Appointment> {
+  require parts.size == slots.size
+
+  var placed = List<Appointment>()
+  for i, slot in slots {
+    if slot.date != slots[0].date { fail calls.invalid("A visit has to be on one day.") }
+    var link: Link? = none
+    if placed.last() is some(previous) {
+      pause = Pause.of(slot.start - previous.span().to)
+        else fail calls.invalid("Each part has to follow the last by 0, 5, 10 or 15 minutes.")
+      link = Link { first_id: parts[0].id, pause }
+    }
+
+    placed.push(Appointment { ..parts[i], stylist_id: slot.stylist_id, start: slot.start, link })
+  }
+
+  placed
+}
+
+fn place(edit db: State, now: Moment, date: Date, wanted: Appointment, is_part: Bool) {
   // Refusing everything would keep all the rules, so this says when it has to accept.
   claim succeeds
     == (wanted.start >= (old db).salon.time_at(now).minutes_gone(date)
       and is_within_hours(old db, date, wanted)
       and (old db).day(date).obstacle_to(wanted, (old db).salon.chairs) is none)
 
+  stylist = stylists.find(db, wanted.stylist_id)
+  part = "{wanted.treatment.name} with {stylist.name} at {clock_text(wanted.start)}"
+  which: Text = if is_part { "The {part} no longer fits. " } else { "" }
   if wanted.start < db.salon.time_at(now).minutes_gone(date) {
-    fail calls.invalid("That time has already passed.")
+    fail calls.invalid("{which}That time has already passed.")
   }
 
-  stylist = stylists.find(db, wanted.stylist_id)
   shift = stylist.shift_on(date)
-    else fail calls.invalid("{stylist.name} isn't working on {date_text(date)}.")
+    else fail calls.invalid("{which}{stylist.name} isn't working on {date_text(date)}.")
   if wanted.start < shift.from or wanted.span().to > shift.to {
-    fail calls.invalid("{stylist.name} only works {span_text(shift)} that day.")
+    fail calls.invalid("{which}{stylist.name} only works {span_text(shift)} that day.")
   }
 
   var day = db.day(date)
-  day.add(wanted, db.salon.chairs) catch obstacle { fail refusal(obstacle, stylist.name) }
-  db.days.put(date, day)
-}
+  day.add(wanted, db.salon.chairs) catch obstacle {
+    reason: Text = match obstacle {
+      :stylist_busy => "{which}{stylist.name} is needed by another client then."
+      :stylist_away => "{which}{stylist.name} has time off then."
+      :no_chair => "{which}Every chair is taken for part of that time."
+      :no_chair_in_pause => "The pause before the {part} no longer fits. Every chair is taken."
+    }
 
-fn refusal(obstacle: Obstacle, stylist: Str) -> CallError {
-  reason: Text = match obstacle {
-    :stylist_busy => "{stylist} is needed by another client then."
-    :stylist_away => "{stylist} has time off then."
-    :no_chair | :no_chair_in_pause => "Every chair is taken for part of that time."
+    fail calls.invalid("{reason} Choose another time.")
   }
 
-  calls.invalid("{reason} Choose another time.")
+  db.days.put(date, day)
 }
 
 // ## What the claims mean
@@ -164,6 +205,27 @@ fn refusal(obstacle: Obstacle, stylist: Str) -> CallError {
 pub spec fn is_at(date: Date, booked: Appointment, placement: Placement) -> Bool {
   booked.id == placement.id
     and placement.slot == Slot { date, stylist_id: booked.stylist_id, start: booked.start }
+}
+
+// The parts are at those slots, on one day, and each one's pause begins as the one before it ends.
+spec fn is_visit_at(parts: [Appointment], slots: [Slot]) -> Bool {
+  parts.size == slots.size and every i in 0..parts.size {
+    slots[i] == Slot { date: slots[0].date, stylist_id: parts[i].stylist_id, start: parts[i].start }
+      and match parts[i].link {
+        none => i == 0
+        some(link) => i > 0
+          and link.first_id == parts[0].id
+          and parts[i - 1].span().to + link.pause == parts[i].start
+      }
+  }
+}
+
+spec fn only_gains(before: State, after: State, date: Date, parts: [Appointment]) -> Bool {
+  every other: Date {
+    earlier = before.day(other).appointments
+    after.day(other).appointments == (if other == date { earlier + parts } else { earlier })
+      and after.day(other).time_off == before.day(other).time_off
+  }
 }
 
 // This doesn't call shift_on, so that a mistake there isn't repeated here.

@@ -150,7 +150,7 @@ test "a stylist or a stranger can't book" {
     _ = salon.rita.send(call)
     dev = copy salon.rita.send(Server.clients.suggest("Dev"))[0].id
     slot = Slot { date: tuesday, stylist_id: salon.sam, start: at(10) }
-    again = Server.booking.book(Seen.of(salon.cut), slot, :returning(dev), "")
+    again = Server.booking.book(Seen.of([salon.cut]), [slot], :returning(dev), "")
     expect salon.as_sam.send(again) fails e and e.kind is :forbidden
   })
 }

@@ -99,7 +99,7 @@ test "a booking that's refused adds no client, and one for an unknown client is 
     expect salon.rita.send(Server.clients.list(Query {})).total == 0
     slot = Slot { date: tuesday, stylist_id: salon.sam, start: at(10) }
     expect salon.rita.send(
-      Server.booking.book(Seen.of(salon.cut), slot, :returning("nobody"), "")
+      Server.booking.book(Seen.of([salon.cut]), [slot], :returning("nobody"), "")
     ) fails e and e.message == "There's no such client."
   })
 }

@@ -2,12 +2,14 @@
 import calls { Edit, ExportCall, Seen }
 import time { Date, TimeOfDay }
 import server/scenarios { TestClient }
-import ../share/spans { Hours, Minute, on_the_hour }
-import ../share/stages { Treatment, coloring, haircut }
+import ../share/spans { Hours, Minute, Span, on_the_hour }
+import ../share/stages { Treatment, coloring, haircut, total_minutes, treatment }
 import ../share/stylist { Stylist, usual_hours, usual_week }
+import ../share/wording { span_text }
 import ./account { signed_in }
 import ./booking { Slot }
 import ./clients
+import ./days
 import ./people { invited }
 import ./salon { Settings }
 import ./stylists
@@ -73,7 +75,45 @@ pub fn booking_of(
   phone: Str = "555 0142",
 ) -> ExportCall<Text> {
   client = clients.Choice.first_visit(clients.Details { name, phone })
-  Server.booking.book(Seen.of(treatment), Slot { date, stylist_id, start }, client, "")
+  Server.booking.book(Seen.of([treatment]), [Slot { date, stylist_id, start }], client, "")
+}
+
+// The call that books a visit for a new client. Each part is a treatment, a stylist and a start.
+pub fn visit_of(
+  name: Str,
+  parts: [(Listed, Text, Int)],
+  date: Date = monday,
+  note: Str = "",
+) -> ExportCall<Text> {
+  slots = parts.map(((_, stylist_id, start)) => Slot { date, stylist_id, start })
+  client = clients.Choice.first_visit(clients.Details { name })
+  Server.booking.book(Seen.of(parts.map(part => part.0)), slots, client, note)
+}
+
+// A Color with Sam at 10:00, and then a Cut with Tia.
+pub fn cleos_visit(salon: Fixture, cut_start: Minute, date: Date = monday) -> ExportCall<Text> {
+  visit_of(
+    "Cleo",
+    [(salon.color, salon.sam, at(10)), (salon.cut, salon.tia, cut_start)],
+    date: date,
+  )
+}
+
+pub fn add_quick_treatment(salon: Fixture, name: Str, minutes: Int) -> Listed {
+  add_treatment(salon.owner, treatment(name, :sage, [(name, :working, minutes)]))
+}
+
+// Returns a line for each appointment, by stylist and then by time.
+pub fn day_book(salon: Fixture, date: Date = monday) -> List<Text> {
+  salon.rita.send(Server.days.plan(date)).columns.flat_map(column => column.cards.map(card => {
+    span = Span { from: card.start, to: card.start + total_minutes(card.treatment.stages) }
+    Text("{column.name} {span_text(span)} {card.client} {card.treatment.name} {card.note}".trim())
+  }))
+}
+
+pub fn chairs_taken(salon: Fixture) -> List<Text> {
+  seating = salon.rita.send(Server.days.plan(monday)).seating else panic("the desk is sent it")
+  seating.stretches.map(stretch => "{span_text(stretch.span)} {stretch.taken}")
 }
 
 // Sam cuts Dev's hair while Cleo's color develops. With Tia's client, that takes three chairs.

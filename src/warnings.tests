@@ -24,7 +24,7 @@ fn cleos_id(salon: Fixture) -> Text { copy salon.rita.send(Server.clients.sugges
 fn book_cleo_with_tia(salon: Fixture, start: Minute, date: Date = monday) {
   slot = Slot { date, stylist_id: salon.tia, start }
   _ = salon.owner.send(
-    Server.booking.book(Seen.of(salon.cut), slot, :returning(cleos_id(salon)), "")
+    Server.booking.book(Seen.of([salon.cut]), [slot], :returning(cleos_id(salon)), "")
   )
 }
 

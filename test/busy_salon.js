@@ -25,7 +25,7 @@ async function runDesk() {
     const [best] = (await call("offers/for_treatment", { id: seen.id, wish: { stylist_id: null, date } })).best_first;
     if (!best) continue;
 
-    const reply = await post("booking/book", { seen, slot: best.slot, client: { first_visit: { name: "Client" } }, note: "" });
+    const reply = await post("booking/book", { seen: [seen], slots: [best.slot], client: { first_visit: { name: "Client" } }, note: "" });
     if (reply.ok) accepted++;
     else assert.match(await reply.text(), /Choose another time/);
     menu.push(seen);

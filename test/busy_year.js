@@ -33,7 +33,7 @@ async function bookYear(team) {
   await Promise.all([1, 2, 3, 4].map(async () => {
     for (let date; (date = left.pop()); ) {
       for (const slot of team.flatMap(({ id }) => starts.map(start => ({ date, stylist_id: id, start })))) {
-        await call("booking/book", { seen, slot, client: { first_visit: { name: "Client" } }, note: "" });
+        await call("booking/book", { seen: [seen], slots: [slot], client: { first_visit: { name: "Client" } }, note: "" });
       }
     }
   }));

@@ -6,6 +6,7 @@ import widgets/dialog
 import widgets/toasts
 import ../../share/spans { Span }
 import ../../share/stages { Label, total_minutes }
+import ../../share/visit { Parts }
 import ../../share/wording { clock_text, date_text }
 import ../../src/booking
 import ../../src/clients
@@ -34,7 +35,7 @@ fn Entry.client(self) -> clients.Choice {
 }
 
 pub view BookingForm(listed: Listed, offer: Offer, edit entry: Entry, on.close) {
-  live decision = calls.deciding_on(listed)
+  live decision = calls.deciding_on<Parts<Listed>>([listed])
   live length = total_minutes(listed.treatment.stages)
   live start = clock_text(offer.slot.start)
   live span = Span { from: offer.slot.start, to: offer.slot.start + @length }
@@ -58,7 +59,7 @@ pub view BookingForm(listed: Listed, offer: Offer, edit entry: Entry, on.close) 
     note = Note.of(@entry.note) else fail calls.invalid("Keep the note to 500 characters.")
     (seen, client) = (@decision.seen, @entry.client())
     if not await confirm_unseen_overlaps(client) { return }
-    id = await Server.booking.book(seen, offer.slot, client, note)
+    id = await Server.booking.book(seen, [offer.slot], client, note)
     toasts.show("{@entry.name.trim()} is booked for {@start}.", kind: :success)
     router.push("/?date={offer.slot.date}&marked={id}")
   }
