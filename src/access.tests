@@ -7,8 +7,8 @@ import ../share/stages { coloring }
 import ../share/stylist { Stylist, usual_hours, usual_week }
 import ./account { signed_in }
 import ./fixture {
-  Fixture, add_treatment, booking_of, end_tuesdays, monday, open_salon, saturday, set_up, tuesday,
-  wednesday,
+  Fixture, add_treatment, as_seen, booking_of, end_tuesdays, monday, open_salon, saturday, set_up,
+  tuesday, visit_of, wednesday,
 }
 import ./main { play }
 import ./offers { Wish }
@@ -119,12 +119,13 @@ test "a stylist can't tell what another's notes say, or when they have time off"
 // two_worlds can't make up these calls, or try all their inputs. It does compare their replies.
 fn probe_as_sam(salon: Fixture, appointment_id: Str) {
   details = salon.rita.send(Server.appointments.one(appointment_id))
-  (seen, all_day) = (Seen.of(details.placement), Span { from: at(9), to: at(17) })
+  (seen, all_day) = (as_seen(salon, [appointment_id]), Span { from: at(9), to: at(17) })
   overlaps = Server.clients.overlapping(details.client_id, monday, all_day, none)
   expect salon.as_sam.post_call(overlaps).status() == 403
-  slot = booking.Slot { ..seen.value.slot, start: at(12) }
-  expect salon.as_sam.post_call(Server.booking.move(seen, slot)).status() == 403
+  slot = booking.Slot { ..seen.value[0].slot, start: at(12) }
+  expect salon.as_sam.post_call(Server.booking.move(seen, [slot])).status() == 403
   expect salon.as_sam.post_call(Server.booking.cancel(seen)).status() == 403
+  expect salon.as_sam.post_call(Server.booking.cancel_part(seen, appointment_id)).status() == 403
 
   for listed in salon.owner.send(Server.stylists.list()) {
     for stylist_id in [some(copy listed.id), none] {
@@ -201,14 +202,22 @@ fn set_up_stylist(owner: TestClient, user: TestClient, name: Str, account_id: St
   id = owner.send(booking_of("client-of-{name}", color, stylist_id, at(10), date: tuesday))
   placement = user.send(Server.appointments.one(id)).placement
   _ = user.send(Server.appointments.set_note(id, Edit.of("", "")))
-  owner.send(Server.booking.move(Seen.of(placement), placement.slot))
+  owner.send(Server.booking.move(Seen.of([placement]), [placement.slot]))
   client_id = owner.send(Server.appointments.one(id)).client_id else panic("the owner is sent it")
   first_visit = clients.Choice.first_visit(clients.Details { name: "guest-of-{name}" })
   for (start, client) in [(at(12), first_visit), (at(14), clients.Choice.returning(client_id))] {
     slot = booking.Slot { ..placement.slot, start }
     canceled_id = owner.send(Server.booking.book(Seen.of([color]), [slot], client, ""))
-    owner.send(Server.booking.cancel(Seen.of(booking.Placement { id: canceled_id, slot })))
+    owner.send(Server.booking.cancel(Seen.of([booking.Placement { id: canceled_id, slot }])))
   }
+
+  visit = [(color, stylist_id, Int(at(12))), (color, stylist_id, Int(at(14)))]
+  first_id = owner.send(visit_of("visitor-of-{name}", visit, date: tuesday))
+  parts = owner.send(Server.days.plan(tuesday)).columns
+    .flat_map(column => column.cards)
+    .filter(card => card.client == "visitor-of-{name}")
+    .map(card => owner.send(Server.appointments.one(card.id)).placement)
+  owner.send(Server.booking.cancel_part(Seen.of(parts), first_id))
 
   user.send(Server.time_off.add(Request {
     ..lunch_for(stylist_id),

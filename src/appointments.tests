@@ -1,4 +1,3 @@
-import calls { Seen }
 import tasks
 import test_tabs { css }
 import time { Date }
@@ -6,17 +5,13 @@ import server/scenarios { becomes_true, wait }
 import ../share/stages { coloring, haircut }
 import ../share/stylist { Stylist, usual_week }
 import ./booking { Slot }
-import ./fixture { Fixture, book_morning, booking_of, monday, open_salon, saturday, tuesday }
+import ./fixture { as_seen, book_morning, booking_of, monday, open_salon, saturday, tuesday }
 import ./main { play }
 import ./offers { first_offer }
 import ./schedule { at }
 import ./treatments
 
 with scenarios
-
-fn as_seen(salon: Fixture, id: Str) -> Seen<Placement> {
-  Seen.of(salon.rita.send(Server.appointments.one(id)).placement)
-}
 
 test "a stylist opens an appointment, reads its stages and writes a note" with test_tabs {
   play(() => {
@@ -32,9 +27,9 @@ test "a stylist opens an appointment, reads its stages and writes a note" with t
     expect salon.rita.open_tab("/").texts(css(".appointment i")) == ["6N with 20 vol"]
 
     expect not tab.is_visible("Move") and not tab.is_visible("Cancel appointment")
-    seen = as_seen(salon, id)
+    seen = as_seen(salon, [id])
     expect salon.as_sam.send(Server.booking.cancel(seen)) fails e and e.kind is :forbidden
-    expect salon.as_sam.send(Server.booking.move(seen, seen.value.slot)) fails e
+    expect salon.as_sam.send(Server.booking.move(seen, [seen.value[0].slot])) fails e
       and e.kind is :forbidden
 
     salon.rita.send(Server.booking.cancel(seen))
@@ -113,17 +108,16 @@ test "a move may overlap its own old time, and one that's refused changes nothin
     salon = open_salon(chairs: 1)
     id = salon.rita.send(booking_of("Dev", salon.cut, salon.sam, at(10)))
     _ = salon.rita.send(booking_of("Eve", salon.cut, salon.tia, at(10), date: tuesday))
-    seen = as_seen(salon, id)
-    expect salon.rita.send(Server.booking.move(seen, Slot {
-      ..seen.value.slot,
-      date: tuesday,
-    })) fails e and e.message.starts_with("Every chair is taken")
+    seen = as_seen(salon, [id])
+    expect salon.rita.send(Server.booking.move(seen, [
+      Slot { ..seen.value[0].slot, date: tuesday },
+    ])) fails e and e.message.starts_with("Every chair is taken")
 
-    salon.rita.send(Server.booking.move(seen, Slot { ..seen.value.slot, start: at(10, 10) }))
+    salon.rita.send(Server.booking.move(seen, [Slot { ..seen.value[0].slot, start: at(10, 10) }]))
 
     // The owner's screen still shows it at 10:00.
     expect salon.owner.send(Server.booking.cancel(seen)) fails e and e.code == "changed_elsewhere"
-    expect salon.owner.send(Server.booking.move(seen, seen.value.slot)) fails e
+    expect salon.owner.send(Server.booking.move(seen, [seen.value[0].slot])) fails e
       and e.code == "changed_elsewhere"
   })
 }
@@ -138,8 +132,8 @@ test "an appointment can be moved or canceled until it ends" {
     expect not salon.rita.send(Server.appointments.one(id)).may_move_or_cancel
 
     (seen, later) =
-      (as_seen(salon, id), Slot { date: monday, stylist_id: salon.sam, start: at(14) })
-    for call in [Server.booking.cancel(seen), Server.booking.move(seen, later)] {
+      (as_seen(salon, [id]), Slot { date: monday, stylist_id: salon.sam, start: at(14) })
+    for call in [Server.booking.cancel(seen), Server.booking.move(seen, [later])] {
       expect salon.rita.send(call) fails e and e.message == "That appointment has already ended."
     }
   })
@@ -148,7 +142,7 @@ test "an appointment can be moved or canceled until it ends" {
 test "a move into the past or outside the stylist's hours is refused, and changes nothing" {
   play(() => {
     salon = open_salon()
-    seen = as_seen(salon, salon.rita.send(booking_of("Dev", salon.cut, salon.sam, at(14))))
+    seen = as_seen(salon, [salon.rita.send(booking_of("Dev", salon.cut, salon.sam, at(14)))])
     tia = Stylist { name: "Tia", week: usual_week }
     _ = salon.owner.send(Server.stylists.update(salon.tia, Edit.of(tia, Stylist {
       ..tia,
@@ -156,7 +150,7 @@ test "a move into the past or outside the stylist's hours is refused, and change
     })))
 
     wait(5m)
-    slot = seen.value.slot
+    slot = seen.value[0].slot
     mistakes = [
       (Slot { ..slot, start: at(9, 4) }, "That time has already passed."),
       (Slot { ..slot, date: Date { ..monday, month: 2 } }, "That time has already passed."),
@@ -167,11 +161,11 @@ test "a move into the past or outside the stylist's hours is refused, and change
     ]
 
     for (wanted, message) in mistakes {
-      expect salon.rita.send(Server.booking.move(seen, wanted)) fails e and e.message == message
-      expect as_seen(salon, seen.value.id).value == seen.value
+      expect salon.rita.send(Server.booking.move(seen, [wanted])) fails e and e.message == message
+      expect as_seen(salon, [seen.value[0].id]).value == seen.value
     }
 
-    salon.rita.send(Server.booking.move(seen, Slot { ..slot, start: at(9, 5) }))
+    salon.rita.send(Server.booking.move(seen, [Slot { ..slot, start: at(9, 5) }]))
   })
 }
 
@@ -179,9 +173,9 @@ test "a note goes with a move, and can be edited after the appointment and the h
   play(() => {
     salon = open_salon()
     id = salon.rita.send(booking_of("Dev", salon.cut, salon.sam, at(14)))
-    seen = as_seen(salon, id)
+    seen = as_seen(salon, [id])
     _ = salon.as_sam.send(Server.appointments.set_note(id, Edit.of("", "Short")))
-    salon.rita.send(Server.booking.move(seen, Slot { ..seen.value.slot, start: at(9) }))
+    salon.rita.send(Server.booking.move(seen, [Slot { ..seen.value[0].slot, start: at(9) }]))
 
     sam = copy salon.owner.send(Server.stylists.list())[0].stylist
     _ = salon.owner.send(Server.stylists.update(salon.sam, Edit.of(sam, Stylist {
@@ -199,13 +193,12 @@ test "a note goes with a move, and can be edited after the appointment and the h
 test "if one desk moves an appointment just as another cancels it, only one is saved" {
   play(() => {
     salon = open_salon()
-    seen = as_seen(salon, salon.rita.send(booking_of("Dev", salon.cut, salon.sam, at(14))))
+    seen = as_seen(salon, [salon.rita.send(booking_of("Dev", salon.cut, salon.sam, at(14)))])
     simulate(only: [], () => {
       replies = tasks.map_index(2, i => match i {
-        0 => salon.rita.post_call(Server.booking.move(seen, Slot {
-          ..seen.value.slot,
-          date: tuesday,
-        }))
+        0 => salon.rita.post_call(Server.booking.move(seen, [
+          Slot { ..seen.value[0].slot, date: tuesday },
+        ]))
         else => salon.owner.post_call(Server.booking.cancel(seen))
       })
 

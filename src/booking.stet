@@ -42,7 +42,7 @@ export mutation book(
 
   claim if succeeds {
     date = slots[0].date
-    parts = db.day(date).appointments[(old db).day(date).appointments.size..]
+    parts = last_booked(db, date, slots.size)
     is_visit_at(parts, slots)
       and parts[0].id == result
       and parts.size == seen.value.size
@@ -55,7 +55,7 @@ export mutation book(
       and (if client is :first_visit(details) {
         access.saved_name(db, parts[0].client_id) == details.name
       })
-      and only_gains(old db, db, date, parts)
+      and differs_only_by(old db, db, removed: (date, []), added: (date, parts))
   }
 
   if seen.value.size != slots.size { fail calls.invalid("Choose a time for each treatment.") }
@@ -84,56 +84,119 @@ fn check_on_menu(db: State, listed: treatments.Listed, is_part: Bool) {
     .check_unchanged(saved, message: "{name} has just been edited. Check the times again.")
 }
 
-// If the new time is refused, nothing is saved, so the appointment keeps its old one.
-export mutation move(_: Staff, edit db: State, edit tx: Tx, seen: Seen<Placement>, slot: Slot) {
+// Moves the parts that haven't ended, each to its slot. If any is refused, nothing is saved, so
+// they all keep their old times.
+export mutation move(
+  _: Staff,
+  edit db: State,
+  edit tx: Tx,
+  seen: Seen<List<Placement>>,
+  slots: Parts<Slot>,
+) {
   claim if succeeds {
-    (old db).find_appointment(seen.value.id) is some((date, earlier))
-      and is_at(date, earlier, seen.value)
+    visit_at(old db, seen.value) is some((date, parts))
+      and is_moved(old db, db, date, unended(old db, tx.now, date, parts), slots)
+  }
+
+  parts = take_out(edit db, tx.now, seen)
+  if parts.size != slots.size {
+    fail calls.invalid("Part of that visit has just ended. Choose a time again.")
+  }
+
+  place_all(edit db, tx.now, parts, slots)
+}
+
+// Cancels the parts that haven't ended.
+export mutation cancel(_: Staff, edit db: State, edit tx: Tx, seen: Seen<List<Placement>>) {
+  claim if succeeds {
+    visit_at(old db, seen.value) is some((date, parts))
       and differs_only_by(
         old db,
         db,
-        removed: seen.value,
-        added: (
-          slot.date,
-          Appointment { ..earlier, stylist_id: slot.stylist_id, start: slot.start },
-        ),
+        removed: (date, unended(old db, tx.now, date, parts)),
+        added: (date, []),
       )
   }
 
-  booked = take_out(edit db, tx.now, seen)
-  place_all(edit db, tx.now, [booked], [slot])
+  _ = take_out(edit db, tx.now, seen)
 }
 
-export mutation cancel(_: Staff, edit db: State, edit tx: Tx, seen: Seen<Placement>) {
+export mutation cancel_part(
+  _: Staff,
+  edit db: State,
+  edit tx: Tx,
+  seen: Seen<List<Placement>>,
+  id: Text,
+) {
   claim if succeeds {
-    (old db).find_appointment(seen.value.id) is some((date, earlier))
-      and is_at(date, earlier, seen.value)
-      and differs_only_by(old db, db, removed: seen.value, added: none)
+    visit_at(old db, seen.value) is some((date, parts))
+      and parts.any(part => part.id == id)
+      and db.days.differs_only_at(old db.days, date)
+      and db.day(date).time_off == (old db).day(date).time_off
+      and db.day(date).appointments.map(unlinked)
+        == (old db).day(date).appointments.filter(booked => booked.id != id).map(unlinked)
   }
 
-  _ = take_out(edit db, tx.now, seen)
+  (date, parts) = find_unchanged(db, seen)
+  part = parts.first_where(part => part.id == id)
+    else fail calls.not_found("That appointment isn't part of that visit.")
+  if db.salon.time_at(tx.now).is_after(date, part.span()) {
+    fail calls.invalid("That appointment has already ended.")
+  }
+
+  var day = db.day(date)
+  day.remove([part])
+  day.split_after(part)
+  db.days.put(date, day)
 }
 
 pub fn find(db: State, id: Str) -> (Date, Appointment) {
   db.find_appointment(id) else fail calls.not_found("That appointment has been canceled.")
 }
 
-fn take_out(edit db: State, now: Moment, seen: Seen<Placement>) -> Appointment {
-  claim succeeds
-    == ((old db).find_appointment(seen.value.id) is some((day, earlier))
-      and is_at(day, earlier, seen.value)
-      and (old db).salon.time_at(now).minutes_gone(day) < earlier.span().to)
+// Returns the day and the parts of a visit, if all of them are still where they were seen.
+fn find_unchanged(db: State, seen: Seen<List<Placement>>) -> (Date, List<Appointment>) {
+  claim succeeds == (visit_at(db, seen.value) is not none)
+  claim if succeeds { visit_at(db, seen.value) == result }
 
-  (date, booked) = find(db, seen.value.id)
-  seen.check_unchanged(Placement(date, booked), message: "Someone has just moved that appointment.")
-  if db.salon.time_at(now).is_after(date, booked.span()) {
-    fail calls.invalid("That appointment has already ended.")
+  first = seen.value.first() else fail calls.invalid("Choose an appointment.")
+  is_visit = seen.value.size > 1
+  if is_visit and db.find_appointment(first.id) is none {
+    fail calls.not_found("The first part of that visit has been canceled.")
   }
 
+  (date, booked) = find(db, first.id)
+  day = db.day(date)
+  if day.has_repeated_id() or day.has_broken_visit() { panic("the rules keep every day in order") }
+
+  parts = day.parts_of(booked.visit_id())
+  seen.check_unchanged(
+    parts.map(part => Placement(date, part)),
+    message: if is_visit {
+      "Someone has just moved or canceled part of that visit."
+    } else {
+      "Someone has just moved that appointment."
+    },
+  )
+
+  (date, parts)
+}
+
+// Removes the parts that haven't ended, and returns them.
+fn take_out(edit db: State, now: Moment, seen: Seen<List<Placement>>) -> List<Appointment> {
+  claim succeeds
+    == (visit_at(old db, seen.value) is some((day, all))
+      and unended(old db, now, day, all).size > 0)
+
+  (date, parts) = find_unchanged(db, seen)
+  present = db.salon.time_at(now)
+  taken = parts.filter(part => not present.is_after(date, part.span()))
+  if taken.is_empty() { fail calls.invalid("That appointment has already ended.") }
+
   var day = db.day(date)
-  day.remove(booked.id)
+  day.remove(taken)
   db.days.put(date, day)
-  booked
+  taken
 }
 
 // If a part is refused, the call fails, and so the earlier ones aren't saved either.
@@ -220,13 +283,42 @@ spec fn is_visit_at(parts: [Appointment], slots: [Slot]) -> Bool {
   }
 }
 
-spec fn only_gains(before: State, after: State, date: Date, parts: [Appointment]) -> Bool {
-  every other: Date {
-    earlier = before.day(other).appointments
-    after.day(other).appointments == (if other == date { earlier + parts } else { earlier })
-      and after.day(other).time_off == before.day(other).time_off
-  }
+// Returns none unless those are the places of all of a visit's parts, in order.
+spec fn visit_at(db: State, seen: [Placement]) -> (Date, List<Appointment>)? {
+  (date, booked) = try db.find_appointment((try seen.first()).id)
+  parts = db.day(date).parts_of(booked.visit_id())
+  are_there = parts.size == seen.size and every i in 0..seen.size { is_at(date, parts[i], seen[i]) }
+  if are_there { (date, parts) } else { none }
 }
+
+spec fn unended(db: State, now: Moment, date: Date, parts: [Appointment]) -> [Appointment] {
+  parts.filter(part => db.salon.time_at(now).minutes_gone(date) < part.span().to)
+}
+
+// The parts have left `date`, and are a visit at those slots, with all else about them as it was.
+spec fn is_moved(
+  before: State,
+  after: State,
+  date: Date,
+  parts: [Appointment],
+  slots: Parts<Slot>,
+) -> Bool {
+  placed = last_booked(after, slots[0].date, slots.size)
+  is_visit_at(placed, slots)
+    and parts.size == placed.size
+    and (every i in 0..parts.size {
+      Appointment { stylist_id, start, link, .. } = placed[i]
+      placed[i] == Appointment { ..parts[i], stylist_id, start, link }
+    })
+    and differs_only_by(before, after, removed: (date, parts), added: (slots[0].date, placed))
+}
+
+spec fn last_booked(db: State, date: Date, count: Size) -> [Appointment] {
+  all = db.day(date).appointments
+  all[max(0, all.size - count)..]
+}
+
+spec fn unlinked(booked: Appointment) -> Appointment { Appointment { ..booked, link: none } }
 
 // This doesn't call shift_on, so that a mistake there isn't repeated here.
 spec fn is_within_hours(db: State, date: Date, wanted: Appointment) -> Bool {
@@ -241,24 +333,18 @@ spec fn is_within_hours(db: State, date: Date, wanted: Appointment) -> Bool {
 spec fn differs_only_by(
   before: State,
   after: State,
-  removed: Placement?,
-  added: (Date, Appointment)?,
+  removed: (Date, [Appointment]),
+  added: (Date, [Appointment]),
 ) -> Bool {
   every date: Date {
     earlier = before.day(date).appointments
-    kept = if removed is some(gone) and gone.slot.date == date {
-      without_one(earlier, gone.id)
+    kept = if date == removed.0 {
+      earlier.filter(booked => not removed.1.has(booked))
     } else {
       earlier
     }
 
-    expected = if added is some((day, booked)) and day == date { kept + [booked] } else { kept }
-    after.day(date).appointments == expected
+    after.day(date).appointments == (if date == added.0 { kept + added.1 } else { kept })
       and after.day(date).time_off == before.day(date).time_off
   }
-}
-
-spec fn without_one(appointments: [Appointment], id: Str) -> [Appointment] {
-  position = appointments.find_where(booked => booked.id == id) else return appointments
-  appointments[..position] + appointments[position + 1..]
 }

@@ -133,7 +133,7 @@ test "the refusals lead an owner to each day that's short of a chair, however fa
       crowded = salon.owner.send(Server.days.plan(date_named_in(message)))
       slot = Slot { date: crowded.date, stylist_id: salon.sam, start: at(10) }
       in_the_way = Placement { id: crowded.columns[0].cards[0].id, slot }
-      salon.owner.send(Server.booking.cancel(Seen.of(in_the_way)))
+      salon.owner.send(Server.booking.cancel(Seen.of([in_the_way])))
     }
 
     set_up(salon.owner, 1)

@@ -7,7 +7,8 @@ import ../share/stages { Treatment, coloring, haircut, total_minutes, treatment 
 import ../share/stylist { Stylist, usual_hours, usual_week }
 import ../share/wording { span_text }
 import ./account { signed_in }
-import ./booking { Slot }
+import ./appointments
+import ./booking { Placement, Slot }
 import ./clients
 import ./days
 import ./people { invited }
@@ -121,4 +122,9 @@ pub fn book_morning(salon: Fixture) {
   _ = salon.rita.send(booking_of("Dev", salon.cut, salon.sam, at(10, 30)))
   _ = salon.rita.send(booking_of("Cleo", salon.color, salon.sam, at(10)))
   _ = salon.rita.send(booking_of("Eve", salon.cut, salon.tia, at(10, 45)))
+}
+
+// The places of these appointments, which should be all the parts of a visit.
+pub fn as_seen(salon: Fixture, ids: [Text]) -> Seen<List<Placement>> {
+  Seen.of(ids.map(id => salon.rita.send(Server.appointments.one(id)).placement))
 }

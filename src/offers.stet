@@ -48,7 +48,7 @@ fn Search.run(self, db: State) -> Offers {
 
 fn Search.offers_on(self, db: State, date: Date) -> List<Offer> {
   var day = db.day(date)
-  if @moved is some(moved) { day.remove(moved.id) }
+  if @moved is some(moved) { day.remove(day.parts_of(moved.id)) }
 
   has_chair = weaving.chair_vacancies(day, db.salon.chairs)
   var found = List<(Opening, Offer)>()

@@ -7,8 +7,8 @@ import ../share/stages { Treatment, coloring, haircut, treatment }
 import ../share/stylist { Stylist }
 import ./appointments
 import ./fixture {
-  Fixture, add_treatment, booking_of, change_stylist, end_tuesdays, monday, open_salon, set_up,
-  tuesday, wednesday,
+  Fixture, add_treatment, as_seen, booking_of, change_stylist, end_tuesdays, monday, open_salon,
+  set_up, tuesday, wednesday,
 }
 import ./main { play }
 import ./offers { first_offer }
@@ -135,8 +135,10 @@ test "one that another desk rebooks while the question is open isn't canceled, a
     end_tuesdays(salon, salon.sam, at(12))
     desk = salon.rita.open_tab("/rebooking")
     desk.click(in_row("Dev", "Cancel"))
-    seen = Seen.of(salon.owner.send(Server.appointments.one(id)).placement)
-    salon.owner.send(Server.booking.move(seen, booking.Slot { ..seen.value.slot, start: at(9) }))
+    seen = as_seen(salon, [id])
+    salon.owner.send(Server.booking.move(seen, [
+      booking.Slot { ..seen.value[0].slot, start: at(9) },
+    ]))
     wait(15s)
     expect desk.count(css("dialog")) == 0
     expect desk.has_text(css("body"), "This page changed before you could")

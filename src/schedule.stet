@@ -72,6 +72,13 @@ pub fn Day.chairs_in_use(self, minute: Int) -> Int {
   @appointments.count(booked => booked.seat().has(minute))
 }
 
+pub fn Day.parts_of(self, visit_id: Str) -> List<Appointment> {
+  claim is_permutation(result, @appointments.filter(booked => booked.visit_id() == visit_id))
+  claim every i in 1..result.size { result[i - 1].start <= result[i].start }
+
+  @appointments.filter(booked => booked.visit_id() == visit_id).sorted_by(booked => booked.start)
+}
+
 // Returns the client's other appointments that share a minute with `span`, earliest first.
 pub fn Day.overlapping(self, client_id: Str, span: Span, moved_id: Text?) -> List<Appointment> {
   claim is_permutation(result, @appointments.filter(booked => {
@@ -187,22 +194,36 @@ pub fn Day.add(edit self, wanted: Appointment, chairs: Int) {
   @appointments.push(wanted)
 }
 
-pub fn Day.remove(edit self, id: Str) {
-  claim every booked in @appointments { (old @appointments).has(booked) }
-  claim every booked in old @appointments {
-    @appointments.has(booked) or (old @appointments).first_where(it => it.id == id) == booked
-  }
-
-  claim @matches_apart_from(old self, id)
-  claim if not (old self).has_repeated_id() {
-    not @has_repeated_id() and every booked in @appointments { booked.id != id }
-  }
-
+pub fn Day.remove(edit self, parts: [Appointment]) {
+  claim @appointments == (old @appointments).filter(booked => not parts.has(booked))
+  claim @time_off == old @time_off
+  claim if @has_repeated_id() { (old self).has_repeated_id() }
   claim if is_double_booked(self) { is_double_booked(old self) }
   claim every minute: Int { @chairs_in_use(minute) <= (old self).chairs_in_use(minute) }
 
-  position = @appointments.find_where(booked => booked.id == id) else return
-  _ = @appointments.remove(position)
+  @appointments.retain(booked => not parts.has(booked))
+}
+
+// Makes the parts that came after a canceled one a visit of their own, with no pause before it.
+pub fn Day.split_after(edit self, canceled: Appointment) {
+  next = @appointments.first_where(booked => {
+    booked.comes_after(canceled) and booked.seat().from == canceled.span().to
+  }) else return
+
+  @appointments = @appointments.map(booked => {
+    if not booked.comes_after(canceled) { return booked }
+    link: Link? = if booked.id == next.id {
+      none
+    } else {
+      Link { first_id: next.id, pause: booked.pause() }
+    }
+
+    Appointment { ..booked, link }
+  })
+}
+
+fn Appointment.comes_after(self, part: Appointment) -> Bool {
+  @visit_id() == part.visit_id() and @start >= part.span().to
 }
 
 pub fn Day.set_note(edit self, id: Str, note: Note) {

@@ -127,7 +127,7 @@ test "room isn't made by dropping or moving another client" {
   is_moved = each(false, true)
   broken = broken_rule(:owner, db => {
     in_the_way = db.day(monday).appointments[1]
-    edit_monday(edit db, day => day.remove(in_the_way.id))
+    edit_monday(edit db, day => day.remove([in_the_way]))
     if is_moved { db.days.put(tuesday, Day { appointments: [in_the_way] }) }
     force(edit db, appointment("tia", haircut(), at(9, 45)))
   })
@@ -175,7 +175,7 @@ test "a move doesn't leave the appointment at its old time too" {
 
 // Moves one of Monday's appointments without any of the usual checks.
 fn force_move(edit db: State, date: Date, moved: Appointment) {
-  edit_monday(edit db, day => day.remove(moved.id))
+  edit_monday(edit db, day => day.appointments.retain(booked => booked.id != moved.id))
   var day = db.day(date)
   day.appointments.push(moved)
   db.days.put(date, day)

@@ -1,17 +1,21 @@
 // Booking, moving and canceling visits, through the server's calls.
 import calls { Edit, Seen }
 import tasks
-import server/scenarios
+import time { TimeOfDay }
+import server/scenarios { wait }
+import ../share/spans { Hours, on_the_hour }
 import ../share/stages { haircut, treatment }
 import ../share/visit { Parts }
-import ./booking { Slot }
+import ./booking { Placement, Slot }
 import ./clients
+import ./days
 import ./fixture {
-  Fixture, add_quick_treatment, booking_of, chairs_taken, cleos_visit, day_book, monday, open_salon,
-  set_up, tuesday, visit_of,
+  Fixture, add_quick_treatment, as_seen, booking_of, chairs_taken, cleos_visit, day_book, monday,
+  open_salon, set_up, tuesday, visit_of,
 }
 import ./main { play }
 import ./schedule { at }
+import ./time_off { Request, lunch_for }
 import ./treatments
 
 with scenarios
@@ -125,5 +129,159 @@ test "a visit is saved once and whole, even if the server crashes or its disk fa
     _ = same_call.send(cleos_visit(salon, at(12), date: tuesday))
     expect day_book(salon, date: tuesday)
       == ["Sam 10:00–12:00 Cleo Color", "Tia 12:00–12:30 Cleo Cut"]
+  })
+}
+
+// ## Moving and canceling
+
+// Returns the ids of Cleo's appointments today, earliest first.
+pub fn cleos_ids(salon: Fixture) -> List<Text> {
+  cards = salon.rita.send(Server.days.plan(monday)).columns.flat_map(column => column.cards)
+  cards.filter(card => card.client == "Cleo").sorted_by(card => card.start).map(card => card.id)
+}
+
+fn slots_at(seen: Seen<List<Placement>>, starts: [Int]) -> List<Slot> {
+  List.filled_by(starts.size, i => Slot { ..seen.value[i].slot, start: starts[i] })
+}
+
+// A Color with Sam at 10:00, a Cut with Tia during his time off, and a Blow-dry with him at 12:40.
+pub fn three_parts(salon: Fixture) -> List<(treatments.Listed, Text, Int)> {
+  hours = Hours { from: on_the_hour(12), to: TimeOfDay { ..on_the_hour(12), minute: 40 } }
+  salon.rita.send(Server.time_off.add(Request { ..lunch_for(salon.sam), hours }))
+  [
+    (salon.color, salon.sam, at(10)),
+    (salon.cut, salon.tia, at(12)),
+    (add_quick_treatment(salon, "Blow-dry", 20), salon.sam, at(12, 40)),
+  ]
+}
+
+test "a visit moves over its own old times, or if one part is refused, stays as it was" {
+  play(() => {
+    salon = open_salon(chairs: 1)
+    _ = salon.rita.send(cleos_visit(salon, at(12, 10)))
+    _ = salon.rita.send(booking_of("Dev", salon.cut, salon.tia, at(13)))
+    (seen, booked) = (as_seen(salon, cleos_ids(salon)), day_book(salon))
+    expect salon.rita.send(Server.booking.move(seen, slots_at(seen, [
+      at(10, 45), at(12, 45),
+    ]))) fails e and e.message.starts_with("The Cut with Tia at 12:45 no longer fits.")
+    expect day_book(salon) == booked
+
+    salon.rita.send(Server.booking.move(seen, slots_at(seen, [at(10, 15), at(12, 30)])))
+    expect chairs_taken(salon) == ["10:15–13:30 1"]
+    expect day_book(salon)
+      == ["Sam 10:15–12:15 Cleo Color", "Tia 12:30–13:00 Cleo Cut", "Tia 13:00–13:30 Dev Cut"]
+  })
+}
+
+test "one part can't be moved or canceled as if it were the whole visit" {
+  play(() => {
+    salon = open_salon()
+    _ = salon.rita.send(cleos_visit(salon, at(12)))
+    for id in cleos_ids(salon) {
+      seen = as_seen(salon, [id])
+      for call in [
+        Server.booking.move(seen, slots_at(seen, [at(14)])),
+        Server.booking.cancel(seen),
+      ] {
+        expect salon.rita.send(call) fails e and e.code == "changed_elsewhere"
+      }
+    }
+  })
+}
+
+test "without its middle part a visit is two appointments, which move separately" {
+  play(() => {
+    salon = open_salon()
+    _ = salon.rita.send(visit_of("Cleo", three_parts(salon)))
+    ids = cleos_ids(salon)
+    salon.rita.send(Server.booking.cancel_part(as_seen(salon, ids), ids[1]))
+    expect day_book(salon) == ["Sam 10:00–12:00 Cleo Color", "Sam 12:40–13:00 Cleo Blow-dry"]
+    expect chairs_taken(salon) == ["10:00–12:00 1", "12:40–13:00 1"]
+
+    for (id, start) in [(ids[0], at(9)), (ids[2], at(15))] {
+      seen = as_seen(salon, [id])
+      salon.rita.send(Server.booking.move(seen, slots_at(seen, [start])))
+    }
+
+    expect day_book(salon) == ["Sam 9:00–11:00 Cleo Color", "Sam 15:00–15:20 Cleo Blow-dry"]
+  })
+}
+
+test "without its first or last part a visit has two, and the pause beside it is free" {
+  play(() => {
+    salon = open_salon()
+    _ = salon.rita.send(visit_of("Cleo", three_parts(salon)))
+    (position, chairs) = each((0, "12:00–13:00 1"), (2, "10:00–12:30 1"))
+    ids = cleos_ids(salon)
+    salon.rita.send(Server.booking.cancel_part(as_seen(salon, ids), ids[position]))
+    expect chairs_taken(salon) == [chairs]
+    salon.rita.send(Server.booking.cancel(as_seen(salon, cleos_ids(salon))))
+    expect day_book(salon) == []
+  })
+}
+
+test "a desk that hasn't seen that a part was canceled can't move or cancel any of the visit" {
+  play(() => {
+    salon = open_salon()
+    _ = salon.rita.send(visit_of("Cleo", three_parts(salon)))
+    (ids, position) = (cleos_ids(salon), each(0..3))
+    seen = as_seen(salon, ids)
+    salon.owner.send(Server.booking.cancel_part(seen, ids[position]))
+    booked = day_book(salon)
+    stale = [
+      Server.booking.move(seen, slots_at(seen, [at(13), at(15), at(15, 30)])),
+      Server.booking.cancel(seen),
+      Server.booking.cancel_part(seen, ids[(position + 1) % 3]),
+    ]
+
+    for call in stale {
+      expect salon.rita.send(call) fails e and e.message.contains("part of that visit")
+    }
+
+    expect day_book(salon) == booked
+  })
+}
+
+test "parts that have ended stay where they are, and the rest go on as a visit" {
+  play(() => {
+    salon = open_salon()
+    _ = salon.rita.send(visit_of("Cleo", three_parts(salon)))
+    ids = cleos_ids(salon)
+    seen = as_seen(salon, ids)
+    wait(3h)
+    slots = slots_at(seen, [at(13), at(15), at(15, 30)])
+    expect salon.rita.send(Server.booking.move(seen, slots)) fails e
+      and e.message == "Part of that visit has just ended. Choose a time again."
+    expect salon.rita.send(Server.booking.cancel_part(seen, ids[0])) fails e
+      and e.message == "That appointment has already ended."
+
+    salon.rita.send(Server.booking.move(seen, slots[1..]))
+    expect chairs_taken(salon) == ["10:00–12:00 1", "15:00–15:50 1"]
+    wait(3h + 30m)
+    salon.rita.send(Server.booking.cancel(as_seen(salon, ids[1..])))
+    expect day_book(salon) == ["Sam 10:00–12:00 Cleo Color", "Tia 15:00–15:30 Cleo Cut"]
+  })
+}
+
+test "if one desk moves a visit just as another cancels a part, only one is saved" {
+  play(() => {
+    salon = open_salon()
+    _ = salon.rita.send(cleos_visit(salon, at(12)))
+    ids = cleos_ids(salon)
+    seen = as_seen(salon, ids)
+    simulate(only: [], () => {
+      replies = tasks.map_index(2, i => match i {
+        0 => salon.rita.post_call(Server.booking.move(seen, slots_at(seen, [at(13), at(15)])))
+        else => salon.owner.post_call(Server.booking.cancel_part(seen, ids[1]))
+      })
+
+      expect replies.count(reply => reply.status() == 200) == 1
+      expect day_book(salon).join(", ")
+        == if replies[0].status() == 200 {
+          "Sam 13:00–15:00 Cleo Color, Tia 15:00–15:30 Cleo Cut"
+        } else {
+          "Sam 10:00–12:00 Cleo Color"
+        }
+    })
   })
 }

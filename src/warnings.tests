@@ -8,7 +8,7 @@ import ./appointments
 import ./booking { Slot }
 import ./clients
 import ./days
-import ./fixture { Fixture, booking_of, change_stylist, monday, open_salon, tuesday }
+import ./fixture { Fixture, as_seen, booking_of, change_stylist, monday, open_salon, tuesday }
 import ./main { play }
 import ./schedule { at }
 
@@ -230,8 +230,8 @@ test "an appointment that another desk has just moved is left there, until it's 
 
     if is_move { tab.visit("/move/{id}?stylist={salon.tia}") }
     if is_already_asked { tab.click(opener) }
-    seen = Seen.of(salon.owner.send(Server.appointments.one(id)).placement)
-    salon.owner.send(Server.booking.move(seen, Slot { ..seen.value.slot, start: at(14) }))
+    seen = as_seen(salon, [id])
+    salon.owner.send(Server.booking.move(seen, [Slot { ..seen.value[0].slot, start: at(14) }]))
     wait(each(0s, 15s))
     if not is_already_asked { tab.click(opener) }
     tab.click(accept)

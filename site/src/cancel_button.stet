@@ -4,7 +4,7 @@ import ../../src/booking { Placement }
 import ./warnings
 
 pub view CancelButton(placement: Placement, client: Str, on.done, children: view(), ...button) {
-  live decision = calls.deciding_on(placement)
+  live decision = calls.deciding_on<List<Placement>>([placement])
 
   fn cancel() {
     seen = @decision.seen  // Looking for warnings can bring a change that nobody has seen.

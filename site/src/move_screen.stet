@@ -5,7 +5,7 @@ import time { Date }
 import ../../share/spans { PartOfDay }
 import ../../share/wording { clock_text, date_text }
 import ../../src/appointments { Details }
-import ../../src/booking { Slot }
+import ../../src/booking { Placement, Slot }
 import ../../src/clients
 import ../../src/days { Card }
 import ../../src/offers { Offer, Wish }
@@ -24,7 +24,7 @@ view MoveScreen(
   live plan = await Server.days.plan(@date)
   live found =
     Server.offers.for_move(id, Wish { stylist_id: @stylist, date: @plan.date, part: @part })
-  live decision = calls.deciding_on(@details.placement)
+  live decision = calls.deciding_on<List<Placement>>([@details.placement])
   live card = @details.card
 
   fn warning_for(slot: Slot) -> Text {
@@ -39,7 +39,7 @@ view MoveScreen(
     seen = @decision.seen  // Looking for warnings can bring a change that nobody has seen.
     question = "Move {@card.client} to {slot_text(offer.slot, offer.stylist)}?"
     if await warnings.confirm(question, () => await warning_for(offer.slot), "Move it") {
-      await Server.booking.move(seen, offer.slot)
+      await Server.booking.move(seen, [offer.slot])
       router.push("/?date={offer.slot.date}&marked={id}")
     }
   }
