@@ -129,8 +129,9 @@ fn probe_as_sam(salon: Fixture, appointment_id: Str) {
 
   for listed in salon.owner.send(Server.stylists.list()) {
     for stylist_id in [some(copy listed.id), none] {
-      wish = Wish { stylist_id, date: monday }
-      expect salon.as_sam.post_call(Server.offers.for_treatment(salon.cut.id, wish)).status() == 403
+      wish = Wish { stylist_ids: [stylist_id], date: monday }
+      expect salon.as_sam.post_call(Server.offers.for_treatment([salon.cut.id], wish)).status()
+        == 403
       expect salon.as_sam.post_call(Server.offers.for_move(appointment_id, wish)).status() == 403
     }
 

@@ -1,37 +1,61 @@
 // The starting times that a receptionist is offered.
 import time { Date }
 import server/backend { Now, Staff }
-import ../share/spans { PartOfDay, SalonTime }
-import ../share/stages { Stage }
-import ./booking { Placement, Slot }
+import ../share/spans { PartOfDay, SalonTime, Span }
+import ../share/stages { Treatment, total_minutes }
+import ../share/visit { Parts }
+import ./booking { Slot }
+import ./schedule { Appointment }
 import ./state { State }
 import ./stylists
 import ./treatments
-import ./weaving { Opening, Workday }
+import ./weaving { Opening, Step, Wanted, Workday }
 
 const days_to_look_ahead = 28
 
-// With no stylist, any will do.
-pub data Wish { stylist_id: Text?, date: Date, part: PartOfDay = :any_time }
+// The stylists go with the parts, in order. For a part that has none, any will do.
+pub data Wish { stylist_ids: List<Text?>, date: Date, part: PartOfDay = :any_time }
 
-pub data Offer { slot: Slot, stylist: Text, added_idle: Int, woven_minutes: Int }
+pub data OfferedPart { slot: Slot, span: Span, treatment: Text, stylist: Text }
+
+pub data Offer { parts: Parts<OfferedPart>, added_idle: Int, woven_minutes: Int }
 
 // If nothing fits, `next_date` is the first day in the next four weeks on which something does.
 pub data Offers { best_first: List<Offer>, next_date: Date? = none }
 
-// An appointment that's being moved doesn't get in its own way, and isn't offered its own slot.
-data Search { wish: Wish, stages: List<Stage>, present: SalonTime, moved: Placement? = none }
-
-export query for_treatment(_: Staff, db: State, now: Now, id: Text, wish: Wish) -> Offers {
-  stages = treatments.find(db, id).treatment.stages
-  Search { wish, stages, present: db.salon.time_at(now) }.run(db)
+// Parts that are being moved don't get in their own way, and aren't offered their own slots.
+data Search {
+  wish: Wish,
+  treatments: List<Treatment>,
+  present: SalonTime,
+  moved: (Date, List<Appointment>)? = none,
 }
 
+export query for_treatment(_: Staff, db: State, now: Now, ids: Parts<Text>, wish: Wish) -> Offers {
+  chosen = ids.map(id => treatments.find(db, id).treatment)
+  Search { wish, treatments: chosen, present: db.salon.time_at(now) }.run(db)
+}
+
+// The wish's stylists go with all of the visit's parts, so that they stay right as parts end.
 export query for_move(_: Staff, db: State, now: Now, id: Text, wish: Wish) -> Offers {
-  (date, booked) = booking.find(db, id)
-  stages = booked.treatment.stages
-  Search { wish, stages, present: db.salon.time_at(now), moved: Placement(date, booked) }.run(db)
+  ((date, booked), present) = (booking.find(db, id), db.salon.time_at(now))
+  var parts = List<Appointment>(), stylist_ids = List<Text?>()
+  for i, part in db.day(date).parts_of(booked.visit_id()) {
+    if present.is_after(date, part.span()) { continue }
+    parts.push(part)
+    stylist_ids.push(wish.stylist_for(i))
+  }
+
+  if parts.is_empty() { return Offers { best_first: [] } }
+  Search {
+    wish: Wish { ..wish, stylist_ids },
+    treatments: parts.map(part => part.treatment),
+    present,
+    moved: (date, parts),
+  }.run(db)
 }
+
+fn Wish.stylist_for(self, position: Int) -> Text? { try @stylist_ids.get(position) }
 
 fn Search.run(self, db: State) -> Offers {
   best_first = @offers_on(db, @wish.date)
@@ -47,29 +71,40 @@ fn Search.run(self, db: State) -> Offers {
 }
 
 fn Search.offers_on(self, db: State, date: Date) -> List<Offer> {
-  var day = db.day(date)
-  if @moved is some(moved) { day.remove(day.parts_of(moved.id)) }
-
-  has_chair = weaving.chair_vacancies(day, db.salon.chairs)
-  var found = List<(Opening, Offer)>()
-  for listed in stylists.by_name(db) {
-    if @wish.stylist_id is some(id) and id != listed.id { continue }
-    shift = listed.stylist.shift_on(date) else continue
-    workday = Workday(day, listed.id, has_chair, @present.minutes_gone(date))
-    for opening in workday.openings(shift, @stages) {
-      if @wish.part.has(opening.start) { found.push((opening, offer(opening, listed, date))) }
-    }
+  var day = db.day(date), own_steps = List<Step>()
+  if @moved is some((old_date, parts)) and old_date == date {
+    day.remove(parts)
+    own_steps = parts.map(part => Step { stylist_id: part.stylist_id, start: part.start })
   }
 
-  found.retain(((_, offered)) => offered.slot != @moved?.slot)
-  found.sorted_by(((opening, _)) => opening.rank()).map(((_, offered)) => offered)
+  wanted = List.filled_by(@treatments.size, i => Wanted {
+    stages: @treatments[i].stages,
+    stylist_id: @wish.stylist_for(i),
+  })
+
+  var team = List<Workday>(), names = Map<Text, Text>()
+  for listed in stylists.by_name(db) {
+    if not wanted.any(part => part.stylist_id is none or part.stylist_id == listed.id) { continue }
+    shift = listed.stylist.shift_on(date) else continue
+    team.push(Workday(day, listed.id, shift, @present.minutes_gone(date)))
+    names[listed.id] = listed.stylist.name
+  }
+
+  vacancies = weaving.chair_vacancies(day, db.salon.chairs)
+  weaving.openings(team, vacancies, wanted, @wish.part, own_steps)
+    .map(opening => @offer(opening, date, names))
 }
 
-fn offer(opening: Opening, listed: stylists.Listed, date: Date) -> Offer {
-  Offer {
-    slot: Slot { date, stylist_id: listed.id, start: opening.start },
-    stylist: listed.stylist.name,
-    added_idle: opening.added_idle,
-    woven_minutes: opening.woven_minutes,
-  }
+fn Search.offer(self, opening: Opening, date: Date, names: Map<Text, Text>) -> Offer {
+  parts = List.filled_by(opening.steps.size, i => {
+    (Step { stylist_id, start }, treatment) = (opening.steps[i], @treatments[i])
+    OfferedPart {
+      slot: Slot { date, stylist_id, start },
+      span: Span { from: start, to: start + total_minutes(treatment.stages) },
+      treatment: treatment.name,
+      stylist: names[stylist_id],
+    }
+  })
+
+  Offer { parts, added_idle: opening.score.added_idle, woven_minutes: opening.score.woven_minutes }
 }

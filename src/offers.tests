@@ -2,11 +2,15 @@ import calls { Edit }
 import test_tabs { BrowserTab, css }
 import server/scenarios { TestClient, wait }
 import ../share/stages { coloring, haircut, treatment }
+import ../share/wording { clock_text }
 import ./days
-import ./fixture { add_treatment, booking_of, monday, open_salon }
+import ./fixture {
+  Fixture, add_quick_treatment, add_treatment, booking_of, cleos_visit, monday, open_salon,
+}
 import ./main { play }
 import ./schedule { at }
 import ./time_off { Request, lunch_for }
+import ./visits { three_parts }
 
 with scenarios, test_tabs
 
@@ -159,8 +163,9 @@ test "the next day with room is looked for in exactly four weeks, after the long
     }))
 
     for (day, expected) in [(4, none), (5, some(Date { year: 2027, month: 5, day: 3 }))] {
-      wish = Wish { stylist_id: salon.sam, date: Date { year: 2027, month: 4, day } }
-      expect salon.rita.send(Server.offers.for_treatment(salon.cut.id, wish)).next_date == expected
+      wish = Wish { stylist_ids: [salon.sam], date: Date { year: 2027, month: 4, day } }
+      expect salon.rita.send(Server.offers.for_treatment([salon.cut.id], wish)).next_date
+        == expected
     }
   })
 }
@@ -170,12 +175,98 @@ test "the calendar's last day can be booked, and the search for room stops there
     salon = open_salon()
     date = Date { year: 9999, month: 12, day: 31 }
     _ = salon.rita.send(booking_of("Dev", salon.cut, salon.sam, at(9), date: date))
-    wish = Wish { stylist_id: salon.sam, date }
-    expect salon.rita.send(Server.offers.for_treatment(salon.cut.id, wish)).best_first[0].slot.start
-      == at(9, 30)
-    expect salon.rita.send(Server.offers.for_treatment(salon.cut.id, Wish {
+    wish = Wish { stylist_ids: [salon.sam], date }
+    expect salon.rita.send(
+      Server.offers.for_treatment([salon.cut.id], wish)
+    ).best_first[0].parts[0].slot.start == at(9, 30)
+    expect salon.rita.send(Server.offers.for_treatment([salon.cut.id], Wish {
       ..wish,
       part: :evening,
     })) == Offers { best_first: [] }
+  })
+}
+
+// ## Visits
+
+fn lines(found: Offers) -> List<Text> {
+  found.best_first.map(offer => {
+    offer.parts.map(part => "{clock_text(part.slot.start)} {part.stylist}").join(", ")
+  })
+}
+
+fn offered(salon: Fixture, parts: [(Text, Text?)], part: PartOfDay = :any_time) -> List<Text> {
+  wish = Wish { stylist_ids: parts.map(it => it.1), date: monday, part }
+  lines(salon.rita.send(Server.offers.for_treatment(parts.map(it => it.0), wish)))
+}
+
+fn color_and_cut(salon: Fixture, part: PartOfDay = :any_time) -> List<Text> {
+  offered(salon, [(salon.color.id, salon.sam), (salon.cut.id, salon.tia)], part: part)
+}
+
+test "on an empty day a visit is offered once at each start, with no pause and the fewest stylists" {
+  play(() => {
+    salon = open_salon()
+    expect color_and_cut(salon) == List.filled_by(
+      67,
+      i => "{clock_text(at(9) + i * 5)} Sam, {clock_text(at(11) + i * 5)} Tia",
+    )
+    anyone = offered(salon, [(salon.color.id, none), (salon.cut.id, none)])
+    expect anyone.size == 67 and anyone[0] == "9:00 Sam, 11:00 Sam"
+    expect color_and_cut(salon, part: :morning).last() == "11:55 Sam, 13:55 Tia"
+  })
+}
+
+test "a visit pauses to leave less idle time, but no longer than it has to" {
+  play(() => {
+    salon = open_salon()
+    _ = salon.rita.send(booking_of("Dev", salon.cut, salon.tia, at(11, 40)))
+    found = color_and_cut(salon)
+    expect found[..8] == [
+      "9:10 Sam, 11:10 Tia", "10:10 Sam, 12:10 Tia", "9:05 Sam, 11:10 Tia", "10:05 Sam, 12:10 Tia",
+      "9:00 Sam, 11:10 Tia", "10:00 Sam, 12:10 Tia", "9:55 Sam, 12:10 Tia", "10:15 Sam, 12:15 Tia",
+    ]
+
+    for start in at(9, 15)..=at(9, 50) {
+      expect not found.any(line => line.starts_with(clock_text(start)))
+    }
+  })
+}
+
+test "neither a pause nor a treatment is offered the last chair while the other has it" {
+  play(() => {
+    salon = open_salon()
+    trim = add_quick_treatment(salon, "Trim", 5)
+    _ = salon.rita.send(booking_of("Dev", salon.cut, salon.tia, at(11, 40)))
+    if each(true, false) {
+      _ = salon.rita.send(cleos_visit(salon, at(12, 10)))
+      found = offered(salon, [(trim.id, salon.sam)])
+      expect ["12:00 Sam", "12:05 Sam", "12:10 Sam"].map(line => found.has(line))
+        == [false, false, true]
+    } else {
+      _ = salon.rita.send(booking_of("Eve", trim, salon.sam, at(12)))
+      expect not color_and_cut(salon).any(line => line.starts_with("10:00"))
+    }
+  })
+}
+
+test "a client pauses until their stylist is back from time off" {
+  play(() => {
+    salon = open_salon()
+    parts = three_parts(salon).map(((listed, stylist_id, _)) => (listed.id, some(copy stylist_id)))
+    expect offered(salon, parts).has("10:00 Sam, 12:00 Tia, 12:40 Sam")
+  })
+}
+
+test "a visit that's being moved isn't in its own way, and isn't offered its present arrangement" {
+  play(() => {
+    salon = open_salon(chairs: 1)
+    id = salon.rita.send(cleos_visit(salon, at(12)))
+    wish = Wish { stylist_ids: [salon.sam, salon.tia], date: monday }
+    found = lines(salon.rita.send(Server.offers.for_move(id, wish)))
+    expect found.size == 67 and found[12] == "10:05 Sam, 12:05 Tia"
+    expect found.last() == "10:00 Sam, 12:05 Tia"
+
+    saturday = Wish { ..wish, date: Date { ..monday, day: 6 } }
+    expect salon.rita.send(Server.offers.for_move(id, saturday)).next_date == monday.plus_days(7)
   })
 }

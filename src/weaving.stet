@@ -1,106 +1,295 @@
-// Finds where a treatment fits into a stylist's day, and how well. This only proposes times, and
-// schedule.stet decides when one is booked.
-import ../share/spans { Minute, Span, minutes_in_day }
+// Finds where a treatment or a visit fits into the stylists' days, and how well. This only proposes
+// times, and schedule.stet decides when one is booked.
+import ../share/spans { Minute, PartOfDay, Span, minutes_in_day }
 import ../share/stages { Stage, total_minutes, working_spans }
+import ../share/visit { pauses }
 import ./schedule { Day }
 
 const round_minutes = 5
 
-pub data Opening {
-  start: Minute,
-  added_idle: Int,     // This is negative if it fills time that was idle.
-  woven_minutes: Int,  // How much of its work is done while another of the stylist's clients waits.
-  touches_work: Bool,
+// A part that's looking for a time. With no stylist, any will do.
+pub data Wanted { stages: List<Stage>, stylist_id: Text? }
+
+// When a part starts, and with whom.
+pub data Step { stylist_id: Text, start: Minute }
+
+pub data Score {
+  added_idle: Int = 0,  // This is negative if it fills time that was idle.
+  paused_minutes: Int = 0,
+  stylist_count: Int = 0,
+  woven_minutes: Int = 0,  // How much of its work is done while the stylist's other clients wait.
+  touches_work: Bool = false,
 }
 
-// The best opening sorts first.
-pub fn Opening.rank(self) -> (Int, Int, Bool, Int) {
-  (@added_idle, -@woven_minutes, not @touches_work, @start)
+// The best score sorts first.
+fn Score.rank(self) -> (Int, Int, Int, Int, Bool) {
+  (@added_idle, @paused_minutes, @stylist_count, -@woven_minutes, not @touches_work)
 }
+
+pub data Opening { steps: List<Step>, score: Score }
+
+// Returns the openings that are worth offering, best first, none of which has the steps `skipped`.
+// The team has to be in the order of their names.
+pub fn openings(
+  team: [Workday],
+  vacancies: Tally,
+  parts: [Wanted],
+  starting: PartOfDay,
+  skipped: [Step],
+) -> List<Opening> {
+  // One treatment is offered with each stylist, but a visit only in its best arrangement.
+  var found = List<Opening>()
+  for group in team.chunks(if parts.size == 1 { 1 } else { max(team.size, 1) }) {
+    found.append(Weave(group, vacancies, parts, skipped).openings(starting))
+  }
+
+  found.sorted_by(opening => (opening.score.rank(), opening.steps[0].start))
+}
+
+// Says at once how many of a span's minutes are of some kind.
+pub type Tally { counts_before: List<Int> }
+
+fn Tally.new(is_counted: fn(Int) -> Bool) -> Tally {
+  var counts_before: List<Int> = [0]
+  for minute in 0..minutes_in_day {
+    counts_before.push(counts_before[minute] + if is_counted(minute) { 1 } else { 0 })
+  }
+
+  Tally { counts_before }
+}
+
+fn Tally.count(self, span: Span) -> Int { @counts_before[span.to] - @counts_before[span.from] }
+
+fn Tally.covers(self, span: Span) -> Bool {
+  span.to <= minutes_in_day and @count(span) == span.size()
+}
+
+// The minutes in which a chair is free. This is slow, and the same for every stylist.
+pub fn chair_vacancies(day: Day, chairs: Int) -> Tally {
+  Tally(minute => day.chairs_in_use(minute) < chairs)
+}
+
+// ## One stylist's day
 
 // What a stylist is doing in one minute.
 type Activity = free | client_waiting | working | away
 
 // A stylist's day, minute by minute. The minutes before `present` are over.
-pub type Workday { activities: List<Activity>, has_chair: List<Bool>, present: Int }
-
-// Says for each minute whether a chair is free. This is slow, and the same for every stylist.
-pub fn chair_vacancies(day: Day, chairs: Int) -> List<Bool> {
-  List.filled_by(minutes_in_day, minute => day.chairs_in_use(minute) < chairs)
+pub type Workday {
+  stylist_id: Text,
+  shift: Span,
+  present: Int,
+  activities: List<Activity>,
+  spare: Tally,
+  waited: Tally,
+  worked: Span,  // From their first work to their last. On an empty day, it runs backward.
 }
 
-pub fn Workday.new(day: Day, stylist_id: Str, has_chair: [Bool], present: Int) -> Workday {
-  var workday = Workday {
-    activities: List.filled(minutes_in_day, Activity.free),
-    has_chair,
-    present,
-  }
-
+pub fn Workday.new(day: Day, stylist_id: Str, shift: Span, present: Int) -> Workday {
   // Each kind of activity is written over the ones before it.
+  var activities = List.filled(minutes_in_day, Activity.free)
   own = day.appointments.filter(booked => booked.stylist_id == stylist_id)
-  for booked in own { workday.mark(booked.span(), :client_waiting) }
+  for booked in own { mark(edit activities, booked.span(), :client_waiting) }
   for off in day.time_off.filter(off => off.stylist_id == stylist_id) {
-    workday.mark(off.span, :away)
+    mark(edit activities, off.span, :away)
   }
 
-  for work in own.flat_map(booked => booked.work()) { workday.mark(work, :working) }
-  workday
+  for work in own.flat_map(booked => booked.work()) { mark(edit activities, work, :working) }
+  spare = Tally(minute => activities[minute] is :free | :client_waiting)
+  waited = Tally(minute => activities[minute] is :client_waiting)
+  worked = Span {
+    from: activities.find(:working) else minutes_in_day,
+    to: (activities.find_last_where(activity => activity is :working) else -1) + 1,
+  }
+
+  Workday { stylist_id, shift, present, activities, spare, waited, worked }
 }
 
-fn Workday.mark(edit self, span: Span, activity: Activity) {
-  for minute in span.from..span.to { @activities[minute] = activity }
+fn mark(edit activities: [Activity], span: Span, activity: Activity) {
+  for minute in span.from..span.to { activities[minute] = activity }
 }
 
-// Returns the starts that are worth offering, earliest first. Besides the round ones, those are the
-// two ends of each stretch that fits, so that no gap is missed or left with a sliver.
-pub fn Workday.openings(self, shift: Span, stages: [Stage]) -> List<Opening> {
-  idle = @idle_minutes([])
-  var found = List<Opening>()
-  for start in max(shift.from, @present)..shift.to {
-    if not @fits(shift, stages, start) { continue }
-    is_round = start % round_minutes == 0
-    if not is_round and @fits(shift, stages, start - 1) and @fits(shift, stages, start + 1) {
-      continue
+// Counts the spare minutes from now on, up to `to`.
+fn Workday.spare_between(self, from: Int, to: Int) -> Int {
+  first = max(from, @present)
+  if first < to { @spare.count(Span { from: first, to }) } else { 0 }
+}
+
+fn Workday.is_working(self, minute: Int) -> Bool { @activities.get(minute) is some(:working) }
+
+// How a part suits one stylist at one time, if it's their only part of the visit.
+data Fit {
+  stylist: Int,  // Their position in the team.
+  work_minutes: Int,
+  work_end: Int,
+  added_idle: Int,
+  woven_minutes: Int,
+  touches_work: Bool,
+}
+
+// Returns none unless the stylist can do this work, for a client who is there for `span`.
+fn Workday.fit(self, stylist: Int, span: Span, work: [Span]) -> Fit? {
+  if span.within(@shift) != span or not work.all(stage => @spare.covers(stage)) { return none }
+
+  (work_minutes, work_end) = (work.sum(stage => stage.size()), work[work.size - 1].to)
+  idle = @spare_between(min(@worked.from, work[0].from), max(@worked.to, work_end)) - work_minutes
+  Fit {
+    stylist,
+    work_minutes,
+    work_end,
+    added_idle: idle - @spare_between(@worked.from, @worked.to),
+    woven_minutes: work.sum(stage => @waited.count(stage)),
+    touches_work: work.any(stage => @is_working(stage.from - 1) or @is_working(stage.to)),
+  }
+}
+
+// A part that follows another of this stylist's can only make their day end later.
+fn Workday.idle_added_after(self, earlier: Fit, later: Fit) -> Int {
+  @spare_between(max(@worked.to, earlier.work_end), later.work_end) - later.work_minutes
+}
+
+// ## The whole visit
+
+// `fits` has, for each part and each start, the stylists who could do it then.
+type Weave {
+  team: [Workday],
+  vacancies: Tally,
+  lengths: List<Int>,
+  fits: List<List<List<Fit>>>,
+  skipped: [Step],
+}
+
+fn Weave.new(team: [Workday], vacancies: Tally, parts: [Wanted], skipped: [Step]) -> Weave {
+  lengths = parts.map(part => total_minutes(part.stages))
+  Weave { team, vacancies, lengths, fits: parts.map(part => fits_of(team, part)), skipped }
+}
+
+fn fits_of(team: [Workday], part: Wanted) -> List<List<Fit>> {
+  var fits = List.filled(minutes_in_day, List<Fit>())
+  (length, first_work) = (total_minutes(part.stages), working_spans(0, part.stages))
+  var work = copy first_work
+  for stylist, workday in team {
+    if part.stylist_id is some(id) and id != workday.stylist_id { continue }
+    for start in workday.shift.from..workday.shift.to {
+      for i, stage in first_work {
+        work[i] = Span { from: start + stage.from, to: start + stage.to }
+      }
+
+      if workday.fit(stylist, Span { from: start, to: start + length }, work) is some(fit) {
+        fits[start].push(fit)
+      }
     }
+  }
 
-    work = working_spans(start, stages)
-    found.push(Opening {
-      start,
-      added_idle: @idle_minutes(work) - idle,
-      woven_minutes: work.sum(span => @count(span, :client_waiting)),
-      touches_work: work.any(span => @is_working(span.from - 1) or @is_working(span.to)),
-    })
+  fits
+}
+
+// Besides the round starts, this returns the two ends of each stretch that fits, so that no gap is
+// missed or left with a sliver.
+fn Weave.openings(self, starting: PartOfDay) -> List<Opening> {
+  present = @team[0].present
+  var found = List<Opening>()
+  for start in present..minutes_in_day {
+    if not starting.has(start) or not @fits_at(start) { continue }
+    if start % round_minutes != 0 and @fits_at(start - 1) and @fits_at(start + 1) { continue }
+    if @best_at(start) is some(opening) { found.push(opening) }
   }
 
   found
 }
 
-fn Workday.fits(self, shift: Span, stages: [Stage], start: Int) -> Bool {
-  end = start + total_minutes(stages)
-  shift.from <= start
-    and end <= shift.to
-    and not @has_chair[start..end].has(false)
-    and working_spans(start, stages).all(work => @spare_minutes(work) == work.size())
+fn Weave.fits_at(self, start: Int) -> Bool { not @timings(0, start).is_empty() }
+
+// Returns the ways to start the parts from this one on, earliest first, in which each has some
+// stylist and the client has a chair throughout.
+// allow(may-not-terminate): each call is for the next part, up to the last.
+fn Weave.timings(self, part: Int, start: Int) -> List<List<Int>> {
+  end = start + @lengths[part]
+  if not @vacancies.covers(Span { from: start, to: end }) or @fits[part][start].is_empty() {
+    return []
+  }
+
+  if part == @lengths.size - 1 { return [[start]] }
+
+  var found = List<List<Int>>()
+  for pause in pauses {
+    if not @vacancies.covers(Span { from: end, to: end + pause }) { break }
+    for rest in @timings(part + 1, end + pause) { found.push([start] + rest) }
+  }
+
+  found
 }
 
-// Counts the spare minutes, from now on, between the stylist's first work and their last. The added
-// work has to fit, so that all of it is in spare minutes.
-fn Workday.idle_minutes(self, added: [Span]) -> Int {
-  var first = @activities.find(:working) else minutes_in_day
-  var end = (@activities.find_last_where(activity => activity is :working) else -1) + 1
-  for work in added { (first, end) = (min(first, work.from), max(end, work.to)) }
+// Arrangements are tried by their times and then their stylists' names, and the first wins a tie.
+fn Weave.best_at(self, start: Int) -> Opening? {
+  var best: Opening? = none, chosen = List<Fit>()
+  last = @lengths.size - 1
+  for starts in @timings(0, start) {
+    paused_minutes = starts[last] - start - @lengths[..last].sum()
+    best_last = @fits[last][starts[last]].min_by(fit => fit.added_idle)
+      else panic("a timing has a stylist for each part")
+    @try_stylists(starts, best_last, edit chosen, Score { paused_minutes }, edit best)
+  }
 
-  remaining = Span { from: max(first, @present), to: end }
-  if remaining.size() <= 0 { return 0 }
-  @spare_minutes(remaining) - added.sum(work => work.size())
+  best
 }
 
-fn Workday.spare_minutes(self, span: Span) -> Int {
-  @count(span, :free) + @count(span, :client_waiting)
+// Tries everyone for each part after those that are `chosen`, which have the score `so_far`.
+// allow(may-not-terminate): each call is for the next part, up to the last.
+fn Weave.try_stylists(
+  self,
+  starts: [Int],
+  best_last: Fit,
+  edit chosen: List<Fit>,
+  so_far: Score,
+  edit best: Opening?,
+) {
+  part = chosen.size
+  is_last = part == starts.size - 1
+  if is_last and best is some(rival) and not @could_match(rival.score, so_far, chosen, best_last) {
+    return
+  }
+
+  for fit in @fits[part][starts[part]] {
+    score = @score_with(so_far, chosen, fit)
+    if is_last and best is some(rival) and rival.score.rank() <= score.rank() { continue }
+
+    chosen.push(fit)
+    if is_last {
+      steps = List.filled_by(starts.size, i => Step {
+        stylist_id: @team[chosen[i].stylist].stylist_id,
+        start: starts[i],
+      })
+
+      if steps != @skipped { best = Opening { steps, score } }
+    } else {
+      @try_stylists(starts, best_last, edit chosen, score, edit best)
+    }
+
+    chosen.truncate(part)
+  }
 }
 
-fn Workday.count(self, span: Span, wanted: Activity) -> Int {
-  @activities[span.from..span.to].count(activity => activity == wanted)
+// This saves trying everyone for the last part. A further stylist adds at least as much idle time
+// as `best_last` does, and the part's work is at the same time whoever does it.
+fn Weave.could_match(self, rival: Score, so_far: Score, chosen: [Fit], best_last: Fit) -> Bool {
+  to_match = (rival.added_idle - so_far.added_idle, rival.paused_minutes, rival.stylist_count)
+  (paused, count) = (so_far.paused_minutes, so_far.stylist_count)
+  (best_last.added_idle, paused, count + 1) <= to_match or chosen.any(earlier => {
+    (@team[earlier.stylist].idle_added_after(earlier, best_last), paused, count) <= to_match
+  })
 }
 
-fn Workday.is_working(self, minute: Int) -> Bool { @activities.get(minute) is some(:working) }
+fn Weave.score_with(self, so_far: Score, chosen: [Fit], fit: Fit) -> Score {
+  var score = so_far
+  if chosen.last_where(other => other.stylist == fit.stylist) is some(earlier) {
+    score.added_idle += @team[fit.stylist].idle_added_after(earlier, fit)
+  } else {
+    score.added_idle += fit.added_idle
+    score.stylist_count += 1
+  }
+
+  score.woven_minutes += fit.woven_minutes
+  score.touches_work = score.touches_work or fit.touches_work
+  score
+}

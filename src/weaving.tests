@@ -1,14 +1,31 @@
 import random
 import ../share/stages { StageKind, Treatment, coloring, haircut, treatment }
-import ./schedule { TimeOff, appointment, at, day_with_color, lunch }
+import ./schedule { Appointment, Link, TimeOff, appointment, at, day_with_color, lunch }
 
 const shift = Span { from: 9 * 60, to: 17 * 60 }
 
+fn sams_openings(
+  day: Day,
+  wanted: Treatment,
+  hours: Span,
+  chairs: Int,
+  present: Int,
+) -> List<Opening> {
+  part = Wanted { stages: wanted.stages, stylist_id: "sam" }
+  openings(
+    [Workday(day, "sam", hours, present)],
+    chair_vacancies(day, chairs),
+    [part],
+    :any_time,
+    [],
+  )
+}
+
+fn start_of(opening: Opening) -> Int { opening.steps[0].start }
+
 // Returns the start and the added idle time of each of Sam's openings, best first.
 fn ranked(day: Day, wanted: Treatment, chairs: Int = 2, present: Int = 0) -> List<(Int, Int)> {
-  openings =
-    Workday(day, "sam", chair_vacancies(day, chairs), present).openings(shift, wanted.stages)
-  openings.sorted_by(it => it.rank()).map(it => (Int(it.start), it.added_idle))
+  sams_openings(day, wanted, shift, chairs, present).map(it => (start_of(it), it.score.added_idle))
 }
 
 test "a cut is first offered while color develops, and then straight after it" {
@@ -92,18 +109,23 @@ fn random_day(edit rng: random.Rng, chairs: Int) -> Day {
   day
 }
 
-fn model_idle_minutes(day: Day, present: Int) -> Int {
+fn model_work(day: Day, stylist_id: Str) -> List<Int> {
   var busy = List<Int>()
-  for booked in day.appointments.filter(booked => booked.stylist_id == "sam") {
+  for booked in day.appointments.filter(booked => booked.stylist_id == stylist_id) {
     kinds = booked.treatment.stages.flat_map(stage => List.filled(stage.minutes, stage.kind))
     for offset, kind in kinds {
       if kind is :working { busy.push(booked.start + offset) }
     }
   }
 
+  busy
+}
+
+fn model_idle_minutes(day: Day, present: Int, stylist_id: Str = "sam") -> Int {
+  busy = model_work(day, stylist_id)
   var idle = 0
   for minute in (busy.min() else 0)..(busy.max() else 0) {
-    is_away = day.time_off.any(off => off.stylist_id == "sam" and off.span.has(minute))
+    is_away = day.time_off.any(off => off.stylist_id == stylist_id and off.span.has(minute))
     if minute >= present and not busy.has(minute) and not is_away { idle += 1 }
   }
 
@@ -114,13 +136,12 @@ test "every opening can be booked, and no start that's left out is round or less
   var rng = random.new(seed)
   (chairs, present) = (1 + rng.below(3), rng.below(2) * rng.below(90))
   (day, wanted) = (random_day(edit rng, chairs), random_treatment(edit rng))
-  openings =
-    Workday(day, "sam", chair_vacancies(day, chairs), present).openings(short_shift, wanted.stages)
+  found = sams_openings(day, wanted, short_shift, chairs, present)
 
   for start in 0..short_shift.to {
     var after = copy day
     booked = appointment("sam", wanted, start)
-    offered = openings.first_where(opening => opening.start == start)
+    offered = found.first_where(opening => start_of(opening) == start)
     if start < present or booked.span().to > short_shift.to or (after.add(booked, chairs) fails _) {
       expect offered is none
       continue
@@ -128,13 +149,13 @@ test "every opening can be booked, and no start that's left out is round or less
 
     added_idle = model_idle_minutes(after, present) - model_idle_minutes(day, present)
     if offered is some(opening) {
-      expect opening.added_idle == added_idle
+      expect opening.score.added_idle == added_idle
     } else {
       expect start % 5 != 0
 
       // An odd minute isn't offered just for being the present one.
       is_before_first_round = start < present.ceil_div(5) * 5
-      expect is_before_first_round or openings.any(opening => opening.added_idle <= added_idle)
+      expect is_before_first_round or found.any(opening => opening.score.added_idle <= added_idle)
     }
   }
 }
@@ -153,7 +174,111 @@ test "the openings are the round starts and each stretch's ends, from now on" (s
       and (start % 5 == 0 or not fitting.has(start - 1) or not fitting.has(start + 1))
   })
 
-  openings =
-    Workday(day, "sam", chair_vacancies(day, chairs), present).openings(short_shift, wanted.stages)
-  expect openings.map(opening => Int(opening.start)) == expected
+  found = sams_openings(day, wanted, short_shift, chairs, present)
+  expect found.map(start_of).sorted() == expected
+}
+
+// ## Visits, against a model that tries to book every arrangement
+
+// These are in the order of their names, and Uma's day is always empty.
+const model_team: List<(Text, Span)> = [
+  ("sam", short_shift),
+  ("tia", Span { from: 7, to: 120 }),
+  ("uma", Span { from: 0, to: 83 }),
+]
+
+// Returns every way to book the parts from `start` on, after those that are already `placed`.
+fn model_visits(
+  day: Day,
+  chairs: Int,
+  parts: [Wanted],
+  start: Int,
+  placed: List<Appointment>,
+) -> List<List<Appointment>> {
+  if placed.size == parts.size { return [placed] }
+  var found = List<List<Appointment>>()
+  (part, gaps): (Wanted, List<Int>) =
+    (parts[placed.size], if placed.is_empty() { [0] } else { [0, 5, 10, 15] })
+  for pause in gaps {
+    for (stylist_id, hours) in model_team {
+      if part.stylist_id is some(id) and id != stylist_id { continue }
+      booked = Appointment {
+        ..appointment(stylist_id, Treatment { name: "Part", stages: part.stages }, start + pause),
+        link: placed.first().map(first => Link { first_id: first.id, pause }),
+      }
+
+      if booked.start < hours.from or booked.span().to > hours.to { continue }
+      if day.obstacle_to(booked, chairs) is not none { continue }
+      found.append(model_visits(day, chairs, parts, booked.span().to, placed + [booked]))
+    }
+  }
+
+  found
+}
+
+type ModelRank = (Int, Int, Int, Int, Bool, List<Int>, List<Text>)
+
+fn model_rank(day: Day, present: Int, visit: List<Appointment>) -> ModelRank {
+  (added, after) =
+    (Day { appointments: visit }, Day { ..day, appointments: day.appointments + visit })
+  var idle = 0, stylist_count = 0, woven = 0, touches = false
+  for (id, _) in model_team {
+    if not visit.any(part => part.stylist_id == id) { continue }
+    stylist_count += 1
+    idle += model_idle_minutes(after, present, stylist_id: id)
+      - model_idle_minutes(day, present, stylist_id: id)
+    other_work = model_work(day, id)
+    for minute in model_work(added, id) {
+      if day.appointments.any(other => other.stylist_id == id and other.span().has(minute)) {
+        woven += 1
+      }
+
+      if other_work.has(minute - 1) or other_work.has(minute + 1) { touches = true }
+    }
+  }
+
+  (starts, names) = (visit.map(part => Int(part.start)), visit.map(part => part.stylist_id))
+  (idle, visit.sum(part => part.pause()), stylist_count, -woven, not touches, starts, names)
+}
+
+fn steps_of(visit: [Appointment]) -> List<Step> {
+  visit.map(part => Step { stylist_id: part.stylist_id, start: part.start })
+}
+
+test "a visit is offered at the right starts, best first, each in its best arrangement" (
+  seed: u32,
+) {
+  set_time_limit(5m)
+  var rng = random.new(seed)
+  (chairs, present) = (1 + rng.below(3), rng.below(2) * rng.below(60))
+  day = random_day(edit rng, chairs)
+  var parts = List<Wanted>()
+  for _ in 0..2 + rng.below(2) {
+    stylist_id: Text? = if rng.below(3) > 0 { none } else { model_team[rng.below(3)].0 }
+    parts.push(Wanted { stages: random_treatment(edit rng).stages, stylist_id })
+  }
+
+  ways = List.filled_by(short_shift.to + 1, start => model_visits(day, chairs, parts, start, []))
+  var expected = List<(ModelRank, List<Step>)>(), skipped = List<Step>()
+  for start in present..short_shift.to {
+    if start % 5 != 0 and not ways[start - 1].is_empty() and not ways[start + 1].is_empty() {
+      continue
+    }
+
+    var tried = ways[start].map(visit => (model_rank(day, present, visit), steps_of(visit)))
+    tried.sort_by(way => copy way.0)
+
+    // As in a move, the best arrangement at one of the starts is left out.
+    if skipped.is_empty() and not tried.is_empty() and rng.below(4) == 0 {
+      skipped = tried.remove(0).1
+    }
+
+    if tried.first() is some(best) { expected.push(best) }
+  }
+
+  expected.sort_by(way => copy way.0)
+  team = model_team.map(((id, hours)) => Workday(day, id, hours, present))
+  found = openings(team, chair_vacancies(day, chairs), parts, :any_time, skipped)
+  expect found.map(opening => (opening.score.added_idle, opening.steps))
+    == expected.map(((rank, steps)) => (rank.0, steps))
 }

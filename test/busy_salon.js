@@ -22,10 +22,10 @@ async function runDesk() {
   let accepted = 0;
   while (menu.length > 0) {
     const seen = menu.shift();
-    const [best] = (await call("offers/for_treatment", { id: seen.id, wish: { stylist_id: null, date } })).best_first;
+    const [best] = (await call("offers/for_treatment", { ids: [seen.id], wish: { stylist_ids: [], date } })).best_first;
     if (!best) continue;
 
-    const reply = await post("booking/book", { seen: [seen], slots: [best.slot], client: { first_visit: { name: "Client" } }, note: "" });
+    const reply = await post("booking/book", { seen: [seen], slots: [best.parts[0].slot], client: { first_visit: { name: "Client" } }, note: "" });
     if (reply.ok) accepted++;
     else assert.match(await reply.text(), /Choose another time/);
     menu.push(seen);

@@ -37,9 +37,10 @@ fn Entry.client(self) -> clients.Choice {
 pub view BookingForm(listed: Listed, offer: Offer, edit entry: Entry, on.close) {
   live decision = calls.deciding_on<Parts<Listed>>([listed])
   live length = total_minutes(listed.treatment.stages)
-  live start = clock_text(offer.slot.start)
-  live span = Span { from: offer.slot.start, to: offer.slot.start + @length }
-  live others = Server.clients.overlapping(@entry.returning?.id, offer.slot.date, @span, none)
+  live start = clock_text(offer.parts[0].slot.start)
+  live span = Span { from: offer.parts[0].slot.start, to: offer.parts[0].slot.start + @length }
+  live others =
+    Server.clients.overlapping(@entry.returning?.id, offer.parts[0].slot.date, @span, none)
   live warning = warnings.overlap_text(@entry.name, @others else [])
 
   // The form's warning may not have come yet, or another desk may have just booked them.
@@ -48,7 +49,7 @@ pub view BookingForm(listed: Listed, offer: Offer, edit entry: Entry, on.close) 
     (name, shown) = (@entry.name, @warning)
     latest = warnings.overlap_text(
       name,
-      await Server.clients.overlapping(id, offer.slot.date, @span, none),
+      await Server.clients.overlapping(id, offer.parts[0].slot.date, @span, none),
     )
     latest.is_empty()
       or latest == shown
@@ -59,16 +60,18 @@ pub view BookingForm(listed: Listed, offer: Offer, edit entry: Entry, on.close) 
     note = Note.of(@entry.note) else fail calls.invalid("Keep the note to 500 characters.")
     (seen, client) = (@decision.seen, @entry.client())
     if not await confirm_unseen_overlaps(client) { return }
-    id = await Server.booking.book(seen, [offer.slot], client, note)
+    id = await Server.booking.book(seen, [offer.parts[0].slot], client, note)
     toasts.show("{@entry.name.trim()} is booked for {@start}.", kind: :success)
-    router.push("/?date={offer.slot.date}&marked={id}")
+    router.push("/?date={offer.parts[0].slot.date}&marked={id}")
   }
 
   <dialog.Dialog aria-label="Book this time" on.close={on.close()}>
     <form data-never-store="" on.submit={await book()}>
       <hgroup>
-        <h2>"{listed.treatment.name} with {offer.stylist}"</h2>
-        <p>"{date_text(offer.slot.date)}, {@start}–{clock_text(offer.slot.start + @length)}"</p>
+        <h2>"{listed.treatment.name} with {offer.parts[0].stylist}"</h2>
+        <p>
+          "{date_text(offer.parts[0].slot.date)}, {@start}–{clock_text(offer.parts[0].slot.start + @length)}"
+        </p>
       </hgroup>
       <StageBar
         parts={listed.treatment.stages}

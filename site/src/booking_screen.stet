@@ -38,7 +38,7 @@ view BookingScreen(
     <WishFields plan={@plan} stylist={edit @stylist} date={edit @date} part={edit @part}/>
   </div>
   if @menu.first_where(listed => listed.id == @treatment) is some(listed) {
-    wish = Wish { stylist_id: @stylist, date: @plan.date, part: @part }
+    wish = Wish { stylist_ids: [@stylist], date: @plan.date, part: @part }
     <Times listed={listed} wish={wish} plan={@plan} entry={edit @entry} on.jump={@date = value}/>
   } else if @menu.is_empty() {
     <p class="empty">"There's nothing to book until the owner has added a treatment."</p>
@@ -63,7 +63,7 @@ view TreatmentTiles(menu: [Listed], on.pick: Text) {
 }
 
 view Times(listed: Listed, wish: Wish, plan: DayPlan, edit entry: Entry, on.jump: Date) {
-  live found = Server.offers.for_treatment(listed.id, wish)
+  live found = Server.offers.for_treatment([listed.id], wish)
   live wanted = Card {
     id: unsaved_id,
     client: "New appointment",

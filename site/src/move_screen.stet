@@ -23,7 +23,7 @@ view MoveScreen(
   live details = await Server.appointments.one(id)
   live plan = await Server.days.plan(@date)
   live found =
-    Server.offers.for_move(id, Wish { stylist_id: @stylist, date: @plan.date, part: @part })
+    Server.offers.for_move(id, Wish { stylist_ids: [@stylist], date: @plan.date, part: @part })
   live decision = calls.deciding_on<List<Placement>>([@details.placement])
   live card = @details.card
 
@@ -37,10 +37,10 @@ view MoveScreen(
     skip if running
 
     seen = @decision.seen  // Looking for warnings can bring a change that nobody has seen.
-    question = "Move {@card.client} to {slot_text(offer.slot, offer.stylist)}?"
-    if await warnings.confirm(question, () => await warning_for(offer.slot), "Move it") {
-      await Server.booking.move(seen, [offer.slot])
-      router.push("/?date={offer.slot.date}&marked={id}")
+    question = "Move {@card.client} to {slot_text(offer.parts[0].slot, offer.parts[0].stylist)}?"
+    if await warnings.confirm(question, () => await warning_for(offer.parts[0].slot), "Move it") {
+      await Server.booking.move(seen, [offer.parts[0].slot])
+      router.push("/?date={offer.parts[0].slot.date}&marked={id}")
     }
   }
 

@@ -33,19 +33,21 @@ pub view WishFields(plan: DayPlan, edit stylist: Text?, edit date: Date?, edit p
 pub view TimeFinder(plan: DayPlan, found: Offers, wanted: Card, on.pick: Offer, on.jump: Date) {
   var pointed: Slot? = none
   var limit = offers_at_first
-  live previewed =
-    found.best_first.first_where(offer => offer.slot == @pointed) else found.best_first.first()
+  live previewed = found.best_first.first_where(offer => offer.parts[0].slot == @pointed)
+    else found.best_first.first()
 
   if @previewed is some(previewed) {
     <div class="finder">
       <div class="stack">
-        <hgroup><h2>{date_text(previewed.slot.date)}</h2><p>"Least idle time first"</p></hgroup>
+        <hgroup>
+          <h2>{date_text(previewed.parts[0].slot.date)}</h2><p>"Least idle time first"</p>
+        </hgroup>
         <ol class="offers">
-          for i, offer in found.best_first if i < @limit key offer.slot {
+          for i, offer in found.best_first if i < @limit key offer.parts[0].slot {
             <li
               class.previewed={offer == previewed}
-              on.pointerenter={@pointed = offer.slot}
-              on.focusin={@pointed = offer.slot}
+              on.pointerenter={@pointed = offer.parts[0].slot}
+              on.focusin={@pointed = offer.parts[0].slot}
             >
               <OfferButton offer={offer} on.click={on.pick(offer)}/>
             </li>
@@ -55,7 +57,7 @@ pub view TimeFinder(plan: DayPlan, found: Offers, wanted: Card, on.pick: Offer, 
           <button class="ghost" on.click={@limit *= 3}>"Show more times"</button>
         }
       </div>
-      <Timeline plan={preview(plan, wanted, previewed.slot)} marked={wanted.id}/>
+      <Timeline plan={preview(plan, wanted, previewed.parts[0].slot)} marked={wanted.id}/>
     </div>
   } else {
     <div class="empty">
@@ -71,9 +73,9 @@ pub view TimeFinder(plan: DayPlan, found: Offers, wanted: Card, on.pick: Offer, 
 
 view OfferButton(offer: Offer, ...button) {
   <button class="plain offer" ...>
-    <b>{clock_text(offer.slot.start)}</b>
+    <b>{clock_text(offer.parts[0].slot.start)}</b>
     <span>
-      " with {offer.stylist}"
+      " with {offer.parts[0].stylist}"
       if offer.woven_minutes > 0 { <small>" while a client waits"</small> }
     </span>
     <span class="badge" class.success={offer.added_idle < 0} class.warning={offer.added_idle > 0}>

@@ -1,0 +1,71 @@
+#!/usr/bin/env node
+// Has four desks fill a day for 20 stylists with visits of three parts for "Anyone", through the built
+// server. The salon never shuts, which gives the most starts. Offers have to come within a second.
+const assert = require("node:assert");
+const { addTreatment, call, post, withServer } = require("./support/desk.js");
+
+const [stylistCount, chairs, date] = [20, 12, "2099-03-02"];
+let slowestMs = 0;
+
+async function setUp() {
+  const was = await call("salon/settings");
+  await call("salon/update", { change: { was, now: { ...was, chairs } } });
+  for (const lengths of [[7, 23, 5, 31, 4, 19, 6, 21, 8, 25, 9, 3], [30, 45, 45], [17], [1]]) await addTreatment(lengths);
+
+  const week = Array(7).fill({ from: "00:00", to: "23:59" });
+  for (let i = 0; i < stylistCount; i++) await call("stylists/add", { stylist: { name: `Stylist ${i}`, week } });
+  return call("treatments/list");
+}
+
+async function timedOffers(route, body) {
+  const began = performance.now();
+  const { best_first } = await call(route, { ...body, wish: { stylist_ids: [], date } });
+  slowestMs = Math.max(slowestMs, performance.now() - began);
+  return best_first;
+}
+
+// Books until nothing fits, and returns the first id of each visit that was accepted.
+async function runDesk(seen) {
+  const accepted = [];
+  for (;;) {
+    const [best] = await timedOffers("offers/for_treatment", { ids: seen.map(listed => listed.id) });
+    if (!best) return accepted;
+
+    const slots = best.parts.map(part => part.slot);
+    const reply = await post("booking/book", { seen, slots, client: { first_visit: { name: crypto.randomUUID() } }, note: "" });
+    if (reply.ok) accepted.push(await reply.json());
+    else assert.match(await reply.text(), /no longer fits/);
+  }
+}
+
+function checkVisits(columns, count) {
+  const visits = Map.groupBy(columns.flatMap(column => column.cards), card => card.client);
+  assert.equal(visits.size, count);
+  const seated = Array(1440).fill(0);
+  const end = card => card.treatment.stages.reduce((minute, stage) => minute + stage.minutes, card.start);
+  for (const parts of visits.values()) {
+    parts.sort((first, second) => first.start - second.start);
+    assert.equal(parts.length, 3);
+    for (const i of [1, 2]) assert([0, 5, 10, 15].includes(parts[i].start - end(parts[i - 1])));
+    for (let minute = parts[0].start; minute < end(parts[2]); minute++) seated[minute]++;
+  }
+
+  assert.equal(Math.max(...seated), chairs);
+}
+
+withServer(async () => {
+  const menu = await setUp();
+  const [long, color, cut, shortest] = [12, 3, 17, 1].map(size => {
+    return menu.find(({ treatment: { stages } }) => (stages.length > 1 ? stages.length : stages[0].minutes) === size);
+  });
+
+  const most = await timedOffers("offers/for_treatment", { ids: Array(3).fill(shortest.id) });
+  assert.equal(most.length, 289);
+
+  const wishes = [[long, color, cut], [color, cut, cut], [cut, long, cut], [cut, cut, color]];
+  const accepted = (await Promise.all(wishes.map(runDesk))).flat();
+  await timedOffers("offers/for_move", { id: accepted[0] });
+  checkVisits((await call("days/plan", { date })).columns, accepted.length);
+  console.log(`${accepted.length} visits were booked, and the slowest offers took ${Math.round(slowestMs)} ms.`);
+  assert(slowestMs < 1000);
+});
