@@ -28,6 +28,8 @@ pub fn length_text(minutes: Int) -> Text {
   }
 }
 
+pub fn pause_text(minutes: Int) -> Text { "{length_text(minutes)} pause" }
+
 expect [0, 45, 60, 135].map(length_text) == ["0 min", "45 min", "1 h", "2 h 15 min"]
 expect span_text(Span { from: 545, to: 780 }) == "9:05–13:00"
 expect date_text(Date { year: 2027, month: 3, day: 7 }) == "Sunday, March 7"

@@ -56,7 +56,12 @@ h2 { font-size: 1.35rem; font-family: var(--font-heading) }
 @media print { .date-picker { display: none } }
 
 .wishes { align-items: end }
-.wishes > label { flex: 1 1 9rem; max-width: 16rem }
+.wishes label { flex: 1 1 9rem; max-width: 16rem }
+
+/* Each part of a visit has a line to itself. */
+.part-fields { display: contents }
+.part-fields.several { display: flex; flex-basis: 100%; align-items: end; gap: inherit }
+.part-fields.several label { min-width: 0 }
 
 /* The timeline takes the whole width, and whatever height is left. */
 main:has(> .timeline) { max-width: none }
@@ -65,7 +70,7 @@ main:has(.rebooking-notice) { --notice-height: 4rem }
 .right-now dd:first-of-type { font: 600 1.4rem var(--font-heading) }
 
 @media (width < 40rem) {
-  .wishes > label { flex-basis: 6rem }
+  .wishes label { flex-basis: 6rem }
   .date-picker, .date-picker input { flex-grow: 1 }
   .right-now { display: grid; grid-template-columns: repeat(3, minmax(0, 1fr)); gap: .5rem }
   .right-now dd:first-of-type { font-size: 1.05rem }

@@ -7,7 +7,7 @@ import widgets/toasts
 import ../../share/spans { Span }
 import ../../share/stages { Label, total_minutes }
 import ../../share/visit { Parts }
-import ../../share/wording { clock_text, date_text }
+import ../../share/wording { clock_text, date_text, pause_text, span_text }
 import ../../src/booking
 import ../../src/clients
 import ../../src/offers { Offer }
@@ -16,6 +16,7 @@ import ../../src/state { Phone }
 import ../../src/treatments { Listed }
 import ./layout { Field }
 import ./stage_bar { StageBar }
+import ./time_finder { pause_before }
 import ./warnings
 
 // What has been typed so far.
@@ -34,23 +35,24 @@ fn Entry.client(self) -> clients.Choice {
   :first_visit(clients.Details { name, phone })
 }
 
-pub view BookingForm(listed: Listed, offer: Offer, edit entry: Entry, on.close) {
-  live decision = calls.deciding_on<Parts<Listed>>([listed])
-  live length = total_minutes(listed.treatment.stages)
-  live start = clock_text(offer.parts[0].slot.start)
-  live span = Span { from: offer.parts[0].slot.start, to: offer.parts[0].slot.start + @length }
-  live others =
-    Server.clients.overlapping(@entry.returning?.id, offer.parts[0].slot.date, @span, none)
+pub view BookingForm(chosen: Parts<Listed>, offer: Offer, edit entry: Entry, on.close) {
+  live decision = calls.deciding_on(chosen)
+  live slots = offer.parts.map(part => part.slot)
+  live date = @slots[0].date
+  live spans = List.filled_by(chosen.size, i => Span {
+    from: @slots[i].start,
+    to: @slots[i].start + total_minutes(chosen[i].treatment.stages),
+  })
+
+  live span = Span { from: @spans[0].from, to: @spans[chosen.size - 1].to }
+  live others = Server.clients.overlapping(@entry.returning?.id, @date, @span, none)
   live warning = warnings.overlap_text(@entry.name, @others else [])
 
   // The form's warning may not have come yet, or another desk may have just booked them.
   fn confirm_unseen_overlaps(client: clients.Choice) -> Bool {
     :returning(id) = client else return true
     (name, shown) = (@entry.name, @warning)
-    latest = warnings.overlap_text(
-      name,
-      await Server.clients.overlapping(id, offer.parts[0].slot.date, @span, none),
-    )
+    latest = warnings.overlap_text(name, await Server.clients.overlapping(id, @date, @span, none))
     latest.is_empty()
       or latest == shown
       or await dialog.confirm("Book {name} anyway?", latest, accept: "Book anyway")
@@ -60,24 +62,41 @@ pub view BookingForm(listed: Listed, offer: Offer, edit entry: Entry, on.close) 
     note = Note.of(@entry.note) else fail calls.invalid("Keep the note to 500 characters.")
     (seen, client) = (@decision.seen, @entry.client())
     if not await confirm_unseen_overlaps(client) { return }
-    id = await Server.booking.book(seen, [offer.parts[0].slot], client, note)
-    toasts.show("{@entry.name.trim()} is booked for {@start}.", kind: :success)
-    router.push("/?date={offer.parts[0].slot.date}&marked={id}")
+    id = await Server.booking.book(seen, @slots, client, note)
+    toasts.show("{@entry.name.trim()} is booked for {clock_text(@span.from)}.", kind: :success)
+    router.push("/?date={@date}&marked={id}")
   }
 
   <dialog.Dialog aria-label="Book this time" on.close={on.close()}>
     <form data-never-store="" on.submit={await book()}>
       <hgroup>
-        <h2>"{listed.treatment.name} with {offer.parts[0].stylist}"</h2>
-        <p>
-          "{date_text(offer.parts[0].slot.date)}, {@start}–{clock_text(offer.parts[0].slot.start + @length)}"
-        </p>
+        <h2>
+          if chosen.size == 1 {
+            "{chosen[0].treatment.name} with {offer.parts[0].stylist}"
+          } else {
+            "A visit with {chosen.size} treatments"
+          }
+        </h2>
+        <p>"{date_text(@date)}, {span_text(@span)}"</p>
       </hgroup>
-      <StageBar
-        parts={listed.treatment.stages}
-        color={listed.treatment.color}
-        full_minutes={@length}
-      />
+      for i, listed in chosen key i {
+        <div class="stack booked-part">
+          if pause_before(offer, i) > 0 {
+            <small class="muted">{pause_text(pause_before(offer, i))}</small>
+          }
+          if chosen.size > 1 {
+            <span>
+              <b>"{listed.treatment.name} with {offer.parts[i].stylist}"</b>
+              ", {span_text(@spans[i])}"
+            </span>
+          }
+          <StageBar
+            parts={listed.treatment.stages}
+            color={listed.treatment.color}
+            full_minutes={@spans[i].size()}
+          />
+        </div>
+      }
       <ClientFields entry={edit @entry}/>
       if not @warning.is_empty() { <div class="alert warning" role="alert">{@warning}</div> }
       <label>"Note for the stylist" <textarea value={edit @entry.note}></textarea></label>

@@ -1,49 +1,87 @@
-// Where a receptionist picks a treatment and a stylist, and then one of the offered times.
+// Where a receptionist picks up to three treatments and their stylists, and then an offered time.
+import icons { Icon }
 import time { Date }
 import ../../share/spans { PartOfDay }
-import ../../src/days { DayPlan, Card }
+import ../../share/visit { Parts, max_parts }
+import ../../src/days { Card, DayPlan }
 import ../../src/offers { Offer, Wish }
 import ../../src/treatments { Listed }
 import ./booking_form { BookingForm, Entry }
+import ./choices { choice_at, choose }
 import ./shell { Shell }
 import ./stage_bar
-import ./time_finder { TimeFinder, WishFields }
+import ./time_finder { StylistField, TimeFinder, WhenFields }
 
 import ./timeline { unsaved_id }
 
+// `treatment` and `stylist` have a choice for each part.
 view BookingScreen(
-  edit treatment: Text? = none,
-  edit stylist: Text? = none,
+  edit treatment: List<Text> = [],
+  edit stylist: List<Text> = [],
   edit date: Date? = none,
   edit part: PartOfDay = :any_time,
 ) at "/book" in Shell {
   live menu = await Server.treatments.list()
   live plan = await Server.days.plan(@date)
+  live count = @treatment.size.clamp(1, max_parts)
+  live chosen =
+    List.filled_by(@count, i => @menu.first_where(listed => listed.id == choice_at(@treatment, i)))
 
   // This is kept here, so that it needn't be typed again if a time is lost to someone else.
   var entry = Entry {}
 
+  fn remove_part(position: Int) {
+    _ = @treatment.remove(position)
+    if position < @stylist.size { _ = @stylist.remove(position) }
+  }
+
   <title>"Book an appointment"</title>
   <h1>"Book an appointment"</h1>
   <div class="row wishes">
-    <label>
-      "Treatment"
-      <select value={edit @treatment}>
-        <option value="">"Choose one"</option>
-        for listed in @menu {
-          <option value={listed.id}>{listed.treatment.name}</option>
+    for i in 0..@count {
+      number: Text = if @count == 1 { "" } else { " {i + 1}" }
+      <div class="part-fields" class.several={@count > 1}>
+        <label>
+          "Treatment{number}"
+          <select value={choice_at(@treatment, i)} on.change={choose(edit @treatment, i, value)}>
+            <option value="">"Choose one"</option>
+            for listed in @menu {
+              <option value={listed.id}>{listed.treatment.name}</option>
+            }
+          </select>
+        </label>
+        <StylistField label="Stylist{number}" plan={@plan} choices={edit @stylist} position={i}/>
+        if @count > 1 {
+          <button
+            class="ghost icon"
+            aria-label="Remove treatment{number}"
+            on.click={remove_part(i)}
+          >
+            <Icon name={icons.x}/>
+          </button>
         }
-      </select>
-    </label>
-    <WishFields plan={@plan} stylist={edit @stylist} date={edit @date} part={edit @part}/>
+      </div>
+    }
+    <WhenFields plan={@plan} date={edit @date} part={edit @part}/>
+    if @count < max_parts and not @chosen.has(none) {
+      <button on.click={choose(edit @treatment, @count, none)}>
+        <Icon name={icons.plus}/>"Add a treatment"
+      </button>
+    }
   </div>
-  if @menu.first_where(listed => listed.id == @treatment) is some(listed) {
-    wish = Wish { stylist_ids: [@stylist], date: @plan.date, part: @part }
-    <Times listed={listed} wish={wish} plan={@plan} entry={edit @entry} on.jump={@date = value}/>
-  } else if @menu.is_empty() {
+  if @menu.is_empty() {
     <p class="empty">"There's nothing to book until the owner has added a treatment."</p>
+  } else if @chosen.find(none) is some(position) {
+    <TreatmentTiles menu={@menu} on.pick={choose(edit @treatment, position, value)}/>
   } else {
-    <TreatmentTiles menu={@menu} on.pick={@treatment = value}/>
+    stylist_ids = List.filled_by(@count, i => choice_at(@stylist, i))
+    <Times
+      chosen={@chosen.filter_map(listed => listed)}
+      wish={Wish { stylist_ids, date: @plan.date, part: @part }}
+      plan={@plan}
+      entry={edit @entry}
+      on.jump={@date = value}
+    />
   }
 }
 
@@ -62,28 +100,35 @@ view TreatmentTiles(menu: [Listed], on.pick: Text) {
   </div>
 }
 
-view Times(listed: Listed, wish: Wish, plan: DayPlan, edit entry: Entry, on.jump: Date) {
-  live found = Server.offers.for_treatment([listed.id], wish)
-  live wanted = Card {
-    id: unsaved_id,
-    client: "New appointment",
-    treatment: listed.treatment,
+view Times(chosen: Parts<Listed>, wish: Wish, plan: DayPlan, edit entry: Entry, on.jump: Date) {
+  live found = Server.offers.for_treatment(chosen.map(listed => listed.id), wish)
+  live wanted = List.filled_by(chosen.size, i => Card {
+    id: "{unsaved_id} {i}",
+    client: if chosen.size == 1 { "New appointment" } else { "New visit" },
+    treatment: chosen[i].treatment,
     start: 0,
     note: "",
-  }
+  })
 
-  var picked: Offer? = none
+  var picked: (Offer, Parts<Listed>)? = none
 
   if @found is some(found) {
     <TimeFinder
       plan={plan}
       found={found}
       wanted={@wanted}
-      on.pick={@picked = value}
+      on.pick={@picked = (value, chosen)}
       on.jump={on.jump(value)}
     />
   }
-  if @picked is some(offer) {
-    <BookingForm listed={listed} offer={offer} entry={edit @entry} on.close={@picked = none}/>
+
+  // A visit's times only suit its treatments as they were then, so its form doesn't follow an edit.
+  if @picked is some((offer, as_picked)) and offer.parts.size == chosen.size {
+    <BookingForm
+      chosen={if chosen.size == 1 { chosen } else { as_picked }}
+      offer={offer}
+      entry={edit @entry}
+      on.close={@picked = none}
+    />
   }
 }

@@ -9,21 +9,26 @@ import ../../src/booking { Placement, Slot }
 import ../../src/clients
 import ../../src/days { Card }
 import ../../src/offers { Offer, Wish }
+import ./choices { choice_at }
 import ./shell { Shell }
-import ./time_finder { TimeFinder, WishFields }
+import ./time_finder { StylistField, TimeFinder, WhenFields }
 import ./cards { span_of }
 import ./warnings
 
 view MoveScreen(
   id: Text,
-  edit stylist: Text? = none,
+  edit stylist: List<Text> = [],
   edit date: Date? = none,
   edit part: PartOfDay = :any_time,
 ) at "/move/{id}" in Shell {
   live details = await Server.appointments.one(id)
   live plan = await Server.days.plan(@date)
-  live found =
-    Server.offers.for_move(id, Wish { stylist_ids: [@stylist], date: @plan.date, part: @part })
+  live found = Server.offers.for_move(id, Wish {
+    stylist_ids: [choice_at(@stylist, 0)],
+    date: @plan.date,
+    part: @part,
+  })
+
   live decision = calls.deciding_on<List<Placement>>([@details.placement])
   live card = @details.card
 
@@ -50,7 +55,8 @@ view MoveScreen(
     <p>"{@card.treatment.name}, now on {slot_text(@details.placement.slot, @details.stylist)}"</p>
   </hgroup>
   <div class="row wishes">
-    <WishFields plan={@plan} stylist={edit @stylist} date={edit @date} part={edit @part}/>
+    <StylistField label="Stylist" plan={@plan} choices={edit @stylist} position={0}/>
+    <WhenFields plan={@plan} date={edit @date} part={edit @part}/>
   </div>
   if not @details.may_move_or_cancel {
     <p class="empty">"Only the front desk can move an appointment, and only until it ends."</p>
@@ -58,7 +64,7 @@ view MoveScreen(
     <TimeFinder
       plan={@plan}
       found={found}
-      wanted={@card}
+      wanted={[@card]}
       on.pick={move_to(value)}
       on.jump={@date = value}
     />

@@ -7,7 +7,8 @@
 .offer {
   display: grid;
   grid-template-columns: 3.4rem 1fr auto;
-  gap: .5rem;
+  gap: 0 .5rem;
+  align-content: center;
   align-items: center;
   width: 100%;
   min-height: 3.4rem;
@@ -15,7 +16,9 @@
   text-align: start;
 }
 
-.offer b { font-size: 1.15rem; font-variant-numeric: tabular-nums }
+.offer b { grid-column: 1; font-size: 1.15rem; font-variant-numeric: tabular-nums }
+.offer .badge { grid-area: 1 / 3 }
+.offer .aside { grid-column: 2 / -1 }
 .offer small { display: block; color: var(--muted-foreground) }
 
 @media (width < 66rem) {

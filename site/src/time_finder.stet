@@ -1,25 +1,31 @@
 // The offered times, beside a timeline that shows how each would weave in.
 import time { Date }
-import ../../share/spans { PartOfDay }
-import ../../share/wording { clock_text, date_text, length_text }
+import ../../share/spans { PartOfDay, Span }
+import ../../share/wording { clock_text, date_text, length_text, pause_text }
 import ../../src/booking { Slot }
 import ../../src/days { DayPlan, Card }
 import ../../src/offers { Offer, Offers }
+import ./choices { choice_at, choose }
 import ./date_picker { DatePicker }
 import ./timeline { Timeline }
 
 const offers_at_first = 8
 
-pub view WishFields(plan: DayPlan, edit stylist: Text?, edit date: Date?, edit part: PartOfDay) {
+pub view StylistField(label: Str, plan: DayPlan, edit choices: List<Text>, position: Int) {
+  live chosen = choice_at(@choices, position)
+
   <label>
-    "Stylist"
-    <select value={edit @stylist}>
+    {label}
+    <select value={@chosen} on.change={choose(edit @choices, position, value)}>
       <option value="">"Anyone"</option>
-      for column in plan.columns if column.takes_bookings or column.stylist_id == @stylist {
+      for column in plan.columns if column.takes_bookings or column.stylist_id == @chosen {
         <option value={column.stylist_id}>{column.name}</option>
       }
     </select>
   </label>
+}
+
+pub view WhenFields(plan: DayPlan, edit date: Date?, edit part: PartOfDay) {
   <label>
     "Starting"
     <select value={edit @part}>
@@ -30,24 +36,24 @@ pub view WishFields(plan: DayPlan, edit stylist: Text?, edit date: Date?, edit p
 }
 
 // The timeline shows `wanted` at the offer that was last pointed at, or else at the best one.
-pub view TimeFinder(plan: DayPlan, found: Offers, wanted: Card, on.pick: Offer, on.jump: Date) {
+pub view TimeFinder(plan: DayPlan, found: Offers, wanted: [Card], on.pick: Offer, on.jump: Date) {
   var pointed: Slot? = none
   var limit = offers_at_first
-  live previewed = found.best_first.first_where(offer => offer.parts[0].slot == @pointed)
+  live previewed = found.best_first.first_where(offer => first_slot(offer) == @pointed)
     else found.best_first.first()
 
   if @previewed is some(previewed) {
     <div class="finder">
       <div class="stack">
         <hgroup>
-          <h2>{date_text(previewed.parts[0].slot.date)}</h2><p>"Least idle time first"</p>
+          <h2>{date_text(first_slot(previewed).date)}</h2><p>"Least idle time first"</p>
         </hgroup>
         <ol class="offers">
-          for i, offer in found.best_first if i < @limit key offer.parts[0].slot {
+          for i, offer in found.best_first if i < @limit key first_slot(offer) {
             <li
               class.previewed={offer == previewed}
-              on.pointerenter={@pointed = offer.parts[0].slot}
-              on.focusin={@pointed = offer.parts[0].slot}
+              on.pointerenter={@pointed = first_slot(offer)}
+              on.focusin={@pointed = first_slot(offer)}
             >
               <OfferButton offer={offer} on.click={on.pick(offer)}/>
             </li>
@@ -57,7 +63,11 @@ pub view TimeFinder(plan: DayPlan, found: Offers, wanted: Card, on.pick: Offer, 
           <button class="ghost" on.click={@limit *= 3}>"Show more times"</button>
         }
       </div>
-      <Timeline plan={preview(plan, wanted, previewed.parts[0].slot)} marked={wanted.id}/>
+
+      // Just as a part ends, the offers and the cards may be for different numbers of parts.
+      if previewed.parts.size == wanted.size {
+        <Timeline plan={preview(plan, wanted, previewed)} marked={wanted[0].id}/>
+      }
     </div>
   } else {
     <div class="empty">
@@ -72,16 +82,42 @@ pub view TimeFinder(plan: DayPlan, found: Offers, wanted: Card, on.pick: Offer, 
 }
 
 view OfferButton(offer: Offer, ...button) {
+  live is_visit = offer.parts.size > 1
+
   <button class="plain offer" ...>
-    <b>{clock_text(offer.parts[0].slot.start)}</b>
-    <span>
-      " with {offer.parts[0].stylist}"
-      if offer.woven_minutes > 0 { <small>" while a client waits"</small> }
-    </span>
+    for i, part in offer.parts key i {
+      if pause_before(offer, i) > 0 {
+        <small class="aside">" {pause_text(pause_before(offer, i))} "</small>
+      }
+      <b>{clock_text(part.slot.start)}</b>
+      <span>
+        if @is_visit { " {part.treatment}" }
+        " with {part.stylist}"
+        if not @is_visit and offer.woven_minutes > 0 { <small>" while a client waits"</small> }
+      </span>
+    }
+    if @is_visit {
+      <small class="aside">
+        " Ends at {clock_text(whole_span(offer).to)}"
+        if offer.woven_minutes > 0 { ", and fits in while a client waits" }
+      </small>
+    }
     <span class="badge" class.success={offer.added_idle < 0} class.warning={offer.added_idle > 0}>
       " {idle_text(offer.added_idle)}"
     </span>
   </button>
+}
+
+// No two offers have the same one.
+pub fn first_slot(offer: Offer) -> Slot { offer.parts[0].slot }
+
+pub fn whole_span(offer: Offer) -> Span {
+  Span { from: offer.parts[0].span.from, to: offer.parts[offer.parts.size - 1].span.to }
+}
+
+pub fn pause_before(offer: Offer, position: Int) -> Int {
+  if position == 0 { return 0 }
+  offer.parts[position].span.from - offer.parts[position - 1].span.to
 }
 
 fn idle_text(added: Int) -> Text {
@@ -89,12 +125,19 @@ fn idle_text(added: Int) -> Text {
   "{if added < 0 { "Fills" } else { "Adds" }} {length_text(added.abs())} idle"
 }
 
-// Returns the slot's stylist's day as it would be, with nobody else's beside it.
-fn preview(plan: DayPlan, wanted: Card, slot: Slot) -> DayPlan {
-  var columns = plan.columns.filter(column => column.stylist_id == slot.stylist_id)
+// Returns the days of the offer's stylists as they would be, with nobody else's beside them.
+fn preview(plan: DayPlan, wanted: [Card], offer: Offer) -> DayPlan {
+  var columns = plan.columns.filter(column => {
+    offer.parts.any(part => part.slot.stylist_id == column.stylist_id)
+  })
+
   for edit column in columns {
-    column.cards.retain(card => card.id != wanted.id)
-    column.cards.push(Card { ..wanted, start: slot.start })
+    column.cards.retain(card => not wanted.any(moved => moved.id == card.id))
+    for i, offered in offer.parts {
+      if offered.slot.stylist_id != column.stylist_id { continue }
+      column.cards.push(Card { ..wanted[i], start: offered.slot.start })
+    }
+
     column.cards.sort_by(card => card.start)
   }
 

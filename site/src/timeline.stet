@@ -12,7 +12,7 @@ import ./lanes { Lane }
 import ./scale { Scale }
 import ./cards { minutes_of_work, span_of }
 
-// The id of a card that's only being previewed.
+// How the id of a card that's only being previewed begins.
 pub const unsaved_id = "unsaved"
 
 // The card whose id is `marked` stands out from the rest.
@@ -43,7 +43,7 @@ pub view Timeline(plan: DayPlan, marked: Str) {
     }
     if plan.seating is some(seating) { <ChairColumn seating={seating} scale={@scale}/> }
   </div>
-  if @open_id is some(id) and id != unsaved_id {
+  if @open_id is some(id) and not id.starts_with(unsaved_id) {
     <AppointmentSheet id={id} on.close={@open_id = none}/>
   }
 }

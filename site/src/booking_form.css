@@ -1,0 +1,1 @@
+.booked-part { --gap: .25rem }

@@ -1,0 +1,116 @@
+// Visits, as the desk and the stylists see them.
+import calls { Edit }
+import test_tabs { BrowserTab, css }
+import server/scenarios { wait }
+import ../share/stages { haircut, treatment }
+import ./clients
+import ./fixture { Fixture, booking_of, day_book, open_salon }
+import ./main { play }
+import ./offers { first_offer }
+import ./schedule { at }
+import ./treatments
+
+with scenarios, test_tabs
+
+// Picks the offer whose first part starts then.
+fn pick_start(tab: BrowserTab, start: Str) {
+  offer = css(".offer > b:first-of-type", text: start)
+  while tab.count(offer) == 0 { tab.click("Show more times") }
+  tab.click(offer)
+}
+
+// Asks for a Color with Sam, and then a Cut with Tia.
+fn ask_for_visit(salon: Fixture) -> BrowserTab {
+  tab = salon.rita.open_tab("/book")
+  tab.click("Book Color")
+  tab.type("Stylist", "Sam")
+  tab.click("Add a treatment")
+  tab.click("Book Cut")
+  tab.type("Stylist 2", "Tia")
+  tab
+}
+
+fn lengthen_cuts(salon: Fixture) {
+  longer = treatment("Cut", :teal, [("Cut", :working, 45)])
+  _ = salon.owner.send(Server.treatments.update(salon.cut.id, Edit.of(haircut(), longer)))
+}
+
+test "a receptionist books a visit for one new client, and the note goes on each part" {
+  set_time_limit(120s)
+  play(() => {
+    salon = open_salon()
+    tab = ask_for_visit(salon)
+    expect tab.texts(css(first_offer))
+      == ["9:00 Color with Sam 11:00 Cut with Tia Ends at 11:30 Adds 45 min idle"]
+    expect tab.texts(css(".stylist header b")) == ["Sam", "Tia"]
+
+    pick_start(tab, "10:00")
+    expect tab.texts(css("dialog hgroup"))
+      == ["A visit with 2 treatments Monday, March 1, 10:00–12:30"]
+    tab.type("Client", "Cleo")
+    tab.type("Note for the stylist", "Allergic")
+    tab.click("Book it")
+    expect tab.is_visible("Cleo is booked for 10:00.")
+    expect day_book(salon)
+      == ["Sam 10:00–12:00 Cleo Color Allergic", "Tia 12:00–12:30 Cleo Cut Allergic"]
+    expect salon.rita.send(Server.clients.suggest("Cleo")).size == 1
+  })
+}
+
+test "an offer gives any pause, and parts can be added up to three, removed, and kept by a reload" {
+  set_time_limit(120s)
+  play(() => {
+    salon = open_salon()
+    _ = salon.rita.send(booking_of("Dev", salon.cut, salon.tia, at(11, 40)))
+    tab = ask_for_visit(salon)
+    expect tab.texts(css(".offer"))[5]
+      == "10:00 Color with Sam 10 min pause 12:10 Cut with Tia Ends at 12:40 Adds 45 min idle"
+
+    tab.type("Stylist 1", "Anyone")
+    tab.click("Add a treatment")
+    tab.type("Treatment 3", "Cut")
+    expect not tab.is_visible("Add a treatment")
+    tab.reload()
+    expect [1, 2, 3].map(number => tab.value("Stylist {number}")) == ["", salon.tia, ""]
+
+    tab.click("Remove treatment 1")
+    expect tab.texts(css(first_offer))
+      == ["10:40 Cut with Tia 11:10 Cut with Tia Ends at 11:40 No added idle"]
+    tab.click("Remove treatment 2")
+    expect tab.texts(css(first_offer)) == ["11:10 with Tia No added idle"]
+  })
+}
+
+test "if a part is lost or its treatment is edited as she types, she's told which, and nothing is saved" {
+  set_time_limit(120s)
+  play(() => {
+    salon = open_salon()
+    tab = ask_for_visit(salon)
+    pick_start(tab, "10:00")
+    tab.type("Client", "Cleo")
+    is_lost = each(true, false)
+    if is_lost {
+      _ = salon.owner.send(booking_of("Dev", salon.cut, salon.tia, at(12, 15)))
+    } else {
+      lengthen_cuts(salon)
+    }
+
+    booked = day_book(salon)
+    wait(each(0s, 15s))
+    tab.click("Book it")
+    expect tab.has_text(
+      css("dialog"),
+      if is_lost {
+        "The Cut with Tia at 12:00 no longer fits."
+      } else {
+        "The Cut has just been edited."
+      },
+    )
+    expect day_book(salon) == booked and salon.rita.send(Server.clients.suggest("Cleo")).is_empty()
+
+    tab.click("Choose another time")
+    tab.click(css(first_offer))
+    tab.click("Book it")
+    expect day_book(salon).count(line => line.contains("Cleo")) == 2
+  })
+}
