@@ -4,7 +4,7 @@ import time { Date }
 import server/backend { Staff, User }
 import server/private_rows
 import ./roles { Role }
-import ./schedule { Appointment, TimeOff }
+import ./schedule { Appointment, Day, TimeOff }
 import ./state { Client, State, front_desk }
 
 pub fn check_owner(staff: Staff) {
@@ -34,6 +34,14 @@ pub fn appointment(db: State, user: User, id: Str) -> (Date, Appointment) {
   }
 
   fail calls.not_found("That appointment is no longer in your book.")
+}
+
+// Returns the parts of an appointment's visit, or just itself if it has no others. A stylist learns
+// nothing of a visit, not even that there is one, so they get none.
+pub fn visible_parts(user: User, day: Day, booked: Appointment) -> List<Appointment> {
+  claim if user.role < Role.receptionist.rank() { result.is_empty() }
+
+  if sees_whole_salon(user) { day.parts_of(booked.visit_id()) } else { [] }
 }
 
 pub fn check_may_plan_for(db: State, user: User, stylist_id: Str) {

@@ -116,6 +116,29 @@ test "a stylist can't tell what another's notes say, or when they have time off"
   })
 }
 
+test "a stylist can't tell what else is in their client's visit" with scenarios {
+  set_time_limit(5m)
+  two_worlds.run(play, worlds => {
+    salon = open_salon()
+    tias = (salon.cut, salon.tia, Int(at(9, 20)))
+    sams = (salon.color, salon.sam, Int(at(10)))
+    _ = worlds.secretly_either(
+      owner: salon.rita,
+      outsiders: [copy salon.as_sam],
+      () => salon.rita.post_call(visit_of("Cleo", [tias, sams])),
+      () => salon.rita.post_call(visit_of("Cleo", [
+        (salon.cut, salon.tia, at(9, 30)),
+        sams,
+        (salon.cut, salon.tia, at(12)),
+      ])),
+    )
+
+    id = copy salon.as_sam.send(Server.days.plan(monday)).columns[0].cards[0].id
+    _ = salon.as_sam.send(Server.appointments.one(id))
+    probe_as_sam(salon, id)
+  })
+}
+
 // two_worlds can't make up these calls, or try all their inputs. It does compare their replies.
 fn probe_as_sam(salon: Fixture, appointment_id: Str) {
   details = salon.rita.send(Server.appointments.one(appointment_id))

@@ -1,6 +1,9 @@
-// One appointment in full, and its note.
+// One appointment in full, with the rest of its visit, and its note.
 import calls { Edit }
+import time { Date }
 import server/backend { Now, User }
+import ../share/spans { SalonTime, Span }
+import ../share/stages { Treatment }
 import ./access
 import ./booking { Placement }
 import ./days { Card }
@@ -8,27 +11,56 @@ import ./schedule { Appointment, Day, Note }
 import ./state { State }
 import ./stylists
 
-// Only those who may look the client up get their id.
+pub data Part {
+  placement: Placement,
+  span: Span,
+  pause: Int,
+  treatment: Treatment,
+  note: Note,
+  stylist: Text,
+  takes_bookings: Bool,
+  has_begun: Bool,  // This counts the pause before it.
+  has_ended: Bool,
+}
+
+// Only the front desk gets the client's id, and the parts of the visit. An ordinary appointment is
+// the only part of its own.
 pub data Details {
   placement: Placement,
   card: Card,
   stylist: Text,
   client_id: Text?,
-  has_begun: Bool,
+  parts: List<Part>,
   may_move_or_cancel: Bool,
 }
 
 export query one(user: User, db: State, now: Now, id: Text) -> Details {
   (date, booked) = access.appointment(db, user, id)
   present = db.salon.time_at(now)
-  has_ended = present.is_after(date, booked.span())
+  parts =
+    access.visible_parts(user, db.day(date), booked).map(part => Part(db, present, date, part))
   Details {
     placement: Placement(date, booked),
     card: days.card(db, user, booked),
     stylist: stylists.find(db, booked.stylist_id).name,
     client_id: if access.sees_whole_salon(user) { booked.client_id } else { none },
-    has_begun: (date, booked.start) <= (present.date, present.minute),
-    may_move_or_cancel: access.sees_whole_salon(user) and not has_ended,
+    may_move_or_cancel: parts.any(part => not part.has_ended),
+    parts,
+  }
+}
+
+pub fn Part.new(db: State, present: SalonTime, date: Date, booked: Appointment) -> Part {
+  stylist = db.stylists.get(booked.stylist_id) else panic("a stylist is never removed")
+  Part {
+    placement: Placement(date, booked),
+    span: booked.span(),
+    pause: booked.pause(),
+    treatment: booked.treatment,
+    note: booked.note,
+    stylist: stylist.name,
+    takes_bookings: stylist.takes_bookings,
+    has_begun: (date, booked.seat().from) <= (present.date, Int(present.minute)),
+    has_ended: present.is_after(date, booked.span()),
   }
 }
 

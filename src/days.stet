@@ -8,8 +8,18 @@ import ./schedule { Appointment, Day, Note }
 import ./state { State }
 import ./stylists
 
+// Which part of a visit an appointment is, counting from 1.
+pub data Mark { visit_id: Text, number: Int, count: Int }
+
 // An appointment, as the timeline draws it.
-pub data Card { key id: Text, client: Text, treatment: Treatment, start: Minute, note: Note }
+pub data Card {
+  key id: Text,
+  client: Text,
+  treatment: Treatment,
+  start: Minute,
+  note: Note,
+  mark: Mark? = none,
+}
 
 pub data Absence { key id: Text, span: Span, reason: Text }
 
@@ -58,7 +68,12 @@ fn column(db: State, user: User, listed: stylists.Listed, date: Date, day: Day) 
     is_own: access.is_stylist(db, user, listed.id),
     takes_bookings: listed.stylist.takes_bookings,
     shift: listed.stylist.shift_on(date),
-    cards: own.sorted_by(booked => booked.start).map(booked => card(db, user, booked)),
+    cards: own.sorted_by(booked => booked.start).map(booked => {
+      Card {
+        ..card(db, user, booked),
+        mark: mark_of(booked, access.visible_parts(user, day, booked)),
+      }
+    }),
     absences: time_off.map(off => Absence { id: off.id, span: off.span, reason: off.reason }),
   }
 }
@@ -66,6 +81,11 @@ fn column(db: State, user: User, listed: stylists.Listed, date: Date, day: Day) 
 pub fn card(db: State, user: User, booked: Appointment) -> Card {
   Appointment { id, treatment, start, note, .. } = booked
   Card { id, client: access.client_name(db, user, booked), treatment, start, note }
+}
+
+fn mark_of(booked: Appointment, parts: [Appointment]) -> Mark? {
+  if parts.size < 2 { return none }
+  Mark { visit_id: booked.visit_id(), number: 1 + try parts.find(booked), count: parts.size }
 }
 
 fn chair_uses(day: Day) -> List<ChairUse> {

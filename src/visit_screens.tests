@@ -3,12 +3,16 @@ import calls { Edit }
 import test_tabs { BrowserTab, css }
 import server/scenarios { wait }
 import ../share/stages { haircut, treatment }
+import ../share/stylist { Stylist, usual_week }
+import ./appointments
 import ./clients
-import ./fixture { Fixture, booking_of, day_book, open_salon }
+import ./fixture { Fixture, booking_of, cleos_visit, day_book, open_salon, visit_of }
 import ./main { play }
 import ./offers { first_offer }
 import ./schedule { at }
+import ./stylists
 import ./treatments
+import ./visits { cleos_ids, three_parts }
 
 with scenarios, test_tabs
 
@@ -54,6 +58,12 @@ test "a receptionist books a visit for one new client, and the note goes on each
     expect day_book(salon)
       == ["Sam 10:00–12:00 Cleo Color Allergic", "Tia 12:00–12:30 Cleo Cut Allergic"]
     expect salon.rita.send(Server.clients.suggest("Cleo")).size == 1
+    expect tab.texts(css(".marked .part-number")) == ["1/2", "2/2"]
+
+    sam = salon.as_sam.open_tab("/")
+    sam.click("Cleo, Color, 10:00–12:00")
+    expect sam.count(css(".in-visit, .visit-parts")) == 0
+    expect not sam.screen().contains("Cut") and not sam.screen().contains("Tia")
   })
 }
 
@@ -112,5 +122,44 @@ test "if a part is lost or its treatment is edited as she types, she's told whic
     tab.click(css(first_offer))
     tab.click("Book it")
     expect day_book(salon).count(line => line.contains("Cleo")) == 2
+  })
+}
+
+test "opening a part shows them all, and each has its own note" {
+  set_time_limit(120s)
+  play(() => {
+    salon = open_salon()
+    _ = salon.rita.send(visit_of("Cleo", three_parts(salon), note: "Allergic"))
+    _ = salon.rita.send(booking_of("Dev", salon.cut, salon.tia, at(9)))
+    tab = salon.rita.open_tab("/")
+    expect tab.texts(css(".part-number")) == ["1/3", "3/3", "2/3"]
+    tab.click("Cleo, Cut, 12:00–12:30, part 2 of 3")
+    expect tab.texts(css(".visit-parts li")) == [
+      "10:00–12:00 Color with Sam",
+      "12:00–12:30 Cut with Tia",
+      "10 min pause 12:40–13:00 Blow-dry with Sam",
+    ]
+
+    tab.type("Note", "Bob")
+    tab.click("10:00–12:00 Color with Sam")
+    tab.click("Keep editing")
+    tab.click("Save note")
+    tab.click("10:00–12:00 Color with Sam")
+    expect tab.value("Note") == "Allergic" and tab.count(css(".stage-times li")) == 3
+    notes = cleos_ids(salon).map(id => salon.rita.send(Server.appointments.one(id)).card.note)
+    expect notes == ["Allergic", "Bob", "Allergic"]
+  })
+}
+
+test "on a phone, the preview shows all three of a visit's stylists at once" {
+  play(() => {
+    salon = open_salon()
+    uma = salon.owner.send(Server.stylists.add(Stylist { name: "Uma", week: usual_week }))
+    parts = [salon.sam, salon.tia, uma].map(id => "treatment={salon.cut.id}&stylist={id}")
+    phone = salon.rita.open_tab("/book?{parts.join("&")}")
+    phone.resize(390, 800)
+    names = phone.bounding_boxes(css(".marked b"))
+    expect names.size == 3 and names.all(name => name.x + name.width <= 390.0)
+    expect phone.bounding_boxes(css(".offer *")).all(box => box.x + box.width <= 390.0)
   })
 }

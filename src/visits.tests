@@ -17,6 +17,7 @@ import ./main { play }
 import ./schedule { at }
 import ./time_off { Request, lunch_for }
 import ./treatments
+import ./appointments
 
 with scenarios
 
@@ -283,5 +284,20 @@ test "if one desk moves a visit just as another cancels a part, only one is save
           "Sam 10:00–12:00 Cleo Color"
         }
     })
+  })
+}
+
+test "a stylist is sent the same for their part as for an ordinary appointment" {
+  play(() => {
+    salon = open_salon()
+    _ = salon.rita.send(visit_of("Cleo", three_parts(salon)))
+    ids = cleos_ids(salon)
+    plan = salon.as_sam.send(Server.days.plan(monday))
+    details = [ids[0], ids[2]].map(id => salon.as_sam.send(Server.appointments.one(id)))
+    expect salon.as_sam.send(Server.appointments.one(ids[1])) fails e and e.kind is :not_found
+
+    salon.rita.send(Server.booking.cancel_part(as_seen(salon, ids), ids[1]))
+    expect salon.as_sam.send(Server.days.plan(monday)) == plan
+    expect [ids[0], ids[2]].map(id => salon.as_sam.send(Server.appointments.one(id))) == details
   })
 }

@@ -208,9 +208,9 @@ test "an appointment at midnight hasn't begun on the day before" {
 
     id = salon.rita.send(booking_of("Dev", salon.cut, salon.sam, at(0), date: tuesday))
     wait(14h + 59m)
-    expect not salon.rita.send(Server.appointments.one(id)).has_begun
+    expect not salon.rita.send(Server.appointments.one(id)).parts[0].has_begun
     wait(1m)
-    expect salon.rita.send(Server.appointments.one(id)).has_begun
+    expect salon.rita.send(Server.appointments.one(id)).parts[0].has_begun
   })
 }
 

@@ -4,20 +4,26 @@ import editing { Draft }
 import icons { Icon }
 import widgets/dialog
 import widgets/toasts
+import ../../share/spans { Span }
 import ../../share/stages { stage_span }
-import ../../share/wording { date_text, span_text }
-import ../../src/appointments { Details }
+import ../../share/wording { date_text, pause_text, span_text }
+import ../../src/appointments { Details, Part }
 import ../../src/booking
 import ../../src/days { Card }
 import ./cancel_button { CancelButton }
 import ./closing { may_close }
 import ./cards { span_of }
 
-pub view AppointmentSheet(id: Text, on.close) {
+// `on.open` is sent the id of another part of its visit.
+pub view AppointmentSheet(id: Text, on.open: Text, on.close) {
   live details = Server.appointments.one(id)
 
   fn close() {
     if await may_close("note-form") { await on.close() }
+  }
+
+  fn open(part_id: Text) {
+    if await may_close("note-form") { await on.open(part_id) }
   }
 
   <dialog.Sheet side={:right} aria-label="Appointment" on.close={await close()}>
@@ -39,12 +45,38 @@ pub view AppointmentSheet(id: Text, on.close) {
         if details.client_id is some(client_id) {
           <a href="/clients/{client_id}">"Phone and other visits"</a>
         }
+        if details.parts.size > 1 {
+          <VisitParts parts={details.parts} open_id={id} on.open={await open(value)}/>
+        }
         <StageTimes card={details.card}/>
         <NoteForm card={details.card}/>
         if details.may_move_or_cancel { <MoveOrCancel details={details} on.close={on.close()}/> }
       }
     </div>
   </dialog.Sheet>
+}
+
+view VisitParts(parts: [Part], open_id: Str, on.open: Text) {
+  live whole = Span { from: parts[0].span.from, to: parts[parts.size - 1].span.to }
+
+  <h3>"The whole visit, {span_text(@whole)}"</h3>
+  <ol class="visit-parts">
+    for part in parts key part.placement.id {
+      is_open = part.placement.id == open_id
+      <li class="tone-{part.treatment.color.name}">
+        if part.pause > 0 { <small class="muted">"{pause_text(part.pause)} "</small> }
+        <button
+          class="plain"
+          aria-current={if is_open { "true" }}
+          on.click={if not is_open { await on.open(part.placement.id) }}
+        >
+          <span>{span_text(part.span)}</span>
+          <b>" {part.treatment.name} with {part.stylist}"</b>
+        </button>
+      </li>
+    }
+  </ol>
+  <h3>"This part"</h3>
 }
 
 view StageTimes(card: Card) {

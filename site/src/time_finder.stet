@@ -3,11 +3,11 @@ import time { Date }
 import ../../share/spans { PartOfDay, Span }
 import ../../share/wording { clock_text, date_text, length_text, pause_text }
 import ../../src/booking { Slot }
-import ../../src/days { DayPlan, Card }
+import ../../src/days { Card, DayPlan, Mark }
 import ../../src/offers { Offer, Offers }
 import ./choices { choice_at, choose }
 import ./date_picker { DatePicker }
-import ./timeline { Timeline }
+import ./timeline { Timeline, unsaved_id }
 
 const offers_at_first = 8
 
@@ -43,7 +43,7 @@ pub view TimeFinder(plan: DayPlan, found: Offers, wanted: [Card], on.pick: Offer
     else found.best_first.first()
 
   if @previewed is some(previewed) {
-    <div class="finder">
+    <div class="finder" class.for-visit={previewed.parts.size > 1}>
       <div class="stack">
         <hgroup>
           <h2>{date_text(first_slot(previewed).date)}</h2><p>"Least idle time first"</p>
@@ -135,7 +135,13 @@ fn preview(plan: DayPlan, wanted: [Card], offer: Offer) -> DayPlan {
     column.cards.retain(card => not wanted.any(moved => moved.id == card.id))
     for i, offered in offer.parts {
       if offered.slot.stylist_id != column.stylist_id { continue }
-      column.cards.push(Card { ..wanted[i], start: offered.slot.start })
+      mark: Mark? = if wanted.size > 1 {
+        Mark { visit_id: unsaved_id, number: i + 1, count: wanted.size }
+      } else {
+        none
+      }
+
+      column.cards.push(Card { ..wanted[i], start: offered.slot.start, mark })
     }
 
     column.cards.sort_by(card => card.start)

@@ -10,17 +10,18 @@ import ./appointment_sheet { AppointmentSheet }
 import ./captions
 import ./lanes { Lane }
 import ./scale { Scale }
-import ./cards { minutes_of_work, span_of }
+import ./cards { minutes_of_work, span_of, visit_id_of }
 
 // How the id of a card that's only being previewed begins.
 pub const unsaved_id = "unsaved"
 
-// The card whose id is `marked` stands out from the rest.
+// The card whose id is `marked` stands out from the rest, along with the other parts of its visit.
 pub view Timeline(plan: DayPlan, marked: Str) {
   var open_id: Text? = none
   live all_cards = plan.columns.flat_map(column => column.cards)
   live scale = Scale(shown_hours(plan.columns), @all_cards.map(span_of))
-  live marked_start = @all_cards.first_where(card => card.id == marked)?.start
+  live marked_card = @all_cards.first_where(card => card.id == marked)
+  live marked_start = @marked_card?.start
 
   // This scrolls only the timeline, so that the page doesn't move under someone's finger.
   task scroll_to_what_matters {
@@ -37,14 +38,14 @@ pub view Timeline(plan: DayPlan, marked: Str) {
         plan={plan}
         column={column}
         scale={@scale}
-        marked={marked}
+        marked_visit={@marked_card.map(visit_id_of)}
         on.open={@open_id = value}
       />
     }
     if plan.seating is some(seating) { <ChairColumn seating={seating} scale={@scale}/> }
   </div>
   if @open_id is some(id) and not id.starts_with(unsaved_id) {
-    <AppointmentSheet id={id} on.close={@open_id = none}/>
+    <AppointmentSheet id={id} on.open={@open_id = value} on.close={@open_id = none}/>
   }
 }
 
@@ -83,7 +84,13 @@ view Ruler(scale: Scale) {
   </div>
 }
 
-view StylistColumn(plan: DayPlan, column: Column, scale: Scale, marked: Str, on.open: Text) {
+view StylistColumn(
+  plan: DayPlan,
+  column: Column,
+  scale: Scale,
+  marked_visit: Text?,
+  on.open: Text,
+) {
   live placed = lanes.assign(column.cards.map(span_of))
   live width = max(2, @placed.map(lane => lane.count).max() else 0)
 
@@ -92,7 +99,7 @@ view StylistColumn(plan: DayPlan, column: Column, scale: Scale, marked: Str, on.
     role="group"
     aria-label={column.name}
     style.flex-grow="{@width}"
-    style.min-width="{@width * 7}rem"
+    style.min-width="calc({@width} * var(--lane-width, 7rem))"
   >
     <header>
       <b>{column.name}</b>
@@ -113,7 +120,7 @@ view StylistColumn(plan: DayPlan, column: Column, scale: Scale, marked: Str, on.
           card={card}
           lane={@placed[i]}
           scale={scale}
-          is_marked={card.id == marked}
+          is_marked={visit_id_of(card) == marked_visit}
           on.open={on.open(card.id)}
         />
       }
@@ -159,12 +166,14 @@ fn lanes_without_words(column: Column, placed: [Lane], minute: Span, scale: Scal
 
 view AppointmentCard(card: Card, lane: Lane, scale: Scale, is_marked: Bool, on.open) {
   live treatment = card.treatment
-  live label = "{card.client}, {@treatment.name}, {span_text(span_of(card))}"
+  live which = card.mark.map(mark => ", part {mark.number} of {mark.count}") else ""
+  live label = "{card.client}, {@treatment.name}, {span_text(span_of(card))}{@which}"
   live lines = captions.heading_lines(card, scale)
 
   <Block
     class="appointment tone-{@treatment.color.name}"
     class.marked={is_marked}
+    class.in-visit={card.mark is not none}
     span={span_of(card)}
     scale={scale}
     style.left="{lane.index * 100 / lane.count}%"
@@ -177,6 +186,9 @@ view AppointmentCard(card: Card, lane: Lane, scale: Scale, is_marked: Bool, on.o
         <span class="stage stage-{stage.kind.name}" style.flex-grow="{band.height()}">
           if i == 0 {
             <span class="caption heading">
+              if @lines >= 1 and card.mark is some(mark) {
+                <span class="part-number">"{mark.number}/{mark.count}"</span>
+              }
               if @lines >= 1 { <b>{card.client}</b> }
               if @lines >= 2 { <span>"{clock_text(span.from)} {@treatment.name}"</span> }
               if @lines >= 3 { <i>{card.note}</i> }

@@ -15,7 +15,7 @@ pub fn overlap_text(client: Str, others: [Booked]) -> Text {
 // a little behind the clock.
 pub fn chair_text(id: Str) -> Text {
   details = await Server.appointments.one(id)
-  if not details.has_begun { return "" }
+  if not details.parts[0].has_begun { return "" }
   "It began at {clock_text(details.card.start)}, and its chair will be free for others at once."
 }
 
