@@ -24,7 +24,15 @@ pub Listed is fields.Fields
 // Whom an appointment is for.
 pub type Choice = returning(id: Text) | first_visit(Details)
 
-pub data Booked { key id: Text, date: Date, span: Span, treatment: Text, stylist: Text, note: Text }
+pub data Booked {
+  key id: Text,
+  date: Date,
+  span: Span,
+  pause: Int,
+  treatment: Text,
+  stylist: Text,
+  note: Text,
+}
 
 // Both lists begin with the appointment that's nearest to now.
 pub data Record { details: Details, upcoming: List<Booked>, past: List<Booked> }
@@ -54,8 +62,9 @@ export query record(staff: Staff, db: State, now: Now, id: Text) -> Record {
   }
 }
 
-// Returns the client's appointments that share a minute with `span`, apart from one that's being
-// moved there. A new client has no id yet.
+// Returns the client's appointments that share a minute with `span`, or whose pause does. That
+// leaves out a visit that's being moved there, whose first part is `moved_id`. A new client has no
+// id yet.
 export query overlapping(
   _: Staff,
   db: State,
@@ -95,6 +104,7 @@ fn Booked.new(db: State, date: Date, booked: Appointment) -> Booked {
     id: booked.id,
     date,
     span: booked.span(),
+    pause: booked.pause(),
     treatment: booked.treatment.name,
     stylist: stylists.find(db, booked.stylist_id).name,
     note: booked.note,

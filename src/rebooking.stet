@@ -6,6 +6,7 @@ import extra/data_table { Query, ServerPage }
 import server/backend { Now, Staff }
 import ../share/spans { SalonTime, Span, minute_of, minutes_in_day }
 import ./access
+import ./appointments { Part }
 import ./booking { Placement }
 import ./schedule { Appointment, Day }
 import ./state { Client, State }
@@ -18,7 +19,7 @@ pub data Listed {
   phone: Text,
   treatment: Text,
   stylist: Text,
-  takes_bookings: Bool,
+  parts: List<Part>,  // All of its visit, including the parts that needn't be rebooked.
 }
 
 pub Listed is fields.Fields
@@ -49,23 +50,23 @@ export query total(_: Staff, db: State, now: Now, stylist_id: Text?) -> Int {
 }
 
 export query list(staff: Staff, db: State, now: Now, query: Query) -> ServerPage<Listed> {
-  page = query.page_of(in_order(db, db.salon.time_at(now)))
-  rows = page.rows.map(placed => Listed(db, staff, placed.id))
+  present = db.salon.time_at(now)
+  page = query.page_of(in_order(db, present))
+  rows = page.rows.map(placed => Listed(db, staff, present, placed.id))
   ServerPage { rows, total: page.total, query: page.query }
 }
 
-fn Listed.new(db: State, staff: Staff, id: Str) -> Listed {
+fn Listed.new(db: State, staff: Staff, present: SalonTime, id: Str) -> Listed {
   (date, booked) = booking.find(db, id)
   Client { name, phone } = access.client(db, staff, booked.client_id)
-  stylist = stylists.find(db, booked.stylist_id)
   Listed {
     placement: Placement(date, booked),
     span: booked.span(),
     client: name,
     phone,
     treatment: booked.treatment.name,
-    stylist: stylist.name,
-    takes_bookings: stylist.takes_bookings,
+    stylist: stylists.find(db, booked.stylist_id).name,
+    parts: db.day(date).parts_of(booked.visit_id()).map(part => Part(db, present, date, part)),
   }
 }
 

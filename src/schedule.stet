@@ -79,16 +79,17 @@ pub fn Day.parts_of(self, visit_id: Str) -> List<Appointment> {
   @appointments.filter(booked => booked.visit_id() == visit_id).sorted_by(booked => booked.start)
 }
 
-// Returns the client's other appointments that share a minute with `span`, earliest first.
+// Returns the client's appointments that have a chair during `span`, earliest first, apart from
+// those of the visit `moved_id`.
 pub fn Day.overlapping(self, client_id: Str, span: Span, moved_id: Text?) -> List<Appointment> {
   claim is_permutation(result, @appointments.filter(booked => {
     booked.client_id == client_id
-      and booked.id != moved_id
-      and any minute in span.from..span.to { is_in_treatment(booked, minute) }
+      and booked.visit_id() != moved_id
+      and any minute in span.from..span.to { is_seated(booked, minute) }
   }))
 
   others = @appointments.filter(booked => {
-    booked.client_id == client_id and booked.id != moved_id and booked.span().overlaps(span)
+    booked.client_id == client_id and booked.visit_id() != moved_id and booked.seat().overlaps(span)
   })
 
   others.sorted_by(booked => booked.start)

@@ -1,16 +1,21 @@
 // Visits, as the desk and the stylists see them.
-import calls { Edit }
+import calls { Edit, Seen }
 import test_tabs { BrowserTab, css }
 import server/scenarios { wait }
 import ../share/stages { haircut, treatment }
 import ../share/stylist { Stylist, usual_week }
 import ./appointments
+import ./booking { Slot }
 import ./clients
-import ./fixture { Fixture, booking_of, cleos_visit, day_book, open_salon, visit_of }
+import ./fixture {
+  Fixture, add_quick_treatment, as_seen, booking_of, cleos_visit, day_book, end_tuesdays, monday,
+  open_salon, tuesday, visit_of,
+}
 import ./main { play }
 import ./offers { first_offer }
 import ./schedule { at }
 import ./stylists
+import ./warnings { question }
 import ./treatments
 import ./visits { cleos_ids, three_parts }
 
@@ -161,5 +166,147 @@ test "on a phone, the preview shows all three of a visit's stylists at once" {
     names = phone.bounding_boxes(css(".marked b"))
     expect names.size == 3 and names.all(name => name.x + name.width <= 390.0)
     expect phone.bounding_boxes(css(".offer *")).all(box => box.x + box.width <= 390.0)
+  })
+}
+
+// ## Moving
+
+test "a visit is moved from its second part, with its stages and notes, and another desk is refused" {
+  set_time_limit(120s)
+  play(() => {
+    salon = open_salon()
+    _ = salon.rita.send(cleos_visit(salon, at(12)))
+    ids = cleos_ids(salon)
+    for (id, note) in [(ids[0], "6N"), (ids[1], "Bob")] {
+      _ = salon.rita.send(Server.appointments.set_note(id, Edit.of("", note)))
+    }
+
+    lengthen_cuts(salon)
+    stale = as_seen(salon, ids)
+    tab = salon.rita.open_tab("/")
+    tab.click("Cleo, Cut, 12:00–12:30, part 2 of 2")
+    tab.click("Move")
+    expect tab.texts(css("main > hgroup p")) == [
+      "Color, now on Monday, March 1 at 10:00 with Sam",
+      "Cut, now on Monday, March 1 at 12:00 with Tia",
+    ]
+
+    expect tab.texts(css(".appointment .heading"))
+      == ["1/2 Cleo 9:00 Color 6N", "2/2 Cleo 11:00 Cut Bob"]
+    pick_start(tab, "10:30")
+    expect question(tab)
+      == "Move Cleo to Monday, March 1 at 10:30 with Sam, then 12:30 with Tia? Cancel Move it"
+    tab.click("Move it")
+    moved: List<Text> = ["Sam 10:30–12:30 Cleo Color 6N", "Tia 12:30–13:00 Cleo Cut Bob"]
+    expect day_book(salon) == moved
+
+    for call in [
+      Server.booking.move(stale, stale.value.map(it => it.slot)),
+      Server.booking.cancel(stale),
+    ] {
+      expect salon.owner.send(call) fails e
+        and e.message == "Someone has just moved or canceled part of that visit."
+    }
+
+    expect day_book(salon) == moved
+  })
+}
+
+const chair_warning = "The visit began at 10:00, and its chair will be free for others at once."
+
+test "in a pause, moving warns that the chair will be free, and moves only what's left" {
+  set_time_limit(120s)
+  play(() => {
+    salon = open_salon()
+    trim = add_quick_treatment(salon, "Trim", 5)
+    _ = salon.rita.send(booking_of("Dev", salon.cut, salon.tia, at(11, 40)))
+    _ = salon.rita.send(cleos_visit(salon, at(12, 10)))
+    wait(3h + 5m)
+    tab = salon.rita.open_tab("/")
+    tab.click("Cleo, Cut, 12:10–12:40, part 2 of 2")
+    tab.click("Move")
+    expect tab.is_visible("Color, which has ended, stays on Monday, March 1 at 10:00 with Sam")
+    tab.click("Next day")
+    pick_start(tab, "9:00")
+    expect question(tab)
+      == "Move Cleo's Cut to Tuesday, March 2 at 9:00 with Tia? {chair_warning} Cancel Move it"
+    tab.click("Move it")
+    expect day_book(salon, date: tuesday) == ["Tia 9:00–9:30 Cleo Cut"]
+      and tab.count(css(".in-visit")) == 0
+    expect day_book(salon) == ["Sam 10:00–12:00 Cleo Color", "Tia 11:40–12:10 Dev Cut"]
+    _ = salon.rita.send(booking_of("Eve", trim, salon.sam, at(12, 5)))
+  })
+}
+
+test "only the part that needs rebooking is listed, and Move from there moves the visit" {
+  set_time_limit(120s)
+  play(() => {
+    salon = open_salon()
+    _ = salon.rita.send(cleos_visit(salon, at(12), date: tuesday))
+    owner = salon.owner.open_tab("/stylists")
+    owner.click("Edit Tia")
+    owner.type("Tuesday to", "12:15")
+    owner.click("Save")
+    expect owner.is_visible("Tia has 1 appointment that needs rebooking.")
+
+    tab = salon.rita.open_tab("/rebooking")
+    expect tab.texts(css("tbody tr"))
+      == ["Tuesday, March 2, 2027 12:00–12:30 Cleo Cut Tia Move Cancel"]
+    tab.click("Move")
+    expect tab.value("Stylist 1, for Color") == salon.sam
+    tab.type("Stylist 2, for Cut", "Anyone")
+    pick_start(tab, "10:00")
+    tab.click("Move it")
+    expect day_book(salon, date: tuesday)
+      == ["Sam 10:00–12:00 Cleo Color", "Sam 12:00–12:30 Cleo Cut"]
+    tab.visit("/rebooking")
+    expect tab.is_visible("Nothing needs rebooking.")
+  })
+}
+
+test "the overlap warning covers a visit's pause, whichever is booked first" {
+  set_time_limit(120s)
+  play(() => {
+    salon = open_salon(chairs: 3)
+    trim = add_quick_treatment(salon, "Trim", 5)
+    _ = salon.rita.send(booking_of("Dev", salon.cut, salon.tia, at(11, 40)))
+    is_visit_first = each(true, false)
+    _ = salon.rita.send(
+      if is_visit_first {
+        cleos_visit(salon, at(12, 10))
+      } else {
+        booking_of("Cleo", trim, salon.sam, at(12, 5))
+      }
+    )
+    tab = if is_visit_first {
+      salon.rita.open_tab("/book?treatment={trim.id}&stylist={salon.sam}")
+    } else {
+      ask_for_visit(salon)
+    }
+
+    pick_start(tab, if is_visit_first { "12:00" } else { "10:00" })
+    tab.type("Client", "Cleo")
+    tab.click(css("[role=option]"))
+    other = if is_visit_first {
+      "Cut with Tia, 12:10–12:40, after a 10 min pause"
+    } else {
+      "Trim with Sam, 12:05–12:10"
+    }
+
+    expect tab.texts(css("dialog .alert")) == ["Cleo is also booked then: {other}."]
+  })
+}
+
+test "a move warns of an appointment that only the visit's last part would overlap" {
+  set_time_limit(120s)
+  play(() => {
+    salon = open_salon()
+    id = salon.rita.send(cleos_visit(salon, at(12)))
+    cleo = copy salon.rita.send(Server.clients.suggest("Cleo"))[0].id
+    slot = Slot { date: monday, stylist_id: salon.sam, start: at(12, 30) }
+    _ = salon.rita.send(Server.booking.book(Seen.of([salon.cut]), [slot], :returning(cleo), ""))
+    tab = salon.rita.open_tab("/move/{id}?stylist={salon.sam}&stylist={salon.tia}")
+    pick_start(tab, "10:25")
+    expect tab.is_visible("Cleo is also booked then: Cut with Sam, 12:30–13:00.")
   })
 }

@@ -107,7 +107,7 @@ test "only that client's appointments on that day count, and only the desk can a
 }
 
 // Returns all that the open question says, with its buttons.
-fn question(tab: BrowserTab) -> Text { tab.texts(css("dialog.confirm")).join("") }
+pub fn question(tab: BrowserTab) -> Text { tab.texts(css("dialog.confirm")).join("") }
 
 test "a move warns of the client's other appointments, but not of its own old time" {
   set_time_limit(120s)

@@ -12,6 +12,7 @@ import ../../src/booking
 import ../../src/days { Card }
 import ./cancel_button { CancelButton }
 import ./closing { may_close }
+import ./move_screen { move_address }
 import ./cards { span_of }
 
 // `on.open` is sent the id of another part of its visit.
@@ -111,10 +112,8 @@ view NoteForm(card: Card) {
 }
 
 view MoveOrCancel(details: Details, on.close) {
-  live slot = details.placement.slot
-
   <div class="row changes">
-    <a class="button" href="/move/{details.card.id}?date={@slot.date}&stylist={@slot.stylist_id}">
+    <a class="button" href={move_address(details.card.id, details.parts)}>
       <Icon name={icons.calendar_clock}/>
       "Move"
     </a>

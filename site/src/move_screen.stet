@@ -1,20 +1,21 @@
-// Finds another time for an appointment, with the stages that it was booked with.
+// Finds another time for an appointment, or for the parts of its visit that haven't ended. They
+// keep the stages that they were booked with.
 import calls
 import router
 import time { Date }
 import ../../share/spans { PartOfDay }
 import ../../share/wording { clock_text, date_text }
-import ../../src/appointments { Details }
-import ../../src/booking { Placement, Slot }
+import ../../src/appointments { Part }
+import ../../src/booking { Slot }
 import ../../src/clients
 import ../../src/days { Card }
 import ../../src/offers { Offer, Wish }
-import ./choices { choice_at }
+import ./choices { choice_at, no_choice }
 import ./shell { Shell }
-import ./time_finder { StylistField, TimeFinder, WhenFields }
-import ./cards { span_of }
+import ./time_finder { StylistField, TimeFinder, WhenFields, first_slot, whole_span }
 import ./warnings
 
+// `stylist` has a choice for each part, including any that have ended.
 view MoveScreen(
   id: Text,
   edit stylist: List<Text> = [],
@@ -23,39 +24,66 @@ view MoveScreen(
 ) at "/move/{id}" in Shell {
   live details = await Server.appointments.one(id)
   live plan = await Server.days.plan(@date)
-  live found = Server.offers.for_move(id, Wish {
-    stylist_ids: [choice_at(@stylist, 0)],
-    date: @plan.date,
-    part: @part,
-  })
+  live stylist_ids = List.filled_by(@stylist.size, i => choice_at(@stylist, i))
+  live found =
+    Server.offers.for_move(id, Wish { stylist_ids: @stylist_ids, date: @plan.date, part: @part })
+  live decision = calls.deciding_on(@details.parts.map(it => it.placement))
+  live client = @details.card.client
+  live is_visit = @details.parts.size > 1
+  live moving = @details.parts.filter(it => not it.has_ended).map(it => card_of(it, @client))
 
-  live decision = calls.deciding_on<List<Placement>>([@details.placement])
-  live card = @details.card
-
-  fn warning_for(slot: Slot) -> Text {
-    span = span_of(Card { ..@card, start: slot.start })
-    others = await Server.clients.overlapping(@details.client_id, slot.date, span, id)
-    "{await warnings.chair_text(id)} {warnings.overlap_text(@card.client, others)}".trim()
+  fn warning_for(offer: Offer, visit_id: Text) -> Text {
+    (day, span) = (first_slot(offer).date, whole_span(offer))
+    others = await Server.clients.overlapping(@details.client_id, day, span, visit_id)
+    "{await warnings.chair_text(id)} {warnings.overlap_text(@client, others)}".trim()
   }
 
   action move_to(offer: Offer) {
     skip if running
 
     seen = @decision.seen  // Looking for warnings can bring a change that nobody has seen.
-    question = "Move {@card.client} to {slot_text(offer.parts[0].slot, offer.parts[0].stylist)}?"
-    if await warnings.confirm(question, () => await warning_for(offer.parts[0].slot), "Move it") {
-      await Server.booking.move(seen, [offer.parts[0].slot])
-      router.push("/?date={offer.parts[0].slot.date}&marked={id}")
+    first = offer.parts[0]
+    marked = @moving.first()?.id else id
+    moved: Text = if @is_visit and offer.parts.size == 1 {
+      "{@client}'s {first.treatment}"
+    } else {
+      @client
+    }
+
+    later = offer.parts[1..].map(it => ", then {clock_text(it.slot.start)} with {it.stylist}")
+    question = "Move {moved} to {slot_text(first.slot, first.stylist)}{later.join("")}?"
+    if await warnings.confirm(
+      question,
+      () => await warning_for(offer, seen.value[0].id),
+      "Move it",
+    ) {
+      await Server.booking.move(seen, offer.parts.map(it => it.slot))
+      router.push("/?date={first.slot.date}&marked={marked}")
     }
   }
 
   <title>"Move an appointment"</title>
   <hgroup>
-    <h1>"Move {@card.client}'s appointment"</h1>
-    <p>"{@card.treatment.name}, now on {slot_text(@details.placement.slot, @details.stylist)}"</p>
+    <h1>"Move {@client}'s {if @is_visit { "visit" } else { "appointment" }}"</h1>
+    if not @is_visit {
+      <p>
+        "{@details.card.treatment.name}, now on {slot_text(@details.placement.slot, @details.stylist)}"
+      </p>
+    }
+    for it in @details.parts if @is_visit key it.placement.id {
+      place = slot_text(it.placement.slot, it.stylist)
+      <p>
+        "{it.treatment.name}, {if it.has_ended { "which has ended, stays" } else { "now" }} on {place}"
+      </p>
+    }
   </hgroup>
   <div class="row wishes">
-    <StylistField label="Stylist" plan={@plan} choices={edit @stylist} position={0}/>
+    <div class="part-fields" class.several={@moving.size > 1}>
+      for i, it in @details.parts if not it.has_ended key it.placement.id {
+        label: Text = if @is_visit { "Stylist {i + 1}, for {it.treatment.name}" } else { "Stylist" }
+        <StylistField label={label} plan={@plan} choices={edit @stylist} position={i}/>
+      }
+    </div>
     <WhenFields plan={@plan} date={edit @date} part={edit @part}/>
   </div>
   if not @details.may_move_or_cancel {
@@ -64,10 +92,31 @@ view MoveScreen(
     <TimeFinder
       plan={@plan}
       found={found}
-      wanted={[@card]}
+      wanted={@moving}
       on.pick={move_to(value)}
       on.jump={@date = value}
     />
+  }
+}
+
+// The Move screen for an appointment, on its own day and with the same stylists. One who has left
+// would have no times to offer, so their parts begin with "Anyone".
+pub fn move_address(id: Str, parts: [Part]) -> Href {
+  choices = parts.map(part => {
+    "&stylist={if part.takes_bookings { part.placement.slot.stylist_id } else { no_choice }}"
+  })
+
+  Href.on_this_site("/move/{id}?date={parts[0].placement.slot.date}{choices.join("")}")
+    else panic("an id has only letters and digits")
+}
+
+fn card_of(part: Part, client: Str) -> Card {
+  Card {
+    id: part.placement.id,
+    client,
+    treatment: part.treatment,
+    start: part.placement.slot.start,
+    note: part.note,
   }
 }
 

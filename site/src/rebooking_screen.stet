@@ -4,6 +4,7 @@ import extra/data_table { Query }
 import ../../share/wording { full_date_text, span_text }
 import ../../src/rebooking { Listed }
 import ./cancel_button { CancelButton }
+import ./move_screen { move_address }
 import ./shell { Shell }
 
 // The Day screen doesn't wait for this.
@@ -65,15 +66,8 @@ view RebookingScreen(edit page: Int = 1, edit page_size: Int = 25) at "/rebookin
 }
 
 view Changes(listed: Listed) {
-  live slot = listed.placement.slot
-
-  // A stylist who has left would have no times to offer.
-  live stylist = if listed.takes_bookings { @slot.stylist_id } else { "" }
-
   <div class="row">
-    <a class="button small" href="/move/{listed.placement.id}?date={@slot.date}&stylist={@stylist}">
-      "Move"
-    </a>
+    <a class="button small" href={move_address(listed.placement.id, listed.parts)}>"Move"</a>
     <CancelButton class="ghost danger small" placement={listed.placement} client={listed.client}>
       "Cancel"
     </CancelButton>

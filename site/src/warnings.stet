@@ -1,22 +1,27 @@
 // What the desk is told before it confirms a change. None of it stops them.
 import widgets/dialog
-import ../../share/wording { clock_text, span_text }
+import ../../share/wording { clock_text, pause_text, span_text }
 import ../../src/appointments
 import ../../src/clients { Booked }
 
 // This is empty if there are no others.
 pub fn overlap_text(client: Str, others: [Booked]) -> Text {
   if others.is_empty() { return "" }
-  named = others.map(other => "{other.treatment} with {other.stylist}, {span_text(other.span)}")
+  named = others.map(other => {
+    pause: Text = if other.pause > 0 { ", after a {pause_text(other.pause)}" } else { "" }
+    "{other.treatment} with {other.stylist}, {span_text(other.span)}{pause}"
+  })
+
   "{client} is also booked then: {named.join("; ")}."
 }
 
-// This is empty until the appointment's first minute. It asks the server, since the screen may be
-// a little behind the clock.
+// This is empty until the visit's first minute. It asks the server, since the screen may be a
+// little behind the clock.
 pub fn chair_text(id: Str) -> Text {
-  details = await Server.appointments.one(id)
-  if not details.parts[0].has_begun { return "" }
-  "It began at {clock_text(details.card.start)}, and its chair will be free for others at once."
+  parts = (await Server.appointments.one(id)).parts
+  if not parts[0].has_begun { return "" }
+  subject = if parts.size > 1 { "The visit" } else { "It" }
+  "{subject} began at {clock_text(parts[0].span.from)}, and its chair will be free for others at once."
 }
 
 // A question can stay open for a long time, so it's asked again if there's a new warning by the
