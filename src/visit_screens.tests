@@ -8,7 +8,7 @@ import ./appointments
 import ./booking { Slot }
 import ./clients
 import ./fixture {
-  Fixture, add_quick_treatment, as_seen, booking_of, cleos_visit, day_book, end_tuesdays, monday,
+  Fixture, add_quick_treatment, as_seen, booking_of, change_stylist, cleos_visit, day_book, monday,
   open_salon, tuesday, visit_of,
 }
 import ./main { play }
@@ -185,7 +185,7 @@ test "a visit is moved from its second part, with its stages and notes, and anot
     stale = as_seen(salon, ids)
     tab = salon.rita.open_tab("/")
     tab.click("Cleo, Cut, 12:00–12:30, part 2 of 2")
-    tab.click("Move")
+    tab.click("Move visit")
     expect tab.texts(css("main > hgroup p")) == [
       "Color, now on Monday, March 1 at 10:00 with Sam",
       "Cut, now on Monday, March 1 at 12:00 with Tia",
@@ -214,7 +214,7 @@ test "a visit is moved from its second part, with its stages and notes, and anot
 
 const chair_warning = "The visit began at 10:00, and its chair will be free for others at once."
 
-test "in a pause, moving warns that the chair will be free, and moves only what's left" {
+test "in a pause, both questions say that the chair will be free, and only what's left is moved" {
   set_time_limit(120s)
   play(() => {
     salon = open_salon()
@@ -224,7 +224,11 @@ test "in a pause, moving warns that the chair will be free, and moves only what'
     wait(3h + 5m)
     tab = salon.rita.open_tab("/")
     tab.click("Cleo, Cut, 12:10–12:40, part 2 of 2")
-    tab.click("Move")
+    tab.click("Cancel…")
+    expect question(tab) == "Cancel Cleo's Cut? {chair_warning} Keep it Cancel it"
+    tab.click("Keep it")
+
+    tab.click("Move visit")
     expect tab.is_visible("Color, which has ended, stays on Monday, March 1 at 10:00 with Sam")
     tab.click("Next day")
     pick_start(tab, "9:00")
@@ -308,5 +312,78 @@ test "a move warns of an appointment that only the visit's last part would overl
     tab = salon.rita.open_tab("/move/{id}?stylist={salon.sam}&stylist={salon.tia}")
     pick_start(tab, "10:25")
     expect tab.is_visible("Cleo is also booked then: Cut with Sam, 12:30–13:00.")
+  })
+}
+
+// ## Canceling
+
+fn choose_to_cancel(tab: BrowserTab, is_whole: Bool) {
+  tab.click(
+    css(
+      ".cancel-choices b",
+      text: if is_whole { "All that haven't ended" } else { "Just this part" },
+    )
+  )
+}
+
+test "canceling asks whether it's for this part or all that haven't ended" {
+  set_time_limit(120s)
+  play(() => {
+    salon = open_salon()
+    _ = salon.rita.send(visit_of("Cleo", three_parts(salon)))
+    tab = salon.rita.open_tab("/")
+    tab.click("Cleo, Cut, 12:00–12:30, part 2 of 3")
+    tab.click("Cancel…")
+    tab.press("escape")
+    tab.click("Cancel…")
+    (is_whole, what) = each((false, "Cut"), (true, "Color, Cut and Blow-dry"))
+    choose_to_cancel(tab, is_whole)
+    expect question(tab) == "Cancel Cleo's {what}? Keep it Cancel it"
+    tab.click("Cancel it")
+    expect tab.count(css("dialog, .in-visit")) == 0
+    expect tab.texts(css(".heading")).join(", ")
+      == if is_whole { "" } else { "Cleo 10:00 Color, Cleo 12:40 Blow-dry" }
+  })
+}
+
+test "canceling a later part frees no chair at once until the pause before it begins" {
+  set_time_limit(120s)
+  play(() => {
+    salon = open_salon()
+    _ = salon.rita.send(visit_of("Cleo", three_parts(salon)))
+    change_stylist(salon, salon.sam, sam => { sam.takes_bookings = false })
+    wait(3h + 29m)
+    tab = salon.rita.open_tab("/rebooking")
+    tab.click("Cancel")
+    choose_to_cancel(tab, true)
+    expect question(tab) == "Cancel Cleo's Cut and Blow-dry? {chair_warning} Keep it Cancel it"
+    tab.click("Keep it")
+
+    tab.click("Cancel")
+    choose_to_cancel(tab, false)
+    expect question(tab) == "Cancel Cleo's Blow-dry? Keep it Cancel it"
+    wait(1m)
+    tab.click("Cancel it")
+    expect tab.is_visible(chair_warning)
+    tab.click("Cancel it")
+    expect day_book(salon) == ["Sam 10:00–12:00 Cleo Color", "Tia 12:00–12:30 Cleo Cut"]
+  })
+}
+
+test "if another desk cancels a part while the desk is choosing, the rest is left until it's seen" {
+  set_time_limit(120s)
+  play(() => {
+    salon = open_salon()
+    _ = salon.rita.send(visit_of("Cleo", three_parts(salon)))
+    ids = cleos_ids(salon)
+    tab = salon.rita.open_tab("/")
+    tab.click("Cleo, Color, 10:00–12:00, part 1 of 3")
+    tab.click("Cancel…")
+    salon.owner.send(Server.booking.cancel_part(as_seen(salon, ids), ids[2]))
+    wait(each(0s, 15s))
+    choose_to_cancel(tab, true)
+    tab.click("Cancel it")
+    expect day_book(salon).size == 2
+    expect tab.screen().contains("has changed") or tab.screen().contains("has just moved")
   })
 }

@@ -115,15 +115,16 @@ view MoveOrCancel(details: Details, on.close) {
   <div class="row changes">
     <a class="button" href={move_address(details.card.id, details.parts)}>
       <Icon name={icons.calendar_clock}/>
-      "Move"
+      if details.parts.size > 1 { "Move visit" } else { "Move" }
     </a>
     <CancelButton
       class="ghost danger end"
-      placement={details.placement}
+      id={details.card.id}
+      parts={details.parts}
       client={details.card.client}
       on.done={on.close()}
     >
-      "Cancel appointment"
+      if details.parts.size > 1 { "Cancel…" } else { "Cancel appointment" }
     </CancelButton>
   </div>
 }

@@ -68,7 +68,12 @@ view RebookingScreen(edit page: Int = 1, edit page_size: Int = 25) at "/rebookin
 view Changes(listed: Listed) {
   <div class="row">
     <a class="button small" href={move_address(listed.placement.id, listed.parts)}>"Move"</a>
-    <CancelButton class="ghost danger small" placement={listed.placement} client={listed.client}>
+    <CancelButton
+      class="ghost danger small"
+      id={listed.placement.id}
+      parts={listed.parts}
+      client={listed.client}
+    >
       "Cancel"
     </CancelButton>
   </div>

@@ -15,11 +15,12 @@ pub fn overlap_text(client: Str, others: [Booked]) -> Text {
   "{client} is also booked then: {named.join("; ")}."
 }
 
-// This is empty until the visit's first minute. It asks the server, since the screen may be a
-// little behind the clock.
-pub fn chair_text(id: Str) -> Text {
+// This is empty until the visit's first minute, or for just one part, until the pause before it. It
+// asks the server, since the screen may be a little behind the clock.
+pub fn chair_text(id: Str, only_this_part: Bool = false) -> Text {
   parts = (await Server.appointments.one(id)).parts
-  if not parts[0].has_begun { return "" }
+  freed = parts.filter(part => not only_this_part or part.placement.id == id)
+  if not freed.any(part => part.has_begun) { return "" }
   subject = if parts.size > 1 { "The visit" } else { "It" }
   "{subject} began at {clock_text(parts[0].span.from)}, and its chair will be free for others at once."
 }
