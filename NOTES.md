@@ -64,7 +64,8 @@ A visitor sees only the sign-in form, and nobody can join without an invitation.
 - To make room for a name, the minutes of an appointment of 5 to 8 minutes are drawn twice as tall, in every column. The label of some time off moves down to keep clear of names, and is cut off if that leaves it no room.
 - The line for the present time skips any appointment's words, and the room for the label of any time off. Arrows at both sides of each column always mark it.
 - A stylist's Waiting card names a lone client once. With several, it also says who is ready first.
-- The Move screen gives the year of any date that isn't in this one.
+- The Move screen gives the year of any date that isn't in this one. So does the refusal that a stylist isn't working that day, for a booking too.
+- Move begins with the same stylist, or with "Anyone" if they take no bookings.
 - A dialog with unsaved changes asks before it closes, unless its own Cancel is pressed. The booking form keeps its typing instead, until its screen is left.
 
 ### Visits
@@ -80,5 +81,5 @@ A visitor sees only the sign-in form, and nobody can join without an invitation.
 - What's left of a visit can be moved or canceled from a part that has ended too.
 - The overlap warning covers a visit's whole time, and never names its own parts. A booking in the pause of the client's other visit is warned of too, by the part that follows that pause.
 - The chair warning comes whenever the client's chair would be freed at once, in a pause too, and says when the visit began. So there's none for canceling just a part that's still to come, until the pause before it begins.
-- The rebooking list has just the parts that need it. Move from there moves the visit, starting with each part's stylist, or "Anyone" for one who takes no bookings.
+- The rebooking list has just the parts that need it. Move from there moves the visit.
 - The desk's timeline numbers the parts of a visit, and opening one lists them all. To a stylist, each of their parts looks like an ordinary appointment. Counts of appointments and clients count each part.

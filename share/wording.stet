@@ -13,6 +13,11 @@ pub fn date_text(date: Date) -> Text {
 // For where nothing else on the screen gives the year.
 pub fn full_date_text(date: Date) -> Text { "{date_text(date)}, {date.year}" }
 
+// If `this_year` is given, a date in any other has its year.
+pub fn date_text_in(date: Date, this_year: Int?) -> Text {
+  if this_year is some(year) and year != date.year { full_date_text(date) } else { date_text(date) }
+}
+
 pub fn clock_text(minute: Int) -> Text { "{minute / 60}:{(minute % 60).zero_pad(2)}" }
 
 pub fn span_text(span: Span) -> Text {

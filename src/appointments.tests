@@ -5,7 +5,9 @@ import server/scenarios { becomes_true, wait }
 import ../share/stages { coloring, haircut }
 import ../share/stylist { Stylist, usual_week }
 import ./booking { Slot }
-import ./fixture { as_seen, book_morning, booking_of, monday, open_salon, saturday, tuesday }
+import ./fixture {
+  as_seen, book_morning, booking_of, change_stylist, monday, open_salon, saturday, tuesday,
+}
 import ./main { play }
 import ./offers { first_offer }
 import ./schedule { at }
@@ -207,5 +209,27 @@ test "if one desk moves an appointment just as another cancels it, only one is s
         [monday, tuesday].map(date => salon.rita.send(Server.days.plan(date)).columns[0].cards.size)
       expect booked == [0, if replies[0].status() == 200 { 1 } else { 0 }]
     })
+  })
+}
+
+test "the Move screen gives the year of each date that isn't in this one" with test_tabs {
+  play(() => {
+    salon = open_salon()
+    date = Date { year: 2028, month: 3, day: 7 }
+    id = salon.rita.send(booking_of("Dev", salon.cut, salon.sam, at(10), date: date))
+    tab = salon.rita.open_tab("/move/{id}?date=2028-01-01&stylist={salon.sam}")
+    expect tab.is_visible("Cut, now on Tuesday, March 7, 2028 at 10:00 with Sam")
+    expect tab.is_visible("Nothing fits on Saturday, January 1, 2028.")
+    tab.click("Try Monday, January 3, 2028")
+    expect tab.texts(css("h2")) == ["Monday, January 3, 2028"]
+    tab.click(css(first_offer))
+    expect tab.is_visible("Move Dev to Monday, January 3, 2028 at 9:00 with Sam?")
+    change_stylist(salon, salon.sam, sam => { sam.week[0] = none })
+    tab.click("Move it")
+    expect tab.screen().contains("Sam isn't working on Monday, January 3, 2028.")
+
+    tab.type("Date", "2027-12-31")
+    tab.click(css(first_offer))
+    expect tab.is_visible("Move Dev to Friday, December 31 at 9:00 with Sam?")
   })
 }

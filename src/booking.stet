@@ -5,7 +5,7 @@ import time { Date }
 import server/backend { Staff, Tx }
 import ../share/spans { Minute, minute_of }
 import ../share/visit { Parts, Pause }
-import ../share/wording { clock_text, date_text, span_text }
+import ../share/wording { clock_text, date_text_in, span_text }
 import ./access
 import ./clients
 import ./schedule { Appointment, Link, Note }
@@ -238,12 +238,16 @@ fn place(edit db: State, now: Moment, date: Date, wanted: Appointment, is_part: 
   stylist = stylists.find(db, wanted.stylist_id)
   part = "{wanted.treatment.name} with {stylist.name} at {clock_text(wanted.start)}"
   which: Text = if is_part { "The {part} no longer fits. " } else { "" }
-  if wanted.start < db.salon.time_at(now).minutes_gone(date) {
+  present = db.salon.time_at(now)
+  if wanted.start < present.minutes_gone(date) {
     fail calls.invalid("{which}That time has already passed.")
   }
 
-  shift = stylist.shift_on(date)
-    else fail calls.invalid("{which}{stylist.name} isn't working on {date_text(date)}.")
+  shift = stylist.shift_on(date) else {
+    day_off = date_text_in(date, present.date.year)
+    fail calls.invalid("{which}{stylist.name} isn't working on {day_off}.")
+  }
+
   if wanted.start < shift.from or wanted.span().to > shift.to {
     fail calls.invalid("{which}{stylist.name} only works {span_text(shift)} that day.")
   }

@@ -6,7 +6,7 @@ import widgets/dialog
 import widgets/toasts
 import ../../share/spans { Span }
 import ../../share/stages { stage_span }
-import ../../share/wording { date_text, pause_text, span_text }
+import ../../share/wording { date_text_in, pause_text, span_text }
 import ../../src/appointments { Details, Part }
 import ../../src/booking
 import ../../src/days { Card }
@@ -16,7 +16,7 @@ import ./move_screen { move_address }
 import ./cards { span_of }
 
 // `on.open` is sent the id of another part of its visit.
-pub view AppointmentSheet(id: Text, on.open: Text, on.close) {
+pub view AppointmentSheet(id: Text, this_year: Int?, on.open: Text, on.close) {
   live details = Server.appointments.one(id)
 
   fn close() {
@@ -41,7 +41,7 @@ pub view AppointmentSheet(id: Text, on.open: Text, on.close) {
         <p>
           <b>"{details.card.treatment.name} with {details.stylist}"</b>
           <br/>
-          "{date_text(details.placement.slot.date)}, {span_text(span_of(details.card))}"
+          "{date_text_in(details.placement.slot.date, this_year)}, {span_text(span_of(details.card))}"
         </p>
         if details.client_id is some(client_id) {
           <a href="/clients/{client_id}">"Phone and other visits"</a>

@@ -4,7 +4,7 @@ import calls
 import router
 import time { Date }
 import ../../share/spans { PartOfDay }
-import ../../share/wording { clock_text, date_text }
+import ../../share/wording { clock_text, date_text_in }
 import ../../src/appointments { Part }
 import ../../src/booking { Slot }
 import ../../src/clients
@@ -31,6 +31,10 @@ view MoveScreen(
   live client = @details.card.client
   live is_visit = @details.parts.size > 1
   live moving = @details.parts.filter(it => not it.has_ended).map(it => card_of(it, @client))
+
+  fn slot_text(slot: Slot, name: Str) -> Text {
+    "{date_text_in(slot.date, @plan.now.date.year)} at {clock_text(slot.start)} with {name}"
+  }
 
   fn warning_for(offer: Offer, visit_id: Text) -> Text {
     (day, span) = (first_slot(offer).date, whole_span(offer))
@@ -93,6 +97,7 @@ view MoveScreen(
       plan={@plan}
       found={found}
       wanted={@moving}
+      this_year={@plan.now.date.year}
       on.pick={move_to(value)}
       on.jump={@date = value}
     />
@@ -118,8 +123,4 @@ fn card_of(part: Part, client: Str) -> Card {
     start: part.placement.slot.start,
     note: part.note,
   }
-}
-
-fn slot_text(slot: Slot, stylist: Str) -> Text {
-  "{date_text(slot.date)} at {clock_text(slot.start)} with {stylist}"
 }

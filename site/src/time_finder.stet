@@ -1,7 +1,7 @@
 // The offered times, beside a timeline that shows how each would weave in.
 import time { Date }
 import ../../share/spans { PartOfDay, Span }
-import ../../share/wording { clock_text, date_text, length_text, pause_text }
+import ../../share/wording { clock_text, date_text_in, length_text, pause_text }
 import ../../src/booking { Slot }
 import ../../src/days { Card, DayPlan, Mark }
 import ../../src/offers { Offer, Offers }
@@ -36,7 +36,15 @@ pub view WhenFields(plan: DayPlan, edit date: Date?, edit part: PartOfDay) {
 }
 
 // The timeline shows `wanted` at the offer that was last pointed at, or else at the best one.
-pub view TimeFinder(plan: DayPlan, found: Offers, wanted: [Card], on.pick: Offer, on.jump: Date) {
+// If `this_year` is given, dates in any other have their year.
+pub view TimeFinder(
+  plan: DayPlan,
+  found: Offers,
+  wanted: [Card],
+  this_year: Int? = none,
+  on.pick: Offer,
+  on.jump: Date,
+) {
   var pointed: Slot? = none
   var limit = offers_at_first
   live previewed = found.best_first.first_where(offer => first_slot(offer) == @pointed)
@@ -46,7 +54,8 @@ pub view TimeFinder(plan: DayPlan, found: Offers, wanted: [Card], on.pick: Offer
     <div class="finder" class.for-visit={previewed.parts.size > 1}>
       <div class="stack">
         <hgroup>
-          <h2>{date_text(first_slot(previewed).date)}</h2><p>"Least idle time first"</p>
+          <h2>{date_text_in(first_slot(previewed).date, this_year)}</h2>
+          <p>"Least idle time first"</p>
         </hgroup>
         <ol class="offers">
           for i, offer in found.best_first if i < @limit key first_slot(offer) {
@@ -66,14 +75,18 @@ pub view TimeFinder(plan: DayPlan, found: Offers, wanted: [Card], on.pick: Offer
 
       // Just as a part ends, the offers and the cards may be for different numbers of parts.
       if previewed.parts.size == wanted.size {
-        <Timeline plan={preview(plan, wanted, previewed)} marked={wanted[0].id}/>
+        <Timeline
+          plan={preview(plan, wanted, previewed)}
+          marked={wanted[0].id}
+          this_year={this_year}
+        />
       }
     </div>
   } else {
     <div class="empty">
-      <p>"Nothing fits on {date_text(plan.date)}."</p>
+      <p>"Nothing fits on {date_text_in(plan.date, this_year)}."</p>
       if found.next_date is some(next_date) {
-        <button on.click={on.jump(next_date)}>"Try {date_text(next_date)}"</button>
+        <button on.click={on.jump(next_date)}>"Try {date_text_in(next_date, this_year)}"</button>
       } else {
         <p>"There's no room in the four weeks after it, either."</p>
       }

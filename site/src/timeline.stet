@@ -16,7 +16,7 @@ import ./cards { minutes_of_work, span_of, visit_id_of }
 pub const unsaved_id = "unsaved"
 
 // The card whose id is `marked` stands out from the rest, along with the other parts of its visit.
-pub view Timeline(plan: DayPlan, marked: Str) {
+pub view Timeline(plan: DayPlan, marked: Str, this_year: Int? = none) {
   var open_id: Text? = none
   live all_cards = plan.columns.flat_map(column => column.cards)
   live scale = Scale(shown_hours(plan.columns), @all_cards.map(span_of))
@@ -45,7 +45,12 @@ pub view Timeline(plan: DayPlan, marked: Str) {
     if plan.seating is some(seating) { <ChairColumn seating={seating} scale={@scale}/> }
   </div>
   if @open_id is some(id) and not id.starts_with(unsaved_id) {
-    <AppointmentSheet id={id} on.open={@open_id = value} on.close={@open_id = none}/>
+    <AppointmentSheet
+      id={id}
+      this_year={this_year}
+      on.open={@open_id = value}
+      on.close={@open_id = none}
+    />
   }
 }
 
