@@ -59,3 +59,21 @@ test "a receptionist can read the hours, but not change them" with test_tabs {
     expect rita.send(Server.stylists.update(id, Edit.of(sam, sam))) fails e and e.kind is :forbidden
   })
 }
+
+test "the table has room to say that a stylist isn't taking bookings" with test_tabs {
+  play(() => {
+    owner = signed_in("owner")
+    _ = owner.send(Server.stylists.add(Stylist {
+      name: "Tia",
+      week: usual_week,
+      takes_bookings: false,
+    }))
+
+    tab = owner.open_tab("/stylists")
+    for width in [1440, 1280, 1100, 900, 700, 390] {
+      tab.resize(width, 800)
+      expect tab.texts(css("td div.muted")) == ["Not taking bookings"]
+      expect not tab.overflows_horizontally(css("td div.muted"))
+    }
+  })
+}

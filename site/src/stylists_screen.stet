@@ -40,7 +40,7 @@ view StylistsScreen() at "/stylists" in Shell {
 
 view WeekTable(team: List<stylists.Listed>, may_edit: Bool, on.choose: Text) {
   live rows = team.map(listed => Row { id: listed.id, name: listed.stylist.name })
-  live columns = [data_table.column("name", "Stylist", sortable: false)]
+  live columns = [data_table.column("name", "Stylist", sortable: false, cell_class: "wrap")]
     + weekdays.map(day => data_table.column(day, day, sortable: false, has_data: false))
   live table = data_table.table(@rows, row => row.id, @columns, is_paged: false)
 
