@@ -82,4 +82,4 @@ A visitor sees only the sign-in form, and nobody can join without an invitation.
 - The overlap warning covers a visit's whole time, and never names its own parts. A booking in the pause of the client's other visit is warned of too, by the part that follows that pause.
 - The chair warning comes whenever the client's chair would be freed at once, in a pause too, and says when the visit began. So there's none for canceling just a part that's still to come, until the pause before it begins.
 - The rebooking list has just the parts that need it. Move from there moves the visit.
-- The desk's timeline numbers the parts of a visit, and opening one lists them all. To a stylist, each of their parts looks like an ordinary appointment. Counts of appointments and clients count each part.
+- The desk's timeline numbers the parts of a visit, and opening one lists them all. To a stylist, each of their parts looks like an ordinary appointment. The Day screen counts each part as an appointment, and the desk's columns count a visit as one client.

@@ -138,6 +138,7 @@ test "opening a part shows them all, and each has its own note" {
     _ = salon.rita.send(booking_of("Dev", salon.cut, salon.tia, at(9)))
     tab = salon.rita.open_tab("/")
     expect tab.texts(css(".part-number")) == ["1/3", "3/3", "2/3"]
+    expect tab.texts(css(".stylist header"))[0] == "Sam 1 client · 1 h 35 min of work"
     tab.click("Cleo, Cut, 12:00–12:30, part 2 of 3")
     expect tab.texts(css(".visit-parts li")) == [
       "10:00–12:00 Color with Sam",
@@ -160,11 +161,13 @@ test "on a phone, the preview shows all three of a visit's stylists at once" {
   play(() => {
     salon = open_salon()
     uma = salon.owner.send(Server.stylists.add(Stylist { name: "Uma", week: usual_week }))
+    _ = salon.rita.send(booking_of("Dev", salon.color, salon.sam, at(9)))
     parts = [salon.sam, salon.tia, uma].map(id => "treatment={salon.cut.id}&stylist={id}")
     phone = salon.rita.open_tab("/book?{parts.join("&")}")
     phone.resize(390, 800)
     names = phone.bounding_boxes(css(".marked b"))
-    expect names.size == 3 and names.all(name => name.x + name.width <= 390.0)
+    expect names.size == 3
+      and names.all(name => name.width >= 45.0 and name.x + name.width <= 390.0)
     expect phone.bounding_boxes(css(".offer *")).all(box => box.x + box.width <= 390.0)
   })
 }

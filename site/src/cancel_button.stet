@@ -61,7 +61,7 @@ pub view CancelButton(id: Text, parts: [Part], client: Str, on.done, children: v
   if @is_choosing and @this_part is some(part) {
     <dialog.Dialog aria-label="What to cancel" on.close={@is_choosing = false}>
       <div class="stack cancel-choices">
-        <h2>"How much of {client}'s visit is canceled?"</h2>
+        <h2>"Cancel part of {client}'s visit, or all of it?"</h2>
         <button on.click={choose(part)}>
           <b>"Just this part"</b>
           <small>" {part.treatment.name} with {part.stylist}, {span_text(part.span)}"</small>

@@ -21,9 +21,6 @@
 .offer .aside { grid-column: 2 / -1 }
 .offer small { display: block; color: var(--muted-foreground) }
 
-/* The preview's columns narrow until all of a visit's stylists can be seen at once. */
-.for-visit { --lane-width: 0rem }
-
 @media (width < 66rem) {
   .finder { grid-template-columns: minmax(0, 1fr) }
   .offers { max-height: none }

@@ -51,7 +51,7 @@ pub view TimeFinder(
     else found.best_first.first()
 
   if @previewed is some(previewed) {
-    <div class="finder" class.for-visit={previewed.parts.size > 1}>
+    <div class="finder">
       <div class="stack">
         <hgroup>
           <h2>{date_text_in(first_slot(previewed).date, this_year)}</h2>
@@ -79,6 +79,7 @@ pub view TimeFinder(
           plan={preview(plan, wanted, previewed)}
           marked={wanted[0].id}
           this_year={this_year}
+          is_narrow={wanted.size > 1}
         />
       }
     </div>

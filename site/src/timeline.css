@@ -89,9 +89,11 @@ header small { color: var(--muted-foreground) }
 .heading b { font-weight: 600; font-size: .8rem }
 
 /* A part of a visit has a heavy edge, which shows even if there's no room for its number. */
+.in-visit { container-type: inline-size }
 .in-visit .stages { border-left: 4px solid var(--tone-ink) }
 .part-number { float: right; margin-left: .2rem; padding-inline: .25rem; border-radius: 4px; background: var(--tone-ink); color: var(--card); font-size: .68rem; font-weight: 600 }
 .part-number + b { margin-top: 1px }
+@container (width < 5.5rem) { .caption > .part-number { display: none } }
 
 .chairs { flex: 0 0 5rem; border-left: 1px solid var(--border) }
 .chair-use { container-type: size; display: grid; grid-template: 100% / 1fr 1.6rem; color: var(--muted-foreground); font-size: .72rem }

@@ -16,7 +16,8 @@ import ./cards { minutes_of_work, span_of, visit_id_of }
 pub const unsaved_id = "unsaved"
 
 // The card whose id is `marked` stands out from the rest, along with the other parts of its visit.
-pub view Timeline(plan: DayPlan, marked: Str, this_year: Int? = none) {
+// Narrow columns let a phone show all of a visit's stylists at once.
+pub view Timeline(plan: DayPlan, marked: Str, this_year: Int? = none, is_narrow: Bool = false) {
   var open_id: Text? = none
   live all_cards = plan.columns.flat_map(column => column.cards)
   live scale = Scale(shown_hours(plan.columns), @all_cards.map(span_of))
@@ -39,6 +40,7 @@ pub view Timeline(plan: DayPlan, marked: Str, this_year: Int? = none) {
         column={column}
         scale={@scale}
         marked_visit={@marked_card.map(visit_id_of)}
+        is_narrow={is_narrow}
         on.open={@open_id = value}
       />
     }
@@ -94,22 +96,24 @@ view StylistColumn(
   column: Column,
   scale: Scale,
   marked_visit: Text?,
+  is_narrow: Bool,
   on.open: Text,
 ) {
   live placed = lanes.assign(column.cards.map(span_of))
-  live width = max(2, @placed.map(lane => lane.count).max() else 0)
+  live client_count = Set.of(column.cards.map(visit_id_of)).size
+  live width = max(if is_narrow { 1 } else { 2 }, @placed.map(lane => lane.count).max() else 0)
 
   <div
     class="stylist"
     role="group"
     aria-label={column.name}
     style.flex-grow="{@width}"
-    style.min-width="calc({@width} * var(--lane-width, 7rem))"
+    style.min-width="{@width * if is_narrow { 4 } else { 7 }}rem"
   >
     <header>
       <b>{column.name}</b>
       <small>
-        "{column.cards.size.with_noun("client", "clients")} · {length_text(minutes_of_work(column.cards))} of work"
+        "{@client_count.with_noun("client", "clients")} · {length_text(minutes_of_work(column.cards))} of work"
       </small>
     </header>
     <div class="track" style.height="{scale.height()}px">
