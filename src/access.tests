@@ -14,6 +14,7 @@ import ./main { play }
 import ./offers { Wish }
 import ./people { invited }
 import ./stylists
+import ./treatments { Listed }
 
 import ./schedule { at }
 import ./appointments
@@ -45,7 +46,9 @@ test "only the owner can tell what someone's email address is" with scenarios {
 
     ann = owner.send(Server.people.list()).first_where(person => person.name == "Ann")
     details = Stylist { name: "Ann", week: usual_week, account_id: ann?.id }
-    probe_stylist(bo, owner.send(Server.stylists.add(details)), details)
+    stylist_id = owner.send(Server.stylists.add(details))
+    probe_booking(bo, add_treatment(owner, coloring()), stylist_id)
+    probe_stylist(bo, stylist_id, details)
   })
 }
 
@@ -162,6 +165,18 @@ fn probe_as_sam(salon: Fixture, appointment_id: Str) {
   }
 }
 
+// Takes a visit through each call that two_worlds can't make up.
+fn probe_booking(desk: TestClient, color: Listed, stylist_id: Text) {
+  wish = Wish { stylist_ids: [stylist_id], date: monday }
+  _ = desk.send(Server.offers.for_treatment([color.id], wish))
+  id = desk.send(visit_of("Cleo", [(color, stylist_id, at(10)), (color, stylist_id, at(12))]))
+  _ = desk.send(Server.offers.for_move(id, wish))
+  seen = desk.send(Server.appointments.one(id)).parts.map(part => part.placement)
+  desk.send(Server.booking.move(Seen.of(seen), seen.map(placed => placed.slot)))
+  desk.send(Server.booking.cancel_part(Seen.of(seen), id))
+  desk.send(Server.booking.cancel(Seen.of([seen[1]])))
+}
+
 fn probe_stylist(outsider: TestClient, id: Str, details: Stylist) {
   _ = outsider.post_call(Server.stylists.add(details))
   _ = outsider.post_call(Server.stylists.update(id, Edit.of(details, Stylist {
@@ -237,10 +252,7 @@ fn set_up_stylist(owner: TestClient, user: TestClient, name: Str, account_id: St
 
   visit = [(color, stylist_id, Int(at(12))), (color, stylist_id, Int(at(14)))]
   first_id = owner.send(visit_of("visitor-of-{name}", visit, date: tuesday))
-  parts = owner.send(Server.days.plan(tuesday)).columns
-    .flat_map(column => column.cards)
-    .filter(card => card.client == "visitor-of-{name}")
-    .map(card => owner.send(Server.appointments.one(card.id)).placement)
+  parts = owner.send(Server.appointments.one(first_id)).parts.map(part => part.placement)
   owner.send(Server.booking.cancel_part(Seen.of(parts), first_id))
 
   user.send(Server.time_off.add(Request {
