@@ -7,6 +7,7 @@ import ../share/stages { Treatment }
 import ./access
 import ./booking { Placement }
 import ./days { Card }
+import ./rules
 import ./schedule { Appointment, Day, Note }
 import ./state { State }
 import ./stylists
@@ -69,6 +70,10 @@ export mutation set_note(user: User, edit db: State, id: Text, change: Edit<Note
     (old db).find_appointment(id) is some((date, _))
       and db.days.differs_only_at(old db.days, date)
       and has_just_this_note_set((old db).day(date), db.day(date), id, result)
+  }
+
+  claim if succeeds {
+    every date: Date { rules.has_no_new_places(db.day(date), (old db).day(date)) }
   }
 
   (date, booked) = access.appointment(db, user, id)

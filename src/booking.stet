@@ -3,15 +3,17 @@
 import calls { Seen }
 import time { Date }
 import server/backend { Staff, Tx }
-import ../share/spans { Minute, minute_of }
+import ../share/spans { Minute, SalonTime, minute_of }
 import ../share/visit { Parts, Pause }
 import ../share/wording { clock_text, date_text_in, span_text }
 import ./access
 import ./clients
-import ./schedule { Appointment, Link, Note }
+import ./rules { is_in_book, touches_only }
+import ./schedule { Appointment, Link, Note, is_one_visit, unlinked }
 import ./state { State }
 import ./stylists
 import ./treatments
+import ./visit_lemmas
 
 pub data Slot { date: Date, stylist_id: Text, start: Minute }
 
@@ -47,9 +49,7 @@ export mutation book(
       and parts[0].id == result
       and parts.size == seen.value.size
       and (every i in 0..parts.size {
-        parts[i].treatment == seen.value[i].treatment
-          and parts[i].note == note
-          and parts[i].client_id == parts[0].client_id
+        parts[i].treatment == seen.value[i].treatment and parts[i].note == note
       })
       and (if client is :returning(id) { parts[0].client_id == id })
       and (if client is :first_visit(details) {
@@ -58,23 +58,30 @@ export mutation book(
       and differs_only_by(old db, db, removed: (date, []), added: (date, parts))
   }
 
+  claim if succeeds { touches_only(old db, db, result) }
+
   if seen.value.size != slots.size { fail calls.invalid("Choose a time for each treatment.") }
   for listed in seen.value { check_on_menu(db, listed, is_part: slots.size > 1) }
 
   client_id = clients.find_or_add(edit db, edit tx, client)
+  prove if client is :first_visit(details) { access.saved_name(db, client_id) == details.name }
   var parts = List<Appointment>()
   for i, listed in seen.value {
-    id = tx.new_id()
-    if db.find_appointment(id) is not none or parts.any(part => part.id == id) {
-      panic("a new id is never in use")
+    invariant parts.size == i
+    invariant every j in 0..i {
+      parts[j].treatment == seen.value[j].treatment
+        and parts[j].note == note
+        and parts[j].client_id == client_id
     }
 
+    id = tx.new_id()
     Slot { stylist_id, start, .. } = slots[i]
     parts.push(Appointment { id, client_id, stylist_id, treatment: listed.treatment, start, note })
   }
 
-  place_all(edit db, tx.now, parts, slots)
-  parts[0].id
+  placed = place_all(edit db, db.salon.time_at(tx.now), parts, slots)
+  prove placed[0].client_id == client_id
+  placed[0].id
 }
 
 fn check_on_menu(db: State, listed: treatments.Listed, is_part: Bool) {
@@ -94,31 +101,61 @@ export mutation move(
   slots: Parts<Slot>,
 ) {
   claim if succeeds {
-    visit_at(old db, seen.value) is some((date, parts))
-      and is_moved(old db, db, date, unended(old db, tx.now, date, parts), slots)
+    placed = last_booked(db, slots[0].date, slots.size)
+    unended_at(old db, (old db).salon.time_at(tx.now), seen.value) is some((date, moved))
+      and are_arranged(moved, placed, slots)
+      and differs_only_by(old db, db, removed: (date, moved), added: (slots[0].date, placed))
   }
 
-  parts = take_out(edit db, tx.now, seen)
+  // These are the harms, which is what the rules for every change ask about.
+  claim if succeeds { is_no_worse(old db, db) }
+  claim if succeeds {
+    unended_at(old db, (old db).salon.time_at(tx.now), seen.value) is some((date, moved))
+      and (old db).day(date).is_in_order()
+      and touches_only(old db, db, moved[0].visit_id())
+      and only_moves(old db, db, (old db).salon.time_at(tx.now), date, moved[0].visit_id())
+  }
+
+  spec original = db
+  present = db.salon.time_at(tx.now)
+  parts = take_out(edit db, present, seen)
   if parts.size != slots.size {
     fail calls.invalid("Part of that visit has just ended. Choose a time again.")
   }
 
-  place_all(edit db, tx.now, parts, slots)
+  spec without = db
+  placed = place_all(edit db, present, parts, slots)
+  prove every date: Date {
+    earlier = without.day(date).appointments
+    db.day(date).appointments == if date == slots[0].date { earlier + placed } else { earlier }
+  }
+
+  proof moving_changes_no_more(
+    original,
+    db,
+    present,
+    seen.value[0].slot.date,
+    parts,
+    slots[0].date,
+    placed,
+  )
 }
 
 // Cancels the parts that haven't ended.
 export mutation cancel(_: Staff, edit db: State, edit tx: Tx, seen: Seen<List<Placement>>) {
   claim if succeeds {
-    visit_at(old db, seen.value) is some((date, parts))
-      and differs_only_by(
-        old db,
-        db,
-        removed: (date, unended(old db, tx.now, date, parts)),
-        added: (date, []),
-      )
+    unended_at(old db, (old db).salon.time_at(tx.now), seen.value) is some((date, canceled))
+      and differs_only_by(old db, db, removed: (date, canceled), added: (date, []))
   }
 
-  _ = take_out(edit db, tx.now, seen)
+  claim if succeeds {
+    present = (old db).salon.time_at(tx.now)
+    unended_at(old db, present, seen.value) is some((_, canceled))
+      and touches_only(old db, db, canceled[0].visit_id())
+      and places_nothing(old db, db, present)
+  }
+
+  _ = take_out(edit db, db.salon.time_at(tx.now), seen)
 }
 
 export mutation cancel_part(
@@ -137,6 +174,15 @@ export mutation cancel_part(
         == (old db).day(date).appointments.filter(booked => booked.id != id).map(unlinked)
   }
 
+  claim if succeeds {
+    visit_at(old db, seen.value) is some((_, parts))
+      and touches_only(old db, db, parts[0].visit_id())
+  }
+
+  claim if succeeds {
+    is_no_worse(old db, db) and places_nothing(old db, db, (old db).salon.time_at(tx.now))
+  }
+
   (date, parts) = find_unchanged(db, seen)
   part = parts.first_where(part => part.id == id)
     else fail calls.not_found("That appointment isn't part of that visit.")
@@ -145,8 +191,7 @@ export mutation cancel_part(
   }
 
   var day = db.day(date)
-  day.remove([part])
-  day.split_after(part)
+  day.remove_part(part)
   db.days.put(date, day)
 }
 
@@ -157,7 +202,9 @@ pub fn find(db: State, id: Str) -> (Date, Appointment) {
 // Returns the day and the parts of a visit, if all of them are still where they were seen.
 fn find_unchanged(db: State, seen: Seen<List<Placement>>) -> (Date, List<Appointment>) {
   claim succeeds == (visit_at(db, seen.value) is not none)
-  claim if succeeds { visit_at(db, seen.value) == result }
+  claim if succeeds {
+    visit_at(db, seen.value) == result and db.day(result.0).is_in_order()
+  }
 
   first = seen.value.first() else fail calls.invalid("Choose an appointment.")
   is_visit = seen.value.size > 1
@@ -167,7 +214,7 @@ fn find_unchanged(db: State, seen: Seen<List<Placement>>) -> (Date, List<Appoint
 
   (date, booked) = find(db, first.id)
   day = db.day(date)
-  if day.has_repeated_id() or day.has_broken_visit() { panic("the rules keep every day in order") }
+  if not day.is_in_order() { panic("the rules keep every day in order") }
 
   parts = day.parts_of(booked.visit_id())
   seen.check_unchanged(
@@ -183,37 +230,88 @@ fn find_unchanged(db: State, seen: Seen<List<Placement>>) -> (Date, List<Appoint
 }
 
 // Removes the parts that haven't ended, and returns them.
-fn take_out(edit db: State, now: Moment, seen: Seen<List<Placement>>) -> List<Appointment> {
-  claim succeeds
-    == (visit_at(old db, seen.value) is some((day, all))
-      and unended(old db, now, day, all).size > 0)
+fn take_out(edit db: State, present: SalonTime, seen: Seen<List<Placement>>) -> List<Appointment> {
+  claim succeeds == (unended_at(old db, present, seen.value) is some((_, left)) and left.size > 0)
+  claim if succeeds {
+    unended_at(old db, present, seen.value) is some((day, left))
+      and result == left
+      and day == seen.value[0].slot.date
+      and differs_only_by(old db, db, removed: (day, result), added: (day, []))
+      and db.days.differs_only_at(old db.days, day)
+      and is_no_worse(old db, db)
+      and (old db).day(day).is_in_order()
+      and (old db).day(day).has_last_parts(result, present.minutes_gone(day))
+  }
 
   (date, parts) = find_unchanged(db, seen)
-  present = db.salon.time_at(now)
   taken = parts.filter(part => not present.is_after(date, part.span()))
   if taken.is_empty() { fail calls.invalid("That appointment has already ended.") }
 
   var day = db.day(date)
+  proof visit_lemmas.unended_parts_are_last(day, parts, taken, present.minutes_gone(date))
   day.remove(taken)
+  prove not day.has_any_after(taken)
   db.days.put(date, day)
   taken
 }
 
-// If a part is refused, the call fails, and so the earlier ones aren't saved either.
-fn place_all(edit db: State, now: Moment, parts: [Appointment], slots: Parts<Slot>) {
-  require parts.size == slots.size
-
-  for part in arranged(parts, slots) {
-    place(edit db, now, slots[0].date, part, is_part: slots.size > 1)
+// Returns the parts as they were saved. If one is refused, the call fails, and so the earlier ones
+// aren't saved either.
+fn place_all(
+  edit db: State,
+  present: SalonTime,
+  parts: [Appointment],
+  slots: Parts<Slot>,
+) -> List<Appointment> {
+  proved require parts.size == slots.size
+    and parts.all(part => part.client_id == parts[0].client_id)
+  claim if succeeds {
+    date = slots[0].date
+    are_arranged(parts, result, slots)
+      and db.days.differs_only_at(old db.days, date)
+      and db.day(date).appointments == (old db).day(date).appointments + result
+      and last_booked(db, date, slots.size) == result
+      and is_no_worse(old db, db)
+      and every part in result {
+        is_bookable(old db, present, date, part) and not is_in_book(old db, part.id)
+      }
   }
+
+  (date, placed) = (slots[0].date, arranged(parts, slots))
+  spec original = db
+  for done, part in placed {
+    invariant db.days.differs_only_at(original.days, date)
+    invariant db.day(date).time_off == original.day(date).time_off
+    invariant db.day(date).appointments == original.day(date).appointments + placed[..done]
+    invariant db.day(date).is_no_worse_than(original.day(date), chairs: db.salon.chairs)
+    invariant every i in 0..done {
+      is_bookable(original, present, date, placed[i]) and not is_in_book(original, placed[i].id)
+    }
+
+    if db.find_appointment(part.id) is not none { panic("an id is never in the book twice") }
+    place(edit db, present, date, part, is_part: slots.size > 1)
+  }
+
+  prove last_booked(db, date, slots.size) == placed
+  prove if not original.day(date).has_broken_visit() { not db.day(date).has_broken_visit() } by {
+    visit_lemmas.adding_keeps_visits_whole(original.day(date), db.day(date), placed)
+  }
+
+  placed
 }
 
 // Returns the parts at their slots, as one visit.
 fn arranged(parts: [Appointment], slots: Parts<Slot>) -> List<Appointment> {
-  require parts.size == slots.size
+  proved require parts.size == slots.size
+    and every part in parts { part.client_id == parts[0].client_id }
+  claim succeeds == every i in 1..slots.size { can_follow(parts[i - 1], slots[i - 1], slots[i]) }
+  claim if succeeds { are_arranged(parts, result, slots) }
 
   var placed = List<Appointment>()
   for i, slot in slots {
+    invariant are_arranged(parts[..i], placed, slots[..i])
+    invariant every j in 1..i { can_follow(parts[j - 1], slots[j - 1], slots[j]) }
+
     if slot.date != slots[0].date { fail calls.invalid("A visit has to be on one day.") }
     var link: Link? = none
     if placed.last() is some(previous) {
@@ -228,17 +326,16 @@ fn arranged(parts: [Appointment], slots: Parts<Slot>) -> List<Appointment> {
   placed
 }
 
-fn place(edit db: State, now: Moment, date: Date, wanted: Appointment, is_part: Bool) {
+fn place(edit db: State, present: SalonTime, date: Date, wanted: Appointment, is_part: Bool) {
   // Refusing everything would keep all the rules, so this says when it has to accept.
   claim succeeds
-    == (wanted.start >= (old db).salon.time_at(now).minutes_gone(date)
+    == (wanted.start >= present.minutes_gone(date)
       and is_within_hours(old db, date, wanted)
       and (old db).day(date).obstacle_to(wanted, (old db).salon.chairs) is none)
 
   stylist = stylists.find(db, wanted.stylist_id)
   part = "{wanted.treatment.name} with {stylist.name} at {clock_text(wanted.start)}"
   which: Text = if is_part { "The {part} no longer fits. " } else { "" }
-  present = db.salon.time_at(now)
   if wanted.start < present.minutes_gone(date) {
     fail calls.invalid("{which}That time has already passed.")
   }
@@ -274,16 +371,22 @@ pub spec fn is_at(date: Date, booked: Appointment, placement: Placement) -> Bool
     and placement.slot == Slot { date, stylist_id: booked.stylist_id, start: booked.start }
 }
 
-// The parts are at those slots, on one day, and each one's pause begins as the one before it ends.
+// The parts are now one visit, at those slots on one day, with all else about them as it was.
+spec fn are_arranged(parts: [Appointment], placed: [Appointment], slots: [Slot]) -> Bool {
+  parts.size == placed.size
+    and is_visit_at(placed, slots)
+    and every i in 0..parts.size { is_same_elsewhere(parts[i], placed[i]) }
+}
+
+// This doesn't use the type Pause, so that a mistake there isn't repeated here.
+spec fn can_follow(part: Appointment, slot: Slot, next: Slot) -> Bool {
+  gap = next.start - slot.start - part.treatment.stages.sum(stage => stage.minutes)
+  next.date == slot.date and (gap == 0 or gap == 5 or gap == 10 or gap == 15)
+}
+
 spec fn is_visit_at(parts: [Appointment], slots: [Slot]) -> Bool {
-  parts.size == slots.size and every i in 0..parts.size {
+  parts.size == slots.size and is_one_visit(parts) and every i in 0..parts.size {
     slots[i] == Slot { date: slots[0].date, stylist_id: parts[i].stylist_id, start: parts[i].start }
-      and match parts[i].link {
-        none => i == 0
-        some(link) => i > 0
-          and link.first_id == parts[0].id
-          and parts[i - 1].span().to + link.pause == parts[i].start
-      }
   }
 }
 
@@ -295,26 +398,9 @@ spec fn visit_at(db: State, seen: [Placement]) -> (Date, List<Appointment>)? {
   if are_there { (date, parts) } else { none }
 }
 
-spec fn unended(db: State, now: Moment, date: Date, parts: [Appointment]) -> [Appointment] {
-  parts.filter(part => db.salon.time_at(now).minutes_gone(date) < part.span().to)
-}
-
-// The parts have left `date`, and are a visit at those slots, with all else about them as it was.
-spec fn is_moved(
-  before: State,
-  after: State,
-  date: Date,
-  parts: [Appointment],
-  slots: Parts<Slot>,
-) -> Bool {
-  placed = last_booked(after, slots[0].date, slots.size)
-  is_visit_at(placed, slots)
-    and parts.size == placed.size
-    and (every i in 0..parts.size {
-      Appointment { stylist_id, start, link, .. } = placed[i]
-      placed[i] == Appointment { ..parts[i], stylist_id, start, link }
-    })
-    and differs_only_by(before, after, removed: (date, parts), added: (slots[0].date, placed))
+spec fn unended_at(db: State, present: SalonTime, seen: [Placement]) -> (Date, [Appointment])? {
+  (date, parts) = try visit_at(db, seen)
+  (date, parts.filter(part => present.minutes_gone(date) < part.span().to))
 }
 
 spec fn last_booked(db: State, date: Date, count: Size) -> [Appointment] {
@@ -322,7 +408,57 @@ spec fn last_booked(db: State, date: Date, count: Size) -> [Appointment] {
   all[max(0, all.size - count)..]
 }
 
-spec fn unlinked(booked: Appointment) -> Appointment { Appointment { ..booked, link: none } }
+spec fn is_no_worse(before: State, after: State) -> Bool {
+  every date: Date {
+    (earlier, later) = (before.day(date), after.day(date))
+    later.is_no_worse_than(earlier, chairs: before.salon.chairs)
+      and if later.has_broken_visit() { earlier.has_broken_visit() }
+  }
+}
+
+// Whatever has left its place is a part of this visit that hadn't ended, and whatever is in a new
+// one is such a part too.
+spec fn only_moves(
+  before: State,
+  after: State,
+  present: SalonTime,
+  from: Date,
+  visit_id: Str,
+) -> Bool {
+  every date: Date {
+    (earlier, later) = (before.day(date).appointments, after.day(date).appointments)
+    (every booked in earlier {
+      later.has(booked)
+        or (date == from
+          and booked.visit_id() == visit_id
+          and present.minutes_gone(date) < booked.span().to)
+    })
+      and every booked in later {
+        earlier.has(booked)
+          or (is_bookable(before, present, date, booked)
+            and any part in before.day(from).appointments {
+              part.visit_id() == visit_id and is_same_elsewhere(part, booked)
+            })
+      }
+  }
+}
+
+// Nothing that has ended has changed, and nothing is at a new time or with a new stylist.
+spec fn places_nothing(before: State, after: State, present: SalonTime) -> Bool {
+  every date: Date {
+    rules.keeps_ended(before.day(date), after.day(date), present.minutes_gone(date))
+      and rules.has_no_new_places(after.day(date), before.day(date))
+  }
+}
+
+spec fn is_same_elsewhere(earlier: Appointment, later: Appointment) -> Bool {
+  Appointment { stylist_id, start, link, .. } = later
+  later == Appointment { ..earlier, stylist_id, start, link }
+}
+
+spec fn is_bookable(db: State, present: SalonTime, date: Date, part: Appointment) -> Bool {
+  part.start >= present.minutes_gone(date) and is_within_hours(db, date, part)
+}
 
 // This doesn't call shift_on, so that a mistake there isn't repeated here.
 spec fn is_within_hours(db: State, date: Date, wanted: Appointment) -> Bool {
@@ -350,5 +486,31 @@ spec fn differs_only_by(
 
     after.day(date).appointments == (if date == added.0 { kept + added.1 } else { kept })
       and after.day(date).time_off == before.day(date).time_off
+  }
+}
+
+proof fn moving_changes_no_more(
+  before: State,
+  after: State,
+  present: SalonTime,
+  from: Date,
+  parts: [Appointment],
+  to: Date,
+  placed: [Appointment],
+) {
+  require differs_only_by(before, after, removed: (from, parts), added: (to, placed))
+  require before.day(from).has_last_parts(parts, present.minutes_gone(from))
+  require parts.size == placed.size and not before.day(from).has_repeated_id()
+  require every i in 0..parts.size {
+    is_same_elsewhere(parts[i], placed[i]) and is_bookable(before, present, to, placed[i])
+  }
+
+  claim only_moves(before, after, present, from, parts[0].visit_id())
+  claim touches_only(before, after, parts[0].visit_id())
+
+  prove every booked in placed {
+    any part in before.day(from).appointments {
+      part.visit_id() == parts[0].visit_id() and is_same_elsewhere(part, booked)
+    }
   }
 }

@@ -1,4 +1,5 @@
 // What each rule in `State.rules` tests, given the State before a change and after it.
+import time { Date }
 import ../share/spans { minute_of, minutes_in_day }
 import ./schedule { Appointment, Day, max_breaks_in_day, max_years_ahead }
 import ./state { State }
@@ -131,15 +132,29 @@ fn all_edits(
 // lost its appointment from a cancellation, so the claims in booking.stet cover that.
 pub fn one_visit_at_a_time(before: State, after: State) -> Bool {
   after.days.all_changes(before.days, (date, _, _) => {
-    changed = first_change(before.day(date), after.day(date)) else return true
-    visit_id = visit_before(before, changed)
-    after.days.all_changes(before.days, (other, _, _) => {
-      (earlier, later) = (before.day(other), after.day(other))
-      later.time_off == earlier.time_off
-        and lacks_only_parts(before, visit_id, earlier, later)
-        and lacks_only_parts(before, visit_id, later, earlier)
-    })
+    visit_id = changed_visit(before, after, date) else return true
+    after.days.all_changes(
+      before.days,
+      (other, _, _) => matches_outside(before, after, other, visit_id),
+    )
   })
+}
+
+fn changed_visit(before: State, after: State, date: Date) -> Text? {
+  claim every visit_id: Text {
+    if touches_only(before, after, visit_id) { result is none or result == visit_id }
+  }
+
+  visit_before(before, try first_change(before.day(date), after.day(date)))
+}
+
+fn matches_outside(before: State, after: State, date: Date, visit_id: Str) -> Bool {
+  claim if touches_only(before, after, visit_id) { result }
+
+  (earlier, later) = (before.day(date), after.day(date))
+  later.time_off == earlier.time_off
+    and lacks_only_parts(before, visit_id, earlier, later)
+    and lacks_only_parts(before, visit_id, later, earlier)
 }
 
 // Returns some appointment that was added, edited or removed, if there is one.
@@ -168,6 +183,10 @@ fn lacks_only_parts(before: State, visit_id: Str, day: Day, other: Day) -> Bool 
 
 // A change may split a visit, so an appointment goes by the one that it was in, unless it's new.
 fn visit_before(before: State, booked: Appointment) -> Text {
+  claim every visit_id: Text {
+    if was_in_visit(before, booked, visit_id) { result == visit_id }
+  }
+
   (_, earlier) = before.find_appointment(booked.id) else return booked.visit_id()
   earlier.visit_id()
 }
@@ -222,11 +241,14 @@ pub fn nothing_booked_outside_hours(before: State, after: State) -> Bool {
 
 pub fn ended_appointments_stay(before: State, after: State, now: Moment) -> Bool {
   after.days.all_changes(before.days, (date, _, _) => {
-    later = after.day(date).appointments
-    before.day(date).appointments.all(booked => {
-      later.any(it => is_same_but_for_note(it, booked))
-        or before.salon.time_at(now).minutes_gone(date) < booked.span().to
-    })
+    keeps_ended(before.day(date), after.day(date), before.salon.time_at(now).minutes_gone(date))
+  })
+}
+
+// `gone` is how many of the day's minutes are over.
+pub fn keeps_ended(before: Day, after: Day, gone: Int) -> Bool {
+  before.appointments.all(booked => {
+    gone < booked.span().to or after.appointments.any(it => is_same_but_for_note(it, booked))
   })
 }
 
@@ -235,6 +257,8 @@ fn placed_only_in(day: Day, other: Day) -> List<Appointment> {
   claim every booked in result {
     day.appointments.has(booked) and not other.appointments.has(booked)
   }
+
+  claim if has_no_new_places(day, other) { result.is_empty() }
 
   day.appointments.filter(booked => not other.appointments.any(it => is_placed_alike(it, booked)))
 }
@@ -246,4 +270,42 @@ fn is_placed_alike(first: Appointment, second: Appointment) -> Bool {
 // Comparing the ids first saves a copy of nearly every appointment.
 fn is_same_but_for_note(first: Appointment, second: Appointment) -> Bool {
   first.id == second.id and Appointment { ..first, note: second.note } == second
+}
+
+// ## What a mutation can claim, to show that it keeps a rule
+
+// No time off has changed, and each appointment that has was a part of this visit, or is a new one.
+pub spec fn touches_only(before: State, after: State, visit_id: Str) -> Bool {
+  opaque
+
+  every date: Date {
+    (earlier, later) = (before.day(date), after.day(date))
+    later.time_off == earlier.time_off and every booked: Appointment {
+      earlier.appointments.has(booked) == later.appointments.has(booked)
+        or was_in_visit(before, booked, visit_id)
+    }
+  }
+}
+
+pub spec fn was_in_visit(before: State, booked: Appointment, visit_id: Str) -> Bool {
+  if not is_in_book(before, booked.id) { return booked.visit_id() == visit_id }
+  any date: Date {
+    not before.day(date).has_repeated_id() and any part in before.day(date).appointments {
+      part.id == booked.id and part.visit_id() == visit_id
+    }
+  }
+}
+
+pub spec fn is_in_book(db: State, id: Str) -> Bool {
+  any date: Date {
+    any booked in db.day(date).appointments { booked.id == id }
+  }
+}
+
+pub spec fn has_no_new_places(day: Day, other: Day) -> Bool {
+  opaque
+
+  every booked in day.appointments {
+    any it in other.appointments { is_placed_alike(it, booked) }
+  }
 }

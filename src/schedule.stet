@@ -3,6 +3,7 @@
 import ../share/spans { Minute, Span, minutes_in_day }
 import ../share/stages { Label, Treatment, is_working, total_minutes, working_spans }
 import ../share/visit { Pause }
+import ./visit_lemmas
 
 pub type Note = Text where it.char_count() <= 500, "Keep the note to 500 characters."
 
@@ -38,6 +39,7 @@ pub fn Appointment.pause(self) -> Pause { @link?.pause else 0 }
 
 pub fn Appointment.span(self) -> Span {
   claim every minute: Int { result.has(minute) == is_in_treatment(self, minute) }
+  claim result.from == @start < result.to
 
   Span { from: @start, to: @start + total_minutes(@treatment.stages) }
 }
@@ -74,6 +76,10 @@ pub fn Day.chairs_in_use(self, minute: Int) -> Int {
 
 pub fn Day.parts_of(self, visit_id: Str) -> List<Appointment> {
   claim is_permutation(result, @appointments.filter(booked => booked.visit_id() == visit_id))
+  claim every booked: Appointment {
+    result.has(booked) == (@appointments.has(booked) and booked.visit_id() == visit_id)
+  }
+
   claim every i in 1..result.size { result[i - 1].start <= result[i].start }
 
   @appointments.filter(booked => booked.visit_id() == visit_id).sorted_by(booked => booked.start)
@@ -142,25 +148,36 @@ pub fn Day.has_repeated_id(self) -> Bool {
   false
 }
 
+pub fn Day.is_in_order(self) -> Bool { not @has_repeated_id() and not @has_broken_visit() }
+
 pub fn Day.has_broken_visit(self) -> Bool {
   not @appointments.all(booked => booked.link is none or @is_joined_on(booked))
 }
 
-// Tests that a later part is for the same client as the first, that its chair is taken just as
-// another part ends, and that no other part has a chair meanwhile.
-fn Day.is_joined_on(self, part: Appointment) -> Bool {
-  @appointments.any(first => {
-    first.id == part.visit_id() and first.link is none and first.client_id == part.client_id
-  })
-    and @appointments.any(previous => {
-      previous.visit_id() == part.visit_id() and previous.span().to == part.seat().from
-    })
-    and @appointments.all(other => {
-      other.id == part.id
-        or other.visit_id() != part.visit_id()
-        or other.span().to <= part.seat().from
-        or part.span().to <= other.seat().from
-    })
+pub fn Day.is_joined_on(self, part: Appointment) -> Bool {
+  @appointments.any(first => first.heads(part))
+    and @appointments.any(previous => previous.leads_into(part))
+    and @appointments.all(other => not other.doubles_up_with(part))
+}
+
+pub fn Appointment.heads(self, part: Appointment) -> Bool {
+  @id == part.visit_id()
+    and @link is none
+    and @client_id == part.client_id
+    and @span().to <= part.seat().from
+}
+
+// If so, the client's chair passes straight from this part to that one.
+pub fn Appointment.leads_into(self, part: Appointment) -> Bool {
+  @visit_id() == part.visit_id() and @span().to == part.seat().from
+}
+
+// If so, one visit would have two chairs at once.
+pub fn Appointment.doubles_up_with(self, part: Appointment) -> Bool {
+  @id != part.id
+    and @visit_id() == part.visit_id()
+    and @seat().from < part.span().to
+    and part.seat().from < @span().to
 }
 
 // Returns why the appointment can't be added, or none if it can.
@@ -197,38 +214,62 @@ pub fn Day.add(edit self, wanted: Appointment, chairs: Int) {
 
 pub fn Day.remove(edit self, parts: [Appointment]) {
   claim @appointments == (old @appointments).filter(booked => not parts.has(booked))
-  claim @time_off == old @time_off
-  claim if @has_repeated_id() { (old self).has_repeated_id() }
-  claim if is_double_booked(self) { is_double_booked(old self) }
-  claim every minute: Int { @chairs_in_use(minute) <= (old self).chairs_in_use(minute) }
+  claim @is_no_worse_than(old self, chairs: 0)
 
+  // A visit can do without its last parts.
+  claim if not (old self).has_broken_visit() and not @has_any_after(parts) {
+    not @has_broken_visit()
+  }
+
+  spec original = self
   @appointments.retain(booked => not parts.has(booked))
+  prove every minute: Int { @chairs_in_use(minute) <= original.chairs_in_use(minute) }
+  prove if not original.has_broken_visit() and not @has_any_after(parts) {
+    not @has_broken_visit()
+  } by {
+    visit_lemmas.last_parts_can_go(original, self, parts)
+  }
 }
 
-// Makes the parts that came after a canceled one a visit of their own, with no pause before it.
-pub fn Day.split_after(edit self, canceled: Appointment) {
-  next = @appointments.first_where(booked => {
-    booked.comes_after(canceled) and booked.seat().from == canceled.span().to
-  }) else return
+// The parts that came after it become a visit of their own, with no pause before it.
+pub fn Day.remove_part(edit self, canceled: Appointment) {
+  proved require @is_in_order() and @appointments.has(canceled)
+  claim @appointments.map(unlinked)
+    == (old @appointments).filter(booked => booked.id != canceled.id).map(unlinked)
+  claim every earlier in old @appointments {
+    earlier == canceled or @appointments.any(booked => is_left_of(earlier, booked, canceled))
+  }
 
-  @appointments = @appointments.map(booked => {
-    if not booked.comes_after(canceled) { return booked }
-    link: Link? = if booked.id == next.id {
-      none
-    } else {
-      Link { first_id: next.id, pause: booked.pause() }
-    }
+  claim every booked in @appointments {
+    (old @appointments).any(earlier => is_left_of(earlier, booked, canceled))
+  }
 
-    Appointment { ..booked, link }
-  })
+  claim @is_no_worse_than(old self, chairs: 0) and not @has_broken_visit()
+
+  spec original = self
+  proof visit_lemmas.parts_are_apart(self)
+  @remove([canceled])
+  next = @appointments.filter(booked => booked.comes_after(canceled)).min_by(booked => booked.start)
+    else return
+  spec kept = self
+  @appointments = @appointments.map(booked => booked.relinked(canceled, next.id))
+  proof visit_lemmas.relinking_is_harmless(kept, self, canceled, next.id)
+  proof visit_lemmas.splitting_keeps_visits_whole(original, self, canceled, next)
 }
 
-fn Appointment.comes_after(self, part: Appointment) -> Bool {
+pub fn Appointment.relinked(self, canceled: Appointment, first_id: Str) -> Appointment {
+  if not @comes_after(canceled) { return self }
+  if @id == first_id { return Appointment { ..self, link: none } }
+  Appointment { ..self, link: Link { first_id, pause: @pause() } }
+}
+
+pub fn Appointment.comes_after(self, part: Appointment) -> Bool {
   @visit_id() == part.visit_id() and @start >= part.span().to
 }
 
 pub fn Day.set_note(edit self, id: Str, note: Note) {
   claim @matches_apart_from(old self, id)
+  claim if @has_broken_visit() { (old self).has_broken_visit() }
   claim if is_double_booked(self) { is_double_booked(old self) }
   claim every minute: Int { @chairs_in_use(minute) == (old self).chairs_in_use(minute) }
 
@@ -266,6 +307,41 @@ spec fn is_seated(booked: Appointment, minute: Int) -> Bool {
     or (booked.link is some(link) and booked.start - link.pause <= minute < booked.start)
 }
 
+pub spec fn unlinked(booked: Appointment) -> Appointment { Appointment { ..booked, link: none } }
+
+// Canceling a part changes at most the links of those that come after it.
+pub spec fn is_left_of(earlier: Appointment, later: Appointment, canceled: Appointment) -> Bool {
+  later == earlier or (earlier.comes_after(canceled) and unlinked(later) == unlinked(earlier))
+}
+
+// Those are all the parts of one client's visit that end after the minute `gone`.
+pub spec fn Day.has_last_parts(self, parts: [Appointment], gone: Int) -> Bool {
+  parts.size > 0
+    and (every part in parts {
+      @appointments.has(part) and part.client_id == parts[0].client_id
+    })
+    and every booked in @appointments {
+      parts.has(booked) == (booked.visit_id() == parts[0].visit_id() and gone < booked.span().to)
+    }
+}
+
+pub spec fn Day.has_any_after(self, parts: [Appointment]) -> Bool {
+  any gone in parts {
+    any booked in @appointments { booked.comes_after(gone) }
+  }
+}
+
+// A minute may only gain clients as far as there are `chairs` for them.
+pub spec fn Day.is_no_worse_than(self, before: Day, chairs: Int) -> Bool {
+  @time_off == before.time_off
+    and (if @has_repeated_id() { before.has_repeated_id() })
+    and (if is_double_booked(self) { is_double_booked(before) })
+    and (if @has_work_in_time_off() { before.has_work_in_time_off() })
+    and every minute: Int {
+      @chairs_in_use(minute) <= max(chairs, before.chairs_in_use(minute))
+    }
+}
+
 spec fn Day.matches_apart_from(self, other: Day, id: Str) -> Bool {
   @time_off == other.time_off
     and @appointments.filter(booked => booked.id != id)
@@ -300,4 +376,16 @@ spec fn has_room_for(day: Day, wanted: Appointment, chairs: Int) -> Bool {
   }
 
   is_stylist_free and is_stylist_in and has_chair
+}
+
+// The parts are one client's, and each one's pause begins as the one before it ends.
+pub spec fn is_one_visit(parts: [Appointment]) -> Bool {
+  every i in 0..parts.size {
+    parts[i].client_id == parts[0].client_id and match parts[i].link {
+      none => i == 0
+      some(link) => i > 0
+        and link.first_id == parts[0].id
+        and parts[i - 1].span().to + link.pause == parts[i].start
+    }
+  }
 }
