@@ -2,6 +2,7 @@
 // Has four desks fill a day for 20 stylists with visits of three parts for "Anyone", through the built
 // server. The salon never shuts, which gives the most starts. Offers have to come within a second.
 const assert = require("node:assert");
+const { setTimeout: sleep } = require("node:timers/promises");
 const { addTreatment, call, post, withServer } = require("./support/desk.js");
 
 const [stylistCount, chairs, date] = [20, 12, "2099-03-02"];
@@ -54,6 +55,9 @@ function checkVisits(columns, count) {
 }
 
 withServer(async () => {
+  // This waits for play.sh to finish. Beside a third busy server, that sometimes couldn't remove
+  // Chromium's folder, since Chromium hadn't yet exited.
+  await sleep(15_000);
   const menu = await setUp();
   const [long, color, cut, shortest] = [12, 3, 17, 1].map(size => {
     return menu.find(({ treatment: { stages } }) => (stages.length > 1 ? stages.length : stages[0].minutes) === size);
