@@ -1,17 +1,16 @@
 # Notes
 
 ## Open questions
-- When the last of three parts is moved after the other two have ended, should those two still be shown as a visit? They are, with the pause between them, since rule 8 says that nothing but their notes can change.
-- When only one part is left to move, should "Anyone" offer each start once, as for a visit? It's offered with each stylist, as for any single appointment.
+- When a part is finished early and others follow it, should the client keep their chair until the next one? They don't: the visit splits there, and the desk is told so first. The later parts can't be moved by finishing, and rules 2 and 13 allow a visit no gap but a pause of 0, 5, 10 or 15 minutes. Holding the chair would need pauses of any length.
 
 ## Rules that always hold
 1. A stylist is never needed by two clients in the same minute, even when two receptionists book at once.
 2. Every client has a chair through all their stages, waiting included. For a visit they have exactly one, from its first minute to its last.
-3. Editing or deleting a treatment never changes an appointment that's already booked. Moving an appointment doesn't change its stages, its client or its note.
+3. Editing or deleting a treatment never changes an appointment that's already booked. Moving an appointment doesn't change its stages, its client or its note. Finishing one keeps its start, client, stylist and note, and every minute of it that has already passed, and never makes it longer.
 4. A stylist is never needed during their time off.
 5. Nothing is booked in the past, or outside the stylist's hours, and nothing is moved there.
-6. Nobody books a treatment, or moves or cancels an appointment, that has changed since they saw it. Nor is any of a visit moved or canceled if one of its parts has been since they saw it.
-7. A booking, a move or a cancellation leaves every appointment outside its visit, and all time off, as they were. A note changes no other appointment at all. A move never loses its appointment, or leaves it in two places.
+6. Nobody books a treatment, or moves, cancels or finishes an appointment, that has changed since they saw it. Nor is any of a visit moved or canceled if one of its parts has been moved, canceled or finished since they saw it.
+7. A booking, a move or a cancellation leaves every appointment outside its visit, and all time off, as they were. Finishing does too, and changes no other appointment's times. A note changes no other appointment at all. A move never loses its appointment, or leaves it in two places.
 8. Once an appointment has ended, only its note can change.
 9. An appointment's client and stylist stay on record.
 10. Changing a stylist never changes or removes an appointment.
@@ -24,7 +23,7 @@
 |-|-|-|-|
 | See a day's timeline, with clients' names and notes | Their own | Everyone's | Everyone's |
 | Write an appointment's note, and add or remove time off | Their own | Everyone's | Everyone's |
-| Book, move and cancel appointments | No | Yes | Yes |
+| Book, move, cancel and finish appointments | No | Yes | Yes |
 | See the rebooking list and its total, and a client's overlapping appointments | No | Yes | Yes |
 | See and edit the clients, with their phone numbers | No | Yes | Yes |
 | See the treatments and the stylists' hours | No | Yes | Yes |
@@ -54,8 +53,11 @@ A visitor sees only the sign-in form, and nobody can join without an invitation.
 - Time off can be planned to the end of the year after next, with up to 24 entries a day for each stylist, so that it can't fill the server.
 - An appointment can be moved or canceled until it ends, which covers a client who is late or doesn't come. Canceling removes it from the client's history too.
 - Moving or canceling an appointment that has begun frees its chair. From its first minute on, the question that confirms either says when it began, and that its chair will be free for others at once.
+- **Finish now** is on an opened appointment once a whole minute of its work has passed, and until it ends. Waiting doesn't count as work. It asks first, giving the booked end, and saying that this can't be undone.
+- A finished appointment ends at the minute when the desk confirms. The stage that's under way is cut short, and those that have had no minute yet are dropped. It has then ended like any other, and the time that it no longer needs is free at once. It stays open on the screen, with any note that's being typed.
+- If an appointment can't be finished, nothing changes, and the desk is told whether it has ended, has had no work yet, or has been moved, canceled or finished by someone else.
 - If there's something new to warn of by the time that the desk confirms, they're asked again.
-- For rule 6, an appointment has changed if its day, time or stylist has. So an unseen note stops neither a move, which takes it along, nor a cancellation, which deletes it.
+- For rule 6, an appointment has changed if its day, start, end or stylist has. So an unseen note stops neither a move, which takes it along, nor a cancellation, which deletes it.
 - A stylist needn't have an account. An account of any role can be linked to one stylist, so an owner who cuts hair is told who is next too.
 - A stylist is never deleted. One who leaves stops taking bookings, and keeps their appointments.
 - On saving a stylist, the owner is told how many of that stylist's appointments need rebooking, if any do. While any in the salon do, the front desk's Day screen gives the total, whichever day is shown, and leads to the list.
@@ -64,6 +66,7 @@ A visitor sees only the sign-in form, and nobody can join without an invitation.
 - To make room for a name, the minutes of an appointment of 5 to 8 minutes are drawn twice as tall, in every column. The label of some time off moves down to keep clear of names, and is cut off if that leaves it no room.
 - The line for the present time skips any appointment's words, and the room for the label of any time off. Arrows at both sides of each column always mark it.
 - A stylist's Waiting card names a lone client once. With several, it also says who is ready first.
+- On the booking screen, "Add a treatment" is directly under the treatments, at any width.
 - The Move screen gives the year of any date that isn't in this one. So does the refusal that a stylist isn't working that day, for a booking too.
 - Move begins with the same stylist, or with "Anyone" if they take no bookings.
 - A dialog with unsaved changes asks before it closes, unless its own Cancel is pressed. The booking form keeps its typing instead, until its screen is left.
@@ -76,8 +79,11 @@ A visitor sees only the sign-in form, and nobody can join without an invitation.
 - A refusal names a part or pause that no longer fits, or a treatment that has been edited or deleted. The desk then picks a time again.
 - The note that's typed goes on every part. Afterwards each part's note is its own.
 - Moving any part moves all that haven't ended, with a choice of stylist for each. Ended parts stay where they are, and leave the visit. If one ends while the question is open, the move is refused.
+- Two ended parts are still shown as a visit, with the pause between them, after the third is moved.
+- When only one part is left to move, "Anyone" offers it with each stylist, as for any single appointment.
 - A move isn't offered the present arrangement, but may be offered the present start with the next best one.
 - Canceling asks whether it's for this part or all that haven't ended, unless those are the same. Canceling one part moves no other, and frees the pauses beside it. Without its middle part, a visit splits. A part left alone is an ordinary appointment.
+- Finishing is for the one part that's open. Any later parts keep their times, and go on as a visit or an appointment of their own, so the client has no chair until the next begins. The question says so. Earlier parts stay in a visit with the finished one.
 - What's left of a visit can be moved or canceled from a part that has ended too.
 - The overlap warning covers a visit's whole time, and never names its own parts. A booking in the pause of the client's other visit is warned of too, by the part that follows that pause.
 - The chair warning comes whenever the client's chair would be freed at once, in a pause too, and says when the visit began. So there's none for canceling just a part that's still to come, until the pause before it begins.
