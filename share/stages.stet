@@ -44,6 +44,18 @@ pub fn stage_span(start: Minute, stages: [Stage], position: Size) -> Span {
   Span { from, to: from + stages[position].minutes }
 }
 
+// Returns the stages as far as they get in that many minutes. One that's under way is cut short.
+pub fn first_minutes(stages: [Stage], minutes: Int) -> List<Stage> {
+  var kept = List<Stage>(), left = minutes
+  for stage in stages {
+    if left <= 0 { break }
+    kept.push(Stage { ..stage, minutes: min(stage.minutes, left) })
+    left -= stage.minutes
+  }
+
+  kept
+}
+
 // Returns when the stylist is needed.
 pub fn working_spans(start: Minute, stages: [Stage]) -> List<Span> {
   claim every minute: Int {

@@ -1,7 +1,9 @@
 // One day of the appointment book, and the checks that keep its stylists and chairs from being
 // booked twice. The claims are in terms of single minutes, as the brief is.
 import ../share/spans { Minute, Span, minutes_in_day }
-import ../share/stages { Label, Treatment, is_working, total_minutes, working_spans }
+import ../share/stages {
+  Label, Stages, Treatment, first_minutes, is_working, total_minutes, working_spans,
+}
 import ../share/visit { Pause }
 import ./visit_lemmas
 
@@ -52,6 +54,14 @@ pub fn Appointment.seat(self) -> Span {
 }
 
 pub fn Appointment.work(self) -> List<Span> { working_spans(@start, @treatment.stages) }
+
+// Returns it as it would be if it ended now, when `gone` of its day's minutes are over. That's none
+// if it has already ended, or has had no work yet, since Stages need some.
+pub fn Appointment.finished_at(self, gone: Int) -> Appointment? {
+  if @span().to <= gone { return none }
+  stages = try Stages.of(first_minutes(@treatment.stages, gone - @start))
+  Appointment { ..self, treatment: Treatment { ..@treatment, stages } }
+}
 
 pub fn Appointment.needs_during(self, stylist_id: Str, span: Span) -> Bool {
   claim result == any minute: Int {
@@ -255,6 +265,12 @@ pub fn Day.remove_part(edit self, canceled: Appointment) {
   @appointments = @appointments.map(booked => booked.relinked(canceled, next.id))
   proof visit_lemmas.relinking_is_harmless(kept, self, canceled, next.id)
   proof visit_lemmas.splitting_keeps_visits_whole(original, self, canceled, next)
+}
+
+// The next part would no longer follow on from this one, so the visit splits after it.
+pub fn Day.finish(edit self, booked: Appointment, finished: Appointment) {
+  @remove_part(booked)
+  @appointments.push(finished)
 }
 
 pub fn Appointment.relinked(self, canceled: Appointment, first_id: Str) -> Appointment {

@@ -1,4 +1,4 @@
-import ../share/stages { coloring, haircut }
+import ../share/stages { Stage, StageKind, coloring, haircut, treatment }
 
 pub fn at(hour: Int, minute: Int = 0) -> Minute { hour * 60 + minute }
 
@@ -70,4 +70,59 @@ test "a pause takes a chair, but no stylist" {
 test "a part isn't added if there's no chair for the pause before it" {
   day = Day { appointments: [appointment("uma", haircut(), at(10, 31))] }
   expect day.obstacle_to(cut_after(day_with_color().appointments[0], 10), 1) == :no_chair_in_pause
+}
+
+fn stage_lengths(booked: Appointment?) -> List<Int> {
+  booked.map(it => it.treatment.stages.map(stage => Int(stage.minutes))) else []
+}
+
+test "finishing cuts short the stage that's under way, and drops those that have had no minute" {
+  color = appointment("sam", coloring(), at(10))
+  expect stage_lengths(color.finished_at(at(11, 40))) == [30, 45, 25]
+  expect stage_lengths(color.finished_at(at(10, 45))) == [30, 15]
+  expect stage_lengths(color.finished_at(at(10, 30))) == [30]
+  expect stage_lengths(color.finished_at(at(10, 1))) == [1]
+  expect color.finished_at(each(0, at(9, 59), at(10), at(12), minutes_in_day)) is none
+}
+
+// Says which stage each minute is in.
+fn by_the_minute(stages: [Stage]) -> List<(Int, Text, StageKind)> {
+  stages.flat_map(stage => List.filled(stage.minutes, (stage.id, Text(stage.name), stage.kind)))
+}
+
+type FewMinutes = Int where 1 <= it <= 6
+
+test "a finished appointment has just the minutes that had passed, if any of them was work" (
+  drawn: List<(StageKind, FewMinutes)>,
+  work_at: u8,
+) {
+  var parts = drawn[..min(drawn.size, 11)].map(((kind, minutes)) => ("Stage", kind, Int(minutes)))
+  parts.insert(work_at % (parts.size + 1), ("Work", :working, 2))
+  booked = Appointment { ..appointment("sam", treatment("Any", :sky, parts), at(10)), note: "6N" }
+  minutes = by_the_minute(booked.treatment.stages)
+  for passed in -1..=minutes.size + 1 {
+    finished = booked.finished_at(at(10) + passed)
+    is_under_way = 0 < passed < minutes.size and minutes[..passed].any(it => it.2 is :working)
+    expect (finished is not none) == is_under_way
+    if finished is some(cut) {
+      expect by_the_minute(cut.treatment.stages) == minutes[..passed]
+      expect booked == Appointment {
+        ..cut,
+        treatment: Treatment { ..cut.treatment, stages: booked.treatment.stages },
+      }
+    }
+  }
+}
+
+test "finishing a part splits its visit after it, and frees the pause that followed" {
+  first = appointment("sam", haircut(), at(9))
+  second = cut_after(first, 10)
+  third = cut_after(second, 5)
+  (position, sizes, seated) = each((0, [1, 2, 0], 85), (1, [2, 0, 1], 90), (2, [3, 0, 0], 95))
+  parts = [first, second, third]
+  var day = Day { appointments: parts }
+  booked = parts[position]
+  day.finish(booked, booked.finished_at(booked.start + 20) else panic("it's under way"))
+  expect day.is_in_order() and parts.map(part => day.parts_of(part.id).size) == sizes
+  expect List.filled_by(minutes_in_day, minute => day.chairs_in_use(minute)).sum() == seated
 }
