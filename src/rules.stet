@@ -1,6 +1,7 @@
 // What each rule in `State.rules` tests, given the State before a change and after it.
 import time { Date }
 import ../share/spans { minute_of, minutes_in_day }
+import ../share/stages { Stage, Treatment }
 import ./schedule { Appointment, Day, max_breaks_in_day, max_years_ahead }
 import ./state { State }
 
@@ -97,24 +98,41 @@ pub fn stylists_leave_days_alone(before: State, after: State) -> Bool {
     or after.days.all_changes(before.days, (_, _, _) => false)
 }
 
-pub fn booked_treatments_stay(before: State, after: State) -> Bool {
-  all_edits(before, after, (earlier, later, _) => later.treatment == earlier.treatment)
+pub fn booked_treatments_stay(before: State, after: State, now: Moment) -> Bool {
+  all_edits(before, after, (earlier, later, date, is_moved) => {
+    later.treatment == earlier.treatment
+      or (not is_moved and is_cut_at(earlier, later, before.salon.time_at(now).minutes_gone(date)))
+  })
+}
+
+// Tests that `later` is just `earlier` without its minutes from `end` on, of which it had some.
+// This doesn't call finished_at, so that a mistake there isn't repeated here.
+pub fn is_cut_at(earlier: Appointment, later: Appointment, end: Int) -> Bool {
+  (whole, kept) = (earlier.treatment.stages, later.treatment.stages)
+  last = kept.size - 1
+  later == Appointment { ..earlier, treatment: Treatment { ..earlier.treatment, stages: kept } }
+    and later.span().to == end < earlier.span().to
+    and last < whole.size
+    and kept[..last] == whole[..last]
+    and kept[last] == Stage { ..whole[last], minutes: min(kept[last].minutes, whole[last].minutes) }
 }
 
 pub fn booked_clients_stay(before: State, after: State) -> Bool {
-  all_edits(before, after, (earlier, later, _) => later.client_id == earlier.client_id)
+  all_edits(before, after, (earlier, later, _, _) => later.client_id == earlier.client_id)
 }
 
 pub fn moves_keep_notes(before: State, after: State) -> Bool {
-  all_edits(before, after, (earlier, later, is_moved) => not is_moved or later.note == earlier.note)
+  all_edits(before, after, (earlier, later, _, is_moved) => {
+    not is_moved or later.note == earlier.note
+  })
 }
 
-// Tests each appointment that was edited, as it was and as it is, along with whether it was moved.
-// This follows it to another day too.
+// Tests each appointment that was edited, as it was and as it is, along with its day and whether it
+// was moved. This follows it to another day too.
 fn all_edits(
   before: State,
   after: State,
-  is_allowed: fn(Appointment, Appointment, Bool) -> Bool,
+  is_allowed: fn(Appointment, Appointment, Date, Bool) -> Bool,
 ) -> Bool {
   after.days.all_changes(before.days, (date, _, _) => {
     untouched = before.day(date).appointments
@@ -123,7 +141,7 @@ fn all_edits(
       (old_date, earlier) = before.find_appointment(later.id) else return true
       is_moved =
         date != old_date or later.start != earlier.start or later.stylist_id != earlier.stylist_id
-      is_allowed(earlier, later, is_moved)
+      is_allowed(earlier, later, date, is_moved)
     })
   })
 }
@@ -252,7 +270,8 @@ pub fn keeps_ended(before: Day, after: Day, gone: Int) -> Bool {
   })
 }
 
-// Returns the appointments of `day` that aren't in `other`, even with a different note or link.
+// Returns the appointments of `day` that aren't in `other`, even with a different note, link or
+// treatment. `booked_treatments_stay` sees to it that one in the same place only gets shorter.
 fn placed_only_in(day: Day, other: Day) -> List<Appointment> {
   claim every booked in result {
     day.appointments.has(booked) and not other.appointments.has(booked)
@@ -264,7 +283,10 @@ fn placed_only_in(day: Day, other: Day) -> List<Appointment> {
 }
 
 fn is_placed_alike(first: Appointment, second: Appointment) -> Bool {
-  first.id == second.id and Appointment { ..first, note: second.note, link: second.link } == second
+  first.id == second.id
+    and first.client_id == second.client_id
+    and first.stylist_id == second.stylist_id
+    and first.start == second.start
 }
 
 // Comparing the ids first saves a copy of nearly every appointment.

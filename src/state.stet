@@ -188,8 +188,8 @@ pub State is saved_state.Stored {
     proved require kept_appointments
 
     kept_treatments = tx.keeps_rule(
-      "an appointment keeps its treatment",
-      rules.booked_treatments_stay(before, after),
+      "an appointment keeps its treatment, unless it's cut short at the present minute",
+      rules.booked_treatments_stay(before, after, tx.now),
     )
     proved require kept_treatments
 

@@ -1,6 +1,6 @@
 // These tests break each rule in `State.rules` on purpose. The mutations never do, so nothing else
 // would notice if a rule were weakened or removed.
-import ../share/stages { coloring, haircut }
+import ../share/stages { Stage, coloring, haircut }
 
 import ../share/stylist { usual_week }
 
@@ -104,6 +104,9 @@ test "changing a stylist changes no appointment" {
   expect broken == "changing a stylist changes no appointment"
 }
 
+const treatment_is_kept =
+  "an appointment keeps its treatment, unless it's cut short at the present minute"
+
 test "an appointment keeps its treatment, even on another day" {
   date = each(monday, tuesday)
   broken = broken_rule(:owner, db => {
@@ -111,7 +114,52 @@ test "an appointment keeps its treatment, even on another day" {
     db.days.put(date, Day { appointments: [appointment("sam", haircut(), at(9))] })
   })
 
-  expect broken == "an appointment keeps its treatment"
+  expect broken == treatment_is_kept
+}
+
+// Sam's Color from 9:00, with only as many stages as there are lengths.
+fn color_cut_to(lengths: [Int]) -> Appointment {
+  stages = List.filled_by(lengths.size, i => Stage { ..coloring().stages[i], minutes: lengths[i] })
+  appointment("sam", Treatment { ..coloring(), stages }, at(9))
+}
+
+test "an appointment is only cut short at the present minute, and keeps all that has passed" {
+  (now, finished) = ("2027-03-01T10:30:59Z", color_cut_to([30, 45, 15]))
+  expect broken_rule_at(now, :receptionist, db => force_move(edit db, monday, finished)) is none
+
+  var renamed = copy finished, rested = copy finished
+  renamed.treatment.name = "Tint"
+  rested.treatment.stages[2].kind = :waiting
+  mistakes = [
+    color_cut_to([30, 45, 14]),
+    color_cut_to([30, 45, 16]),
+    color_cut_to([30, 45, 46]),
+    color_cut_to([30, 60]),
+    color_cut_to([29, 46, 15]),
+    renamed,
+    rested,
+    Appointment { ..finished, note: "6N" },
+    Appointment { ..finished, stylist_id: "tia" },
+    Appointment { ..color_cut_to([30, 45, 14]), start: at(9, 1), id: finished.id },
+  ]
+
+  for mistake in mistakes {
+    expect broken_rule_at(now, :owner, db => {
+      db.salon.chairs = 3
+      edit_monday(edit db, day => { day.appointments = [mistake] })
+    }) == treatment_is_kept
+  }
+
+  expect broken_rule_at(now, :owner, db => force_move(edit db, tuesday, finished))
+    == treatment_is_kept
+  expect broken_rule_at(now, :stylist, db => force_move(edit db, monday, finished))
+    == "only the front desk books"
+}
+
+test "an appointment that has ended isn't made longer, to end at the present minute" {
+  longer = color_cut_to([30, 45, 50])
+  expect broken_rule_at("2027-03-01T11:05:00Z", :owner, db => force_move(edit db, monday, longer))
+    == treatment_is_kept
 }
 
 test "a stylist is never needed during their time off" {
