@@ -152,6 +152,7 @@ fn probe_as_sam(salon: Fixture, appointment_id: Str) {
   expect salon.as_sam.post_call(Server.booking.move(seen, [slot])).status() == 403
   expect salon.as_sam.post_call(Server.booking.cancel(seen)).status() == 403
   expect salon.as_sam.post_call(Server.booking.cancel_part(seen, appointment_id)).status() == 403
+  expect salon.as_sam.post_call(Server.booking.finish(Seen.of(seen.value[0]))).status() == 403
 
   for listed in salon.owner.send(Server.stylists.list()) {
     for stylist_id in [some(copy listed.id), none] {
@@ -247,7 +248,9 @@ fn set_up_stylist(owner: TestClient, user: TestClient, name: Str, account_id: St
   for (start, client) in [(at(12), first_visit), (at(14), clients.Choice.returning(client_id))] {
     slot = booking.Slot { ..placement.slot, start }
     canceled_id = owner.send(Server.booking.book(Seen.of([color]), [slot], client, ""))
-    owner.send(Server.booking.cancel(Seen.of([booking.Placement { id: canceled_id, slot }])))
+    owner.send(Server.booking.cancel(Seen.of([
+      booking.Placement { ..placement, id: canceled_id, slot },
+    ])))
   }
 
   visit = [(color, stylist_id, Int(at(12))), (color, stylist_id, Int(at(14)))]

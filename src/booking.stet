@@ -1,5 +1,5 @@
-// Booking, moving and canceling. Changes are made one at a time, so if two receptionists book at
-// once, the second is checked against what the first has saved.
+// Booking, moving, canceling and finishing. Changes are made one at a time, so if two receptionists
+// book at once, the second is checked against what the first has saved.
 import calls { Seen }
 import time { Date }
 import server/backend { Staff, Tx }
@@ -17,13 +17,14 @@ import ./visit_lemmas
 
 pub data Slot { date: Date, stylist_id: Text, start: Minute }
 
-// Where an appointment is in the book.
-pub data Placement { id: Text, slot: Slot }
+// Where an appointment is in the book, and for how long.
+pub data Placement { id: Text, slot: Slot, minutes: Int }
 
 pub fn Placement.new(date: Date, booked: Appointment) -> Placement {
   Placement {
     id: booked.id,
     slot: Slot { date, stylist_id: booked.stylist_id, start: booked.start },
+    minutes: booked.span().size(),
   }
 }
 
@@ -195,6 +196,40 @@ export mutation cancel_part(
   db.days.put(date, day)
 }
 
+// Ends an appointment in the present minute. Any later parts of its visit go on without it.
+export mutation finish(_: Staff, edit db: State, edit tx: Tx, seen: Seen<Placement>) {
+  (date, booked) = find(db, seen.value.id)
+  seen.check_unchanged(
+    Placement(date, booked),
+    message: change_text(is_finished_since(db, seen.value), is_visit: false),
+  )
+
+  present = db.salon.time_at(tx.now)
+  if present.is_after(date, booked.span()) {
+    fail calls.invalid("That appointment has already ended.")
+  }
+
+  finished = booked.finished_at(present.minutes_gone(date))
+    else fail calls.invalid("That appointment hasn't had a whole minute of work yet.")
+  var day = db.day(date)
+  if not day.is_in_order() { panic("the rules keep every day in order") }
+
+  day.finish(booked, finished)
+  db.days.put(date, day)
+}
+
+// Nothing else makes an appointment shorter.
+fn is_finished_since(db: State, seen: Placement) -> Bool {
+  db.find_appointment(seen.id) is some((_, booked)) and booked.span().size() < seen.minutes
+}
+
+table change_text(is_finished: Bool, is_visit: Bool) -> Str {
+  true  | true  => "Someone has just finished part of that visit."
+  true  | false => "Someone has just finished that appointment."
+  false | true  => "Someone has just moved or canceled part of that visit."
+  false | false => "Someone has just moved that appointment."
+}
+
 pub fn find(db: State, id: Str) -> (Date, Appointment) {
   db.find_appointment(id) else fail calls.not_found("That appointment has been canceled.")
 }
@@ -217,13 +252,10 @@ fn find_unchanged(db: State, seen: Seen<List<Placement>>) -> (Date, List<Appoint
   if not day.is_in_order() { panic("the rules keep every day in order") }
 
   parts = day.parts_of(booked.visit_id())
+  is_finished = seen.value.any(placement => is_finished_since(db, placement))
   seen.check_unchanged(
     parts.map(part => Placement(date, part)),
-    message: if is_visit {
-      "Someone has just moved or canceled part of that visit."
-    } else {
-      "Someone has just moved that appointment."
-    },
+    message: change_text(is_finished, is_visit),
   )
 
   (date, parts)
@@ -369,6 +401,7 @@ fn place(edit db: State, present: SalonTime, date: Date, wanted: Appointment, is
 pub spec fn is_at(date: Date, booked: Appointment, placement: Placement) -> Bool {
   booked.id == placement.id
     and placement.slot == Slot { date, stylist_id: booked.stylist_id, start: booked.start }
+    and placement.minutes == booked.treatment.stages.sum(stage => stage.minutes)
 }
 
 // The parts are now one visit, at those slots on one day, with all else about them as it was.

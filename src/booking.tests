@@ -132,7 +132,7 @@ test "the refusals lead an owner to each day that's short of a chair, however fa
       expect date_named_in(message) is not none
       crowded = salon.owner.send(Server.days.plan(date_named_in(message)))
       slot = Slot { date: crowded.date, stylist_id: salon.sam, start: at(10) }
-      in_the_way = Placement { id: crowded.columns[0].cards[0].id, slot }
+      in_the_way = Placement { id: crowded.columns[0].cards[0].id, slot, minutes: 30 }
       salon.owner.send(Server.booking.cancel(Seen.of([in_the_way])))
     }
 
