@@ -33,6 +33,7 @@ pub data Details {
   client_id: Text?,
   parts: List<Part>,
   may_move_or_cancel: Bool,
+  may_finish: Bool,
 }
 
 export query one(user: User, db: State, now: Now, id: Text) -> Details {
@@ -46,6 +47,8 @@ export query one(user: User, db: State, now: Now, id: Text) -> Details {
     stylist: stylists.find(db, booked.stylist_id).name,
     client_id: if access.sees_whole_salon(user) { booked.client_id } else { none },
     may_move_or_cancel: parts.any(part => not part.has_ended),
+    may_finish: access.sees_whole_salon(user)
+      and booked.finished_at(present.minutes_gone(date)) is not none,
     parts,
   }
 }

@@ -12,12 +12,14 @@ import ../../src/booking
 import ../../src/days { Card }
 import ./cancel_button { CancelButton }
 import ./closing { may_close }
+import ./finish_button { FinishButton, FinishQuestion, Finishing }
 import ./move_screen { move_address }
 import ./cards { span_of }
 
 // `on.open` is sent the id of another part of its visit.
 pub view AppointmentSheet(id: Text, this_year: Int?, on.open: Text, on.close) {
   live details = Server.appointments.one(id)
+  var asked: Finishing? = none
 
   fn close() {
     if await may_close("note-form") { await on.close() }
@@ -25,6 +27,13 @@ pub view AppointmentSheet(id: Text, this_year: Int?, on.open: Text, on.close) {
 
   fn open(part_id: Text) {
     if await may_close("note-form") { await on.open(part_id) }
+  }
+
+  action finish(finishing: Finishing) {
+    skip if running
+
+    await Server.booking.finish(finishing.seen)
+    toasts.show("{finishing.subject()} is finished.", kind: :success)
   }
 
   <dialog.Sheet side={:right} aria-label="Appointment" on.close={await close()}>
@@ -50,11 +59,21 @@ pub view AppointmentSheet(id: Text, this_year: Int?, on.open: Text, on.close) {
           <VisitParts parts={details.parts} open_id={id} on.open={await open(value)}/>
         }
         <StageTimes card={details.card}/>
+        if details.may_finish { <FinishButton details={details} on.press={@asked = value}/> }
         <NoteForm card={details.card}/>
         if details.may_move_or_cancel { <MoveOrCancel details={details} on.close={on.close()}/> }
       }
     </div>
   </dialog.Sheet>
+  if @asked is some(finishing) {
+    <FinishQuestion
+      finishing={finishing}
+      on.answer={
+        if value { finish(finishing) }
+        @asked = none
+      }
+    />
+  }
 }
 
 view VisitParts(parts: [Part], open_id: Str, on.open: Text) {
