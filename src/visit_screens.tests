@@ -172,6 +172,25 @@ test "on a phone, the preview shows all three of a visit's stylists at once" {
   })
 }
 
+test "the button to add a treatment is directly under the treatments, on a phone too" {
+  set_time_limit(120s)
+  play(() => {
+    salon = open_salon()
+    tab = salon.rita.open_tab("/")
+    for count in [1, 2] {
+      tab.visit("/book?{List.filled(count, "treatment={salon.cut.id}").join("&")}")
+      for width in [320, 390, 800, 1280] {
+        tab.resize(width, 800)
+        above = tab.bounding_boxes(css(".part-fields select"))[2 * count - 2]
+        button = tab.bounding_box("Add a treatment")
+        expect button.x == above.x and 0.0 < button.y - above.y - above.height <= 16.0
+        controls = tab.bounding_boxes(css(".wishes select, .wishes button"))
+        expect controls.all(box => box.x + box.width <= F64(width))
+      }
+    }
+  })
+}
+
 // ## Moving
 
 test "a visit is moved from its second part, with its stages and notes, and another desk is refused" {

@@ -37,37 +37,41 @@ view BookingScreen(
 
   <title>"Book an appointment"</title>
   <h1>"Book an appointment"</h1>
-  <div class="row wishes">
-    for i in 0..@count {
-      number: Text = if @count == 1 { "" } else { " {i + 1}" }
-      <div class="part-fields" class.several={@count > 1}>
-        <label>
-          "Treatment{number}"
-          <select value={choice_at(@treatment, i)} on.change={choose(edit @treatment, i, value)}>
-            <option value="">"Choose one"</option>
-            for listed in @menu {
-              <option value={listed.id}>{listed.treatment.name}</option>
-            }
-          </select>
-        </label>
-        <StylistField label="Stylist{number}" plan={@plan} choices={edit @stylist} position={i}/>
-        if @count > 1 {
-          <button
-            class="ghost icon"
-            aria-label="Remove treatment{number}"
-            on.click={remove_part(i)}
-          >
-            <Icon name={icons.x}/>
+  <div class="row request">
+    <div class="row wishes treatments">
+      for i in 0..@count {
+        number: Text = if @count == 1 { "" } else { " {i + 1}" }
+        <div class="part-fields" class.several={@count > 1}>
+          <label>
+            "Treatment{number}"
+            <select value={choice_at(@treatment, i)} on.change={choose(edit @treatment, i, value)}>
+              <option value="">"Choose one"</option>
+              for listed in @menu {
+                <option value={listed.id}>{listed.treatment.name}</option>
+              }
+            </select>
+          </label>
+          <StylistField label="Stylist{number}" plan={@plan} choices={edit @stylist} position={i}/>
+          if @count > 1 {
+            <button
+              class="ghost icon"
+              aria-label="Remove treatment{number}"
+              on.click={remove_part(i)}
+            >
+              <Icon name={icons.x}/>
+            </button>
+          }
+        </div>
+      }
+      if @count < max_parts and not @chosen.has(none) {
+        <div class="add-part">
+          <button on.click={choose(edit @treatment, @count, none)}>
+            <Icon name={icons.plus}/>"Add a treatment"
           </button>
-        }
-      </div>
-    }
-    <WhenFields plan={@plan} date={edit @date} part={edit @part}/>
-    if @count < max_parts and not @chosen.has(none) {
-      <button on.click={choose(edit @treatment, @count, none)}>
-        <Icon name={icons.plus}/>"Add a treatment"
-      </button>
-    }
+        </div>
+      }
+    </div>
+    <div class="row wishes when"><WhenFields plan={@plan} date={edit @date} part={edit @part}/></div>
   </div>
   if @menu.is_empty() {
     <p class="empty">"There's nothing to book until the owner has added a treatment."</p>
