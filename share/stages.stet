@@ -46,14 +46,29 @@ pub fn stage_span(start: Minute, stages: [Stage], position: Size) -> Span {
 
 // Returns the stages as far as they get in that many minutes. One that's under way is cut short.
 pub fn first_minutes(stages: [Stage], minutes: Int) -> List<Stage> {
+  claim total_minutes(result) == max(0, min(minutes, total_minutes(stages)))
+  claim result.is_empty() or is_start_of(result, stages)
+
   var kept = List<Stage>(), left = minutes
-  for stage in stages {
+  for done, stage in stages {
+    invariant kept.size == done and left == minutes - total_minutes(stages[..done])
+    invariant if left > 0 { kept == stages[..done] } else { total_minutes(kept) == max(0, minutes) }
+    invariant kept.is_empty() or is_start_of(kept, stages)
+
     if left <= 0 { break }
     kept.push(Stage { ..stage, minutes: min(stage.minutes, left) })
     left -= stage.minutes
   }
 
   kept
+}
+
+// Tests that those are the first of the whole list's stages, of which only the last may be shorter.
+pub fn is_start_of(kept: [Stage], whole: [Stage]) -> Bool {
+  last = kept.size - 1
+  0 <= last < whole.size
+    and kept[..last] == whole[..last]
+    and kept[last] == Stage { ..whole[last], minutes: min(kept[last].minutes, whole[last].minutes) }
 }
 
 // Returns when the stylist is needed.
@@ -80,4 +95,32 @@ spec fn is_in_stage(start: Int, stages: [Stage], position: Int, minute: Int) -> 
   require 0 <= position < stages.size
 
   0 <= minute - start - stages[..position].sum(stage => stage.minutes) < stages[position].minutes
+}
+
+pub proof fn cutting_keeps_earlier_work(start: Minute, kept: [Stage], whole: [Stage]) {
+  require is_start_of(kept, whole)
+  claim every minute: Int {
+    is_working(start, kept, minute)
+      == (is_working(start, whole, minute) and minute < start + total_minutes(kept))
+  }
+
+  claim kept.any(stage => stage.kind is :working)
+    == any minute in start..start + total_minutes(kept) { is_working(start, kept, minute) }
+
+  prove every i in 0..kept.size { kept[..i] == whole[..i] and kept[i].kind == whole[i].kind }
+  prove every i in 0..kept.size {
+    total_minutes(kept[..i]) + kept[i].minutes <= total_minutes(kept)
+  }
+
+  prove every i in kept.size..whole.size { total_minutes(kept) <= total_minutes(whole[..i]) }
+  prove every i in 0..kept.size {
+    every minute: Int {
+      is_in_stage(start, kept, i, minute)
+        == (is_in_stage(start, whole, i, minute) and minute < start + total_minutes(kept))
+    }
+  }
+
+  prove every i in 0..kept.size {
+    if kept[i].kind is :working { is_working(start, kept, start + total_minutes(kept[..i])) }
+  }
 }

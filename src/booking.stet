@@ -8,8 +8,10 @@ import ../share/visit { Parts, Pause }
 import ../share/wording { clock_text, date_text_in, span_text }
 import ./access
 import ./clients
-import ./rules { is_in_book, touches_only }
-import ./schedule { Appointment, Link, Note, is_one_visit, unlinked }
+import ./rules { is_cut_at, is_in_book, touches_only }
+import ./schedule {
+  Appointment, Link, Note, can_finish, has_only_minutes_before, is_one_visit, unlinked,
+}
 import ./state { State }
 import ./stylists
 import ./treatments
@@ -198,6 +200,28 @@ export mutation cancel_part(
 
 // Ends an appointment in the present minute. Any later parts of its visit go on without it.
 export mutation finish(_: Staff, edit db: State, edit tx: Tx, seen: Seen<Placement>) {
+  spec now = (old db).salon.time_at((old tx).now)
+  claim succeeds
+    == ((old db).find_appointment(seen.value.id) is some((date, booked))
+      and is_at(date, booked, seen.value)
+      and can_finish(booked, now.minutes_gone(date)))
+
+  claim if succeeds {
+    (old db).find_appointment(seen.value.id) is some((date, booked))
+      and last_booked(db, date, 1) is [finished]
+      and is_cut_at(booked, finished, now.minutes_gone(date))
+      and has_only_minutes_before(booked, finished, now.minutes_gone(date))
+      and db.days.differs_only_at(old db.days, date)
+      and db.day(date).has_finished((old db).day(date), booked, finished)
+  }
+
+  claim if succeeds {
+    (old db).find_appointment(seen.value.id) is some((_, booked))
+      and touches_only(old db, db, booked.visit_id())
+  }
+
+  claim if succeeds { is_no_worse(old db, db) and places_nothing(old db, db, now) }
+
   (date, booked) = find(db, seen.value.id)
   seen.check_unchanged(
     Placement(date, booked),
@@ -214,8 +238,10 @@ export mutation finish(_: Staff, edit db: State, edit tx: Tx, seen: Seen<Placeme
   var day = db.day(date)
   if not day.is_in_order() { panic("the rules keep every day in order") }
 
+  spec original = db
   day.finish(booked, finished)
   db.days.put(date, day)
+  proof finishing_changes_no_more(original, db, present, date, booked, finished)
 }
 
 // Nothing else makes an appointment shorter.
@@ -546,4 +572,32 @@ proof fn moving_changes_no_more(
       part.visit_id() == parts[0].visit_id() and is_same_elsewhere(part, booked)
     }
   }
+}
+
+proof fn finishing_changes_no_more(
+  before: State,
+  after: State,
+  present: SalonTime,
+  on: Date,
+  booked: Appointment,
+  finished: Appointment,
+) {
+  require every date: Date { date == on or after.day(date) == before.day(date) }
+  require before.day(on).appointments.has(booked) and not before.day(on).has_repeated_id()
+  require is_cut_at(booked, finished, present.minutes_gone(on))
+  require after.day(on).has_finished(before.day(on), booked, finished)
+  claim touches_only(before, after, booked.visit_id())
+  claim places_nothing(before, after, present)
+
+  (earlier, later) = (before.day(on).appointments, after.day(on).appointments)
+  prove every part in earlier {
+    later.has(part) or part == booked or part.comes_after(booked)
+  }
+
+  prove every part in later {
+    earlier.has(part) or earlier.any(it => it.id == part.id and it.visit_id() == booked.visit_id())
+  }
+
+  prove rules.keeps_ended(before.day(on), after.day(on), present.minutes_gone(on))
+  prove rules.has_no_new_places(after.day(on), before.day(on))
 }

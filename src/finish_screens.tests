@@ -4,7 +4,6 @@ import test_tabs { BrowserTab, css }
 import server/scenarios { becomes_true, wait }
 import ./appointments
 import ./booking { Slot }
-import ./clients
 import ./finishing { finishing_of, wait_until }
 import ./fixture {
   Fixture, as_seen, booking_of, chairs_taken, day_book, monday, open_salon, visit_of,

@@ -1,7 +1,7 @@
 // What each rule in `State.rules` tests, given the State before a change and after it.
 import time { Date }
 import ../share/spans { minute_of, minutes_in_day }
-import ../share/stages { Stage, Treatment }
+import ../share/stages { Treatment, is_start_of }
 import ./schedule { Appointment, Day, max_breaks_in_day, max_years_ahead }
 import ./state { State }
 
@@ -109,12 +109,9 @@ pub fn booked_treatments_stay(before: State, after: State, now: Moment) -> Bool 
 // This doesn't call finished_at, so that a mistake there isn't repeated here.
 pub fn is_cut_at(earlier: Appointment, later: Appointment, end: Int) -> Bool {
   (whole, kept) = (earlier.treatment.stages, later.treatment.stages)
-  last = kept.size - 1
   later == Appointment { ..earlier, treatment: Treatment { ..earlier.treatment, stages: kept } }
     and later.span().to == end < earlier.span().to
-    and last < whole.size
-    and kept[..last] == whole[..last]
-    and kept[last] == Stage { ..whole[last], minutes: min(kept[last].minutes, whole[last].minutes) }
+    and is_start_of(kept, whole)
 }
 
 pub fn booked_clients_stay(before: State, after: State) -> Bool {

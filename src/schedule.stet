@@ -2,9 +2,11 @@
 // booked twice. The claims are in terms of single minutes, as the brief is.
 import ../share/spans { Minute, Span, minutes_in_day }
 import ../share/stages {
-  Label, Stages, Treatment, first_minutes, is_working, total_minutes, working_spans,
+  Label, Stages, Treatment, cutting_keeps_earlier_work, first_minutes, is_working, total_minutes,
+  working_spans,
 }
 import ../share/visit { Pause }
+import ./rules { is_cut_at }
 import ./visit_lemmas
 
 pub type Note = Text where it.char_count() <= 500, "Keep the note to 500 characters."
@@ -58,8 +60,16 @@ pub fn Appointment.work(self) -> List<Span> { working_spans(@start, @treatment.s
 // Returns it as it would be if it ended now, when `gone` of its day's minutes are over. That's none
 // if it has already ended, or has had no work yet, since Stages need some.
 pub fn Appointment.finished_at(self, gone: Int) -> Appointment? {
+  claim (result is not none) == can_finish(self, gone)
+  claim if result is some(finished) {
+    is_cut_at(self, finished, gone) and has_only_minutes_before(self, finished, gone)
+  }
+
   if @span().to <= gone { return none }
-  stages = try Stages.of(first_minutes(@treatment.stages, gone - @start))
+  kept = first_minutes(@treatment.stages, gone - @start)
+  if kept.is_empty() { return none }
+  proof cutting_keeps_earlier_work(@start, kept, @treatment.stages)
+  stages = try Stages.of(kept)
   Appointment { ..self, treatment: Treatment { ..@treatment, stages } }
 }
 
@@ -255,13 +265,23 @@ pub fn Day.remove_part(edit self, canceled: Appointment) {
   }
 
   claim @is_no_worse_than(old self, chairs: 0) and not @has_broken_visit()
+  claim not @has_any_after([canceled])
+  claim every minute: Int {
+    if is_seated(canceled, minute) { @chairs_in_use(minute) < (old self).chairs_in_use(minute) }
+  }
 
   spec original = self
   proof visit_lemmas.parts_are_apart(self)
   @remove([canceled])
+  prove @appointments == original.appointments.filter(booked => booked.id != canceled.id)
+  prove every minute: Int {
+    if is_seated(canceled, minute) { @chairs_in_use(minute) < original.chairs_in_use(minute) }
+  }
+
   next = @appointments.filter(booked => booked.comes_after(canceled)).min_by(booked => booked.start)
     else return
   spec kept = self
+  prove next.link is not none and original.is_joined_on(next) and next.id != canceled.visit_id()
   @appointments = @appointments.map(booked => booked.relinked(canceled, next.id))
   proof visit_lemmas.relinking_is_harmless(kept, self, canceled, next.id)
   proof visit_lemmas.splitting_keeps_visits_whole(original, self, canceled, next)
@@ -269,8 +289,19 @@ pub fn Day.remove_part(edit self, canceled: Appointment) {
 
 // The next part would no longer follow on from this one, so the visit splits after it.
 pub fn Day.finish(edit self, booked: Appointment, finished: Appointment) {
+  proved require @is_in_order() and @appointments.has(booked)
+  proved require is_cut_at(booked, finished, finished.span().to)
+    and has_only_minutes_before(booked, finished, finished.span().to)
+  claim @has_finished(old self, booked, finished) and @appointments.last() == finished
+  claim @is_no_worse_than(old self, chairs: 0) and not @has_broken_visit()
+
+  spec original = self
+  proof visit_lemmas.parts_are_apart(self)
   @remove_part(booked)
+  spec without = self
   @appointments.push(finished)
+  proof visit_lemmas.finishing_keeps_visits_whole(original, without, self, booked, finished)
+  proof finishing_is_harmless(original, without, self, booked, finished)
 }
 
 pub fn Appointment.relinked(self, canceled: Appointment, first_id: Str) -> Appointment {
@@ -308,6 +339,45 @@ pub fn Day.add_time_off(edit self, off: TimeOff) {
   if not is_covered { @time_off.push(off) }
 }
 
+proof fn finishing_is_harmless(
+  before: Day,
+  without: Day,
+  after: Day,
+  booked: Appointment,
+  finished: Appointment,
+) {
+  require before.appointments.has(booked) and not before.has_repeated_id()
+  require finished.id == booked.id and finished.stylist_id == booked.stylist_id
+  require has_only_minutes_before(booked, finished, finished.span().to)
+  require without.is_no_worse_than(before, chairs: 0)
+  require every later in without.appointments {
+    later.id != booked.id
+      and before.appointments.any(earlier => unlinked(earlier) == unlinked(later))
+  }
+
+  require every minute: Int {
+    if is_seated(booked, minute) { without.chairs_in_use(minute) < before.chairs_in_use(minute) }
+  }
+
+  require after.appointments == without.appointments + [finished]
+  require after.time_off == without.time_off
+  claim after.is_no_worse_than(before, chairs: 0)
+
+  prove not after.has_repeated_id()
+  prove if not is_double_booked(before) {
+    every earlier in before.appointments {
+      earlier.id == booked.id or not need_one_stylist_at_once(earlier, booked)
+    }
+  }
+
+  prove if not is_double_booked(before) {
+    every later in without.appointments { not need_one_stylist_at_once(later, finished) }
+  }
+
+  prove if is_double_booked(after) { is_double_booked(before) }
+  prove if after.has_work_in_time_off() { before.has_work_in_time_off() }
+}
+
 // ## What the claims mean
 
 spec fn needs(booked: Appointment, stylist_id: Str, minute: Int) -> Bool {
@@ -328,6 +398,43 @@ pub spec fn unlinked(booked: Appointment) -> Appointment { Appointment { ..booke
 // Canceling a part changes at most the links of those that come after it.
 pub spec fn is_left_of(earlier: Appointment, later: Appointment, canceled: Appointment) -> Bool {
   later == earlier or (earlier.comes_after(canceled) and unlinked(later) == unlinked(earlier))
+}
+
+// A whole minute of its work is among the `gone` that are over, and it hasn't ended.
+pub spec fn can_finish(booked: Appointment, gone: Int) -> Bool {
+  is_in_treatment(booked, gone)
+    and any minute in booked.start..gone { needs(booked, booked.stylist_id, minute) }
+}
+
+// It has the stylist and the chair just as it did before the minute `end`, and neither from then
+// on.
+pub spec fn has_only_minutes_before(booked: Appointment, finished: Appointment, end: Int) -> Bool {
+  every minute: Int {
+    is_seated(finished, minute) == (is_seated(booked, minute) and minute < end)
+      and needs(finished, booked.stylist_id, minute)
+        == (needs(booked, booked.stylist_id, minute) and minute < end)
+  }
+}
+
+// `finished` has taken the place of `booked`. Only the links of the parts after it may have
+// changed.
+pub spec fn Day.has_finished(
+  self,
+  before: Day,
+  booked: Appointment,
+  finished: Appointment,
+) -> Bool {
+  @time_off == before.time_off
+    and @appointments.has(finished)
+    and (every earlier in before.appointments {
+      earlier == booked or @appointments.any(later => is_left_of(earlier, later, booked))
+    })
+    and every later in @appointments {
+      later == finished
+        or before.appointments.any(
+          earlier => earlier != booked and is_left_of(earlier, later, booked)
+        )
+    }
 }
 
 // Those are all the parts of one client's visit that end after the minute `gone`.

@@ -1,5 +1,5 @@
 // Why adding, removing and splitting visits leaves each of a day's visits whole. None of this runs.
-import ./schedule { Appointment, Day, is_one_visit, unlinked }
+import ./schedule { Appointment, Day, is_left_of, is_one_visit, unlinked }
 
 pub proof fn parts_are_apart(day: Day) {
   require day.is_in_order()
@@ -117,6 +117,49 @@ pub proof fn splitting_keeps_visits_whole(
         prove after.appointments.any(it => it.heads(part))
       }
     }
+  }
+}
+
+// `without` is the day once `booked` has been taken out, and its visit has split.
+pub proof fn finishing_keeps_visits_whole(
+  before: Day,
+  without: Day,
+  after: Day,
+  booked: Appointment,
+  finished: Appointment,
+) {
+  require before.is_in_order() and before.appointments.has(booked)
+  require not without.has_broken_visit() and not without.has_any_after([booked])
+  require every earlier in before.appointments {
+    earlier == booked or without.appointments.any(later => is_left_of(earlier, later, booked))
+  }
+
+  require every later in without.appointments {
+    later.id != booked.id and before.appointments.any(earlier => is_left_of(earlier, later, booked))
+  }
+
+  require finished == Appointment { ..booked, treatment: finished.treatment }
+  require finished.span().to <= booked.span().to
+  require after.appointments == without.appointments + [finished]
+  claim not after.has_broken_visit()
+
+  parts_are_apart(before)
+  prove every later in without.appointments {
+    if later.visit_id() == booked.visit_id() { later.span().to <= booked.seat().from }
+  }
+
+  prove every later in without.appointments { later.link is none or after.is_joined_on(later) }
+  if booked.link is not none {
+    prove before.is_joined_on(booked)
+    if before.appointments.first_where(it => it.heads(booked)) is some(first) {
+      prove without.appointments.has(first) and first.heads(finished)
+    }
+
+    if before.appointments.first_where(it => it.leads_into(booked)) is some(previous) {
+      prove without.appointments.has(previous) and previous.leads_into(finished)
+    }
+
+    prove after.is_joined_on(finished)
   }
 }
 

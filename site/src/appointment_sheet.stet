@@ -59,7 +59,9 @@ pub view AppointmentSheet(id: Text, this_year: Int?, on.open: Text, on.close) {
           <VisitParts parts={details.parts} open_id={id} on.open={await open(value)}/>
         }
         <StageTimes card={details.card}/>
-        if details.may_finish { <FinishButton details={details} on.press={@asked = value}/> }
+        if details.may_finish {
+          <FinishButton details={details} on.press={@asked = value}/>
+        }
         <NoteForm card={details.card}/>
         if details.may_move_or_cancel { <MoveOrCancel details={details} on.close={on.close()}/> }
       }

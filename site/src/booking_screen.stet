@@ -71,7 +71,9 @@ view BookingScreen(
         </div>
       }
     </div>
-    <div class="row wishes when"><WhenFields plan={@plan} date={edit @date} part={edit @part}/></div>
+    <div class="row wishes when">
+      <WhenFields plan={@plan} date={edit @date} part={edit @part}/>
+    </div>
   </div>
   if @menu.is_empty() {
     <p class="empty">"There's nothing to book until the owner has added a treatment."</p>
