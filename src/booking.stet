@@ -186,6 +186,8 @@ export mutation cancel_part(
     is_no_worse(old db, db) and places_nothing(old db, db, (old db).salon.time_at(tx.now))
   }
 
+  claim if succeeds { only_relinks(old db, db) }
+
   (date, parts) = find_unchanged(db, seen)
   part = parts.first_where(part => part.id == id)
     else fail calls.not_found("That appointment isn't part of that visit.")
@@ -507,6 +509,18 @@ spec fn places_nothing(before: State, after: State, present: SalonTime) -> Bool 
   every date: Date {
     rules.keeps_ended(before.day(date), after.day(date), present.minutes_gone(date))
       and rules.has_no_new_places(after.day(date), before.day(date))
+  }
+}
+
+// Every appointment was in the book before, with at most another link.
+spec fn only_relinks(before: State, after: State) -> Bool {
+  every date: Date {
+    earlier = before.day(date).appointments
+    every later in after.day(date).appointments {
+      earlier.has(later)
+        or (earlier.first_where(booked => booked.id == later.id) is some(same)
+          and unlinked(same) == unlinked(later))
+    }
   }
 }
 
