@@ -45,3 +45,46 @@ These work as NOTES.md or README.md says. I tried each, and each could hurt some
 - **The page.** A note typed through a three-minute outage, dates typed by keyboard on a slow line, emptying the rebooking list's last page, and the Waiting card and Finish now as a minute turns.
 
 If a treatment is deleted while the booking form is open, the form closes, and the notice only says that the page has changed. Canceling is as vague if another desk finishes the appointment while its question is open. Nothing wrong is saved, so I haven't counted those.
+
+## January 8, 2027, at e3f9e60
+This second review looked where the first didn't: accounts, the owner's forms, time off, a slow line, printing, mail and the data folder. I found four more bugs, all on the page. None double-books a stylist or a chair. The code hasn't changed, so the four above are still open. The treatments and stylists are as above.
+
+### Bugs, worst first
+**1. On a slow line, a returning client can be booked twice.**
+- Input: each request takes 2 or 3 seconds. The desk picks a Cut with Tia on Tuesday at 9:00, picks Cleo from the suggestions and presses Book it. Before anything has happened, she presses Escape, which closes the form. She picks 9:35 instead, and presses Book it.
+- Right answer: Cleo has one Cut. Either the form stays open until the answer comes, as it does for a new client, or closing it stops the booking.
+- What it did: Cleo has Cuts at both 9:00 and 9:35. The form closed with no sign that a booking was still on its way, and "Cleo is booked for 9:00" only came after the second press. If the desk has begun another client's form instead, that closes by itself, and a notice quotes her typing. I saw both in Chromium with the built server.
+
+**2. The browser's Back button drops a note without a question.** This is like the first review's bug 1, but it reaches stylists and another dialog too.
+- Input: Sam goes from Your account to Day, opens Dev's Cut, types "6N plus 20vol" in Note, and presses Back.
+- Right answer: he's asked first, or the typing is kept, as the treatment editor's is. NOTES.md says, "A dialog with unsaved changes asks before it closes, unless its own Cancel is pressed."
+- What it did: nothing asked or warned, and the note is empty. The text only turns up, in a notice, if he goes back to Day. I saw this in a scene, and as the owner in Chromium. "Add time off" closes without asking too.
+
+**3. A printed day leaves out stylists.**
+- Input: Ava, Bea, Sam, Tia, Uma and Zoe are working, and Zoe has a client at 10:00. Print the Day screen from Chromium on upright A4.
+- Right answer: all six columns are there, smaller or on a second sheet. Nothing promises printing, but the page has styles for it, and a sheet that lacks a client is misleading.
+- What it did: it printed one sheet, with half of Uma's column and nothing of Zoe, her client or the chairs.
+
+**4. A slow cancellation closes another client's appointment.** This one is rare.
+- Input: the desk cancels Cleo's Color, and the first reply after "Cancel it" takes 8 seconds. Meanwhile she presses Escape, opens Dev's Cut and types "6N" in Note.
+- Right answer: Dev's appointment stays open, or she's asked first, by the same line of NOTES.md.
+- What it did: in a scene, it closed by itself when Cleo's was canceled, and the note wasn't saved. A notice quotes the text.
+
+### For the owner to decide
+I tried each of these, and each could hurt someone. NOTES.md allows all but the first, which it doesn't mention.
+- **Should disabling an owner end the invitations that they sent?** Bo invites a second address of his own as an owner, and is then disabled. His link still worked, and the new account disabled the owner who had disabled him. People does list it as Invited, but doesn't say by whom.
+- **How does the desk deal with a stylist who is sick?** Time off for Monday to Wednesday is refused if Sam has one client on any of those days, and the refusal names only the first such day. So he can be booked until those clients are moved, and none is on the rebooking list. It's refused even if his only client has already left that morning, with "Sam is needed by a client then".
+- **Should canceling a middle part warn that the chair goes?** With one chair, Cleo's Color is under way, with a Cut at 12:00 and a third part at 12:30. The question was just "Cancel Cleo's Cut?", and a walk-in was then given her chair from 12:00 to 12:30. Finishing does warn of this, and README.md says that the desk is warned before a client "loses their chair partway through".
+- **Should canceling say that it deletes a note?** Sam saved "Allergic to PPD" while the desk's question was open. The question didn't change, and canceling deleted the note. A client's record has nowhere else to keep one.
+- **Should a lunch be skipped on a day that's already covered?** Sam has Tuesday off, and then adds lunch for Monday to Wednesday. When the day off is removed, Tuesday has no lunch, and he was booked at 12:00.
+
+### What I tried that held
+- **The data folder.** I cut short, emptied, removed and flipped a bit in each file that held data. The server either started with all 100 clients or refused to start. It also refused a missing folder with DATA_THERE, and didn't start on one that was in use.
+- **Upgrading.** A booking from the release before visits was kept, and could be moved. That release refuses the data once it has a visit, though not before.
+- **Mail,** through a relay on this machine: a rejected address among good ones, 25 invitations in a row, and a kill while the relay was down, after which the invitation still came. A rejected address just shows as Invited.
+- **Accounts.** Inviting an address that's taken, a disabled person's link, demoting or disabling someone whose screen is open, Back after signing out, and signing in again with a form half typed. ADMIN_EMAIL doesn't take over an account that exists.
+- **Two people editing** one treatment, stylist, client or note. Neither's change was lost without a question.
+- **Lost replies** to a booking, a move and a cancellation. A stylist's countdown stops while offline, but a notice says that the page is out of date.
+- **Odd input and size.** Accents and curly apostrophes in a search, all 519 time zones, and wrong addresses. With 20 stylists booked solid for 30 days, the four-week search for a visit took under 70 ms.
+
+I couldn't try out/backup, the Dockerfile or the verifying in `stet release --verify`, since this copy of Stet lacks their tools.
