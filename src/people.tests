@@ -15,7 +15,7 @@ pub fn invited(name: Str, role: Role = :stylist) -> (TestClient, Text) {
   (signed_in(name), id_of(owner, name))
 }
 
-fn id_of(owner: TestClient, name: Str) -> Text {
+pub fn id_of(owner: TestClient, name: Str) -> Text {
   everyone = owner.send(Server.people.list())
   copy (everyone.first_where(it => it.email == "{name}@example.com") else panic("not listed")).id
 }
