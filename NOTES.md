@@ -1,7 +1,7 @@
 # Notes
 
 ## Open questions
-- When a part is finished early and others follow it, should the client keep their chair until the next one? They don't: the visit splits there, and the desk is told so first. The later parts can't be moved by finishing, and rules 2 and 13 allow a visit no gap but a pause of 0, 5, 10 or 15 minutes. Holding the chair would need pauses of any length.
+There are none.
 
 ## Rules that always hold
 1. A stylist is never needed by two clients in the same minute, even when two receptionists book at once.
@@ -17,7 +17,8 @@
 11. The rebooking list has every appointment that needs rebooking, once, and no other. One *needs rebooking* if it hasn't ended, and either its stylist takes no bookings or any minute of it, waiting included, is outside their hours for that day.
 12. A stylist never learns a phone number, or another stylist's bookings, from that list or from a warning. Of a visit, they see only their own parts, and learn nothing of the rest.
 13. A visit is booked or moved whole or not at all, even when two receptionists act at once. Its parts stay in order, on one day, for one client, with only pauses of 0, 5, 10 or 15 minutes between them.
-14. Each person sees and does only this:
+14. Nobody joins by an invitation whose sender has since been disabled or demoted.
+15. Each person sees and does only this:
 
 | | Stylist | Receptionist | Owner |
 |-|-|-|-|
@@ -58,6 +59,7 @@ A visitor sees only the sign-in form, and nobody can join without an invitation.
 - If an appointment can't be finished, nothing changes, and the desk is told whether it has ended, has had no work yet, or has been moved, canceled or finished by someone else.
 - If there's something new to warn of by the time that the desk confirms, they're asked again.
 - For rule 6, an appointment has changed if its day, start, end or stylist has. So an unseen note stops neither a move, which takes it along, nor a cancellation, which deletes it.
+- When an owner is disabled or demoted, each unaccepted invitation that they were the last to send is withdrawn, and restoring them brings none back. So is each from a release that didn't save its sender, whichever owner it is. Someone who has only been invited as an owner doesn't count as one for this.
 - A stylist needn't have an account. An account of any role can be linked to one stylist, so an owner who cuts hair is told who is next too.
 - A stylist is never deleted. One who leaves stops taking bookings, and keeps their appointments.
 - On saving a stylist, the owner is told how many of that stylist's appointments need rebooking, if any do. While any in the salon do, the front desk's Day screen gives the total, whichever day is shown, and leads to the list.

@@ -1,10 +1,16 @@
 // What becomes of an invitation when its sender stops being an owner.
-import server/scenarios { TestClient, anonymous, checkpoint, wait }
+import tasks
+import server/rules
+import server/saved_state
+import server/scenarios { TestClient, anonymous, checkpoint, kill, start, wait }
+import ../share/stylist { Stylist, usual_week }
 import ./account { mailed_code, signed_in }
-import ./main { play }
+import ./main { play, play_on }
 import ./people { id_of, invited }
 import ./reset
 import ./roles { Role }
+import ./state { database, store_options }
+import ./stylists
 
 with scenarios
 
@@ -55,6 +61,79 @@ test "an owner's unaccepted invitations end for good when he's disabled or demot
 
     expect link_works(send_invitation(ann, "cy", :owner))
     expect signed_in("cy").send(Server.account.me()).role == :owner
+  })
+}
+
+test "an invitation that ends is taken off its stylist, as a withdrawn one is" {
+  play(() => {
+    (ann, (bo, bo_id)) = (signed_in("owner"), invited("bo", :owner))
+    code = send_invitation(bo, "cy", each(Role.stylist, Role.owner))
+    cy = Stylist { name: "Cy", week: usual_week, account_id: id_of(ann, "cy") }
+    _ = ann.send(Server.stylists.add(cy))
+    expect ann.send(Server.people.withdraw(bo_id)) fails e and e.code == "in_use"
+    expect bo.send(Server.account.me()).role == :owner
+
+    ann.send(
+      each(Server.people.withdraw(id_of(ann, "cy")), Server.people.set_disabled(bo_id, true))
+    )
+    expect not link_works(code) and listed_names(ann) == ["Owner", "bo"]
+    expect ann.send(Server.stylists.list())[0].stylist.account_id is none
+  })
+}
+
+test "an owner who invites someone just as he's disabled or demoted leaves no invitation" {
+  play(() => {
+    (ann, (bo, bo_id)) = (signed_in("owner"), invited("bo", :owner))
+    removing =
+      each(Server.people.set_disabled(bo_id, true), Server.people.set_role(bo_id, :stylist))
+    simulate(only: [], () => {
+      replies = tasks.map_index(3, i => match i {
+        1 => ann.post_call(removing)
+        else => bo.post_call(Server.people.invite("cy", "cy{i}@example.com", :owner))
+      })
+
+      expect replies[1].status() == 200 and replies.all(reply => reply.status() < 500)
+      expect listed_names(ann) == ["Owner", "bo"]
+    })
+  })
+}
+
+fn forget_senders() {
+  with saved_state.Store = database.open(store_options) {
+    database.change(rules.no_caller(), (db, _) => {
+      for id in db.inviters.all().keys() { db.inviters.remove(id) }
+    })
+
+    database.close()
+  }
+}
+
+// Each start is like an upgrade from a release that didn't save who sent an invitation.
+fn main_without_senders() -> u8 {
+  forget_senders() catch _ { return 1 }
+  main.main()
+}
+
+test "an invitation whose sender isn't known ends when any owner is disabled or demoted" {
+  set_time_limit(120s)
+  play_on(main_without_senders, () => {
+    ((_, bo_id), (_, rita_id)) = (invited("bo", :owner), invited("rita", :receptionist))
+    ann = signed_in("owner")
+    (cy, di) = (send_invitation(ann, "cy", :owner), send_invitation(ann, "di", :stylist))
+    _ = send_invitation(ann, "ed", :stylist)
+    kill()
+    start([])
+
+    ed = send_invitation(ann, "ed", :stylist)
+    ann.send(Server.people.set_role(bo_id, :owner))
+    ann.send(Server.people.set_disabled(bo_id, false))
+    for id in [rita_id, id_of(ann, "cy")] { ann.send(Server.people.set_role(id, :stylist)) }
+    ann.send(Server.people.set_disabled(rita_id, true))
+    expect listed_names(ann) == ["Owner", "bo", "cy", "di", "ed", "rita"] and link_works(di)
+
+    ann.send(each(Server.people.set_disabled(bo_id, true), Server.people.set_role(bo_id, :stylist)))
+    expect listed_names(ann) == ["Owner", "bo", "di", "ed", "rita"]
+    expect not link_works(cy) and link_works(ed)
   })
 }
 

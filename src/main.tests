@@ -3,7 +3,10 @@ import server/scenarios
 import ./account { signed_in }  // so that stet eval has it
 
 // Starts the server and runs a scene.
-pub fn play(scene: fn()) {
+pub fn play(scene: fn()) { play_on(main, scene) }
+
+// The same for a server that does something else before `main`.
+pub fn play_on(server: concurrent fn() -> u8, scene: fn()) {
   settings: [Str] = [
     "ADMIN_EMAIL=owner@example.com",
     "ADMIN_PASSWORD=a-password",
@@ -12,5 +15,5 @@ pub fn play(scene: fn()) {
     "SITE_URL=https://app.example",
   ]
 
-  scenarios.run(main, settings: settings, scene)
+  scenarios.run(server, settings: settings, scene)
 }

@@ -65,34 +65,57 @@ Invitation is backend.Change {
     member = password_reset.invite(edit tx, @email, members.as_staff(staff), database)
     members.set_role(edit tx, member.id, @role.rank(), members.as_staff(staff), database)
     db.names.put(member.id, @name)
+    db.inviters.put(member.id, staff.id)
   }
 }
 
-// Removes someone who hasn't accepted, which ends their link and frees their address.
 export mutation withdraw(staff: Staff, edit db: State, edit tx: Tx, id: Text) {
   access.check_owner(staff)
-  members.withdraw_invitation(edit tx, id, members.as_staff(staff), database)
-  db.names.remove(id)
-  stylists.unlink_account(edit db, id)
+  remove_invitee(staff, edit db, edit tx, id)
 }
 
-export mutation set_role(staff: Staff, edit _db: State, edit tx: Tx, id: Text, role: Role) {
+export mutation set_role(staff: Staff, edit db: State, edit tx: Tx, id: Text, role: Role) {
   access.check_owner(staff)
+  if role is not :owner { end_invitations_from(staff, edit db, edit tx, id) }
   members.set_role(edit tx, id, role.rank(), members.as_staff(staff), database)
 }
 
 // For someone who has left. They're signed out and can't sign in, and their rows stay.
 export mutation set_disabled(
   staff: Staff,
-  edit _db: State,
+  edit db: State,
   edit tx: Tx,
   id: Text,
   is_disabled: Bool,
 ) {
   access.check_owner(staff)
   if is_disabled {
+    end_invitations_from(staff, edit db, edit tx, id)
     members.disable(edit tx, id, members.as_staff(staff), database)
   } else {
     members.enable(edit tx, id, members.as_staff(staff), database)
   }
+}
+
+// If this is an owner, it withdraws each unaccepted invitation that may be theirs. Someone who has
+// only been invited as one can't have sent any.
+fn end_invitations_from(staff: Staff, edit db: State, edit tx: Tx, sender_id: Str) {
+  sender = tx.members.get(sender_id) else return
+  if sender.role < Role.owner.rank() or sender.invited { return }
+
+  for member in tx.members.list().items {
+    if member.invited and (db.inviters.get(member.id) else sender_id) == sender_id {
+      remove_invitee(staff, edit db, edit tx, member.id)
+    }
+  }
+}
+
+// Removes someone who hasn't accepted, which ends their link and frees their address.
+fn remove_invitee(staff: Staff, edit db: State, edit tx: Tx, id: Str) {
+  // One owner can't remove another, even one who is only invited, without demoting them first.
+  members.set_role(edit tx, id, Role.stylist.rank(), members.as_staff(staff), database)
+  members.withdraw_invitation(edit tx, id, members.as_staff(staff), database)
+  db.names.remove(id)
+  db.inviters.remove(id)
+  stylists.unlink_account(edit db, id)
 }

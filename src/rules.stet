@@ -1,7 +1,9 @@
 // What each rule in `State.rules` tests, given the State before a change and after it.
 import time { Date }
+import server/members { Members }
 import ../share/spans { minute_of, minutes_in_day }
 import ../share/stages { Treatment, is_start_of }
+import ./roles { Role }
 import ./schedule { Appointment, Day, max_breaks_in_day, max_years_ahead }
 import ./state { State }
 
@@ -9,6 +11,16 @@ pub fn same_setup(before: State, after: State) -> Bool {
   after.salon == before.salon
     and after.treatments.all_changes(before.treatments, (_, _, _) => false)
     and after.stylists.all_changes(before.stylists, (_, _, _) => false)
+}
+
+// This tests every row, since a change to an account can break it without touching one.
+pub fn inviters_are_owners(after: State, accounts: Members) -> Bool {
+  after.inviters.all().to_list().all(((id, sender_id)) => {
+    if accounts.get(id)?.invited != true { return true }
+    accounts.get(sender_id) is some(sender)
+      and sender.role >= Role.owner.rank()
+      and not sender.disabled
+  })
 }
 
 // Notes don't count, since a stylist may write those.

@@ -72,6 +72,9 @@ pub type State {
 
   // By user id. Show these to others, and not email addresses.
   pub names: store.Table<Text, UserName> = store.Table(),
+
+  // Who last invited each member, by user id. An invitation from an older release has no row.
+  pub inviters: store.Table<Text, Text> = store.Table(),
   pub treatments: store.Table<Text, Treatment> = store.Table(),
   pub stylists: store.Table<Text, Stylist, store.InMemory, StylistIndexes> = store.Table(),
   pub clients: store.Table<Text, Private<Client>> = store.Table(),
@@ -204,6 +207,11 @@ pub State is saved_state.Stored {
     is_owner = tx.role >= Role.owner.rank()
     only_own_name = after.names.all_changes(before.names, (id, _, _) => id == tx.user_id)
     tx.guard_rule("only the owner can set someone else's name", is_owner or only_own_name)
+
+    tx.guard_rule(
+      "an unaccepted invitation is from an owner who can sign in",
+      rules.inviters_are_owners(after, tx.members),
+    )
 
     kept_setup =
       tx.keeps_rule("only the owner sets up the salon", is_owner or rules.same_setup(before, after))

@@ -1,5 +1,6 @@
 // These tests break each rule in `State.rules` on purpose. The mutations never do, so nothing else
 // would notice if a rule were weakened or removed.
+import server/password_reset
 import ../share/stages { Stage, coloring, haircut }
 
 import ../share/stylist { usual_week }
@@ -49,6 +50,26 @@ test "only the owner can set someone else's name" {
   expect broken_rule(:stylist, db => db.names.put("ann", "Ann")) is none
   expect broken_rule(:receptionist, db => db.names.put("bo", "Bo")) is not none
   expect broken_rule(:owner, db => db.names.put("bo", "Bo")) is none
+}
+
+test "an unaccepted invitation is from an owner who can sign in" {
+  var tx = saved_state.fake_tx("ann", Clock.now(), Role.owner.rank()), after = State {}
+  (role, is_disabled, allowed) =
+    (each(Role.receptionist, Role.owner), each(false, true), members.allowed_by_app())
+  bo = password_reset.invite(edit tx, "bo@example.com", allowed, database)
+  cy = password_reset.invite(edit tx, "cy@example.com", allowed, database)
+  members.set_role(edit tx, bo.id, role.rank(), allowed, database)
+  if is_disabled { members.disable(edit tx, bo.id, allowed, database) }
+  after.inviters.put(cy.id, bo.id)
+
+  saved_state.run_rules(copy after, after, edit tx)
+  expected: Text? = if role is :owner and not is_disabled {
+    none
+  } else {
+    "an unaccepted invitation is from an owner who can sign in"
+  }
+
+  expect tx.broken_rule.map(rule => "{rule.text()}") == expected
 }
 
 test "only the owner sets up the salon" {
