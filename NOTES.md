@@ -18,7 +18,8 @@ There are none.
 12. A stylist never learns a phone number, or another stylist's bookings, from that list or from a warning. Of a visit, they see only their own parts, and learn nothing of the rest.
 13. A visit is booked or moved whole or not at all, even when two receptionists act at once. Its parts stay in order, on one day, for one client, with only pauses of 0, 5, 10 or 15 minutes between them.
 14. Nobody joins by an invitation whose sender has since been disabled or demoted.
-15. Each person sees and does only this:
+15. What's typed in a dialog is never lost without a question, unless the person cancels. A late reply never closes something that was opened since.
+16. Each person sees and does only this:
 
 | | Stylist | Receptionist | Owner |
 |-|-|-|-|
@@ -71,7 +72,9 @@ A visitor sees only the sign-in form, and nobody can join without an invitation.
 - On the booking screen, "Add a treatment" is directly under the treatments, at any width.
 - The Move screen gives the year of any date that isn't in this one. So does the refusal that a stylist isn't working that day, for a booking too.
 - Move begins with the same stylist, or with "Anyone" if they take no bookings.
-- A dialog with unsaved changes asks before it closes, unless its own Cancel is pressed. The booking form keeps its typing instead, until its screen is left.
+- A dialog with unsaved changes asks before it closes, and at a link, Back or a reload, unless its own Cancel is pressed. The booking form keeps its typing when it closes, and its screen asks before it's left with any.
+- Canceling an appointment closes it, with no second question about its note. An ended part stays open when the rest of its visit is canceled, if its note is being typed. If someone else takes an open appointment away, a note that's being typed stays there to be copied.
+- Nothing can be opened on a screen while the next one loads, or in the Move screen's preview from picking a time until the move is answered.
 
 ### Visits
 - The parts go in the order that the desk gives, and treatments may repeat. A pause needs no stylist, and needn't be in anyone's hours, but its chair counts wherever chairs are counted.

@@ -1,7 +1,10 @@
 // An appointment in full, which opens beside the timeline.
 import calls
 import editing { Draft }
+import form_state
 import icons { Icon }
+import page
+import router
 import widgets/dialog
 import widgets/toasts
 import ../../share/spans { Span }
@@ -11,22 +14,53 @@ import ../../src/appointments { Details, Part }
 import ../../src/booking
 import ../../src/days { Card }
 import ./cancel_button { CancelButton }
-import ./closing { may_close }
+import ./closing { AskBeforeLeaving, may_close }
 import ./finish_button { FinishButton, FinishQuestion, Finishing }
 import ./move_screen { move_address }
 import ./cards { span_of }
 
-// `on.open` is sent the id of another part of its visit.
-pub view AppointmentSheet(id: Text, this_year: Int?, on.open: Text, on.close) {
-  live details = Server.appointments.one(id)
-  var asked: Finishing? = none
+// Each time that an appointment is opened has a key of its own.
+data Opening { key token: Text, id: Text, this_year: Int? }
 
-  fn close() {
-    if await may_close("note-form") { await on.close() }
+var opened: Opening? = none
+
+// If `this_year` is given, a date in any other has its year.
+pub fn open(id: Str, this_year: Int?) { @opened = Opening { token: page.uuid(), id, this_year } }
+
+// Code that has waited may find that something else has been opened since, which has to stay.
+fn close(opening: Opening) {
+  if @opened == opening { @opened = none }
+}
+
+fn dismiss(opening: Opening) {
+  if await may_close("note-form") { close(opening) }
+}
+
+// The shell draws this, since a timeline can go at any time, as when its last offer is taken.
+pub view AppointmentSheet() {
+  task close_on_leaving {
+    restart on router.url
+
+    @opened = none
   }
 
-  fn open(part_id: Text) {
-    if await may_close("note-form") { await on.open(part_id) }
+  if @opened is some(opening) {
+    <dialog.Sheet side={:right} aria-label="Appointment" on.close={await dismiss(opening)}>
+      <Contents opening={opening} key={opening.token}/>
+    </dialog.Sheet>
+    <AskBeforeLeaving has_typing={form_state.is_dirty("note-form")} on.discard={close(opening)}/>
+  }
+}
+
+view Contents(opening: Opening) {
+  live details = Server.appointments.one(opening.id)
+  live last_seen = calls.keep_previous(@details)
+  live has_typing = form_state.is_dirty("note-form")
+  live is_gone = @details.failure is not none
+  var asked: Finishing? = none
+
+  fn open_part(id: Text) {
+    if await may_close("note-form") { open(id, opening.this_year) }
   }
 
   action finish(finishing: Finishing) {
@@ -36,37 +70,46 @@ pub view AppointmentSheet(id: Text, this_year: Int?, on.open: Text, on.close) {
     toasts.show("{finishing.subject()} is finished.", kind: :success)
   }
 
-  <dialog.Sheet side={:right} aria-label="Appointment" on.close={await close()}>
-    <div class="stack">
-      <div class="row">
-        <h2>{@details?.card.client else "Appointment"}</h2>
-        <button class="ghost icon end" aria-label="Close" on.click={await close()}>
-          <Icon name={icons.x}/>
-        </button>
-      </div>
-      if @details.failure is some(failure) {
-        <p>{failure.message}</p>
-      } else if @details is some(details) {
-        <p>
-          <b>"{details.card.treatment.name} with {details.stylist}"</b>
-          <br/>
-          "{date_text_in(details.placement.slot.date, this_year)}, {span_text(span_of(details.card))}"
-        </p>
-        if details.client_id is some(client_id) {
-          <a href="/clients/{client_id}">"Phone and other visits"</a>
-        }
-        if details.parts.size > 1 {
-          <VisitParts parts={details.parts} open_id={id} on.open={await open(value)}/>
-        }
-        <StageTimes card={details.card}/>
-        if details.may_finish {
-          <FinishButton details={details} on.press={@asked = value}/>
-        }
-        <NoteForm card={details.card}/>
-        if details.may_move_or_cancel { <MoveOrCancel details={details} on.close={on.close()}/> }
-      }
+  <div class="stack">
+    <div class="row">
+      <h2>{@details?.card.client else "Appointment"}</h2>
+      <button class="ghost icon end" aria-label="Close" on.click={await dismiss(opening)}>
+        <Icon name={icons.x}/>
+      </button>
     </div>
-  </dialog.Sheet>
+    if @details.failure is some(failure) {
+      <p>{failure.message}</p>
+    } else if @details is some(details) {
+      date = date_text_in(details.placement.slot.date, opening.this_year)
+      <p>
+        <b>"{details.card.treatment.name} with {details.stylist}"</b>
+        <br/>
+        "{date}, {span_text(span_of(details.card))}"
+      </p>
+      if details.client_id is some(client_id) {
+        <a href="/clients/{client_id}">"Phone and other visits"</a>
+      }
+      if details.parts.size > 1 {
+        <VisitParts parts={details.parts} open_id={opening.id} on.open={await open_part(value)}/>
+      }
+      <StageTimes card={details.card}/>
+      if details.may_finish {
+        <FinishButton details={details} on.press={@asked = value}/>
+      }
+    }
+
+    // Typing stays, to be copied, even if someone else takes the appointment away.
+    if @last_seen.value is some(details) and (not @is_gone or @has_typing) {
+      <NoteForm card={details.card}/>
+    }
+    if not @is_gone and @details is some(details) and details.may_move_or_cancel {
+      // A part that has ended is still there once the rest of its visit is canceled.
+      <MoveOrCancel
+        details={details}
+        on.canceled={if @is_gone or not @has_typing { close(opening) }}
+      />
+    }
+  </div>
   if @asked is some(finishing) {
     <FinishQuestion
       finishing={finishing}
@@ -132,7 +175,7 @@ view NoteForm(card: Card) {
   </form>
 }
 
-view MoveOrCancel(details: Details, on.close) {
+view MoveOrCancel(details: Details, on.canceled) {
   <div class="row changes">
     <a class="button" href={move_address(details.card.id, details.parts)}>
       <Icon name={icons.calendar_clock}/>
@@ -143,7 +186,7 @@ view MoveOrCancel(details: Details, on.close) {
       id={details.card.id}
       parts={details.parts}
       client={details.card.client}
-      on.done={on.close()}
+      on.done={on.canceled()}
     >
       if details.parts.size > 1 { "Cancel…" } else { "Cancel appointment" }
     </CancelButton>

@@ -8,6 +8,7 @@ import ../../src/offers { Offer, Wish }
 import ../../src/treatments { Listed }
 import ./booking_form { BookingForm, Entry }
 import ./choices { choice_at, choose }
+import ./closing { AskBeforeLeaving }
 import ./shell { Shell }
 import ./stage_bar
 import ./time_finder { StylistField, TimeFinder, WhenFields }
@@ -36,6 +37,7 @@ view BookingScreen(
   }
 
   <title>"Book an appointment"</title>
+  <AskBeforeLeaving has_typing={@entry != Entry {}} on.discard={@entry = Entry {}}/>
   <h1>"Book an appointment"</h1>
   <div class="row request">
     <div class="row wishes treatments">

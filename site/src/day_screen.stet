@@ -55,10 +55,11 @@ fn is_worth_drawing(column: Column) -> Bool {
 }
 
 view TimeOffButton(plan: DayPlan) {
-  var is_open = false
+  // The form would start afresh if it followed the screen to another day.
+  var opened_on: Date? = none
 
-  <button on.click={@is_open = true}><Icon name={icons.coffee}/>"Time off"</button>
-  if @is_open {
-    <TimeOffForm team={plan.columns} date={plan.date} on.close={@is_open = false}/>
+  <button on.click={@opened_on = plan.date}><Icon name={icons.coffee}/>"Time off"</button>
+  if @opened_on is some(date) {
+    <TimeOffForm team={plan.columns} date={date} on.close={@opened_on = none}/>
   }
 }

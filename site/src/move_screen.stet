@@ -98,6 +98,7 @@ view MoveScreen(
       found={found}
       wanted={@moving}
       this_year={@plan.now.date.year}
+      is_busy={move_to.running}
       on.pick={move_to(value)}
       on.jump={@date = value}
     />

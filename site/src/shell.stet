@@ -7,6 +7,7 @@ import widgets/toasts
 import widgets/tooltips
 import ../../src/account
 import ../../src/salon
+import ./appointment_sheet { AppointmentSheet }
 import ./layout { Layout }
 
 pub view Shell(children: view()) in Layout {
@@ -45,8 +46,11 @@ pub view Shell(children: view()) in Layout {
         <span class="wide-only">{@me.name}<small>{@me.role.label}</small></span>
       </a>
     </header>
-    <main class="flow">children()</main>
+
+    // A dialog that was opened while the next screen loads would go with this one.
+    <main class="flow" inert={router.shown_url() != router.url}>children()</main>
   </div>
+  <AppointmentSheet/>
   <dialog.ConfirmDialog/>
   <toasts.ToastList/>
   <tooltips.Tooltips/>

@@ -1,6 +1,5 @@
 // The dialogs in which the owner adds a stylist, and changes their hours.
 import editing { Draft }
-import widgets/dialog
 import widgets/toasts
 import ../../share/stylist { Stylist, usual_hours, usual_week }
 import ../../share/spans { Hours }
@@ -8,16 +7,13 @@ import ../../share/wording { weekdays }
 import ../../src/people
 import ../../src/rebooking
 import ../../src/stylists { Listed }
-import ./closing { may_close }
+import ./closing { FormDialog }
 import ./layout { Field }
 
 pub view NewStylist(on.close) {
   var draft = Draft<Stylist>.blank().preset((edit new) => new.week.set(usual_week))
 
-  <dialog.Dialog
-    aria-label="New stylist"
-    on.close={if await may_close("new-stylist-form") { await on.close() }}
-  >
+  <FormDialog label="New stylist" form_id="new-stylist-form" on.close={on.close()}>
     <form
       id="new-stylist-form"
       edits={edit @draft}
@@ -30,7 +26,7 @@ pub view NewStylist(on.close) {
       <h2>"New stylist"</h2>
       <StylistFields draft={edit @draft} on.cancel={on.close()}/>
     </form>
-  </dialog.Dialog>
+  </FormDialog>
 }
 
 pub view EditStylist(listed: Listed, on.close) {
@@ -43,10 +39,7 @@ pub view EditStylist(listed: Listed, on.close) {
     toasts.show("{@draft.name.text()} has {needed} rebooking.", kind: :warning, duration: 15s)
   }
 
-  <dialog.Dialog
-    aria-label="Edit a stylist"
-    on.close={if await may_close("stylist-form") { await on.close() }}
-  >
+  <FormDialog label="Edit a stylist" form_id="stylist-form" on.close={on.close()}>
     <form
       id="stylist-form"
       edits={edit @draft}
@@ -63,7 +56,7 @@ pub view EditStylist(listed: Listed, on.close) {
       </hgroup>
       <StylistFields draft={edit @draft} on.cancel={on.close()}/>
     </form>
-  </dialog.Dialog>
+  </FormDialog>
 }
 
 view StylistFields(edit draft: Draft<Stylist>, on.cancel) {

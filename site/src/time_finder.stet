@@ -36,12 +36,14 @@ pub view WhenFields(plan: DayPlan, edit date: Date?, edit part: PartOfDay) {
 }
 
 // The timeline shows `wanted` at the offer that was last pointed at, or else at the best one.
-// If `this_year` is given, dates in any other have their year.
+// If `this_year` is given, dates in any other have their year. While `is_busy`, no appointment can
+// be opened, since the screen may be about to go.
 pub view TimeFinder(
   plan: DayPlan,
   found: Offers,
   wanted: [Card],
   this_year: Int? = none,
+  is_busy: Bool = false,
   on.pick: Offer,
   on.jump: Date,
 ) {
@@ -80,6 +82,7 @@ pub view TimeFinder(
           marked={wanted[0].id}
           this_year={this_year}
           is_narrow={wanted.size > 1}
+          is_inert={is_busy}
         />
       }
     </div>

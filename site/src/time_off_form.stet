@@ -1,11 +1,10 @@
 // The dialog that adds time off.
 import editing { Draft }
 import time { Date }
-import widgets/dialog
 import ../../share/spans { Hours, on_the_hour }
 import ../../src/days { Column }
 import ../../src/time_off { Request }
-import ./closing { may_close }
+import ./closing { FormDialog }
 import ./layout { Field }
 
 const lunch_hour = Hours { from: on_the_hour(12), to: on_the_hour(13) }
@@ -16,10 +15,7 @@ pub view TimeOffForm(team: [Column], date: Date, on.close) {
     new.set(Request { stylist_id, reason: "Lunch", first_date: date, hours: lunch_hour })
   })
 
-  <dialog.Dialog
-    aria-label="Add time off"
-    on.close={if await may_close("time-off-form") { await on.close() }}
-  >
+  <FormDialog label="Add time off" form_id="time-off-form" on.close={on.close()}>
     <form
       id="time-off-form"
       edits={edit @draft}
@@ -56,5 +52,5 @@ pub view TimeOffForm(team: [Column], date: Date, on.close) {
         <button class="primary">"Add"</button>
       </footer>
     </form>
-  </dialog.Dialog>
+  </FormDialog>
 }

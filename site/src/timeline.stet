@@ -6,7 +6,7 @@ import ../../share/stages { stage_span }
 import ../../share/wording { clock_text, length_text, span_text }
 import ../../src/days { Absence, Column, DayPlan, Seating, Card }
 import ../../src/time_off
-import ./appointment_sheet { AppointmentSheet }
+import ./appointment_sheet
 import ./captions
 import ./lanes { Lane }
 import ./scale { Scale }
@@ -17,8 +17,13 @@ pub const unsaved_id = "unsaved"
 
 // The card whose id is `marked` stands out from the rest, along with the other parts of its visit.
 // Narrow columns let a phone show all of a visit's stylists at once.
-pub view Timeline(plan: DayPlan, marked: Str, this_year: Int? = none, is_narrow: Bool = false) {
-  var open_id: Text? = none
+pub view Timeline(
+  plan: DayPlan,
+  marked: Str,
+  this_year: Int? = none,
+  is_narrow: Bool = false,
+  is_inert: Bool = false,
+) {
   live all_cards = plan.columns.flat_map(column => column.cards)
   live scale = Scale(shown_hours(plan.columns), @all_cards.map(span_of))
   live marked_card = @all_cards.first_where(card => card.id == marked)
@@ -32,7 +37,14 @@ pub view Timeline(plan: DayPlan, marked: Str, this_year: Int? = none, is_narrow:
     Window.scroll("timeline", 0, max(0, @scale.top(minute / 60 * 60 - 60)))
   }
 
-  <div id="timeline" class="timeline" role="group" aria-label="Timeline" tabindex="0">
+  <div
+    id="timeline"
+    class="timeline"
+    role="group"
+    aria-label="Timeline"
+    tabindex="0"
+    inert={is_inert}
+  >
     <Ruler scale={@scale}/>
     for column in plan.columns {
       <StylistColumn
@@ -41,19 +53,11 @@ pub view Timeline(plan: DayPlan, marked: Str, this_year: Int? = none, is_narrow:
         scale={@scale}
         marked_visit={@marked_card.map(visit_id_of)}
         is_narrow={is_narrow}
-        on.open={@open_id = value}
+        on.open={if not value.starts_with(unsaved_id) { appointment_sheet.open(value, this_year) }}
       />
     }
     if plan.seating is some(seating) { <ChairColumn seating={seating} scale={@scale}/> }
   </div>
-  if @open_id is some(id) and not id.starts_with(unsaved_id) {
-    <AppointmentSheet
-      id={id}
-      this_year={this_year}
-      on.open={@open_id = value}
-      on.close={@open_id = none}
-    />
-  }
 }
 
 // Returns the whole hours that cover all there is to draw. A whole day off is cut to fit them.
