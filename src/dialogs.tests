@@ -34,9 +34,9 @@ fn open_screen(salon: Fixture, form: Form) -> BrowserTab {
   tab
 }
 
-type Slip = escape | click_outside
+pub type Slip = escape | click_outside
 
-fn dismiss(tab: BrowserTab, slip: Slip) {
+pub fn dismiss(tab: BrowserTab, slip: Slip) {
   match slip {
     :escape => tab.press("escape")
     :click_outside => {
