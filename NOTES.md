@@ -73,6 +73,7 @@ A visitor sees only the sign-in form, and nobody can join without an invitation.
 - The Move screen gives the year of any date that isn't in this one. So does the refusal that a stylist isn't working that day, for a booking too.
 - Move begins with the same stylist, or with "Anyone" if they take no bookings.
 - A dialog with unsaved changes asks before it closes, and at a link, Back or a reload, unless its own Cancel is pressed. The booking form keeps its typing when it closes, and its screen asks before it's left with any.
+- From Book it until the answer or a failure, the booking form says that it's busy and can't be closed, even by Back. A booking that has had no answer for 30 seconds has failed, and if it may have been saved, the desk is told to check.
 - Canceling an appointment closes it, with no second question about its note. An ended part stays open when the rest of its visit is canceled, if its note is being typed. If someone else takes an open appointment away, a note that's being typed stays there to be copied.
 - Nothing can be opened on a screen while the next one loads, or in the Move screen's preview from picking a time until the move is answered.
 

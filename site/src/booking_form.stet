@@ -35,6 +35,9 @@ fn Entry.client(self) -> clients.Choice {
   :first_visit(clients.Details { name, phone })
 }
 
+// True from Book it until the answer or a failure.
+pub var is_booking = false
+
 pub view BookingForm(chosen: Parts<Listed>, offer: Offer, edit entry: Entry, on.close) {
   live decision = calls.deciding_on(chosen)
   live slots = offer.parts.map(part => part.slot)
@@ -47,6 +50,19 @@ pub view BookingForm(chosen: Parts<Listed>, offer: Offer, edit entry: Entry, on.
   live span = Span { from: @spans[0].from, to: @spans[chosen.size - 1].to }
   live others = Server.clients.overlapping(@entry.returning?.id, @date, @span, none)
   live warning = warnings.overlap_text(@entry.name, @others else [])
+
+  // Leaving wouldn't stop a booking that's on its way, and the desk might then make another.
+  live leaving = router.hold_before_leaving(@is_booking, "Leave while a booking is on its way?")
+
+  task stay {
+    run while @leaving.is_held
+
+    @leaving.cancel()
+  }
+
+  fn close() {
+    if not @is_booking { on.close() }
+  }
 
   // The form's warning may not have come yet, or another desk may have just booked them.
   fn confirm_unseen_overlaps(client: clients.Choice) -> Bool {
@@ -61,13 +77,19 @@ pub view BookingForm(chosen: Parts<Listed>, offer: Offer, edit entry: Entry, on.
   fn book() {
     note = Note.of(@entry.note) else fail calls.invalid("Keep the note to 500 characters.")
     (seen, client) = (@decision.seen, @entry.client())
+    @is_booking = true
+    on_exit(() => { @is_booking = false })
     if not await confirm_unseen_overlaps(client) { return }
-    id = await Server.booking.book(seen, @slots, client, note)
+
+    // Stet gives up trying after this long, but would then wait until the outage ends to say so.
+    id = await calls.with_timeout(30s, () => await Server.booking.book(seen, @slots, client, note))
     toasts.show("{@entry.name.trim()} is booked for {clock_text(@span.from)}.", kind: :success)
     router.push("/?date={@date}&marked={id}")
+    @entry = Entry {}
+    on.close()
   }
 
-  <dialog.Dialog aria-label="Book this time" on.close={on.close()}>
+  <dialog.Dialog aria-label="Book this time" on.close={close()}>
     <form data-never-store="" on.submit={await book()}>
       <hgroup>
         <h2>
@@ -101,7 +123,8 @@ pub view BookingForm(chosen: Parts<Listed>, offer: Offer, edit entry: Entry, on.
       if not @warning.is_empty() { <div class="alert warning" role="alert">{@warning}</div> }
       <label>"Note for the stylist" <textarea value={edit @entry.note}></textarea></label>
       <footer>
-        <button type="button" on.click={on.close()}>"Choose another time"</button>
+        <span class="muted" role="status">if @is_booking { "Booking…" }</span>
+        <button type="button" on.click={close()}>"Choose another time"</button>
         <button class="primary">"Book it"</button>
       </footer>
     </form>
