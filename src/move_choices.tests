@@ -2,8 +2,9 @@
 import calls { Seen }
 import test_tabs { BrowserTab, css }
 import server/scenarios { wait }
-import ./booking
-import ./fixture { as_seen, cleos_visit, open_salon }
+import ./appointments
+import ./booking { Slot }
+import ./fixture { Fixture, as_seen, cleos_visit, open_salon, tuesday, visit_of }
 import ./main { play }
 import ./schedule { at }
 import ./visits { cleos_ids }
@@ -35,5 +36,69 @@ test "the Cut keeps its stylist when another desk finishes or cancels the Color"
       expect offers.any(offer => offer.contains("with Sam")) == is_anyone
       tab.reload()
     }
+  })
+}
+
+// What another desk does, once the first part is under way or has ended.
+type Change = cancel_first | cancel_middle | cancel_last | finish_first | move_after_first
+
+// Expects the fields and all the offers to have each part's own choice. "" stands for "Anyone".
+fn expect_choices(tab: BrowserTab, salon: Fixture, id: Str, chosen: Map<Text, Text>) {
+  parts = salon.rita.send(Server.appointments.one(id)).parts
+  expect tab.count(css(".part-fields select")) == parts.size
+  for i, part in parts {
+    choice = chosen[part.placement.id]
+    expect tab.value(css(".part-fields label:nth-of-type({i + 1}) select")) == choice
+    if choice.is_empty() { continue }
+    offered = tab.texts(css(".offer > span:nth-of-type({i + 1})"))
+    name = if choice == salon.sam { "Sam" } else { "Tia" }
+    expect offered.size > 0 and offered.all(text => text.ends_with("with {name}"))
+  }
+}
+
+test "each part keeps its own choice, whichever part was opened and whatever happens to the others" {
+  set_time_limit(5m)
+  play(() => {
+    salon = open_salon()
+    (sam, tia) = (salon.sam, salon.tia)
+    parts = [
+      (salon.color, sam, Int(at(10))),
+      (salon.cut, tia, at(12)),
+      (salon.cut, sam, at(12, 30)),
+    ]
+    _ = salon.rita.send(visit_of("Cleo", parts))
+    (ids, change) = (cleos_ids(salon), Change.all[each(0..Change.all.size)])
+    wait(if change is :move_after_first { 3h } else { 2h + 40m })
+
+    opened = each(1, 2)
+    if (change, opened) is (:cancel_middle, 1) | (:cancel_last, 2) { return }
+    choices: List<Text> = each([sam, tia, sam], [sam, "", tia])
+    tab = salon.rita.open_tab("/")
+    if choices[1].is_empty() {
+      // An address that's typed, or is from an older release, doesn't say whose each choice is.
+      tab.visit("/move/{ids[opened]}?stylist={sam}&stylist=any&stylist={tia}")
+    } else {
+      tab.click(css("[aria-label$='part {opened + 1} of 3']"))
+      tab.click("Move visit")
+    }
+
+    seen = as_seen(salon, ids)
+    salon.owner.send(match change {
+      :cancel_first => Server.booking.cancel_part(seen, ids[0])
+      :cancel_middle => Server.booking.cancel_part(seen, ids[1])
+      :cancel_last => Server.booking.cancel_part(seen, ids[2])
+      :finish_first => Server.booking.finish(Seen.of(seen.value[0]))
+      :move_after_first => Server.booking.move(seen, [at(9), at(9, 30)].map(start => Slot {
+        date: tuesday,
+        stylist_id: sam,
+        start,
+      }))
+    })
+
+    wait(5s)
+    chosen = Map.of([0, 1, 2], i => (copy ids[i], copy choices[i]))
+    expect_choices(tab, salon, ids[opened], chosen)
+    tab.reload()
+    expect_choices(tab, salon, ids[opened], chosen)
   })
 }
