@@ -84,7 +84,7 @@ A visitor sees only the sign-in form, and nobody can join without an invitation.
 - An offer gives each part's time and stylist, any pause, and the end. Its preview shows every stylist involved. With 20 stylists and three parts for "Anyone", offers come within a second.
 - A refusal names a part or pause that no longer fits, or a treatment that has been edited or deleted. The desk then picks a time again.
 - The note that's typed goes on every part. Afterwards each part's note is its own.
-- Moving any part moves all that haven't ended, with a choice of stylist for each. Ended parts stay where they are, and leave the visit. If one ends while the question is open, the move is refused.
+- Moving any part moves all that haven't ended, with a choice of stylist for each. Each keeps its choice whatever happens to the others, and after a reload. Ended parts stay where they are, and leave the visit. If one ends while the question is open, the move is refused.
 - Two ended parts are still shown as a visit, with the pause between them, after the third is moved.
 - When only one part is left to move, "Anyone" offers it with each stylist, as for any single appointment.
 - A move isn't offered the present arrangement, but may be offered the present start with the next best one.

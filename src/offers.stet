@@ -36,14 +36,16 @@ export query for_treatment(_: Staff, db: State, now: Now, ids: Parts<Text>, wish
   Search { wish, treatments: chosen, present: db.salon.time_at(now) }.run(db)
 }
 
-// The wish's stylists go with all of the visit's parts, so that they stay right as parts end.
-export query for_move(_: Staff, db: State, now: Now, id: Text, wish: Wish) -> Offers {
+// The wish's stylists go with `part_ids`, so that they stay right as parts end or leave the visit.
+// Without those, they go with all of its present parts.
+export query for_move(_: Staff, db: State, now: Now, id: Text, wish: Wish, part_ids: List<Text> = []) -> Offers {
   ((date, booked), present) = (booking.find(db, id), db.salon.time_at(now))
   var parts = List<Appointment>(), stylist_ids = List<Text?>()
   for i, part in db.day(date).parts_of(booked.visit_id()) {
     if present.is_after(date, part.span()) { continue }
     parts.push(part)
-    stylist_ids.push(wish.stylist_for(i))
+    position = if part_ids.is_empty() { some(i) } else { part_ids.find(part.id) }
+    stylist_ids.push(if position is some(found) { wish.stylist_for(found) } else { none })
   }
 
   if parts.is_empty() { return Offers { best_first: [] } }

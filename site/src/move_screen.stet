@@ -15,9 +15,10 @@ import ./shell { Shell }
 import ./time_finder { StylistField, TimeFinder, WhenFields, first_slot, whole_span }
 import ./warnings
 
-// `stylist` has a choice for each part, including any that have ended.
+// `stylist` has a choice for each id in `part_id`, which keeps any part that has left the visit.
 view MoveScreen(
   id: Text,
+  edit part_id: List<Text> = [],
   edit stylist: List<Text> = [],
   edit date: Date? = none,
   edit part: PartOfDay = :any_time,
@@ -25,12 +26,17 @@ view MoveScreen(
   live details = await Server.appointments.one(id)
   live plan = await Server.days.plan(@date)
   live stylist_ids = List.filled_by(@stylist.size, i => choice_at(@stylist, i))
-  live found =
-    Server.offers.for_move(id, Wish { stylist_ids: @stylist_ids, date: @plan.date, part: @part })
+  live part_ids =
+    @part_id + @details.parts.map(it => it.placement.id).filter(it => not @part_id.has(it))
+  live wish = Wish { stylist_ids: @stylist_ids, date: @plan.date, part: @part }
+  live found = Server.offers.for_move(id, @wish, part_ids: @part_ids)
   live decision = calls.deciding_on(@details.parts.map(it => it.placement))
   live client = @details.card.client
   live is_visit = @details.parts.size > 1
   live moving = @details.parts.filter(it => not it.has_ended).map(it => card_of(it, @client))
+
+  // An address that names no parts is for those that the visit has when it's opened.
+  task name_parts { @part_id = @part_ids }
 
   fn slot_text(slot: Slot, name: Str) -> Text {
     "{date_text_in(slot.date, @plan.now.date.year)} at {clock_text(slot.start)} with {name}"
@@ -85,7 +91,8 @@ view MoveScreen(
     <div class="part-fields" class.several={@moving.size > 1}>
       for i, it in @details.parts if not it.has_ended key it.placement.id {
         label: Text = if @is_visit { "Stylist {i + 1}, for {it.treatment.name}" } else { "Stylist" }
-        <StylistField label={label} plan={@plan} choices={edit @stylist} position={i}/>
+        position = @part_ids.find(it.placement.id) else panic("that has every part")
+        <StylistField label={label} plan={@plan} choices={edit @stylist} position={position}/>
       }
     </div>
     <WhenFields plan={@plan} date={edit @date} part={edit @part}/>
@@ -109,7 +116,8 @@ view MoveScreen(
 // would have no times to offer, so their parts begin with "Anyone".
 pub fn move_address(id: Str, parts: [Part]) -> Href {
   choices = parts.map(part => {
-    "&stylist={if part.takes_bookings { part.placement.slot.stylist_id } else { no_choice }}"
+    choice = if part.takes_bookings { part.placement.slot.stylist_id } else { no_choice }
+    "&part_id={part.placement.id}&stylist={choice}"
   })
 
   Href.on_this_site("/move/{id}?date={parts[0].placement.slot.date}{choices.join("")}")
