@@ -67,6 +67,7 @@ A visitor sees only the sign-in form, and nobody can join without an invitation.
 - The rebooking list goes by date, then start, then stylist's name, however far ahead. Each entry gives the date with its year, the time, client, phone number, treatment and stylist, and can be moved or canceled from there. It leaves the list as soon as it no longer needs rebooking.
 - On the timeline, an appointment shows its client from 5 minutes long, its treatment from 17 and its note from 25, whatever its stages are. Opening it shows everything, including the rest of a name that's too wide for its card.
 - To make room for a name, the minutes of an appointment of 5 to 8 minutes are drawn twice as tall, in every column. The label of some time off moves down to keep clear of names, and is cut off if that leaves it no room.
+- A printed timeline has every column, each with its own times, on as many sheets as it takes. A day of much over eight hours is printed in pieces, which overlap a little and each have the stylist's name.
 - The line for the present time skips any appointment's words, and the room for the label of any time off. Arrows at both sides of each column always mark it.
 - A stylist's Waiting card names a lone client once. With several, it also says who is ready first.
 - On the booking screen, "Add a treatment" is directly under the treatments, at any width.

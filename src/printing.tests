@@ -1,9 +1,10 @@
 // The Day screen on paper. A test's tab has the print styles, but isn't split into sheets.
 import test_tabs { BrowserTab, css }
 import server/scenarios
+import ../share/spans { Hours, on_the_hour }
 import ../share/stages { treatment }
 import ../share/stylist { Stylist, usual_week }
-import ./fixture { Fixture, add_treatment, booking_of, open_salon }
+import ./fixture { Fixture, add_treatment, booking_of, change_stylist, open_salon }
 import ./main { play }
 import ./schedule { at }
 import ./stylists
@@ -94,5 +95,38 @@ test "on any paper, every client can be read under their stylist, with the times
     tab.set_printing(false)
     expect Set.of(tab.bounding_boxes(css(".stylist, .chairs")).map(box => "{box.y}")).size == 1
     expect tab.texts(css(".timeline div", text: "10:00")).size == 1
+  })
+}
+
+test "a day that's too long for a sheet is printed in pieces, and each name is whole in one" {
+  set_time_limit(120s)
+  play(() => {
+    salon = open_salon()
+    change_stylist(salon, salon.sam, sam => {
+      sam.week[0] = Hours { from: on_the_hour(0), to: on_the_hour(23) }
+    })
+
+    // The pieces meet at 7:40 and 15:20.
+    starts = [at(9), at(15, 18), at(22, 30)]
+    for start in starts {
+      _ = salon.rita.send(booking_of("At {start}", salon.cut, salon.sam, start))
+    }
+
+    tab = print_day(salon, a4_width)
+    expect tab.texts(css(".stylist header b")) == ["Sam", "Sam", "Sam", "Tia", "Tia", "Tia"]
+    expect tab.bounding_boxes(css(".stylist, .chairs")).all(box => box.height < 900.0)
+
+    pieces = tab.bounding_boxes(css("[aria-label=Sam] .piece"))
+    for start in starts {
+      names = tab.bounding_boxes(css(".appointment b", text: "At {start}"))
+      expect names.any(name => pieces.any(piece => {
+        piece.overlaps(name)
+          and piece.y <= name.y
+          and name.y + name.height <= piece.y + piece.height
+      }))
+    }
+
+    tab.set_printing(false)
+    expect tab.texts(css(".stylist header b")) == ["Sam", "Tia"]
   })
 }

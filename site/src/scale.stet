@@ -47,6 +47,19 @@ pub fn Scale.band(self, span: Span) -> Band { Band { top: @top(span.from), botto
 
 pub fn Scale.height(self) -> Int { @top(@hours.to) }
 
+// About eight hours, which is what fits on a sheet of A4 under the day's heading.
+const tallest_on_paper = 1020
+
+// A browser that splits a column between sheets hides cards behind each other, so a long day is
+// printed in pieces. Each runs on into the next, so that a card's heading is whole in one of them.
+pub fn Scale.pieces_for_paper(self) -> List<Band> {
+  (height, count) = (@height(), @height().ceil_div(tallest_on_paper))
+  List.filled_by(count, i => Band {
+    top: height * i / count,
+    bottom: min(height, height * (i + 1) / count + 3 * line_height + card_edges),
+  })
+}
+
 test "an appointment of five minutes has room for a name, and only short ones stretch the day" (
   times: List<(u8, u8)>,
 ) {

@@ -11,6 +11,7 @@
 
 @media screen {
   .timeline { overflow: auto; max-height: max(24rem, 100dvh - var(--look-bars) - var(--above-timeline, 11rem) - var(--notice-height, 0rem)) }
+  :is(.stylist, .chairs) .hour { display: none }
 }
 
 header {
@@ -31,9 +32,9 @@ header small { color: var(--muted-foreground) }
 .track > div { position: absolute; left: 0; width: 100% }
 
 .ruler { position: sticky; left: 0; z-index: 4; flex: 0 0 3.25rem; background: var(--card) }
-.ruler .track > div { padding: .15rem .5rem; box-shadow: 0 -1px var(--border); color: var(--muted-foreground); font-size: .75rem; text-align: end }
+.hour { padding: .15rem .5rem; box-shadow: 0 -1px var(--border); color: var(--muted-foreground); font-size: .75rem; text-align: end }
 
-.stylist { flex-basis: 0; border-left: 1px solid var(--border) }
+.stylist { flex-basis: 0; min-width: var(--least-width); border-left: 1px solid var(--border) }
 .stylist .track { background: var(--secondary) }
 .shift { background: var(--card) }
 .hour-line { height: 1px; background: var(--border); pointer-events: none }
@@ -104,3 +105,19 @@ header small { color: var(--muted-foreground) }
 
 /* A number that would be cut in half is left out. */
 @container (height < 15px) { .chair-use span { opacity: 0 } }
+
+/* Columns that don't fit across the paper go on below. The zoom fits eight hours on the first sheet. */
+@media print {
+  .timeline { flex-wrap: wrap; gap: 1rem .5rem; border: 0; zoom: .8 }
+  .ruler { display: none }
+  .stylist, .chairs { margin-left: 3.25rem; border: 1px solid var(--border); break-inside: avoid }
+  .stylist { min-width: min(var(--least-width), 100% - 3.25rem) }
+  .piece { contain: size; overflow-y: clip }
+  .track > .hour { left: -3.25rem; width: 3.25rem; padding-left: 0; font-size: .85rem }
+  header { position: static; height: auto; min-height: 3.5rem }
+
+  /* Paper can't be opened, so a long name wraps, unless its card has just one line. */
+  header b { white-space: normal; overflow-wrap: anywhere }
+  .heading b { font-size: .9rem }
+  .heading b:not(:last-child) { white-space: normal; overflow-wrap: anywhere; background: var(--tone-solid) }
+}

@@ -9,7 +9,7 @@ import ../../src/time_off
 import ./appointment_sheet
 import ./captions
 import ./lanes { Lane }
-import ./scale { Scale }
+import ./scale { Band, Scale }
 import ./cards { minutes_of_work, span_of, visit_id_of }
 
 // How the id of a card that's only being previewed begins.
@@ -28,6 +28,17 @@ pub view Timeline(
   live scale = Scale(shown_hours(plan.columns), @all_cards.map(span_of))
   live marked_card = @all_cards.first_where(card => card.id == marked)
   live marked_start = @marked_card?.start
+  var is_printing = false
+  live pieces = if @is_printing { @scale.pieces_for_paper() } else { [@scale.band(@scale.hours)] }
+
+  task follow_printing {
+    loop {
+      await Window.wait_for(["beforeprint"])
+      @is_printing = true
+      await Window.wait_for(["afterprint"])
+      @is_printing = false
+    }
+  }
 
   // This scrolls only the timeline, so that the page doesn't move under someone's finger.
   task scroll_to_what_matters {
@@ -47,16 +58,21 @@ pub view Timeline(
   >
     <Ruler scale={@scale}/>
     for column in plan.columns {
-      <StylistColumn
-        plan={plan}
-        column={column}
-        scale={@scale}
-        marked_visit={@marked_card.map(visit_id_of)}
-        is_narrow={is_narrow}
-        on.open={if not value.starts_with(unsaved_id) { appointment_sheet.open(value, this_year) }}
-      />
+      for i, piece in @pieces key i {
+        <StylistColumn
+          plan={plan}
+          column={column}
+          scale={@scale}
+          piece={piece}
+          marked_visit={@marked_card.map(visit_id_of)}
+          is_narrow={is_narrow}
+          on.open={if not value.starts_with(unsaved_id) { appointment_sheet.open(value, this_year) }}
+        />
+      }
     }
-    if plan.seating is some(seating) { <ChairColumn seating={seating} scale={@scale}/> }
+    if plan.seating is some(seating) {
+      for i, piece in @pieces key i { <ChairColumn seating={seating} scale={@scale} piece={piece}/> }
+    }
   </div>
 }
 
@@ -82,23 +98,36 @@ view Block(span: Span, scale: Scale, children: view(), ...div) {
   }
 }
 
+// Shows one piece of a column's day. On paper each has its own hours, since it may be on any sheet.
+view Track(scale: Scale, piece: Band, children: view()) {
+  <div class="piece" style.height="{piece.height()}px">
+    <div class="track" style.top="{-piece.top}px" style.height="{scale.height()}px">
+      <HourLabels scale={scale}/>
+      children()
+    </div>
+  </div>
+}
+
 view Ruler(scale: Scale) {
   <div class="ruler" aria-hidden="true">
     <header></header>
-    <div class="track" style.height="{scale.height()}px">
-      for hour in scale.hours.from / 60..scale.hours.to / 60 {
-        <Block span={Span { from: hour * 60, to: hour * 60 + 60 }} scale={scale}>
-          {clock_text(hour * 60)}
-        </Block>
-      }
-    </div>
+    <div class="track" style.height="{scale.height()}px"><HourLabels scale={scale}/></div>
   </div>
+}
+
+view HourLabels(scale: Scale) {
+  for hour in scale.hours.from / 60..scale.hours.to / 60 {
+    <Block class="hour" span={Span { from: hour * 60, to: hour * 60 + 60 }} scale={scale}>
+      {clock_text(hour * 60)}
+    </Block>
+  }
 }
 
 view StylistColumn(
   plan: DayPlan,
   column: Column,
   scale: Scale,
+  piece: Band,
   marked_visit: Text?,
   is_narrow: Bool,
   on.open: Text,
@@ -112,7 +141,7 @@ view StylistColumn(
     role="group"
     aria-label={column.name}
     style.flex-grow="{@width}"
-    style.min-width="{@width * if is_narrow { 4 } else { 7 }}rem"
+    style.--least-width="{@width * if is_narrow { 4 } else { 7 }}rem"
   >
     <header>
       <b>{column.name}</b>
@@ -120,7 +149,7 @@ view StylistColumn(
         "{@client_count.with_noun("client", "clients")} · {length_text(minutes_of_work(column.cards))} of work"
       </small>
     </header>
-    <div class="track" style.height="{scale.height()}px">
+    <Track scale={scale} piece={piece}>
       if column.shift is some(shift) { <Block class="shift" span={shift} scale={scale}/> }
       for absence in column.absences {
         <AbsenceCard absence={absence} cards={column.cards} date={plan.date} scale={scale}/>
@@ -140,7 +169,7 @@ view StylistColumn(
       if plan.date == plan.now.date {
         <NowLine minute={plan.now.minute} column={column} placed={@placed} scale={scale}/>
       }
-    </div>
+    </Track>
   </div>
 }
 
@@ -237,10 +266,10 @@ view AbsenceCard(absence: Absence, cards: [Card], date: Date, scale: Scale) {
   </Block>
 }
 
-view ChairColumn(seating: Seating, scale: Scale) {
+view ChairColumn(seating: Seating, scale: Scale, piece: Band) {
   <div class="chairs" role="group" aria-label="Chairs taken">
     <header><b>"Chairs"</b><small>"of {seating.chairs}"</small></header>
-    <div class="track" style.height="{scale.height()}px">
+    <Track scale={scale} piece={piece}>
       for stretch in seating.stretches key stretch.span.from {
         <Block
           class="chair-use"
@@ -253,6 +282,6 @@ view ChairColumn(seating: Seating, scale: Scale) {
           <i style.width="{min(100, stretch.taken * 100 / seating.chairs)}%"></i>
         </Block>
       }
-    </div>
+    </Track>
   </div>
 }
