@@ -38,7 +38,14 @@ export query for_treatment(_: Staff, db: State, now: Now, ids: Parts<Text>, wish
 
 // The wish's stylists go with `part_ids`, so that they stay right as parts end or leave the visit.
 // Without those, they go with all of its present parts.
-export query for_move(_: Staff, db: State, now: Now, id: Text, wish: Wish, part_ids: List<Text> = []) -> Offers {
+export query for_move(
+  _: Staff,
+  db: State,
+  now: Now,
+  id: Text,
+  wish: Wish,
+  part_ids: List<Text> = [],
+) -> Offers {
   ((date, booked), present) = (booking.find(db, id), db.salon.time_at(now))
   var parts = List<Appointment>(), stylist_ids = List<Text?>()
   for i, part in db.day(date).parts_of(booked.visit_id()) {

@@ -123,7 +123,9 @@ pub view BookingForm(chosen: Parts<Listed>, offer: Offer, edit entry: Entry, on.
       if not @warning.is_empty() { <div class="alert warning" role="alert">{@warning}</div> }
       <label>"Note for the stylist" <textarea value={edit @entry.note}></textarea></label>
       <footer>
-        <span class="muted" role="status">if @is_booking { "Booking…" }</span>
+        <span class="muted" role="status">
+          if @is_booking { "Booking…" }
+        </span>
         <button type="button" on.click={close()}>"Choose another time"</button>
         <button class="primary">"Book it"</button>
       </footer>

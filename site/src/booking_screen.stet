@@ -37,7 +37,10 @@ view BookingScreen(
   }
 
   <title>"Book an appointment"</title>
-  <AskBeforeLeaving has_typing={@entry != Entry {} and not booking_form.is_booking} on.discard={@entry = Entry {}}/>
+  <AskBeforeLeaving
+    has_typing={@entry != Entry {} and not booking_form.is_booking}
+    on.discard={@entry = Entry {}}
+  />
   <h1>"Book an appointment"</h1>
   <div class="row request">
     <div class="row wishes treatments">

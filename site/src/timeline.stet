@@ -66,12 +66,16 @@ pub view Timeline(
           piece={piece}
           marked_visit={@marked_card.map(visit_id_of)}
           is_narrow={is_narrow}
-          on.open={if not value.starts_with(unsaved_id) { appointment_sheet.open(value, this_year) }}
+          on.open={
+            if not value.starts_with(unsaved_id) { appointment_sheet.open(value, this_year) }
+          }
         />
       }
     }
     if plan.seating is some(seating) {
-      for i, piece in @pieces key i { <ChairColumn seating={seating} scale={@scale} piece={piece}/> }
+      for i, piece in @pieces key i {
+        <ChairColumn seating={seating} scale={@scale} piece={piece}/>
+      }
     }
   </div>
 }
