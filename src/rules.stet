@@ -266,6 +266,14 @@ pub fn nothing_booked_outside_hours(before: State, after: State) -> Bool {
   })
 }
 
+// This too only tests what's booked or moved, since an appointment stays when the zone changes.
+pub fn nothing_booked_in_skipped_time(before: State, after: State) -> Bool {
+  after.days.all_changes(before.days, (date, _, _) => {
+    placed_only_in(after.day(date), before.day(date))
+      .all(booked => after.salon.skipped_in(date, booked.seat()).is_empty())
+  })
+}
+
 pub fn ended_appointments_stay(before: State, after: State, now: Moment) -> Bool {
   after.days.all_changes(before.days, (date, _, _) => {
     keeps_ended(before.day(date), after.day(date), before.salon.time_at(now).minutes_gone(date))

@@ -1,6 +1,7 @@
 // These tests break each rule in `State.rules` on purpose. The mutations never do, so nothing else
 // would notice if a rule were weakened or removed.
 import server/password_reset
+import ../share/spans { Hours, on_the_hour }
 import ../share/stages { Stage, coloring, haircut }
 
 import ../share/stylist { usual_week }
@@ -303,6 +304,28 @@ test "nothing is booked or moved outside the stylist's hours" {
 
   for start in [at(9), at(16, 30)] {
     expect broken_rule(:owner, db => force_cut(edit db, is_move, tuesday, "tia", start)) is none
+  }
+}
+
+test "nothing is booked or moved into a minute that the clock skips" {
+  // Cairo's clock goes from midnight to 1:00 on this Friday.
+  (is_move, friday) = (each(false, true), Date { year: 2027, month: 4, day: 30 })
+  all_day = Hours { from: on_the_hour(0), to: on_the_hour(23) }
+  var before = sample_state()
+  before.salon.zone = "Africa/Cairo"
+  before.stylists.put("tia", Stylist { name: "Tia", week: List.filled(7, some(all_day)) })
+  for (start, is_allowed) in [(at(0), false), (at(0, 59), false), (at(1), true)] {
+    now = time.parse("2027-03-01T05:00:00Z") else panic("that isn't a time")
+    var after = copy before, tx = saved_state.fake_tx("ann", now, Role.owner.rank())
+    force_cut(edit after, is_move, friday, "tia", start)
+    saved_state.run_rules(before, after, edit tx)
+    expected: Text? = if is_allowed {
+      none
+    } else {
+      "nothing is booked in a minute that the clock skips"
+    }
+
+    expect tx.broken_rule.map(rule => "{rule.text()}") == expected
   }
 }
 
