@@ -8,7 +8,7 @@ There are none.
 2. Every client has a chair through all their stages, waiting included. For a visit they have exactly one, from its first minute to its last.
 3. Editing or deleting a treatment never changes an appointment that's already booked. Moving an appointment doesn't change its stages, its client or its note. Finishing one keeps its start, client, stylist and note, and every minute of it that has already passed, and never makes it longer.
 4. A stylist is never needed during their time off.
-5. Nothing is booked in the past, or outside the stylist's hours, and nothing is moved there.
+5. Nothing is booked in the past, outside the stylist's hours, or with any minute that the salon's clock skips, waiting and pauses included. Nothing is moved there either.
 6. Nobody books a treatment, or moves, cancels or finishes an appointment, that has changed since they saw it. Nor is any of a visit moved or canceled if one of its parts has been moved, canceled or finished since they saw it.
 7. A booking, a move or a cancellation leaves every appointment outside its visit, and all time off, as they were. Finishing does too, and changes no other appointment's times. A note changes no other appointment at all. A move never loses its appointment, or leaves it in two places.
 8. Once an appointment has ended, only its note can change.
@@ -39,7 +39,7 @@ A visitor sees only the sign-in form, and nobody can join without an invitation.
 ## Other rules
 - Times are those on the salon's own clock, in the time zone that the owner sets. Changing the zone leaves a 10:00 appointment at 10:00. Hours don't run past midnight.
 - "Ended" goes by that clock as it's now set, so correcting the zone may reopen an appointment.
-- The book assumes that the salon is shut while the clocks change.
+- When the clocks go forward, a refusal says that they change then. What's already booked in the skipped minutes stays, and they still count as idle time and can be time off. When the clocks go back, the repeated hour is in the book once.
 - There's no grace for a time that has just passed. If the desk picks 9:00 at 9:00 and finishes typing at 9:01, they pick again.
 - Taking away a chair that's needed is refused, with the day and time that need it, until those appointments are moved or canceled.
 - A treatment has 1 to 12 stages, of which at least one is working. A stage lasts from 1 minute to 8 hours.

@@ -391,6 +391,7 @@ fn place(edit db: State, present: SalonTime, date: Date, wanted: Appointment, is
   claim succeeds
     == (wanted.start >= present.minutes_gone(date)
       and is_within_hours(old db, date, wanted)
+      and (old db).salon.skipped_in(date, wanted.seat()).is_empty()
       and (old db).day(date).obstacle_to(wanted, (old db).salon.chairs) is none)
 
   stylist = stylists.find(db, wanted.stylist_id)
@@ -407,6 +408,12 @@ fn place(edit db: State, present: SalonTime, date: Date, wanted: Appointment, is
 
   if wanted.start < shift.from or wanted.span().to > shift.to {
     fail calls.invalid("{which}{stylist.name} only works {span_text(shift)} that day.")
+  }
+
+  if not db.salon.skipped_in(date, wanted.seat()).is_empty() {
+    fail calls.invalid(
+      "{which}The clocks change then, and skip part of that time. Choose another time."
+    )
   }
 
   var day = db.day(date)
@@ -530,7 +537,9 @@ spec fn is_same_elsewhere(earlier: Appointment, later: Appointment) -> Bool {
 }
 
 spec fn is_bookable(db: State, present: SalonTime, date: Date, part: Appointment) -> Bool {
-  part.start >= present.minutes_gone(date) and is_within_hours(db, date, part)
+  part.start >= present.minutes_gone(date)
+    and is_within_hours(db, date, part)
+    and db.salon.skipped_in(date, part.seat()).is_empty()
 }
 
 // This doesn't call shift_on, so that a mistake there isn't repeated here.

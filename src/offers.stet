@@ -1,7 +1,7 @@
 // The starting times that a receptionist is offered.
 import time { Date }
 import server/backend { Now, Staff }
-import ../share/spans { PartOfDay, SalonTime, Span }
+import ../share/spans { PartOfDay, SalonTime, Span, minutes_in_day }
 import ../share/stages { Treatment, total_minutes }
 import ../share/visit { Parts }
 import ./booking { Slot }
@@ -99,7 +99,8 @@ fn Search.offers_on(self, db: State, date: Date) -> List<Offer> {
     names[listed.id] = listed.stylist.name
   }
 
-  vacancies = weaving.chair_vacancies(day, db.salon.chairs)
+  skipped = db.salon.skipped_in(date, Span { from: 0, to: minutes_in_day })
+  vacancies = weaving.chair_vacancies(day, db.salon.chairs, skipped: skipped)
   weaving.openings(team, vacancies, wanted, @wish.part, own_steps)
     .map(opening => @offer(opening, date, names))
 }

@@ -64,9 +64,10 @@ fn Tally.covers(self, span: Span) -> Bool {
   span.to <= minutes_in_day and @count(span) == span.size()
 }
 
-// The minutes in which a chair is free. This is slow, and the same for every stylist.
-pub fn chair_vacancies(day: Day, chairs: Int) -> Tally {
-  Tally(minute => day.chairs_in_use(minute) < chairs)
+// The minutes in which a chair is free, apart from any that the clock skips. This is slow, and the
+// same for every stylist.
+pub fn chair_vacancies(day: Day, chairs: Int, skipped: [Int] = []) -> Tally {
+  Tally(minute => day.chairs_in_use(minute) < chairs and not skipped.has(minute))
 }
 
 // ## One stylist's day

@@ -188,9 +188,11 @@ const model_team: List<(Text, Span)> = [
 ]
 
 // Returns every way to book the parts from `start` on, after those that are already `placed`.
+// The clock skips the minutes of `jump`.
 fn model_visits(
   day: Day,
   chairs: Int,
+  jump: Span,
   parts: [Wanted],
   start: Int,
   placed: List<Appointment>,
@@ -209,7 +211,8 @@ fn model_visits(
 
       if booked.start < hours.from or booked.span().to > hours.to { continue }
       if day.obstacle_to(booked, chairs) is not none { continue }
-      found.append(model_visits(day, chairs, parts, booked.span().to, placed + [booked]))
+      if jump.overlaps(Span { from: start, to: booked.span().to }) { continue }
+      found.append(model_visits(day, chairs, jump, parts, booked.span().to, placed + [booked]))
     }
   }
 
@@ -258,7 +261,11 @@ test "a visit is offered at the right starts, best first, each in its best arran
     parts.push(Wanted { stages: random_treatment(edit rng).stages, stylist_id })
   }
 
-  ways = List.filled_by(short_shift.to + 1, start => model_visits(day, chairs, parts, start, []))
+  // On one day in three the clock goes forward, perhaps by little enough to fall inside a pause.
+  (jump_from, jump_size) = (rng.below(110), if rng.below(3) == 0 { 1 + rng.below(10) } else { 0 })
+  jump = Span { from: jump_from, to: jump_from + jump_size }
+  ways =
+    List.filled_by(short_shift.to + 1, start => model_visits(day, chairs, jump, parts, start, []))
   var expected = List<(ModelRank, List<Step>)>(), skipped = List<Step>()
   for start in present..short_shift.to {
     if start % 5 != 0 and not ways[start - 1].is_empty() and not ways[start + 1].is_empty() {
@@ -278,7 +285,8 @@ test "a visit is offered at the right starts, best first, each in its best arran
 
   expected.sort_by(way => copy way.0)
   team = model_team.map(((id, hours)) => Workday(day, id, hours, present))
-  found = openings(team, chair_vacancies(day, chairs), parts, :any_time, skipped)
+  vacancies = chair_vacancies(day, chairs, skipped: List.filled_by(jump_size, i => jump_from + i))
+  found = openings(team, vacancies, parts, :any_time, skipped)
   expect found.map(opening => (opening.score.added_idle, opening.steps))
     == expected.map(((rank, steps)) => (rank.0, steps))
 }
