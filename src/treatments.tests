@@ -1,6 +1,6 @@
 import test_tabs { BrowserTab, css }
 import server/scenarios
-import ../share/stages { coloring, haircut }
+import ../share/stages { Stage, coloring, haircut, treatment }
 import ./account { signed_in }
 import ./main { play }
 import ./people { invited }
@@ -73,5 +73,37 @@ test "a receptionist can read the treatments, but not change them" with test_tab
     expect rita.send(Server.treatments.update(id, change)) fails e and e.kind is :forbidden
     seen = Seen.of(Listed { id, treatment: coloring() })
     expect rita.send(Server.treatments.delete(seen)) fails e and e.kind is :forbidden
+  })
+}
+
+// The Color, with these ids for its stages.
+fn color_with_ids(ids: [Int]) -> Treatment {
+  Treatment {
+    ..coloring(),
+    stages: List.filled_by(3, i => Stage { ..coloring().stages[i], id: ids[i] }),
+  }
+}
+
+test "a treatment is refused if two of its stages have one id, whether it's added or edited" {
+  play(() => {
+    owner = signed_in("owner")
+    id = owner.send(Server.treatments.add(coloring()))
+    expect owner.send(Server.treatments.add(color_with_ids([0, 0, 0]))) fails e
+      and e.message == "Each stage needs an id of its own."
+    change = Edit.of(coloring(), color_with_ids([0, 1, 0]))
+    expect owner.send(Server.treatments.update(id, change)) fails e
+      and e.message == "Each stage needs an id of its own."
+    expect owner.send(Server.treatments.list()) == [Listed { id, treatment: coloring() }]
+  })
+}
+
+test "stages may share a name, and the editor shows each of them" with test_tabs {
+  play(() => {
+    owner = signed_in("owner")
+    foils = treatment("Foils", :honey, [
+      ("Foil", :working, 10), ("Foil", :waiting, 20), ("Foil", :working, 30),
+    ])
+    tab = owner.open_tab("/treatments/{owner.send(Server.treatments.add(foils))}")
+    expect [1, 2, 3].map(number => tab.value("Minutes of stage {number}")) == ["10", "20", "30"]
   })
 }
