@@ -105,6 +105,18 @@ pub fn treatments_leave_days_alone(before: State, after: State) -> Bool {
     or after.days.all_changes(before.days, (_, _, _) => false)
 }
 
+// This isn't a `where` on Stages, since data that an older release saved has to go on opening.
+pub fn stages_have_own_ids(before: State, after: State) -> Bool {
+  after.treatments.all_changes(before.treatments, (_, _, changed) => {
+    stages = changed?.stages else return true
+    for i, stage in stages {
+      if stages[..i].any(earlier => earlier.id == stage.id) { return false }
+    }
+
+    true
+  })
+}
+
 pub fn stylists_leave_days_alone(before: State, after: State) -> Bool {
   after.stylists.all_changes(before.stylists, (_, _, _) => false)
     or after.days.all_changes(before.days, (_, _, _) => false)

@@ -229,6 +229,12 @@ pub State is saved_state.Stored {
     )
     proved require kept_days
 
+    kept_stages = tx.keeps_rule(
+      "each stage of a treatment has its own id",
+      rules.stages_have_own_ids(before, after),
+    )
+    proved require kept_stages
+
     kept_appointments = tx.keeps_rule(
       "changing a stylist changes no appointment",
       rules.stylists_leave_days_alone(before, after),

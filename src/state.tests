@@ -111,6 +111,13 @@ test "editing a treatment changes no appointment" {
   expect broken == "editing a treatment changes no appointment"
 }
 
+test "each stage of a treatment has its own id" {
+  var twins = coloring()
+  twins.stages[2].id = twins.stages[each(0, 1)].id
+  expect broken_rule(:owner, db => db.treatments.put(each("color", "new"), twins))
+    == "each stage of a treatment has its own id"
+}
+
 test "changing a stylist changes no appointment" {
   (leaver, kind) = (Stylist { name: "Tia", week: usual_week, takes_bookings: false }, each(0..3))
   expect broken_rule(:owner, db => db.stylists.put("tia", leaver)) is none
