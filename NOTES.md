@@ -42,7 +42,7 @@ A visitor sees only the sign-in form, and nobody can join without an invitation.
 - When the clocks go forward, a refusal says that they change then. What's already booked in the skipped minutes stays, and they still count as idle time and can be time off. When the clocks go back, the repeated hour is in the book once.
 - There's no grace for a time that has just passed. If the desk picks 9:00 at 9:00 and finishes typing at 9:01, they pick again.
 - Taking away a chair that's needed is refused, with the day and time that need it, until those appointments are moved or canceled.
-- A treatment has 1 to 12 stages, of which at least one is working. A stage lasts from 1 minute to 8 hours.
+- A treatment has 1 to 12 stages, of which at least one is working. A stage lasts from 1 minute to 8 hours. Stages may share a name, but a treatment whose stages share an id is refused. One that an older release saved can still be booked, and saving it in the editor mends it.
 - One stage can start in the very minute that another ends. Time for cleaning up has to be part of a stage.
 - Starts are offered every five minutes, and also at the first and last minute of each stretch in which the treatment fits. The present minute doesn't begin a stretch, so at 9:21 on a free morning the first offer is 9:25. It's 9:21 only if the treatment wouldn't have fitted at 9:20, as when other work has just ended, or won't fit at 9:22.
 - Idle time is the minutes between a stylist's first and last work of the day in which they're neither working nor on time off. Minutes that have already passed don't count. An empty morning or evening isn't idle, so on an empty day every start is as good as any other.

@@ -30,6 +30,18 @@ pub data Treatment { name: Label, color: Color = :rose, stages: Stages }
 // The owner sets every field, and the front desk sees them all.
 pub Treatment is Json
 
+pub fn Treatment.has_repeated_id(self) -> Bool {
+  claim result == any i in 0..@stages.size {
+    any j in 0..i { @stages[j].id == @stages[i].id }
+  }
+
+  for i, stage in @stages {
+    if @stages[..i].any(earlier => earlier.id == stage.id) { return true }
+  }
+
+  false
+}
+
 pub fn total_minutes(stages: [Stage]) -> Int { stages.sum(stage => stage.minutes) }
 
 pub fn working_minutes(stages: [Stage]) -> Int {

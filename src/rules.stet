@@ -108,12 +108,7 @@ pub fn treatments_leave_days_alone(before: State, after: State) -> Bool {
 // This isn't a `where` on Stages, since data that an older release saved has to go on opening.
 pub fn stages_have_own_ids(before: State, after: State) -> Bool {
   after.treatments.all_changes(before.treatments, (_, _, changed) => {
-    stages = changed?.stages else return true
-    for i, stage in stages {
-      if stages[..i].any(earlier => earlier.id == stage.id) { return false }
-    }
-
-    true
+    changed?.has_repeated_id() != true
   })
 }
 

@@ -24,6 +24,7 @@ export query one(_: Staff, db: State, id: Text) -> Listed { find(db, id) }
 // allow(mass-assignment): the owner sets every field of a treatment.
 export mutation add(staff: Staff, edit db: State, edit tx: Tx, treatment: Treatment) -> Text {
   access.check_owner(staff)
+  check_stage_ids(treatment)
   id = tx.new_id()
   db.treatments.insert(id, treatment)
   id
@@ -38,8 +39,14 @@ export mutation update(
 ) -> Treatment {
   access.check_owner(staff)
   treatment = change.over(find(db, id).treatment)
+  check_stage_ids(treatment)
   db.treatments.put(id, treatment)
   treatment
+}
+
+// The editor tells the stages apart by their ids.
+fn check_stage_ids(treatment: Treatment) {
+  if treatment.has_repeated_id() { fail calls.invalid("Each stage needs an id of its own.") }
 }
 
 // allow(mass-assignment): what was seen is only compared, and never saved.

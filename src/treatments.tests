@@ -1,9 +1,13 @@
 import test_tabs { BrowserTab, css }
+import server/rules
+import server/saved_state
 import server/scenarios
+import server/store
 import ../share/stages { Stage, coloring, haircut, treatment }
 import ./account { signed_in }
-import ./main { play }
+import ./main { play, play_on }
 import ./people { invited }
+import ./state { store_options }
 
 with scenarios
 
@@ -105,5 +109,48 @@ test "stages may share a name, and the editor shows each of them" with test_tabs
     ])
     tab = owner.open_tab("/treatments/{owner.send(Server.treatments.add(foils))}")
     expect [1, 2, 3].map(number => tab.value("Minutes of stage {number}")) == ["10", "20", "30"]
+  })
+}
+
+// The menu, as a release saved it before there was a rule about its stages.
+type OlderState { treatments: store.Table<Text, Treatment> = store.Table() }
+
+OlderState is store.Tables
+
+OlderState is saved_state.Stored {
+  keeps_members = true
+  keeps_jobs = true
+
+  fn rules(_before: OlderState, _after: OlderState, edit _tx: saved_state.Tx) {}
+}
+
+fn save_older_menu() {
+  older = saved_state.Database<OlderState>.new()
+  with saved_state.Store = older.open(store_options) {
+    older.change(rules.no_caller(), (db, _) => db.treatments.put("old", color_with_ids([0, 0, 0])))
+    older.close()
+  }
+}
+
+fn main_on_older_menu() -> u8 {
+  save_older_menu() catch _ { return 1 }
+  main.main()
+}
+
+test "a treatment that was saved with repeated ids still opens, and the editor mends it"
+    with test_tabs {
+  play_on(main_on_older_menu, () => {
+    owner = signed_in("owner")
+    _ = owner.send(Server.treatments.add(haircut()))
+    tab = owner.open_tab("/treatments")
+    tab.click("Edit Color")
+    expect [1, 2, 3].map(number => tab.value("Name of stage {number}"))
+      == ["Apply", "Develop", "Finish"]
+    tab.type("Minutes of stage 2", "50")
+    tab.click("Save")
+
+    var expected = coloring()
+    expected.stages[1].minutes = 50
+    expect owner.send(Server.treatments.one("old")).treatment == expected
   })
 }

@@ -35,7 +35,13 @@ view NewTreatment() at "/treatments/new" in Shell {
 
 view EditTreatment(id: Text) at "/treatments/{id}" in Shell {
   live listed = await Server.treatments.one(id)
-  var draft = Draft.of(@listed.treatment)
+
+  // An older release may have saved stages that share an id, which couldn't be shown or saved.
+  var draft = Draft.of(@listed.treatment).preset((edit new) => {
+    if @listed.treatment.has_repeated_id() {
+      for i in 0..new.stages.size { new.stages[i].id.set(i) }
+    }
+  })
 
   <title>"Edit {@listed.treatment.name}"</title>
   <header>
