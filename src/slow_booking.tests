@@ -64,6 +64,19 @@ test "whichever call is slow, the form stays open and busy whatever is pressed, 
   })
 }
 
+test "a returning client is booked even if the check for overlaps takes over 8 seconds" {
+  play(() => {
+    salon = open_salon()
+    tab = begin_cleos_cut(salon, is_returning: true)
+
+    // A late reply wouldn't do, since the page's next try is quick.
+    scenarios.main_host().pause(10s)
+    tab.click("Book it")
+    wait(20s)
+    expect day_book(salon, date: tuesday) == cleos_cut
+  })
+}
+
 type Mishap = time_taken | treatment_edited | offline | requests_lost
 
 test "once a booking has failed, the form says so, keeps its typing and can be closed" {

@@ -1,1 +1,2 @@
 .booked-part { --gap: .25rem }
+footer span { align-self: center }

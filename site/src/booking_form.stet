@@ -68,7 +68,10 @@ pub view BookingForm(chosen: Parts<Listed>, offer: Offer, edit entry: Entry, on.
   fn confirm_unseen_overlaps(client: clients.Choice) -> Bool {
     :returning(id) = client else return true
     (name, shown) = (@entry.name, @warning)
-    latest = warnings.overlap_text(name, await Server.clients.overlapping(id, @date, @span, none))
+
+    // Stet waits only 8 seconds for a query whose result is showing, and 30 for any other. So this
+    // leaves out the visit "", which there never is, to differ from `others`.
+    latest = warnings.overlap_text(name, await Server.clients.overlapping(id, @date, @span, ""))
     latest.is_empty()
       or latest == shown
       or await dialog.confirm("Book {name} anyway?", latest, accept: "Book anyway")
