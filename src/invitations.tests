@@ -164,7 +164,11 @@ test "a link works just when its last sender has been an owner ever since" (step
       match step {
         :invite(sender, guest, role) => if not demoted.has(sender) and not disabled.has(sender) {
           // One who has joined, is disabled or is invited as an owner can't be invited again.
-          code = send_invitation(signed_in(sender.name), guest.name, role) catch _ { continue }
+          code = send_invitation(signed_in(sender.name), guest.name, role) catch e {
+            expect e.code == "taken" or e.code == "outranked"
+            continue
+          }
+
           sent.push((guest, code))
           valid[guest] = (sender, code)
           _ = shut_out.swap_remove(guest)

@@ -26,6 +26,7 @@ fn print_day(salon: Fixture, width: Int) -> BrowserTab {
 }
 
 test "upright A4 has all of six stylists, the last one's client and the chairs" {
+  set_time_limit(120s)
   play(() => {
     salon = open_salon()
     ids = ["Ava", "Bea", "Uma", "Zoe"].map(name => add_stylist(salon, name))

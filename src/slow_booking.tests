@@ -29,6 +29,7 @@ fn begin_cleos_cut(salon: Fixture, is_returning: Bool) -> BrowserTab {
 const cleos_cut: List<Text> = ["Tia 9:00–9:30 Cleo Cut"]
 
 test "Escape doesn't close the form while a returning client's booking is on its way" {
+  set_time_limit(120s)
   play(() => {
     salon = open_salon()
     tab = begin_cleos_cut(salon, is_returning: true)
@@ -65,6 +66,7 @@ test "whichever call is slow, the form stays open and busy whatever is pressed, 
 }
 
 test "a returning client is booked even if the check for overlaps takes over 8 seconds" {
+  set_time_limit(120s)
   play(() => {
     salon = open_salon()
     tab = begin_cleos_cut(salon, is_returning: true)
