@@ -37,7 +37,7 @@ A *visit* is two or three treatments that were booked together. Each *part* is a
 - The minutes that the clock skips count as idle time, and can be time off. A booking in them is refused with the reason that the clocks change then.
 - Taking away a chair that's needed is refused, with the day and time that need it, until those appointments are moved or canceled.
 - A treatment has 1 to 12 stages, of which at least one is working. A stage lasts from 1 minute to 8 hours. Stages may share a name, but not an id. If an older release saved some that do, the treatment can be booked, and saving it in the editor mends it.
-- A stylist needn't have an account, and an account of any role can be linked to one stylist. One who leaves stops taking bookings, and keeps their appointments.
+- A stylist needn't have an account, and an account of any role can be linked to one stylist, so an owner who cuts hair is told who is next too. A stylist who leaves stops taking bookings, and keeps their appointments.
 - When an owner is disabled or demoted, each unaccepted invitation that they were the last to send is withdrawn for good. So is each from a release that didn't save its sender, whichever owner it is. Someone who has only been invited as an owner doesn't count as one for this.
 
 ### Offers

@@ -7,8 +7,8 @@ import ../share/stages { coloring }
 import ../share/stylist { Stylist, usual_hours, usual_week }
 import ./account { signed_in }
 import ./fixture {
-  Fixture, add_treatment, as_seen, booking_of, end_tuesdays, monday, open_salon, saturday, set_up,
-  tuesday, visit_of, wednesday,
+  Fixture, add_treatment, as_seen, at, booking_of, end_tuesdays, lunch_for, monday, open_salon,
+  saturday, set_up, tuesday, visit_of, wednesday,
 }
 import ./main { play }
 import ./offers { Wish }
@@ -16,12 +16,11 @@ import ./people { invited }
 import ./stylists
 import ./treatments { Listed }
 
-import ./schedule { at }
 import ./appointments
 import ./booking
 import ./clients
 
-import ./time_off { Request, lunch_for }
+import ./time_off { Request }
 import ./days
 
 // This finds each export by itself, and fails if a stylist can see or change what's another's, or

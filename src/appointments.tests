@@ -6,11 +6,11 @@ import ../share/stages { coloring, haircut }
 import ../share/stylist { Stylist, usual_week }
 import ./booking { Slot }
 import ./fixture {
-  as_seen, book_morning, booking_of, change_stylist, monday, open_salon, saturday, tuesday,
+  as_seen, at, book_cleos_color, book_devs_cut, book_morning, booking_of, change_stylist, monday,
+  open_salon, saturday, tuesday,
 }
 import ./main { play }
 import ./offers { first_offer }
-import ./schedule { at }
 import ./treatments
 
 with scenarios
@@ -18,7 +18,7 @@ with scenarios
 test "a stylist opens an appointment, reads its stages and writes a note" with test_tabs {
   play(() => {
     salon = open_salon()
-    id = salon.rita.send(booking_of("Cleo", salon.color, salon.sam, at(10)))
+    id = book_cleos_color(salon)
     tab = salon.as_sam.open_tab("/")
     tab.click("Cleo, Color, 10:00–12:00")
     expect tab.texts(css(".stage-times li"))
@@ -42,7 +42,7 @@ test "a stylist opens an appointment, reads its stages and writes a note" with t
 test "a note that hasn't been saved isn't lost by pressing Escape" with test_tabs {
   play(() => {
     salon = open_salon()
-    id = salon.rita.send(booking_of("Cleo", salon.color, salon.sam, at(10)))
+    id = book_cleos_color(salon)
     tab = salon.as_sam.open_tab("/")
     tab.click("Cleo, Color, 10:00–12:00")
     tab.type("Note", "6N with 20 vol")
@@ -84,7 +84,7 @@ test "an appointment moves to another day and stylist, with the stages that it w
     with test_tabs {
   play(() => {
     salon = open_salon()
-    _ = salon.rita.send(booking_of("Cleo", salon.color, salon.sam, at(10)))
+    _ = book_cleos_color(salon)
     _ = salon.owner.send(Server.treatments.update(salon.color.id, Edit.of(coloring(), haircut())))
     tab = salon.rita.open_tab("/")
     tab.click("Cleo, Color, 10:00–12:00")
@@ -108,7 +108,7 @@ test "an appointment moves to another day and stylist, with the stages that it w
 test "a move may overlap its own old time, and one that's refused changes nothing" {
   play(() => {
     salon = open_salon(chairs: 1)
-    id = salon.rita.send(booking_of("Dev", salon.cut, salon.sam, at(10)))
+    id = book_devs_cut(salon)
     _ = salon.rita.send(booking_of("Eve", salon.cut, salon.tia, at(10), date: tuesday))
     seen = as_seen(salon, [id])
     expect salon.rita.send(Server.booking.move(seen, [

@@ -2,9 +2,10 @@ import random
 import tasks
 import server/scenarios { anonymous, wait }
 import ./days
-import ./fixture { booking_of, monday, open_salon, saturday, set_up, tuesday }
+import ./fixture {
+  at, book_cleos_color, booking_of, client_id_of, monday, open_salon, saturday, set_up, tuesday,
+}
 import ./main { play }
-import ./schedule { at }
 
 with scenarios
 
@@ -26,7 +27,7 @@ test "of several receptionists who book one stylist at once, just one succeeds" 
 test "of two who book the last chair at once, just one succeeds" {
   play(() => {
     salon = open_salon(chairs: 2)
-    _ = salon.rita.send(booking_of("Cleo", salon.color, salon.sam, at(10)))
+    _ = book_cleos_color(salon)
     (desks, team) = ([copy salon.rita, copy salon.owner], [copy salon.sam, copy salon.tia])
     simulate(only: [], () => {
       replies = tasks.map_index(
@@ -148,7 +149,7 @@ test "a stylist or a stranger can't book" {
     expect anonymous().send(call) fails e and e.kind is :signed_out
 
     _ = salon.rita.send(call)
-    dev = copy salon.rita.send(Server.clients.suggest("Dev"))[0].id
+    dev = client_id_of(salon, "Dev")
     slot = Slot { date: tuesday, stylist_id: salon.sam, start: at(10) }
     again = Server.booking.book(Seen.of([salon.cut]), [slot], :returning(dev), "")
     expect salon.as_sam.send(again) fails e and e.kind is :forbidden

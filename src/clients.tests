@@ -2,10 +2,9 @@ import calls { Seen }
 import test_tabs { css }
 import server/scenarios { wait }
 import ./booking { Slot }
-import ./fixture { book_morning, booking_of, open_salon, tuesday }
+import ./fixture { at, book_devs_cut, book_morning, booking_of, client_id_of, open_salon, tuesday }
 import ./main { play }
 import ./offers { begin_booking }
-import ./schedule { at }
 
 with scenarios, test_tabs
 
@@ -107,12 +106,12 @@ test "a booking that's refused adds no client, and one for an unknown client is 
 test "a stylist can't look up even their own client" {
   play(() => {
     salon = open_salon()
-    _ = salon.rita.send(booking_of("Dev", salon.cut, salon.sam, at(10)))
+    _ = book_devs_cut(salon)
     tab = salon.as_sam.open_tab("/")
     expect tab.texts(css("nav a")) == ["Day"]
     tab.click("Dev, Cut, 10:00–10:30")
     expect not tab.is_visible("Phone and other visits")
-    id = copy salon.rita.send(Server.clients.suggest("Dev"))[0].id
+    id = client_id_of(salon, "Dev")
     expect salon.as_sam.send(Server.clients.record(id)) fails e and e.kind is :forbidden
   })
 }

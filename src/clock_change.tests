@@ -8,13 +8,12 @@ import ../share/stylist { Stylist }
 import ./appointments
 import ./booking { Slot }
 import ./fixture {
-  Fixture, add_treatment, as_seen, booking_of, day_book, open_salon, set_up, visit_of,
+  Fixture, add_treatment, as_seen, at, booking_of, day_book, offered_starts, open_salon, set_up,
+  visit_of,
 }
 import ./main { play }
 import ./offers { Wish }
-import ./schedule { at }
 import ./stylists
-import ./treatments { Listed }
 
 with scenarios
 
@@ -25,12 +24,6 @@ const march_14 = Date { year: 2027, month: 3, day: 14 }
 fn add_owl(salon: Fixture) -> Text {
   hours = Hours { from: on_the_hour(0), to: TimeOfDay { ..on_the_hour(23), minute: 59 } }
   salon.owner.send(Server.stylists.add(Stylist { name: "Owl", week: List.filled(7, some(hours)) }))
-}
-
-fn offered_starts(salon: Fixture, parts: [Listed], owl: Text, date: Date) -> List<Int> {
-  wish = Wish { stylist_ids: parts.map(_ => some(copy owl)), date }
-  found = salon.rita.send(Server.offers.for_treatment(parts.map(listed => listed.id), wish))
-  found.best_first.map(offer => Int(offer.parts[0].slot.start)).sorted()
 }
 
 const refusal = "The clocks change then, and skip part of that time. Choose another time."
@@ -49,19 +42,19 @@ test "nothing is offered, booked or moved into the hour that New York skips" {
       slot = Slot { date: march_14, stylist_id: owl, start }
       expect salon.rita.send(Server.booking.move(as_seen(salon, [id]), [slot])) fails e
         and e.message == refusal
-      expect not offered_starts(salon, [salon.cut], owl, march_14).has(start)
+      expect not offered_starts(salon, [salon.cut], owl, date: march_14).has(start)
       expect not for_move.any(offer => offer.parts[0].slot == slot)
     }
 
     stages =
       treatment("Tint", :sky, [("On", :working, 30), ("Wait", :waiting, 60), ("Off", :working, 30)])
     tint = add_treatment(salon.owner, stages)
-    expect not offered_starts(salon, [tint], owl, march_14).has(at(1, 30))
+    expect not offered_starts(salon, [tint], owl, date: march_14).has(at(1, 30))
     expect salon.rita.send(booking_of("Eve", tint, owl, at(1, 30), date: march_14)) fails e
       and e.message == refusal
 
     for start in [at(1, 30), at(3)] {
-      expect offered_starts(salon, [salon.cut], owl, march_14).has(start)
+      expect offered_starts(salon, [salon.cut], owl, date: march_14).has(start)
       _ = salon.rita.send(booking_of("Eve", salon.cut, owl, start, date: march_14))
     }
   })
@@ -78,7 +71,7 @@ test "1:45 can be booked a week earlier, when the clocks go back, and in UTC" {
     salon = open_salon()
     set_up(salon.owner, 2, zone: zone)
     owl = add_owl(salon)
-    expect offered_starts(salon, [salon.cut], owl, date).has(at(1, 45))
+    expect offered_starts(salon, [salon.cut], owl, date: date).has(at(1, 45))
     _ = salon.rita.send(booking_of("Eve", salon.cut, owl, at(1, 45), date: date))
   })
 }
@@ -97,7 +90,7 @@ test "a visit keeps clear of the skipped minutes, wherever in the day a zone has
     (salon, date) = (open_salon(), Date { year: 2027, month, day })
     set_up(salon.owner, 2, zone: zone)
     (owl, cut) = (add_owl(salon), salon.cut)
-    offered = offered_starts(salon, [cut, cut], owl, date)
+    offered = offered_starts(salon, [cut, cut], owl, date: date).sorted()
     (from, to) = (last else -1, next else at(22, 59))
     expect offered.filter(start => from <= start <= to) == [last, next].filter_map(start => start)
 

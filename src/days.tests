@@ -1,10 +1,9 @@
 import calls { Edit, Seen }
 import server/scenarios { kill, start, wait }
 import ../share/stages { coloring, haircut }
-import ./fixture { booking_of, monday, open_salon, set_up, tuesday }
+import ./fixture { at, book_cleos_color, booking_of, monday, open_salon, set_up, tuesday }
 import ./main { play }
 import ./people { invited }
-import ./schedule { at }
 import ./treatments
 
 with scenarios
@@ -32,7 +31,7 @@ test "today is the date in the salon's time zone" {
 test "an appointment is the same after its treatment is edited and deleted, and after a restart" {
   play(() => {
     salon = open_salon()
-    _ = salon.rita.send(booking_of("Cleo", salon.color, salon.sam, at(10)))
+    _ = book_cleos_color(salon)
     booked = salon.rita.send(Server.days.plan(monday)).columns
     expect booked[0].cards[0].treatment == coloring()
 

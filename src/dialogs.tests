@@ -2,11 +2,13 @@
 import test_tabs { BrowserTab, css }
 import server/scenarios { TestClient, wait }
 import ./booking { Slot }
-import ./fixture { Fixture, as_seen, booking_of, cleos_visit, day_book, open_salon, tuesday }
+import ./fixture {
+  Fixture, as_seen, at, book_devs_cut, booking_of, cleos_visit, day_book, lunch_for, open_salon,
+  tuesday,
+}
 import ./main { play }
 import ./offers { first_offer }
-import ./schedule { at }
-import ./time_off { Request, lunch_for }
+import ./time_off { Request }
 
 with scenarios, test_tabs
 
@@ -23,7 +25,7 @@ table Form    | address: Str | opener: Str                    | field: Str {
 
 // Opens the form's screen from another one, so that there's somewhere to go Back to.
 fn open_screen(salon: Fixture, form: Form) -> BrowserTab {
-  _ = salon.rita.send(booking_of("Dev", salon.cut, salon.sam, at(10)))
+  _ = book_devs_cut(salon)
   tab = salon.owner.open_tab("/account")
   tab.click(css("nav a[href='{form.address}']"))
   if form.address == "/book" {
@@ -51,7 +53,7 @@ test "a dialog asks before it's dismissed if something was typed in it, and only
   set_time_limit(120s)
   play(() => {
     salon = open_salon()
-    _ = salon.rita.send(booking_of("Dev", salon.cut, salon.sam, at(10)))
+    _ = book_devs_cut(salon)
 
     // The booking form needn't ask, since its screen keeps its typing.
     form = each(Form.note, Form.time_off, Form.new_stylist, Form.stylist)
@@ -81,7 +83,7 @@ test "a note isn't lost by Move, the client's link or Back, and only Save note s
   set_time_limit(120s)
   play(() => {
     salon = open_salon()
-    _ = salon.rita.send(booking_of("Dev", salon.cut, salon.sam, at(10)))
+    _ = book_devs_cut(salon)
     (person, link): (TestClient, Text?) = each(
       (salon.rita, "Move"),
       (salon.rita, "Phone and other visits"),
@@ -276,7 +278,7 @@ test "a note stays in its field whatever another desk does to its appointment, o
   set_time_limit(5m)
   play(() => {
     salon = open_salon()
-    id = salon.rita.send(booking_of("Dev", salon.cut, salon.sam, at(10)))
+    id = book_devs_cut(salon)
     seen = as_seen(salon, [id])
     tabs = [
       salon.as_sam.open_tab("/"),

@@ -4,46 +4,29 @@ import test_tabs { BrowserTab, css }
 import server/scenarios { becomes_true, wait }
 import ./appointments
 import ./booking { Slot }
-import ./finishing { finishing_of, wait_until }
 import ./fixture {
-  Fixture, as_seen, booking_of, chairs_taken, day_book, monday, open_salon, visit_of,
+  Fixture, as_seen, at, book_cleos_color, book_devs_cut, booking_of, chairs_taken, day_book,
+  finishing_of, monday, offered_starts, open_salon, three_parts, visit_of, wait_until,
 }
 import ./main { play }
-import ./offers { Wish }
-import ./schedule { at }
-import ./visits { three_parts }
 import ./warnings { question }
 
 with scenarios, test_tabs
-
-fn book_dev(salon: Fixture) -> Text {
-  salon.rita.send(booking_of("Dev", salon.cut, salon.sam, at(10)))
-}
-
-fn book_cleo(salon: Fixture) -> Text {
-  salon.rita.send(booking_of("Cleo", salon.color, salon.sam, at(10)))
-}
 
 fn ask_to_finish(tab: BrowserTab, card: Str) {
   tab.click(card)
   tab.click("Finish now")
 }
 
-fn cut_starts(salon: Fixture, stylist_id: Text) -> List<Int> {
-  wish = Wish { stylist_ids: [stylist_id], date: monday }
-  offered = salon.rita.send(Server.offers.for_treatment([salon.cut.id], wish)).best_first
-  offered.map(offer => offer.parts[0].span.from)
-}
-
 test "a finished cut keeps its note, and the time that it frees is offered at once" {
   set_time_limit(120s)
   play(() => {
     salon = open_salon()
-    id = book_dev(salon)
+    id = book_devs_cut(salon)
     _ = salon.rita.send(Server.appointments.set_note(id, Edit.of("", "Short at the sides")))
     _ = salon.rita.send(booking_of("Eve", salon.cut, salon.sam, at(10, 55)))
     wait_until(at(10, 22))
-    expect cut_starts(salon, salon.sam)[0] == at(11, 25)
+    expect offered_starts(salon, [salon.cut], salon.sam)[0] == at(11, 25)
 
     (tab, booked) = (salon.rita.open_tab("/"), day_book(salon))
     ask_to_finish(tab, "Dev, Cut, 10:00–10:30")
@@ -72,9 +55,9 @@ test "a finished color frees the only chair, and the menu's Color stays as it wa
   set_time_limit(120s)
   play(() => {
     salon = open_salon(chairs: 1)
-    _ = book_cleo(salon)
+    _ = book_cleos_color(salon)
     wait_until(at(11, 40))
-    expect cut_starts(salon, salon.tia).min() == at(12)
+    expect offered_starts(salon, [salon.cut], salon.tia).min() == at(12)
 
     tab = salon.owner.open_tab("/")
     ask_to_finish(tab, "Cleo, Color, 10:00–12:00")
@@ -82,7 +65,7 @@ test "a finished color frees the only chair, and the menu's Color stays as it wa
     expect tab.texts(css(".stage-times li"))
       == ["10:00–10:30 Apply Working", "10:30–11:15 Develop Waiting", "11:15–11:40 Finish Working"]
     expect chairs_taken(salon) == ["10:00–11:40 1"]
-    expect cut_starts(salon, salon.tia).min() == at(11, 40)
+    expect offered_starts(salon, [salon.cut], salon.tia).min() == at(11, 40)
 
     _ = salon.rita.send(booking_of("Dev", salon.cut, salon.tia, at(11, 40)))
     _ = salon.rita.send(booking_of("Eve", salon.color, salon.sam, at(13)))
@@ -95,7 +78,7 @@ test "a client who leaves while waiting is no longer waited for, and the one wov
   set_time_limit(120s)
   play(() => {
     salon = open_salon()
-    _ = book_cleo(salon)
+    _ = book_cleos_color(salon)
     _ = salon.rita.send(booking_of("Dev", salon.cut, salon.sam, at(10, 30)))
     (minute, stages) = each(
       (at(10, 45), "10:00–10:30 Apply Working, 10:30–10:45 Develop Waiting"),
@@ -122,7 +105,7 @@ test "only the desk has the button, from the first whole minute of work until th
   set_time_limit(120s)
   play(() => {
     salon = open_salon()
-    _ = book_dev(salon)
+    _ = book_devs_cut(salon)
     for (minute, has_button) in [
       (at(9, 59), false), (at(10), false), (at(10, 1), true), (at(10, 29), true),
       (at(10, 30), false),
@@ -141,7 +124,7 @@ test "it ends in the minute when the question is confirmed, unless it has ended 
   set_time_limit(120s)
   play(() => {
     salon = open_salon()
-    _ = book_dev(salon)
+    _ = book_devs_cut(salon)
     (minutes, message, line) = each(
       (3, "Dev's Cut is finished.", "Sam 10:00–10:23 Dev Cut"),
       (11, "That appointment has already ended.", "Sam 10:00–10:30 Dev Cut"),
@@ -160,7 +143,7 @@ test "if another desk changes it while the question is open, the desk is told ho
   set_time_limit(120s)
   play(() => {
     salon = open_salon()
-    id = book_dev(salon)
+    id = book_devs_cut(salon)
     wait_until(at(10, 20))
     (tab, seen) = (salon.rita.open_tab("/"), as_seen(salon, [id]))
     ask_to_finish(tab, "Dev, Cut, 10:00–10:30")
@@ -185,7 +168,7 @@ test "a finish whose reply is lost is saved once, and a note that's being typed 
   set_time_limit(120s)
   play(() => {
     salon = open_salon()
-    _ = book_dev(salon)
+    _ = book_devs_cut(salon)
     wait_until(at(10, 20))
     tab = salon.rita.open_tab("/")
     tab.click("Dev, Cut, 10:00–10:30")
@@ -203,7 +186,7 @@ test "a desk that has closed the appointment by the time that it's refused is st
   set_time_limit(120s)
   play(() => {
     salon = open_salon()
-    id = book_dev(salon)
+    id = book_devs_cut(salon)
     wait_until(at(10, 20))
     tab = salon.rita.open_tab("/")
     ask_to_finish(tab, "Dev, Cut, 10:00–10:30")
@@ -222,7 +205,7 @@ test "a finished appointment leaves the rebooking list, and joins the client's h
   set_time_limit(120s)
   play(() => {
     salon = open_salon()
-    _ = book_cleo(salon)
+    _ = book_cleos_color(salon)
     wait_until(at(11, 20))
     owner = salon.owner.open_tab("/stylists")
     owner.click("Edit Sam")

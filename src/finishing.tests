@@ -6,26 +6,14 @@ import ../share/stages { treatment }
 import ./appointments
 import ./booking { Slot }
 import ./fixture {
-  Fixture, add_treatment, as_seen, booking_of, chairs_taken, cleos_visit, day_book, monday,
-  open_salon, set_up, tuesday, visit_of,
+  Fixture, add_treatment, as_seen, at, book_cleos_color, book_devs_cut, booking_of, chairs_taken,
+  cleos_appointment_ids, cleos_visit, day_book, finishing_of, monday, open_salon, set_up,
+  three_parts, tuesday, visit_of, wait_until,
 }
 import ./main { play }
-import ./schedule { at }
-import ./visits { cleos_ids, three_parts }
 import ./days
 
 with scenarios
-
-// Waits until the salon's clock shows this minute, on the first day.
-pub fn wait_until(minute: Int) {
-  now = Clock.now().ms() % 24h.ms()
-  wait(Duration.from_ms(minute * 60_000 + 1000 - now))
-}
-
-// The call that finishes an appointment as it is now.
-pub fn finishing_of(salon: Fixture, id: Str) -> ExportCall<()> {
-  Server.booking.finish(Seen.of(salon.rita.send(Server.appointments.one(id)).placement))
-}
 
 const too_early = "That appointment hasn't had a whole minute of work yet."
 
@@ -56,7 +44,7 @@ test "an appointment can be finished once a whole minute of its work has passed"
 test "an appointment can't be finished once it has ended, or at the same time on another day" {
   play(() => {
     salon = open_salon()
-    today = salon.rita.send(booking_of("Dev", salon.cut, salon.sam, at(10)))
+    today = book_devs_cut(salon)
     tomorrow = salon.rita.send(booking_of("Eve", salon.cut, salon.sam, at(10, 15), date: tuesday))
     wait_until(at(10, 30))
     expect salon.rita.send(finishing_of(salon, today)) fails e
@@ -72,7 +60,7 @@ test "an appointment can't be finished once it has ended, or at the same time on
 test "a desk that hasn't seen that it was finished is refused a finish, a move and a cancellation" {
   play(() => {
     salon = open_salon()
-    id = salon.rita.send(booking_of("Dev", salon.cut, salon.sam, at(10)))
+    id = book_devs_cut(salon)
     (seen, call) = (as_seen(salon, [id]), finishing_of(salon, id))
     wait_until(at(10, 23))
     salon.rita.send(call)
@@ -92,7 +80,7 @@ test "a desk that hasn't seen that it was finished is refused a finish, a move a
 test "finishing goes by the salon's own clock, and needs no chair for the minutes that have passed" {
   play(() => {
     salon = open_salon()
-    id = salon.rita.send(booking_of("Cleo", salon.color, salon.sam, at(10)))
+    id = book_cleos_color(salon)
     _ = salon.rita.send(booking_of("Dev", salon.cut, salon.tia, at(10)))
     wait_until(at(9, 40))
     set_up(salon.owner, 1, zone: "Europe/Berlin")
@@ -133,7 +121,7 @@ test "if two desks finish, or one finishes as another moves or cancels, only one
 // ## Visits
 
 fn part_counts(salon: Fixture) -> List<Int> {
-  cleos_ids(salon).map(id => salon.rita.send(Server.appointments.one(id)).parts.size)
+  cleos_appointment_ids(salon).map(id => salon.rita.send(Server.appointments.one(id)).parts.size)
 }
 
 test "the parts after a finished one keep their times, and go on without it" {
@@ -147,7 +135,7 @@ test "the parts after a finished one keep their times, and go on without it" {
       (2, at(12, 41), "3 3 3", "10:00–12:41 1"),
     )
 
-    ids = cleos_ids(salon)
+    ids = cleos_appointment_ids(salon)
     seen = as_seen(salon, ids)
     wait_until(minute)
     salon.rita.send(finishing_of(salon, ids[position]))
@@ -170,7 +158,7 @@ test "the rest of a visit can be moved up into the time that a finished part has
     id = salon.rita.send(cleos_visit(salon, at(12, 10)))
     wait_until(at(11, 40))
     salon.rita.send(finishing_of(salon, id))
-    seen = as_seen(salon, cleos_ids(salon)[1..])
+    seen = as_seen(salon, cleos_appointment_ids(salon)[1..])
     salon.rita.send(Server.booking.move(seen, [Slot { ..seen.value[0].slot, start: at(11, 40) }]))
     expect day_book(salon) == ["Sam 10:00–11:40 Cleo Color", "Tia 11:40–12:10 Cleo Cut"]
   })
@@ -181,7 +169,7 @@ test "a part can't be finished in the pause before it" {
     salon = open_salon()
     _ = salon.rita.send(cleos_visit(salon, at(12, 10)))
     wait_until(at(12, 5))
-    expect salon.rita.send(finishing_of(salon, cleos_ids(salon)[1])) fails e
+    expect salon.rita.send(finishing_of(salon, cleos_appointment_ids(salon)[1])) fails e
       and e.message == too_early
   })
 }
@@ -190,7 +178,7 @@ test "a stylist can't tell that another's part of their client's visit was finis
   play(() => {
     salon = open_salon()
     _ = salon.rita.send(visit_of("Cleo", three_parts(salon)))
-    ids = cleos_ids(salon)
+    ids = cleos_appointment_ids(salon)
     wait_until(at(12, 22))
     plan = salon.as_sam.send(Server.days.plan(monday))
     details = [ids[0], ids[2]].map(id => salon.as_sam.send(Server.appointments.one(id)))

@@ -4,10 +4,10 @@ import test_tabs { BrowserTab, css }
 import server/scenarios { wait }
 import ./appointments
 import ./booking { Slot }
-import ./fixture { Fixture, as_seen, cleos_visit, open_salon, tuesday, visit_of }
+import ./fixture {
+  Fixture, as_seen, at, cleos_appointment_ids, cleos_visit, open_salon, tuesday, visit_of,
+}
 import ./main { play }
-import ./schedule { at }
-import ./visits { cleos_ids }
 
 with scenarios, test_tabs
 
@@ -17,7 +17,7 @@ test "the Cut keeps its stylist when another desk finishes or cancels the Color"
     salon = open_salon()
     _ = salon.rita.send(cleos_visit(salon, at(12)))
     wait(2h + 40m)
-    (tab, seen) = (salon.rita.open_tab("/"), as_seen(salon, cleos_ids(salon)))
+    (tab, seen) = (salon.rita.open_tab("/"), as_seen(salon, cleos_appointment_ids(salon)))
     tab.click("Cleo, Cut, 12:00–12:30, part 2 of 2")
     tab.click("Move visit")
     is_anyone = each(false, true)
@@ -67,7 +67,7 @@ test "each part keeps its own choice, whichever part was opened and whatever hap
       (salon.cut, sam, at(12, 30)),
     ]
     _ = salon.rita.send(visit_of("Cleo", parts))
-    (ids, change) = (cleos_ids(salon), Change.all[each(0..Change.all.size)])
+    (ids, change) = (cleos_appointment_ids(salon), Change.all[each(0..Change.all.size)])
     wait(if change is :move_after_first { 3h } else { 2h + 40m })
 
     opened = each(1, 2)

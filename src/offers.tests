@@ -5,12 +5,11 @@ import ../share/stages { coloring, haircut, treatment }
 import ../share/wording { clock_text }
 import ./days
 import ./fixture {
-  Fixture, add_quick_treatment, add_treatment, booking_of, cleos_visit, monday, open_salon,
+  Fixture, add_quick_treatment, add_treatment, at, booking_of, cleos_visit, lunch_for, monday,
+  open_salon, three_parts,
 }
 import ./main { play }
-import ./schedule { at }
-import ./time_off { Request, lunch_for }
-import ./visits { three_parts }
+import ./time_off { Request }
 
 with scenarios, test_tabs
 

@@ -4,9 +4,8 @@ import server/scenarios
 import ../share/spans { Hours, on_the_hour }
 import ../share/stages { treatment }
 import ../share/stylist { Stylist, usual_week }
-import ./fixture { Fixture, add_treatment, booking_of, change_stylist, open_salon }
+import ./fixture { Fixture, add_treatment, at, booking_of, change_stylist, open_salon }
 import ./main { play }
-import ./schedule { at }
 import ./stylists
 
 with scenarios, test_tabs

@@ -7,13 +7,13 @@ import ../share/stages { Treatment, coloring, haircut, treatment }
 import ../share/stylist { Stylist }
 import ./appointments
 import ./fixture {
-  Fixture, add_treatment, as_seen, booking_of, change_stylist, end_tuesdays, monday, open_salon,
-  set_up, tuesday, wednesday,
+  Fixture, add_treatment, as_seen, at, booking_of, change_stylist, end_tuesdays, lunch_for, monday,
+  open_salon, set_up, tuesday, wednesday,
 }
 import ./main { play }
 import ./offers { first_offer }
-import ./schedule { appointment, at }
-import ./time_off { lunch_for }
+import ./schedule { appointment }
+import ./time_off
 
 with scenarios
 

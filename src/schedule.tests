@@ -1,6 +1,5 @@
 import ../share/stages { Stage, StageKind, coloring, haircut, treatment }
-
-pub fn at(hour: Int, minute: Int = 0) -> Minute { hour * 60 + minute }
+import ./fixture { at }
 
 pub fn appointment(stylist_id: Str, treatment: Treatment, start: Minute) -> Appointment {
   Appointment { id: "{stylist_id}-{start}", client_id: "cleo", stylist_id, treatment, start }

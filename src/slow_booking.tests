@@ -4,10 +4,9 @@ import test_tabs { BrowserTab, css }
 import server/scenarios { wait }
 import ../share/stages { coloring, haircut }
 import ./dialogs { Slip, dismiss }
-import ./fixture { Fixture, booking_of, day_book, open_salon, tuesday }
+import ./fixture { Fixture, at, booking_of, day_book, open_salon, tuesday }
 import ./main { play }
 import ./offers { first_offer }
-import ./schedule { at }
 import ./treatments
 
 with scenarios, test_tabs

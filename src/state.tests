@@ -6,8 +6,8 @@ import ../share/stages { Stage, coloring, haircut }
 
 import ../share/stylist { usual_week }
 
-import ./fixture { monday, saturday, tuesday }
-import ./schedule { Link, TimeOff, appointment, at, cut_after, day_with_color, lunch }
+import ./fixture { at, monday, saturday, tuesday }
+import ./schedule { Link, TimeOff, appointment, cut_after, day_with_color, lunch }
 
 fn sample_state() -> State {
   var sample = State {}

@@ -4,16 +4,10 @@ import time { TimeOfDay }
 import server/scenarios
 import ../share/spans { on_the_hour }
 import ./days
-import ./fixture { booking_of, monday, open_salon, saturday, tuesday }
+import ./fixture { at, booking_of, lunch_for, monday, open_salon, saturday, tuesday }
 import ./main { play }
-import ./schedule { at }
 
 with scenarios
-
-pub fn lunch_for(stylist_id: Str) -> Request {
-  hours = Hours { from: on_the_hour(12), to: on_the_hour(13) }
-  Request { stylist_id, reason: "Lunch", first_date: monday, hours }
-}
 
 test "a stylist blocks out lunch, and can be booked again once it's removed" with test_tabs {
   play(() => {

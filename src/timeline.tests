@@ -7,13 +7,14 @@ import server/scenarios { becomes_true, wait }
 import ../share/spans { Hours, on_the_hour }
 import ../share/stages { StageKind, Treatment, treatment }
 import ../share/stylist { Stylist }
-import ./fixture { Fixture, add_treatment, booking_of, book_morning, open_salon }
+import ./fixture {
+  Fixture, add_treatment, at, book_devs_cut, book_morning, booking_of, lunch_for, open_salon,
+}
 import ./main { play }
-import ./schedule { at }
 import ./stylists
 import ./people
 import ./appointments
-import ./time_off { Request, lunch_for }
+import ./time_off { Request }
 import ./treatments { Listed }
 
 with scenarios, test_tabs
@@ -113,7 +114,7 @@ test "an open timeline follows the clock, and other people's bookings" {
   play(() => {
     salon = open_salon()
     tab = salon.as_sam.open_tab("/")
-    _ = salon.rita.send(booking_of("Dev", salon.cut, salon.sam, at(10)))
+    _ = book_devs_cut(salon)
     expect becomes_true(15s, () => tab.count(css(".appointment")) == 1)
     wait(5m + 5s)
     expect style(tab, ".now") == "height: 2px, top: 10px"

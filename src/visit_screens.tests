@@ -2,22 +2,19 @@
 import calls { Edit, Seen }
 import test_tabs { BrowserTab, css }
 import server/scenarios { wait }
-import ../share/stages { haircut, treatment }
 import ../share/stylist { Stylist, usual_week }
 import ./appointments
 import ./booking { Slot }
 import ./clients
 import ./fixture {
-  Fixture, add_quick_treatment, as_seen, booking_of, change_stylist, cleos_visit, day_book, monday,
-  open_salon, tuesday, visit_of,
+  Fixture, add_quick_treatment, as_seen, at, booking_of, change_stylist, cleos_appointment_ids,
+  cleos_visit, client_id_of, day_book, lengthen_cuts, monday, open_salon, three_parts, tuesday,
+  visit_of,
 }
 import ./main { play }
 import ./offers { first_offer }
-import ./schedule { at }
 import ./stylists
 import ./warnings { question }
-import ./treatments
-import ./visits { cleos_ids, three_parts }
 
 with scenarios, test_tabs
 
@@ -37,11 +34,6 @@ fn ask_for_visit(salon: Fixture) -> BrowserTab {
   tab.click("Book Cut")
   tab.type("Stylist 2", "Tia")
   tab
-}
-
-fn lengthen_cuts(salon: Fixture) {
-  longer = treatment("Cut", :teal, [("Cut", :working, 45)])
-  _ = salon.owner.send(Server.treatments.update(salon.cut.id, Edit.of(haircut(), longer)))
 }
 
 test "a receptionist books a visit for one new client, and the note goes on each part" {
@@ -152,7 +144,8 @@ test "opening a part shows them all, and each has its own note" {
     tab.click("Save note")
     tab.click("10:00–12:00 Color with Sam")
     expect tab.value("Note") == "Allergic" and tab.count(css(".stage-times li")) == 3
-    notes = cleos_ids(salon).map(id => salon.rita.send(Server.appointments.one(id)).card.note)
+    notes =
+      cleos_appointment_ids(salon).map(id => salon.rita.send(Server.appointments.one(id)).card.note)
     expect notes == ["Allergic", "Bob", "Allergic"]
   })
 }
@@ -198,7 +191,7 @@ test "a visit is moved from its second part, with its stages and notes, and anot
   play(() => {
     salon = open_salon()
     _ = salon.rita.send(cleos_visit(salon, at(12)))
-    ids = cleos_ids(salon)
+    ids = cleos_appointment_ids(salon)
     for (id, note) in [(ids[0], "6N"), (ids[1], "Bob")] {
       _ = salon.rita.send(Server.appointments.set_note(id, Edit.of("", note)))
     }
@@ -328,7 +321,7 @@ test "a move warns of an appointment that only the visit's last part would overl
   play(() => {
     salon = open_salon()
     id = salon.rita.send(cleos_visit(salon, at(12)))
-    cleo = copy salon.rita.send(Server.clients.suggest("Cleo"))[0].id
+    cleo = client_id_of(salon, "Cleo")
     slot = Slot { date: monday, stylist_id: salon.sam, start: at(12, 30) }
     _ = salon.rita.send(Server.booking.book(Seen.of([salon.cut]), [slot], :returning(cleo), ""))
     tab = salon.rita.open_tab("/move/{id}?stylist={salon.sam}&stylist={salon.tia}")
@@ -397,7 +390,7 @@ test "if another desk cancels a part while the desk is choosing, the rest is lef
   play(() => {
     salon = open_salon()
     _ = salon.rita.send(visit_of("Cleo", three_parts(salon)))
-    ids = cleos_ids(salon)
+    ids = cleos_appointment_ids(salon)
     tab = salon.rita.open_tab("/")
     tab.click("Cleo, Color, 10:00–12:00, part 1 of 3")
     tab.click("Cancel…")

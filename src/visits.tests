@@ -1,21 +1,16 @@
 // Booking, moving and canceling visits, through the server's calls.
 import calls { Edit, Seen }
 import tasks
-import time { TimeOfDay }
 import server/scenarios { wait }
-import ../share/spans { Hours, on_the_hour }
-import ../share/stages { haircut, treatment }
 import ../share/visit { Parts }
 import ./booking { Placement, Slot }
 import ./clients
 import ./days
 import ./fixture {
-  Fixture, add_quick_treatment, as_seen, booking_of, chairs_taken, cleos_visit, day_book, monday,
-  open_salon, set_up, tuesday, visit_of,
+  Fixture, add_quick_treatment, as_seen, at, booking_of, chairs_taken, cleos_appointment_ids,
+  cleos_visit, day_book, lengthen_cuts, monday, open_salon, set_up, three_parts, tuesday, visit_of,
 }
 import ./main { play }
-import ./schedule { at }
-import ./time_off { Request, lunch_for }
 import ./treatments
 import ./appointments
 
@@ -65,8 +60,7 @@ test "a visit with no chair for its pause is refused, and nothing of it is saved
 test "a refusal names the treatment that was edited or deleted" {
   play(() => {
     salon = open_salon()
-    longer = treatment("Cut", :teal, [("Cut", :working, 45)])
-    _ = salon.owner.send(Server.treatments.update(salon.cut.id, Edit.of(haircut(), longer)))
+    lengthen_cuts(salon)
     expect salon.rita.send(cleos_visit(salon, at(12))) fails e
       and e.message == "The Cut has just been edited. Check the times again."
     salon.owner.send(Server.treatments.delete(Seen.of(salon.color)))
@@ -135,25 +129,8 @@ test "a visit is saved once and whole, even if the server crashes or its disk fa
 
 // ## Moving and canceling
 
-// Returns the ids of Cleo's appointments today, earliest first.
-pub fn cleos_ids(salon: Fixture) -> List<Text> {
-  cards = salon.rita.send(Server.days.plan(monday)).columns.flat_map(column => column.cards)
-  cards.filter(card => card.client == "Cleo").sorted_by(card => card.start).map(card => card.id)
-}
-
 fn slots_at(seen: Seen<List<Placement>>, starts: [Int]) -> List<Slot> {
   List.filled_by(starts.size, i => Slot { ..seen.value[i].slot, start: starts[i] })
-}
-
-// A Color with Sam at 10:00, a Cut with Tia during his time off, and a Blow-dry with him at 12:40.
-pub fn three_parts(salon: Fixture) -> List<(treatments.Listed, Text, Int)> {
-  hours = Hours { from: on_the_hour(12), to: TimeOfDay { ..on_the_hour(12), minute: 40 } }
-  salon.rita.send(Server.time_off.add(Request { ..lunch_for(salon.sam), hours }))
-  [
-    (salon.color, salon.sam, at(10)),
-    (salon.cut, salon.tia, at(12)),
-    (add_quick_treatment(salon, "Blow-dry", 20), salon.sam, at(12, 40)),
-  ]
 }
 
 test "a visit moves over its own old times, or if one part is refused, stays as it was" {
@@ -161,7 +138,7 @@ test "a visit moves over its own old times, or if one part is refused, stays as 
     salon = open_salon(chairs: 1)
     _ = salon.rita.send(cleos_visit(salon, at(12, 10)))
     _ = salon.rita.send(booking_of("Dev", salon.cut, salon.tia, at(13)))
-    (seen, booked) = (as_seen(salon, cleos_ids(salon)), day_book(salon))
+    (seen, booked) = (as_seen(salon, cleos_appointment_ids(salon)), day_book(salon))
     expect salon.rita.send(Server.booking.move(seen, slots_at(seen, [
       at(10, 45), at(12, 45),
     ]))) fails e and e.message.starts_with("The Cut with Tia at 12:45 no longer fits.")
@@ -178,7 +155,7 @@ test "one part can't be moved or canceled as if it were the whole visit" {
   play(() => {
     salon = open_salon()
     _ = salon.rita.send(cleos_visit(salon, at(12)))
-    for id in cleos_ids(salon) {
+    for id in cleos_appointment_ids(salon) {
       seen = as_seen(salon, [id])
       for call in [
         Server.booking.move(seen, slots_at(seen, [at(14)])),
@@ -194,7 +171,7 @@ test "without its middle part a visit is two appointments, which move separately
   play(() => {
     salon = open_salon()
     _ = salon.rita.send(visit_of("Cleo", three_parts(salon)))
-    ids = cleos_ids(salon)
+    ids = cleos_appointment_ids(salon)
     salon.rita.send(Server.booking.cancel_part(as_seen(salon, ids), ids[1]))
     expect day_book(salon) == ["Sam 10:00–12:00 Cleo Color", "Sam 12:40–13:00 Cleo Blow-dry"]
     expect chairs_taken(salon) == ["10:00–12:00 1", "12:40–13:00 1"]
@@ -213,10 +190,10 @@ test "without its first or last part a visit has two, and the pause beside it is
     salon = open_salon()
     _ = salon.rita.send(visit_of("Cleo", three_parts(salon)))
     (position, chairs) = each((0, "12:00–13:00 1"), (2, "10:00–12:30 1"))
-    ids = cleos_ids(salon)
+    ids = cleos_appointment_ids(salon)
     salon.rita.send(Server.booking.cancel_part(as_seen(salon, ids), ids[position]))
     expect chairs_taken(salon) == [chairs]
-    salon.rita.send(Server.booking.cancel(as_seen(salon, cleos_ids(salon))))
+    salon.rita.send(Server.booking.cancel(as_seen(salon, cleos_appointment_ids(salon))))
     expect day_book(salon) == []
   })
 }
@@ -225,7 +202,7 @@ test "a desk that hasn't seen that a part was canceled can't move or cancel any 
   play(() => {
     salon = open_salon()
     _ = salon.rita.send(visit_of("Cleo", three_parts(salon)))
-    (ids, position) = (cleos_ids(salon), each(0..3))
+    (ids, position) = (cleos_appointment_ids(salon), each(0..3))
     seen = as_seen(salon, ids)
     salon.owner.send(Server.booking.cancel_part(seen, ids[position]))
     booked = day_book(salon)
@@ -247,7 +224,7 @@ test "parts that have ended stay where they are, and the rest go on as a visit" 
   play(() => {
     salon = open_salon()
     _ = salon.rita.send(visit_of("Cleo", three_parts(salon)))
-    ids = cleos_ids(salon)
+    ids = cleos_appointment_ids(salon)
     seen = as_seen(salon, ids)
     wait(3h)
     slots = slots_at(seen, [at(13), at(15), at(15, 30)])
@@ -268,7 +245,7 @@ test "if one desk moves a visit just as another cancels a part, only one is save
   play(() => {
     salon = open_salon()
     _ = salon.rita.send(cleos_visit(salon, at(12)))
-    ids = cleos_ids(salon)
+    ids = cleos_appointment_ids(salon)
     seen = as_seen(salon, ids)
     simulate(only: [], () => {
       replies = tasks.map_index(2, i => match i {
@@ -291,7 +268,7 @@ test "a stylist is sent the same for their part as for an ordinary appointment" 
   play(() => {
     salon = open_salon()
     _ = salon.rita.send(visit_of("Cleo", three_parts(salon)))
-    ids = cleos_ids(salon)
+    ids = cleos_appointment_ids(salon)
     plan = salon.as_sam.send(Server.days.plan(monday))
     details = [ids[0], ids[2]].map(id => salon.as_sam.send(Server.appointments.one(id)))
     expect salon.as_sam.send(Server.appointments.one(ids[1])) fails e and e.kind is :not_found

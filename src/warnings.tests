@@ -8,23 +8,18 @@ import ./appointments
 import ./booking { Slot }
 import ./clients
 import ./days
-import ./fixture { Fixture, as_seen, booking_of, change_stylist, monday, open_salon, tuesday }
+import ./fixture {
+  Fixture, as_seen, at, book_cleos_color, booking_of, change_stylist, client_id_of, monday,
+  open_salon, tuesday,
+}
 import ./main { play }
-import ./schedule { at }
 
 with scenarios, test_tabs
-
-// Returns the id of her Color with Sam, which is at 10:00.
-fn book_cleo(salon: Fixture) -> Text {
-  salon.rita.send(booking_of("Cleo", salon.color, salon.sam, at(10)))
-}
-
-fn cleos_id(salon: Fixture) -> Text { copy salon.rita.send(Server.clients.suggest("Cleo"))[0].id }
 
 fn book_cleo_with_tia(salon: Fixture, start: Minute, date: Date = monday) {
   slot = Slot { date, stylist_id: salon.tia, start }
   _ = salon.owner.send(
-    Server.booking.book(Seen.of([salon.cut]), [slot], :returning(cleos_id(salon)), "")
+    Server.booking.book(Seen.of([salon.cut]), [slot], :returning(client_id_of(salon, "Cleo")), "")
   )
 }
 
@@ -51,7 +46,7 @@ const color_warning = "Cleo is also booked then: Color with Sam, 10:00–12:00."
 test "the desk is told that a client is waiting elsewhere then, and goes ahead" {
   play(() => {
     salon = open_salon(chairs: 3)
-    _ = book_cleo(salon)
+    _ = book_cleos_color(salon)
     tab = begin_cut(salon, "10:40")
     tab.click(css("[role=option]"))
     expect tab.texts(css("dialog .alert")) == [color_warning]
@@ -64,7 +59,7 @@ test "there's no warning just before or after, or for a new client with the same
   set_time_limit(120s)
   play(() => {
     salon = open_salon(chairs: 3)
-    _ = book_cleo(salon)
+    _ = book_cleos_color(salon)
     (start, is_picked) = each(("9:30", true), ("12:00", true), ("10:40", false))
     tab = begin_cut(salon, start)
     if is_picked { tab.click(css("[role=option]")) } else { tab.focus("Note for the stylist") }
@@ -77,7 +72,7 @@ test "there's no warning just before or after, or for a new client with the same
 test "a desk that books before the warning has come is asked first" {
   play(() => {
     salon = open_salon(chairs: 3)
-    _ = book_cleo(salon)
+    _ = book_cleos_color(salon)
     tab = begin_cut(salon, "10:40")
     tab.set_network(:late_request(1s), only: "/_calls/clients/overlapping")
     tab.click(css("[role=option]"))
@@ -96,9 +91,9 @@ test "a desk that books before the warning has come is asked first" {
 test "only that client's appointments on that day count, and only the desk can ask" {
   play(() => {
     salon = open_salon(chairs: 3)
-    _ = book_cleo(salon)
+    _ = book_cleos_color(salon)
     book_cleo_with_tia(salon, at(12), date: tuesday)
-    id = cleos_id(salon)
+    id = client_id_of(salon, "Cleo")
     _ = salon.rita.send(booking_of("Cleo", salon.cut, salon.tia, at(12)))
     call = Server.clients.overlapping(id, monday, Span { from: at(11, 59), to: at(13) }, none)
     expect salon.rita.send(call).map(other => other.treatment) == ["Color"]
@@ -113,7 +108,7 @@ test "a move warns of the client's other appointments, but not of its own old ti
   set_time_limit(120s)
   play(() => {
     salon = open_salon(chairs: 3)
-    id = book_cleo(salon)
+    id = book_cleos_color(salon)
     book_cleo_with_tia(salon, at(12))
     tab = salon.rita.open_tab("/move/{id}?stylist={salon.sam}")
     pick_time(tab, "9:45")
@@ -131,7 +126,7 @@ test "a move is asked about again if another desk books the client while the que
   set_time_limit(120s)
   play(() => {
     salon = open_salon(chairs: 3)
-    id = book_cleo(salon)
+    id = book_cleos_color(salon)
     tab = salon.rita.open_tab("/move/{id}?stylist={salon.sam}&date={tuesday}")
     pick_time(tab, "9:00")
     for start in [at(10, 30), at(9)] { book_cleo_with_tia(salon, start, date: tuesday) }
@@ -152,7 +147,7 @@ test "from its first minute, canceling or moving an appointment says that its ch
   set_time_limit(120s)
   play(() => {
     salon = open_salon(chairs: 3)
-    id = book_cleo(salon)
+    id = book_cleos_color(salon)
     (minutes, warning) = each((59, ""), (60, "{chair_warning} "), (100, "{chair_warning} "))
     wait(1m * minutes)
     booked = salon.rita.send(Server.days.plan(monday)).columns
@@ -174,7 +169,7 @@ test "from its first minute, canceling or moving an appointment says that its ch
 test "a question that was open as the appointment began is asked again, on the rebooking list too" {
   play(() => {
     salon = open_salon(chairs: 3)
-    _ = book_cleo(salon)
+    _ = book_cleos_color(salon)
     change_stylist(salon, salon.sam, sam => { sam.takes_bookings = false })
     wait(59m)
     tab = salon.rita.open_tab("/rebooking")
@@ -190,7 +185,7 @@ test "a question that was open as the appointment began is asked again, on the r
 test "a move that frees a chair and overlaps another appointment says both" {
   play(() => {
     salon = open_salon(chairs: 3)
-    id = book_cleo(salon)
+    id = book_cleos_color(salon)
     book_cleo_with_tia(salon, at(12))
     wait(65m)
     tab = salon.rita.open_tab("/move/{id}?stylist={salon.sam}")
@@ -218,7 +213,7 @@ test "an appointment that another desk has just moved is left there, until it's 
   set_time_limit(120s)
   play(() => {
     salon = open_salon(chairs: 3)
-    id = book_cleo(salon)
+    id = book_cleos_color(salon)
     tab = salon.rita.open_tab("/")
     tab.click("Cleo, Color, 10:00–12:00")
     (is_move, is_already_asked) = (each(false, true), each(false, true))

@@ -1,6 +1,7 @@
 import random
 import ../share/stages { StageKind, Treatment, coloring, haircut, treatment }
-import ./schedule { Appointment, Link, TimeOff, appointment, at, day_with_color, lunch }
+import ./fixture { at }
+import ./schedule { Appointment, Link, TimeOff, appointment, day_with_color, lunch }
 
 const shift = Span { from: 9 * 60, to: 17 * 60 }
 
