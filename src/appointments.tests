@@ -10,7 +10,7 @@ import ./fixture {
   open_salon, saturday, tuesday,
 }
 import ./main { play }
-import ./offers { first_offer }
+import ./page_steps { first_offer }
 import ./treatments
 
 with scenarios

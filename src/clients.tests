@@ -4,7 +4,7 @@ import server/scenarios { wait }
 import ./booking { Slot }
 import ./fixture { at, book_devs_cut, book_morning, booking_of, client_id_of, open_salon, tuesday }
 import ./main { play }
-import ./offers { begin_booking }
+import ./page_steps { begin_booking, choose_client }
 
 with scenarios, test_tabs
 
@@ -15,7 +15,7 @@ test "a returning client is picked by name, and their visits are listed together
     _ = salon.rita.send(booking_of("Cléo", salon.color, salon.tia, at(10), date: tuesday))
     _ = salon.rita.send(booking_of("Dev", salon.cut, salon.tia, at(14), date: tuesday))
     tab = begin_booking(salon.rita, "cleo")
-    tab.click(css("[role=option]"))
+    choose_client(tab, is_returning: true)
     tab.click("Book it")
     tab.click("Cléo, Cut, 9:00–9:30")
     tab.click("Phone and other visits")
@@ -36,7 +36,7 @@ test "typing over a client who was picked books someone new, without their phone
     salon = open_salon()
     _ = salon.rita.send(booking_of("Cleo", salon.color, salon.tia, at(10)))
     tab = begin_booking(salon.rita, "Cl")
-    tab.click(css("[role=option]"))
+    choose_client(tab, is_returning: true)
     tab.type("Client", "Clara")
     tab.click("Book it")
     tab.click("Clients")

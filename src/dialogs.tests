@@ -7,7 +7,7 @@ import ./fixture {
   tuesday,
 }
 import ./main { play }
-import ./offers { first_offer }
+import ./page_steps { Slip, dismiss, first_offer }
 import ./time_off { Request }
 
 with scenarios, test_tabs
@@ -34,19 +34,6 @@ fn open_screen(salon: Fixture, form: Form) -> BrowserTab {
   }
 
   tab
-}
-
-pub type Slip = escape | click_outside
-
-pub fn dismiss(tab: BrowserTab, slip: Slip) {
-  match slip {
-    :escape => tab.press("escape")
-    :click_outside => {
-      tab.point_at(css("dialog"), -20.0, 20.0)
-      tab.pointer_down()
-      tab.pointer_up()
-    }
-  }
 }
 
 test "a dialog asks before it's dismissed if something was typed in it, and only then" {

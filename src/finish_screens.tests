@@ -9,7 +9,7 @@ import ./fixture {
   finishing_of, monday, offered_starts, open_salon, three_parts, visit_of, wait_until,
 }
 import ./main { play }
-import ./warnings { question }
+import ./page_steps { question }
 
 with scenarios, test_tabs
 

@@ -9,21 +9,10 @@ import ./fixture {
   open_salon, three_parts,
 }
 import ./main { play }
+import ./page_steps { begin_booking, first_offer }
 import ./time_off { Request }
 
 with scenarios, test_tabs
-
-pub const first_offer = ".offers li:first-child button"
-
-// Opens the form for the best time at which Sam can give a cut.
-pub fn begin_booking(desk: TestClient, client: Str) -> BrowserTab {
-  tab = desk.open_tab("/book")
-  tab.click("Book Cut")
-  tab.type("Stylist", "Sam")
-  tab.click(css(first_offer))
-  tab.type("Client", client)
-  tab
-}
 
 test "a receptionist is first offered the time while color develops, and books it" {
   play(() => {

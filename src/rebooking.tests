@@ -11,7 +11,7 @@ import ./fixture {
   open_salon, set_up, tuesday, wednesday,
 }
 import ./main { play }
-import ./offers { first_offer }
+import ./page_steps { first_offer }
 import ./schedule { appointment }
 import ./time_off
 

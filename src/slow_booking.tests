@@ -3,25 +3,18 @@ import calls { Edit }
 import test_tabs { BrowserTab, css }
 import server/scenarios { wait }
 import ../share/stages { coloring, haircut }
-import ./dialogs { Slip, dismiss }
 import ./fixture { Fixture, at, booking_of, day_book, open_salon, tuesday }
 import ./main { play }
-import ./offers { first_offer }
+import ./page_steps { Slip, begin_booking, choose_client, dismiss }
 import ./treatments
 
 with scenarios, test_tabs
 
-// Fills in the form for a Cut with Tia on Tuesday at 9:00.
-fn begin_cleos_cut(salon: Fixture, is_returning: Bool) -> BrowserTab {
+// Puts Cleo on record, and gets as far as Book it for her Cut with Tia on Tuesday at 9:00.
+fn ready_to_book(salon: Fixture, is_returning: Bool) -> BrowserTab {
   _ = salon.rita.send(booking_of("Cleo", salon.cut, salon.sam, at(10)))
-  tab = salon.rita.open_tab("/")
-  tab.click("Book")
-  tab.click("Book Cut")
-  tab.type("Stylist", "Tia")
-  tab.click("Next day")
-  tab.click(css(first_offer))
-  tab.type("Client", "Cleo")
-  if is_returning { tab.click(css("[role=option]")) } else { tab.focus("Note for the stylist") }
+  tab = begin_booking(salon.rita, "Cleo", stylist: "Tia", date: tuesday)
+  choose_client(tab, is_returning)
   tab
 }
 
@@ -31,7 +24,7 @@ test "Escape doesn't close the form while a returning client's booking is on its
   set_time_limit(120s)
   play(() => {
     salon = open_salon()
-    tab = begin_cleos_cut(salon, is_returning: true)
+    tab = ready_to_book(salon, is_returning: true)
     tab.set_network(:late_request(8s), only: "clients/overlapping")
     tab.click("Book it")
     tab.press("escape")
@@ -47,7 +40,7 @@ test "whichever call is slow, the form stays open and busy whatever is pressed, 
     salon = open_salon()
     (is_returning, slow_call) =
       each((true, "clients/overlapping"), (true, "booking/book"), (false, "booking/book"))
-    tab = begin_cleos_cut(salon, is_returning)
+    tab = ready_to_book(salon, is_returning)
     tab.set_network(each(:late_request(8s), :late_reply(8s)), only: slow_call)
     tab.click("Book it")
     address = tab.address()
@@ -68,7 +61,7 @@ test "a returning client is booked even if the check for overlaps takes over 8 s
   set_time_limit(120s)
   play(() => {
     salon = open_salon()
-    tab = begin_cleos_cut(salon, is_returning: true)
+    tab = ready_to_book(salon, is_returning: true)
 
     // A late reply wouldn't do, since the page's next try is quick.
     scenarios.main_host().pause(10s)
@@ -84,7 +77,7 @@ test "once a booking has failed, the form says so, keeps its typing and can be c
   set_time_limit(5m)
   play(() => {
     salon = open_salon()
-    tab = begin_cleos_cut(salon, is_returning: each(true, false))
+    tab = ready_to_book(salon, is_returning: each(true, false))
     mishap = Mishap.all[each(0..Mishap.all.size)]
     match mishap {
       :time_taken => {
@@ -115,7 +108,7 @@ test "if every reply is lost, the desk is told to check, and pressing again does
   set_time_limit(120s)
   play(() => {
     salon = open_salon()
-    tab = begin_cleos_cut(salon, is_returning: false)
+    tab = ready_to_book(salon, is_returning: false)
     tab.set_network(:lost_reply(1000))
     tab.click("Book it")
     wait(35s)

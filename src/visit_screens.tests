@@ -12,18 +12,10 @@ import ./fixture {
   visit_of,
 }
 import ./main { play }
-import ./offers { first_offer }
+import ./page_steps { choose_client, choose_to_cancel, first_offer, pick_start, question }
 import ./stylists
-import ./warnings { question }
 
 with scenarios, test_tabs
-
-// Picks the offer whose first part starts then.
-fn pick_start(tab: BrowserTab, start: Str) {
-  offer = css(".offer > b:first-of-type", text: start)
-  while tab.count(offer) == 0 { tab.click("Show more times") }
-  tab.click(offer)
-}
 
 // Asks for a Color with Sam, and then a Cut with Tia.
 fn ask_for_visit(salon: Fixture) -> BrowserTab {
@@ -305,7 +297,7 @@ test "the overlap warning covers a visit's pause, whichever is booked first" {
 
     pick_start(tab, if is_visit_first { "12:00" } else { "10:00" })
     tab.type("Client", "Cleo")
-    tab.click(css("[role=option]"))
+    choose_client(tab, is_returning: true)
     other = if is_visit_first {
       "Cut with Tia, 12:10–12:40, after a 10 min pause"
     } else {
@@ -331,15 +323,6 @@ test "a move warns of an appointment that only the visit's last part would overl
 }
 
 // ## Canceling
-
-fn choose_to_cancel(tab: BrowserTab, is_whole: Bool) {
-  tab.click(
-    css(
-      ".cancel-choices b",
-      text: if is_whole { "All that haven't ended" } else { "Just this part" },
-    )
-  )
-}
 
 test "canceling asks whether it's for this part or all that haven't ended" {
   set_time_limit(120s)

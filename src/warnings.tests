@@ -13,6 +13,7 @@ import ./fixture {
   open_salon, tuesday,
 }
 import ./main { play }
+import ./page_steps { begin_booking, choose_client, pick_start, question }
 
 with scenarios, test_tabs
 
@@ -21,20 +22,6 @@ fn book_cleo_with_tia(salon: Fixture, start: Minute, date: Date = monday) {
   _ = salon.owner.send(
     Server.booking.book(Seen.of([salon.cut]), [slot], :returning(client_id_of(salon, "Cleo")), "")
   )
-}
-
-fn pick_time(tab: BrowserTab, start: Str) {
-  offer = css(".offer b", text: start)
-  while tab.count(offer) == 0 { tab.click("Show more times") }
-  tab.click(offer)
-}
-
-// Opens the form for a cut with Tia, and types Cleo's name.
-fn begin_cut(salon: Fixture, start: Str) -> BrowserTab {
-  tab = salon.rita.open_tab("/book?treatment={salon.cut.id}&stylist={salon.tia}")
-  pick_time(tab, start)
-  tab.type("Client", "Cleo")
-  tab
 }
 
 fn appointment_counts(salon: Fixture) -> List<Int> {
@@ -47,8 +34,8 @@ test "the desk is told that a client is waiting elsewhere then, and goes ahead" 
   play(() => {
     salon = open_salon(chairs: 3)
     _ = book_cleos_color(salon)
-    tab = begin_cut(salon, "10:40")
-    tab.click(css("[role=option]"))
+    tab = begin_booking(salon.rita, "Cleo", stylist: "Tia", start: "10:40")
+    choose_client(tab, is_returning: true)
     expect tab.texts(css("dialog .alert")) == [color_warning]
     tab.click("Book it")
     expect appointment_counts(salon) == [1, 1]
@@ -61,8 +48,8 @@ test "there's no warning just before or after, or for a new client with the same
     salon = open_salon(chairs: 3)
     _ = book_cleos_color(salon)
     (start, is_picked) = each(("9:30", true), ("12:00", true), ("10:40", false))
-    tab = begin_cut(salon, start)
-    if is_picked { tab.click(css("[role=option]")) } else { tab.focus("Note for the stylist") }
+    tab = begin_booking(salon.rita, "Cleo", stylist: "Tia", start: start)
+    choose_client(tab, is_returning: is_picked)
     expect not tab.screen().contains("also booked")
     tab.click("Book it")
     expect appointment_counts(salon) == [1, 1]
@@ -73,9 +60,9 @@ test "a desk that books before the warning has come is asked first" {
   play(() => {
     salon = open_salon(chairs: 3)
     _ = book_cleos_color(salon)
-    tab = begin_cut(salon, "10:40")
+    tab = begin_booking(salon.rita, "Cleo", stylist: "Tia", start: "10:40")
     tab.set_network(:late_request(1s), only: "/_calls/clients/overlapping")
-    tab.click(css("[role=option]"))
+    choose_client(tab, is_returning: true)
     expect tab.count(css("dialog .alert")) == 0
     tab.click("Book it")
     tab.set_network(:ok)
@@ -101,9 +88,6 @@ test "only that client's appointments on that day count, and only the desk can a
   })
 }
 
-// Returns all that the open question says, with its buttons.
-pub fn question(tab: BrowserTab) -> Text { tab.texts(css("dialog.confirm")).join("") }
-
 test "a move warns of the client's other appointments, but not of its own old time" {
   set_time_limit(120s)
   play(() => {
@@ -111,11 +95,11 @@ test "a move warns of the client's other appointments, but not of its own old ti
     id = book_cleos_color(salon)
     book_cleo_with_tia(salon, at(12))
     tab = salon.rita.open_tab("/move/{id}?stylist={salon.sam}")
-    pick_time(tab, "9:45")
+    pick_start(tab, "9:45")
     expect question(tab) == "Move Cleo to Monday, March 1 at 9:45 with Sam? Cancel Move it"
     tab.click("Cancel")
 
-    pick_time(tab, "10:05")
+    pick_start(tab, "10:05")
     expect tab.is_visible("Cleo is also booked then: Cut with Tia, 12:00–12:30.")
     tab.click("Move it")
     expect salon.rita.send(Server.appointments.one(id)).card.start == at(10, 5)
@@ -128,7 +112,7 @@ test "a move is asked about again if another desk books the client while the que
     salon = open_salon(chairs: 3)
     id = book_cleos_color(salon)
     tab = salon.rita.open_tab("/move/{id}?stylist={salon.sam}&date={tuesday}")
-    pick_time(tab, "9:00")
+    pick_start(tab, "9:00")
     for start in [at(10, 30), at(9)] { book_cleo_with_tia(salon, start, date: tuesday) }
     tab.click("Move it")
     expect tab.is_visible(
@@ -158,7 +142,7 @@ test "from its first minute, canceling or moving an appointment says that its ch
     tab.click("Keep it")
 
     tab.visit("/move/{id}?stylist={salon.sam}&date={tuesday}")
-    pick_time(tab, "9:00")
+    pick_start(tab, "9:00")
     expect question(tab)
       == "Move Cleo to Tuesday, March 2 at 9:00 with Sam? {warning}Cancel Move it"
     tab.click("Cancel")
@@ -189,7 +173,7 @@ test "a move that frees a chair and overlaps another appointment says both" {
     book_cleo_with_tia(salon, at(12))
     wait(65m)
     tab = salon.rita.open_tab("/move/{id}?stylist={salon.sam}")
-    pick_time(tab, "10:10")
+    pick_start(tab, "10:10")
     expect tab.is_visible("{chair_warning} Cleo is also booked then: Cut with Tia, 12:00–12:30.")
   })
 }
