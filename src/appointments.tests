@@ -7,7 +7,7 @@ import ../share/stylist { Stylist, usual_week }
 import ./booking { Slot }
 import ./fixture {
   as_seen, at, book_cleos_color, book_devs_cut, book_morning, booking_of, change_stylist, monday,
-  open_salon, saturday, tuesday,
+  open_salon, saturday, tuesday, wait_until,
 }
 import ./main { play }
 import ./page_steps { first_offer }
@@ -128,9 +128,9 @@ test "an appointment can be moved or canceled until it ends" {
   play(() => {
     salon = open_salon()
     id = salon.rita.send(booking_of("Dev", salon.cut, salon.sam, at(9, 30)))
-    wait(59m)
+    wait_until(at(9, 59))
     expect salon.rita.send(Server.appointments.one(id)).may_move_or_cancel
-    wait(1m)
+    wait_until(at(10))
     expect not salon.rita.send(Server.appointments.one(id)).may_move_or_cancel
 
     (seen, later) =
@@ -151,7 +151,7 @@ test "a move into the past or outside the stylist's hours is refused, and change
       takes_bookings: false,
     })))
 
-    wait(5m)
+    wait_until(at(9, 5))
     slot = seen.value[0].slot
     mistakes = [
       (Slot { ..slot, start: at(9, 4) }, "That time has already passed."),
@@ -185,7 +185,7 @@ test "a note goes with a move, and can be edited after the appointment and the h
       takes_bookings: false,
     })))
 
-    wait(30m)
+    wait_until(at(9, 30))
     _ = salon.as_sam.send(Server.appointments.set_note(id, Edit.of("Short", "Too short")))
     card = salon.rita.send(Server.appointments.one(id)).card
     expect card.client == "Dev" and card.start == at(9) and card.note == "Too short"

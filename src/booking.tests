@@ -4,6 +4,7 @@ import server/scenarios { anonymous, wait }
 import ./days
 import ./fixture {
   at, book_cleos_color, booking_of, client_id_of, monday, open_salon, saturday, set_up, tuesday,
+  wait_until,
 }
 import ./main { play }
 
@@ -72,7 +73,7 @@ test "nothing is booked in the past, by the salon's own clock" {
   play(() => {
     salon = open_salon()
     set_up(salon.owner, 2, zone: "Europe/Berlin")
-    wait(24h)  // It's now Tuesday at 10:00 there.
+    wait_until(at(9), date: tuesday)  // That's 10:00 there.
     for (date, start) in [(monday, at(16)), (tuesday, at(9, 59))] {
       expect salon.rita.send(booking_of("Dev", salon.cut, salon.sam, start, date: date)) fails e
         and e.message == "That time has already passed."
@@ -90,9 +91,9 @@ test "a chair can't be taken away until the clients who need it have gone" {
     set_up(salon.owner, 2)
     expect set_up(salon.owner, 1) fails e
       and e.message.starts_with("2 chairs are needed on Tuesday, March 2, 2027 at 10:30.")
-    wait(25h + 59m)
+    wait_until(at(10, 59), date: tuesday)
     expect set_up(salon.owner, 1) fails e and e.message.contains("at 10:59.")
-    wait(1m)
+    wait_until(at(11), date: tuesday)
     set_up(salon.owner, 1)
     _ = salon.rita.send(booking_of("Eve", salon.cut, salon.tia, at(12), date: tuesday))
   })

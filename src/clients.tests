@@ -2,7 +2,9 @@ import calls { Seen }
 import test_tabs { css }
 import server/scenarios { wait }
 import ./booking { Slot }
-import ./fixture { at, book_devs_cut, book_morning, booking_of, client_id_of, open_salon, tuesday }
+import ./fixture {
+  at, book_devs_cut, book_morning, booking_of, client_id_of, open_salon, tuesday, wait_until,
+}
 import ./main { play }
 import ./page_steps { begin_booking, choose_client }
 
@@ -24,7 +26,7 @@ test "a returning client is picked by name, and their visits are listed together
     color = "Color with Tia Tuesday, March 2, 2027 · 10:00–12:00"
     expect tab.texts(css("[aria-label='Coming up'] li")) == [cut, color]
     tab.hide()
-    wait(31m)
+    wait_until(at(9, 31))
     tab.show()
     expect tab.texts(css("[aria-label='Coming up'] li")) == [color]
     expect tab.texts(css("[aria-label='Earlier visits'] li")) == [cut]

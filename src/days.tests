@@ -1,7 +1,9 @@
 import calls { Edit, Seen }
 import server/scenarios { kill, start, wait }
 import ../share/stages { coloring, haircut }
-import ./fixture { at, book_cleos_color, booking_of, monday, open_salon, set_up, tuesday }
+import ./fixture {
+  at, book_cleos_color, booking_of, monday, open_salon, set_up, tuesday, wait_until,
+}
 import ./main { play }
 import ./people { invited }
 import ./treatments
@@ -23,7 +25,7 @@ test "today is the date in the salon's time zone" {
     salon = open_salon()
     set_up(salon.owner, 2, zone: "Pacific/Auckland")
     expect salon.rita.send(Server.days.plan(none)).date == monday
-    wait(2h)
+    wait_until(at(11))  // That's midnight there.
     expect salon.rita.send(Server.days.plan(none)).date == tuesday
   })
 }

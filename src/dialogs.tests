@@ -4,7 +4,7 @@ import server/scenarios { TestClient, wait }
 import ./booking { Slot }
 import ./fixture {
   Fixture, as_seen, at, book_devs_cut, booking_of, cleos_visit, day_book, lunch_for, open_salon,
-  tuesday,
+  tuesday, wait_until,
 }
 import ./main { play }
 import ./page_steps { Slip, dismiss, first_offer }
@@ -99,7 +99,7 @@ test "canceling the rest of a visit leaves an ended part open if its note is bei
   play(() => {
     salon = open_salon()
     _ = salon.rita.send(cleos_visit(salon, at(12)))
-    wait(3h + 5m)
+    wait_until(at(12, 5))
     (tab, note) = (salon.rita.open_tab("/"), each("6N", ""))
     tab.click("Cleo, Color, 10:00–12:00, part 1 of 2")
     tab.type("Note", note)
@@ -248,7 +248,7 @@ test "a slow cancellation closes nothing that was opened since, even the same ap
   play(() => {
     salon = open_salon()
     _ = salon.rita.send(cleos_visit(salon, at(12)))
-    wait(3h + 5m)
+    wait_until(at(12, 5))
     (tab, color) = (salon.rita.open_tab("/"), "Cleo, Color, 10:00–12:00, part 1 of 2")
     tab.click(color)
     tab.click("Cancel…")

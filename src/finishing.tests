@@ -50,7 +50,7 @@ test "an appointment can't be finished once it has ended, or at the same time on
     expect salon.rita.send(finishing_of(salon, today)) fails e
       and e.message == "That appointment has already ended."
     expect salon.rita.send(finishing_of(salon, tomorrow)) fails e and e.message == too_early
-    wait(23h + 40m)
+    wait_until(at(10, 10), date: tuesday)
     expect salon.rita.send(finishing_of(salon, today)) fails e
       and e.message == "That appointment has already ended."
     expect day_book(salon) == ["Sam 10:00–10:30 Dev Cut"]

@@ -6,6 +6,7 @@ import ./appointments
 import ./booking { Slot }
 import ./fixture {
   Fixture, as_seen, at, cleos_appointment_ids, cleos_visit, open_salon, tuesday, visit_of,
+  wait_until,
 }
 import ./main { play }
 
@@ -16,7 +17,7 @@ test "the Cut keeps its stylist when another desk finishes or cancels the Color"
   play(() => {
     salon = open_salon()
     _ = salon.rita.send(cleos_visit(salon, at(12)))
-    wait(2h + 40m)
+    wait_until(at(11, 40))
     (tab, seen) = (salon.rita.open_tab("/"), as_seen(salon, cleos_appointment_ids(salon)))
     tab.click("Cleo, Cut, 12:00–12:30, part 2 of 2")
     tab.click("Move visit")
@@ -68,7 +69,7 @@ test "each part keeps its own choice, whichever part was opened and whatever hap
     ]
     _ = salon.rita.send(visit_of("Cleo", parts))
     (ids, change) = (cleos_appointment_ids(salon), Change.all[each(0..Change.all.size)])
-    wait(if change is :move_after_first { 3h } else { 2h + 40m })
+    wait_until(if change is :move_after_first { at(12) } else { at(11, 40) })
 
     opened = each(1, 2)
     if (change, opened) is (:cancel_middle, 1) | (:cancel_last, 2) { return }

@@ -6,7 +6,7 @@ import ../share/wording { clock_text }
 import ./days
 import ./fixture {
   Fixture, add_quick_treatment, add_treatment, at, booking_of, cleos_visit, lunch_for, monday,
-  open_salon, three_parts,
+  open_salon, three_parts, wait_until,
 }
 import ./main { play }
 import ./page_steps { begin_booking, first_offer }
@@ -62,7 +62,7 @@ test "no time is offered that has passed, or at which a waiting client has the o
   play(() => {
     salon = open_salon(chairs: 1)
     _ = salon.rita.send(booking_of("Cleo", salon.color, salon.tia, at(10)))
-    wait(21m)
+    wait_until(at(9, 21))
     tab = salon.rita.open_tab("/book?treatment={salon.cut.id}&stylist={salon.sam}")
     expect tab.texts(css(".offer b"))[..3] == ["9:25", "9:30", "12:00"]
   })

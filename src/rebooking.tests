@@ -8,7 +8,7 @@ import ../share/stylist { Stylist }
 import ./appointments
 import ./fixture {
   Fixture, add_treatment, as_seen, at, booking_of, change_stylist, end_tuesdays, lunch_for, monday,
-  open_salon, set_up, tuesday, wednesday,
+  open_salon, set_up, tuesday, wait_until, wednesday,
 }
 import ./main { play }
 import ./page_steps { first_offer }
@@ -153,13 +153,13 @@ test "when a stylist leaves, each of their appointments is listed until it ends"
     _ = salon.rita.send(booking_of("Dev", salon.cut, salon.tia, at(9)))
     _ = salon.rita.send(booking_of("Eve", salon.cut, salon.tia, at(11)))
     _ = salon.rita.send(booking_of("Flo", salon.cut, salon.sam, at(11)))
-    wait(30m)
+    wait_until(at(9, 30))
     change_stylist(salon, salon.tia, tia => { tia.takes_bookings = false })
     expect listed_clients(salon) == ["Eve"]
     expect [salon.sam, salon.tia].map(id => salon.owner.send(Server.rebooking.total(id))) == [0, 1]
-    wait(119m)
+    wait_until(at(11, 29))
     expect listed_clients(salon) == ["Eve"]
-    wait(1m)
+    wait_until(at(11, 30))
     expect listed_clients(salon) == []
 
     // The clock there says 10:30.

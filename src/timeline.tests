@@ -9,6 +9,7 @@ import ../share/stages { StageKind, Treatment, treatment }
 import ../share/stylist { Stylist }
 import ./fixture {
   Fixture, add_treatment, at, book_devs_cut, book_morning, booking_of, lunch_for, open_salon,
+  wait_until,
 }
 import ./main { play }
 import ./stylists
@@ -144,14 +145,14 @@ test "a stylist is told who needs them now, who is next and who is waiting" {
   play(() => {
     salon = open_salon(chairs: 3)
     book_morning(salon)
-    wait(95m)
+    wait_until(at(10, 35))
     tab = salon.as_sam.open_tab("/")
     expect tab.is_visible("2 appointments today")
     expect tab.texts(css(".right-now > div"))
       == ["Now Dev Cut, until 11:00", "Next Cleo Finish, at 11:15", "Waiting Cleo Ready in 40 min"]
     tab.close()
 
-    wait(40m)
+    wait_until(at(11, 15))
     expect salon.as_sam.open_tab("/").texts(css(".right-now > div"))
       == ["Now Cleo Finish, until 12:00", "Next Nobody", "Waiting Nobody"]
   })
@@ -251,7 +252,7 @@ test "the line for the present time doesn't cross a treatment's name" {
   play(() => {
     salon = open_salon(chairs: 3)
     book_trims(salon)
-    wait(100m)
+    wait_until(at(10, 40))
     tab = salon.as_sam.open_tab("/")
     tab.resize(each(390, 1280), 800)
     (marks, caption) = (now_marks(tab), tab.bounding_box(css(".caption span", text: "10:30 Cut")))
@@ -294,7 +295,7 @@ test "the only client who is waiting is named once" {
   play(() => {
     salon = open_salon(chairs: 3)
     book_trims(salon)
-    wait(100m)
+    wait_until(at(10, 40))
     expect salon.as_sam.open_tab("/").texts(css(".right-now > div")).last()
       == "Waiting Cleo Ready in 35 min"
   })
@@ -313,7 +314,7 @@ test "however many are waiting, a name is only repeated to say who of several is
       waiting.push((5 * i + 5 + minutes - 20, name))
     }
 
-    wait(20m)
+    wait_until(at(9, 20))
     card = salon.as_sam.open_tab("/").texts(css(".right-now > div")).last() else ""
     expect card.contains("Nobody") == waiting.is_empty()
     for place, (minutes_left, name) in waiting.sorted() {
@@ -334,7 +335,7 @@ test "a client with two waiting stages in a row isn't ready until the second has
     ])
 
     _ = salon.rita.send(booking_of("Cleo", add_treatment(salon.owner, perm), salon.sam, at(9)))
-    wait(40m)
+    wait_until(at(9, 40))
     expect salon.as_sam.open_tab("/").texts(css(".right-now > div"))
       == ["Now Free", "Next Cleo Rinse, at 10:15", "Waiting Cleo Ready in 35 min"]
   })

@@ -9,7 +9,7 @@ import ./clients
 import ./fixture {
   Fixture, add_quick_treatment, as_seen, at, booking_of, change_stylist, cleos_appointment_ids,
   cleos_visit, client_id_of, day_book, lengthen_cuts, monday, open_salon, three_parts, tuesday,
-  visit_of,
+  visit_of, wait_until,
 }
 import ./main { play }
 import ./page_steps { choose_client, choose_to_cancel, first_offer, pick_start, question }
@@ -228,7 +228,7 @@ test "in a pause, both questions say that the chair will be free, and only what'
     trim = add_quick_treatment(salon, "Trim", 5)
     _ = salon.rita.send(booking_of("Dev", salon.cut, salon.tia, at(11, 40)))
     _ = salon.rita.send(cleos_visit(salon, at(12, 10)))
-    wait(3h + 5m)
+    wait_until(at(12, 5))
     tab = salon.rita.open_tab("/")
     tab.click("Cleo, Cut, 12:10–12:40, part 2 of 2")
     tab.click("Cancel…")
@@ -350,7 +350,7 @@ test "canceling a later part frees no chair at once until the pause before it be
     salon = open_salon()
     _ = salon.rita.send(visit_of("Cleo", three_parts(salon)))
     change_stylist(salon, salon.sam, sam => { sam.takes_bookings = false })
-    wait(3h + 29m)
+    wait_until(at(12, 29))
     tab = salon.rita.open_tab("/rebooking")
     tab.click("Cancel")
     choose_to_cancel(tab, true)
@@ -360,7 +360,7 @@ test "canceling a later part frees no chair at once until the pause before it be
     tab.click("Cancel")
     choose_to_cancel(tab, false)
     expect question(tab) == "Cancel Cleo's Blow-dry? Keep it Cancel it"
-    wait(1m)
+    wait_until(at(12, 30))
     tab.click("Cancel it")
     expect tab.is_visible(chair_warning)
     tab.click("Cancel it")

@@ -9,6 +9,7 @@ import ./days
 import ./fixture {
   Fixture, add_quick_treatment, as_seen, at, booking_of, chairs_taken, cleos_appointment_ids,
   cleos_visit, day_book, lengthen_cuts, monday, open_salon, set_up, three_parts, tuesday, visit_of,
+  wait_until,
 }
 import ./main { play }
 import ./treatments
@@ -226,7 +227,7 @@ test "parts that have ended stay where they are, and the rest go on as a visit" 
     _ = salon.rita.send(visit_of("Cleo", three_parts(salon)))
     ids = cleos_appointment_ids(salon)
     seen = as_seen(salon, ids)
-    wait(3h)
+    wait_until(at(12))
     slots = slots_at(seen, [at(13), at(15), at(15, 30)])
     expect salon.rita.send(Server.booking.move(seen, slots)) fails e
       and e.message == "Part of that visit has just ended. Choose a time again."
@@ -235,7 +236,7 @@ test "parts that have ended stay where they are, and the rest go on as a visit" 
 
     salon.rita.send(Server.booking.move(seen, slots[1..]))
     expect chairs_taken(salon) == ["10:00–12:00 1", "15:00–15:50 1"]
-    wait(3h + 30m)
+    wait_until(at(15, 30))
     salon.rita.send(Server.booking.cancel(as_seen(salon, ids[1..])))
     expect day_book(salon) == ["Sam 10:00–12:00 Cleo Color", "Tia 15:00–15:30 Cleo Cut"]
   })

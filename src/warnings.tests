@@ -10,7 +10,7 @@ import ./clients
 import ./days
 import ./fixture {
   Fixture, as_seen, at, book_cleos_color, booking_of, change_stylist, client_id_of, monday,
-  open_salon, tuesday,
+  open_salon, tuesday, wait_until,
 }
 import ./main { play }
 import ./page_steps { begin_booking, choose_client, pick_start, question }
@@ -132,8 +132,9 @@ test "from its first minute, canceling or moving an appointment says that its ch
   play(() => {
     salon = open_salon(chairs: 3)
     id = book_cleos_color(salon)
-    (minutes, warning) = each((59, ""), (60, "{chair_warning} "), (100, "{chair_warning} "))
-    wait(1m * minutes)
+    (minute, warning) =
+      each((at(9, 59), ""), (at(10), "{chair_warning} "), (at(10, 40), "{chair_warning} "))
+    wait_until(minute)
     booked = salon.rita.send(Server.days.plan(monday)).columns
     tab = salon.rita.open_tab("/")
     tab.click("Cleo, Color, 10:00–12:00")
@@ -155,10 +156,10 @@ test "a question that was open as the appointment began is asked again, on the r
     salon = open_salon(chairs: 3)
     _ = book_cleos_color(salon)
     change_stylist(salon, salon.sam, sam => { sam.takes_bookings = false })
-    wait(59m)
+    wait_until(at(9, 59))
     tab = salon.rita.open_tab("/rebooking")
     tab.click("Cancel")
-    wait(1m)
+    wait_until(at(10))
     tab.click("Cancel it")
     expect tab.is_visible(chair_warning) and appointment_counts(salon) == [1, 0]
     tab.click("Cancel it")
@@ -171,7 +172,7 @@ test "a move that frees a chair and overlaps another appointment says both" {
     salon = open_salon(chairs: 3)
     id = book_cleos_color(salon)
     book_cleo_with_tia(salon, at(12))
-    wait(65m)
+    wait_until(at(10, 5))
     tab = salon.rita.open_tab("/move/{id}?stylist={salon.sam}")
     pick_start(tab, "10:10")
     expect tab.is_visible("{chair_warning} Cleo is also booked then: Cut with Tia, 12:00–12:30.")
@@ -186,9 +187,9 @@ test "an appointment at midnight hasn't begun on the day before" {
     })
 
     id = salon.rita.send(booking_of("Dev", salon.cut, salon.sam, at(0), date: tuesday))
-    wait(14h + 59m)
+    wait_until(at(23, 59))
     expect not salon.rita.send(Server.appointments.one(id)).parts[0].has_begun
-    wait(1m)
+    wait_until(at(0), date: tuesday)
     expect salon.rita.send(Server.appointments.one(id)).parts[0].has_begun
   })
 }
