@@ -2,19 +2,10 @@
 // Has four desks fill a large salon's day at once, through the built server, by booking what it
 // offers. Then it checks the day minute by minute, and that no call was slow.
 const assert = require("node:assert");
-const { addTreatment, call, post, slowestCallMs, withServer } = require("./support/desk.js");
+const { call, post, setUp, slowestCallMs, withServer } = require("./support/desk.js");
 
 const [stylistCount, chairs, date] = [20, 30, "2099-03-02"];
 const slowestAllowedMs = 5000;
-
-async function setUp() {
-  const was = await call("salon/settings");
-  await call("salon/update", { change: { was, now: { ...was, chairs } } });
-  for (const lengths of [[7, 23, 5, 31, 4, 19, 6, 21, 8, 25, 9, 3], [30, 45, 45], [17]]) await addTreatment(lengths);
-
-  const week = Array(7).fill({ from: "08:00", to: "20:00" });
-  for (let i = 0; i < stylistCount; i++) await call("stylists/add", { stylist: { name: `Stylist ${i}`, week } });
-}
 
 // Books until nothing fits, and returns how many of its bookings were accepted.
 async function runDesk() {
@@ -53,7 +44,8 @@ function checkByTheMinute(columns) {
 }
 
 withServer(async () => {
-  await setUp();
+  const treatments = [[7, 23, 5, 31, 4, 19, 6, 21, 8, 25, 9, 3], [30, 45, 45], [17]];
+  await setUp({ chairs, treatments, stylistCount, hours: { from: "08:00", to: "20:00" } });
   const accepted = (await Promise.all([1, 2, 3, 4].map(runDesk))).reduce((sum, count) => sum + count);
   const { columns } = await call("days/plan", { date });
   assert.equal(columns.flatMap(column => column.cards).length, accepted);

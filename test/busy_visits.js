@@ -2,21 +2,10 @@
 // Has four desks fill a day for 20 stylists with visits of three parts for "Anyone", through the built
 // server. The salon never shuts, which gives the most starts. Offers have to come within a second.
 const assert = require("node:assert");
-const { setTimeout: sleep } = require("node:timers/promises");
-const { addTreatment, call, post, withServer } = require("./support/desk.js");
+const { call, post, setUp, withServer } = require("./support/desk.js");
 
 const [stylistCount, chairs, date] = [20, 12, "2099-03-02"];
 let slowestMs = 0;
-
-async function setUp() {
-  const was = await call("salon/settings");
-  await call("salon/update", { change: { was, now: { ...was, chairs } } });
-  for (const lengths of [[7, 23, 5, 31, 4, 19, 6, 21, 8, 25, 9, 3], [30, 45, 45], [17], [1]]) await addTreatment(lengths);
-
-  const week = Array(7).fill({ from: "00:00", to: "23:59" });
-  for (let i = 0; i < stylistCount; i++) await call("stylists/add", { stylist: { name: `Stylist ${i}`, week } });
-  return call("treatments/list");
-}
 
 async function timedOffers(route, body) {
   const began = performance.now();
@@ -55,10 +44,9 @@ function checkVisits(columns, count) {
 }
 
 withServer(async () => {
-  // This waits for play.sh to finish. Beside a third busy server, that sometimes couldn't remove
-  // Chromium's folder, since Chromium hadn't yet exited.
-  await sleep(15_000);
-  const menu = await setUp();
+  const treatments = [[7, 23, 5, 31, 4, 19, 6, 21, 8, 25, 9, 3], [30, 45, 45], [17], [1]];
+  await setUp({ chairs, treatments, stylistCount, hours: { from: "00:00", to: "23:59" } });
+  const menu = await call("treatments/list");
   const [long, color, cut, shortest] = [12, 3, 17, 1].map(size => {
     return menu.find(({ treatment: { stages } }) => (stages.length > 1 ? stages.length : stages[0].minutes) === size);
   });

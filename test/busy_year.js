@@ -2,7 +2,7 @@
 // Books a salon for a whole year through the built server, and then has every stylist leave. The Day
 // screen's calls and the rebooking list have to stay quick and right. STYLISTS sets a larger size.
 const assert = require("node:assert");
-const { addTreatment, call, withServer } = require("./support/desk.js");
+const { call, setUp, withServer } = require("./support/desk.js");
 
 const stylistCount = Number(process.env.STYLISTS ?? 4);
 const starts = [8, 9, 10, 11, 12, 13, 14, 15].map(hour => hour * 60);
@@ -18,15 +18,6 @@ async function timed(route, body) {
   return reply;
 }
 
-async function setUp() {
-  const was = await call("salon/settings");
-  await call("salon/update", { change: { was, now: { ...was, chairs: stylistCount } } });
-  await addTreatment(Array(12).fill(5));
-  const week = Array(7).fill({ from: "08:00", to: "16:00" });
-  for (let i = 0; i < stylistCount; i++) await call("stylists/add", { stylist: { name: `Stylist ${i}`, week } });
-  return call("stylists/list");
-}
-
 async function bookYear(team) {
   const [seen] = await call("treatments/list");
   const left = [...dates];
@@ -40,7 +31,8 @@ async function bookYear(team) {
 }
 
 withServer(async () => {
-  const team = await setUp();
+  await setUp({ chairs: stylistCount, treatments: [Array(12).fill(5)], stylistCount, hours: { from: "08:00", to: "16:00" } });
+  const team = await call("stylists/list");
   await bookYear(team);
   assert.equal(await timed("rebooking/total", { stylist_id: null }), 0);
 

@@ -1,4 +1,4 @@
-// What the scripts share: they start the built server, and call it as its owner.
+// What the scripts share: they start the built server, set up a salon, and call it as its owner.
 const assert = require("node:assert");
 const { spawn } = require("node:child_process");
 const { setTimeout: sleep } = require("node:timers/promises");
@@ -37,6 +37,16 @@ async function addTreatment(lengths) {
   await call("treatments/add", { treatment: { name: `In ${lengths.length} stages`, color: "rose", stages } });
 }
 
+// Each treatment is a list of its stages' lengths. All the stylists work these hours every day.
+async function setUp({ chairs, treatments, stylistCount, hours }) {
+  const was = await call("salon/settings");
+  await call("salon/update", { change: { was, now: { ...was, chairs } } });
+  for (const lengths of treatments) await addTreatment(lengths);
+
+  const week = Array(7).fill(hours);
+  for (let i = 0; i < stylistCount; i++) await call("stylists/add", { stylist: { name: `Stylist ${i}`, week } });
+}
+
 async function withServer(work) {
   const env = { ...process.env, ADMIN_EMAIL: login.email, ADMIN_PASSWORD: login.password };
   const server = spawn(PROGRAM, { env, stdio: "ignore", timeout: 300_000 });
@@ -48,4 +58,4 @@ async function withServer(work) {
   }
 }
 
-module.exports = { addTreatment, call, post, slowestCallMs: () => slowestMs, withServer };
+module.exports = { call, post, setUp, slowestCallMs: () => slowestMs, withServer };
