@@ -141,6 +141,21 @@ test "an appointment can be moved or canceled until it ends" {
   })
 }
 
+test "the Move screen offers nothing to a stylist, or once the appointment has ended"
+    with test_tabs {
+  play(() => {
+    salon = open_salon()
+    id = book_devs_cut(salon)
+    for (person, minute) in [(salon.as_sam, at(9, 30)), (salon.rita, at(10, 30))] {
+      wait_until(minute)
+      tab = person.open_tab("/move/{id}")
+      expect tab.is_visible("Only the front desk can move an appointment, and only until it ends.")
+      expect tab.count(css(".offer")) == 0
+      tab.close()
+    }
+  })
+}
+
 test "a move into the past or outside the stylist's hours is refused, and changes nothing" {
   play(() => {
     salon = open_salon()

@@ -63,6 +63,18 @@ test "the desk corrects a phone number, and finds the client by its digits" {
   })
 }
 
+test "six clients are suggested, beginning with those whose names start with what was typed" {
+  play(() => {
+    salon = open_salon()
+    for i, name in ["Joanna", "Anna", "Hannah", "Ann", "Deanna", "Annie", "Leann"] {
+      _ = salon.rita.send(booking_of(name, salon.cut, salon.sam, at(10 + i)))
+    }
+
+    expect salon.rita.send(Server.clients.suggest("ann")).map(client => client.name)
+      == ["Ann", "Anna", "Annie", "Deanna", "Hannah", "Joanna"]
+  })
+}
+
 test "a client is found by their number when it's punctuated differently" {
   play(() => {
     salon = open_salon()

@@ -9,6 +9,7 @@ import ./fixture {
   wait_until,
 }
 import ./main { play }
+import ./page_steps { first_offer }
 
 with scenarios, test_tabs
 
@@ -37,6 +38,32 @@ test "the Cut keeps its stylist when another desk finishes or cancels the Color"
       expect offers.any(offer => offer.contains("with Sam")) == is_anyone
       tab.reload()
     }
+  })
+}
+
+test "an address gives each part its stylist in order, and with none they have anyone" {
+  set_time_limit(120s)
+  play(() => {
+    salon = open_salon()
+    id = salon.rita.send(cleos_visit(salon, at(12)))
+    fields = ["Stylist 1, for Color", "Stylist 2, for Cut"]
+    tab = salon.rita.open_tab(
+      "/move/{id}?stylist={salon.tia}&stylist={salon.sam}&date=2027-03-02&part=afternoon"
+    )
+
+    for _ in 0..2 {
+      expect fields.map(field => tab.value(field)) == [salon.tia, salon.sam]
+      expect tab.value("Starting") == "afternoon"
+      expect tab.texts(css(first_offer))
+        == ["12:00 Color with Tia 14:00 Cut with Sam Ends at 14:30 Adds 45 min idle"]
+      tab.reload()
+    }
+
+    tab.visit("/move/{id}")
+    expect fields.map(field => tab.value(field)) == ["", ""]
+    tab.type(fields[1], "Tia")
+    part_ids = cleos_appointment_ids(salon).map(part_id => "part_id={part_id}").join("&")
+    expect tab.address() == "/move/{id}?{part_ids}&stylist=any&stylist={salon.tia}"
   })
 }
 

@@ -5,8 +5,9 @@ import ../share/stages { coloring, haircut, treatment }
 import ../share/wording { clock_text }
 import ./days
 import ./fixture {
-  Fixture, add_quick_treatment, add_treatment, at, booking_of, cleos_visit, lunch_for, monday,
-  open_salon, three_parts, wait_until,
+  Fixture, add_quick_treatment, add_treatment, as_seen, at, book_cleos_color, booking_of,
+  cleos_appointment_ids, cleos_visit, day_book, lengthen_cuts, lunch_for, monday, open_salon,
+  three_parts, tuesday, wait_until,
 }
 import ./main { play }
 import ./page_steps { begin_booking, first_offer }
@@ -40,6 +41,23 @@ test "a receptionist is first offered the time while color develops, and books i
     expect tab.is_visible("Dev is booked for 10:30.")
     expect tab.texts(css("[aria-label=Tia] .appointment b")) == ["Cleo", "Dev"]
     expect tab.texts(css(".marked i")) == ["Keep the fringe"]
+  })
+}
+
+test "in the preview, a booked appointment can be opened, but not the one that's only offered" {
+  set_time_limit(120s)
+  play(() => {
+    salon = open_salon()
+    _ = book_cleos_color(salon)
+    tab = salon.rita.open_tab("/book?treatment={salon.cut.id}&stylist={salon.sam}")
+    expect tab.texts(css(".offer b"))[..6] == ["10:30", "10:45", "10:35", "10:40", "9:30", "12:00"]
+    expect tab.texts(css(".offer .badge"))[..6].join(", ")
+      == "Fills 30 min idle, ".repeat(4) + "No added idle, No added idle"
+
+    tab.click("New appointment, Cut, 10:30–11:00")
+    expect tab.count(css("dialog")) == 0
+    tab.click("Cleo, Color, 10:00–12:00")
+    expect tab.texts(css("dialog h2")) == ["Cleo"]
   })
 }
 
@@ -123,6 +141,24 @@ test "a treatment that's edited while the form is open isn't booked unseen" {
     tab.click("Book it")
     expect tab.has_text(css("body"), "has changed since")
     expect salon.rita.send(Server.days.plan(monday)).columns[0].cards.is_empty()
+  })
+}
+
+test "the form follows an edit to a single treatment, which the second press books" {
+  set_time_limit(120s)
+  play(() => {
+    salon = open_salon()
+    tab = begin_booking(salon.rita, "Dev", date: tuesday)
+    expect tab.texts(css("dialog hgroup p")) == ["Tuesday, March 2, 9:00–9:30"]
+    lengthen_cuts(salon)
+    wait(15s)
+    expect tab.texts(css("dialog hgroup p")) == ["Tuesday, March 2, 9:00–9:45"]
+
+    tab.click("Book it")
+    expect tab.has_text(css("body"), "has changed since") and day_book(salon, date: tuesday) == []
+    wait(1s)
+    tab.click("Book it")
+    expect day_book(salon, date: tuesday) == ["Sam 9:00–9:45 Dev Cut"]
   })
 }
 
@@ -256,5 +292,26 @@ test "a visit that's being moved isn't in its own way, and isn't offered its pre
 
     saturday = Wish { ..wish, date: Date { ..monday, day: 6 } }
     expect salon.rita.send(Server.offers.for_move(id, saturday)).next_date == monday.plus_days(7)
+  })
+}
+
+test "a move's stylists go with the parts that are named, or else with the visit's own in order" {
+  play(() => {
+    salon = open_salon()
+    _ = salon.rita.send(cleos_visit(salon, at(12)))
+    ids = cleos_appointment_ids(salon)
+    wish = Wish { stylist_ids: [salon.tia, salon.sam], date: tuesday }
+    (part_ids, best, once_color_has_ended): (List<Text>, Text, Text) = each(
+      ([], "9:00 Tia, 11:00 Sam", "9:00 Sam"),
+      ([ids[1], ids[0]], "9:00 Sam, 11:00 Tia", "9:00 Tia"),
+      ([ids[1], ids[1]], "9:00 Tia, 11:00 Tia", "9:00 Tia"),
+      (["canceled", ids[1]], "9:00 Sam, 11:00 Sam", "9:00 Sam"),
+    )
+
+    call = Server.offers.for_move(ids[0], wish, part_ids: part_ids)
+    expect lines(salon.rita.send(call))[0] == best
+    wait_until(at(12))
+    expect lines(salon.rita.send(call))[..2]
+      == [once_color_has_ended, once_color_has_ended.replace("9:00", "9:05")]
   })
 }

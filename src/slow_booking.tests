@@ -1,11 +1,11 @@
 // The booking form, from Book it until the answer.
-import calls { Edit }
+import calls { Edit, Seen }
 import test_tabs { BrowserTab, css }
 import server/scenarios { wait }
 import ../share/stages { coloring, haircut }
 import ./fixture { Fixture, at, booking_of, day_book, open_salon, tuesday }
 import ./main { play }
-import ./page_steps { Slip, begin_booking, choose_client, dismiss }
+import ./page_steps { Slip, begin_booking, choose_client, dismiss, first_offer }
 import ./treatments
 
 with scenarios, test_tabs
@@ -101,6 +101,27 @@ test "once a booking has failed, the form says so, keeps its typing and can be c
     tab.set_network(:ok)
     wait(1m)
     expect not day_book(salon, date: tuesday).any(line => line.contains("Cleo"))
+  })
+}
+
+test "if its treatment is deleted while a booking is on its way, the next form isn't busy" {
+  set_time_limit(120s)
+  play(() => {
+    salon = open_salon()
+    tab = ready_to_book(salon, is_returning: false)
+    tab.set_network(:late_request(20s), only: "booking/book")
+    tab.click("Book it")
+    salon.owner.send(Server.treatments.delete(Seen.of(salon.cut)))
+    wait(25s)
+    tab.set_network(:ok)
+    expect tab.count(css("dialog")) == 0 and day_book(salon, date: tuesday) == []
+
+    tab.click("Book Color")
+    tab.click(css(first_offer))
+    expect tab.value("Client") == "Cleo" and not tab.is_visible("Booking…")
+    tab.press("escape")
+    tab.click("Day")
+    expect tab.is_visible("Discard your changes?")
   })
 }
 

@@ -8,8 +8,8 @@ import ./booking { Slot }
 import ./clients
 import ./fixture {
   Fixture, add_quick_treatment, as_seen, at, booking_of, change_stylist, cleos_appointment_ids,
-  cleos_visit, client_id_of, day_book, lengthen_cuts, monday, open_salon, three_parts, tuesday,
-  visit_of, wait_until,
+  cleos_visit, client_id_of, day_book, end_tuesdays, lengthen_cuts, monday, open_salon, three_parts,
+  tuesday, visit_of, wait_until,
 }
 import ./main { play }
 import ./page_steps { choose_client, choose_to_cancel, first_offer, pick_start, question }
@@ -111,6 +111,59 @@ test "if a part is lost or its treatment is edited as she types, she's told whic
     tab.click(css(first_offer))
     tab.click("Book it")
     expect day_book(salon).count(line => line.contains("Cleo")) == 2
+  })
+}
+
+test "a visit's form keeps its times when one of its treatments is edited, and is refused" {
+  set_time_limit(120s)
+  play(() => {
+    salon = open_salon()
+    tab = ask_for_visit(salon)
+    tab.click("Next day")
+    pick_start(tab, "9:00")
+    tab.type("Client", "Cleo")
+    lengthen_cuts(salon)
+    wait(15s)
+    expect tab.texts(css("dialog hgroup p")) == ["Tuesday, March 2, 9:00–11:30"]
+    expect tab.texts(css(".booked-part > span"))
+      == ["Color with Sam, 9:00–11:00", "Cut with Tia, 11:00–11:30"]
+
+    tab.click("Book it")
+    expect tab.is_visible("The Cut has just been edited. Check the times again.")
+    expect day_book(salon, date: tuesday) == []
+  })
+}
+
+test "the form for a visit gives its pause" {
+  set_time_limit(120s)
+  play(() => {
+    salon = open_salon()
+    _ = salon.rita.send(booking_of("Dev", salon.cut, salon.tia, at(11, 40)))
+    tab = ask_for_visit(salon)
+    pick_start(tab, "10:00")
+    expect tab.texts(css(".booked-part > :is(span, small)"))
+      == ["Color with Sam, 10:00–12:00", "10 min pause", "Cut with Tia, 12:10–12:40"]
+  })
+}
+
+test "an opened part gives the whole visit's time, and the pause before each part" {
+  set_time_limit(120s)
+  play(() => {
+    salon = open_salon()
+    _ = salon.rita.send(visit_of("Cleo", [
+      (salon.color, salon.sam, at(10)),
+      (salon.cut, salon.tia, at(12, 5)),
+      (salon.cut, salon.sam, at(12, 50)),
+    ]))
+
+    tab = salon.rita.open_tab("/")
+    tab.click("Cleo, Cut, 12:05–12:35, part 2 of 3")
+    expect tab.is_visible("The whole visit, 10:00–13:20")
+    expect tab.texts(css(".visit-parts li")) == [
+      "10:00–12:00 Color with Sam",
+      "5 min pause 12:05–12:35 Cut with Tia",
+      "15 min pause 12:50–13:20 Cut with Sam",
+    ]
   })
 }
 
@@ -341,6 +394,29 @@ test "canceling asks whether it's for this part or all that haven't ended" {
     expect tab.count(css("dialog, .in-visit")) == 0
     expect tab.texts(css(".heading")).join(", ")
       == if is_whole { "" } else { "Cleo 10:00 Color, Cleo 12:40 Blow-dry" }
+  })
+}
+
+test "canceling just the part that needs rebooking empties the list, and leaves the other" {
+  set_time_limit(120s)
+  play(() => {
+    salon = open_salon()
+    _ = salon.rita.send(cleos_visit(salon, at(12, 5), date: tuesday))
+    end_tuesdays(salon, salon.tia, at(12, 30))
+    tab = salon.rita.open_tab("/rebooking")
+    expect tab.texts(css("tbody tr"))
+      == ["Tuesday, March 2, 2027 12:05–12:35 Cleo Cut Tia Move Cancel"]
+    tab.click("Cancel")
+    expect tab.texts(css(".cancel-choices button")) == [
+      "Just this part Cut with Tia, 12:05–12:35",
+      "All that haven't ended Color and Cut",
+      "Keep it all",
+    ]
+
+    choose_to_cancel(tab, false)
+    tab.click("Cancel it")
+    expect tab.is_visible("Nothing needs rebooking.")
+    expect day_book(salon, date: tuesday) == ["Sam 10:00–12:00 Cleo Color"]
   })
 }
 
