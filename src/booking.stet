@@ -8,9 +8,9 @@ import ../share/visit { Parts, Pause }
 import ../share/wording { clock_text, date_text_in, span_text }
 import ./access
 import ./clients
-import ./rules { is_cut_at, is_in_book, touches_only }
+import ./rules { is_in_book, touches_only }
 import ./schedule {
-  Appointment, Link, Note, can_finish, has_only_minutes_before, is_one_visit, unlinked,
+  Appointment, Link, Note, can_finish, has_only_minutes_before, is_cut_at, is_one_visit, unlinked,
 }
 import ./state { State }
 import ./stylists
@@ -114,7 +114,7 @@ export mutation move(
   claim if succeeds { is_no_worse(old db, db) }
   claim if succeeds {
     unended_at(old db, (old db).salon.time_at(tx.now), seen.value) is some((date, moved))
-      and (old db).day(date).is_in_order()
+      and (old db).day(date).is_well_formed()
       and touches_only(old db, db, moved[0].visit_id())
       and only_moves(old db, db, (old db).salon.time_at(tx.now), date, moved[0].visit_id())
   }
@@ -238,7 +238,7 @@ export mutation finish(_: Staff, edit db: State, edit tx: Tx, seen: Seen<Placeme
   finished = booked.finished_at(present.minutes_gone(date))
     else fail calls.invalid("That appointment hasn't had a whole minute of work yet.")
   var day = db.day(date)
-  if not day.is_in_order() { panic("the rules keep every day in order") }
+  if not day.is_well_formed() { panic("the rules keep every day well formed") }
 
   spec original = db
   day.finish(booked, finished)
@@ -266,7 +266,7 @@ pub fn find(db: State, id: Str) -> (Date, Appointment) {
 fn find_unchanged(db: State, seen: Seen<List<Placement>>) -> (Date, List<Appointment>) {
   claim succeeds == (visit_at(db, seen.value) is not none)
   claim if succeeds {
-    visit_at(db, seen.value) == result and db.day(result.0).is_in_order()
+    visit_at(db, seen.value) == result and db.day(result.0).is_well_formed()
   }
 
   first = seen.value.first() else fail calls.invalid("Choose an appointment.")
@@ -277,7 +277,7 @@ fn find_unchanged(db: State, seen: Seen<List<Placement>>) -> (Date, List<Appoint
 
   (date, booked) = find(db, first.id)
   day = db.day(date)
-  if not day.is_in_order() { panic("the rules keep every day in order") }
+  if not day.is_well_formed() { panic("the rules keep every day well formed") }
 
   parts = day.parts_of(booked.visit_id())
   is_finished = seen.value.any(placement => is_finished_since(db, placement))
@@ -299,7 +299,7 @@ fn take_out(edit db: State, present: SalonTime, seen: Seen<List<Placement>>) -> 
       and differs_only_by(old db, db, removed: (day, result), added: (day, []))
       and db.days.differs_only_at(old db.days, day)
       and is_no_worse(old db, db)
-      and (old db).day(day).is_in_order()
+      and (old db).day(day).is_well_formed()
       and (old db).day(day).has_last_parts(result, present.minutes_gone(day))
   }
 

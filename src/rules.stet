@@ -2,9 +2,8 @@
 import time { Date }
 import server/members { Members }
 import ../share/spans { minute_of, minutes_in_day }
-import ../share/stages { Treatment, is_start_of }
 import ./roles { Role }
-import ./schedule { Appointment, Day, max_breaks_in_day, max_years_ahead }
+import ./schedule { Appointment, Day, is_cut_at, max_breaks_in_day, max_years_ahead }
 import ./state { State }
 
 pub fn same_setup(before: State, after: State) -> Bool {
@@ -122,15 +121,6 @@ pub fn booked_treatments_stay(before: State, after: State, now: Moment) -> Bool 
     later.treatment == earlier.treatment
       or (not is_moved and is_cut_at(earlier, later, before.salon.time_at(now).minutes_gone(date)))
   })
-}
-
-// Tests that `later` is just `earlier` without its minutes from `end` on, of which it had some.
-// This doesn't call finished_at, so that a mistake there isn't repeated here.
-pub fn is_cut_at(earlier: Appointment, later: Appointment, end: Int) -> Bool {
-  (whole, kept) = (earlier.treatment.stages, later.treatment.stages)
-  later == Appointment { ..earlier, treatment: Treatment { ..earlier.treatment, stages: kept } }
-    and later.span().to == end < earlier.span().to
-    and is_start_of(kept, whole)
 }
 
 pub fn booked_clients_stay(before: State, after: State) -> Bool {

@@ -2,11 +2,10 @@
 // booked twice. The claims are in terms of single minutes, as the brief is.
 import ../share/spans { Minute, Span, minutes_in_day }
 import ../share/stages {
-  Label, Stages, Treatment, cutting_keeps_earlier_work, first_minutes, is_working, total_minutes,
-  working_spans,
+  Label, Stages, Treatment, cutting_keeps_earlier_work, first_minutes, is_start_of, is_working,
+  total_minutes, working_spans,
 }
 import ../share/visit { Pause }
-import ./rules { is_cut_at }
 import ./visit_lemmas
 
 pub type Note = Text where it.char_count() <= 500, "Keep the note to 500 characters."
@@ -168,7 +167,8 @@ pub fn Day.has_repeated_id(self) -> Bool {
   false
 }
 
-pub fn Day.is_in_order(self) -> Bool { not @has_repeated_id() and not @has_broken_visit() }
+// The rules keep this true of every day.
+pub fn Day.is_well_formed(self) -> Bool { not @has_repeated_id() and not @has_broken_visit() }
 
 pub fn Day.has_broken_visit(self) -> Bool {
   not @appointments.all(booked => booked.link is none or @is_joined_on(booked))
@@ -253,15 +253,16 @@ pub fn Day.remove(edit self, parts: [Appointment]) {
 
 // The parts that came after it become a visit of their own, with no pause before it.
 pub fn Day.remove_part(edit self, canceled: Appointment) {
-  proved require @is_in_order() and @appointments.has(canceled)
+  proved require @is_well_formed() and @appointments.has(canceled)
   claim @appointments.map(unlinked)
     == (old @appointments).filter(booked => booked.id != canceled.id).map(unlinked)
   claim every earlier in old @appointments {
-    earlier == canceled or @appointments.any(booked => is_left_of(earlier, booked, canceled))
+    earlier == canceled
+      or @appointments.any(booked => is_at_most_relinked(earlier, booked, canceled))
   }
 
   claim every booked in @appointments {
-    (old @appointments).any(earlier => is_left_of(earlier, booked, canceled))
+    (old @appointments).any(earlier => is_at_most_relinked(earlier, booked, canceled))
   }
 
   claim @is_no_worse_than(old self, chairs: 0) and not @has_broken_visit()
@@ -289,7 +290,7 @@ pub fn Day.remove_part(edit self, canceled: Appointment) {
 
 // The next part would no longer follow on from this one, so the visit splits after it.
 pub fn Day.finish(edit self, booked: Appointment, finished: Appointment) {
-  proved require @is_in_order() and @appointments.has(booked)
+  proved require @is_well_formed() and @appointments.has(booked)
   proved require is_cut_at(booked, finished, finished.span().to)
     and has_only_minutes_before(booked, finished, finished.span().to)
   claim @has_finished(old self, booked, finished) and @appointments.last() == finished
@@ -396,7 +397,11 @@ spec fn is_seated(booked: Appointment, minute: Int) -> Bool {
 pub spec fn unlinked(booked: Appointment) -> Appointment { Appointment { ..booked, link: none } }
 
 // Canceling a part changes at most the links of those that come after it.
-pub spec fn is_left_of(earlier: Appointment, later: Appointment, canceled: Appointment) -> Bool {
+pub spec fn is_at_most_relinked(
+  earlier: Appointment,
+  later: Appointment,
+  canceled: Appointment,
+) -> Bool {
   later == earlier or (earlier.comes_after(canceled) and unlinked(later) == unlinked(earlier))
 }
 
@@ -404,6 +409,15 @@ pub spec fn is_left_of(earlier: Appointment, later: Appointment, canceled: Appoi
 pub spec fn can_finish(booked: Appointment, gone: Int) -> Bool {
   is_in_treatment(booked, gone)
     and any minute in booked.start..gone { needs(booked, booked.stylist_id, minute) }
+}
+
+// Tests that `later` is just `earlier` without its minutes from `end` on, of which it had some.
+// A rule runs this too. It doesn't call finished_at, so that a mistake there isn't repeated here.
+pub fn is_cut_at(earlier: Appointment, later: Appointment, end: Int) -> Bool {
+  (whole, kept) = (earlier.treatment.stages, later.treatment.stages)
+  later == Appointment { ..earlier, treatment: Treatment { ..earlier.treatment, stages: kept } }
+    and later.span().to == end < earlier.span().to
+    and is_start_of(kept, whole)
 }
 
 // It has the stylist and the chair just as it did before the minute `end`, and neither from then
@@ -427,12 +441,12 @@ pub spec fn Day.has_finished(
   @time_off == before.time_off
     and @appointments.has(finished)
     and (every earlier in before.appointments {
-      earlier == booked or @appointments.any(later => is_left_of(earlier, later, booked))
+      earlier == booked or @appointments.any(later => is_at_most_relinked(earlier, later, booked))
     })
     and every later in @appointments {
       later == finished
         or before.appointments.any(
-          earlier => earlier != booked and is_left_of(earlier, later, booked)
+          earlier => earlier != booked and is_at_most_relinked(earlier, later, booked)
         )
     }
 }

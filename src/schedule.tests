@@ -122,6 +122,6 @@ test "finishing a part splits its visit after it, and frees the pause that follo
   var day = Day { appointments: parts }
   booked = parts[position]
   day.finish(booked, booked.finished_at(booked.start + 20) else panic("it's under way"))
-  expect day.is_in_order() and parts.map(part => day.parts_of(part.id).size) == sizes
+  expect day.is_well_formed() and parts.map(part => day.parts_of(part.id).size) == sizes
   expect List.filled_by(minutes_in_day, minute => day.chairs_in_use(minute)).sum() == seated
 }

@@ -1,8 +1,8 @@
 // Why adding, removing and splitting visits leaves each of a day's visits whole. None of this runs.
-import ./schedule { Appointment, Day, is_left_of, is_one_visit, unlinked }
+import ./schedule { Appointment, Day, is_at_most_relinked, is_one_visit, unlinked }
 
 pub proof fn parts_are_apart(day: Day) {
-  require day.is_in_order()
+  require day.is_well_formed()
   claim every first in day.appointments {
     every second in day.appointments {
       if first.id == second.id { first == second }
@@ -25,7 +25,7 @@ pub proof fn unended_parts_are_last(
   unended: [Appointment],
   gone: Int,
 ) {
-  require day.is_in_order() and parts.size > 0 and unended.size > 0
+  require day.is_well_formed() and parts.size > 0 and unended.size > 0
   require every booked: Appointment {
     parts.has(booked) == (day.appointments.has(booked) and booked.visit_id() == parts[0].visit_id())
   }
@@ -72,7 +72,7 @@ pub proof fn splitting_keeps_visits_whole(
   canceled: Appointment,
   next: Appointment,
 ) {
-  require before.is_in_order() and before.appointments.has(canceled)
+  require before.is_well_formed() and before.appointments.has(canceled)
   require before.appointments.has(next) and next.comes_after(canceled)
   require every booked in before.appointments {
     if booked.comes_after(canceled) { next.start <= booked.start }
@@ -128,14 +128,16 @@ pub proof fn finishing_keeps_visits_whole(
   booked: Appointment,
   finished: Appointment,
 ) {
-  require before.is_in_order() and before.appointments.has(booked)
+  require before.is_well_formed() and before.appointments.has(booked)
   require not without.has_broken_visit() and not without.has_any_after([booked])
   require every earlier in before.appointments {
-    earlier == booked or without.appointments.any(later => is_left_of(earlier, later, booked))
+    earlier == booked
+      or without.appointments.any(later => is_at_most_relinked(earlier, later, booked))
   }
 
   require every later in without.appointments {
-    later.id != booked.id and before.appointments.any(earlier => is_left_of(earlier, later, booked))
+    later.id != booked.id
+      and before.appointments.any(earlier => is_at_most_relinked(earlier, later, booked))
   }
 
   require finished == Appointment { ..booked, treatment: finished.treatment }
