@@ -13,6 +13,7 @@ import ./fixture {
 import ./main { play }
 import ./offers { Wish }
 import ./people { invited }
+import ./placements { Placement, Slot }
 import ./stylists
 import ./treatments { Listed }
 
@@ -147,7 +148,7 @@ fn probe_as_sam(salon: Fixture, appointment_id: Str) {
   (seen, all_day) = (as_seen(salon, [appointment_id]), Span { from: at(9), to: at(17) })
   overlaps = Server.clients.overlapping(details.client_id, monday, all_day, none)
   expect salon.as_sam.post_call(overlaps).status() == 403
-  slot = booking.Slot { ..seen.value[0].slot, start: at(12) }
+  slot = Slot { ..seen.value[0].slot, start: at(12) }
   expect salon.as_sam.post_call(Server.booking.move(seen, [slot])).status() == 403
   expect salon.as_sam.post_call(Server.booking.cancel(seen)).status() == 403
   expect salon.as_sam.post_call(Server.booking.cancel_part(seen, appointment_id)).status() == 403
@@ -245,11 +246,9 @@ fn set_up_stylist(owner: TestClient, user: TestClient, name: Str, account_id: St
   client_id = owner.send(Server.appointments.one(id)).client_id else panic("the owner is sent it")
   first_visit = clients.Choice.first_visit(clients.Details { name: "guest-of-{name}" })
   for (start, client) in [(at(12), first_visit), (at(14), clients.Choice.returning(client_id))] {
-    slot = booking.Slot { ..placement.slot, start }
+    slot = Slot { ..placement.slot, start }
     canceled_id = owner.send(Server.booking.book(Seen.of([color]), [slot], client, ""))
-    owner.send(Server.booking.cancel(Seen.of([
-      booking.Placement { ..placement, id: canceled_id, slot },
-    ])))
+    owner.send(Server.booking.cancel(Seen.of([Placement { ..placement, id: canceled_id, slot }])))
   }
 
   visit = [(color, stylist_id, Int(at(12))), (color, stylist_id, Int(at(14)))]

@@ -5,8 +5,8 @@ import server/backend { Now, User }
 import ../share/spans { SalonTime, Span }
 import ../share/stages { Treatment }
 import ./access
-import ./booking { Placement }
 import ./days { Card }
+import ./placements { Placement }
 import ./rules
 import ./schedule { Appointment, Day, Note }
 import ./state { State }
@@ -34,6 +34,11 @@ pub data Details {
   parts: List<Part>,
   may_move_or_cancel: Bool,
   may_finish: Bool,
+}
+
+// This is for the front desk. For a caller who may be a stylist, use access.appointment.
+pub fn find(db: State, id: Str) -> (Date, Appointment) {
+  db.find_appointment(id) else fail calls.not_found("That appointment has been canceled.")
 }
 
 export query one(user: User, db: State, now: Now, id: Text) -> Details {

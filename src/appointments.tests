@@ -4,13 +4,14 @@ import time { Date }
 import server/scenarios { becomes_true, wait }
 import ../share/stages { coloring, haircut }
 import ../share/stylist { Stylist, usual_week }
-import ./booking { Slot }
+import ./booking
 import ./fixture {
   as_seen, at, book_cleos_color, book_devs_cut, book_morning, booking_of, change_stylist, monday,
   open_salon, saturday, tuesday, wait_until,
 }
 import ./main { play }
 import ./page_steps { first_offer }
+import ./placements { Slot }
 import ./treatments
 
 with scenarios

@@ -7,7 +7,9 @@ import ../share/spans { Minute, SalonTime, minute_of }
 import ../share/visit { Parts, Pause }
 import ../share/wording { clock_text, date_text_in, span_text }
 import ./access
+import ./appointments
 import ./clients
+import ./placements { Placement, Slot, is_at }
 import ./rules { is_in_book, touches_only }
 import ./schedule {
   Appointment, Link, Note, can_finish, has_only_minutes_before, is_cut_at, is_one_visit, unlinked,
@@ -16,19 +18,6 @@ import ./state { State }
 import ./stylists
 import ./treatments
 import ./visit_lemmas
-
-pub data Slot { date: Date, stylist_id: Text, start: Minute }
-
-// Where an appointment is in the book, and for how long.
-pub data Placement { id: Text, slot: Slot, minutes: Int }
-
-pub fn Placement.new(date: Date, booked: Appointment) -> Placement {
-  Placement {
-    id: booked.id,
-    slot: Slot { date, stylist_id: booked.stylist_id, start: booked.start },
-    minutes: booked.span().size(),
-  }
-}
 
 // Books each treatment at its slot, and returns the first one's id. Several make a visit.
 // allow(mass-assignment): a treatment that was seen is only saved if it's the one on the menu.
@@ -224,7 +213,7 @@ export mutation finish(_: Staff, edit db: State, edit tx: Tx, seen: Seen<Placeme
 
   claim if succeeds { is_no_worse(old db, db) and places_nothing(old db, db, now) }
 
-  (date, booked) = find(db, seen.value.id)
+  (date, booked) = appointments.find(db, seen.value.id)
   seen.check_unchanged(
     Placement(date, booked),
     message: change_text(is_finished_since(db, seen.value), is_visit: false),
@@ -258,10 +247,6 @@ table change_text(is_finished: Bool, is_visit: Bool) -> Str {
   false | false => "Someone has just moved that appointment."
 }
 
-pub fn find(db: State, id: Str) -> (Date, Appointment) {
-  db.find_appointment(id) else fail calls.not_found("That appointment has been canceled.")
-}
-
 // Returns the day and the parts of a visit, if all of them are still where they were seen.
 fn find_unchanged(db: State, seen: Seen<List<Placement>>) -> (Date, List<Appointment>) {
   claim succeeds == (visit_at(db, seen.value) is not none)
@@ -275,7 +260,7 @@ fn find_unchanged(db: State, seen: Seen<List<Placement>>) -> (Date, List<Appoint
     fail calls.not_found("The first part of that visit has been canceled.")
   }
 
-  (date, booked) = find(db, first.id)
+  (date, booked) = appointments.find(db, first.id)
   day = db.day(date)
   if not day.is_well_formed() { panic("the rules keep every day well formed") }
 
@@ -432,12 +417,6 @@ fn place(edit db: State, present: SalonTime, date: Date, wanted: Appointment, is
 }
 
 // ## What the claims mean
-
-pub spec fn is_at(date: Date, booked: Appointment, placement: Placement) -> Bool {
-  booked.id == placement.id
-    and placement.slot == Slot { date, stylist_id: booked.stylist_id, start: booked.start }
-    and placement.minutes == booked.treatment.stages.sum(stage => stage.minutes)
-}
 
 // The parts are now one visit, at those slots on one day, with all else about them as it was.
 spec fn are_arranged(parts: [Appointment], placed: [Appointment], slots: [Slot]) -> Bool {

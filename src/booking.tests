@@ -7,6 +7,7 @@ import ./fixture {
   wait_until,
 }
 import ./main { play }
+import ./placements { Placement, Slot }
 
 with scenarios
 

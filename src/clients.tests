@@ -1,12 +1,13 @@
 import calls { Seen }
 import test_tabs { css }
 import server/scenarios { wait }
-import ./booking { Slot }
+import ./booking
 import ./fixture {
   at, book_devs_cut, book_morning, booking_of, client_id_of, open_salon, tuesday, wait_until,
 }
 import ./main { play }
 import ./page_steps { begin_booking, choose_client }
+import ./placements { Slot }
 
 with scenarios, test_tabs
 

@@ -6,13 +6,14 @@ import ../share/spans { Hours, on_the_hour }
 import ../share/stages { treatment }
 import ../share/stylist { Stylist }
 import ./appointments
-import ./booking { Slot }
+import ./booking
 import ./fixture {
   Fixture, add_treatment, as_seen, at, booking_of, day_book, offered_starts, open_salon, set_up,
   visit_of,
 }
 import ./main { play }
 import ./offers { Wish }
+import ./placements { Slot }
 import ./stylists
 
 with scenarios

@@ -1,13 +1,14 @@
 // However a dialog is left, what was typed in it isn't lost without a question.
 import test_tabs { BrowserTab, css }
 import server/scenarios { TestClient, wait }
-import ./booking { Slot }
+import ./booking
 import ./fixture {
   Fixture, as_seen, at, book_devs_cut, booking_of, cleos_visit, day_book, lunch_for, open_salon,
   tuesday, wait_until,
 }
 import ./main { play }
 import ./page_steps { Slip, dismiss, first_offer }
+import ./placements { Slot }
 import ./time_off { Request }
 
 with scenarios, test_tabs

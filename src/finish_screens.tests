@@ -3,13 +3,14 @@ import calls { Edit }
 import test_tabs { BrowserTab, css }
 import server/scenarios { becomes_true, wait }
 import ./appointments
-import ./booking { Slot }
+import ./booking
 import ./fixture {
   Fixture, as_seen, at, book_cleos_color, book_devs_cut, booking_of, chairs_taken, day_book,
   finishing_of, monday, offered_starts, open_salon, three_parts, visit_of, wait_until,
 }
 import ./main { play }
 import ./page_steps { question }
+import ./placements { Slot }
 
 with scenarios, test_tabs
 

@@ -4,7 +4,7 @@ import tasks
 import server/scenarios { wait }
 import ../share/stages { treatment }
 import ./appointments
-import ./booking { Slot }
+import ./booking
 import ./fixture {
   Fixture, add_treatment, as_seen, at, book_cleos_color, book_devs_cut, booking_of, chairs_taken,
   cleos_appointment_ids, cleos_visit, day_book, finishing_of, monday, open_salon, set_up,
@@ -12,6 +12,7 @@ import ./fixture {
 }
 import ./main { play }
 import ./days
+import ./placements { Slot }
 
 with scenarios
 

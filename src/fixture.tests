@@ -8,11 +8,12 @@ import ../share/stylist { Stylist, usual_hours, usual_week }
 import ../share/wording { span_text }
 import ./account { signed_in }
 import ./appointments
-import ./booking { Placement, Slot }
+import ./booking
 import ./clients
 import ./days
 import ./offers { Wish }
 import ./people { invited }
+import ./placements { Placement, Slot }
 import ./salon { Settings }
 import ./stylists
 import ./time_off { Request }

@@ -3,13 +3,14 @@ import calls { Seen }
 import test_tabs { BrowserTab, css }
 import server/scenarios { wait }
 import ./appointments
-import ./booking { Slot }
+import ./booking
 import ./fixture {
   Fixture, as_seen, at, cleos_appointment_ids, cleos_visit, open_salon, tuesday, visit_of,
   wait_until,
 }
 import ./main { play }
 import ./page_steps { first_offer }
+import ./placements { Slot }
 
 with scenarios, test_tabs
 

@@ -4,7 +4,8 @@ import server/backend { Now, Staff }
 import ../share/spans { PartOfDay, SalonTime, Span, minutes_in_day }
 import ../share/stages { Treatment, total_minutes }
 import ../share/visit { Parts }
-import ./booking { Slot }
+import ./appointments
+import ./placements { Slot }
 import ./schedule { Appointment }
 import ./state { State }
 import ./stylists
@@ -46,7 +47,7 @@ export query for_move(
   wish: Wish,
   part_ids: List<Text> = [],
 ) -> Offers {
-  ((date, booked), present) = (booking.find(db, id), db.salon.time_at(now))
+  ((date, booked), present) = (appointments.find(db, id), db.salon.time_at(now))
   var parts = List<Appointment>(), stylist_ids = List<Text?>()
   for i, part in db.day(date).parts_of(booked.visit_id()) {
     if present.is_after(date, part.span()) { continue }

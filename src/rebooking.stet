@@ -7,7 +7,7 @@ import server/backend { Now, Staff }
 import ../share/spans { SalonTime, Span, minute_of, minutes_in_day }
 import ./access
 import ./appointments { Part }
-import ./booking { Placement }
+import ./placements { Placement, is_at }
 import ./schedule { Appointment, Day }
 import ./state { Client, State }
 import ./stylists
@@ -57,7 +57,7 @@ export query list(staff: Staff, db: State, now: Now, query: Query) -> ServerPage
 }
 
 fn Listed.new(db: State, staff: Staff, present: SalonTime, id: Str) -> Listed {
-  (date, booked) = booking.find(db, id)
+  (date, booked) = appointments.find(db, id)
   Client { name, phone } = access.client(db, staff, booked.client_id)
   Listed {
     placement: Placement(date, booked),
@@ -162,7 +162,7 @@ spec fn count_among(
   placed: Placement,
 ) -> Int {
   appointments.count(booked => {
-    booking.is_at(date, booked, placed) and is_to_rebook(db, present, date, booked)
+    is_at(date, booked, placed) and is_to_rebook(db, present, date, booked)
   })
 }
 

@@ -12,8 +12,10 @@ import ./fixture {
 }
 import ./main { play }
 import ./page_steps { first_offer }
+import ./placements { Slot }
 import ./schedule { appointment }
 import ./time_off
+import ./booking
 
 with scenarios
 
@@ -136,9 +138,7 @@ test "one that another desk rebooks while the question is open isn't canceled, a
     desk = salon.rita.open_tab("/rebooking")
     desk.click(in_row("Dev", "Cancel"))
     seen = as_seen(salon, [id])
-    salon.owner.send(Server.booking.move(seen, [
-      booking.Slot { ..seen.value[0].slot, start: at(9) },
-    ]))
+    salon.owner.send(Server.booking.move(seen, [Slot { ..seen.value[0].slot, start: at(9) }]))
     wait(15s)
     expect desk.count(css("dialog")) == 0
     expect desk.has_text(css("body"), "This page changed before you could")

@@ -4,7 +4,7 @@ import test_tabs { BrowserTab, css }
 import server/scenarios { wait }
 import ../share/stylist { Stylist, usual_week }
 import ./appointments
-import ./booking { Slot }
+import ./booking
 import ./clients
 import ./fixture {
   Fixture, add_quick_treatment, as_seen, at, booking_of, change_stylist, cleos_appointment_ids,
@@ -13,6 +13,7 @@ import ./fixture {
 }
 import ./main { play }
 import ./page_steps { choose_client, choose_to_cancel, first_offer, pick_start, question }
+import ./placements { Slot }
 import ./stylists
 
 with scenarios, test_tabs

@@ -3,7 +3,7 @@ import calls { Edit, Seen }
 import tasks
 import server/scenarios { wait }
 import ../share/visit { Parts }
-import ./booking { Placement, Slot }
+import ./booking
 import ./clients
 import ./days
 import ./fixture {
@@ -12,6 +12,7 @@ import ./fixture {
   wait_until,
 }
 import ./main { play }
+import ./placements { Placement, Slot }
 import ./treatments
 import ./appointments
 

@@ -5,7 +5,7 @@ import time { Date }
 import server/scenarios { wait }
 import ../share/spans { Hours, Minute, Span, on_the_hour }
 import ./appointments
-import ./booking { Slot }
+import ./booking
 import ./clients
 import ./days
 import ./fixture {
@@ -14,6 +14,7 @@ import ./fixture {
 }
 import ./main { play }
 import ./page_steps { begin_booking, choose_client, pick_start, question }
+import ./placements { Slot }
 
 with scenarios, test_tabs
 

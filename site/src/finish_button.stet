@@ -4,7 +4,7 @@ import icons { Icon }
 import widgets/dialog
 import ../../share/wording { clock_text }
 import ../../src/appointments { Details }
-import ../../src/booking { Placement }
+import ../../src/placements { Placement }
 import ./cards { span_of }
 
 // An appointment as it was when the button was pressed, so the server can say what changed since.

@@ -6,10 +6,11 @@ import time { Date }
 import ../../share/spans { PartOfDay }
 import ../../share/wording { clock_text, date_text_in }
 import ../../src/appointments { Part }
-import ../../src/booking { Slot }
+import ../../src/booking
 import ../../src/clients
 import ../../src/days { Card }
 import ../../src/offers { Offer, Wish }
+import ../../src/placements { Slot }
 import ./choices { choice_at, no_choice }
 import ./shell { Shell }
 import ./time_finder { StylistField, TimeFinder, WhenFields, first_slot, whole_span }

@@ -2,9 +2,9 @@
 import time { Date }
 import ../../share/spans { PartOfDay, Span }
 import ../../share/wording { clock_text, date_text_in, length_text, pause_text }
-import ../../src/booking { Slot }
 import ../../src/days { Card, DayPlan, Mark }
 import ../../src/offers { Offer, Offers }
+import ../../src/placements { Slot }
 import ./choices { choice_at, choose }
 import ./date_picker { DatePicker }
 import ./timeline { Timeline, unsaved_id }
