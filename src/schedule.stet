@@ -302,7 +302,7 @@ pub fn Day.finish(edit self, booked: Appointment, finished: Appointment) {
   spec without = self
   @appointments.push(finished)
   proof visit_lemmas.finishing_keeps_visits_whole(original, without, self, booked, finished)
-  proof finishing_is_harmless(original, without, self, booked, finished)
+  proof visit_lemmas.finishing_is_harmless(original, without, self, booked, finished)
 }
 
 pub fn Appointment.relinked(self, canceled: Appointment, first_id: Str) -> Appointment {
@@ -340,45 +340,6 @@ pub fn Day.add_time_off(edit self, off: TimeOff) {
   if not is_covered { @time_off.push(off) }
 }
 
-proof fn finishing_is_harmless(
-  before: Day,
-  without: Day,
-  after: Day,
-  booked: Appointment,
-  finished: Appointment,
-) {
-  require before.appointments.has(booked) and not before.has_repeated_id()
-  require finished.id == booked.id and finished.stylist_id == booked.stylist_id
-  require has_only_minutes_before(booked, finished, finished.span().to)
-  require without.is_no_worse_than(before, chairs: 0)
-  require every later in without.appointments {
-    later.id != booked.id
-      and before.appointments.any(earlier => unlinked(earlier) == unlinked(later))
-  }
-
-  require every minute: Int {
-    if is_seated(booked, minute) { without.chairs_in_use(minute) < before.chairs_in_use(minute) }
-  }
-
-  require after.appointments == without.appointments + [finished]
-  require after.time_off == without.time_off
-  claim after.is_no_worse_than(before, chairs: 0)
-
-  prove not after.has_repeated_id()
-  prove if not is_double_booked(before) {
-    every earlier in before.appointments {
-      earlier.id == booked.id or not need_one_stylist_at_once(earlier, booked)
-    }
-  }
-
-  prove if not is_double_booked(before) {
-    every later in without.appointments { not need_one_stylist_at_once(later, finished) }
-  }
-
-  prove if is_double_booked(after) { is_double_booked(before) }
-  prove if after.has_work_in_time_off() { before.has_work_in_time_off() }
-}
-
 // ## What the claims mean
 
 spec fn needs(booked: Appointment, stylist_id: Str, minute: Int) -> Bool {
@@ -389,7 +350,7 @@ spec fn is_in_treatment(booked: Appointment, minute: Int) -> Bool {
   booked.start <= minute < booked.start + booked.treatment.stages.sum(stage => stage.minutes)
 }
 
-spec fn is_seated(booked: Appointment, minute: Int) -> Bool {
+pub spec fn is_seated(booked: Appointment, minute: Int) -> Bool {
   is_in_treatment(booked, minute)
     or (booked.link is some(link) and booked.start - link.pause <= minute < booked.start)
 }
@@ -485,13 +446,13 @@ spec fn Day.matches_apart_from(self, other: Day, id: Str) -> Bool {
       == other.appointments.filter(booked => booked.id != id)
 }
 
-spec fn need_one_stylist_at_once(first: Appointment, second: Appointment) -> Bool {
+pub spec fn need_one_stylist_at_once(first: Appointment, second: Appointment) -> Bool {
   any minute: Int {
     needs(first, second.stylist_id, minute) and needs(second, second.stylist_id, minute)
   }
 }
 
-spec fn is_double_booked(day: Day) -> Bool {
+pub spec fn is_double_booked(day: Day) -> Bool {
   any i in 0..day.appointments.size {
     any j in 0..i {
       need_one_stylist_at_once(day.appointments[j], day.appointments[i])

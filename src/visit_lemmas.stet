@@ -1,5 +1,9 @@
-// Why adding, removing and splitting visits leaves each of a day's visits whole. None of this runs.
-import ./schedule { Appointment, Day, is_at_most_relinked, is_one_visit, unlinked }
+// The lemmas about one day: why adding, removing, splitting and finishing visits leaves each of
+// them whole, and books nobody twice. None of this runs.
+import ./schedule {
+  Appointment, Day, has_only_minutes_before, is_at_most_relinked, is_double_booked, is_one_visit,
+  is_seated, need_one_stylist_at_once, unlinked,
+}
 
 pub proof fn parts_are_apart(day: Day) {
   require day.is_well_formed()
@@ -163,6 +167,45 @@ pub proof fn finishing_keeps_visits_whole(
 
     prove after.is_joined_on(finished)
   }
+}
+
+pub proof fn finishing_is_harmless(
+  before: Day,
+  without: Day,
+  after: Day,
+  booked: Appointment,
+  finished: Appointment,
+) {
+  require before.appointments.has(booked) and not before.has_repeated_id()
+  require finished.id == booked.id and finished.stylist_id == booked.stylist_id
+  require has_only_minutes_before(booked, finished, finished.span().to)
+  require without.is_no_worse_than(before, chairs: 0)
+  require every later in without.appointments {
+    later.id != booked.id
+      and before.appointments.any(earlier => unlinked(earlier) == unlinked(later))
+  }
+
+  require every minute: Int {
+    if is_seated(booked, minute) { without.chairs_in_use(minute) < before.chairs_in_use(minute) }
+  }
+
+  require after.appointments == without.appointments + [finished]
+  require after.time_off == without.time_off
+  claim after.is_no_worse_than(before, chairs: 0)
+
+  prove not after.has_repeated_id()
+  prove if not is_double_booked(before) {
+    every earlier in before.appointments {
+      earlier.id == booked.id or not need_one_stylist_at_once(earlier, booked)
+    }
+  }
+
+  prove if not is_double_booked(before) {
+    every later in without.appointments { not need_one_stylist_at_once(later, finished) }
+  }
+
+  prove if is_double_booked(after) { is_double_booked(before) }
+  prove if after.has_work_in_time_off() { before.has_work_in_time_off() }
 }
 
 pub proof fn adding_keeps_visits_whole(before: Day, after: Day, parts: [Appointment]) {
