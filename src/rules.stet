@@ -1,58 +1,14 @@
-// What each rule in `State.rules` tests, given the State before a change and after it.
+// What each rule in `State.rules` tests, given the State before a change and after it. They're in
+// the same order and groups as there.
 import time { Date }
 import server/members { Members }
+import server/store { Indexes, Place, SavedKey, Table }
 import ../share/spans { minute_of, minutes_in_day }
 import ./roles { Role }
 import ./schedule { Appointment, Day, is_cut_at, max_breaks_in_day, max_years_ahead }
 import ./state { State }
 
-pub fn same_setup(before: State, after: State) -> Bool {
-  after.salon == before.salon
-    and after.treatments.all_changes(before.treatments, (_, _, _) => false)
-    and after.stylists.all_changes(before.stylists, (_, _, _) => false)
-}
-
-// This tests every row, since a change to an account can break it without touching one.
-pub fn inviters_are_owners(after: State, accounts: Members) -> Bool {
-  after.inviters.all().to_list().all(((id, sender_id)) => {
-    if accounts.get(id)?.invited != true { return true }
-    accounts.get(sender_id) is some(sender)
-      and sender.role >= Role.owner.rank()
-      and not sender.disabled
-  })
-}
-
-// Notes don't count, since a stylist may write those.
-pub fn same_bookings(before: State, after: State) -> Bool {
-  after.clients.all_changes(before.clients, (_, _, _) => false)
-    and after.days.all_changes(before.days, (date, _, _) => {
-      without_notes(after.day(date)) == without_notes(before.day(date))
-    })
-}
-
-fn without_notes(day: Day) -> List<Appointment> {
-  day.appointments.map(booked => Appointment { ..booked, note: "" })
-}
-
-// This doesn't ask access.stet, so that a mistake there isn't repeated here.
-pub fn others_days_stay(before: State, after: State, user_id: Str) -> Bool {
-  after.days.all_changes(before.days, (date, _, _) => {
-    (earlier, later) = (before.day(date), after.day(date))
-    lacks_only_own(before, user_id, earlier, later)
-      and lacks_only_own(before, user_id, later, earlier)
-  })
-}
-
-// Tests that `day` has everything that's in `other`, apart from what's the user's own.
-fn lacks_only_own(db: State, user_id: Str, day: Day, other: Day) -> Bool {
-  other.appointments.all(
-    booked => day.appointments.has(booked) or is_linked(db, user_id, booked.stylist_id)
-  ) and other.time_off.all(off => day.time_off.has(off) or is_linked(db, user_id, off.stylist_id))
-}
-
-fn is_linked(db: State, user_id: Str, stylist_id: Str) -> Bool {
-  db.stylists.get(stylist_id) is some(stylist) and stylist.account_id == user_id
-}
+// ## Nobody is needed twice, or left without a chair
 
 pub fn no_double_booking(before: State, after: State) -> Bool {
   after.days.all_changes(before.days, (date, _, _) => {
@@ -63,18 +19,6 @@ pub fn no_double_booking(before: State, after: State) -> Bool {
 pub fn no_work_in_time_off(before: State, after: State) -> Bool {
   after.days.all_changes(before.days, (date, _, _) => {
     not after.day(date).has_work_in_time_off() or before.day(date).has_work_in_time_off()
-  })
-}
-
-// A day that an older release saved may be over the limit, but it can't go further over.
-pub fn time_off_is_limited(before: State, after: State, now: Moment) -> Bool {
-  after.days.all_changes(before.days, (date, _, _) => {
-    (earlier, later) = (before.day(date), after.day(date))
-    is_near = date.year <= after.salon.time_at(now).date.year + max_years_ahead
-    later.time_off.all(off => {
-      count = later.break_count(off.stylist_id)
-      (is_near and count <= max_breaks_in_day) or count <= earlier.break_count(off.stylist_id)
-    })
   })
 }
 
@@ -99,9 +43,10 @@ pub fn needed_chairs_stay(before: State, after: State, now: Moment) -> Bool {
     or state.first_shortage(after.days, after.salon.chairs, after.salon.time_at(now)) is none
 }
 
+// ## Editing the treatments and the stylists
+
 pub fn treatments_leave_days_alone(before: State, after: State) -> Bool {
-  after.treatments.all_changes(before.treatments, (_, _, _) => false)
-    or after.days.all_changes(before.days, (_, _, _) => false)
+  is_unchanged(before.treatments, after.treatments) or is_unchanged(before.days, after.days)
 }
 
 // This isn't a `where` on Stages, since data that an older release saved has to go on opening.
@@ -112,9 +57,10 @@ pub fn stages_have_own_ids(before: State, after: State) -> Bool {
 }
 
 pub fn stylists_leave_days_alone(before: State, after: State) -> Bool {
-  after.stylists.all_changes(before.stylists, (_, _, _) => false)
-    or after.days.all_changes(before.days, (_, _, _) => false)
+  is_unchanged(before.stylists, after.stylists) or is_unchanged(before.days, after.days)
 }
+
+// ## What an appointment keeps
 
 pub fn booked_treatments_stay(before: State, after: State, now: Moment) -> Bool {
   all_edits(before, after, (earlier, later, date, is_moved) => {
@@ -151,6 +97,62 @@ fn all_edits(
     })
   })
 }
+
+// ## Who may change what
+
+pub fn others_names_stay(before: State, after: State, user_id: Str) -> Bool {
+  after.names.all_changes(before.names, (id, _, _) => id == user_id)
+}
+
+// This tests every row, since a change to an account can break it without touching one.
+pub fn inviters_are_owners(after: State, accounts: Members) -> Bool {
+  after.inviters.all().to_list().all(((id, sender_id)) => {
+    if accounts.get(id)?.invited != true { return true }
+    accounts.get(sender_id) is some(sender)
+      and sender.role >= Role.owner.rank()
+      and not sender.disabled
+  })
+}
+
+pub fn same_setup(before: State, after: State) -> Bool {
+  after.salon == before.salon
+    and is_unchanged(before.treatments, after.treatments)
+    and is_unchanged(before.stylists, after.stylists)
+}
+
+// Notes don't count, since a stylist may write those.
+pub fn same_bookings(before: State, after: State) -> Bool {
+  is_unchanged(before.clients, after.clients)
+    and after.days.all_changes(before.days, (date, _, _) => {
+      without_notes(after.day(date)) == without_notes(before.day(date))
+    })
+}
+
+fn without_notes(day: Day) -> List<Appointment> {
+  day.appointments.map(booked => Appointment { ..booked, note: "" })
+}
+
+// This doesn't ask access.stet, so that a mistake there isn't repeated here.
+pub fn others_days_stay(before: State, after: State, user_id: Str) -> Bool {
+  after.days.all_changes(before.days, (date, _, _) => {
+    (earlier, later) = (before.day(date), after.day(date))
+    lacks_only_own(before, user_id, earlier, later)
+      and lacks_only_own(before, user_id, later, earlier)
+  })
+}
+
+// Tests that `day` has everything that's in `other`, apart from what's the user's own.
+fn lacks_only_own(db: State, user_id: Str, day: Day, other: Day) -> Bool {
+  other.appointments.all(
+    booked => day.appointments.has(booked) or is_linked(db, user_id, booked.stylist_id)
+  ) and other.time_off.all(off => day.time_off.has(off) or is_linked(db, user_id, off.stylist_id))
+}
+
+fn is_linked(db: State, user_id: Str, stylist_id: Str) -> Bool {
+  db.stylists.get(stylist_id) is some(stylist) and stylist.account_id == user_id
+}
+
+// ## Visits
 
 // So no change can make room by dropping another client, or a lunch. A rule can't tell a move that
 // lost its appointment from a cancellation, so the claims in booking.stet cover that.
@@ -228,17 +230,7 @@ pub fn no_appointment_twice(before: State, after: State) -> Bool {
   })
 }
 
-// A day can't be shown if one of its appointments has lost its client or its stylist.
-pub fn booked_people_exist(before: State, after: State) -> Bool {
-  after.clients.all_changes(before.clients, (_, _, client) => client is not none)
-    and after.stylists.all_changes(before.stylists, (_, _, stylist) => stylist is not none)
-    and after.days.all_changes(before.days, (date, _, _) => {
-      placed_only_in(after.day(date), before.day(date)).all(booked => {
-        is_moved = before.find_appointment(booked.id) is not none  // If so, it keeps its client.
-        (is_moved or after.clients.has(booked.client_id)) and after.stylists.has(booked.stylist_id)
-      })
-    })
-}
+// ## Which times can be booked
 
 pub fn nothing_booked_in_past(before: State, after: State, now: Moment) -> Bool {
   after.days.all_changes(before.days, (date, _, _) => {
@@ -271,6 +263,8 @@ pub fn nothing_booked_in_skipped_time(before: State, after: State) -> Bool {
   })
 }
 
+// ## What stays in the book, and how much it can hold
+
 pub fn ended_appointments_stay(before: State, after: State, now: Moment) -> Bool {
   after.days.all_changes(before.days, (date, _, _) => {
     keeps_ended(before.day(date), after.day(date), before.salon.time_at(now).minutes_gone(date))
@@ -282,6 +276,44 @@ pub fn keeps_ended(before: Day, after: Day, gone: Int) -> Bool {
   before.appointments.all(booked => {
     gone < booked.span().to or after.appointments.any(it => is_same_but_for_note(it, booked))
   })
+}
+
+// Comparing the ids first saves a copy of nearly every appointment.
+fn is_same_but_for_note(first: Appointment, second: Appointment) -> Bool {
+  first.id == second.id and Appointment { ..first, note: second.note } == second
+}
+
+// A day can't be shown if one of its appointments has lost its client or its stylist.
+pub fn booked_people_exist(before: State, after: State) -> Bool {
+  after.clients.all_changes(before.clients, (_, _, client) => client is not none)
+    and after.stylists.all_changes(before.stylists, (_, _, stylist) => stylist is not none)
+    and after.days.all_changes(before.days, (date, _, _) => {
+      placed_only_in(after.day(date), before.day(date)).all(booked => {
+        is_moved = before.find_appointment(booked.id) is not none  // If so, it keeps its client.
+        (is_moved or after.clients.has(booked.client_id)) and after.stylists.has(booked.stylist_id)
+      })
+    })
+}
+
+// A day that an older release saved may be over the limit, but it can't go further over.
+pub fn time_off_is_limited(before: State, after: State, now: Moment) -> Bool {
+  after.days.all_changes(before.days, (date, _, _) => {
+    (earlier, later) = (before.day(date), after.day(date))
+    is_near = date.year <= after.salon.time_at(now).date.year + max_years_ahead
+    later.time_off.all(off => {
+      count = later.break_count(off.stylist_id)
+      (is_near and count <= max_breaks_in_day) or count <= earlier.break_count(off.stylist_id)
+    })
+  })
+}
+
+// ## What several rules share
+
+inline fn is_unchanged<K: SavedKey, V: Copy + Owned + Equal, In: Place<V>, By: Indexes<K, V>>(
+  before: Table<K, V, In, By>,
+  after: Table<K, V, In, By>,
+) -> Bool {
+  after.all_changes(before, (_, _, _) => false)
 }
 
 // Returns the appointments of `day` that aren't in `other`, even with a different note, link or
@@ -301,11 +333,6 @@ fn is_placed_alike(first: Appointment, second: Appointment) -> Bool {
     and first.client_id == second.client_id
     and first.stylist_id == second.stylist_id
     and first.start == second.start
-}
-
-// Comparing the ids first saves a copy of nearly every appointment.
-fn is_same_but_for_note(first: Appointment, second: Appointment) -> Bool {
-  first.id == second.id and Appointment { ..first, note: second.note } == second
 }
 
 // ## What a mutation can claim, to show that it keeps a rule

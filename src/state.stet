@@ -199,136 +199,153 @@ pub State is saved_state.Stored {
   staff_role = Role.receptionist.rank()  // The lowest rank for an export that takes `Staff`.
 
   // This runs after every change, and if a rule is broken, nothing is saved. Where a rule has a
-  // `proved require`, it's also proved that no mutation breaks it.
+  // `proved require`, it's also proved that no mutation breaks it. The log names the first rule
+  // that's broken, so state.tests depends on their order.
   fn rules(before: State, after: State, edit tx: saved_state.Tx) {
-    kept_stylists = tx.keeps_rule(
+    // ## Nobody is needed twice, or left without a chair
+
+    no_double_booking = tx.keeps_rule(
       "a stylist is never needed by two clients at once",
       rules.no_double_booking(before, after),
     )
-    proved require kept_stylists
+    proved require no_double_booking
 
-    kept_time_off = tx.keeps_rule(
+    no_work_in_time_off = tx.keeps_rule(
       "a stylist is never needed during their time off",
       rules.no_work_in_time_off(before, after),
     )
-    proved require kept_time_off
+    proved require no_work_in_time_off
 
-    kept_seats =
+    new_clients_have_chairs =
       tx.keeps_rule("every client has a chair", rules.new_clients_have_chairs(before, after))
-    proved require kept_seats
+    proved require new_clients_have_chairs
 
-    kept_chairs = tx.keeps_rule(
+    needed_chairs_stay = tx.keeps_rule(
       "a chair that's needed isn't taken away",
       rules.needed_chairs_stay(before, after, tx.now),
     )
-    proved require kept_chairs
+    proved require needed_chairs_stay
 
-    kept_days = tx.keeps_rule(
+    // ## Editing the treatments and the stylists
+
+    treatments_leave_days_alone = tx.keeps_rule(
       "editing a treatment changes no appointment",
       rules.treatments_leave_days_alone(before, after),
     )
-    proved require kept_days
+    proved require treatments_leave_days_alone
 
-    kept_stages = tx.keeps_rule(
+    stages_have_own_ids = tx.keeps_rule(
       "each stage of a treatment has its own id",
       rules.stages_have_own_ids(before, after),
     )
-    proved require kept_stages
+    proved require stages_have_own_ids
 
-    kept_appointments = tx.keeps_rule(
+    stylists_leave_days_alone = tx.keeps_rule(
       "changing a stylist changes no appointment",
       rules.stylists_leave_days_alone(before, after),
     )
-    proved require kept_appointments
+    proved require stylists_leave_days_alone
 
-    kept_treatments = tx.keeps_rule(
+    // ## What an appointment keeps
+
+    booked_treatments_stay = tx.keeps_rule(
       "an appointment keeps its treatment, unless it's cut short at the present minute",
       rules.booked_treatments_stay(before, after, tx.now),
     )
-    proved require kept_treatments
+    proved require booked_treatments_stay
 
-    kept_clients =
+    booked_clients_stay =
       tx.keeps_rule("an appointment keeps its client", rules.booked_clients_stay(before, after))
-    proved require kept_clients
+    proved require booked_clients_stay
 
-    kept_notes =
+    moves_keep_notes =
       tx.keeps_rule("a moved appointment keeps its note", rules.moves_keep_notes(before, after))
-    proved require kept_notes
+    proved require moves_keep_notes
+
+    // ## Who may change what
 
     is_owner = tx.role >= Role.owner.rank()
-    only_own_name = after.names.all_changes(before.names, (id, _, _) => id == tx.user_id)
-    tx.guard_rule("only the owner can set someone else's name", is_owner or only_own_name)
+    tx.guard_rule(
+      "only the owner can set someone else's name",
+      is_owner or rules.others_names_stay(before, after, tx.user_id),
+    )
 
     tx.guard_rule(
       "an unaccepted invitation is from an owner who can sign in",
       rules.inviters_are_owners(after, tx.members),
     )
 
-    kept_setup =
+    only_owner_sets_up =
       tx.keeps_rule("only the owner sets up the salon", is_owner or rules.same_setup(before, after))
-    proved require kept_setup
+    proved require only_owner_sets_up
 
     is_at_desk = tx.role >= Role.receptionist.rank()
-    kept_bookings =
+    only_desk_books =
       tx.keeps_rule("only the front desk books", is_at_desk or rules.same_bookings(before, after))
-    proved require kept_bookings
+    proved require only_desk_books
 
-    kept_colleagues = tx.keeps_rule(
+    stylists_edit_only_own = tx.keeps_rule(
       "a stylist only changes their own notes and time off",
       is_at_desk or rules.others_days_stay(before, after, tx.user_id),
     )
-    proved require kept_colleagues
+    proved require stylists_edit_only_own
 
-    kept_others = tx.keeps_rule(
+    // ## Visits
+
+    one_visit_at_a_time = tx.keeps_rule(
       "a change to one visit leaves other appointments and all time off alone",
       rules.one_visit_at_a_time(before, after),
     )
-    proved require kept_others
+    proved require one_visit_at_a_time
 
-    kept_visits = tx.keeps_rule(
+    visits_stay_whole = tx.keeps_rule(
       "a visit is one client's, with one chair from start to end",
       rules.visits_stay_whole(before, after),
     )
-    proved require kept_visits
+    proved require visits_stay_whole
 
-    kept_ids =
+    no_appointment_twice =
       tx.keeps_rule("an appointment is in the book once", rules.no_appointment_twice(before, after))
-    proved require kept_ids
+    proved require no_appointment_twice
 
-    kept_future = tx.keeps_rule(
+    // ## Which times can be booked
+
+    nothing_booked_in_past = tx.keeps_rule(
       "nothing is booked in the past",
       rules.nothing_booked_in_past(before, after, tx.now),
     )
-    proved require kept_future
+    proved require nothing_booked_in_past
 
-    kept_hours = tx.keeps_rule(
+    nothing_booked_outside_hours = tx.keeps_rule(
       "nothing is booked outside the stylist's hours",
       rules.nothing_booked_outside_hours(before, after),
     )
-    proved require kept_hours
+    proved require nothing_booked_outside_hours
 
-    kept_clock = tx.keeps_rule(
+    nothing_booked_in_skipped_time = tx.keeps_rule(
       "nothing is booked in a minute that the clock skips",
       rules.nothing_booked_in_skipped_time(before, after),
     )
-    proved require kept_clock
+    proved require nothing_booked_in_skipped_time
 
-    kept_history = tx.keeps_rule(
+    // ## What stays in the book, and how much it can hold
+
+    ended_appointments_stay = tx.keeps_rule(
       "only the note of an ended appointment can change",
       rules.ended_appointments_stay(before, after, tx.now),
     )
-    proved require kept_history
+    proved require ended_appointments_stay
 
-    kept_people = tx.keeps_rule(
+    booked_people_exist = tx.keeps_rule(
       "an appointment's client and stylist stay on record",
       rules.booked_people_exist(before, after),
     )
-    proved require kept_people
+    proved require booked_people_exist
 
-    kept_small = tx.keeps_rule(
+    time_off_is_limited = tx.keeps_rule(
       "a stylist's time off is limited",
       rules.time_off_is_limited(before, after, tx.now),
     )
-    proved require kept_small
+    proved require time_off_is_limited
   }
 }
