@@ -1,7 +1,7 @@
 import tasks
 import test_tabs { css }
 import time { Date }
-import server/scenarios { becomes_true, wait }
+import server/scenarios { becomes_true }
 import ../share/stages { coloring, haircut }
 import ../share/stylist { Stylist, usual_week }
 import ./booking

@@ -1,6 +1,6 @@
 import random
 import tasks
-import server/scenarios { anonymous, wait }
+import server/scenarios { anonymous }
 import ./days
 import ./fixture {
   at, book_cleos_color, booking_of, client_id_of, monday, open_salon, saturday, set_up, tuesday,

@@ -2,8 +2,8 @@
 // day's visits are in visit_lemmas.stet.
 import time { Date }
 import ../share/spans { SalonTime }
-import ./booking_spec { differs_only_by, is_bookable, is_same_elsewhere, unended_at, visit_at }
-import ./placements { Placement }
+import ./booking_spec { differs_only_by, is_bookable, is_same_elsewhere }
+import ./placements
 import ./rules { touches_only }
 import ./schedule { Appointment, is_cut_at, unlinked }
 import ./state { State }

@@ -1,5 +1,5 @@
 import calls { Edit, Seen }
-import server/scenarios { kill, start, wait }
+import server/scenarios { kill, start }
 import ../share/stages { coloring, haircut }
 import ./fixture {
   at, book_cleos_color, booking_of, monday, open_salon, set_up, tuesday, wait_until,

@@ -5,8 +5,8 @@ import server/scenarios { becomes_true, wait }
 import ./appointments
 import ./booking
 import ./fixture {
-  Fixture, as_seen, at, book_cleos_color, book_devs_cut, booking_of, chairs_taken, day_book,
-  finishing_of, monday, offered_starts, open_salon, three_parts, visit_of, wait_until,
+  as_seen, at, book_cleos_color, book_devs_cut, booking_of, chairs_taken, day_book, finishing_of,
+  offered_starts, open_salon, three_parts, visit_of, wait_until,
 }
 import ./main { play }
 import ./page_steps { question }

@@ -1,5 +1,5 @@
 // Finishing an appointment early, through the server's calls.
-import calls { Edit, ExportCall, Seen }
+import calls
 import tasks
 import server/scenarios { wait }
 import ../share/stages { treatment }

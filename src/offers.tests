@@ -1,11 +1,11 @@
 import calls { Edit }
-import test_tabs { BrowserTab, css }
-import server/scenarios { TestClient, wait }
+import test_tabs { css }
+import server/scenarios { wait }
 import ../share/stages { coloring, haircut, treatment }
 import ../share/wording { clock_text }
 import ./days
 import ./fixture {
-  Fixture, add_quick_treatment, add_treatment, as_seen, at, book_cleos_color, booking_of,
+  Fixture, add_quick_treatment, add_treatment, at, book_cleos_color, booking_of,
   cleos_appointment_ids, cleos_visit, day_book, lengthen_cuts, lunch_for, monday, open_salon,
   three_parts, tuesday, wait_until,
 }

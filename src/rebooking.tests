@@ -1,4 +1,4 @@
-import calls { Seen }
+import calls
 import random
 import test_tabs { BrowserTab, css, in_row }
 import server/scenarios { becomes_true, wait }

@@ -1,7 +1,7 @@
 // Booking, moving and canceling visits, through the server's calls.
-import calls { Edit, Seen }
+import calls { Seen }
 import tasks
-import server/scenarios { wait }
+import server/scenarios
 import ../share/visit { Parts }
 import ./booking
 import ./clients

@@ -1,6 +1,6 @@
 // What the desk is told before it confirms a booking, a move or a cancellation.
 import calls { Seen }
-import test_tabs { BrowserTab, css }
+import test_tabs { css }
 import time { Date }
 import server/scenarios { wait }
 import ../share/spans { Hours, Minute, Span, on_the_hour }
