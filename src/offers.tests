@@ -205,7 +205,7 @@ test "the calendar's last day can be booked, and the search for room stops there
     ).best_first[0].parts[0].slot.start == at(9, 30)
     expect salon.rita.send(Server.offers.for_treatment([salon.cut.id], Wish {
       ..wish,
-      part: :evening,
+      starting: :evening,
     })) == Offers { best_first: [] }
   })
 }
@@ -218,13 +218,13 @@ fn lines(found: Offers) -> List<Text> {
   })
 }
 
-fn offered(salon: Fixture, parts: [(Text, Text?)], part: PartOfDay = :any_time) -> List<Text> {
-  wish = Wish { stylist_ids: parts.map(it => it.1), date: monday, part }
+fn offered(salon: Fixture, parts: [(Text, Text?)], starting: PartOfDay = :any_time) -> List<Text> {
+  wish = Wish { stylist_ids: parts.map(it => it.1), date: monday, starting }
   lines(salon.rita.send(Server.offers.for_treatment(parts.map(it => it.0), wish)))
 }
 
-fn color_and_cut(salon: Fixture, part: PartOfDay = :any_time) -> List<Text> {
-  offered(salon, [(salon.color.id, salon.sam), (salon.cut.id, salon.tia)], part: part)
+fn color_and_cut(salon: Fixture, starting: PartOfDay = :any_time) -> List<Text> {
+  offered(salon, [(salon.color.id, salon.sam), (salon.cut.id, salon.tia)], starting: starting)
 }
 
 test "on an empty day a visit is offered once at each start, with no pause and the fewest stylists" {
@@ -236,7 +236,7 @@ test "on an empty day a visit is offered once at each start, with no pause and t
     )
     anyone = offered(salon, [(salon.color.id, none), (salon.cut.id, none)])
     expect anyone.size == 67 and anyone[0] == "9:00 Sam, 11:00 Sam"
-    expect color_and_cut(salon, part: :morning).last() == "11:55 Sam, 13:55 Tia"
+    expect color_and_cut(salon, starting: :morning).last() == "11:55 Sam, 13:55 Tia"
   })
 }
 

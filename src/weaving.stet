@@ -28,19 +28,19 @@ fn Score.rank(self) -> (Int, Int, Int, Int, Bool) {
 
 pub data Opening { steps: List<Step>, score: Score }
 
-// Returns the openings that are worth offering, best first, none of which has the steps `skipped`.
-// The team has to be in the order of their names.
+// Returns the openings that are worth offering, best first. For a move, none of them is the
+// `current_steps` that the visit already has. The team has to be in the order of their names.
 pub fn openings(
   team: [Workday],
-  vacancies: Tally,
+  bookable: Tally,
   parts: [Wanted],
   starting: PartOfDay,
-  skipped: [Step],
+  current_steps: [Step],
 ) -> List<Opening> {
   // One treatment is offered with each stylist, but a visit only in its best arrangement.
   var found = List<Opening>()
   for group in team.chunks(if parts.size == 1 { 1 } else { max(team.size, 1) }) {
-    found.append(Weave(group, vacancies, parts, skipped).openings(starting))
+    found.append(Weave(group, bookable, parts, current_steps).openings(starting))
   }
 
   found.sorted_by(opening => (opening.score.rank(), opening.steps[0].start))
@@ -64,10 +64,10 @@ fn Tally.covers(self, span: Span) -> Bool {
   span.to <= minutes_in_day and @count(span) == span.size()
 }
 
-// The minutes in which a chair is free, apart from any that the clock skips. This is slow, and the
-// same for every stylist.
-pub fn chair_vacancies(day: Day, chairs: Int, skipped: [Int] = []) -> Tally {
-  Tally(minute => day.chairs_in_use(minute) < chairs and not skipped.has(minute))
+// The minutes in which the salon can take another client, since a chair is free and the clock
+// doesn't skip them. This is slow, and the same for every stylist.
+pub fn bookable_minutes(day: Day, chairs: Int, skipped_minutes: [Int] = []) -> Tally {
+  Tally(minute => day.chairs_in_use(minute) < chairs and not skipped_minutes.has(minute))
 }
 
 // ## One stylist's day
@@ -154,15 +154,15 @@ fn Workday.idle_added_after(self, earlier: Fit, later: Fit) -> Int {
 // `fits` has, for each part and each start, the stylists who could do it then.
 type Weave {
   team: [Workday],
-  vacancies: Tally,
+  bookable: Tally,
   lengths: List<Int>,
   fits: List<List<List<Fit>>>,
-  skipped: [Step],
+  current_steps: [Step],
 }
 
-fn Weave.new(team: [Workday], vacancies: Tally, parts: [Wanted], skipped: [Step]) -> Weave {
+fn Weave.new(team: [Workday], bookable: Tally, parts: [Wanted], current_steps: [Step]) -> Weave {
   lengths = parts.map(part => total_minutes(part.stages))
-  Weave { team, vacancies, lengths, fits: parts.map(part => fits_of(team, part)), skipped }
+  Weave { team, bookable, lengths, fits: parts.map(part => fits_of(team, part)), current_steps }
 }
 
 fn fits_of(team: [Workday], part: Wanted) -> List<List<Fit>> {
@@ -206,7 +206,7 @@ fn Weave.fits_at(self, start: Int) -> Bool { not @timings(0, start).is_empty() }
 // allow(may-not-terminate): each call is for the next part, up to the last.
 fn Weave.timings(self, part: Int, start: Int) -> List<List<Int>> {
   end = start + @lengths[part]
-  if not @vacancies.covers(Span { from: start, to: end }) or @fits[part][start].is_empty() {
+  if not @bookable.covers(Span { from: start, to: end }) or @fits[part][start].is_empty() {
     return []
   }
 
@@ -214,7 +214,7 @@ fn Weave.timings(self, part: Int, start: Int) -> List<List<Int>> {
 
   var found = List<List<Int>>()
   for pause in pauses {
-    if not @vacancies.covers(Span { from: end, to: end + pause }) { break }
+    if not @bookable.covers(Span { from: end, to: end + pause }) { break }
     for rest in @timings(part + 1, end + pause) { found.push([start] + rest) }
   }
 
@@ -262,7 +262,7 @@ fn Weave.try_stylists(
         start: starts[i],
       })
 
-      if steps != @skipped { best = Opening { steps, score } }
+      if steps != @current_steps { best = Opening { steps, score } }
     } else {
       @try_stylists(starts, best_last, edit chosen, score, edit best)
     }

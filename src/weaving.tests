@@ -15,7 +15,7 @@ fn sams_openings(
   part = Wanted { stages: wanted.stages, stylist_id: "sam" }
   openings(
     [Workday(day, "sam", hours, present)],
-    chair_vacancies(day, chairs),
+    bookable_minutes(day, chairs),
     [part],
     :any_time,
     [],
@@ -267,7 +267,7 @@ test "a visit is offered at the right starts, best first, each in its best arran
   jump = Span { from: jump_from, to: jump_from + jump_size }
   ways =
     List.filled_by(short_shift.to + 1, start => model_visits(day, chairs, jump, parts, start, []))
-  var expected = List<(ModelRank, List<Step>)>(), skipped = List<Step>()
+  var expected = List<(ModelRank, List<Step>)>(), current_steps = List<Step>()
   for start in present..short_shift.to {
     if start % 5 != 0 and not ways[start - 1].is_empty() and not ways[start + 1].is_empty() {
       continue
@@ -277,8 +277,8 @@ test "a visit is offered at the right starts, best first, each in its best arran
     tried.sort_by(way => copy way.0)
 
     // As in a move, the best arrangement at one of the starts is left out.
-    if skipped.is_empty() and not tried.is_empty() and rng.below(4) == 0 {
-      skipped = tried.remove(0).1
+    if current_steps.is_empty() and not tried.is_empty() and rng.below(4) == 0 {
+      current_steps = tried.remove(0).1
     }
 
     if tried.first() is some(best) { expected.push(best) }
@@ -286,8 +286,9 @@ test "a visit is offered at the right starts, best first, each in its best arran
 
   expected.sort_by(way => copy way.0)
   team = model_team.map(((id, hours)) => Workday(day, id, hours, present))
-  vacancies = chair_vacancies(day, chairs, skipped: List.filled_by(jump_size, i => jump_from + i))
-  found = openings(team, vacancies, parts, :any_time, skipped)
+  bookable =
+    bookable_minutes(day, chairs, skipped_minutes: List.filled_by(jump_size, i => jump_from + i))
+  found = openings(team, bookable, parts, :any_time, current_steps)
   expect found.map(opening => (opening.score.added_idle, opening.steps))
     == expected.map(((rank, steps)) => (rank.0, steps))
 }

@@ -7,9 +7,9 @@ const { call, post, setUp, withServer } = require("./support/desk.js");
 const [stylistCount, chairs, date] = [20, 12, "2099-03-02"];
 let slowestMs = 0;
 
-async function timedOffers(route, body) {
+async function timedOffers(route, body, part = "any_time") {
   const began = performance.now();
-  const { best_first } = await call(route, { ...body, wish: { stylist_ids: [], date } });
+  const { best_first } = await call(route, { ...body, wish: { stylist_ids: [], date, part } });
   slowestMs = Math.max(slowestMs, performance.now() - began);
   return best_first;
 }
@@ -53,6 +53,8 @@ withServer(async () => {
 
   const most = await timedOffers("offers/for_treatment", { ids: Array(3).fill(shortest.id) });
   assert.equal(most.length, 289);
+  const [afternoon] = await timedOffers("offers/for_treatment", { ids: Array(3).fill(shortest.id) }, "afternoon");
+  assert.equal(afternoon.parts[0].slot.start, 12 * 60);
 
   const wishes = [[long, color, cut], [color, cut, cut], [cut, long, cut], [cut, cut, color]];
   const accepted = (await Promise.all(wishes.map(runDesk))).flat();

@@ -88,7 +88,7 @@ view BookingScreen(
     stylist_ids = List.filled_by(@count, i => choice_at(@stylist, i))
     <Times
       chosen={@chosen.filter_map(listed => listed)}
-      wish={Wish { stylist_ids, date: @plan.date, part: @part }}
+      wish={Wish { stylist_ids, date: @plan.date, starting: @part }}
       plan={@plan}
       entry={edit @entry}
       on.jump={@date = value}

@@ -29,7 +29,7 @@ view MoveScreen(
   live stylist_ids = List.filled_by(@stylist.size, i => choice_at(@stylist, i))
   live part_ids =
     @part_id + @details.parts.map(it => it.placement.id).filter(it => not @part_id.has(it))
-  live wish = Wish { stylist_ids: @stylist_ids, date: @plan.date, part: @part }
+  live wish = Wish { stylist_ids: @stylist_ids, date: @plan.date, starting: @part }
   live found = Server.offers.for_move(id, @wish, part_ids: @part_ids)
   live decision = calls.deciding_on(@details.parts.map(it => it.placement))
   live client = @details.card.client
