@@ -15,7 +15,8 @@ import ./time_finder { StylistField, TimeFinder, WhenFields }
 
 import ./timeline { unsaved_id }
 
-// `treatment` and `stylist` have a choice for each part.
+// `treatment` and `stylist` have a choice for each part of the visit. The address calls the part of
+// the day `part`, which is `starting` everywhere else.
 view BookingScreen(
   edit treatment: List<Text> = [],
   edit stylist: List<Text> = [],
@@ -56,7 +57,12 @@ view BookingScreen(
               }
             </select>
           </label>
-          <StylistField label="Stylist{number}" plan={@plan} choices={edit @stylist} position={i}/>
+          <StylistField
+            label="Stylist{number}"
+            plan={@plan}
+            chosen={choice_at(@stylist, i)}
+            on.choose={choose(edit @stylist, i, value)}
+          />
           if @count > 1 {
             <button
               class="ghost icon"
@@ -77,7 +83,7 @@ view BookingScreen(
       }
     </div>
     <div class="row wishes when">
-      <WhenFields plan={@plan} date={edit @date} part={edit @part}/>
+      <WhenFields plan={@plan} date={edit @date} starting={edit @part}/>
     </div>
   </div>
   if @menu.is_empty() {

@@ -5,18 +5,22 @@ import router
 import time { Date }
 import ../../share/spans { PartOfDay }
 import ../../share/wording { clock_text, date_text_in }
-import ../../src/appointments { Part }
+import ../../src/appointments { Details, Part }
 import ../../src/booking
 import ../../src/clients
-import ../../src/days { Card }
+import ../../src/days { Card, DayPlan }
 import ../../src/offers { Offer, Wish }
 import ../../src/placements { Slot }
-import ./choices { choice_at, no_choice }
+import ./choices { choice_at, choose, no_choice }
 import ./shell { Shell }
 import ./time_finder { StylistField, TimeFinder, WhenFields, first_slot, whole_span }
 import ./warnings
 
-// `stylist` has a choice for each id in `part_id`, which keeps any part that has left the visit.
+// With no stylist, anyone will do.
+data Choice { part_id: Text, stylist_id: Text? }
+
+// This view only reads and writes the address. There `stylist` has a choice for each id in
+// `part_id`, which keeps any that has left the visit, and `part` is the part of the day.
 view MoveScreen(
   id: Text,
   edit part_id: List<Text> = [],
@@ -26,27 +30,65 @@ view MoveScreen(
 ) at "/move/{id}" in Shell {
   live details = await Server.appointments.one(id)
   live plan = await Server.days.plan(@date)
-  live stylist_ids = List.filled_by(@stylist.size, i => choice_at(@stylist, i))
-  live part_ids =
-    @part_id + @details.parts.map(it => it.placement.id).filter(it => not @part_id.has(it))
-  live wish = Wish { stylist_ids: @stylist_ids, date: @plan.date, starting: @part }
-  live found = Server.offers.for_move(id, @wish, part_ids: @part_ids)
-  live decision = calls.deciding_on(@details.parts.map(it => it.placement))
-  live client = @details.card.client
-  live is_visit = @details.parts.size > 1
-  live moving = @details.parts.filter(it => not it.has_ended).map(it => card_of(it, @client))
+  live choices = choices_in(@part_id, @stylist, @details.parts)
 
   // An address that names no parts is for those that the visit has when it's opened.
-  task name_parts { @part_id = @part_ids }
+  task name_parts { @part_id = @choices.map(choice => choice.part_id) }
+
+  fn remember(chosen: Choice) {
+    position = @choices.find_where(choice => choice.part_id == chosen.part_id)
+      else panic("every part has a choice")
+    choose(edit @stylist, position, chosen.stylist_id)
+  }
+
+  <title>"Move an appointment"</title>
+  <Move
+    details={@details}
+    plan={@plan}
+    choices={@choices}
+    date={edit @date}
+    starting={edit @part}
+    on.choose={remember(value)}
+  />
+}
+
+// Returns a choice for each id that an address names, and then for each part that it doesn't.
+fn choices_in(named_ids: List<Text>, stylists: [Text], parts: [Part]) -> List<Choice> {
+  ids = named_ids + parts.map(part => part.placement.id).filter(id => not named_ids.has(id))
+  List.filled_by(ids.size, i => Choice { part_id: ids[i], stylist_id: choice_at(stylists, i) })
+}
+
+view Move(
+  details: Details,
+  plan: DayPlan,
+  choices: [Choice],
+  edit date: Date?,
+  edit starting: PartOfDay,
+  on.choose: Choice,
+) {
+  live id = details.card.id
+  live found = Server.offers.for_move(
+    @id,
+    Wish {
+      stylist_ids: choices.map(choice => choice.stylist_id),
+      date: plan.date,
+      starting: @starting,
+    },
+    part_ids: choices.map(choice => choice.part_id),
+  )
+  live decision = calls.deciding_on(details.parts.map(part => part.placement))
+  live client = details.card.client
+  live is_visit = details.parts.size > 1
+  live moving = details.parts.filter(part => not part.has_ended).map(part => card_of(part, @client))
 
   fn slot_text(slot: Slot, name: Str) -> Text {
-    "{date_text_in(slot.date, @plan.now.date.year)} at {clock_text(slot.start)} with {name}"
+    "{date_text_in(slot.date, plan.now.date.year)} at {clock_text(slot.start)} with {name}"
   }
 
   fn warning_for(offer: Offer, visit_id: Text) -> Text {
     (day, span) = (first_slot(offer).date, whole_span(offer))
-    others = await Server.clients.overlapping(@details.client_id, day, span, visit_id)
-    "{await warnings.chair_text(id)} {warnings.overlap_text(@client, others)}".trim()
+    others = await Server.clients.overlapping(details.client_id, day, span, visit_id)
+    "{await warnings.chair_text(@id)} {warnings.overlap_text(@client, others)}".trim()
   }
 
   action move_to(offer: Offer) {
@@ -54,58 +96,67 @@ view MoveScreen(
 
     seen = @decision.seen  // Looking for warnings can bring a change that nobody has seen.
     first = offer.parts[0]
-    marked = @moving.first()?.id else id
+    marked = @moving.first()?.id else @id
     moved: Text = if @is_visit and offer.parts.size == 1 {
       "{@client}'s {first.treatment}"
     } else {
       @client
     }
 
-    later = offer.parts[1..].map(it => ", then {clock_text(it.slot.start)} with {it.stylist}")
+    later = offer.parts[1..].map(part => ", then {clock_text(part.slot.start)} with {part.stylist}")
     question = "Move {moved} to {slot_text(first.slot, first.stylist)}{later.join("")}?"
     if await warnings.confirm(
       question,
       () => await warning_for(offer, seen.value[0].id),
       "Move it",
     ) {
-      await Server.booking.move(seen, offer.parts.map(it => it.slot))
+      await Server.booking.move(seen, offer.parts.map(part => part.slot))
       router.push("/?date={first.slot.date}&marked={marked}")
     }
   }
 
-  <title>"Move an appointment"</title>
   <hgroup>
     <h1>"Move {@client}'s {if @is_visit { "visit" } else { "appointment" }}"</h1>
     if not @is_visit {
       <p>
-        "{@details.card.treatment.name}, now on {slot_text(@details.placement.slot, @details.stylist)}"
+        "{details.card.treatment.name}, now on {slot_text(details.placement.slot, details.stylist)}"
       </p>
     }
-    for it in @details.parts if @is_visit key it.placement.id {
-      place = slot_text(it.placement.slot, it.stylist)
+    for part in details.parts if @is_visit key part.placement.id {
+      place = slot_text(part.placement.slot, part.stylist)
       <p>
-        "{it.treatment.name}, {if it.has_ended { "which has ended, stays" } else { "now" }} on {place}"
+        "{part.treatment.name}, {if part.has_ended { "which has ended, stays" } else { "now" }} on {place}"
       </p>
     }
   </hgroup>
   <div class="row wishes">
     <div class="part-fields" class.several={@moving.size > 1}>
-      for i, it in @details.parts if not it.has_ended key it.placement.id {
-        label: Text = if @is_visit { "Stylist {i + 1}, for {it.treatment.name}" } else { "Stylist" }
-        position = @part_ids.find(it.placement.id) else panic("that has every part")
-        <StylistField label={label} plan={@plan} choices={edit @stylist} position={position}/>
+      for i, part in details.parts if not part.has_ended key part.placement.id {
+        label: Text = if @is_visit {
+          "Stylist {i + 1}, for {part.treatment.name}"
+        } else {
+          "Stylist"
+        }
+        chosen = choices.first_where(choice => choice.part_id == part.placement.id)
+          else panic("every part has a choice")
+        <StylistField
+          label={label}
+          plan={plan}
+          chosen={chosen.stylist_id}
+          on.choose={on.choose(Choice { ..chosen, stylist_id: value })}
+        />
       }
     </div>
-    <WhenFields plan={@plan} date={edit @date} part={edit @part}/>
+    <WhenFields plan={plan} date={edit @date} starting={edit @starting}/>
   </div>
-  if not @details.may_move_or_cancel {
+  if not details.may_move_or_cancel {
     <p class="empty">"Only the front desk can move an appointment, and only until it ends."</p>
   } else if @found is some(found) {
     <TimeFinder
-      plan={@plan}
+      plan={plan}
       found={found}
       wanted={@moving}
-      this_year={@plan.now.date.year}
+      this_year={plan.now.date.year}
       is_busy={move_to.running}
       on.pick={move_to(value)}
       on.jump={@date = value}

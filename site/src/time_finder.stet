@@ -5,30 +5,28 @@ import ../../share/wording { clock_text, date_text_in, length_text, pause_text }
 import ../../src/days { Card, DayPlan, Mark }
 import ../../src/offers { Offer, Offers }
 import ../../src/placements { Slot }
-import ./choices { choice_at, choose }
 import ./date_picker { DatePicker }
 import ./timeline { Timeline, unsaved_id }
 
 const offers_at_first = 8
 
-pub view StylistField(label: Str, plan: DayPlan, edit choices: List<Text>, position: Int) {
-  live chosen = choice_at(@choices, position)
-
+// None stands for "Anyone".
+pub view StylistField(label: Str, plan: DayPlan, chosen: Text?, on.choose: Text?) {
   <label>
     {label}
-    <select value={@chosen} on.change={choose(edit @choices, position, value)}>
+    <select value={chosen} on.change={on.choose(value)}>
       <option value="">"Anyone"</option>
-      for column in plan.columns if column.takes_bookings or column.stylist_id == @chosen {
+      for column in plan.columns if column.takes_bookings or column.stylist_id == chosen {
         <option value={column.stylist_id}>{column.name}</option>
       }
     </select>
   </label>
 }
 
-pub view WhenFields(plan: DayPlan, edit date: Date?, edit part: PartOfDay) {
+pub view WhenFields(plan: DayPlan, edit date: Date?, edit starting: PartOfDay) {
   <label>
     "Starting"
-    <select value={edit @part}>
+    <select value={edit @starting}>
       for choice in PartOfDay.all key choice { <option value={choice}>{choice.label}</option> }
     </select>
   </label>
