@@ -14,6 +14,7 @@ import ../../src/offers { Offer }
 import ../../src/schedule { Note }
 import ../../src/state { Phone }
 import ../../src/treatments { Listed }
+import ./closing { StayWhile, busy_flag }
 import ./layout { Field }
 import ./stage_bar { StageBar }
 import ./time_finder { pause_before }
@@ -35,10 +36,14 @@ fn Entry.client(self) -> clients.Choice {
   :first_visit(clients.Details { name, phone })
 }
 
-// True from Book it until the answer or a failure.
-pub var is_booking = false
-
-pub view BookingForm(chosen: Parts<Listed>, offer: Offer, edit entry: Entry, on.close) {
+// `booking_call` is busy from Book it until the answer or a failure.
+pub view BookingForm(
+  chosen: Parts<Listed>,
+  offer: Offer,
+  edit entry: Entry,
+  booking_call: busy_flag,
+  on.close,
+) {
   live decision = calls.deciding_on(chosen)
   live slots = offer.parts.map(part => part.slot)
   live date = @slots[0].date
@@ -51,17 +56,8 @@ pub view BookingForm(chosen: Parts<Listed>, offer: Offer, edit entry: Entry, on.
   live others = Server.clients.overlapping(@entry.returning?.id, @date, @span, none)
   live warning = warnings.overlap_text(@entry.name, @others else [])
 
-  // Leaving wouldn't stop a booking that's on its way, and the desk might then make another.
-  live leaving = router.hold_before_leaving(@is_booking, "Leave while a booking is on its way?")
-
-  task stay {
-    run while @leaving.is_held
-
-    @leaving.cancel()
-  }
-
   fn close() {
-    if not @is_booking { on.close() }
+    if not booking_call.is_busy { on.close() }
   }
 
   // The form's warning may not have come yet, or another desk may have just booked them.
@@ -80,8 +76,8 @@ pub view BookingForm(chosen: Parts<Listed>, offer: Offer, edit entry: Entry, on.
   fn book() {
     note = Note.of(@entry.note) else fail calls.invalid("Keep the note to 500 characters.")
     (seen, client) = (@decision.seen, @entry.client())
-    @is_booking = true
-    on_exit(() => { @is_booking = false })
+    booking_call.set(true)
+    on_exit(() => booking_call.set(false))
     if not await confirm_unseen_overlaps(client) { return }
 
     // Stet gives up trying after this long, but would then wait until the outage ends to say so.
@@ -92,6 +88,8 @@ pub view BookingForm(chosen: Parts<Listed>, offer: Offer, edit entry: Entry, on.
     on.close()
   }
 
+  // Leaving wouldn't stop a booking that's on its way, and the desk might then make another.
+  <StayWhile is_busy={booking_call.is_busy} question="Leave while a booking is on its way?"/>
   <dialog.Dialog aria-label="Book this time" on.close={close()}>
     <form data-never-store="" on.submit={await book()}>
       <hgroup>
@@ -127,7 +125,7 @@ pub view BookingForm(chosen: Parts<Listed>, offer: Offer, edit entry: Entry, on.
       <label>"Note for the stylist" <textarea value={edit @entry.note}></textarea></label>
       <footer>
         <span class="muted" role="status">
-          if @is_booking { "Booking…" }
+          if booking_call.is_busy { "Booking…" }
         </span>
         <button type="button" on.click={close()}>"Choose another time"</button>
         <button class="primary">"Book it"</button>

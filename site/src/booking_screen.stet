@@ -8,7 +8,7 @@ import ../../src/offers { Offer, Wish }
 import ../../src/treatments { Listed }
 import ./booking_form { BookingForm, Entry }
 import ./choices { choice_at, choose }
-import ./closing { AskBeforeLeaving }
+import ./closing { AskBeforeLeaving, busy_flag }
 import ./shell { Shell }
 import ./stage_bar
 import ./time_finder { StylistField, TimeFinder, WhenFields }
@@ -31,6 +31,7 @@ view BookingScreen(
 
   // This is kept here, so that it needn't be typed again if a time is lost to someone else.
   var entry = Entry {}
+  live booking_call = busy_flag()
 
   fn remove_part(position: Int) {
     _ = @treatment.remove(position)
@@ -39,7 +40,7 @@ view BookingScreen(
 
   <title>"Book an appointment"</title>
   <AskBeforeLeaving
-    has_typing={@entry != Entry {} and not booking_form.is_booking}
+    has_typing={@entry != Entry {} and not @booking_call.is_busy}
     on.discard={@entry = Entry {}}
   />
   <h1>"Book an appointment"</h1>
@@ -97,6 +98,7 @@ view BookingScreen(
       wish={Wish { stylist_ids, date: @plan.date, starting: @part }}
       plan={@plan}
       entry={edit @entry}
+      booking_call={@booking_call}
       on.jump={@date = value}
     />
   }
@@ -117,7 +119,14 @@ view TreatmentTiles(menu: [Listed], on.pick: Text) {
   </div>
 }
 
-view Times(chosen: Parts<Listed>, wish: Wish, plan: DayPlan, edit entry: Entry, on.jump: Date) {
+view Times(
+  chosen: Parts<Listed>,
+  wish: Wish,
+  plan: DayPlan,
+  edit entry: Entry,
+  booking_call: busy_flag,
+  on.jump: Date,
+) {
   live found = Server.offers.for_treatment(chosen.map(listed => listed.id), wish)
   live wanted = List.filled_by(chosen.size, i => Card {
     id: "{unsaved_id} {i}",
@@ -145,6 +154,7 @@ view Times(chosen: Parts<Listed>, wish: Wish, plan: DayPlan, edit entry: Entry, 
       chosen={if chosen.size == 1 { chosen } else { as_picked }}
       offer={offer}
       entry={edit @entry}
+      booking_call={booking_call}
       on.close={@picked = none}
     />
   }
