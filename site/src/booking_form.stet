@@ -4,20 +4,18 @@ import router
 import widgets/combobox
 import widgets/dialog
 import widgets/toasts
-import ../../share/spans { Span }
-import ../../share/stages { Label, total_minutes }
+import ../../share/stages { Label }
 import ../../share/visit { Parts }
 import ../../share/wording { clock_text, date_text, pause_text, span_text }
 import ../../src/booking
 import ../../src/clients
-import ../../src/offers { Offer }
 import ../../src/schedule { Note }
 import ../../src/state { Phone }
 import ../../src/treatments { Listed }
 import ./closing { StayWhile, busy_flag }
 import ./layout { Field }
+import ./picked_time { PickedPart, PickedTime }
 import ./stage_bar { StageBar }
-import ./time_finder { pause_before }
 import ./warnings
 
 // What has been typed so far.
@@ -37,22 +35,13 @@ fn Entry.client(self) -> clients.Choice {
 }
 
 // `booking_call` is busy from Book it until the answer or a failure.
-pub view BookingForm(
-  chosen: Parts<Listed>,
-  offer: Offer,
-  edit entry: Entry,
-  booking_call: busy_flag,
-  on.close,
-) {
-  live decision = calls.deciding_on(chosen)
-  live slots = offer.parts.map(part => part.slot)
-  live date = @slots[0].date
-  live spans = List.filled_by(chosen.size, i => Span {
-    from: @slots[i].start,
-    to: @slots[i].start + total_minutes(chosen[i].treatment.stages),
-  })
-
-  live span = Span { from: @spans[0].from, to: @spans[chosen.size - 1].to }
+pub view BookingForm(picked: PickedTime, edit entry: Entry, booking_call: busy_flag, on.close) {
+  live chosen: Parts<Listed> = picked.parts.map(part => part.listed)
+  live slots = picked.parts.map(part => part.slot)
+  live decision = calls.deciding_on(@chosen)
+  live date = picked.date()
+  live span = picked.span()
+  live is_visit = picked.parts.size > 1
   live others = Server.clients.overlapping(@entry.returning?.id, @date, @span, none)
   live warning = warnings.overlap_text(@entry.name, @others else [])
 
@@ -64,10 +53,7 @@ pub view BookingForm(
   fn confirm_unseen_overlaps(client: clients.Choice) -> Bool {
     :returning(id) = client else return true
     (name, shown) = (@entry.name, @warning)
-
-    // Stet waits only 8 seconds for a query whose result is showing, and 30 for any other. So this
-    // leaves out the visit "", which there never is, to differ from `others`.
-    latest = warnings.overlap_text(name, await Server.clients.overlapping(id, @date, @span, ""))
+    latest = await warnings.fresh_overlap_text(name, id, @date, @span)
     latest.is_empty()
       or latest == shown
       or await dialog.confirm("Book {name} anyway?", latest, accept: "Book anyway")
@@ -94,32 +80,15 @@ pub view BookingForm(
     <form data-never-store="" on.submit={await book()}>
       <hgroup>
         <h2>
-          if chosen.size == 1 {
-            "{chosen[0].treatment.name} with {offer.parts[0].stylist}"
+          if @is_visit {
+            "A visit with {picked.parts.size} treatments"
           } else {
-            "A visit with {chosen.size} treatments"
+            "{picked.parts[0].listed.treatment.name} with {picked.parts[0].stylist}"
           }
         </h2>
         <p>"{date_text(@date)}, {span_text(@span)}"</p>
       </hgroup>
-      for i, listed in chosen key i {
-        <div class="stack booked-part">
-          if pause_before(offer, i) > 0 {
-            <small class="muted">{pause_text(pause_before(offer, i))}</small>
-          }
-          if chosen.size > 1 {
-            <span>
-              <b>"{listed.treatment.name} with {offer.parts[i].stylist}"</b>
-              ", {span_text(@spans[i])}"
-            </span>
-          }
-          <StageBar
-            parts={listed.treatment.stages}
-            color={listed.treatment.color}
-            full_minutes={@spans[i].size()}
-          />
-        </div>
-      }
+      for i, part in picked.parts key i { <PartSummary part={part} is_visit={@is_visit}/> }
       <ClientFields entry={edit @entry}/>
       if not @warning.is_empty() { <div class="alert warning" role="alert">{@warning}</div> }
       <label>"Note for the stylist" <textarea value={edit @entry.note}></textarea></label>
@@ -132,6 +101,18 @@ pub view BookingForm(
       </footer>
     </form>
   </dialog.Dialog>
+}
+
+view PartSummary(part: PickedPart, is_visit: Bool) {
+  live treatment = part.listed.treatment
+
+  <div class="stack booked-part">
+    if part.pause > 0 { <small class="muted">{pause_text(part.pause)}</small> }
+    if is_visit {
+      <span><b>"{@treatment.name} with {part.stylist}"</b>", {span_text(part.span())}"</span>
+    }
+    <StageBar parts={@treatment.stages} color={@treatment.color} full_minutes={part.span().size()}/>
+  </div>
 }
 
 view ClientFields(edit entry: Entry) {

@@ -4,11 +4,12 @@ import time { Date }
 import ../../share/spans { PartOfDay }
 import ../../share/visit { Parts, max_parts }
 import ../../src/days { Card, DayPlan }
-import ../../src/offers { Offer, Wish }
+import ../../src/offers { Wish }
 import ../../src/treatments { Listed }
 import ./booking_form { BookingForm, Entry }
 import ./choices { choice_at, choose }
 import ./closing { AskBeforeLeaving, busy_flag }
+import ./picked_time { PickedTime }
 import ./shell { Shell }
 import ./stage_bar
 import ./time_finder { StylistField, TimeFinder, WhenFields }
@@ -136,23 +137,20 @@ view Times(
     note: "",
   })
 
-  var picked: (Offer, Parts<Listed>)? = none
+  var picked: PickedTime? = none
 
   if @found is some(found) {
     <TimeFinder
       plan={plan}
       found={found}
       wanted={@wanted}
-      on.pick={@picked = (value, chosen)}
+      on.pick={@picked = PickedTime(value, chosen)}
       on.jump={on.jump(value)}
     />
   }
-
-  // A visit's times only suit its treatments as they were then, so its form doesn't follow an edit.
-  if @picked is some((offer, as_picked)) and offer.parts.size == chosen.size {
+  if @picked?.with_latest(chosen) is some(latest) {
     <BookingForm
-      chosen={if chosen.size == 1 { chosen } else { as_picked }}
-      offer={offer}
+      picked={latest}
       entry={edit @entry}
       booking_call={booking_call}
       on.close={@picked = none}

@@ -1,5 +1,7 @@
 // What the desk is told before it confirms a change. None of it stops them.
+import time { Date }
 import widgets/dialog
+import ../../share/spans { Span }
 import ../../share/wording { clock_text, pause_text, span_text }
 import ../../src/appointments
 import ../../src/clients { Booked }
@@ -13,6 +15,16 @@ pub fn overlap_text(client: Str, others: [Booked]) -> Text {
   })
 
   "{client} is also booked then: {named.join("; ")}."
+}
+
+// Stet gives up after 8 seconds on a query whose result is showing, and after 30 on any other. The
+// booking form shows the overlaps that leave out no visit. Leaving out this one, which never
+// exists, makes a different query with the same answer.
+const no_such_visit = ""
+
+// Asks the server again before a booking, and waits long enough for a slow line.
+pub fn fresh_overlap_text(client: Str, client_id: Str, date: Date, span: Span) -> Text {
+  overlap_text(client, await Server.clients.overlapping(client_id, date, span, no_such_visit))
 }
 
 // This is empty until the visit's first minute, or for just one part, until the pause before it. It
