@@ -38,7 +38,7 @@ A *visit* is two or three treatments that were booked together. Each *part* is a
 - Taking away a chair that's needed is refused, with the day and time that need it, until those appointments are moved or canceled.
 - A treatment has 1 to 12 stages, of which at least one is working. A stage lasts from 1 minute to 8 hours. Stages may share a name, but not an id. If an older release saved some that do, the treatment can be booked, and saving it in the editor mends it.
 - A stylist needn't have an account, and an account of any role can be linked to one stylist, so an owner who cuts hair is told who is next too. A stylist who leaves stops taking bookings, and keeps their appointments.
-- When an owner is disabled or demoted, each unaccepted invitation that they were the last to send is withdrawn for good. So is each from a release that didn't save its sender, whichever owner it is. Someone who has only been invited as an owner doesn't count as one for this.
+- Any owner can disable or demote another. Then each unaccepted invitation that the other was the last to send is withdrawn for good. So is each from a release that didn't save its sender, whichever owner it is. Someone who has only been invited as an owner doesn't count as one for this.
 
 ### Offers
 - One stage can start in the very minute that another ends, so time for cleaning up has to be part of a stage. A client may wait through the stylist's time off. A visit's pause needs no stylist, and needn't be in anyone's hours.
@@ -50,7 +50,7 @@ A *visit* is two or three treatments that were booked together. Each *part* is a
 - If nothing fits, the next day with room in the following four weeks is suggested.
 
 ### Booking
-- A name that's typed makes a new client, unless a suggestion is picked. Clients can be edited, but not merged or deleted. A search by phone number ignores punctuation that's next to a digit.
+- A name that's typed makes a new client, unless a suggestion is picked. Clients can be edited, but not merged or deleted. A search by phone number ignores its punctuation, unless that stands alone.
 - The note that's typed goes on every part of a visit. Afterwards each part's note is its own.
 - A start that passes while the desk is typing is refused, like any in the past. A visit's refusal names the part or pause that no longer fits, or the treatment that has been edited or deleted.
 - If the owner edits a single treatment while its form is open, the form follows, and the first Book it only says that it has changed. A visit's form keeps its times, and is refused.

@@ -38,6 +38,14 @@ pub fn choose_client(tab: BrowserTab, is_returning: Bool) {
   if is_returning { tab.click(css("[role=option]")) } else { tab.focus("Note for the stylist") }
 }
 
+// ## The treatment editor
+
+pub fn type_stage(tab: BrowserTab, number: Int, name: Str, kind: Str, minutes: Str) {
+  tab.type("Name of stage {number}", name)
+  tab.type("Kind of stage {number}", kind)
+  tab.type("Minutes of stage {number}", minutes)
+}
+
 // ## Dialogs
 
 // Returns all that the open question says, with its buttons.

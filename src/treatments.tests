@@ -1,4 +1,4 @@
-import test_tabs { BrowserTab, css }
+import test_tabs { css }
 import server/rules
 import server/saved_state
 import server/scenarios
@@ -6,16 +6,11 @@ import server/store
 import ../share/stages { Stage, coloring, haircut, treatment }
 import ./account { signed_in }
 import ./main { play, play_on }
+import ./page_steps { type_stage }
 import ./people { invited }
 import ./state { store_options }
 
 with scenarios
-
-fn type_stage(tab: BrowserTab, number: Int, name: Str, kind: Str, minutes: Str) {
-  tab.type("Name of stage {number}", name)
-  tab.type("Kind of stage {number}", kind)
-  tab.type("Minutes of stage {number}", minutes)
-}
 
 test "the owner defines a treatment stage by stage" with test_tabs {
   play(() => {
